@@ -1,0 +1,79 @@
+// The station's name and its clock. Every day and time in the app is the station's own, wherever
+// the person who is reading may be.
+import calls { Edit }
+import time { Date }
+import tzdata
+import zone { LocalTime, Zone }
+import server/backend { Now, Staff, User }
+import ../share/calendar { Week, week_of }
+import ./state { Name, State, Station }
+
+pub data Settings { name: Name, zone: Text }
+
+// How far back a new station may begin, to enter logs that it has on paper.
+pub type WeeksAgo = Int where 0 <= it <= 4, "Begin at most four weeks ago."
+
+pub data Overview {
+  settings: Settings,
+  today: Date,
+  this_week: Week,
+  first_week: Week,
+  first_open_week: Week,
+}
+
+pub fn saved(db: State) -> Station {
+  db.station else fail calls.invalid("A coordinator has to set up the station first.")
+}
+
+pub fn zone_of(station: Station) -> Zone {
+  tzdata.load(station.zone) else panic("a zone is looked up before it's saved")
+}
+
+pub fn local_time(station: Station, moment: Moment) -> LocalTime {
+  zone_of(station).to_local(moment)
+}
+
+pub fn this_week(station: Station, now: Moment) -> Week { week_of(local_time(station, now).date) }
+
+// This is none until the station has been set up.
+export query overview(_user: User, db: State, now: Now) -> Overview? {
+  station = try db.station
+  today = local_time(station, now).date
+  Overview {
+    settings: settings_of(station),
+    today,
+    this_week: week_of(today),
+    first_week: station.first_week,
+    first_open_week: station.first_open_week,
+  }
+}
+
+// Taking the store keeps an open page from asking for these again every few seconds.
+export query zone_names(_: Staff, _db: State) -> List<Text> { tzdata.names() }
+
+export mutation set_up(
+  _: Staff,
+  edit db: State,
+  now: Now,
+  settings: Settings,
+  weeks_ago: WeeksAgo,
+) {
+  if db.station is not none { fail calls.invalid("The station has already been set up.") }
+  Settings { name, zone: zone_name } = settings
+  first_week = week_of(find_zone(zone_name).to_local(now).date) - weeks_ago
+  db.station = Station { name, zone: zone_name, first_week, first_open_week: first_week }
+}
+
+export mutation change(_: Staff, edit db: State, settings: Edit<Settings>) -> Settings {
+  station = saved(db)
+  changed = settings.over(settings_of(station))
+  _ = find_zone(changed.zone)
+  db.station = Station { ..station, name: changed.name, zone: changed.zone }
+  changed
+}
+
+fn settings_of(station: Station) -> Settings { Settings { name: station.name, zone: station.zone } }
+
+fn find_zone(name: Str) -> Zone {
+  tzdata.load(name) else fail calls.invalid("Choose a time zone from the list.", field: "zone")
+}

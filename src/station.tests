@@ -1,0 +1,50 @@
+import test_tabs { css }
+import server/scenarios { TestClient, becomes_true }
+import ./account { joined, signed_in }
+import ./main { play }
+
+// A scene starts on Monday, March 1, 2027, just after 9:00 am UTC.
+pub const march_1: Week = 2983
+
+// The station begins two weeks before the scene does, so there are weeks that have ended.
+pub fn set_up_station(coordinator: TestClient, zone_name: Str = "UTC") {
+  coordinator.send(Server.station.set_up(Settings { name: "KTRF 98.5", zone: zone_name }, 2))
+}
+
+// Runs a scene at a station that has been set up.
+pub fn at_station(scene: fn()) {
+  play(() => {
+    set_up_station(signed_in("admin"))
+    scene()
+  })
+}
+
+test "a coordinator sets up the station, and reporters wait for that" with scenarios, test_tabs {
+  play(() => {
+    (booth, office) = (joined("ann").open_tab("/"), signed_in("admin").open_tab("/"))
+    expect booth.is_visible("A coordinator has to set up the station first.")
+    office.type("Station name", "KTRF 98.5")
+    office.type("Time zone", "America/Chicago")
+    office.click("Set up the station")
+    expect becomes_true(5s, () => booth.has_text(css(".brand"), "KTRF 98.5"))
+
+    office.click("Station")
+    office.type("Station name", "KTRF Drive")
+    office.click("Save")
+    expect office.has_text(css(".brand"), "KTRF Drive")
+  })
+}
+
+test "the week goes by the station's clock, and setting up happens once" with scenarios {
+  play(() => {
+    admin = signed_in("admin")
+    expect set_up_station(admin, "Mars/Olympus") fails e and e.message.contains("time zone")
+
+    // It's still Sunday night in Honolulu.
+    set_up_station(admin, "Pacific/Honolulu")
+    overview = admin.send(Server.station.overview()) else never
+    expect "{overview.today}" == "2027-02-28"
+    expect overview.this_week == march_1 - 1 and overview.first_week == march_1 - 3
+    expect set_up_station(admin) fails e and e.message == "The station has already been set up."
+  })
+}
