@@ -37,6 +37,15 @@ pub fn clock_at(minute: Minute) -> TimeOfDay {
   TimeOfDay { hour: minute / 60, minute: minute % 60, second: 0, ms: 0 }
 }
 
+// Minutes since 1970 began in UTC.
+pub type Instant = Int where -1 << 40 <= it <= 1 << 40
+
+// When a mention was read. Hours go by the `day` and `minute` on the station's clock. Order and
+// gaps go by the `instant`, so that they're still right on the night that clocks change.
+pub data AirTime { day: Date, minute: Minute, instant: Instant }
+
+pub fn instant_of(moment: Moment) -> Instant { moment.ms().floor_div(60_000) }
+
 test "every day is in the week of its Monday" (day_number: u16) {
   day = Date.from_day_number(day_number)
   expect monday_of(week_of(day)) == day.monday()

@@ -37,6 +37,8 @@ view SetUpForm() {
     <h1>"Set up your station"</h1>
     <p>"After this, add your sponsors and invite your reporters."</p>
   </hgroup>
+
+  // allow(unchecked-edit): nothing is saved yet, and the zone is only a suggestion.
   <form class="card short-form" on.submit={await Server.station.set_up(form)}>
     <Field label="Station name" name="name" placeholder="KTRF 98.5" required/>
     if @zones is some(zones) {

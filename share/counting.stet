@@ -1,0 +1,99 @@
+// Which of a sponsor's mentions count.
+import ./calendar { AirTime, weekday_of }
+import ./terms { Terms }
+
+pub type Verdict =
+  | counted
+  | no_promise
+  | wrong_day
+  | outside_hours
+  | too_soon(last_counted: AirTime)
+
+// One reading of a sponsor's message. Ids sort in the order that mentions were logged.
+pub data Airing { id: Text, time: AirTime }
+
+// Of two in the same minute, the one that was logged first comes first.
+pub fn in_time_order(airings: [Airing]) -> List<Airing> {
+  claim is_permutation(result, airings)
+  claim every i in 1..result.size { result[i - 1].time.instant <= result[i].time.instant }
+
+  airings.sorted_by(airing => (airing.time.instant, airing.id[..]))
+}
+
+// Gives a verdict on each of a week's `times`, in turn. `earlier` is the last mention that counted
+// before that week, since a gap doesn't start over on Monday.
+pub fn judge(times: [AirTime], terms: Terms, earlier: AirTime?) -> List<Verdict> {
+  claim result.size == times.size
+
+  // A mention counts exactly when it's within the hours, and clear of those that counted before it.
+  claim every i in 0..times.size {
+    (result[i] is :counted) == should_count(times, result, i, terms, earlier)
+  }
+
+  // A sponsor is never charged for two mentions that were closer together than they were promised.
+  claim every i in 0..times.size {
+    every j in 0..times.size {
+      if i != j and result[i] is :counted and result[j] is :counted {
+        (times[i].instant - times[j].instant).abs() >= terms.gap
+      }
+    }
+  }
+
+  var verdicts = List<Verdict>(), last_counted = earlier
+  for done, time in times {
+    invariant verdicts.size == done
+    invariant every i in 0..done {
+      (verdicts[i] is :counted) == should_count(times, verdicts, i, terms, earlier)
+    }
+
+    invariant if earlier is some(first) {
+      last_counted is some(last) and first.instant <= last.instant
+    }
+
+    invariant every j in 0..done {
+      if verdicts[j] is :counted {
+        last_counted is some(last) and times[j].instant <= last.instant
+      }
+    }
+
+    invariant last_counted == earlier
+      or any j in 0..done { verdicts[j] is :counted and last_counted == times[j] }
+
+    verdict = verdict_on(time, terms, last_counted)
+    if verdict is :counted { last_counted = time }
+    verdicts.push(verdict)
+  }
+
+  verdicts
+}
+
+spec fn should_count(
+  times: [AirTime],
+  verdicts: [Verdict],
+  i: Int,
+  terms: Terms,
+  earlier: AirTime?,
+) -> Bool {
+  require 0 <= i < times.size and i < verdicts.size
+
+  terms.covers(weekday_of(times[i].day), times[i].minute)
+    and is_clear(times[i], earlier, terms)
+    and every j in 0..i {
+      if verdicts[j] is :counted { is_clear(times[i], times[j], terms) }
+    }
+}
+
+spec fn is_clear(time: AirTime, other: AirTime?, terms: Terms) -> Bool {
+  if other is some(previous) { time.instant >= previous.instant + terms.gap } else { true }
+}
+
+fn verdict_on(time: AirTime, terms: Terms, last_counted: AirTime?) -> Verdict {
+  weekday = weekday_of(time.day)
+  if not terms.days.has(weekday) { return :wrong_day }
+  if not terms.covers(weekday, time.minute) { return :outside_hours }
+  if last_counted is some(last) and time.instant - last.instant < terms.gap {
+    return :too_soon(last)
+  }
+
+  :counted
+}

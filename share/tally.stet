@@ -1,0 +1,55 @@
+// One sponsor's account for one week, and what it passes on to the next.
+
+// `carried_in` is last week's shortfall. Counted mentions go to that first, as the older debt.
+pub data Tally { promised: Count, carried_in: Count, counted: Size }
+
+// A shortfall is never more than one week's promise, so it fits wherever that does.
+pub type Count = Int where 0 <= it <= 999
+
+pub fn Tally.owed(self) -> Int { @promised + @carried_in }
+
+// How many more would have to count to clear the week.
+pub fn Tally.left(self) -> Int { max(0, @owed() - @counted) }
+
+// Mentions beyond what was owed. They aren't saved up against a later week.
+pub fn Tally.extra(self) -> Int { max(0, @counted - @owed()) }
+
+pub fn Tally.made_up(self) -> Int { min(@counted, @carried_in) }
+
+// Make-ups that were missed again. They've had their one carry, so they go no further.
+pub fn Tally.lapsed(self) -> Int { @carried_in - @made_up() }
+
+// What's missing from the week's own promise, which is added to the next week.
+pub fn Tally.shortfall(self) -> Count { max(0, @promised - (@counted - @made_up())) }
+
+pub proof fn nothing_goes_missing(tally: Tally) {
+  claim tally.promised + tally.carried_in
+    == tally.counted - tally.extra() + tally.shortfall() + tally.lapsed()
+  claim tally.left() == tally.shortfall() + tally.lapsed()
+  claim 0 <= tally.lapsed() <= tally.carried_in
+  claim (tally.left() == 0) == (tally.counted >= tally.promised + tally.carried_in)
+  claim tally.extra() == 0 or tally.left() == 0
+}
+
+pub proof fn a_shortfall_is_carried_only_once(first: Tally, second: Tally) {
+  require second.carried_in == first.shortfall()
+
+  // By the end of the second week, all of it has been made up or has lapsed.
+  claim second.made_up() + second.lapsed() == first.shortfall()
+
+  // Debts can't pile up, since a week passes on no more than its own promise.
+  claim second.shortfall() <= second.promised
+
+  // Nothing lapses while a counted mention could have made it up.
+  claim if second.lapsed() > 0 { second.made_up() == second.counted }
+}
+
+test "a week's figures, from nothing counted to more than was owed" {
+  figures = [0, 2, 3, 10, 13, 15].map(counted => {
+    tally = Tally { promised: 10, carried_in: 3, counted }
+    (tally.made_up(), tally.lapsed(), Int(tally.shortfall()), tally.extra())
+  })
+
+  expect figures
+    == [(0, 3, 10, 0), (2, 1, 10, 0), (3, 0, 10, 0), (3, 0, 3, 0), (3, 0, 0, 0), (3, 0, 0, 2)]
+}
