@@ -10,6 +10,8 @@ pub type Gap = Int where 1 <= it <= minutes_per_day, "Enter a gap of 1 to 1,440 
 
 // Part of a day. It takes in the minute `from` but not the minute `until`, which may be midnight.
 pub data Span { from: TimeOfDay, until: TimeOfDay }
+  where minute_of(from) < minute_of(until) or minute_of(until) == 0,
+    "Hours have to end after they begin. To run past midnight, use two stretches."
 
 pub const max_spans = 4
 

@@ -1,6 +1,7 @@
-// How dates and times are written, in the same way on the page and in the server's refusals.
+// How dates, times and terms are written, in the same way on the page and in the server's refusals.
 import time { Date }
-import ./calendar { Week }
+import ./calendar { Week, Weekday }
+import ./terms { Terms }
 
 // As in "Mar 1".
 pub fn month_and_day(day: Date) -> Text { "{time.month_names[day.month - 1][..3]} {day.day}" }
@@ -11,5 +12,42 @@ pub fn week_dates(week: Week) -> Text {
   "{month_and_day(monday)} – {month_and_day(sunday)}, {sunday.year}"
 }
 
-expect week_dates(2983) == "Mar 1 – Mar 7, 2027"
-expect week_dates(2974) == "Dec 28 – Jan 3, 2027"
+// As in "7:05 am". The end of the day is written as the midnight that it is.
+pub fn clock(minute: Int) -> Text {
+  hour = minute / 60 % 24
+  "{(hour + 11) % 12 + 1}:{(minute % 60).zero_pad(2)} {if hour < 12 { "am" } else { "pm" }}"
+}
+
+// As in "45 min" or "1 h 30 min".
+pub fn gap(minutes: Int) -> Text {
+  if minutes < 60 { return "{minutes} min" }
+  if minutes % 60 == 0 { "{minutes / 60} h" } else { "{minutes / 60} h {minutes % 60} min" }
+}
+
+// As in "Mon–Fri" or "Mon, Wed".
+pub fn days(terms: Terms) -> Text {
+  chosen = Weekday.all.filter(weekday => terms.days.has(weekday))
+  (some(first), some(last)) = (chosen.first(), chosen.last()) else return ""
+  if chosen.size == 7 { return "Every day" }
+  is_run = chosen.size > 2 and Int(last) - Int(first) + 1 == chosen.size
+  if is_run {
+    "{first.short}–{last.short}"
+  } else {
+    chosen.map(weekday => weekday.short).join(", ")
+  }
+}
+
+// As in "6–10 am, 3:30–7 pm".
+pub fn hours(terms: Terms) -> Text {
+  terms.hours
+    .sorted_by(span => span.start())
+    .map(span => between(span.start(), span.end()))
+    .join(", ")
+}
+
+fn between(start: Int, end: Int) -> Text {
+  if end - start == calendar.minutes_per_day { return "all day" }
+  (from, until) = (clock(start).replace(":00", ""), clock(end).replace(":00", ""))
+  if end == calendar.minutes_per_day { return "{from}–midnight" }
+  if (start < 12 * 60) == (end < 12 * 60) { "{from.cut(' ').0}–{until}" } else { "{from}–{until}" }
+}

@@ -77,3 +77,13 @@ fn settings_of(station: Station) -> Settings { Settings { name: station.name, zo
 fn find_zone(name: Str) -> Zone {
   tzdata.load(name) else fail calls.invalid("Choose a time zone from the list.", field: "zone")
 }
+
+pub fn check_is_open(db: State, week: Week) {
+  if week < saved(db).first_week {
+    fail calls.invalid("That's before the station's first week.")
+  }
+
+  if not db.is_open(week) {
+    fail calls.invalid("That week has been closed, so it can't be changed.")
+  }
+}

@@ -1,0 +1,147 @@
+// Sponsors, and what each has been promised from week to week.
+import calls { Edit, Seen }
+import unicode
+import server/backend { Now, Staff, Tx }
+import ../share/calendar { Week }
+import ../share/terms { Terms }
+import ../share/wording
+import ./state { Name, Script, Sponsor, State }
+import ./station
+
+pub data Details { name: Name, script: Script }
+
+// A promise stands from its `week` until the sponsor's next one.
+pub data Promise { key week: Week, terms: Terms }
+
+// `promises` is in order of week, and is never empty.
+pub data Account { key id: Text, details: Details, promises: List<Promise> }
+
+const max_weeks_ahead = 52
+
+// The promise that stands in a week, if one has begun by then.
+pub fn terms_in(db: State, sponsor_id: Str, week: Week) -> Terms? {
+  promises_of(db, sponsor_id).last_where(promise => promise.week <= week)?.terms
+}
+
+// Every sponsor's id and row, in order of name.
+pub fn by_name(db: State) -> List<(Text, Sponsor)> {
+  db.sponsors.all().to_list().sorted_by(((_, sponsor)) => unicode.name_key(sponsor.name))
+}
+
+pub fn saved(db: State, id: Str) -> Sponsor {
+  db.sponsors.get(id) else fail calls.not_found("There's no such sponsor.")
+}
+
+export query list(_: Staff, db: State) -> List<Account> {
+  by_name(db).map(((id, _)) => account(db, id))
+}
+
+export query one(_: Staff, db: State, id: Text) -> Account { account(db, id) }
+
+export mutation add(
+  _: Staff,
+  edit db: State,
+  edit tx: Tx,
+  details: Details,
+  week: Week,
+  terms: Terms,
+) -> Text {
+  id = tx.new_id()
+  check_name_is_free(db, id, details.name)
+  check_promise(db, tx.now, week, terms)
+  db.sponsors.insert(id, Sponsor { name: details.name, script: details.script })
+  db.promises.put((id, week), state.Promise { terms })
+  id
+}
+
+export mutation change(_: Staff, edit db: State, id: Text, details: Edit<Details>) -> Details {
+  changed = details.over(details_of(saved(db, id)))
+  check_name_is_free(db, id, changed.name)
+  db.sponsors.put(id, Sponsor { name: changed.name, script: changed.script })
+  changed
+}
+
+export mutation add_promise(
+  _: Staff,
+  edit db: State,
+  now: Now,
+  id: Text,
+  week: Week,
+  terms: Terms,
+) {
+  _ = saved(db, id)
+  check_promise(db, now, week, terms)
+  if db.promises.has((id, week)) {
+    fail calls.invalid(
+      "A promise already starts in that week. Edit that one instead.",
+      field: "week",
+    )
+  }
+
+  db.promises.put((id, week), state.Promise { terms })
+}
+
+export mutation change_promise(
+  _: Staff,
+  edit db: State,
+  now: Now,
+  id: Text,
+  week: Week,
+  terms: Edit<Terms>,
+) -> Terms {
+  changed = terms.over(saved_terms(db, id, week))
+  check_promise(db, now, week, changed)
+  db.promises.put((id, week), state.Promise { terms: changed })
+  changed
+}
+
+export mutation remove_promise(_: Staff, edit db: State, id: Text, seen: Seen<Promise>) {
+  week = seen.value.week
+  seen.check_unchanged(Promise { week, terms: saved_terms(db, id, week) })
+  station.check_is_open(db, week)
+  if db.promises.count_under(id) == 1 {
+    fail calls.invalid("That's their only promise. To end it, set it to 0 a week.")
+  }
+
+  db.promises.remove((id, week))
+}
+
+fn account(db: State, id: Str) -> Account {
+  Account { id, details: details_of(saved(db, id)), promises: promises_of(db, id) }
+}
+
+fn details_of(sponsor: Sponsor) -> Details {
+  Details { name: sponsor.name, script: sponsor.script }
+}
+
+fn promises_of(db: State, id: Str) -> List<Promise> {
+  db.promises.all().under(id).map(row => Promise { week: row.key().1, terms: row.value().terms })
+}
+
+fn saved_terms(db: State, id: Str, week: Week) -> Terms {
+  db.promises.get((id, week))?.terms else fail calls.not_found("That promise has been removed.")
+}
+
+// Reporters pick a sponsor by name, so two can't share one.
+fn check_name_is_free(db: State, id: Str, name: Str) {
+  for other_id, other in db.sponsors.all().to_map() {
+    if other_id != id and unicode.name_key(other.name) == unicode.name_key(name) {
+      fail calls.invalid("There's already a sponsor with that name.", field: "name")
+    }
+  }
+}
+
+fn check_promise(db: State, now: Moment, week: Week, terms: Terms) {
+  if week > station.this_week(station.saved(db), now) + max_weeks_ahead {
+    fail calls.invalid("A promise can start at most a year ahead.")
+  }
+
+  station.check_is_open(db, week)
+  room = terms.room()
+  if terms.per_week > room {
+    fail calls.invalid(
+      "Those hours only have room for {room} a week, {wording.gap(terms.gap)} apart.",
+      field: "per_week",
+    )
+  }
+}
