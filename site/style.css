@@ -16,6 +16,16 @@
 .me small { display: block; color: var(--muted-foreground); text-transform: capitalize }
 .hinted { display: grid; gap: 0.3rem; align-content: start }
 .short-form { max-width: 32rem }
+.long-form { width: 38rem; max-width: 100% }
+.search { max-width: 20rem }
+.pair { display: grid; grid-template-columns: 1fr 1fr; gap: 1rem; align-items: start }
+.back a { display: inline-flex; align-items: center; gap: 0.2rem; color: var(--muted-foreground); text-decoration: none }
+.flow > .back + * { margin-top: 0.5rem }
+
+/* A promise's fields. */
+fieldset.days { display: flex; flex-wrap: wrap; gap: 0.5rem 1rem }
+fieldset.hours { justify-items: start }
+fieldset.hours input { width: auto }
 
 /* The screens before a sign-in. */
 .porch { display: grid; min-height: 100dvh; grid-template-columns: minmax(0, 2fr) minmax(0, 3fr) }

@@ -12,7 +12,8 @@ test "each route keeps users apart" with scenarios {
   access_test.run(at_station, set_up_users, [
     :shared("/_calls/account/join"),
     :shared("/_calls/reset/*"),
-    :shared("/_calls/station/overview"),
+    :shared("/_calls/station/settings"),
+    :shared("/_calls/station/today"),
   ])
 }
 
@@ -50,7 +51,7 @@ fn set_up_users(name: Str) -> Customer {
     staff_only: [
       "/_calls/people/*",
       "/_calls/sponsors/*",
-      "/_calls/station/* except /_calls/station/overview",
+      "/_calls/station/* except /_calls/station/settings /_calls/station/today",
     ],
     refused: [(signed_out, "/_calls/account/me"), (clerk, only_for_admins)],
     leavers: [(leaver, admin.new_call(Server.people.set_disabled(leaver_id, true)))],

@@ -11,10 +11,12 @@ import ./station
 pub data Details { name: Name, script: Script }
 
 // A promise stands from its `week` until the sponsor's next one.
-pub data Promise { key week: Week, terms: Terms }
+pub data Promise { week: Week, terms: Terms }
 
 // `promises` is in order of week, and is never empty.
 pub data Account { key id: Text, details: Details, promises: List<Promise> }
+
+pub data NewSponsor { details: Details, promise: Promise }
 
 const max_weeks_ahead = 52
 
@@ -38,14 +40,9 @@ export query list(_: Staff, db: State) -> List<Account> {
 
 export query one(_: Staff, db: State, id: Text) -> Account { account(db, id) }
 
-export mutation add(
-  _: Staff,
-  edit db: State,
-  edit tx: Tx,
-  details: Details,
-  week: Week,
-  terms: Terms,
-) -> Text {
+export mutation add(_: Staff, edit db: State, edit tx: Tx, sponsor: NewSponsor) -> Text {
+  NewSponsor { details, promise } = sponsor
+  Promise { week, terms } = promise
   id = tx.new_id()
   check_name_is_free(db, id, details.name)
   check_promise(db, tx.now, week, terms)
@@ -61,21 +58,12 @@ export mutation change(_: Staff, edit db: State, id: Text, details: Edit<Details
   changed
 }
 
-export mutation add_promise(
-  _: Staff,
-  edit db: State,
-  now: Now,
-  id: Text,
-  week: Week,
-  terms: Terms,
-) {
+export mutation add_promise(_: Staff, edit db: State, now: Now, id: Text, promise: Promise) {
+  Promise { week, terms } = promise
   _ = saved(db, id)
   check_promise(db, now, week, terms)
   if db.promises.has((id, week)) {
-    fail calls.invalid(
-      "A promise already starts in that week. Edit that one instead.",
-      field: "week",
-    )
+    fail calls.invalid("A promise already starts in that week. Edit that one instead.")
   }
 
   db.promises.put((id, week), state.Promise { terms })
@@ -126,7 +114,7 @@ fn saved_terms(db: State, id: Str, week: Week) -> Terms {
 fn check_name_is_free(db: State, id: Str, name: Str) {
   for other_id, other in db.sponsors.all().to_map() {
     if other_id != id and unicode.name_key(other.name) == unicode.name_key(name) {
-      fail calls.invalid("There's already a sponsor with that name.", field: "name")
+      fail calls.invalid("There's already a sponsor with that name.")
     }
   }
 }
@@ -140,8 +128,7 @@ fn check_promise(db: State, now: Moment, week: Week, terms: Terms) {
   room = terms.room()
   if terms.per_week > room {
     fail calls.invalid(
-      "Those hours only have room for {room} a week, {wording.gap(terms.gap)} apart.",
-      field: "per_week",
+      "Those hours only have room for {room} a week, {wording.gap(terms.gap)} apart."
     )
   }
 }

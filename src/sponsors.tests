@@ -1,3 +1,4 @@
+import test_tabs { css }
 import server/scenarios { TestClient }
 import ../share/terms { drive_time }
 import ./account { joined, signed_in }
@@ -11,7 +12,7 @@ pub fn add_sponsor(
   week: Week = march_1 - 2,
 ) -> Text {
   details = Details { name, script: "Traffic is brought to you by {name}." }
-  coordinator.send(Server.sponsors.add(details, week, terms))
+  coordinator.send(Server.sponsors.add(NewSponsor { details, promise: Promise { week, terms } }))
 }
 
 test "a promise that can't be kept, or that starts out of range, is refused" with scenarios {
@@ -47,13 +48,19 @@ test "a sponsor has one promise for a week, and always keeps one" with scenarios
   at_station(() => {
     admin = signed_in("admin")
     tires = add_sponsor(admin, "Tires", drive_time(5), week: march_1)
-    expect admin.send(Server.sponsors.add_promise(tires, march_1, drive_time(6))) fails e
-      and e.message.contains("already starts in that week")
+    expect admin.send(Server.sponsors.add_promise(tires, Promise {
+      week: march_1,
+      terms: drive_time(6),
+    })) fails e and e.message.contains("already starts in that week")
 
     first = Seen.of(Promise { week: march_1, terms: drive_time(5) })
     expect admin.send(Server.sponsors.remove_promise(tires, first)) fails e
       and e.message.contains("only promise")
-    admin.send(Server.sponsors.add_promise(tires, march_1 + 1, drive_time(6)))
+    admin.send(Server.sponsors.add_promise(tires, Promise {
+      week: march_1 + 1,
+      terms: drive_time(6),
+    }))
+
     admin.send(Server.sponsors.remove_promise(tires, first))
     expect admin.send(Server.sponsors.one(tires)).promises.map(it => it.week) == [march_1 + 1]
   })
@@ -63,7 +70,11 @@ test "a promise isn't changed or removed from a screen that's out of date" with 
   at_station(() => {
     admin = signed_in("admin")
     tires = add_sponsor(admin, "Tires", drive_time(5), week: march_1)
-    admin.send(Server.sponsors.add_promise(tires, march_1 + 1, drive_time(0)))
+    admin.send(Server.sponsors.add_promise(tires, Promise {
+      week: march_1 + 1,
+      terms: drive_time(0),
+    }))
+
     _ = admin.send(
       Server.sponsors.change_promise(tires, march_1, Edit.of(drive_time(5), drive_time(8)))
     )
@@ -80,5 +91,74 @@ test "a promise isn't changed or removed from a screen that's out of date" with 
 test "a reporter can't add a sponsor" with scenarios {
   at_station(() => {
     expect add_sponsor(joined("ann"), "Tires", drive_time(5)) fails e and e.kind is :forbidden
+  })
+}
+
+// ## Through the page
+
+test "a coordinator adds a sponsor, and is told what's wrong on the way" with scenarios, test_tabs {
+  at_station(() => {
+    tab = signed_in("admin").open_tab("/sponsors")
+    expect tab.is_visible("There are no sponsors yet.")
+    tab.click("Add a sponsor")
+    tab.type("Name", "Tires")
+    tab.click("Fri")
+    tab.click("Add more hours")
+    tab.type("End 2", "14:00")
+    tab.click("Add the sponsor")
+    expect tab.has_text(css("form"), "Hours have to end after they begin.")
+
+    tab.type("End 2", "16:00")
+    tab.type("Mentions a week", "41")
+    expect tab.is_visible("These hours have room for 40 a week.")
+    tab.click("Add the sponsor")
+    expect tab.is_visible("Those hours only have room for 40 a week, 30 min apart.")
+
+    tab.type("Mentions a week", "12")
+    tab.click("Add the sponsor")
+    expect tab.texts(css("tbody td"))
+      == ["Tires", "Running", "Mon–Thu", "6–10 am, 3–4 pm", "30 min", "12"]
+  })
+}
+
+test "a coordinator plans a change, edits it and takes it back" with scenarios, test_tabs {
+  at_station(() => {
+    admin = signed_in("admin")
+    tab = admin.open_tab("/sponsors/{add_sponsor(admin, "Tires", drive_time(5))}")
+    tab.click("Plan a change")
+    tab.type("Mentions a week", "0")
+    tab.click("Save the promise")
+    expect tab.texts(css("li strong")) == ["From Feb 15: 5 a week", "From Mar 8: 0 a week"]
+    expect tab.has_text(css("li", showing: "From Feb 15"), "This week")
+
+    tab.click("Edit the promise from Mar 8")
+    tab.type("Minimum gap", "90")
+    tab.click("Save the promise")
+    expect tab.is_visible("Mon–Fri · 6–10 am, 3–7 pm · 1 h 30 min apart")
+
+    tab.click("Remove the promise from Mar 8")
+    tab.click("Remove")
+    expect tab.texts(css("li strong")) == ["From Feb 15: 5 a week"]
+
+    tab.type("Name", "Tire Barn")
+    tab.click("Save")
+    expect tab.texts(css("h1")) == ["Tire Barn"]
+  })
+}
+
+test "the list has the promise that stands this week" with scenarios, test_tabs {
+  at_station(() => {
+    admin = signed_in("admin")
+    tires = add_sponsor(admin, "Tires", drive_time(5))
+    admin.send(Server.sponsors.add_promise(tires, Promise { week: march_1, terms: drive_time(0) }))
+    admin.send(Server.sponsors.add_promise(tires, Promise {
+      week: march_1 + 1,
+      terms: drive_time(9),
+    }))
+
+    _ = add_sponsor(admin, "bagels", drive_time(3), week: march_1 + 2)
+    tab = admin.open_tab("/sponsors")
+    expect tab.texts(css("tbody .status")) == ["Starts Mar 15", "Paused"]
+    expect tab.texts(css("tbody td:last-child")) == ["3", "0"]
   })
 }

@@ -13,13 +13,7 @@ pub data Settings { name: Name, zone: Text }
 // How far back a new station may begin, to enter logs that it has on paper.
 pub type WeeksAgo = Int where 0 <= it <= 4, "Begin at most four weeks ago."
 
-pub data Overview {
-  settings: Settings,
-  today: Date,
-  this_week: Week,
-  first_week: Week,
-  first_open_week: Week,
-}
+pub data Today { date: Date, this_week: Week, first_week: Week, first_open_week: Week }
 
 pub fn saved(db: State) -> Station {
   db.station else fail calls.invalid("A coordinator has to set up the station first.")
@@ -35,38 +29,34 @@ pub fn local_time(station: Station, moment: Moment) -> LocalTime {
 
 pub fn this_week(station: Station, now: Moment) -> Week { week_of(local_time(station, now).date) }
 
-// This is none until the station has been set up.
-export query overview(_user: User, db: State, now: Now) -> Overview? {
-  station = try db.station
-  today = local_time(station, now).date
-  Overview {
-    settings: settings_of(station),
-    today,
-    this_week: week_of(today),
+pub fn today_at(station: Station, now: Moment) -> Today {
+  date = local_time(station, now).date
+  Today {
+    date,
+    this_week: week_of(date),
     first_week: station.first_week,
     first_open_week: station.first_open_week,
   }
 }
 
+export query today(_user: User, db: State, now: Now) -> Today { today_at(saved(db), now) }
+
+// This is none until the station has been set up.
+export query settings(_user: User, db: State) -> Settings? { db.station.map(settings_of) }
+
 // Taking the store keeps an open page from asking for these again every few seconds.
 export query zone_names(_: Staff, _db: State) -> List<Text> { tzdata.names() }
 
-export mutation set_up(
-  _: Staff,
-  edit db: State,
-  now: Now,
-  settings: Settings,
-  weeks_ago: WeeksAgo,
-) {
+export mutation set_up(_: Staff, edit db: State, now: Now, chosen: Settings, weeks_ago: WeeksAgo) {
   if db.station is not none { fail calls.invalid("The station has already been set up.") }
-  Settings { name, zone: zone_name } = settings
+  Settings { name, zone: zone_name } = chosen
   first_week = week_of(find_zone(zone_name).to_local(now).date) - weeks_ago
   db.station = Station { name, zone: zone_name, first_week, first_open_week: first_week }
 }
 
-export mutation change(_: Staff, edit db: State, settings: Edit<Settings>) -> Settings {
+export mutation change(_: Staff, edit db: State, typed: Edit<Settings>) -> Settings {
   station = saved(db)
-  changed = settings.over(settings_of(station))
+  changed = typed.over(settings_of(station))
   _ = find_zone(changed.zone)
   db.station = Station { ..station, name: changed.name, zone: changed.zone }
   changed

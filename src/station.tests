@@ -42,9 +42,9 @@ test "the week goes by the station's clock, and setting up happens once" with sc
 
     // It's still Sunday night in Honolulu.
     set_up_station(admin, "Pacific/Honolulu")
-    overview = admin.send(Server.station.overview()) else never
-    expect "{overview.today}" == "2027-02-28"
-    expect overview.this_week == march_1 - 1 and overview.first_week == march_1 - 3
+    today = admin.send(Server.station.today())
+    expect "{today.date}" == "2027-02-28"
+    expect today.this_week == march_1 - 1 and today.first_week == march_1 - 3
     expect set_up_station(admin) fails e and e.message == "The station has already been set up."
   })
 }

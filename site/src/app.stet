@@ -7,6 +7,8 @@ import ./home_screen
 import ./people_screen
 import ./reset_screens
 import ./sign_in { SignInForm }
+import ./sponsor_screen
+import ./sponsors_screen
 import ./station_screen
 
 const config = site.Config {}

@@ -41,7 +41,7 @@ pub view Porch(children: view()) {
 // Goes around the screens that need an account.
 pub view Shell(children: view()) in Layout {
   live me = await Server.account.me()
-  live overview = await Server.station.overview()
+  live settings = await Server.station.settings()
 
   task live { await Server.follow_changes() }
 
@@ -49,11 +49,12 @@ pub view Shell(children: view()) in Layout {
     <header class="dark">
       <a class="brand" href="/">
         <Icon name={icons.radio_tower}/>
-        {@overview?.settings.name else "As Aired"}
+        {@settings?.name else "As Aired"}
       </a>
       <nav aria-label="Screens">
         <NavLink section=""><Icon name={icons.mic}/>"The list"</NavLink>
         if @me.is_coordinator {
+          <NavLink section="sponsors"><Icon name={icons.handshake}/>"Sponsors"</NavLink>
           <NavLink section="people"><Icon name={icons.users}/>"People"</NavLink>
           <NavLink section="station"><Icon name={icons.settings}/>"Station"</NavLink>
         }
@@ -78,6 +79,10 @@ view NavLink(section: Str, children: view()) {
   <a href="/{section}" aria-current={if @is_current { "page" }}>
     children()
   </a>
+}
+
+pub view BackLink(children: view(), ...a) {
+  <nav class="back" aria-label="Back"><a ...><Icon name={icons.chevron_left}/>children()</a></nav>
 }
 
 // An input and its label. If what's typed is refused, Stet puts the reason after the label, inside

@@ -7,13 +7,13 @@ import ../../src/station { Settings }
 import ./layout { Field, Hinted, Shell }
 
 view StationScreen() at "/station" in Shell {
-  live overview = await Server.station.overview()
+  live settings = await Server.station.settings()
   live zones = await Server.station.zone_names()
 
   <title>"Station"</title>
-  if @overview is some(overview) {
+  if @settings is some(settings) {
     <h1>"Station"</h1>
-    <SettingsForm settings={overview.settings} zones={@zones}/>
+    <SettingsForm settings={settings} zones={@zones}/>
   } else {
     <SetUpForm/>
   }

@@ -1,0 +1,163 @@
+// One sponsor: their message, and their promises from week to week.
+import calls
+import editing { Draft }
+import icons { Icon }
+import widgets/dialog
+import widgets/toasts
+import ../../share/calendar { monday_of }
+import ../../share/wording
+import ../../src/sponsors { Account, Promise }
+import ../../src/station { Today }
+import ./layout { BackLink, Field, Shell }
+import ./terms_fields { conditions, StartingWeek, TermsFields }
+
+view SponsorScreen(id: Text) at "/sponsors/{id}" in Shell {
+  live account = await Server.sponsors.one(id)
+  live today = await Server.station.today()
+  live current = @account.promises.last_where(promise => promise.week <= @today.this_week)
+  var is_planning = false
+
+  <title>{@account.details.name}</title>
+  <BackLink href="/sponsors">"Sponsors"</BackLink>
+  <h1>{@account.details.name}</h1>
+  <section>
+    <header>
+      <hgroup>
+        <h2>"Promises"</h2>
+        <p>"Each stands until the next begins, so a change leaves earlier weeks as they were."</p>
+      </hgroup>
+      <button on.click={@is_planning = true}>
+        <Icon name={icons.calendar_plus}/>"Plan a change"
+      </button>
+    </header>
+    <ul class="list">
+      for promise in @account.promises key promise.week {
+        <PromiseRow
+          sponsor_id={id}
+          promise={promise}
+          is_current={promise == @current}
+          may_edit={promise.week >= @today.first_open_week}
+          may_remove={promise.week >= @today.first_open_week and @account.promises.size > 1}
+        />
+      }
+    </ul>
+  </section>
+  <section><h2>"Name and message"</h2><DetailsForm account={@account}/></section>
+  if @is_planning {
+    <PlanDialog account={@account} today={@today} on.close={@is_planning = false}/>
+  }
+}
+
+view PromiseRow(
+  sponsor_id: Str,
+  promise: Promise,
+  is_current: Bool,
+  may_edit: Bool,
+  may_remove: Bool,
+) {
+  live decision = calls.deciding_on(promise)
+  live start = wording.month_and_day(monday_of(promise.week))
+  var is_editing = false
+
+  <li>
+    <div>
+      <strong>"From {@start}: {promise.terms.per_week} a week"</strong>
+      <small>{conditions(promise.terms)}</small>
+    </div>
+    if is_current { <span class="badge primary">"This week"</span> }
+    if may_edit {
+      <button
+        class="ghost"
+        aria-label="Edit the promise from {@start}"
+        on.click={@is_editing = true}
+      >
+        "Edit"
+      </button>
+    }
+    if may_remove {
+      <button
+        class="ghost"
+        aria-label="Remove the promise from {@start}"
+        on.click={
+          if await dialog.confirm(
+            "Remove the promise from {@start}?",
+            accept: "Remove",
+            is_destructive: true,
+          ) {
+            await Server.sponsors.remove_promise(sponsor_id, @decision.seen)
+          }
+        }
+      >
+        "Remove"
+      </button>
+    }
+    if @is_editing {
+      <EditDialog sponsor_id={sponsor_id} promise={promise} on.close={@is_editing = false}/>
+    }
+  </li>
+}
+
+view EditDialog(sponsor_id: Str, promise: Promise, on.close) {
+  var draft = Draft.of(promise.terms)
+
+  <dialog.AlertDialog aria-label="Edit the promise" class="long-form" on.close={on.close()}>
+    <form
+      edits={edit @draft}
+      key={promise.week}
+      on.submit={
+        await Server.sponsors.change_promise(sponsor_id, promise.week, form)
+        on.close()
+      }
+    >
+      <h2>"The promise from {wording.month_and_day(monday_of(promise.week))}"</h2>
+      <p class="muted">"Mentions that are already logged under it will be judged again."</p>
+      <TermsFields terms={edit @draft}/>
+      <footer>
+        <button class="primary">"Save the promise"</button>
+        <button type="button" on.click={on.close()}>"Cancel"</button>
+      </footer>
+    </form>
+  </dialog.AlertDialog>
+}
+
+view PlanDialog(account: Account, today: Today, on.close) {
+  live latest = account.promises[account.promises.size - 1]
+  var draft = Draft.of(Promise { week: today.this_week + 1, terms: @latest.terms })
+
+  <dialog.AlertDialog aria-label="Plan a change" class="long-form" on.close={on.close()}>
+    <form
+      edits={edit @draft}
+      key={account.id}
+      on.submit={
+        await Server.sponsors.add_promise(account.id, form)
+        on.close()
+      }
+    >
+      <h2>"Plan a change"</h2>
+      <StartingWeek today={today} week={edit @draft.week}/>
+      <TermsFields terms={edit @draft.terms}/>
+      <footer>
+        <button class="primary">"Save the promise"</button>
+        <button type="button" on.click={on.close()}>"Cancel"</button>
+      </footer>
+    </form>
+  </dialog.AlertDialog>
+}
+
+view DetailsForm(account: Account) {
+  var draft = Draft.of(account.details)
+
+  <form
+    class="long-form"
+    edits={edit @draft}
+    key={account.id}
+    on.submit={
+      await Server.sponsors.change(account.id, form)
+      toasts.show("Saved", kind: :success)
+    }
+  >
+    <Field label="Name" value={edit @draft.name} required autocomplete="off"/>
+    <label>"Message to read" <textarea rows="3" value={edit @draft.script}></textarea></label>
+    <footer><button class="primary">"Save"</button></footer>
+  </form>
+}

@@ -1,0 +1,112 @@
+// The list of sponsors, and the form that adds one.
+import editing { Draft }
+import fields
+import icons { Icon }
+import router
+import extra/data_table
+import widgets/toasts
+import ../../share/calendar { monday_of, Week }
+import ../../share/wording
+import ../../src/sponsors { Account, NewSponsor, Promise }
+import ../../src/station
+import ./layout { Field, Shell }
+import ./terms_fields { StartingWeek, TermsFields, usual_terms }
+
+data SponsorRow {
+  id: Text,
+  name: Text,
+  per_week: Int,
+  days: Text,
+  hours: Text,
+  gap: Int,
+  status: Text,
+}
+
+SponsorRow is fields.Fields
+
+const columns = [
+  data_table.column("name", "Sponsor"),
+  data_table.column("status", "Status"),
+  data_table.column("days", "Days", sortable: false),
+  data_table.column("hours", "Hours", sortable: false),
+  data_table.column("gap", "Gap"),
+  data_table.column("per_week", "A week"),
+]
+
+// A sponsor who hasn't begun is listed with the promise that they'll begin with.
+fn row_for(account: Account, this_week: Week) -> SponsorRow {
+  promise = account.promises.last_where(it => it.week <= this_week) else account.promises[0]
+  terms = promise.terms
+  SponsorRow {
+    id: account.id,
+    name: account.details.name,
+    per_week: terms.per_week,
+    days: wording.days(terms),
+    hours: wording.hours(terms),
+    gap: terms.gap,
+    status: if terms.per_week == 0 {
+      "Paused"
+    } else if promise.week > this_week {
+      "Starts {wording.month_and_day(monday_of(promise.week))}"
+    } else {
+      "Running"
+    },
+  }
+}
+
+view SponsorsScreen() at "/sponsors" in Shell {
+  live accounts = await Server.sponsors.list()
+  live today = await Server.station.today()
+  live rows = @accounts.map(account => row_for(account, @today.this_week))
+  live table = data_table.table(@rows, row => row.id, columns)
+
+  <title>"Sponsors"</title>
+  <header>
+    <hgroup><h1>"Sponsors"</h1><p>"What each one is promised this week."</p></hgroup>
+    <a class="button primary" href="/sponsors/new"><Icon name={icons.plus}/>"Add a sponsor"</a>
+  </header>
+  <data_table.Search table={@table} class="search"/>
+  <data_table.Table table={@table} label="Sponsors" empty="There are no sponsors yet.">
+    view cell(row, field) {
+      match field {
+        "name" => <a class="row-link" href="/sponsors/{row.id}">{row.name}</a>
+        "status" => <span class="status" class.success={row.status == "Running"}>{row.status}</span>
+        "gap" => "{wording.gap(row.gap)}"
+        else => "{@table.cell_text(row, field)}"
+      }
+    }
+  </data_table.Table>
+  if @table.page_count > 1 { <data_table.Footer table={@table}/> }
+}
+
+view NewSponsorScreen() at "/sponsors/new" in Shell {
+  live today = await Server.station.today()
+  var draft = Draft<NewSponsor>.blank().preset((edit new) => {
+    new.promise.set(Promise { week: @today.this_week, terms: usual_terms })
+  })
+
+  <title>"Add a sponsor"</title>
+  <h1>"Add a sponsor"</h1>
+  <form
+    class="card long-form"
+    edits={edit @draft}
+    key={1}
+    on.submit={
+      _ = await Server.sponsors.add(form)
+      form.reset()
+      toasts.show("Sponsor added", kind: :success)
+      router.push("/sponsors")
+    }
+  >
+    <Field label="Name" value={edit @draft.details.name} required autocomplete="off" autofocus/>
+    <label>
+      "Message to read" <textarea value={edit @draft.details.script} rows="3"></textarea>
+    </label>
+    <StartingWeek today={@today} week={edit @draft.promise.week}/>
+    <TermsFields terms={edit @draft.promise.terms}/>
+    <footer>
+      <button class="primary">"Add the sponsor"</button>
+      <button type="button" on.click={router.push("/sponsors")}>"Cancel"</button>
+    </footer>
+  </form>
+}
