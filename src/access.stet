@@ -1,5 +1,88 @@
-// Who may see and do what. An export that takes `Staff` is for coordinators, and the rest ask here.
+// Who may see and do what. An export that takes `Staff` is for coordinators, and every export gets
+// its logs from here.
+import calls
 import server/backend { User }
+import server/private_rows { Private }
+import ../share/calendar { week_of }
+import ../share/log_status { Status }
 import ./roles { Role }
+import ./state { Log, State }
+import ./station
 
 pub fn is_coordinator(user: User) -> Bool { user.role >= Role.coordinator.rank() }
+
+pub fn check_may_start_logs(user: User) {
+  if is_coordinator(user) { fail calls.forbidden("Only reporters keep logs.") }
+}
+
+// ## Seeing logs
+
+// A log, with what's kept outside it.
+pub data FiledLog { id: Text, reporter_id: Text, log: Log }
+
+// Returns none if the user may not see this log.
+pub fn read_log(user: User, stored: Private<Log>) -> Log? {
+  claim (result is not none) == (stored.owner == user.id or user.role >= Role.coordinator.rank())
+
+  stored.read(private_rows.read_as(if is_coordinator(user) { stored.owner } else { user.id }))
+}
+
+// Leaves out the logs that the user may not see.
+pub fn logs(db: State, user: User, ids: [Text]) -> List<FiledLog> {
+  ids.filter_map(id => find_log(db, user, id))
+}
+
+pub fn own_logs(db: State, user: User) -> List<FiledLog> {
+  logs(db, user, db.logs.all_with_key(it => it.reporter, user.id).keys())
+}
+
+// Someone else's log gets the same answer as one that doesn't exist.
+pub fn log(db: State, user: User, id: Str) -> FiledLog {
+  find_log(db, user, id) else fail calls.not_found("That log has been deleted, or isn't yours.")
+}
+
+fn find_log(db: State, user: User, id: Str) -> FiledLog? {
+  stored = try db.logs.get(id)
+  FiledLog { id, reporter_id: stored.owner, log: try read_log(user, stored) }
+}
+
+// ## Changing logs
+
+pub type Action = change | accept | send_back
+
+// Returns the log if the user may do `action` to it, and otherwise tells them why not.
+pub fn log_to(db: State, user: User, id: Str, action: Action) -> FiledLog {
+  if action is not :change and not is_coordinator(user) {
+    fail calls.forbidden("Only a coordinator can accept or return a log.")
+  }
+
+  filed = log(db, user, id)
+  if refusal(action, is_own: filed.reporter_id == user.id, status: filed.log.status)
+      is some(reason) {
+    fail calls.forbidden(reason)
+  }
+
+  station.check_is_open(db, week_of(filed.log.day))
+  filed
+}
+
+// The page offers just these.
+pub fn allowed(db: State, user: User, filed: FiledLog) -> List<Action> {
+  if not db.is_open(week_of(filed.log.day)) { return [] }
+  Action.all.filter(
+    action => refusal(action, is_own: filed.reporter_id == user.id, status: filed.log.status)
+      is none
+  )
+}
+
+// Whoever can see a log that isn't their own is a coordinator. The first row that matches wins.
+table refusal(action: Action, is_own: Bool, status: Status) -> Str? {
+  :change | false | _         => "Only its reporter can change a log. Return it to them instead."
+  :change | true  | :accepted => "This log has been accepted, so it can't be changed."
+  :change | true  | _         => none
+  _       | true  | _         => "Another coordinator has to decide on your own log."
+  _       | false | :draft    => "This log isn't handed in. Its reporter is still working on it."
+  _       | false | :returned => "This log has already been returned."
+  :accept | false | :accepted => "This log has already been accepted."
+  _       | false | _         => none
+}

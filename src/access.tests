@@ -1,15 +1,18 @@
 import server/access_test { Customer }
-import server/scenarios { anonymous }
+import server/scenarios { anonymous, TestClient }
 import server/two_worlds
 import ./account { joined, signed_in }
+import ./logs { accepted, add_tires, drafted, handed_in, seen }
 import ./people { invited }
+import ./sponsors
 import ./station { at_station }
+import ./review
 
 // This fails if a reporter can see or change what's another's, or use what's only for coordinators.
 // It finds each export by itself. What every reporter is meant to see is listed here.
 test "each route keeps users apart" with scenarios {
   set_time_limit(5m)
-  access_test.run(at_station, set_up_users, [
+  access_test.run(with_a_sponsor, set_up_users, [
     :shared("/_calls/account/join"),
     :shared("/_calls/reset/*"),
     :shared("/_calls/station/settings"),
@@ -45,15 +48,35 @@ fn set_up_users(name: Str) -> Customer {
   expect signed_out.post("/_calls/sign_out", "").status() == 204
   ((clerk, _), (leaver, leaver_id)) =
     (invited("clerk-{name}", :coordinator), invited("left-{name}", :coordinator))
+  add_logs(user, admin, name)
   Customer {
     people: [user],
     staff: [copy admin, copy clerk],  // They may see every user's data.
     staff_only: [
       "/_calls/people/*",
+      "/_calls/review/*",
       "/_calls/sponsors/*",
       "/_calls/station/* except /_calls/station/settings /_calls/station/today",
     ],
     refused: [(signed_out, "/_calls/account/me"), (clerk, only_for_admins)],
     leavers: [(leaver, admin.new_call(Server.people.set_disabled(leaver_id, true)))],
   }
+}
+
+// Every reporter reads for the same sponsors, so there's one for both.
+fn with_a_sponsor(scene: fn()) {
+  at_station(() => {
+    _ = add_tires()
+    scene()
+  })
+}
+
+// Gives the reporter a log of each status.
+fn add_logs(reporter: TestClient, admin: TestClient, name: Str) {
+  tires = admin.send(Server.sponsors.list())[0].id
+  _ = drafted(reporter, "02-22", tires, ["07:00"])
+  _ = handed_in(reporter, "02-23", tires, ["07:00"])
+  _ = accepted(reporter, "02-24", tires, ["07:00"])
+  returned = handed_in(reporter, "02-25", tires, ["07:00"])
+  admin.send(Server.review.send_back(seen(admin, returned), "A note for {name}"))
 }

@@ -4,8 +4,11 @@ import server/http
 import ./account
 import ./account_mail
 import ./station
+import ./log_views
+import ./logs
 import ./people
 import ./reset
+import ./review
 import ./sponsors
 import ./state { database }
 
@@ -20,8 +23,11 @@ pub fn config() -> http.Config {
 pub fn add(edit router: backend.Router) {
   account.add_routes(edit router)
   station.add_routes(edit router)
+  log_views.add_routes(edit router)
+  logs.add_routes(edit router)
   people.add_routes(edit router)
   reset.add_routes(edit router)
+  review.add_routes(edit router)
   sponsors.add_routes(edit router)
   backend.add_sign_out(edit router, database)
   router.background(() => account_mail.send_codes(database))

@@ -1,9 +1,12 @@
 // What the server saves, and the rules that every change has to follow. Rows are held in memory,
 // and each change is synced to a log on disk before the reply is sent.
+import time { Date }
 import server/members
+import server/private_rows { Private }
 import server/saved_state
 import server/store
-import ../share/calendar { Week }
+import ../share/calendar { AirTime, instant_of, Week, week_of }
+import ../share/log_status { Status }
 import ../share/terms { Terms }
 import ./roles { Role }
 
@@ -21,6 +24,36 @@ pub data Sponsor { name: Name, script: Script }
 
 pub data Promise { terms: Terms }
 
+pub type Note = Text where it.char_count() <= 500, "Keep the note to 500 characters."
+
+pub data Mention { id: Text, sponsor_id: Text, time: AirTime }
+
+// A line of a log's history: who gave it this status, and what they said.
+pub data Step { status: Status, by: Text, at: Moment, note: Note }
+
+// What one reporter read on one day. `revision` goes up with every change.
+pub data Log {
+  day: Date,
+  status: Status = :draft,
+  mentions: List<Mention> = [],
+  history: List<Step> = [],
+  revision: Int = 1,
+}
+
+pub data LogIndexes {
+  reporter: store.Index<Text>,
+  week: store.Index<Week>,
+  status: store.Index<Int>,
+}
+
+pub LogIndexes is store.Indexes<Text, Private<Log>> {
+  fn add_keys(edit self, _id: Text, stored: Private<Log>) {
+    @reporter.add(stored.owner)
+    @week.add(week_of(stored.read_for_index(@week).day))
+    @status.add(Int(stored.read_for_index(@status).status))
+  }
+}
+
 pub type State {
   // By user id. Show these to others, and not email addresses.
   pub names: store.Table<Text, Name> = store.Table(),
@@ -29,6 +62,9 @@ pub type State {
 
   // By sponsor and the week that it starts in. A promise stands until that sponsor's next one.
   pub promises: store.Table<(Text, Week), Promise> = store.Table(),
+
+  // By id. Each is owned by its reporter, and access.stet says who else may look inside.
+  pub logs: store.Table<Text, Private<Log>, store.InMemory, LogIndexes> = store.Table(),
 }
 
 pub fn State.is_open(self, week: Week) -> Bool {
@@ -56,7 +92,7 @@ pub State is saved_state.Stored {
   // This runs after every change, whichever mutation, job or sign-up made it. If a rule is broken,
   // nothing is saved. state.tests breaks each one on purpose.
   fn rules(before: State, after: State, edit tx: saved_state.Tx) {
-    State { names, station, sponsors, promises } = after
+    State { names, station, sponsors, promises, logs } = after
     is_coordinator = tx.role >= Role.coordinator.rank()
 
     only_own_name = names.all_changes(before.names, (member_id, _, _) => member_id == tx.user_id)
@@ -80,5 +116,80 @@ pub State is saved_state.Stored {
     kept_only_open_promises =
       tx.keeps_rule("a closed week's promises never change", only_open_promises)
     proved require kept_only_open_promises
+
+    only_own_logs = logs.all_changes(before.logs, (_, old_log, new_log) => {
+      is_own_edit(old_log, new_log, tx.user_id)
+        or (is_coordinator and is_decision(old_log, new_log, tx.user_id))
+    })
+
+    kept_only_own_logs = tx.keeps_rule(
+      "a reporter changes only their own unaccepted logs, and a coordinator only decides on others'",
+      only_own_logs,
+    )
+    proved require kept_only_own_logs
+
+    as_handed_in = logs.all_changes(before.logs, (_, old_log, new_log) => {
+      changed = inside(new_log) else return true
+      changed.status is :draft | :returned or inside(old_log)?.mentions == changed.mentions
+    })
+
+    kept_as_handed_in = tx.keeps_rule("what's accepted is what was handed in", as_handed_in)
+    proved require kept_as_handed_in
+
+    only_open_logs = logs.all_changes(before.logs, (_, old_log, new_log) => {
+      is_in_open_week(before, old_log) and is_in_open_week(before, new_log)
+    })
+
+    kept_only_open_logs = tx.keeps_rule("a closed week's logs never change", only_open_logs)
+    proved require kept_only_open_logs
+
+    only_real_mentions = logs.all_changes(before.logs, (_, old_log, new_log) => {
+      changed = inside(new_log) else return true
+      previous = inside(old_log)?.mentions else []
+      changed.mentions.all(mention => {
+        mention.time.day == changed.day
+          and sponsors.has(mention.sponsor_id)
+          and (mention.time.instant <= instant_of(tx.now) or previous.has(mention))
+      })
+    })
+
+    tx.guard_rule(
+      "a mention is of a sponsor, on its log's day, at a time that has come",
+      only_real_mentions,
+    )
   }
+}
+
+// ## The rules' helpers
+// A log is none before it's added, and after it's removed.
+
+fn inside(stored: Private<Log>?) -> Log? {
+  row = try stored
+  row.read(private_rows.read_as(row.owner))
+}
+
+fn is_own_edit(old_log: Private<Log>?, new_log: Private<Log>?, user_id: Str) -> Bool {
+  (old_status, new_status) = (inside(old_log)?.status, inside(new_log)?.status)
+  (old_log is none or old_log?.owner == user_id)
+    and (new_log is none or new_log?.owner == user_id)
+    and old_status != :accepted
+    and new_status != :accepted
+    and (new_status != :returned or old_status == :returned)
+}
+
+// A coordinator may also return a log that they accepted by mistake.
+fn is_decision(old_log: Private<Log>?, new_log: Private<Log>?, user_id: Str) -> Bool {
+  (some(previous), some(decided)) = (inside(old_log), inside(new_log)) else return false
+  old_log?.owner != user_id
+    and new_log?.owner == old_log?.owner
+    and decided.day == previous.day
+    and decided.mentions == previous.mentions
+    and (previous.status, decided.status) is (:handed_in, :accepted)
+      | (:handed_in, :returned)
+      | (:accepted, :returned)
+}
+
+fn is_in_open_week(db: State, stored: Private<Log>?) -> Bool {
+  log = inside(stored) else return true
+  db.is_open(week_of(log.day))
 }

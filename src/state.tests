@@ -3,12 +3,13 @@
 import ../share/terms { drive_time }
 
 const this_week = 2983
+const now = calendar.monday_of(this_week).start_of_day() + 9h
 
 // Cleo is a coordinator, and everyone else is a reporter.
 fn is_allowed(user_id: Str, make_edit: fn(edit State)) -> Bool {
   before = sample_state()
   role = if user_id == "cleo" { Role.coordinator } else { Role.reporter }
-  var after = copy before, tx = saved_state.fake_tx(user_id, Moment.epoch(), role.rank())
+  var after = copy before, tx = saved_state.fake_tx(user_id, now, role.rank())
   make_edit(edit after)
   saved_state.run_rules(before, after, edit tx)
   tx.broken_rule is none
@@ -18,7 +19,30 @@ fn sample_state() -> State {
   var sample = State { station: sample_station() }
   sample.sponsors.insert("tires", Sponsor { name: "Tires", script: "" })
   sample.promises.insert(("tires", this_week - 1), Promise { terms: drive_time(5) })
+  for status in Status.all { sample.logs.insert(status.name, anns_log(status)) }
+  sample.logs.insert("closed", anns_log(:draft, week: this_week - 1))
   sample
+}
+
+// A log for Monday, with one mention.
+fn log_at(
+  status: Status,
+  minute: Int = 420,
+  week: Week = this_week,
+  sponsor_id: Str = "tires",
+) -> Log {
+  day = calendar.monday_of(week)
+  time = AirTime { day, minute, instant: instant_of(day.start_of_day()) + minute }
+  Log { day, status, mentions: [Mention { id: "1", sponsor_id, time }] }
+}
+
+fn anns_log(status: Status, minute: Int = 420, week: Week = this_week) -> Private<Log> {
+  Private("ann", log_at(status, minute, week))
+}
+
+// The sample has one of Ann's logs under the name of each status.
+fn may_put(user_id: Str, id: Str, log: Private<Log>) -> Bool {
+  is_allowed(user_id, current => current.logs.put(id, log))
 }
 
 fn sample_station() -> Station {
@@ -54,4 +78,53 @@ test "a closed week's promises never change" {
   }))
 
   expect not is_allowed("cleo", current => current.promises.remove(last_week))
+}
+
+test "a reporter changes only their own unaccepted logs" {
+  expect may_put(
+    "ann",
+    each("new", "draft", "handed_in", "returned"),
+    anns_log(:draft, minute: 421),
+  )
+  expect not may_put("ann", "accepted", anns_log(:draft))
+  expect not may_put(each("bo", "cleo"), each("new", "draft"), anns_log(:draft, minute: 421))
+  expect not may_put("bo", "draft", Private("bo", log_at(:draft)))
+  expect not may_put("ann", "draft", Private("bo", log_at(:draft)))
+}
+
+test "only its reporter removes a log, and not once it's accepted" {
+  (who, status) = (each("ann", "bo", "cleo"), each("draft", "accepted"))
+  expect is_allowed(who, current => current.logs.remove(status))
+    == (who == "ann" and status == "draft")
+}
+
+test "only a coordinator decides, on a log that's handed in and isn't their own" {
+  decision = each(Status.accepted, Status.returned)
+  expect may_put("cleo", "handed_in", anns_log(decision))
+  expect not may_put(each("ann", "bo"), "handed_in", anns_log(decision))
+  expect not may_put("cleo", "draft", anns_log(decision))
+  expect not may_put("cleo", "handed_in", anns_log(decision, minute: 421))
+  expect not may_put("cleo", "new", Private("cleo", log_at(decision)))
+}
+
+test "what's accepted is what was handed in" {
+  expect may_put("ann", "draft", anns_log(:handed_in))
+  expect not may_put("ann", "handed_in", anns_log(:handed_in, minute: 421))
+}
+
+test "a closed week's logs never change" {
+  expect not may_put(
+    "ann",
+    each("closed", "new", "draft"),
+    anns_log(:draft, minute: 421, week: this_week - 1),
+  )
+  expect not is_allowed("ann", current => current.logs.remove("closed"))
+}
+
+test "a mention is of a sponsor, on its log's day, at a time that has come" {
+  expect may_put("ann", "draft", anns_log(:draft, minute: 9 * 60))
+  expect not may_put("ann", "draft", anns_log(:draft, minute: 9 * 60 + 1))
+  expect not may_put("ann", "draft", Private("ann", log_at(:draft, sponsor_id: "nobody")))
+  tuesday = calendar.day_in(this_week, :tuesday)
+  expect not may_put("ann", "new", Private("ann", Log { ..log_at(:draft), day: tuesday }))
 }

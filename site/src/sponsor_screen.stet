@@ -122,7 +122,9 @@ view EditDialog(sponsor_id: Str, promise: Promise, on.close) {
 
 view PlanDialog(account: Account, today: Today, on.close) {
   live latest = account.promises[account.promises.size - 1]
-  var draft = Draft.of(Promise { week: today.this_week + 1, terms: @latest.terms })
+  var draft = Draft<Promise>.blank().preset((edit new) => {
+    new.set(Promise { week: today.this_week + 1, terms: @latest.terms })
+  })
 
   <dialog.AlertDialog aria-label="Plan a change" class="long-form" on.close={on.close()}>
     <form

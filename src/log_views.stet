@@ -1,0 +1,59 @@
+// Logs as the page shows them, to their reporters and to coordinators.
+import time { Date }
+import server/backend { User }
+import ../share/calendar { Minute, minute_of, week_of }
+import ../share/log_status { Status }
+import ./access { Action, FiledLog }
+import ./account
+import ./logs { Entry, entry_of, Stamp, stamp_of }
+import ./sponsors
+import ./state { State, Step }
+import ./station
+
+pub data Line { entry: Entry, sponsor: Text }
+pub data HistoryLine { status: Status, by: Text, day: Date, minute: Minute, note: Text }
+
+// `lines` is in time order, and `history` has the oldest first.
+pub data LogDetail {
+  stamp: Stamp,
+  day: Date,
+  reporter: Text,
+  status: Status,
+  lines: List<Line>,
+  history: List<HistoryLine>,
+  allowed: List<Action>,
+  is_week_closed: Bool,
+}
+
+export query one(user: User, db: State, id: Text) -> LogDetail {
+  filed = access.log(db, user, id)
+  LogDetail {
+    stamp: stamp_of(filed),
+    day: filed.log.day,
+    reporter: account.name_of(db, filed.reporter_id),
+    status: filed.log.status,
+    lines: lines_of(db, filed),
+    history: filed.log.history.map(step => history_line(db, step)),
+    allowed: access.allowed(db, user, filed),
+    is_week_closed: not db.is_open(week_of(filed.log.day)),
+  }
+}
+
+fn lines_of(db: State, filed: FiledLog) -> List<Line> {
+  in_order = filed.log.mentions.sorted_by(mention => (mention.time.instant, mention.id[..]))
+  in_order.map(mention => Line {
+    entry: entry_of(mention),
+    sponsor: sponsors.saved(db, mention.sponsor_id).name,
+  })
+}
+
+fn history_line(db: State, step: Step) -> HistoryLine {
+  local = station.local_time(station.saved(db), step.at)
+  HistoryLine {
+    status: step.status,
+    by: account.name_of(db, step.by),
+    day: local.date,
+    minute: minute_of(local.time),
+    note: step.note,
+  }
+}

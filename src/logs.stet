@@ -1,0 +1,160 @@
+// What a reporter does with their own logs.
+import calls { Edit, Seen }
+import time { Date, TimeOfDay }
+import zone { LocalTime }
+import server/backend { Tx, User }
+import server/private_rows { Private }
+import ../share/calendar { AirTime, clock_at, instant_of, minute_of, week_of }
+import ../share/wording
+import ./access { FiledLog }
+import ./sponsors
+import ./state { Log, Mention, Note, State, Step }
+import ./station
+
+// A log as someone saw it when they chose to hand it in, delete it or decide on it.
+pub data Stamp { id: Text, revision: Int }
+
+// What a reporter enters for a mention.
+pub data Reading { sponsor_id: Text, time: TimeOfDay }
+pub data Entry { key id: Text, reading: Reading }
+
+// Far more than anyone reads in a shift, and few enough that one log can't slow the server.
+const max_mentions = 300
+
+pub fn stamp_of(filed: FiledLog) -> Stamp { Stamp { id: filed.id, revision: filed.log.revision } }
+
+pub fn entry_of(mention: Mention) -> Entry {
+  reading = Reading { sponsor_id: mention.sponsor_id, time: clock_at(mention.time.minute) }
+  Entry { id: mention.id, reading }
+}
+
+pub fn save(edit db: State, filed: FiledLog) {
+  db.logs.put(filed.id, Private(filed.reporter_id, Log {
+    ..filed.log,
+    revision: filed.log.revision + 1,
+  }))
+}
+
+// Returns the id of the reporter's draft for that day, which is begun if there isn't one.
+export mutation start(user: User, edit db: State, edit tx: Tx, day: Date) -> Text {
+  draft_for(edit db, edit tx, user, day)
+}
+
+export mutation add_mention(user: User, edit db: State, edit tx: Tx, id: Text, reading: Reading) {
+  var filed = access.log_to(db, user, id, :change)
+  time = air_time(db, tx.now, filed.log.day, reading.time)
+  add(db, edit filed.log, Mention { id: tx.new_id(), sponsor_id: reading.sponsor_id, time })
+  save(edit db, filed)
+}
+
+export mutation change_mention(
+  user: User,
+  edit db: State,
+  edit tx: Tx,
+  id: Text,
+  mention_id: Text,
+  typed: Edit<Reading>,
+) -> Reading {
+  var filed = access.log_to(db, user, id, :change)
+  previous = take_out(edit filed.log, mention_id)
+  reading = typed.over(entry_of(previous).reading)
+
+  // A time that wasn't changed is kept, since on one night a year the clock shows it twice.
+  time = if minute_of(reading.time) == previous.time.minute {
+    previous.time
+  } else {
+    air_time(db, tx.now, filed.log.day, reading.time)
+  }
+
+  changed = Mention { id: mention_id, sponsor_id: reading.sponsor_id, time }
+  if changed != previous {
+    add(db, edit filed.log, changed)
+    save(edit db, filed)
+  }
+
+  entry_of(changed).reading
+}
+
+export mutation remove_mention(user: User, edit db: State, id: Text, seen: Seen<Entry>) {
+  var filed = access.log_to(db, user, id, :change)
+  seen.check_unchanged(entry_of(take_out(edit filed.log, seen.value.id)))
+  save(edit db, filed)
+}
+
+export mutation hand_in(user: User, edit db: State, edit tx: Tx, seen: Seen<Stamp>, note: Note) {
+  var filed = access.log_to(db, user, seen.value.id, :change)
+  if filed.log.status is :handed_in { fail calls.invalid("This log is already handed in.") }
+  seen.check_unchanged(stamp_of(filed))
+  if filed.log.mentions.is_empty() { fail calls.invalid("Add a mention before you hand this in.") }
+  filed.log.status = :handed_in
+  filed.log.history.push(Step { status: :handed_in, by: user.id, at: tx.now, note })
+  save(edit db, filed)
+}
+
+export mutation delete(user: User, edit db: State, seen: Seen<Stamp>) {
+  filed = access.log_to(db, user, seen.value.id, :change)
+  seen.check_unchanged(stamp_of(filed))
+  db.logs.remove(filed.id)
+}
+
+// A reporter who has handed in the morning's log gets a new one for the afternoon.
+fn draft_for(edit db: State, edit tx: Tx, user: User, day: Date) -> Text {
+  access.check_may_start_logs(user)
+  if day > station.today_at(station.saved(db), tx.now).date {
+    fail calls.invalid("That day hasn't come yet.", field: "day")
+  }
+
+  station.check_is_open(db, week_of(day))
+  drafts = access.own_logs(db, user).filter(it => it.log.day == day and it.log.status is :draft)
+  if drafts.last() is some(draft) { return draft.id }
+  id = tx.new_id()
+  db.logs.insert(id, Private(user.id, Log { day }))
+  id
+}
+
+fn air_time(db: State, now: Moment, day: Date, clock: TimeOfDay) -> AirTime {
+  minute = minute_of(clock)
+  moment = match station.zone_of(station.saved(db))
+      .to_moment(LocalTime { date: day, time: clock_at(minute) }) {
+    :unique(only) => only
+    :ambiguous(first, _) => first
+    :skipped(_, _) =>
+      fail calls.invalid("The clocks went forward that night, and skipped {wording.clock(minute)}.")
+  }
+
+  if moment > now {
+    fail calls.invalid("It isn't {wording.clock(minute)} yet. Log a mention after you've read it.")
+  }
+
+  AirTime { day, minute, instant: instant_of(moment) }
+}
+
+fn add(db: State, edit log: Log, mention: Mention) {
+  sponsor = sponsors.saved(db, mention.sponsor_id)
+  if log.mentions.any(
+    other => other.sponsor_id == mention.sponsor_id and other.time == mention.time
+  ) {
+    fail calls.invalid(
+      "{sponsor.name} is already in this log at {wording.clock(mention.time.minute)}."
+    )
+  }
+
+  if log.mentions.size >= max_mentions {
+    fail calls.invalid("This log is full. Hand it in, and start another.")
+  }
+
+  log.mentions.push(mention)
+  take_back(edit log)
+}
+
+fn take_out(edit log: Log, mention_id: Str) -> Mention {
+  position = log.mentions.find_where(mention => mention.id == mention_id)
+    else fail calls.not_found("That mention has been removed.")
+  take_back(edit log)
+  log.mentions.remove(position)
+}
+
+// A log that's changed has to be handed in again, so that it's never accepted half corrected.
+fn take_back(edit log: Log) {
+  if log.status is :handed_in { log.status = :draft }
+}

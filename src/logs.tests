@@ -1,0 +1,153 @@
+import server/scenarios { anonymous, kill, start, TestClient, wait }
+import ../share/terms { clock, drive_time }
+import ./account { joined, signed_in }
+import ./log_views { LogDetail }
+import ./main { play }
+import ./sponsors { add_sponsor }
+import ./station { at_station, set_up_station }
+import ./review
+
+// Reads a day such as "02-22", in 2027.
+pub fn day(text: Str) -> Date { Date.parse("2027-{text}") else panic("that isn't a day") }
+
+pub fn reading(sponsor_id: Str, time: Str) -> Reading { Reading { sponsor_id, time: clock(time) } }
+
+pub fn detail(viewer: TestClient, id: Str) -> LogDetail { viewer.send(Server.log_views.one(id)) }
+
+// The log as it is now.
+pub fn seen(viewer: TestClient, id: Str) -> Seen<Stamp> { Seen.of(detail(viewer, id).stamp) }
+
+// Adds a sponsor's mentions to the reporter's draft for that day, and returns the log's id.
+pub fn drafted(reporter: TestClient, on: Str, sponsor_id: Str, times: [Str]) -> Text {
+  id = reporter.send(Server.logs.start(day(on)))
+  for time in times {
+    reporter.send(Server.logs.add_mention(id, reading(sponsor_id, time)))
+  }
+
+  id
+}
+
+pub fn handed_in(reporter: TestClient, on: Str, sponsor_id: Str, times: [Str]) -> Text {
+  id = drafted(reporter, on, sponsor_id, times)
+  reporter.send(Server.logs.hand_in(seen(reporter, id), ""))
+  id
+}
+
+pub fn accepted(reporter: TestClient, on: Str, sponsor_id: Str, times: [Str]) -> Text {
+  (id, admin) = (handed_in(reporter, on, sponsor_id, times), signed_in("admin"))
+  admin.send(Server.review.accept(seen(admin, id)))
+  id
+}
+
+// Tries each way of changing a log that has a mention, and returns the refusals.
+pub fn refusals_to_change(who: TestClient, log: LogDetail) -> List<Text> {
+  (id, entry) = (log.stamp.id, log.lines[0].entry)
+  other = reading(entry.reading.sponsor_id, "08:59")
+  [
+    refusal_of(() => who.send(Server.logs.add_mention(id, other))),
+    refusal_of(() => {
+      _ = who.send(Server.logs.change_mention(id, entry.id, Edit.of(entry.reading, other)))
+    }),
+    refusal_of(() => who.send(Server.logs.remove_mention(id, Seen.of(entry)))),
+    refusal_of(() => who.send(Server.logs.hand_in(Seen.of(log.stamp), ""))),
+    refusal_of(() => who.send(Server.logs.delete(Seen.of(log.stamp)))),
+  ]
+}
+
+pub fn refusal_of(call: fn() fails calls.CallError) -> Text {
+  call() catch error { return error.message }
+  "It wasn't refused."
+}
+
+pub fn add_tires() -> Text { add_sponsor(signed_in("admin"), "Tires", drive_time(5)) }
+
+test "nobody but its reporter can change a log, and not even they can once it's accepted"
+    with scenarios {
+  at_station(() => {
+    (ann, admin) = (joined("ann"), signed_in("admin"))
+    id = handed_in(ann, "02-22", add_tires(), ["07:00"])
+    log = detail(ann, id)
+    expect refusals_to_change(joined("bo"), log)
+      .all(it => it == "That log has been deleted, or isn't yours.")
+    expect refusals_to_change(admin, log).all(it => it.starts_with("Only its reporter"))
+    expect anonymous().send(Server.log_views.one(id)) fails e and e.kind is :signed_out
+
+    admin.send(Server.review.accept(seen(admin, id)))
+    expect refusals_to_change(ann, detail(ann, id))
+      .all(it => it == "This log has been accepted, so it can't be changed.")
+    expect detail(ann, id).lines.map(it => it.entry) == log.lines.map(it => it.entry)
+    expect detail(ann, id).allowed.is_empty()
+  })
+}
+
+test "a log that's changed after it was handed in has to be handed in again" with scenarios {
+  at_station(() => {
+    (ann, tires) = (joined("ann"), add_tires())
+    id = handed_in(ann, "02-22", tires, ["07:00", "08:00"])
+    entry = detail(ann, id).lines[0].entry
+    _ = ann.send(Server.logs.change_mention(id, entry.id, Edit.of(entry.reading, entry.reading)))
+    expect detail(ann, id).status is :handed_in
+
+    match each(0, 1, 2) {
+      0 => ann.send(Server.logs.add_mention(id, reading(tires, "09:00")))
+      1 => ann.send(Server.logs.remove_mention(id, Seen.of(entry)))
+      else => {
+        _ = ann.send(
+          Server.logs.change_mention(id, entry.id, Edit.of(entry.reading, reading(tires, "07:10")))
+        )
+      }
+    }
+
+    expect detail(ann, id).status is :draft
+  })
+}
+
+test "a reporter has one draft for a day, and a new one once that's handed in" with scenarios {
+  at_station(() => {
+    (ann, tires) = (joined("ann"), add_tires())
+    morning = drafted(ann, "02-22", tires, ["07:00"])
+    expect handed_in(ann, "02-22", tires, ["08:00"]) == morning
+    expect drafted(ann, "02-22", tires, ["16:00"]) != morning
+  })
+}
+
+test "a reporter's mistakes are refused, with a reason" with scenarios {
+  at_station(() => {
+    (ann, tires) = (joined("ann"), add_tires())
+    expect drafted(ann, each("03-02", "12-31"), tires, []) fails e
+      and e.message == "That day hasn't come yet."
+    expect drafted(ann, "02-14", tires, []) fails e
+      and e.message.contains("before the station's first week")
+    expect drafted(ann, "03-01", tires, ["09:30"]) fails e
+      and e.message.starts_with("It isn't 9:30 am yet.")
+    expect handed_in(ann, "03-01", tires, []) fails e
+      and e.message == "Add a mention before you hand this in."
+    expect drafted(ann, "03-01", "nobody", ["07:00"]) fails e
+      and e.message == "There's no such sponsor."
+    expect drafted(ann, "03-01", tires, ["07:00", "07:00:30"]) fails e
+      and e.message == "Tires is already in this log at 7:00 am."
+    expect drafted(signed_in("admin"), "03-01", tires, []) fails e and e.kind is :forbidden
+  })
+}
+
+test "a time that the clocks skipped is refused" with scenarios {
+  play(() => {
+    set_up_station(signed_in("admin"), "America/Chicago")
+    (ann, tires) = (joined("ann"), add_tires())
+    wait(14 * 24h)
+    expect drafted(ann, "03-14", tires, ["02:30"]) fails e and e.message.contains("skipped 2:30 am")
+  })
+}
+
+test "a mention is saved once, even if it's sent again after the server is killed" with scenarios {
+  at_station(() => {
+    (ann, tires) = (joined("ann"), add_tires())
+    id = drafted(ann, "02-22", tires, [])
+    same_call = ann.with_header("idempotency-key", "k1")
+    same_call.send(Server.logs.add_mention(id, reading(tires, "07:00")))
+    kill()
+    start([])
+    same_call.send(Server.logs.add_mention(id, reading(tires, "07:00")))
+    expect detail(ann, id).lines.size == 1
+  })
+}
