@@ -3,7 +3,8 @@
 import calls
 import server/backend { User }
 import server/private_rows { Private }
-import ../share/calendar { week_of }
+import ../share/calendar { Week, week_of }
+import ../share/counting { Airing }
 import ../share/log_status { Status }
 import ./roles { Role }
 import ./state { Log, State }
@@ -44,6 +45,22 @@ pub fn log(db: State, user: User, id: Str) -> FiledLog {
 fn find_log(db: State, user: User, id: Str) -> FiledLog? {
   stored = try db.logs.get(id)
   FiledLog { id, reporter_id: stored.owner, log: try read_log(user, stored) }
+}
+
+// The times in everyone's logs for a week, by sponsor. What counts depends on all of them, so this
+// reads every log, but it leaves out who read each one and all that they wrote.
+pub fn airings(db: State, week: Week, only_accepted: Bool) -> Map<Text, List<Airing>> {
+  var by_sponsor = Map<Text, List<Airing>>()
+  for stored in db.logs.all_with_key(it => it.week, week).values() {
+    contents = stored.read(private_rows.read_as(stored.owner)) else panic("that's its owner")
+    if only_accepted and contents.status is not :accepted { continue }
+    for mention in contents.mentions {
+      by_sponsor.get_or_insert(mention.sponsor_id, [])
+        .push(Airing { id: mention.id, time: mention.time })
+    }
+  }
+
+  by_sponsor
 }
 
 // ## Changing logs

@@ -3,14 +3,18 @@ import time { Date }
 import server/backend { User }
 import ../share/calendar { Minute, minute_of, week_of }
 import ../share/log_status { Status }
+import ../share/rulings { Ruling }
 import ./access { Action, FiledLog }
 import ./account
 import ./logs { Entry, entry_of, Stamp, stamp_of }
 import ./sponsors
+import ./standings { Basis }
 import ./state { State, Step }
 import ./station
 
-pub data Line { entry: Entry, sponsor: Text }
+// `ruling` is none if the week was closed without this log.
+pub data Line { entry: Entry, sponsor: Text, ruling: Ruling? }
+
 pub data HistoryLine { status: Status, by: Text, day: Date, minute: Minute, note: Text }
 
 // `lines` is in time order, and `history` has the oldest first.
@@ -39,11 +43,15 @@ export query one(user: User, db: State, id: Text) -> LogDetail {
   }
 }
 
+// A log that isn't accepted is judged as if it were, along with all the others that aren't.
 fn lines_of(db: State, filed: FiledLog) -> List<Line> {
+  basis = if filed.log.status is :accepted { Basis.accepted } else { Basis.logged }
+  by_sponsor = standings.in_week(db, week_of(filed.log.day), basis)
   in_order = filed.log.mentions.sorted_by(mention => (mention.time.instant, mention.id[..]))
   in_order.map(mention => Line {
     entry: entry_of(mention),
     sponsor: sponsors.saved(db, mention.sponsor_id).name,
+    ruling: by_sponsor.get(mention.sponsor_id)?.ruling_on(mention.id),
   })
 }
 

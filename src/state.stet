@@ -7,6 +7,7 @@ import server/saved_state
 import server/store
 import ../share/calendar { AirTime, instant_of, Week, week_of }
 import ../share/log_status { Status }
+import ../share/tally { Tally }
 import ../share/terms { Terms }
 import ./roles { Role }
 
@@ -54,6 +55,12 @@ pub LogIndexes is store.Indexes<Text, Private<Log>> {
   }
 }
 
+// What a week passes on to the next, for one sponsor.
+pub data Outcome { tally: Tally, last_counted: AirTime? }
+
+// `outcomes` is by sponsor.
+pub data ClosedWeek { by: Text, at: Moment, outcomes: Map<Text, Outcome> }
+
 pub type State {
   // By user id. Show these to others, and not email addresses.
   pub names: store.Table<Text, Name> = store.Table(),
@@ -65,6 +72,7 @@ pub type State {
 
   // By id. Each is owned by its reporter, and access.stet says who else may look inside.
   pub logs: store.Table<Text, Private<Log>, store.InMemory, LogIndexes> = store.Table(),
+  pub closed_weeks: store.Table<Week, ClosedWeek> = store.Table(),
 }
 
 pub fn State.is_open(self, week: Week) -> Bool {
@@ -92,7 +100,7 @@ pub State is saved_state.Stored {
   // This runs after every change, whichever mutation, job or sign-up made it. If a rule is broken,
   // nothing is saved. state.tests breaks each one on purpose.
   fn rules(before: State, after: State, edit tx: saved_state.Tx) {
-    State { names, station, sponsors, promises, logs } = after
+    State { names, station, sponsors, promises, logs, closed_weeks: _ } = after
     is_coordinator = tx.role >= Role.coordinator.rank()
 
     only_own_name = names.all_changes(before.names, (member_id, _, _) => member_id == tx.user_id)

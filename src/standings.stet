@@ -1,0 +1,86 @@
+// Where each sponsor stands in a week: which mentions count, and what's still owed.
+import ../share/calendar { AirTime, Week }
+import ../share/counting { Airing, Verdict }
+import ../share/rulings { Ruling }
+import ../share/tally { Tally }
+import ../share/terms { Terms }
+import ./access
+import ./sponsors
+import ./state { Outcome, State }
+import ./station
+
+// A week's result goes by the accepted logs. Its forecast goes by all of them.
+pub type Basis = accepted | logged
+
+pub data Judged { airing: Airing, verdict: Verdict }
+
+// `judged` is in time order, and `terms` is none if the sponsor's first promise hadn't begun.
+pub data Standing { terms: Terms?, judged: List<Judged>, tally: Tally, last_counted: AirTime? }
+
+pub fn Standing.ruling_on(self, mention_id: Str) -> Ruling? {
+  found = try @judged.first_where(it => it.airing.id == mention_id)
+  rulings.explain(found.verdict, found.airing.time, @terms)
+}
+
+// By sponsor, leaving out those with nothing owed and nothing read. Nothing is saved about an open
+// week, so this works forward from the last one that was closed. A shortfall is thus on the next
+// week's list straight away, and follows any log that's accepted late.
+pub fn in_week(db: State, week: Week, basis: Basis) -> Map<Text, Standing> {
+  start = min(week, station.saved(db).first_open_week)
+  var previous = db.closed_weeks.get(start - 1)?.outcomes else Map()
+  for open_week in start..week {
+    previous = outcomes_of(judge_week(db, open_week, basis, previous))
+  }
+
+  judge_week(db, week, if db.is_open(week) { basis } else { :accepted }, previous)
+}
+
+pub fn outcomes_of(standings: Map<Text, Standing>) -> Map<Text, Outcome> {
+  var outcomes = Map<Text, Outcome>()
+  for id, standing in standings {
+    outcomes[id] = Outcome { tally: standing.tally, last_counted: standing.last_counted }
+  }
+
+  outcomes
+}
+
+fn judge_week(
+  db: State,
+  week: Week,
+  basis: Basis,
+  previous: Map<Text, Outcome>,
+) -> Map<Text, Standing> {
+  airings = access.airings(db, week, only_accepted: basis is :accepted)
+  var standings = Map<Text, Standing>()
+  for id in db.sponsors.all().keys() {
+    standing =
+      standing_from(sponsors.terms_in(db, id, week), airings.get(id) else [], previous.get(id))
+    if standing.tally.owed() > 0 or not standing.judged.is_empty() { standings[id] = standing }
+  }
+
+  standings
+}
+
+fn standing_from(terms: Terms?, airings: [Airing], previous: Outcome?) -> Standing {
+  claim result.tally.promised == (terms?.per_week else 0)
+  claim result.tally.carried_in
+    == if previous is some(last_week) { last_week.tally.shortfall() } else { 0 }
+  claim result.tally.counted == result.judged.count(it => it.verdict is :counted)
+
+  promised = terms?.per_week else 0
+  carried_in = previous.map(last_week => last_week.tally.shortfall()) else 0
+  in_order = counting.in_time_order(airings)
+  verdicts = if terms is some(standing) and promised + carried_in > 0 {
+    counting.judge(in_order.map(airing => airing.time), standing, previous?.last_counted)
+  } else {
+    List.filled(in_order.size, Verdict.no_promise)
+  }
+
+  judged = List.filled_by(in_order.size, i => Judged { airing: in_order[i], verdict: verdicts[i] })
+  Standing {
+    terms,
+    tally: Tally { promised, carried_in, counted: judged.count(it => it.verdict is :counted) },
+    last_counted: judged.last_where(it => it.verdict is :counted)?.airing.time,
+    judged,
+  }
+}

@@ -1,0 +1,144 @@
+import server/private_rows { Private }
+import server/scenarios { TestClient, wait }
+import ../share/log_status { Status }
+import ../share/terms { drive_time, span }
+import ./account { joined, signed_in }
+import ./logs { accepted, add_tires, detail, drafted, handed_in, seen }
+import ./main { play }
+import ./sponsors { add_sponsor }
+import ./state { Log, Mention, Promise, Sponsor, Station }
+import ./station { at_station, march_1, set_up_station }
+import ./review
+
+fn labels(viewer: TestClient, log_id: Str) -> List<Text> {
+  detail(viewer, log_id).lines.map(line => line.ruling?.label else "Left out")
+}
+
+test "mentions are judged in time order across reporters, whoever logged theirs first"
+    with scenarios {
+  at_station(() => {
+    (ann, bo, tires) = (joined("ann"), joined("bo"), add_tires())
+    anns = accepted(ann, "02-22", tires, ["07:40", "07:10"])
+    expect labels(ann, anns) == ["Counts", "Counts"]
+
+    // Bo's earlier mention only displaces Ann's once it's accepted.
+    bos = handed_in(bo, "02-22", tires, ["07:00", "07:50"])
+    expect labels(bo, bos) == ["Counts", "Too soon"] and labels(ann, anns) == ["Counts", "Counts"]
+    admin = signed_in("admin")
+    admin.send(Server.review.accept(seen(admin, bos)))
+    expect labels(ann, anns) == ["Too soon", "Counts"]
+    expect detail(ann, anns).lines[0].ruling?.reason
+      == "Only 10 min after the one that counted at 7:00 am. They need 30 min between mentions."
+  })
+}
+
+test "one sponsor's mention doesn't hold up another's, and one with no promise isn't owed"
+    with scenarios {
+  at_station(() => {
+    (ann, admin) = (joined("ann"), signed_in("admin"))
+    _ = drafted(ann, "02-22", add_tires(), ["07:00"])
+    _ = drafted(ann, "02-22", add_sponsor(admin, "Bagels", drive_time(1)), ["07:01"])
+    _ = drafted(ann, "02-22", add_sponsor(admin, "Paused", drive_time(0)), ["07:02"])
+    id = drafted(ann, "02-22", add_sponsor(admin, "Later", drive_time(1), week: march_1), ["07:03"])
+    expect labels(ann, id) == ["Counts", "Counts", "Not owed", "Not owed"]
+  })
+}
+
+fn around_the_clock(gap: Int) -> Terms {
+  Terms {
+    per_week: 2,
+    days: calendar.Weekday.all.map(it => it),
+    hours: [span("00:00", "00:00")],
+    gap,
+  }
+}
+
+test "the gap is in real minutes on the night that the clocks go forward" with scenarios {
+  play(() => {
+    set_up_station(signed_in("admin"), "America/Chicago")
+    tires = add_sponsor(signed_in("admin"), "Tires", around_the_clock(60))
+    ann = joined("ann")
+    wait(14 * 24h)
+    id = drafted(ann, "03-14", tires, ["01:50", "03:10", "03:50"])
+    expect labels(ann, id) == ["Counts", "Too soon", "Counts"]
+  })
+}
+
+test "Sunday night's mention holds up Monday's" with scenarios {
+  at_station(() => {
+    (ann, tires) = (joined("ann"), add_sponsor(signed_in("admin"), "Tires", around_the_clock(60)))
+    _ = drafted(ann, "02-28", tires, ["23:45"])
+    expect detail(ann, drafted(ann, "03-01", tires, ["00:15"])).lines[0].ruling?.reason
+      == "Only 30 min after the one that counted at 11:45 pm on Sunday. They need 1 h between mentions."
+  })
+}
+
+// ## Against a plain model
+
+type ThirdOfAnHour = Int where 0 <= it < 9
+type DayOfThreeWeeks = Int where 0 <= it < 21
+type SmallNumber = Int where 1 <= it <= 6
+
+// A mention from 8:00 to 10:40, so that many are close together, and some are after hours.
+data Read { day: DayOfThreeWeeks, step: ThirdOfAnHour, is_accepted: Bool }
+
+fn Read.minute(self) -> Int { 8 * 60 + @step * 20 }
+
+fn station_with(reads: [Read], per_week: Int) -> State {
+  var db = State {
+    station: Station { name: "KTRF", zone: "UTC", first_week: march_1, first_open_week: march_1 },
+  }
+
+  db.sponsors.insert("tires", Sponsor { name: "Tires", script: "" })
+  db.promises.insert(("tires", march_1), Promise { terms: drive_time(per_week) })
+  for i, read in reads {
+    day = calendar.monday_of(march_1).plus_days(read.day) else never
+    time = AirTime { day, minute: read.minute(), instant: day.day_number() * 1440 + read.minute() }
+    status = if read.is_accepted { Status.accepted } else { Status.handed_in }
+    mentions: List<Mention> = [Mention { id: "{i}", sponsor_id: "tires", time }]
+    db.logs.insert("{i}", Private("reporter {i % 3}", Log { day, status, mentions }))
+  }
+
+  db
+}
+
+// Lives through the three weeks, with a queue of the mentions that are owed, each marked with the
+// week that promised it. Returns how many counted in each week, and how many it was handed.
+fn lived_through(reads: [Read], per_week: Int) -> List<(Int, Int)> {
+  var owed = List<Int>(), weeks = List<(Int, Int)>()
+  for week in 0..3 {
+    owed.retain(promised_in => promised_in == week - 1)
+    carried_in = owed.size
+    owed.grow_by(per_week, week)
+    var counted = 0
+    for day in week * 7..week * 7 + 5 {
+      var clear_at = 0
+      for minute in 6 * 60..10 * 60 {
+        if minute < clear_at or not reads.any(it => it.day == day and it.minute() == minute) {
+          continue
+        }
+
+        (counted, clear_at) = (counted + 1, minute + 30)
+        if not owed.is_empty() { _ = owed.remove(0) }
+      }
+    }
+
+    weeks.push((counted, carried_in))
+  }
+
+  weeks
+}
+
+test "three weeks' figures match a plain model" (
+  reads: List<Read>,
+  per_week: SmallNumber,
+  basis: Basis,
+) {
+  db = station_with(reads, per_week)
+  figures = [0, 1, 2].map(week => {
+    tally = in_week(db, march_1 + week, basis).get("tires")?.tally else never
+    (Int(tally.counted), Int(tally.carried_in))
+  })
+
+  expect figures == lived_through(reads.filter(it => it.is_accepted or basis is :logged), per_week)
+}
