@@ -6,6 +6,12 @@ import ./terms { Terms }
 // As in "Mar 1".
 pub fn month_and_day(day: Date) -> Text { "{time.month_names[day.month - 1][..3]} {day.day}" }
 
+// As in "Mon, Mar 1".
+pub fn short_day(day: Date) -> Text { "{calendar.weekday_of(day).short}, {month_and_day(day)}" }
+
+// As in "Monday, Mar 1".
+pub fn long_day(day: Date) -> Text { "{calendar.weekday_of(day).long}, {month_and_day(day)}" }
+
 // As in "Mar 1 – Mar 7, 2027".
 pub fn week_dates(week: Week) -> Text {
   (monday, sunday) = (calendar.monday_of(week), calendar.day_in(week, :sunday))

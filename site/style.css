@@ -47,3 +47,24 @@ fieldset.hours input { width: auto }
 .sign-in-again > .row { order: -1 }
 .sign-in-again::backdrop { background: var(--background) }
 fieldset[name=code] { display: contents }
+
+/* A log. */
+.log { display: grid; grid-template-columns: minmax(0, 1fr) 19rem; gap: 2rem; align-items: start }
+.log h2 { font-size: 1rem }
+.mentions > li { flex-wrap: nowrap; align-items: center }
+.mentions time { flex: 0 0 4.8rem; font-weight: 600; font-variant-numeric: tabular-nums; text-align: end; white-space: nowrap }
+.mentions .what { flex: 1; min-width: 0; overflow-wrap: anywhere }
+.mentions .badge, .mentions .row { flex: none }
+.mentions .row { --gap: 0; flex-wrap: nowrap }
+.add-mention { display: flex; flex-wrap: wrap; align-items: end; gap: 0.75rem; padding: 1rem; border-radius: var(--radius); background: var(--muted) }
+.add-mention > :nth-child(2) { flex: 1 1 12rem }
+.add-mention > .form-error { flex-basis: 100% }
+.delete-log { place-self: start; color: var(--muted-foreground) }
+.history { display: grid; gap: 0.9rem; margin: 0; padding: 0; list-style: none }
+.history li { padding-inline-start: 0.8rem; border-inline-start: 2px solid var(--border) }
+.history small { display: block; color: var(--muted-foreground) }
+.history q { display: block; margin-top: 0.2rem; overflow-wrap: anywhere; white-space: pre-line }
+
+@media (width < 64rem) {
+  .log { grid-template-columns: minmax(0, 1fr) }
+}

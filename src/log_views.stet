@@ -8,12 +8,15 @@ import ./access { Action, FiledLog }
 import ./account
 import ./logs { Entry, entry_of, Stamp, stamp_of }
 import ./sponsors
-import ./standings { Basis }
+import ./standings { Basis, Standing }
 import ./state { State, Step }
 import ./station
 
 // `ruling` is none if the week was closed without this log.
 pub data Line { entry: Entry, sponsor: Text, ruling: Ruling? }
+
+// A sponsor that a mention could be for.
+pub data Choice { key id: Text, name: Text, is_owed: Bool }
 
 pub data HistoryLine { status: Status, by: Text, day: Date, minute: Minute, note: Text }
 
@@ -24,6 +27,7 @@ pub data LogDetail {
   reporter: Text,
   status: Status,
   lines: List<Line>,
+  choices: List<Choice>,
   history: List<HistoryLine>,
   allowed: List<Action>,
   is_week_closed: Bool,
@@ -31,22 +35,28 @@ pub data LogDetail {
 
 export query one(user: User, db: State, id: Text) -> LogDetail {
   filed = access.log(db, user, id)
+
+  // A log that isn't accepted is judged as if it were, along with all the others that aren't.
+  basis = if filed.log.status is :accepted { Basis.accepted } else { Basis.logged }
+  by_sponsor = standings.in_week(db, week_of(filed.log.day), basis)
   LogDetail {
     stamp: stamp_of(filed),
     day: filed.log.day,
     reporter: account.name_of(db, filed.reporter_id),
     status: filed.log.status,
-    lines: lines_of(db, filed),
+    lines: lines_of(db, filed, by_sponsor),
+    choices: sponsors.by_name(db).map(((sponsor_id, sponsor)) => Choice {
+      id: sponsor_id,
+      name: sponsor.name,
+      is_owed: (by_sponsor.get(sponsor_id)?.tally.owed() else 0) > 0,
+    }),
     history: filed.log.history.map(step => history_line(db, step)),
     allowed: access.allowed(db, user, filed),
     is_week_closed: not db.is_open(week_of(filed.log.day)),
   }
 }
 
-// A log that isn't accepted is judged as if it were, along with all the others that aren't.
-fn lines_of(db: State, filed: FiledLog) -> List<Line> {
-  basis = if filed.log.status is :accepted { Basis.accepted } else { Basis.logged }
-  by_sponsor = standings.in_week(db, week_of(filed.log.day), basis)
+fn lines_of(db: State, filed: FiledLog, by_sponsor: Map<Text, Standing>) -> List<Line> {
   in_order = filed.log.mentions.sorted_by(mention => (mention.time.instant, mention.id[..]))
   in_order.map(mention => Line {
     entry: entry_of(mention),

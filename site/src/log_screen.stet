@@ -1,0 +1,71 @@
+// One log, for its reporter to fill in and hand in, or for a coordinator to decide on.
+import ../../share/wording
+import ../../src/log_views { HistoryLine, LogDetail }
+import ./badges { StatusBadge }
+import ./layout { BackLink, Shell }
+import ./log_actions { Decide, HandIn }
+import ./mention_lines { AddMentionForm, MentionLine }
+
+view LogScreen(id: Text) at "/logs/{id}" in Shell {
+  live log = await Server.log_views.one(id)
+
+  <title>"Log for {wording.short_day(@log.day)}"</title>
+  <BackLink href="/logs">"Logs"</BackLink>
+  <header>
+    <hgroup>
+      <h1>{wording.long_day(@log.day)} " " <StatusBadge status={@log.status}/></h1>
+      <p>{summary(@log)}</p>
+    </hgroup>
+  </header>
+  <Notice log={@log}/>
+  <div class="log">
+    <div class="stack">
+      if @log.allowed.has(:change) { <AddMentionForm log={@log}/> }
+      if @log.lines.is_empty() { <p class="empty">"There are no mentions in this log."</p> }
+      <ul class="list mentions" aria-label="Mentions">
+        for line in @log.lines key line.entry.id { <MentionLine log={@log} line={line}/> }
+      </ul>
+    </div>
+    <aside class="stack">
+      if @log.allowed.has(:change) { <HandIn log={@log}/> }
+      if @log.allowed.has(:send_back) { <Decide log={@log}/> }
+      if not @log.history.is_empty() { <History lines={@log.history}/> }
+    </aside>
+  </div>
+}
+
+fn summary(log: LogDetail) -> Text {
+  read = "{log.reporter} · {log.lines.size.with_noun("mention", "mentions")}"
+  counted = log.lines.count(line => line.ruling?.counts == true)
+  if log.status is :accepted { return "{read} · {counted} counted" }
+  if log.is_week_closed or log.lines.is_empty() { read } else { "{read} · {counted} should count" }
+}
+
+view Notice(log: LogDetail) {
+  if log.is_week_closed and log.status is not :accepted {
+    <p class="alert warning">
+      "The week was closed before this log was accepted, so nothing in it counts."
+    </p>
+  } else if log.is_week_closed {
+    <p class="alert">"The week has been closed, so this log is final."</p>
+  } else if log.status is :returned and log.history.last() is some(step) {
+    <p class="alert danger">"{step.by} returned this log: “{step.note}”"</p>
+  } else if log.status is :draft and not log.history.is_empty() {
+    <p class="alert warning">
+      "This log has changed since it was handed in, so it has to be handed in again."
+    </p>
+  }
+}
+
+view History(lines: List<HistoryLine>) {
+  <h2>"History"</h2>
+  <ol class="history">
+    for i, line in lines.reversed() key i {
+      <li>
+        <span>"{line.status.label} by {line.by}"</span>
+        <small>"{wording.short_day(line.day)}, {wording.clock(line.minute)}"</small>
+        if not line.note.is_blank() { <q>{line.note}</q> }
+      </li>
+    }
+  </ol>
+}
