@@ -11,6 +11,7 @@
 
 .shell > header.dark { background: var(--night) }
 .brand svg, .porch svg { color: var(--lamp) }
+nav .count { margin-inline-start: auto; min-width: 1.3rem; padding-inline: 0.35rem; border-radius: 1rem; background: var(--lamp); color: var(--night); font-size: 0.75rem; font-weight: 700; line-height: 1.3rem; text-align: center }
 .me { flex-wrap: nowrap; justify-content: space-between }
 .me a { display: flex; align-items: center; gap: 0.6rem; min-width: 0; color: inherit; text-decoration: none }
 .me small { display: block; color: var(--muted-foreground); text-transform: capitalize }
@@ -47,6 +48,14 @@ fieldset.hours input { width: auto }
 .sign-in-again > .row { order: -1 }
 .sign-in-again::backdrop { background: var(--background) }
 fieldset[name=code] { display: contents }
+
+/* Lists of logs. */
+.log-cards { display: grid; grid-template-columns: repeat(auto-fill, minmax(15rem, 1fr)); gap: 0.75rem; padding: 0; list-style: none }
+.log-cards:empty { display: none }
+.log-cards li { margin: 0 }
+.log-cards a { display: grid; grid-template-columns: 1fr auto; gap: 0.2rem 0.5rem; height: 100%; padding: 0.9rem 1rem; color: inherit; text-decoration: none }
+.log-cards a:hover { border-color: var(--primary) }
+.log-cards a > :nth-child(n + 3) { grid-column: 1 / -1 }
 
 /* A log. */
 .log { display: grid; grid-template-columns: minmax(0, 1fr) 19rem; gap: 2rem; align-items: start }

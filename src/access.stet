@@ -37,6 +37,10 @@ pub fn own_logs(db: State, user: User) -> List<FiledLog> {
   logs(db, user, db.logs.all_with_key(it => it.reporter, user.id).keys())
 }
 
+pub fn logs_in_week(db: State, user: User, week: Week) -> List<FiledLog> {
+  logs(db, user, db.logs.all_with_key(it => it.week, week).keys())
+}
+
 // Someone else's log gets the same answer as one that doesn't exist.
 pub fn log(db: State, user: User, id: Str) -> FiledLog {
   find_log(db, user, id) else fail calls.not_found("That log has been deleted, or isn't yours.")

@@ -54,6 +54,7 @@ fn set_up_users(name: Str) -> Customer {
     staff: [copy admin, copy clerk],  // They may see every user's data.
     staff_only: [
       "/_calls/people/*",
+      "/_calls/closing/*",
       "/_calls/review/*",
       "/_calls/sponsors/*",
       "/_calls/station/* except /_calls/station/settings /_calls/station/today",

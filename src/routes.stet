@@ -4,6 +4,8 @@ import server/http
 import ./account
 import ./account_mail
 import ./station
+import ./closing
+import ./log_lists
 import ./log_views
 import ./logs
 import ./people
@@ -23,6 +25,8 @@ pub fn config() -> http.Config {
 pub fn add(edit router: backend.Router) {
   account.add_routes(edit router)
   station.add_routes(edit router)
+  closing.add_routes(edit router)
+  log_lists.add_routes(edit router)
   log_views.add_routes(edit router)
   logs.add_routes(edit router)
   people.add_routes(edit router)

@@ -1,6 +1,7 @@
 // What the server saves, and the rules that every change has to follow. Rows are held in memory,
 // and each change is synced to a log on disk before the reply is sent.
 import time { Date }
+import tzdata
 import server/members
 import server/private_rows { Private }
 import server/saved_state
@@ -100,7 +101,7 @@ pub State is saved_state.Stored {
   // This runs after every change, whichever mutation, job or sign-up made it. If a rule is broken,
   // nothing is saved. state.tests breaks each one on purpose.
   fn rules(before: State, after: State, edit tx: saved_state.Tx) {
-    State { names, station, sponsors, promises, logs, closed_weeks: _ } = after
+    State { names, station, sponsors, promises, logs, closed_weeks } = after
     is_coordinator = tx.role >= Role.coordinator.rank()
 
     only_own_name = names.all_changes(before.names, (member_id, _, _) => member_id == tx.user_id)
@@ -165,6 +166,38 @@ pub State is saved_state.Stored {
       "a mention is of a sponsor, on its log's day, at a time that has come",
       only_real_mentions,
     )
+
+    // `closing` is the one week that this change may close, and then has to.
+    closing = if station?.first_open_week != before.station?.first_open_week {
+      before.station?.first_open_week
+    } else {
+      none
+    }
+
+    closed_in_order = closed_weeks.all_changes(
+      before.closed_weeks,
+      (week, old_row, _) => old_row is none and week == closing,
+    )
+      and (closing is none
+        or (closing is some(week)
+          and station?.first_open_week == week + 1
+          and closed_weeks.has(week)))
+    kept_closed_in_order = tx.keeps_rule(
+      "weeks are closed in order, once each, and their results never change",
+      closed_in_order,
+    )
+    proved require kept_closed_in_order
+
+    tx.guard_rule(
+      "a week is closed only after it has ended",
+      closing.map(week => has_ended(before, week, tx.now)) else true,
+    )
+
+    carried_once = closed_weeks.all_changes(before.closed_weeks, (week, _, row) => {
+      takes_on_shortfalls(row?.outcomes else Map(), closed_weeks.get(week - 1)?.outcomes else Map())
+    })
+
+    tx.guard_rule("a week takes on the last week's shortfalls, and nothing else", carried_once)
   }
 }
 
@@ -200,4 +233,16 @@ fn is_decision(old_log: Private<Log>?, new_log: Private<Log>?, user_id: Str) -> 
 fn is_in_open_week(db: State, stored: Private<Log>?) -> Bool {
   log = inside(stored) else return true
   db.is_open(week_of(log.day))
+}
+
+fn has_ended(db: State, week: Week, now: Moment) -> Bool {
+  zone = tzdata.load(db.station?.zone else "") else return false
+  week < week_of(zone.to_local(now).date)
+}
+
+fn takes_on_shortfalls(outcomes: Map<Text, Outcome>, previous: Map<Text, Outcome>) -> Bool {
+  (outcomes.keys() + previous.keys()).all(sponsor_id => {
+    (outcomes.get(sponsor_id)?.tally.carried_in else 0)
+      == (previous.get(sponsor_id)?.tally.shortfall() else 0)
+  })
 }

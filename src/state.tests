@@ -6,10 +6,10 @@ const this_week = 2983
 const now = calendar.monday_of(this_week).start_of_day() + 9h
 
 // Cleo is a coordinator, and everyone else is a reporter.
-fn is_allowed(user_id: Str, make_edit: fn(edit State)) -> Bool {
+fn is_allowed(user_id: Str, at: Moment = now, make_edit: fn(edit State)) -> Bool {
   before = sample_state()
   role = if user_id == "cleo" { Role.coordinator } else { Role.reporter }
-  var after = copy before, tx = saved_state.fake_tx(user_id, now, role.rank())
+  var after = copy before, tx = saved_state.fake_tx(user_id, at, role.rank())
   make_edit(edit after)
   saved_state.run_rules(before, after, edit tx)
   tx.broken_rule is none
@@ -21,7 +21,19 @@ fn sample_state() -> State {
   sample.promises.insert(("tires", this_week - 1), Promise { terms: drive_time(5) })
   for status in Status.all { sample.logs.insert(status.name, anns_log(status)) }
   sample.logs.insert("closed", anns_log(:draft, week: this_week - 1))
+  sample.closed_weeks.insert(this_week - 1, closed_with(carried_in: 0))
   sample
+}
+
+// A week that falls 2 short, if nothing is carried into it.
+fn closed_with(carried_in: Int, sponsor_id: Str = "tires") -> ClosedWeek {
+  var outcomes = Map<Text, Outcome>()
+  outcomes[sponsor_id] = Outcome {
+    tally: Tally { promised: 5, carried_in, counted: 3 },
+    last_counted: none,
+  }
+
+  ClosedWeek { by: "cleo", at: now, outcomes }
 }
 
 // A log for Monday, with one mention.
@@ -127,4 +139,46 @@ test "a mention is of a sponsor, on its log's day, at a time that has come" {
   expect not may_put("ann", "draft", Private("ann", log_at(:draft, sponsor_id: "nobody")))
   tuesday = calendar.day_in(this_week, :tuesday)
   expect not may_put("ann", "new", Private("ann", Log { ..log_at(:draft), day: tuesday }))
+}
+
+fn close(edit current: State, week: Week, row: ClosedWeek = closed_with(carried_in: 2)) {
+  current.closed_weeks.put(week, row)
+  current.station = Station { ..sample_station(), first_open_week: week + 1 }
+}
+
+const later = now + 30 * 24h
+
+test "weeks are closed in order, once each, and their results never change" {
+  expect is_allowed("cleo", later, current => close(edit current, this_week))
+  expect not is_allowed("ann", later, current => close(edit current, this_week))
+  expect not is_allowed(
+    "cleo",
+    later,
+    current => close(edit current, this_week + 1, closed_with(0)),
+  )
+  expect not is_allowed(
+    "cleo",
+    later,
+    current => current.closed_weeks.put(this_week, closed_with(2)),
+  )
+  expect not is_allowed("cleo", later, current => current.closed_weeks.remove(this_week - 1))
+  expect not is_allowed(
+    "cleo",
+    later,
+    current => current.closed_weeks.put(this_week - 1, closed_with(0, "bagels")),
+  )
+
+  moved = Station { ..sample_station(), first_open_week: this_week + each(-1, 1) }
+  expect not is_allowed("cleo", later, current => { current.station = moved })
+}
+
+test "a week is closed only after it has ended" {
+  next_monday = calendar.monday_of(this_week + 1).start_of_day()
+  expect is_allowed("cleo", next_monday, current => close(edit current, this_week))
+  expect not is_allowed("cleo", next_monday - 1s, current => close(edit current, this_week))
+}
+
+test "a week takes on the last week's shortfalls, and nothing else" {
+  wrong = each(closed_with(0), closed_with(4), closed_with(0, "bagels"), closed_with(2, "bagels"))
+  expect not is_allowed("cleo", later, current => close(edit current, this_week, wrong))
 }

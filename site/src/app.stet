@@ -5,6 +5,7 @@ import ./layout { Layout, Porch }
 import ./account_screen
 import ./home_screen
 import ./log_screen
+import ./logs_screen
 import ./people_screen
 import ./reset_screens
 import ./sign_in { SignInForm }

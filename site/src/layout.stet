@@ -5,6 +5,7 @@ import router
 import widgets/dialog
 import widgets/toasts
 import ../../src/account
+import ../../src/log_lists
 import ../../src/station
 import ./sign_in { SignInAgain }
 
@@ -42,6 +43,7 @@ pub view Porch(children: view()) {
 pub view Shell(children: view()) in Layout {
   live me = await Server.account.me()
   live settings = await Server.station.settings()
+  live to_do = await Server.log_lists.to_do()
 
   task live { await Server.follow_changes() }
 
@@ -53,8 +55,17 @@ pub view Shell(children: view()) in Layout {
       </a>
       <nav aria-label="Screens">
         <NavLink section=""><Icon name={icons.mic}/>"The list"</NavLink>
-        if @me.is_coordinator {
+        if @settings is not none {
+          <NavLink section="logs">
+            <Icon name={icons.clipboard_list}/>
+            "Logs"
+            if not @to_do.is_empty() { <span class="count">{@to_do.size}</span> }
+          </NavLink>
+        }
+        if @me.is_coordinator and @settings is not none {
           <NavLink section="sponsors"><Icon name={icons.handshake}/>"Sponsors"</NavLink>
+        }
+        if @me.is_coordinator {
           <NavLink section="people"><Icon name={icons.users}/>"People"</NavLink>
           <NavLink section="station"><Icon name={icons.settings}/>"Station"</NavLink>
         }

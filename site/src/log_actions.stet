@@ -19,7 +19,7 @@ pub view HandIn(log: LogDetail) {
     } else {
       <form
         on.submit={
-          // A coordinator's return is why they're here, so it needn't stop the press.
+          // allow(unchecked-edit): a coordinator's return is why they're here, so it needn't stop them.
           await Server.logs.hand_in(Seen.of(log.stamp), form)
           form.reset()
         }

@@ -1,5 +1,7 @@
 // One log, for its reporter to fill in and hand in, or for a coordinator to decide on.
+import icons { Icon }
 import ../../share/wording
+import ../../src/log_lists
 import ../../src/log_views { HistoryLine, LogDetail }
 import ./badges { StatusBadge }
 import ./layout { BackLink, Shell }
@@ -8,6 +10,8 @@ import ./mention_lines { AddMentionForm, MentionLine }
 
 view LogScreen(id: Text) at "/logs/{id}" in Shell {
   live log = await Server.log_views.one(id)
+  live to_do = await Server.log_lists.to_do()
+  live others = @to_do.filter(other => other.id != id)
 
   <title>"Log for {wording.short_day(@log.day)}"</title>
   <BackLink href="/logs">"Logs"</BackLink>
@@ -16,6 +20,11 @@ view LogScreen(id: Text) at "/logs/{id}" in Shell {
       <h1>{wording.long_day(@log.day)} " " <StatusBadge status={@log.status}/></h1>
       <p>{summary(@log)}</p>
     </hgroup>
+    if @others.first() is some(next) {
+      <a class="button" href="/logs/{next.id}">
+        "Next of {@others.size} waiting"<Icon name={icons.arrow_right}/>
+      </a>
+    }
   </header>
   <Notice log={@log}/>
   <div class="log">

@@ -1,0 +1,137 @@
+// The logs that are waiting for this person, and a table of all that they may see.
+import fields
+import icons { Icon }
+import router
+import time { Date }
+import extra/data_table { FilterOption }
+import ../../share/calendar { monday_of }
+import ../../share/log_status { Status }
+import ../../share/wording
+import ../../src/account
+import ../../src/log_lists { Summary }
+import ../../src/logs
+import ../../src/station { Today }
+import ./badges { StatusBadge }
+import ./layout { Shell }
+
+view LogsScreen() at "/logs" in Shell {
+  live me = await Server.account.me()
+  live today = await Server.station.today()
+  live to_do = await Server.log_lists.to_do()
+  live recent = await Server.log_lists.recent()
+
+  <title>"Logs"</title>
+  <header>
+    <h1>
+      if @me.is_coordinator { "Logs" } else { "Your logs" }
+    </h1>
+    if not @me.is_coordinator { <StartForm today={@today}/> }
+  </header>
+  <section>
+    <h2>
+      if @me.is_coordinator { "Waiting for your decision" } else { "Still to hand in" }
+    </h2>
+    if @to_do.is_empty() { <p class="muted">"Nothing is waiting for you."</p> }
+    <LogCards logs={@to_do} shows_reporter={@me.is_coordinator}/>
+  </section>
+  <section>
+    <h2>
+      if @me.is_coordinator { "Recent logs" } else { "All your logs" }
+    </h2>
+    <LogTable logs={@recent} shows_reporter={@me.is_coordinator}/>
+  </section>
+}
+
+view StartForm(today: Today) {
+  <form
+    class="row start-log"
+    on.submit={
+      id = await Server.logs.start(form)
+      router.push("/logs/{id}")
+    }
+  >
+    <div>
+      <select name="day" aria-label="Day of the log">
+        for day in monday_of(today.first_open_week).through(today.date).reversed()
+            key day.day_number() {
+          <option value="{day}">
+            if day == today.date { "Today" } else { "{wording.short_day(day)}" }
+          </option>
+        }
+      </select>
+    </div>
+    <button class="primary"><Icon name={icons.plus}/>"Start a log"</button>
+  </form>
+}
+
+pub view LogCards(logs: List<Summary>, shows_reporter: Bool) {
+  <ul class="log-cards">
+    for log in logs {
+      <li>
+        <a class="card" href="/logs/{log.id}">
+          <strong>{wording.short_day(log.day)}</strong>
+          <StatusBadge status={log.status}/>
+          if shows_reporter { <span>{log.reporter}</span> }
+          <small class="muted">
+            "{log.mention_count.with_noun("mention", "mentions")} · {times_of(log)}"
+          </small>
+        </a>
+      </li>
+    }
+  </ul>
+}
+
+fn times_of(log: Summary) -> Text {
+  (some(first), some(last)) = (log.first_minute, log.last_minute) else return "–"
+  if first == last {
+    wording.clock(first)
+  } else {
+    "{wording.clock(first)} – {wording.clock(last)}"
+  }
+}
+
+data LogRow { id: Text, day: Date, reporter: Text, times: Text, status: Status, mentions: Int }
+
+LogRow is fields.Fields
+
+pub view LogTable(logs: List<Summary>, shows_reporter: Bool) {
+  live rows = logs.map(log => LogRow {
+    id: log.id,
+    day: log.day,
+    reporter: log.reporter,
+    times: times_of(log),
+    status: log.status,
+    mentions: log.mention_count,
+  })
+
+  live columns = [
+    data_table.column("day", "Day"),
+    data_table.column("reporter", "Reporter", filter: true, hidden: not shows_reporter),
+    data_table.column("status", "Status", options: Status.all.map(it => FilterOption {
+      value: it.name,
+      label: it.label,
+    })),
+    data_table.column("times", "Times", sortable: false),
+    data_table.column("mentions", "Mentions"),
+  ]
+  live table = data_table.table(@rows, row => row.id, @columns)
+
+  <div class="stack">
+    if logs.size > 1 {
+      <div class="row">
+        if shows_reporter { <data_table.Filter table={@table} field="reporter"/> }
+        <data_table.Filter table={@table} field="status"/>
+      </div>
+    }
+    <data_table.Table table={@table} label="Logs" empty="There are no logs yet.">
+      view cell(row, field) {
+        match field {
+          "day" => <a class="row-link" href="/logs/{row.id}">{wording.short_day(row.day)}</a>
+          "status" => <StatusBadge status={row.status}/>
+          else => "{@table.cell_text(row, field)}"
+        }
+      }
+    </data_table.Table>
+    if @table.page_count > 1 { <data_table.Footer table={@table}/> }
+  </div>
+}

@@ -1,0 +1,61 @@
+// Closing a week, which makes its results final, and with them what it carries into the next.
+import calls { Seen }
+import server/backend { Now, Staff, Tx, User }
+import ../share/calendar { Week }
+import ../share/tally { Tally }
+import ../share/wording
+import ./access
+import ./logs { Stamp, stamp_of }
+import ./standings
+import ./state { ClosedWeek, State }
+import ./station
+
+// All that closing a week would settle. `left_out` has the logs with mentions that aren't accepted.
+pub data Closing { week: Week, tallies: List<Tally>, left_out: List<Stamp> }
+
+pub type Readiness = ready(Closing) | blocked(reason: Text)
+
+export query readiness(staff: Staff, db: State, now: Now, week: Week) -> Readiness {
+  readiness_of(db, User.of_staff(staff), now, week)
+}
+
+export mutation close(staff: Staff, edit db: State, edit tx: Tx, seen: Seen<Closing>) {
+  var settings = station.saved(db)
+  week = seen.value.week
+  match readiness_of(db, User.of_staff(staff), tx.now, week) {
+    :blocked(reason) => fail calls.invalid(reason)
+    :ready(closing) => seen.check_unchanged(closing)
+  }
+
+  outcomes = standings.outcomes_of(standings.in_week(db, week, :accepted))
+  db.closed_weeks.insert(week, ClosedWeek { by: staff.id, at: tx.now, outcomes })
+  settings.first_open_week += 1
+  db.station = settings
+}
+
+fn readiness_of(db: State, user: User, now: Moment, week: Week) -> Readiness {
+  today = station.today_at(station.saved(db), now)
+  if week < today.first_open_week { return :blocked("This week has already been closed.") }
+  if week >= today.this_week {
+    return :blocked("A week can be closed once its Sunday is over.")
+  }
+
+  if week > today.first_open_week {
+    return :blocked(
+      "Weeks close in order, so close {wording.week_dates(today.first_open_week)} first."
+    )
+  }
+
+  logs = access.logs_in_week(db, user, week)
+  waiting = logs.count(filed => filed.log.status is :handed_in)
+  if waiting > 0 {
+    return :blocked(
+      "Accept or return the {waiting.with_noun("log", "logs")} handed in for this week before you close it."
+    )
+  }
+
+  left_out =
+    logs.filter(filed => filed.log.status is not :accepted and not filed.log.mentions.is_empty())
+  tallies = standings.in_week(db, week, :accepted).values().map(standing => standing.tally)
+  :ready(Closing { week, tallies, left_out: left_out.map(stamp_of) })
+}

@@ -1,0 +1,119 @@
+import tasks
+import server/scenarios { kill, start, TestClient, wait }
+import ../share/terms { drive_time }
+import ./account { joined, signed_in }
+import ./logs { accepted, add_tires, detail, drafted, handed_in, refusals_to_change, seen }
+import ./people { invited }
+import ./review
+import ./sponsors { Promise }
+import ./station { at_station, march_1 }
+
+pub const feb_15: Week = march_1 - 2
+pub const feb_22: Week = march_1 - 1
+
+fn ready(coordinator: TestClient, week: Week) -> Closing {
+  :ready(closing) = coordinator.send(Server.closing.readiness(week)) else panic("it isn't ready")
+  closing
+}
+
+pub fn close_week(coordinator: TestClient, week: Week) {
+  coordinator.send(Server.closing.close(Seen.of(ready(coordinator, week))))
+}
+
+// Calls the server without asking whether the week is ready.
+fn force_close(coordinator: TestClient, week: Week) {
+  coordinator.send(Server.closing.close(Seen.of(Closing { week, tallies: [], left_out: [] })))
+}
+
+test "a shortfall goes to the next week, and what's missed again goes no further" with scenarios {
+  at_station(() => {
+    (ann, admin, tires) = (joined("ann"), signed_in("admin"), add_tires())
+    _ = accepted(ann, "02-15", tires, ["07:00", "07:10", "08:00"])
+    _ = accepted(ann, "02-22", tires, ["07:00"])
+    close_week(admin, feb_15)
+    expect ready(admin, feb_22).tallies == [Tally { promised: 5, carried_in: 3, counted: 1 }]
+    close_week(admin, feb_22)
+
+    kill()
+    start([])
+    wait(7 * 24h)
+    expect ready(admin, march_1).tallies == [Tally { promised: 5, carried_in: 5, counted: 0 }]
+  })
+}
+
+test "a week can't be closed early, out of order, twice, or with a log waiting" with scenarios {
+  at_station(() => {
+    admin = signed_in("admin")
+    id = handed_in(joined("ann"), "02-21", add_tires(), ["07:00"])
+    expect force_close(admin, each(march_1, Int.max_value())) fails e
+      and e.message.contains("once its Sunday is over")
+    expect force_close(admin, feb_22) fails e
+      and e.message.contains("close Feb 15 – Feb 21, 2027 first")
+    expect force_close(admin, feb_15) fails e
+      and e.message.starts_with("Accept or return the 1 log")
+    admin.send(Server.review.accept(seen(admin, id)))
+    expect force_close(signed_in("ann"), feb_15) fails e and e.kind is :forbidden
+    close_week(admin, feb_15)
+    expect force_close(admin, feb_15) fails e and e.message == "This week has already been closed."
+  })
+}
+
+test "a week isn't closed if its figures or its unfinished logs have changed since" with scenarios {
+  at_station(() => {
+    (ann, admin, tires) = (joined("ann"), signed_in("admin"), add_tires())
+    as_it_was = Seen.of(ready(admin, feb_15))
+    _ = if each(true, false) {
+      accepted(ann, "02-15", tires, ["07:00"])
+    } else {
+      drafted(ann, "02-15", tires, ["07:00"])
+    }
+
+    expect admin.send(Server.closing.close(as_it_was)) fails e and e.code == "changed_elsewhere"
+  })
+}
+
+test "nothing about a closed week can be changed" with scenarios {
+  at_station(() => {
+    (ann, admin, tires) = (joined("ann"), signed_in("admin"), add_tires())
+    (final, draft) =
+      (accepted(ann, "02-15", tires, ["07:00"]), drafted(ann, "02-16", tires, ["07:00"]))
+    admin.send(Server.sponsors.add_promise(tires, Promise { week: march_1, terms: drive_time(1) }))
+    close_week(admin, feb_15)
+
+    closed = "That week has been closed, so it can't be changed."
+    expect refusals_to_change(ann, detail(ann, draft)).all(it => it == closed)
+    expect detail(ann, draft).allowed.is_empty() and detail(ann, draft).lines[0].ruling is none
+    expect drafted(ann, "02-21", tires, []) fails e and e.message == closed
+    expect admin.send(Server.review.send_back(seen(admin, final), "No")) fails e
+      and e.message == closed
+
+    lowering =
+      Server.sponsors.change_promise(tires, feb_15, calls.Edit.of(drive_time(5), drive_time(1)))
+    expect admin.send(lowering) fails e and e.message == closed
+    first = Seen.of(Promise { week: feb_15, terms: drive_time(5) })
+    expect admin.send(Server.sponsors.remove_promise(tires, first)) fails e and e.message == closed
+  })
+}
+
+test "two coordinators close a week at once, and its shortfall is carried once" with scenarios {
+  at_station(() => {
+    (admin, (cleo, _), _) = (signed_in("admin"), invited("cleo", :coordinator), add_tires())
+    closing = Server.closing.close(Seen.of(ready(admin, feb_15)))
+    racers = [admin.new_call(closing), cleo.new_call(closing)]
+    simulate(only: [], () => {
+      expect tasks.map_index(2, i => racers[i].send().status()).count(it => it == 200) == 1
+      expect ready(admin, feb_22).tallies == [Tally { promised: 5, carried_in: 5, counted: 0 }]
+    })
+  })
+}
+
+test "a week is closed once, even if the server crashes or its disk fails" with scenarios {
+  at_station(() => {
+    (admin, _) = (signed_in("admin"), add_tires())
+    closing = Server.closing.close(Seen.of(ready(admin, feb_15)))
+    same_call = admin.with_header("idempotency-key", "closing")
+    _ = simulate(() => same_call.post_call(closing))
+    same_call.send(closing)
+    expect ready(admin, feb_22).tallies == [Tally { promised: 5, carried_in: 5, counted: 0 }]
+  })
+}

@@ -1,0 +1,58 @@
+import test_tabs { css }
+import server/scenarios { TestClient }
+import ./account { joined, signed_in }
+import ./logs { accepted, add_tires, drafted, handed_in, seen }
+import ./review
+import ./station { at_station }
+
+// Ann has a log of each status, and an empty draft. Bo has handed one in.
+fn ann_with_logs() -> TestClient {
+  (ann, admin, tires) = (joined("ann"), signed_in("admin"), add_tires())
+  _ = handed_in(ann, "02-25", tires, ["08:00"])
+  _ = drafted(ann, "02-24", tires, ["16:00", "07:00"])
+  admin.send(Server.review.send_back(seen(admin, handed_in(ann, "02-23", tires, ["07:00"])), "No"))
+  _ = accepted(ann, "02-22", tires, ["07:00"])
+  _ = drafted(ann, "02-26", tires, [])
+  _ = handed_in(joined("bo"), "02-22", tires, ["09:00"])
+  ann
+}
+
+test "a reporter sees their own logs, and which are still to hand in" with scenarios, test_tabs {
+  at_station(() => {
+    tab = ann_with_logs().open_tab("/logs")
+    expect tab.texts(css(".log-cards strong")) == ["Tue, Feb 23", "Wed, Feb 24"]
+    expect tab.texts(css(".log-cards small"))
+      == ["1 mention · 7:00 am", "2 mentions · 7:00 am – 4:00 pm"]
+    expect tab.texts(css("nav .count")) == ["2"]
+    expect tab.texts(css("tbody .badge")) == ["Draft", "Handed in", "Draft", "Returned", "Accepted"]
+  })
+}
+
+test "a coordinator works through the logs that are waiting, oldest first"
+    with scenarios, test_tabs {
+  at_station(() => {
+    _ = ann_with_logs()
+    tab = signed_in("admin").open_tab("/logs")
+    expect tab.texts(css(".log-cards strong")) == ["Mon, Feb 22", "Thu, Feb 25"]
+    expect tab.count(css("tbody tr")) == 6 and not tab.is_visible("Start a log")
+    tab.click(css(".log-cards a", showing: "bo"))
+    tab.click("Accept")
+    tab.click("Next of 1 waiting")
+    tab.click("Accept")
+    tab.visit("/logs")
+    expect tab.is_visible("Nothing is waiting for you.") and tab.count(css("nav .count")) == 0
+  })
+}
+
+test "a reporter starts a log for an earlier day, and deletes it" with scenarios, test_tabs {
+  at_station(() => {
+    tab = joined("ann").open_tab("/logs")
+    expect tab.is_visible("There are no logs yet.") and tab.value("Day of the log") == "2027-03-01"
+    tab.type("Day of the log", "Fri, Feb 26")
+    tab.click("Start a log")
+    expect tab.texts(css("h1")) == ["Friday, Feb 26 Draft"]
+    tab.click("Delete this log")
+    tab.click("Delete")
+    expect tab.address() == "/logs" and tab.is_visible("There are no logs yet.")
+  })
+}
