@@ -1,0 +1,157 @@
+// The rules that every change to the saved data has to follow. Those that say `keeps_rule` are
+// proved for every mutation, and all of them are checked as the server runs.
+part of state
+
+pub State is saved_state.Stored {
+  keeps_members = true
+  keeps_jobs = true
+  staff_role = Role.coordinator.rank()  // The lowest rank for an export that takes `Staff`.
+
+  // This runs after every change, whichever mutation, job or sign-up made it. If a rule is broken,
+  // nothing is saved. state.tests breaks each one on purpose.
+  fn rules(before: State, after: State, edit tx: saved_state.Tx) {
+    State { names, station, sponsors, promises, logs, closed_weeks } = after
+    is_coordinator = tx.role >= Role.coordinator.rank()
+
+    only_own_name = names.all_changes(before.names, (member_id, _, _) => member_id == tx.user_id)
+    tx.guard_rule("only a coordinator sets someone else's name", only_own_name or is_coordinator)
+
+    are_terms_untouched = station == before.station
+      and sponsors.all_changes(before.sponsors, (_, _, _) => false)
+      and promises.all_changes(before.promises, (_, _, _) => false)
+    kept_terms = tx.keeps_rule(
+      "only a coordinator changes the station, its sponsors or their promises",
+      are_terms_untouched or is_coordinator,
+    )
+    proved require kept_terms
+
+    sponsors_stay = sponsors.all_changes(before.sponsors, (_, _, sponsor) => sponsor is not none)
+    kept_sponsors_stay = tx.keeps_rule("a sponsor is never removed", sponsors_stay)
+    proved require kept_sponsors_stay
+
+    only_open_promises =
+      promises.all_changes(before.promises, ((_, week), _, _) => before.is_open(week))
+    kept_only_open_promises =
+      tx.keeps_rule("a closed week's promises never change", only_open_promises)
+    proved require kept_only_open_promises
+
+    only_own_logs = logs.all_changes(before.logs, (_, old_log, new_log) => {
+      is_own_edit(old_log, new_log, tx.user_id)
+        or (is_coordinator and is_decision(old_log, new_log, tx.user_id))
+    })
+
+    kept_only_own_logs = tx.keeps_rule(
+      "a reporter changes only their own unaccepted logs, and a coordinator only decides on others'",
+      only_own_logs,
+    )
+    proved require kept_only_own_logs
+
+    as_handed_in = logs.all_changes(before.logs, (_, old_log, new_log) => {
+      changed = inside(new_log) else return true
+      changed.status is :draft | :returned or inside(old_log)?.mentions == changed.mentions
+    })
+
+    kept_as_handed_in = tx.keeps_rule("what's accepted is what was handed in", as_handed_in)
+    proved require kept_as_handed_in
+
+    only_open_logs = logs.all_changes(before.logs, (_, old_log, new_log) => {
+      is_in_open_week(before, old_log) and is_in_open_week(before, new_log)
+    })
+
+    kept_only_open_logs = tx.keeps_rule("a closed week's logs never change", only_open_logs)
+    proved require kept_only_open_logs
+
+    only_real_mentions = logs.all_changes(before.logs, (_, old_log, new_log) => {
+      changed = inside(new_log) else return true
+      previous = inside(old_log)?.mentions else []
+      changed.mentions.all(mention => {
+        mention.time.day == changed.day
+          and sponsors.has(mention.sponsor_id)
+          and (mention.time.instant <= instant_of(tx.now) or previous.has(mention))
+      })
+    })
+
+    tx.guard_rule(
+      "a mention is of a sponsor, on its log's day, at a time that has come",
+      only_real_mentions,
+    )
+
+    // `closing` is the one week that this change may close, and then has to.
+    closing = if station?.first_open_week != before.station?.first_open_week {
+      before.station?.first_open_week
+    } else {
+      none
+    }
+
+    closed_in_order = closed_weeks.all_changes(
+      before.closed_weeks,
+      (week, old_row, _) => old_row is none and week == closing,
+    )
+      and (closing is none
+        or (closing is some(week)
+          and station?.first_open_week == week + 1
+          and closed_weeks.has(week)))
+    kept_closed_in_order = tx.keeps_rule(
+      "weeks are closed in order, once each, and their results never change",
+      closed_in_order,
+    )
+    proved require kept_closed_in_order
+
+    tx.guard_rule(
+      "a week is closed only after it has ended",
+      closing.map(week => has_ended(before, week, tx.now)) else true,
+    )
+
+    carried_once = closed_weeks.all_changes(before.closed_weeks, (week, _, row) => {
+      takes_on_shortfalls(row?.outcomes else Map(), closed_weeks.get(week - 1)?.outcomes else Map())
+    })
+
+    tx.guard_rule("a week takes on the last week's shortfalls, and nothing else", carried_once)
+  }
+}
+
+// ## The rules' helpers
+// A log is none before it's added, and after it's removed.
+
+fn inside(stored: Private<Log>?) -> Log? {
+  row = try stored
+  row.read(private_rows.read_as(row.owner))
+}
+
+fn is_own_edit(old_log: Private<Log>?, new_log: Private<Log>?, user_id: Str) -> Bool {
+  (old_status, new_status) = (inside(old_log)?.status, inside(new_log)?.status)
+  (old_log is none or old_log?.owner == user_id)
+    and (new_log is none or new_log?.owner == user_id)
+    and old_status != :accepted
+    and new_status != :accepted
+    and (new_status != :returned or old_status == :returned)
+}
+
+// A coordinator may also return a log that they accepted by mistake.
+fn is_decision(old_log: Private<Log>?, new_log: Private<Log>?, user_id: Str) -> Bool {
+  (some(previous), some(decided)) = (inside(old_log), inside(new_log)) else return false
+  old_log?.owner != user_id
+    and new_log?.owner == old_log?.owner
+    and decided.day == previous.day
+    and decided.mentions == previous.mentions
+    and (previous.status, decided.status) is (:handed_in, :accepted)
+      | (:handed_in, :returned)
+      | (:accepted, :returned)
+}
+
+fn is_in_open_week(db: State, stored: Private<Log>?) -> Bool {
+  log = inside(stored) else return true
+  db.is_open(week_of(log.day))
+}
+
+fn has_ended(db: State, week: Week, now: Moment) -> Bool {
+  zone = tzdata.load(db.station?.zone else "") else return false
+  week < week_of(zone.to_local(now).date)
+}
+
+fn takes_on_shortfalls(outcomes: Map<Text, Outcome>, previous: Map<Text, Outcome>) -> Bool {
+  (outcomes.keys() + previous.keys()).all(sponsor_id => {
+    (outcomes.get(sponsor_id)?.tally.carried_in else 0)
+      == (previous.get(sponsor_id)?.tally.shortfall() else 0)
+  })
+}
