@@ -49,6 +49,36 @@ fieldset.hours input { width: auto }
 .sign-in-again::backdrop { background: var(--background) }
 fieldset[name=code] { display: contents }
 
+/* The week's list. */
+.studio-clock { display: grid; justify-items: center; margin: 0; padding: 0.45rem 1rem; border-radius: var(--radius); background: var(--night); color: #cbd5e1 }
+.studio-clock strong { color: var(--lamp); font-size: 1.5rem; font-variant-numeric: tabular-nums; line-height: 1.15; white-space: nowrap }
+.studio-clock small { color: inherit }
+.flow > .list-heading { flex-wrap: nowrap }
+.to-do { display: flex; flex-wrap: wrap; gap: 0.5rem }
+.to-do:not(:has(a)) { display: none }
+.to-do a { display: inline-flex; align-items: center; gap: 0.5rem; padding: 0.5rem 0.9rem; border-radius: 2rem; background: color-mix(in srgb, var(--primary) 12%, transparent); color: var(--primary-text); font-weight: 500; text-decoration: none }
+.to-do a.urgent { background: color-mix(in srgb, var(--destructive) 10%, transparent); color: var(--destructive) }
+.to-do a:hover { text-decoration: underline }
+.sponsor-cards { display: grid; grid-template-columns: repeat(auto-fill, minmax(min(21rem, 100%), 1fr)); gap: 1rem; padding: 0; list-style: none }
+.sponsor-card { display: flex; flex-direction: column; gap: 0.75rem; margin: 0 }
+.sponsor-card > * { margin: 0 }
+.sponsor-card.is-clear { border-color: var(--success); box-shadow: 0 0 0 1px var(--success) }
+.sponsor-card > header { display: flex; align-items: baseline; justify-content: space-between; gap: 0.25rem 1rem }
+.sponsor-card h2 { font-size: 1.15rem; overflow-wrap: anywhere }
+.sponsor-card .cue { flex: none; font-weight: 600 }
+.sponsor-card blockquote { padding: 0; border: 0; color: var(--foreground); font: 1.15rem / 1.45 Georgia, serif; overflow-wrap: anywhere; white-space: pre-line }
+.sponsor-card .standing { display: grid; gap: 0.4rem; margin-top: auto }
+.sponsor-card .figures { display: flex; flex-wrap: wrap; align-items: center; gap: 0.25rem 0.5rem; margin: 0 }
+.sponsor-card .figures .end { margin-inline-start: auto }
+.sponsor-card > button { width: 100%; min-height: 2.75rem }
+.footnote { font-size: 0.85rem }
+
+.lamps { display: flex; gap: 2px; width: 100%; min-width: 7rem; height: 0.55rem; print-color-adjust: exact }
+.lamps i { flex: 1; border-radius: 2px; background: color-mix(in srgb, var(--foreground) 12%, transparent) }
+.lamps i.lit { background: var(--primary) }
+.lamps i.make-up { background: color-mix(in srgb, var(--lamp) 25%, transparent); box-shadow: inset 0 0 0 1px var(--lamp) }
+.lamps i.make-up.lit { background: var(--lamp) }
+
 /* Lists of logs. */
 .log-cards { display: grid; grid-template-columns: repeat(auto-fill, minmax(15rem, 1fr)); gap: 0.75rem; padding: 0; list-style: none }
 .log-cards:empty { display: none }

@@ -15,6 +15,7 @@ test "each route keeps users apart" with scenarios {
   access_test.run(with_a_sponsor, set_up_users, [
     :shared("/_calls/account/join"),
     :shared("/_calls/reset/*"),
+    :shared_reply("/_calls/on_air/list"),
     :shared("/_calls/station/settings"),
     :shared("/_calls/station/today"),
   ])

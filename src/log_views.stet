@@ -1,7 +1,7 @@
 // Logs as the page shows them, to their reporters and to coordinators.
 import time { Date }
 import server/backend { User }
-import ../share/calendar { Minute, minute_of, week_of }
+import ../share/calendar { AirTime, week_of }
 import ../share/log_status { Status }
 import ../share/rulings { Ruling }
 import ./access { Action, FiledLog }
@@ -18,7 +18,7 @@ pub data Line { entry: Entry, sponsor: Text, ruling: Ruling? }
 // A sponsor that a mention could be for.
 pub data Choice { key id: Text, name: Text, is_owed: Bool }
 
-pub data HistoryLine { status: Status, by: Text, day: Date, minute: Minute, note: Text }
+pub data HistoryLine { status: Status, by: Text, time: AirTime, note: Text }
 
 // `lines` is in time order, and `history` has the oldest first.
 pub data LogDetail {
@@ -66,12 +66,6 @@ fn lines_of(db: State, filed: FiledLog, by_sponsor: Map<Text, Standing>) -> List
 }
 
 fn history_line(db: State, step: Step) -> HistoryLine {
-  local = station.local_time(station.saved(db), step.at)
-  HistoryLine {
-    status: step.status,
-    by: account.name_of(db, step.by),
-    day: local.date,
-    minute: minute_of(local.time),
-    note: step.note,
-  }
+  time = station.air_time_at(station.saved(db), step.at)
+  HistoryLine { status: step.status, by: account.name_of(db, step.by), time, note: step.note }
 }

@@ -97,6 +97,22 @@ export mutation delete(user: User, edit db: State, seen: Seen<Stamp>) {
   db.logs.remove(filed.id)
 }
 
+// Returns the id of the log that the mention went into, and its entry there.
+pub fn add_to_draft(
+  edit db: State,
+  edit tx: Tx,
+  user: User,
+  sponsor_id: Str,
+  time: AirTime,
+) -> (Text, Entry) {
+  id = draft_for(edit db, edit tx, user, time.day)
+  var filed = access.log_to(db, user, id, :change)
+  mention = Mention { id: tx.new_id(), sponsor_id, time }
+  add(db, edit filed.log, mention)
+  save(edit db, filed)
+  (id, entry_of(mention))
+}
+
 // A reporter who has handed in the morning's log gets a new one for the afternoon.
 fn draft_for(edit db: State, edit tx: Tx, user: User, day: Date) -> Text {
   access.check_may_start_logs(user)

@@ -8,6 +8,7 @@ import ./closing
 import ./log_lists
 import ./log_views
 import ./logs
+import ./on_air
 import ./people
 import ./reset
 import ./review
@@ -29,6 +30,7 @@ pub fn add(edit router: backend.Router) {
   log_lists.add_routes(edit router)
   log_views.add_routes(edit router)
   logs.add_routes(edit router)
+  on_air.add_routes(edit router)
   people.add_routes(edit router)
   reset.add_routes(edit router)
   review.add_routes(edit router)

@@ -77,10 +77,11 @@ fn standing_from(terms: Terms?, airings: [Airing], previous: Outcome?) -> Standi
   }
 
   judged = List.filled_by(in_order.size, i => Judged { airing: in_order[i], verdict: verdicts[i] })
+  latest = judged.last_where(it => it.verdict is :counted)?.airing.time
   Standing {
     terms,
     tally: Tally { promised, carried_in, counted: judged.count(it => it.verdict is :counted) },
-    last_counted: judged.last_where(it => it.verdict is :counted)?.airing.time,
+    last_counted: if latest is none { previous?.last_counted } else { latest },
     judged,
   }
 }

@@ -3,9 +3,9 @@
 import calls { Edit }
 import time { Date }
 import tzdata
-import zone { LocalTime, Zone }
+import zone { Zone }
 import server/backend { Now, Staff, User }
-import ../share/calendar { Week, week_of }
+import ../share/calendar { AirTime, instant_of, minute_of, Week, week_of }
 import ./state { Name, State, Station }
 
 pub data Settings { name: Name, zone: Text }
@@ -23,14 +23,15 @@ pub fn zone_of(station: Station) -> Zone {
   tzdata.load(station.zone) else panic("a zone is looked up before it's saved")
 }
 
-pub fn local_time(station: Station, moment: Moment) -> LocalTime {
-  zone_of(station).to_local(moment)
+pub fn air_time_at(station: Station, moment: Moment) -> AirTime {
+  local = zone_of(station).to_local(moment)
+  AirTime { day: local.date, minute: minute_of(local.time), instant: instant_of(moment) }
 }
 
-pub fn this_week(station: Station, now: Moment) -> Week { week_of(local_time(station, now).date) }
+pub fn this_week(station: Station, now: Moment) -> Week { week_of(air_time_at(station, now).day) }
 
 pub fn today_at(station: Station, now: Moment) -> Today {
-  date = local_time(station, now).date
+  date = air_time_at(station, now).day
   Today {
     date,
     this_week: week_of(date),

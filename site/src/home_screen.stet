@@ -1,15 +1,91 @@
-// The first screen.
+// This week's list: what reporters have left to read, and what's waiting for this person.
+import icons { Icon }
+import ../../share/wording
 import ../../src/account
-import ../../src/station
+import ../../src/log_lists { Summary }
+import ../../src/on_air { WeekList }
 import ./layout { Shell }
+import ./sponsor_card { SponsorCard }
 import ./station_screen { SetUp }
 
 view HomeScreen() at "/" in Shell {
-  live settings = await Server.station.settings()
+  live me = await Server.account.me()
+  live list = await Server.on_air.list()
+  live to_do = await Server.log_lists.to_do()
 
-  if @settings is some(settings) {
-    <h1>{settings.name}</h1>
+  if @list is some(list) {
+    <title>"This week's list"</title>
+    <Heading list={list}/>
+    if @me.is_coordinator {
+      <ForCoordinator waiting={@to_do.size}/>
+    } else {
+      <ForReporter logs={@to_do}/>
+    }
+    if list.items.is_empty() {
+      <div class="empty">
+        <p>"No sponsor is owed a mention this week."</p>
+        if @me.is_coordinator {
+          <a class="button primary" href="/sponsors/new">"Add a sponsor"</a>
+        }
+      </div>
+    }
+    <ul class="sponsor-cards">
+      for item in list.items {
+        <SponsorCard item={item} today={list.now.day} may_log={not @me.is_coordinator}/>
+      }
+    </ul>
+    <p class="muted footnote">
+      "This list goes by every reporter's logs, including those that haven't been accepted yet."
+      if list.is_last_week_open {
+        " What's to be made up may change until last week is closed."
+      }
+    </p>
   } else {
     <SetUp/>
   }
+}
+
+view Heading(list: WeekList) {
+  live left = list.items.sum(item => item.tally.left())
+  live make_ups = list.items.sum(item => item.tally.lapsed())
+
+  <header class="list-heading">
+    <hgroup>
+      <h1>"This week's list"</h1>
+      <p>
+        "{wording.week_dates(list.week)} · {@left} left to read"
+        if @make_ups > 0 { ", including {@make_ups.with_noun("make-up", "make-ups")}" }
+      </p>
+    </hgroup>
+    <p class="studio-clock">
+      <strong>{wording.clock(list.now.minute)}</strong>
+      <small>{wording.short_day(list.now.day)}</small>
+    </p>
+  </header>
+}
+
+view ForReporter(logs: List<Summary>) {
+  <div class="to-do">
+    for log in logs {
+      <a href="/logs/{log.id}" class.urgent={log.status is :returned}>
+        if log.status is :returned {
+          <Icon name={icons.undo_2}/>
+          "Correct your returned log for {wording.short_day(log.day)}"
+        } else {
+          <Icon name={icons.send}/>
+          "Hand in {log.mention_count.with_noun("mention", "mentions")} for {wording.short_day(log.day)}"
+        }
+      </a>
+    }
+  </div>
+}
+
+view ForCoordinator(waiting: Int) {
+  <div class="to-do">
+    if waiting > 0 {
+      <a href="/logs">
+        <Icon name={icons.clipboard_check}/>"Decide on {waiting.with_noun("log", "logs")}"
+      </a>
+    }
+  </div>
 }

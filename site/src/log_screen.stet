@@ -72,7 +72,7 @@ view History(lines: List<HistoryLine>) {
     for i, line in lines.reversed() key i {
       <li>
         <span>"{line.status.label} by {line.by}"</span>
-        <small>"{wording.short_day(line.day)}, {wording.clock(line.minute)}"</small>
+        <small>"{wording.short_day(line.time.day)}, {wording.clock(line.time.minute)}"</small>
         if not line.note.is_blank() { <q>{line.note}</q> }
       </li>
     }

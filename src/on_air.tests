@@ -1,0 +1,148 @@
+import tasks
+import test_tabs { BrowserTab, css }
+import server/scenarios { becomes_true, TestClient, wait }
+import ../share/terms { drive_time, span }
+import ./account { joined, signed_in }
+import ./closing { close_week, feb_15, feb_22 }
+import ./logs { accepted, add_tires, detail, drafted, handed_in }
+import ./main { play }
+import ./sponsors { add_sponsor, Promise }
+import ./station { at_station, march_1, set_up_station }
+import ./log_lists
+
+fn first_item(viewer: TestClient) -> Item {
+  (viewer.send(Server.on_air.list()) else never).items[0]
+}
+
+fn add_this_week(name: Str, terms: Terms) -> Text {
+  add_sponsor(signed_in("admin"), name, terms, week: march_1)
+}
+
+test "last week's shortfall is on the list, and is settled when that week is closed"
+    with scenarios, test_tabs {
+  at_station(() => {
+    (ann, admin) = (joined("ann"), signed_in("admin"))
+    tires = add_sponsor(admin, "Tires", drive_time(5), week: feb_22)
+    _ = accepted(ann, "02-22", tires, ["07:00", "07:10", "08:00"])
+    _ = drafted(ann, "02-23", tires, ["07:00"])
+    _ = handed_in(joined("bo"), "03-01", tires, ["07:00"])
+    tab = ann.open_tab("/")
+    expect tab.texts(css(".figures > *")) == ["6 left of 7", "1 to make up", "Aim for 1 more today"]
+    expect tab.is_visible("Mar 1 – Mar 7, 2027 · 6 left to read, including 1 make-up")
+    expect [".lamps i", "i.make-up", "i.lit"].map(it => tab.count(css(it))) == [7, 2, 1]
+    expect tab.has_text(css(".footnote"), "may change until last week is closed")
+    expect tab.texts(css(".to-do a")) == ["Hand in 1 mention for Tue, Feb 23"]
+
+    // The draft is never handed in, so its mention has to be made up after all.
+    for week in [feb_15, feb_22] { close_week(admin, week) }
+    expect becomes_true(5s, () => tab.is_visible("7 left of 8") and tab.is_visible("2 to make up"))
+    expect not tab.has_text(css(".footnote"), "may change") and tab.count(css(".to-do a")) == 0
+  })
+}
+
+test "each sponsor's card says when a mention would count" with scenarios, test_tabs {
+  at_station(() => {
+    bo = joined("bo")
+    _ = drafted(bo, "03-01", add_this_week("A clear", drive_time(5)), ["08:30", "08:50"])
+    _ = drafted(bo, "03-01", add_this_week("B just read", drive_time(5)), ["08:45"])
+    _ = add_this_week("C midweek", Terms { ..drive_time(5), days: [:wednesday] })
+    _ = drafted(bo, "03-01", add_this_week("D done", drive_time(1)), ["06:00", "07:00"])
+    early = Terms { ..drive_time(4), days: [:monday], hours: [span("06:00", "09:00")] }
+    _ = add_this_week("E missed", early)
+    _ = add_this_week("F tight", Terms { ..early, hours: [span("06:00", "10:00")] })
+    _ = add_this_week("G paused", drive_time(0))
+
+    tab = joined("ann").open_tab("/")
+    expect tab.texts(css(".cue")) == [
+      "Counts now", "From 9:15 am", "From Wed 6:00 am", "Done for the week", "No hours left",
+      "Counts now",
+    ]
+    expect tab.texts(css(".figures strong"))
+      == ["4 left of 5", "4 left of 5", "5 left of 5", "0 left of 1", "4 left of 4", "4 left of 4"]
+    expect tab.texts(css(".figures .end")) == ["Aim for 2 more today"]
+    expect tab.texts(css("small.danger")) == ["There's only room for 2 more this week."]
+  })
+}
+
+test "one reporter's tap shows on another's list, and can be undone" with scenarios, test_tabs {
+  at_station(() => {
+    _ = add_this_week("Tires", drive_time(5))
+    (ann, bo) = (joined("ann").open_tab("/"), joined("bo").open_tab("/"))
+    ann.click("I just read Tires")
+    expect ann.has_text(css(".toast"), "Logged Tires at 9:00 am.")
+    expect becomes_true(3s, () => bo.is_visible("From 9:30 am") and bo.is_visible("4 left of 5"))
+    ann.click("Undo")
+    expect becomes_true(3s, () => bo.is_visible("Counts now") and bo.is_visible("5 left of 5"))
+  })
+}
+
+test "a mention that's read too soon is still logged, and the list follows the clock"
+    with scenarios, test_tabs {
+  at_station(() => {
+    _ = drafted(joined("bo"), "03-01", add_this_week("Tires", drive_time(5)), ["08:32"])
+    tab = joined("ann").open_tab("/")
+    tab.click("I just read Tires")
+    expect tab.has_text(
+      css(".toast"),
+      "It won't count. Only 28 min after the one that counted at 8:32 am.",
+    )
+    expect tab.is_visible("Hand in 1 mention for Mon, Mar 1") and tab.is_visible("From 9:02 am")
+    wait(2m)
+    expect tab.is_visible("Counts now") and tab.texts(css(".studio-clock strong")) == ["9:02 am"]
+  })
+}
+
+test "a tap is logged once, whatever the network does" with scenarios, test_tabs {
+  at_station(() => {
+    (ann, _) = (joined("ann"), add_tires())
+    tab = ann.open_tab("/")
+    tab.set_network(each(:lost_request(1), :lost_reply(1), :repeat(5s)), only: "read_now")
+    tab.click("I just read Tires")
+    wait(45s)
+    expect ann.send(Server.log_lists.recent()).map(log => log.mention_count) == [1]
+  })
+}
+
+test "three reporters tap at once, and one mention counts" with scenarios {
+  at_station(() => {
+    tires = add_this_week("Tires", drive_time(5))
+    reporters = ["ann", "bo", "cy"].map(name => joined(name))
+    simulate(only: [], () => {
+      logged = tasks.map_index(3, i => reporters[i].send(Server.on_air.read_now(tires)))
+      expect logged.count(it => it.ruling.counts) == 1
+      expect first_item(reporters[0]).tally.counted == 1
+    })
+  })
+}
+
+test "a tap goes by the station's clock" with scenarios {
+  play(() => {
+    set_up_station(signed_in("admin"), "Pacific/Honolulu")
+    (ann, tires) = (joined("ann"), add_tires())
+    logged = ann.send(Server.on_air.read_now(tires))
+    expect "{detail(ann, logged.log_id).day}" == "2027-02-28"
+      and logged.entry.reading.time.hour == 23
+    expect logged.ruling.label == "Wrong day" and logged.ruling.reason == "Their days are Mon–Fri."
+  })
+}
+
+test "a sponsor whose promise has ended is still owed their make-ups" with scenarios {
+  at_station(() => {
+    (ann, admin, tires) = (joined("ann"), signed_in("admin"), add_tires())
+    admin.send(Server.sponsors.add_promise(tires, Promise { week: march_1, terms: drive_time(0) }))
+    expect ann.send(Server.on_air.read_now(tires)).ruling.counts
+    expect first_item(ann).tally == Tally { promised: 0, carried_in: 5, counted: 1 }
+    wait(7 * 24h)
+    expect ann.send(Server.on_air.list())?.items.size == 0
+  })
+}
+
+test "a coordinator sees the list, but can't log a mention" with scenarios, test_tabs {
+  at_station(() => {
+    (admin, tires) = (signed_in("admin"), add_tires())
+    tab = admin.open_tab("/")
+    expect tab.is_visible("Counts now") and not tab.is_visible("I just read Tires")
+    expect admin.send(Server.on_air.read_now(tires)) fails e
+      and e.message == "Only reporters keep logs."
+  })
+}
