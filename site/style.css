@@ -107,3 +107,12 @@ fieldset[name=code] { display: contents }
 @media (width < 64rem) {
   .log { grid-template-columns: minmax(0, 1fr) }
 }
+
+/* A week's results. */
+h1 .badge { font-size: 0.85rem; letter-spacing: 0; vertical-align: middle }
+.closing { justify-content: space-between }
+.closing p { flex: 1 1 20rem; margin: 0 }
+
+@media print {
+  .screen-only, .to-do, .sponsor-card > button { display: none }
+}

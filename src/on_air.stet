@@ -26,8 +26,9 @@ pub data Item {
   due_today: Int,
 }
 
-// What's carried in may still change until last week has been closed.
-pub data WeekList { week: Week, now: AirTime, items: List<Item>, is_last_week_open: Bool }
+// `week_to_close` is the oldest that has ended but is still open. While there is one, what's
+// carried in may change.
+pub data WeekList { week: Week, now: AirTime, items: List<Item>, week_to_close: Week? }
 
 pub data Logged { log_id: Text, entry: Entry, ruling: Ruling }
 
@@ -39,7 +40,13 @@ export query list(_user: User, db: State, now: Now) -> WeekList? {
   by_sponsor = standings.in_week(db, week, :logged)
   items = sponsors.by_name(db)
     .filter_map(((id, sponsor)) => item_for(settings, time, id, sponsor, try by_sponsor.get(id)))
-  WeekList { week, now: time, items, is_last_week_open: db.is_open(week - 1) }
+  week_to_close = if settings.first_open_week < week {
+    some(settings.first_open_week)
+  } else {
+    none
+  }
+
+  WeekList { week, now: time, items, week_to_close }
 }
 
 // Logs a mention at this minute by the server's clock, so a reporter's own can't be wrong.

@@ -4,6 +4,7 @@ import server/http
 import ./account
 import ./account_mail
 import ./station
+import ./weeks
 import ./closing
 import ./log_lists
 import ./log_views
@@ -35,6 +36,7 @@ pub fn add(edit router: backend.Router) {
   reset.add_routes(edit router)
   review.add_routes(edit router)
   sponsors.add_routes(edit router)
+  weeks.add_routes(edit router)
   backend.add_sign_out(edit router, database)
   router.background(() => account_mail.send_codes(database))
   router.background(() => account_mail.send_links(database))

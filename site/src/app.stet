@@ -12,6 +12,7 @@ import ./sign_in { SignInForm }
 import ./sponsor_screen
 import ./sponsors_screen
 import ./station_screen
+import ./week_screen
 
 const config = site.Config {}
 

@@ -1,5 +1,6 @@
 // This week's list: what reporters have left to read, and what's waiting for this person.
 import icons { Icon }
+import ../../share/calendar { monday_of, Week }
 import ../../share/wording
 import ../../src/account
 import ../../src/log_lists { Summary }
@@ -17,7 +18,7 @@ view HomeScreen() at "/" in Shell {
     <title>"This week's list"</title>
     <Heading list={list}/>
     if @me.is_coordinator {
-      <ForCoordinator waiting={@to_do.size}/>
+      <ForCoordinator waiting={@to_do.size} to_close={list.week_to_close}/>
     } else {
       <ForReporter logs={@to_do}/>
     }
@@ -36,7 +37,7 @@ view HomeScreen() at "/" in Shell {
     </ul>
     <p class="muted footnote">
       "This list goes by every reporter's logs, including those that haven't been accepted yet."
-      if list.is_last_week_open {
+      if list.week_to_close is not none {
         " What's to be made up may change until last week is closed."
       }
     </p>
@@ -80,11 +81,16 @@ view ForReporter(logs: List<Summary>) {
   </div>
 }
 
-view ForCoordinator(waiting: Int) {
+view ForCoordinator(waiting: Int, to_close: Week?) {
   <div class="to-do">
     if waiting > 0 {
       <a href="/logs">
         <Icon name={icons.clipboard_check}/>"Decide on {waiting.with_noun("log", "logs")}"
+      </a>
+    }
+    if to_close is some(week) {
+      <a href="/weeks?of={monday_of(week)}">
+        <Icon name={icons.lock}/>"Close {wording.week_dates(week)}"
       </a>
     }
   </div>

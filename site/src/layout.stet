@@ -63,6 +63,7 @@ pub view Shell(children: view()) in Layout {
           </NavLink>
         }
         if @me.is_coordinator and @settings is not none {
+          <NavLink section="weeks"><Icon name={icons.calendar_check}/>"Weeks"</NavLink>
           <NavLink section="sponsors"><Icon name={icons.handshake}/>"Sponsors"</NavLink>
         }
         if @me.is_coordinator {

@@ -1,0 +1,82 @@
+import test_tabs { BrowserTab, css }
+import server/scenarios { TestClient }
+import ../share/terms { drive_time }
+import ./account { joined, signed_in }
+import ./closing { close_week, feb_15 }
+import ./logs { accepted, add_tires, day, drafted, handed_in, seen }
+import ./review
+import ./sponsors { add_sponsor }
+import ./station { at_station }
+
+// Tires are promised 5 a week, and fall 3 short in the first. Bagels are promised 1, and get 2.
+// Returns Ann, and the id of Tires.
+fn first_week() -> (TestClient, Text) {
+  (ann, tires) = (joined("ann"), add_tires())
+  _ = accepted(ann, "02-15", tires, ["07:00", "07:10", "08:00", "12:00"])
+  _ = accepted(ann, "02-16", add_sponsor(signed_in("admin"), "Bagels", drive_time(1)), [
+    "07:00", "08:00",
+  ])
+  (ann, tires)
+}
+
+fn result_row(tab: BrowserTab, number: Int) -> List<Text> {
+  tab.texts(css(".results tbody tr:nth-child({number}) td")).filter(text => not text.is_empty())
+}
+
+test "a coordinator reads a week's results, and closes it" with scenarios, test_tabs {
+  at_station(() => {
+    (ann, tires) = first_week()
+    _ = drafted(ann, "02-17", tires, ["07:00"])
+    tab = signed_in("admin").open_tab("/")
+    tab.click("Close Feb 15 – Feb 21, 2027")
+    expect tab.texts(css(".stats dd")) == ["6", "0", "4", "1 more than owed", "3"]
+    expect result_row(tab, 1) == ["Bagels", "1", "0", "2", "0", "Met"]
+    expect result_row(tab, 2) == ["Tires", "5", "0", "2", "2", "3 to make up"]
+    expect not tab.is_visible("Earlier")
+
+    tab.click("If all were accepted")
+    expect result_row(tab, 2) == ["Tires", "5", "0", "3", "2", "2 to make up"]
+    expect tab.is_visible(
+      "Closing carries 3 mentions into the next week. 1 draft or returned log will be left out."
+    )
+
+    tab.click("Close the week")
+    tab.click("Close it")
+    expect tab.is_visible("Closed by Admin. These results are final.")
+    expect result_row(tab, 2) == ["Tires", "5", "0", "2", "2", "3 to make up"]
+    expect not tab.is_visible("Close the week") and not tab.is_visible("If all were accepted")
+  })
+}
+
+test "the next week shows what was made up and what lapsed" with scenarios, test_tabs {
+  at_station(() => {
+    ((ann, tires), admin) = (first_week(), signed_in("admin"))
+    close_week(admin, feb_15)
+    waiting = handed_in(ann, "02-22", tires, ["07:00"])
+    tab = admin.open_tab("/weeks?of=2027-02-24")
+    expect tab.has_text(css(".alert"), "Accept or return the 1 log")
+      and not tab.is_visible("Close the week")
+
+    admin.send(Server.review.accept(seen(admin, waiting)))
+    tab.reload()
+    expect tab.texts(css(".stats dd")) == ["6", "3", "1 made up", "1", "6", "2 make-ups lapsed"]
+    expect result_row(tab, 1) == ["Bagels", "1", "0", "0", "0", "1 to make up"]
+    expect result_row(tab, 2) == ["Tires", "5", "3", "1", "0", "2 lapsed 5 to make up"]
+    expect tab.is_visible("Closing carries 6 mentions into the next week. 2 make-ups will lapse.")
+
+    tab.click("Later")
+    expect tab.texts(css(".stats dd"))
+      == ["6", "6", "Until last week is closed, this may change", "0", "12"]
+    expect result_row(tab, 2) == ["Tires", "5", "5", "0", "0", "10 left"]
+      and not tab.is_visible("Later")
+  })
+}
+
+test "a week with no sponsors says so, and one out of range isn't there" with scenarios, test_tabs {
+  at_station(() => {
+    admin = signed_in("admin")
+    expect admin.open_tab("/weeks").is_visible("No sponsor was owed a mention in this week.")
+    expect admin.send(Server.weeks.report(day(each("02-14", "03-08")), :accepted)) fails e
+      and e.kind is :not_found
+  })
+}
