@@ -59,6 +59,7 @@ fn set_up_users(name: Str) -> Customer {
       "/_calls/review/*",
       "/_calls/sponsors/*",
       "/_calls/weeks/*",
+      "/_calls/statements/*",
       "/_calls/station/* except /_calls/station/settings /_calls/station/today",
     ],
     refused: [(signed_out, "/_calls/account/me"), (clerk, only_for_admins)],

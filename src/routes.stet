@@ -3,6 +3,7 @@ import server/backend
 import server/http
 import ./account
 import ./account_mail
+import ./statements
 import ./station
 import ./weeks
 import ./closing
@@ -36,6 +37,7 @@ pub fn add(edit router: backend.Router) {
   reset.add_routes(edit router)
   review.add_routes(edit router)
   sponsors.add_routes(edit router)
+  statements.add_routes(edit router)
   weeks.add_routes(edit router)
   backend.add_sign_out(edit router, database)
   router.background(() => account_mail.send_codes(database))

@@ -10,7 +10,7 @@ import ./station { at_station }
 
 // Tires are promised 5 a week, and fall 3 short in the first. Bagels are promised 1, and get 2.
 // Returns Ann, and the id of Tires.
-fn first_week() -> (TestClient, Text) {
+pub fn first_week() -> (TestClient, Text) {
   (ann, tires) = (joined("ann"), add_tires())
   _ = accepted(ann, "02-15", tires, ["07:00", "07:10", "08:00", "12:00"])
   _ = accepted(ann, "02-16", add_sponsor(signed_in("admin"), "Bagels", drive_time(1)), [

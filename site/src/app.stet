@@ -11,6 +11,7 @@ import ./reset_screens
 import ./sign_in { SignInForm }
 import ./sponsor_screen
 import ./sponsors_screen
+import ./statement_screen
 import ./station_screen
 import ./week_screen
 

@@ -1,0 +1,67 @@
+// One sponsor's week, mention by mention: the record that a coordinator can show them.
+import time { Date }
+import server/backend { Now, Staff, User }
+import ../share/calendar { AirTime }
+import ../share/log_status { Status }
+import ../share/rulings { Ruling }
+import ../share/tally { Tally }
+import ../share/terms { Terms }
+import ./access { FiledLog }
+import ./account
+import ./sponsors
+import ./standings { Basis, Standing }
+import ./state { State }
+import ./station
+import ./weeks { Period }
+
+// `ruling` is none if the mention's log is left out, because it isn't accepted.
+pub data Aired {
+  key id: Text,
+  time: AirTime,
+  reporter: Text,
+  log_id: Text,
+  status: Status,
+  ruling: Ruling?,
+}
+
+// `mentions` is in time order.
+pub data Statement {
+  sponsor: Text,
+  period: Period,
+  terms: Terms?,
+  tally: Tally,
+  mentions: List<Aired>,
+}
+
+export query one(
+  staff: Staff,
+  db: State,
+  now: Now,
+  day: Date,
+  sponsor_id: Text,
+  basis: Basis,
+) -> Statement {
+  period = weeks.period_of(db, station.today_at(station.saved(db), now), day)
+  var by_sponsor = standings.in_week(db, period.week, basis)
+  standing = by_sponsor.swap_remove(sponsor_id)
+  mentions = access.logs_in_week(db, User.of_staff(staff), period.week)
+    .flat_map(filed => aired_in(db, filed, sponsor_id, standing))
+  Statement {
+    sponsor: sponsors.saved(db, sponsor_id).name,
+    period,
+    terms: sponsors.terms_in(db, sponsor_id, period.week),
+    tally: standing?.tally else Tally { promised: 0, carried_in: 0, counted: 0 },
+    mentions: mentions.sorted_by(aired => (aired.time.instant, aired.id[..])),
+  }
+}
+
+fn aired_in(db: State, filed: FiledLog, sponsor_id: Str, standing: Standing?) -> List<Aired> {
+  filed.log.mentions.filter(mention => mention.sponsor_id == sponsor_id).map(mention => Aired {
+    id: mention.id,
+    time: mention.time,
+    reporter: account.name_of(db, filed.reporter_id),
+    log_id: filed.id,
+    status: filed.log.status,
+    ruling: standing?.ruling_on(mention.id),
+  })
+}

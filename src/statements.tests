@@ -1,0 +1,70 @@
+import test_tabs { BrowserTab, css }
+import server/scenarios
+import ./account { joined, signed_in }
+import ./logs { accepted, handed_in }
+import ./station { at_station }
+import ./weeks { first_week }
+
+// To Ann's mentions of Tires, this adds a Saturday's from Bo, and an earlier one that's waiting.
+fn open_statement() -> BrowserTab {
+  ((_, tires), bo) = (first_week(), joined("bo"))
+  _ = accepted(bo, "02-20", tires, ["08:00"])
+  _ = handed_in(bo, "02-15", tires, ["06:40"])
+  tab = signed_in("admin").open_tab("/weeks?of=2027-02-15")
+  tab.click("Tires")
+  tab
+}
+
+test "a statement explains each mention, as accepted and as forecast" with scenarios, test_tabs {
+  at_station(() => {
+    tab = open_statement()
+    expect tab.texts(css(".stats dd")) == ["5", "0", "2", "3"]
+    expect tab.texts(css(".aired tbody td:nth-child(2)"))
+      == ["bo", "ann", "ann", "ann", "ann", "bo"]
+    expect tab.texts(css(".aired .badge"))
+      == ["Not accepted", "Counts", "Too soon", "Counts", "Outside hours", "Wrong day"]
+    expect tab.is_visible("Its log is waiting for a decision.")
+
+    tab.click("If all were accepted")
+    expect tab.texts(css(".aired .badge"))
+      == ["Should count", "Too soon", "Counts", "Counts", "Outside hours", "Wrong day"]
+    expect tab.texts(css(".stats dd")) == ["5", "0", "3", "2"]
+
+    tab.click("Mon, Feb 15, 6:40 am")
+    expect tab.is_visible("Accept")
+  })
+}
+
+fn style_of(tab: BrowserTab, selector: Str) -> Text {
+  tab.attribute(css(selector), "style") else ""
+}
+
+// The drawing runs from 5 am to 8 pm, so an hour is a fifteenth of its width.
+test "the drawing puts each mention at its time" with scenarios, test_tabs {
+  at_station(() => {
+    tab = open_statement()
+    expect tab.texts(css(".timeline b")) == ["Mon", "Tue", "Wed", "Thu", "Fri", "Sat"]
+    expect tab.texts(css(".axis span")) == ["6 am", "9 am", "12 pm", "3 pm", "6 pm"]
+    expect style_of(tab, ".axis span:first-child").contains("left: 6.67%")
+    expect style_of(tab, ".counts[aria-label='8:00 am, ann: Counts']").contains("left: 20%")
+    expect style_of(tab, "[aria-label=Saturday] .missed").contains("left: 20%")
+
+    morning = style_of(tab, "[aria-label=Tuesday] .hours:first-child")
+    expect morning.contains("left: 6.67%") and morning.contains("width: 26.67%")
+    expect [".track .hours", ".track .gap", ".track .counts", ".track .missed", ".track .dot"].map(
+      it => tab.count(css(it))
+    ) == [10, 2, 2, 3, 6]
+  })
+}
+
+test "a statement downloads as a spreadsheet" with scenarios, test_tabs {
+  at_station(() => {
+    tab = open_statement()
+    tab.click("Download")
+    file = tab.downloads()[0]
+    lines = file.text().lines()
+    expect file.name == "Tires 2027-02-15.csv" and lines.size == 7
+    expect lines[2] == "Tires,2027-02-15,7:00 am,ann,Accepted,Counts,"
+    expect lines[6] == "Tires,2027-02-20,8:00 am,bo,Accepted,Wrong day,Their days are Mon–Fri."
+  })
+}
