@@ -9,13 +9,16 @@
   --night: #101c38;
 }
 
-.shell > header.dark { background: var(--night) }
+.shell > header.dark, .shell > header.dark nav { background: var(--night) }
+.shell > header nav a { position: relative }
 .brand svg, .porch svg { color: var(--lamp) }
-nav .count { margin-inline-start: auto; min-width: 1.3rem; padding-inline: 0.35rem; border-radius: 1rem; background: var(--lamp); color: var(--night); font-size: 0.75rem; font-weight: 700; line-height: 1.3rem; text-align: center }
+nav .count { position: absolute; inset-inline-end: 0.6rem; min-width: 1.3rem; padding-inline: 0.35rem; border-radius: 1rem; background: var(--lamp); color: var(--night); font-size: 0.75rem; font-weight: 700; line-height: 1.3rem; text-align: center }
 .me { flex-wrap: nowrap; justify-content: space-between }
 .me a { display: flex; align-items: center; gap: 0.6rem; min-width: 0; color: inherit; text-decoration: none }
 .me small { display: block; color: var(--muted-foreground); text-transform: capitalize }
 .hinted { display: grid; gap: 0.3rem; align-content: start }
+.flow > .alert { max-width: none; overflow-wrap: anywhere }
+.toasts { width: min(30rem, 100vw - 2rem) }
 .short-form { max-width: 32rem }
 .long-form { width: 38rem; max-width: 100% }
 .search { max-width: 20rem }
@@ -27,6 +30,14 @@ nav .count { margin-inline-start: auto; min-width: 1.3rem; padding-inline: 0.35r
 fieldset.days { display: flex; flex-wrap: wrap; gap: 0.5rem 1rem }
 fieldset.hours { justify-items: start }
 fieldset.hours input { width: auto }
+
+@media (width >= 48rem) {
+  .shell > header nav a:is(:hover, [aria-current]) { background: rgb(255 255 255 / 12%) }
+}
+
+@media (width < 48rem) {
+  nav .count { inset: 0.2rem auto auto calc(50% + 0.5rem) }
+}
 
 /* The screens before a sign-in. */
 .porch { display: grid; min-height: 100dvh; grid-template-columns: minmax(0, 2fr) minmax(0, 3fr) }
@@ -63,7 +74,7 @@ fieldset[name=code] { display: contents }
 .sponsor-card { display: flex; flex-direction: column; gap: 0.75rem; margin: 0 }
 .sponsor-card > * { margin: 0 }
 .sponsor-card.is-clear { border-color: var(--success); box-shadow: 0 0 0 1px var(--success) }
-.sponsor-card > header { display: flex; align-items: baseline; justify-content: space-between; gap: 0.25rem 1rem }
+.sponsor-card > header { display: flex; align-items: center; justify-content: space-between; gap: 0.25rem 1rem }
 .sponsor-card h2 { font-size: 1.15rem; overflow-wrap: anywhere }
 .sponsor-card .cue { flex: none; font-weight: 600 }
 .sponsor-card blockquote { padding: 0; border: 0; color: var(--foreground); font: 1.15rem / 1.45 Georgia, serif; overflow-wrap: anywhere; white-space: pre-line }
@@ -71,7 +82,7 @@ fieldset[name=code] { display: contents }
 .sponsor-card .figures { display: flex; flex-wrap: wrap; align-items: center; gap: 0.25rem 0.5rem; margin: 0 }
 .sponsor-card .figures .end { margin-inline-start: auto }
 .sponsor-card > button { width: 100%; min-height: 2.75rem }
-.footnote { font-size: 0.85rem }
+.footnote { max-width: none; font-size: 0.85rem }
 
 .lamps { display: flex; gap: 2px; width: 100%; min-width: 7rem; height: 0.55rem; print-color-adjust: exact }
 .lamps i { flex: 1; border-radius: 2px; background: color-mix(in srgb, var(--foreground) 12%, transparent) }
@@ -90,13 +101,17 @@ fieldset[name=code] { display: contents }
 /* A log. */
 .log { display: grid; grid-template-columns: minmax(0, 1fr) 19rem; gap: 2rem; align-items: start }
 .log h2 { font-size: 1rem }
-.mentions > li { flex-wrap: nowrap; align-items: center }
-.mentions time { flex: 0 0 4.8rem; font-weight: 600; font-variant-numeric: tabular-nums; text-align: end; white-space: nowrap }
-.mentions .what { flex: 1; min-width: 0; overflow-wrap: anywhere }
-.mentions .badge, .mentions .row { flex: none }
-.mentions .row { --gap: 0; flex-wrap: nowrap }
+.log aside .card { --gap: 0.6rem }
+.log aside :is(h2, p) { margin: 0 }
+.mentions { margin: 0; padding: 0; list-style: none }
+.mentions > li { display: grid; grid-template-columns: 4.6rem minmax(0, 1fr) auto auto; align-items: center; min-height: 3rem; margin: 0; padding-block: 0.5rem; border-bottom: 1px solid var(--border) }
+.mentions time { font-weight: 600; font-variant-numeric: tabular-nums; white-space: nowrap }
+.mentions .what { padding-inline-end: 0.5rem; overflow-wrap: anywhere }
+.mentions small { grid-area: 2 / 2 / auto / -1 }
+.mentions .row { --gap: 0; grid-area: 1 / 4; flex-wrap: nowrap; margin-inline-start: 0.5rem }
 .add-mention { display: flex; flex-wrap: wrap; align-items: end; gap: 0.75rem; padding: 1rem; border-radius: var(--radius); background: var(--muted) }
 .add-mention > :nth-child(2) { flex: 1 1 12rem }
+.add-mention > button { align-self: end; margin: 0; border: 1px solid var(--input); background: var(--card) }
 .add-mention > .form-error { flex-basis: 100% }
 .delete-log { place-self: start; color: var(--muted-foreground) }
 .history { display: grid; gap: 0.9rem; margin: 0; padding: 0; list-style: none }
@@ -108,11 +123,28 @@ fieldset[name=code] { display: contents }
   .log { grid-template-columns: minmax(0, 1fr) }
 }
 
+/* People. */
+.people { display: grid; grid-template-columns: minmax(0, 1fr) 22rem; gap: 2rem; align-items: start }
+.people .list { margin: 0 }
+.people .list > li { flex-wrap: nowrap; align-items: center; gap: 0.75rem }
+.people .list > li > * { align-self: center; margin-block: 0 }
+.people .list > li > .badge:last-child { margin-inline-end: 2.75rem }
+.people .list > li > div:first-of-type { flex: 1; min-width: 0 }
+.people .badge { text-transform: capitalize }
+
+@media (width < 64rem) {
+  .people { grid-template-columns: minmax(0, 1fr) }
+}
+
 /* A week's results. */
 h1 .badge { font-size: 0.85rem; letter-spacing: 0; vertical-align: middle }
+.flow > .closing { margin-bottom: 2rem }
 .closing { justify-content: space-between }
 .closing p { flex: 1 1 20rem; margin: 0 }
 
 @media print {
-  .screen-only, .to-do, .sponsor-card > button { display: none }
+  .screen-only, .back a, .me, .to-do, .sponsor-card > button { display: none }
+  .shell > header.dark { background: none }
+  .shell > header .brand { color: var(--night) }
+  .aired td:not(.wrap) { white-space: nowrap }
 }

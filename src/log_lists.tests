@@ -37,7 +37,7 @@ test "a coordinator works through the logs that are waiting, oldest first"
     expect tab.count(css("tbody tr")) == 6 and not tab.is_visible("Start a log")
     tab.click(css(".log-cards a", showing: "bo"))
     tab.click("Accept")
-    tab.click("Next of 1 waiting")
+    tab.click("Next log (1 waiting)")
     tab.click("Accept")
     tab.visit("/logs")
     expect tab.is_visible("Nothing is waiting for you.") and tab.count(css("nav .count")) == 0

@@ -54,7 +54,11 @@ test "each sponsor's card says when a mention would count" with scenarios, test_
 
     tab = joined("ann").open_tab("/")
     expect tab.texts(css(".cue")) == [
-      "Counts now", "From 9:15 am", "From Wed 6:00 am", "Done for the week", "No hours left",
+      "Counts now",
+      "Wait until 9:15 am",
+      "Wait until Wed 6:00 am",
+      "Done for the week",
+      "No hours left",
       "Counts now",
     ]
     expect tab.texts(css(".figures strong"))
@@ -70,7 +74,10 @@ test "one reporter's tap shows on another's list, and can be undone" with scenar
     (ann, bo) = (joined("ann").open_tab("/"), joined("bo").open_tab("/"))
     ann.click("I just read Tires")
     expect ann.has_text(css(".toast"), "Logged Tires at 9:00 am.")
-    expect becomes_true(3s, () => bo.is_visible("From 9:30 am") and bo.is_visible("4 left of 5"))
+    expect becomes_true(
+      3s,
+      () => bo.is_visible("Wait until 9:30 am") and bo.is_visible("4 left of 5"),
+    )
     ann.click("Undo")
     expect becomes_true(3s, () => bo.is_visible("Counts now") and bo.is_visible("5 left of 5"))
   })
@@ -86,7 +93,8 @@ test "a mention that's read too soon is still logged, and the list follows the c
       css(".toast"),
       "It won't count. Only 28 min after the one that counted at 8:32 am.",
     )
-    expect tab.is_visible("Hand in 1 mention for Mon, Mar 1") and tab.is_visible("From 9:02 am")
+    expect tab.is_visible("Hand in 1 mention for Mon, Mar 1")
+      and tab.is_visible("Wait until 9:02 am")
     wait(2m)
     expect tab.is_visible("Counts now") and tab.texts(css(".studio-clock strong")) == ["9:02 am"]
   })

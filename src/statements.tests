@@ -1,8 +1,10 @@
 import test_tabs { BrowserTab, css }
 import server/scenarios
+import ../share/terms { drive_time }
 import ./account { joined, signed_in }
 import ./logs { accepted, handed_in }
-import ./station { at_station }
+import ./sponsors { add_sponsor }
+import ./station { at_station, march_1 }
 import ./weeks { first_week }
 
 // To Ann's mentions of Tires, this adds a Saturday's from Bo, and an earlier one that's waiting.
@@ -66,5 +68,25 @@ test "a statement downloads as a spreadsheet" with scenarios, test_tabs {
     expect file.name == "Tires 2027-02-15.csv" and lines.size == 7
     expect lines[2] == "Tires,2027-02-15,7:00 am,ann,Accepted,Counts,"
     expect lines[6] == "Tires,2027-02-20,8:00 am,bo,Accepted,Wrong day,Their days are Mon–Fri."
+
+    tab.click("If all were accepted")
+    tab.click("Download")
+    expect tab.downloads()[1].text().lines()[1]
+      == "Tires,2027-02-15,6:40 am,bo,Handed in,Should count,"
+  })
+}
+
+test "a busy sponsor's statement has every mention, and their card a plain bar"
+    with scenarios, test_tabs {
+  at_station(() => {
+    (ann, admin) = (joined("ann"), signed_in("admin"))
+    tires = add_sponsor(admin, "Tires", Terms { ..drive_time(70), gap: 1 }, week: march_1)
+    times = List.filled_by(60, minute => "07:{minute.zero_pad(2)}")
+    _ = accepted(ann, "03-01", tires, times.map(time => time[..]))
+    tab = admin.open_tab("/weeks/2027-03-01/{tires}")
+    expect tab.count(css(".aired tbody tr")) == 60
+    expect tab.texts(css(".stats dd"))[3..] == ["60", "10"]
+    tab.visit("/")
+    expect tab.attribute(css("progress"), "aria-label") == "60 of 70"
   })
 }

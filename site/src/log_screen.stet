@@ -22,7 +22,7 @@ view LogScreen(id: Text) at "/logs/{id}" in Shell {
     </hgroup>
     if @others.first() is some(next) {
       <a class="button" href="/logs/{next.id}">
-        "Next of {@others.size} waiting"<Icon name={icons.arrow_right}/>
+        "Next log ({@others.size} waiting)"<Icon name={icons.arrow_right}/>
       </a>
     }
   </header>
@@ -31,7 +31,7 @@ view LogScreen(id: Text) at "/logs/{id}" in Shell {
     <div class="stack">
       if @log.allowed.has(:change) { <AddMentionForm log={@log}/> }
       if @log.lines.is_empty() { <p class="empty">"There are no mentions in this log."</p> }
-      <ul class="list mentions" aria-label="Mentions">
+      <ul class="mentions" aria-label="Mentions">
         for line in @log.lines key line.entry.id { <MentionLine log={@log} line={line}/> }
       </ul>
     </div>

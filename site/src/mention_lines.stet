@@ -18,12 +18,10 @@ pub view MentionLine(log: LogDetail, line: Line) {
 
   <li>
     <time>{@clock}</time>
-    <div class="what">
-      <span>{line.sponsor}</span>
-      if line.ruling is some(ruling) and not ruling.counts { <small>{ruling.reason}</small> }
-    </div>
+    <span class="what">{line.sponsor}</span>
     if line.ruling is some(ruling) {
       <RulingBadge ruling={ruling} is_forecast={log.status is not :accepted}/>
+      if not ruling.counts { <small class="muted">{ruling.reason}</small> }
     }
     if log.allowed.has(:change) {
       <div class="row">

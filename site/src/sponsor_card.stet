@@ -56,8 +56,9 @@ pub view SponsorCard(item: Item, today: Date, may_log: Bool) {
 fn cue_text(cue: Cue, today: Date) -> Text {
   match cue {
     :read_now => "Counts now"
-    :wait_until(slot) if slot.weekday == weekday_of(today) => "From {wording.clock(slot.minute)}"
-    :wait_until(slot) => "From {slot.weekday.short} {wording.clock(slot.minute)}"
+    :wait_until(slot) if slot.weekday == weekday_of(today) =>
+      "Wait until {wording.clock(slot.minute)}"
+    :wait_until(slot) => "Wait until {slot.weekday.short} {wording.clock(slot.minute)}"
     :no_time_left => "No hours left"
     :done => "Done for the week"
   }

@@ -63,7 +63,7 @@ MentionRow is fields.Fields
 const columns = [
   data_table.column("when", "Read at", sortable: false),
   data_table.column("aired.reporter", "Reporter", sortable: false),
-  data_table.column("result", "Result", has_data: false),
+  data_table.column("result", "Result", cell_class: "card-top", has_data: false),
   data_table.column("why", "Why", cell_class: "wrap", has_data: false),
 ]
 
@@ -102,6 +102,11 @@ view Result(aired: Aired) {
   }
 }
 
+fn result_for(aired: Aired) -> Text {
+  ruling = aired.ruling else return "Not accepted"
+  if ruling.counts and aired.status is not :accepted { "Should count" } else { ruling.label }
+}
+
 fn reason_for(aired: Aired) -> Text {
   if aired.ruling is some(ruling) { return ruling.reason }
   match aired.status {
@@ -122,7 +127,7 @@ fn spreadsheet(statement: Statement) -> File {
       wording.clock(aired.time.minute),
       aired.reporter,
       aired.status.label,
-      aired.ruling?.label else "Not accepted",
+      result_for(aired),
       reason_for(aired),
     ]
     sheet.write_row(row)

@@ -120,7 +120,7 @@ const columns = [
   data_table.column("tally.carried_in", "Carried in"),
   data_table.column("tally.counted", "Counted"),
   data_table.column("not_counted", "Not counted"),
-  data_table.column("left", "Result"),
+  data_table.column("left", "Result", cell_class: "card-top"),
 ]
 
 view Results(results: List<SponsorResult>, period: Period, basis: Basis) {
