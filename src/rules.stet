@@ -25,6 +25,12 @@ pub State is saved_state.Stored {
     )
     proved require kept_terms
 
+    // Otherwise times that were entered by two different clocks would be compared.
+    tx.guard_rule(
+      "the time zone stays while an open week has logs",
+      station?.zone == before.station?.zone or not before.has_open_logs(),
+    )
+
     sponsors_stay = sponsors.all_changes(before.sponsors, (_, _, sponsor) => sponsor is not none)
     kept_sponsors_stay = tx.keeps_rule("a sponsor is never removed", sponsors_stay)
     proved require kept_sponsors_stay

@@ -78,6 +78,11 @@ pub type State {
   pub closed_weeks: store.Table<Week, ClosedWeek> = store.Table(),
 }
 
+pub fn State.has_open_logs(self) -> Bool {
+  @station is some(station)
+    and @logs.all_by(it => it.week).from(station.first_open_week).count() > 0
+}
+
 pub fn State.is_open(self, week: Week) -> Bool {
   @station is some(station) and week >= station.first_open_week
 }

@@ -79,6 +79,11 @@ test "only a coordinator changes the station, its sponsors or their promises" {
   })) == (who == "cleo")
 }
 
+test "the time zone stays while an open week has logs" {
+  moved = Station { ..sample_station(), zone: "America/Chicago" }
+  expect not is_allowed("cleo", current => { current.station = moved })
+}
+
 test "a sponsor is never removed" {
   expect not is_allowed("cleo", current => current.sponsors.remove("tires"))
 }

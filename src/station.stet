@@ -59,6 +59,13 @@ export mutation change(_: Staff, edit db: State, typed: Edit<Settings>) -> Setti
   station = saved(db)
   changed = typed.over(settings_of(station))
   _ = find_zone(changed.zone)
+  if changed.zone != station.zone and db.has_open_logs() {
+    fail calls.invalid(
+      "The time zone can only change while the open weeks have no logs.",
+      field: "zone",
+    )
+  }
+
   db.station = Station { ..station, name: changed.name, zone: changed.zone }
   changed
 }

@@ -1,6 +1,8 @@
 import test_tabs { css }
 import server/scenarios { TestClient, becomes_true }
 import ./account { joined, signed_in }
+import ./closing { close_week }
+import ./logs { add_tires, drafted }
 import ./main { play }
 
 // A scene starts on Monday, March 1, 2027, just after 9:00 am UTC.
@@ -46,5 +48,21 @@ test "the week goes by the station's clock, and setting up happens once" with sc
     expect "{today.date}" == "2027-02-28"
     expect today.this_week == march_1 - 1 and today.first_week == march_1 - 3
     expect set_up_station(admin) fails e and e.message == "The station has already been set up."
+  })
+}
+
+test "the time zone can be corrected, but not under a log that's still open" with scenarios {
+  at_station(() => {
+    admin = signed_in("admin")
+    (utc, chicago) = (
+      Settings { name: "KTRF 98.5", zone: "UTC" },
+      Settings { name: "KTRF", zone: "America/Chicago" },
+    )
+    _ = admin.send(Server.station.change(Edit.of(utc, chicago)))
+    _ = drafted(joined("ann"), "02-15", add_tires(), ["07:00"])
+    moving_back = Server.station.change(Edit.of(chicago, utc))
+    expect admin.send(moving_back) fails e and e.message.contains("open weeks have no logs")
+    close_week(admin, march_1 - 2)
+    expect admin.send(moving_back) == utc
   })
 }

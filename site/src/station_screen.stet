@@ -72,7 +72,7 @@ view SettingsForm(settings: Settings, zones: List<Text>) {
     }
   >
     <Field label="Station name" value={edit @draft.name} required/>
-    <Hinted label="Time zone" hint="Mentions that are already logged keep their times.">
+    <Hinted label="Time zone" hint="This can only change while the open weeks have no logs.">
       <select value={edit @draft.zone}><ZoneOptions zones={zones}/></select>
     </Hinted>
     <footer><button class="primary">"Save"</button></footer>
