@@ -29,7 +29,7 @@ pub fn read_log(user: User, stored: Private<Log>) -> Log? {
 }
 
 // Leaves out the logs that the user may not see.
-pub fn logs(db: State, user: User, ids: [Text]) -> List<FiledLog> {
+fn logs(db: State, user: User, ids: [Text]) -> List<FiledLog> {
   ids.filter_map(id => find_log(db, user, id))
 }
 
@@ -39,6 +39,10 @@ pub fn own_logs(db: State, user: User) -> List<FiledLog> {
 
 pub fn logs_in_week(db: State, user: User, week: Week) -> List<FiledLog> {
   logs(db, user, db.logs.all_with_key(it => it.week, week).keys())
+}
+
+pub fn logs_since(db: State, user: User, week: Week) -> List<FiledLog> {
+  logs(db, user, db.logs.all_by(it => it.week).from(week).keys())
 }
 
 // Someone else's log gets the same answer as one that doesn't exist.

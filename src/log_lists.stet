@@ -1,7 +1,7 @@
 // Lists of logs. A reporter gets their own, and a coordinator gets everyone's.
 import time { Date }
 import server/backend { User }
-import ../share/calendar { Minute, Week, week_of }
+import ../share/calendar { Minute }
 import ../share/log_status { Status }
 import ./access { FiledLog }
 import ./account
@@ -23,9 +23,9 @@ const closed_weeks_listed = 8
 
 // The newest is first.
 export query recent(user: User, db: State) -> List<Summary> {
-  since: Week = station.saved(db).first_open_week - closed_weeks_listed
+  since = station.saved(db).first_open_week - closed_weeks_listed
   logs = if access.is_coordinator(user) {
-    access.logs(db, user, db.logs.all_by(it => it.week).from(since).keys())
+    access.logs_since(db, user, since)
   } else {
     access.own_logs(db, user)
   }
@@ -35,21 +35,20 @@ export query recent(user: User, db: State) -> List<Summary> {
 
 // The logs that are waiting for this person to hand them in or to decide on them, oldest first.
 export query to_do(user: User, db: State) -> List<Summary> {
-  unfinished = access.own_logs(db, user).filter(filed => is_unfinished(db, filed))
-  if not access.is_coordinator(user) { return summaries(db, unfinished) }
-  handed_in =
-    access.logs(db, user, db.logs.all_with_key(it => it.status, Int(Status.handed_in)).keys())
-  summaries(
-    db,
-    unfinished + handed_in.filter(filed => access.allowed(db, user, filed).has(:accept)),
-  )
+  first_open_week = db.station?.first_open_week else return []
+  open_logs = access.logs_since(db, user, first_open_week)
+  summaries(db, open_logs.filter(filed => is_waiting_for(db, user, filed)))
 }
 
-// An empty draft has nothing in it to lose.
-fn is_unfinished(db: State, filed: FiledLog) -> Bool {
-  db.is_open(week_of(filed.log.day))
-    and (filed.log.status is :returned
-      or (filed.log.status is :draft and not filed.log.mentions.is_empty()))
+fn is_waiting_for(db: State, user: User, filed: FiledLog) -> Bool {
+  allowed = access.allowed(db, user, filed)
+  match filed.log.status {
+    // An empty draft has nothing in it to lose.
+    :draft => allowed.has(:change) and not filed.log.mentions.is_empty()
+    :returned => allowed.has(:change)
+    :handed_in => allowed.has(:accept)
+    :accepted => false
+  }
 }
 
 // The oldest is first.

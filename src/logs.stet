@@ -121,7 +121,8 @@ fn draft_for(edit db: State, edit tx: Tx, user: User, day: Date) -> Text {
   }
 
   station.check_is_open(db, week_of(day))
-  drafts = access.own_logs(db, user).filter(it => it.log.day == day and it.log.status is :draft)
+  drafts = access.logs_in_week(db, user, week_of(day))
+    .filter(it => it.reporter_id == user.id and it.log.day == day and it.log.status is :draft)
   if drafts.last() is some(draft) { return draft.id }
   id = tx.new_id()
   db.logs.insert(id, Private(user.id, Log { day }))

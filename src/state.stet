@@ -44,17 +44,12 @@ pub data Log {
   revision: Int = 1,
 }
 
-pub data LogIndexes {
-  reporter: store.Index<Text>,
-  week: store.Index<Week>,
-  status: store.Index<Int>,
-}
+pub data LogIndexes { reporter: store.Index<Text>, week: store.Index<Week> }
 
 pub LogIndexes is store.Indexes<Text, Private<Log>> {
   fn add_keys(edit self, _id: Text, stored: Private<Log>) {
     @reporter.add(stored.owner)
     @week.add(week_of(stored.read_for_index(@week).day))
-    @status.add(Int(stored.read_for_index(@status).status))
   }
 }
 
