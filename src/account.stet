@@ -11,11 +11,11 @@ pub type UserName = state.Name
 
 pub fn name_of(db: State, user_id: Str) -> Text { db.names.get(user_id) else "" }
 
-pub data Me { name: Text, role: Role, is_coordinator: Bool }
+pub data Me { name: UserName, role: Role, is_coordinator: Bool }
 
 export query me(user: User, db: State) -> Me {
   Me {
-    name: name_of(db, user.id),
+    name: db.names.get(user.id) else panic("every account has a name"),
     role: roles.with_rank(user.role),
     is_coordinator: access.is_coordinator(user),
   }

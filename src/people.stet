@@ -4,6 +4,7 @@
 //
 // Nothing here sets a password or an address, since whoever can do that can sign in as anyone, and
 // read what's private to them. People choose their own passwords, by a link that's mailed to them.
+import calls { Edit }
 import server/backend { After, Staff, Tx }
 import server/members
 import server/password_reset
@@ -47,6 +48,14 @@ export query list(staff: Staff) -> List<Person> {
     may_change: member.role < staff.role
       or (member.role == staff.role and staff.role >= Role.admin.rank() and member.id != staff.id),
   })
+}
+
+// The first admin begins as "Admin". Reporters keep the names that they were invited under, since
+// coordinators go by those to tell whose log is whose.
+export mutation rename_self(staff: Staff, edit db: State, name: Edit<UserName>) -> UserName {
+  renamed = name.over(db.names.get(staff.id) else panic("every account has a name"))
+  db.names.put(staff.id, renamed)
+  renamed
 }
 
 // Adds a member, and mails them a link. Until they've used it, inviting them again sends a new one.

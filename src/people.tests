@@ -1,4 +1,4 @@
-import test_tabs { open_tab }
+import test_tabs { css, open_tab }
 import server/scenarios { TestClient, anonymous, checkpoint }
 import ./account { mailed_code, signed_in }
 import ./main { play }
@@ -57,5 +57,20 @@ test "an admin can disable another, even the first, but not themselves" with sce
     ann.send(Server.people.set_disabled(id_of(ann, "admin"), true))
     expect first.send(Server.people.list()) fails e and e.kind is :signed_out
     expect ann.send(Server.people.set_disabled(ann_id, true)) fails e and e.kind is :forbidden
+  })
+}
+
+test "the first admin gives their real name, and a reporter can't take another's"
+    with scenarios, test_tabs {
+  play(() => {
+    tab = signed_in("admin").open_tab("/account")
+    tab.type("Your name", "Cleo Marsh")
+    tab.click("Change name")
+    expect tab.has_text(css(".me"), "Cleo Marsh")
+
+    (ann, _) = invited("ann")
+    expect not ann.open_tab("/account").is_visible("Change name")
+    expect ann.send(Server.people.rename_self(Edit.of("ann", "bo"))) fails e
+      and e.kind is :forbidden
   })
 }
