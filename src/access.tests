@@ -1,12 +1,12 @@
 import server/access_test { Customer }
-import server/scenarios { anonymous, TestClient }
+import server/scenarios { anonymous, Reply, TestClient }
 import server/two_worlds
 import ./account { joined, signed_in }
-import ./logs { accepted, add_tires, drafted, handed_in, seen }
+import ./logs { accepted, add_tires, detail, drafted, handed_in, refusals_to_change, seen }
 import ./people { invited }
+import ./review
 import ./sponsors
 import ./station { at_station }
-import ./review
 
 // This fails if a reporter can see or change what's another's, or use what's only for coordinators.
 // It finds each export by itself. What every reporter is meant to see is listed here.
@@ -34,6 +34,30 @@ test "only coordinators can tell what a member's email address is" with scenario
       () => admin.post_call(Server.people.invite("Ann", "amy@example.com", :reporter)),
     )
   })
+}
+
+// Bo's list and verdicts depend on when others read, but on nothing else in their logs.
+test "a reporter can't tell who else read a mention, or what they wrote" with scenarios {
+  set_time_limit(5m)
+  two_worlds.run(with_a_sponsor, worlds => {
+    (admin, ann, bo, cy) = (signed_in("admin"), joined("ann"), joined("bo"), joined("cy"))
+    tires = admin.send(Server.sponsors.list())[0].id
+    own_log = drafted(bo, "03-01", tires, ["07:10"])
+    _ = worlds.secretly_either(
+      owner: admin,
+      outsiders: [copy bo],
+      () => hand_in_with_note(ann, tires, "I was late."),
+      () => hand_in_with_note(cy, tires, "I misread."),
+    )
+
+    expect detail(bo, own_log).lines[0].ruling?.label == "Too soon"
+    _ = refusals_to_change(bo, detail(bo, own_log))
+  })
+}
+
+fn hand_in_with_note(reporter: TestClient, sponsor_id: Str, note: Str) -> Reply {
+  id = drafted(reporter, "03-01", sponsor_id, ["07:00"])
+  reporter.post_call(Server.logs.hand_in(seen(reporter, id), note))
 }
 
 // List what a lower role may use after `except`, so that a route that's added later is refused too.
