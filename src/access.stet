@@ -87,13 +87,13 @@ pub fn log_to(db: State, user: User, id: Str, action: Action) -> FiledLog {
     fail calls.forbidden(reason)
   }
 
-  station.check_is_open(db, week_of(filed.log.day))
+  station.check_is_open(db, filed.log.week)
   filed
 }
 
 // The page offers just these.
 pub fn allowed(db: State, user: User, filed: FiledLog) -> List<Action> {
-  if not db.is_open(week_of(filed.log.day)) { return [] }
+  if not db.is_open(filed.log.week) { return [] }
   Action.all.filter(
     action => refusal(action, is_own: filed.reporter_id == user.id, status: filed.log.status)
       is none

@@ -38,7 +38,7 @@ export query one(user: User, db: State, id: Text) -> LogDetail {
 
   // A log that isn't accepted is judged as if it were, along with all the others that aren't.
   basis = if filed.log.status is :accepted { Basis.accepted } else { Basis.logged }
-  by_sponsor = standings.in_week(db, week_of(filed.log.day), basis)
+  by_sponsor = standings.in_week(db, filed.log.week, basis)
   LogDetail {
     stamp: stamp_of(filed),
     day: filed.log.day,
@@ -52,7 +52,7 @@ export query one(user: User, db: State, id: Text) -> LogDetail {
     }),
     history: filed.log.history.map(step => history_line(db, step)),
     allowed: access.allowed(db, user, filed),
-    is_week_closed: not db.is_open(week_of(filed.log.day)),
+    is_week_closed: not db.is_open(filed.log.week),
   }
 }
 

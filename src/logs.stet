@@ -37,7 +37,12 @@ pub fn save(edit db: State, filed: FiledLog) {
 
 // Returns the id of the reporter's draft for that day, which is begun if there isn't one.
 export mutation start(user: User, edit db: State, edit tx: Tx, day: Date) -> Text {
-  draft_for(edit db, edit tx, user, day)
+  if day > station.today_at(station.saved(db), tx.now).date {
+    fail calls.invalid("That day hasn't come yet.", field: "day")
+  }
+
+  station.check_is_open(db, week_of(day))
+  find_draft(db, user, day) else file_new(edit db, edit tx, user, Log(day))
 }
 
 export mutation add_mention(user: User, edit db: State, edit tx: Tx, id: Text, reading: Reading) {
@@ -105,27 +110,31 @@ pub fn add_to_draft(
   sponsor_id: Str,
   time: AirTime,
 ) -> (Text, Entry) {
-  id = draft_for(edit db, edit tx, user, time.day)
-  var filed = access.log_to(db, user, id, :change)
   mention = Mention { id: tx.new_id(), sponsor_id, time }
-  add(db, edit filed.log, mention)
-  save(edit db, filed)
-  (id, entry_of(mention))
-}
-
-// A reporter who has handed in the morning's log gets a new one for the afternoon.
-fn draft_for(edit db: State, edit tx: Tx, user: User, day: Date) -> Text {
-  access.check_may_start_logs(user)
-  if day > station.today_at(station.saved(db), tx.now).date {
-    fail calls.invalid("That day hasn't come yet.", field: "day")
+  if find_draft(db, user, time.day) is some(id) {
+    var filed = access.log_to(db, user, id, :change)
+    add(db, edit filed.log, mention)
+    save(edit db, filed)
+    return (id, entry_of(mention))
   }
 
-  station.check_is_open(db, week_of(day))
-  drafts = access.logs_in_week(db, user, week_of(day))
-    .filter(it => it.reporter_id == user.id and it.log.day == day and it.log.status is :draft)
-  if drafts.last() is some(draft) { return draft.id }
+  var log = Log(time.day)
+  add(db, edit log, mention)
+  (file_new(edit db, edit tx, user, log), entry_of(mention))
+}
+
+// A reporter who has handed in the morning's log has no draft, and gets a new one for the
+// afternoon.
+fn find_draft(db: State, user: User, day: Date) -> Text? {
+  access.check_may_start_logs(user)
+  access.logs_in_week(db, user, week_of(day))
+    .last_where(it => it.log.day == day and it.log.status is :draft)?.id
+}
+
+fn file_new(edit db: State, edit tx: Tx, user: User, log: Log) -> Text {
+  station.check_is_open(db, log.week)
   id = tx.new_id()
-  db.logs.insert(id, Private(user.id, Log { day }))
+  db.logs.insert(id, Private(user.id, log))
   id
 }
 

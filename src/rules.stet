@@ -67,6 +67,13 @@ pub State is saved_state.Stored {
     kept_only_open_logs = tx.keeps_rule("a closed week's logs never change", only_open_logs)
     proved require kept_only_open_logs
 
+    in_right_week = logs.all_changes(before.logs, (_, _, new_log) => {
+      changed = inside(new_log) else return true
+      changed.week == week_of(changed.day)
+    })
+
+    tx.guard_rule("a log is in its day's week", in_right_week)
+
     only_real_mentions = logs.all_changes(before.logs, (_, old_log, new_log) => {
       changed = inside(new_log) else return true
       previous = inside(old_log)?.mentions else []
@@ -147,7 +154,7 @@ fn is_decision(old_log: Private<Log>?, new_log: Private<Log>?, user_id: Str) -> 
 
 fn is_in_open_week(db: State, stored: Private<Log>?) -> Bool {
   log = inside(stored) else return true
-  db.is_open(week_of(log.day))
+  db.is_open(log.week)
 }
 
 fn has_ended(db: State, week: Week, now: Moment) -> Bool {

@@ -67,6 +67,19 @@ fn standing_from(terms: Terms?, airings: [Airing], previous: Outcome?) -> Standi
     == if previous is some(last_week) { last_week.tally.shortfall() } else { 0 }
   claim result.tally.counted == result.judged.count(it => it.verdict is :counted)
 
+  // Every mention is judged once, in time order, and by the rule in counting.stet.
+  claim is_permutation(result.judged.map(it => it.airing), airings)
+  claim every i in 1..result.judged.size {
+    result.judged[i - 1].airing.time.instant <= result.judged[i].airing.time.instant
+  }
+
+  claim if terms is some(promise) and result.tally.owed() > 0 {
+    result.judged.map(it => it.verdict)
+      == counting.judge(result.judged.map(it => it.airing.time), promise, previous?.last_counted)
+  } else {
+    result.tally.counted == 0
+  }
+
   promised = terms?.per_week else 0
   carried_in = previous.map(last_week => last_week.tally.shortfall()) else 0
   in_order = counting.in_time_order(airings)

@@ -96,7 +96,7 @@ fn station_with(reads: [Read], per_week: Int) -> State {
     time = AirTime { day, minute: read.minute(), instant: day.day_number() * 1440 + read.minute() }
     status = if read.is_accepted { Status.accepted } else { Status.handed_in }
     mentions: List<Mention> = [Mention { id: "{i}", sponsor_id: "tires", time }]
-    db.logs.insert("{i}", Private("reporter {i % 3}", Log { day, status, mentions }))
+    db.logs.insert("{i}", Private("reporter {i % 3}", Log { ..Log(day), status, mentions }))
   }
 
   db

@@ -35,21 +35,25 @@ pub data Mention { id: Text, sponsor_id: Text, time: AirTime }
 // A line of a log's history: who gave it this status, and what they said.
 pub data Step { status: Status, by: Text, at: Moment, note: Note }
 
-// What one reporter read on one day. `revision` goes up with every change.
+// What one reporter read on one day. `week` is that day's, which saves the rules' proofs from the
+// calendar's arithmetic. `revision` goes up with every change.
 pub data Log {
   day: Date,
+  week: Week,
   status: Status = :draft,
   mentions: List<Mention> = [],
   history: List<Step> = [],
   revision: Int = 1,
 }
 
+pub fn Log.new(day: Date) -> Log { Log { day, week: week_of(day) } }
+
 pub data LogIndexes { reporter: store.Index<Text>, week: store.Index<Week> }
 
 pub LogIndexes is store.Indexes<Text, Private<Log>> {
   fn add_keys(edit self, _id: Text, stored: Private<Log>) {
     @reporter.add(stored.owner)
-    @week.add(week_of(stored.read_for_index(@week).day))
+    @week.add(stored.read_for_index(@week).week)
   }
 }
 

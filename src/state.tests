@@ -45,7 +45,7 @@ fn log_at(
 ) -> Log {
   day = calendar.monday_of(week)
   time = AirTime { day, minute, instant: instant_of(day.start_of_day()) + minute }
-  Log { day, status, mentions: [Mention { id: "1", sponsor_id, time }] }
+  Log { day, week, status, mentions: [Mention { id: "1", sponsor_id, time }] }
 }
 
 fn anns_log(status: Status, minute: Int = 420, week: Week = this_week) -> Private<Log> {
@@ -136,6 +136,10 @@ test "a closed week's logs never change" {
     anns_log(:draft, minute: 421, week: this_week - 1),
   )
   expect not is_allowed("ann", current => current.logs.remove("closed"))
+}
+
+test "a log is in its day's week" {
+  expect not may_put("ann", "new", Private("ann", Log { ..log_at(:draft), week: this_week + 1 }))
 }
 
 test "a mention is of a sponsor, on its log's day, at a time that has come" {

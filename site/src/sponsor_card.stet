@@ -74,6 +74,7 @@ action offer_undo(name: Text, logged: Logged) {
     "Undo",
     kind: if logged.ruling.counts { :success } else { :warning },
   ) {
+    // allow(unchecked-edit): this is the entry as it was logged, and no refresh changes it.
     await Server.logs.remove_mention(logged.log_id, Seen.of(logged.entry))
   }
 }
