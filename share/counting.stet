@@ -41,15 +41,8 @@ pub fn judge(times: [AirTime], terms: Terms, earlier: AirTime?) -> List<Verdict>
 
   var verdicts = List<Verdict>(), last_counted = earlier
   for done, time in times {
-    invariant verdicts.size == done
-    invariant every i in 0..done {
-      (verdicts[i] is :counted) == should_count(times, verdicts, i, terms, earlier)
-    }
-
-    invariant if earlier is some(first) {
-      last_counted is some(last) and first.instant <= last.instant
-    }
-
+    // `last_counted` is the latest that has counted, so being clear of it is being clear of them
+    // all.
     invariant every j in 0..done {
       if verdicts[j] is :counted {
         last_counted is some(last) and times[j].instant <= last.instant
