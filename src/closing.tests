@@ -1,4 +1,5 @@
 import tasks
+import test_tabs { css }
 import server/scenarios { kill, start, TestClient, wait }
 import ../share/terms { drive_time }
 import ./account { joined, signed_in }
@@ -115,5 +116,24 @@ test "a week is closed once, even if the server crashes or its disk fails" with 
     _ = simulate(() => same_call.post_call(closing))
     same_call.send(closing)
     expect ready(admin, feb_22).tallies == [Tally { promised: 5, carried_in: 5, counted: 0 }]
+  })
+}
+
+test "a closed week's logs and promises are still shown, with nothing to change them by"
+    with scenarios, test_tabs {
+  at_station(() => {
+    (ann, admin, tires) = (joined("ann"), signed_in("admin"), add_tires())
+    (_, draft) = (accepted(ann, "02-15", tires, ["07:00"]), drafted(ann, "02-16", tires, ["07:00"]))
+    close_week(admin, feb_15)
+
+    booth = ann.open_tab("/logs/{draft}")
+    expect booth.has_text(css(".alert"), "nothing in it counts") and not booth.is_visible("Hand in")
+
+    office = admin.open_tab("/logs")
+    office.click("Mon, Feb 15")
+    expect office.has_text(css(".alert"), "this log is final") and not office.is_visible("Return…")
+    office.visit("/sponsors/{tires}")
+    expect office.is_visible("From Feb 15: 5 a week")
+      and not office.is_visible("Edit the promise from Feb 15")
   })
 }

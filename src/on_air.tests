@@ -7,6 +7,7 @@ import ./closing { close_week, feb_15, feb_22 }
 import ./logs { accepted, add_tires, detail, drafted, handed_in }
 import ./main { play }
 import ./sponsors { add_sponsor, Promise }
+import ./standings { around_the_clock }
 import ./station { at_station, march_1, set_up_station }
 import ./log_lists
 
@@ -131,6 +132,18 @@ test "a tap goes by the station's clock" with scenarios {
     expect "{detail(ann, logged.log_id).day}" == "2027-02-28"
       and logged.entry.reading.time.hour == 23
     expect logged.ruling.label == "Wrong day" and logged.ruling.reason == "Their days are Mon–Fri."
+  })
+}
+
+test "a gap that runs past Sunday's midnight ends one list, and delays the next" with scenarios {
+  at_station(() => {
+    (ann, tires) = (joined("ann"), add_this_week("Tires", around_the_clock(60)))
+    wait(6 * 24h + 14h + 50m)
+    _ = ann.send(Server.on_air.read_now(tires))
+    expect first_item(ann).cue is :no_time_left
+    wait(15m)
+    expect first_item(ann).cue == :wait_until(Slot { weekday: :monday, minute: 50 })
+    expect first_item(ann).tally == Tally { promised: 2, carried_in: 1, counted: 0 }
   })
 }
 

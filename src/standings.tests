@@ -1,10 +1,12 @@
+import calls { Edit }
 import server/private_rows { Private }
 import server/scenarios { TestClient, wait }
 import ../share/log_status { Status }
 import ../share/terms { drive_time, span }
 import ./account { joined, signed_in }
-import ./logs { accepted, add_tires, detail, drafted, handed_in, seen }
+import ./logs { accepted, add_tires, detail, drafted, handed_in, reading, seen }
 import ./main { play }
+import ./on_air
 import ./sponsors { add_sponsor }
 import ./state { Log, Mention, Promise, Sponsor, Station }
 import ./station { at_station, march_1, set_up_station }
@@ -44,7 +46,7 @@ test "one sponsor's mention doesn't hold up another's, and one with no promise i
   })
 }
 
-fn around_the_clock(gap: Int) -> Terms {
+pub fn around_the_clock(gap: Int) -> Terms {
   Terms {
     per_week: 2,
     days: calendar.Weekday.all.map(it => it),
@@ -61,6 +63,28 @@ test "the gap is in real minutes on the night that the clocks go forward" with s
     wait(14 * 24h)
     id = drafted(ann, "03-14", tires, ["01:50", "03:10", "03:50"])
     expect labels(ann, id) == ["Counts", "Too soon", "Counts"]
+  })
+}
+
+test "the hour that the clocks repeat keeps its two passes apart" with scenarios {
+  play(() => {
+    admin = signed_in("admin")
+    set_up_station(admin, "America/Chicago")
+    (tires, bagels) = (
+      add_sponsor(admin, "Tires", around_the_clock(60)),
+      add_sponsor(admin, "Bagels", around_the_clock(60)),
+    )
+    _ = joined("ann")
+
+    // That's the second 1:30 am of November 7. A time that's typed means the first.
+    wait(250 * 24h + 22h + 30m)
+    ann = signed_in("ann")
+    id = drafted(ann, "11-07", tires, ["01:30"])
+    tapped = ann.send(Server.on_air.read_now(bagels)).entry
+    _ = ann.send(
+      Server.logs.change_mention(id, tapped.id, Edit.of(tapped.reading, reading(tires, "01:30")))
+    )
+    expect labels(ann, id) == ["Counts", "Counts"]
   })
 }
 

@@ -51,6 +51,8 @@ test "the drawing puts each mention at its time" with scenarios, test_tabs {
     expect style_of(tab, ".counts[aria-label='8:00 am, ann: Counts']").contains("left: 20%")
     expect style_of(tab, "[aria-label=Saturday] .missed").contains("left: 20%")
 
+    expect style_of(tab, "[aria-label=Monday] .gap:nth-child(4)").contains("width: 3.33%")
+
     morning = style_of(tab, "[aria-label=Tuesday] .hours:first-child")
     expect morning.contains("left: 6.67%") and morning.contains("width: 26.67%")
     expect [".track .hours", ".track .gap", ".track .counts", ".track .missed", ".track .dot"].map(
