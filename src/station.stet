@@ -8,7 +8,8 @@ import server/backend { Now, Staff, User }
 import ../share/calendar { AirTime, instant_of, minute_of, Week, week_of }
 import ./state { Name, State, Station }
 
-pub data Settings { name: Name, zone: Text }
+// `zone` is none if its field was left blank, which is refused.
+pub data Settings { name: Name, zone: Text? }
 
 // How far back a new station may begin, to enter logs that it has on paper.
 pub type WeeksAgo = Int where 0 <= it <= 4, "Begin at most four weeks ago."
@@ -50,30 +51,36 @@ export query zone_names(_: Staff, _db: State) -> List<Text> { tzdata.names() }
 
 export mutation set_up(_: Staff, edit db: State, now: Now, chosen: Settings, weeks_ago: WeeksAgo) {
   if db.station is not none { fail calls.invalid("The station has already been set up.") }
-  Settings { name, zone: zone_name } = chosen
-  first_week = week_of(find_zone(zone_name).to_local(now).date) - weeks_ago
-  db.station = Station { name, zone: zone_name, first_week, first_open_week: first_week }
+  (zone_name, clock) = find_zone(chosen.zone)
+  first_week = week_of(clock.to_local(now).date) - weeks_ago
+  db.station = Station {
+    name: chosen.name,
+    zone: zone_name,
+    first_week,
+    first_open_week: first_week,
+  }
 }
 
 export mutation change(_: Staff, edit db: State, typed: Edit<Settings>) -> Settings {
   station = saved(db)
   changed = typed.over(settings_of(station))
-  _ = find_zone(changed.zone)
-  if changed.zone != station.zone and db.has_open_logs() {
+  (zone_name, _) = find_zone(changed.zone)
+  if zone_name != station.zone and db.has_open_logs() {
     fail calls.invalid(
       "The time zone can only change while the open weeks have no logs.",
       field: "zone",
     )
   }
 
-  db.station = Station { ..station, name: changed.name, zone: changed.zone }
+  db.station = Station { ..station, name: changed.name, zone: zone_name }
   changed
 }
 
 fn settings_of(station: Station) -> Settings { Settings { name: station.name, zone: station.zone } }
 
-fn find_zone(name: Str) -> Zone {
-  tzdata.load(name) else fail calls.invalid("Choose a time zone from the list.", field: "zone")
+fn find_zone(chosen: Text?) -> (Text, Zone) {
+  if chosen is some(name) and tzdata.load(name) is some(found) { return (name, found) }
+  fail calls.invalid("Choose a time zone from the list.", field: "zone")
 }
 
 pub fn check_is_open(db: State, week: Week) {

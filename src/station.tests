@@ -26,14 +26,18 @@ test "a coordinator sets up the station, and reporters wait for that" with scena
     (booth, office) = (joined("ann").open_tab("/"), signed_in("admin").open_tab("/"))
     expect booth.is_visible("A coordinator has to set up the station first.")
     office.type("Station name", "KTRF 98.5")
-    office.type("Time zone", "America/Chicago")
+    office.type("Time zone", "chica")
+    office.click("America/Chicago")
     office.click("Set up the station")
     expect becomes_true(5s, () => booth.has_text(css(".brand"), "KTRF 98.5"))
 
     office.click("Station")
     office.type("Station name", "KTRF Drive")
+    office.type("Time zone", "new york")
+    office.click("America/New York")
     office.click("Save")
     expect office.has_text(css(".brand"), "KTRF Drive")
+    expect signed_in("admin").send(Server.station.settings())?.zone == "America/New_York"
   })
 }
 

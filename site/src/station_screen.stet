@@ -1,6 +1,8 @@
 // Setting up the station, and changing its name or its time zone later.
 import editing { Draft }
 import locale
+import text_search
+import widgets/combobox { Option }
 import widgets/toasts
 import ../../src/account
 import ../../src/station { Settings }
@@ -8,12 +10,11 @@ import ./layout { Field, Hinted, Shell }
 
 view StationScreen() at "/station" in Shell {
   live settings = await Server.station.settings()
-  live zones = await Server.station.zone_names()
 
   <title>"Station"</title>
   if @settings is some(settings) {
     <h1>"Station"</h1>
-    <SettingsForm settings={settings} zones={@zones}/>
+    <SettingsForm settings={settings}/>
   } else {
     <SetUpForm/>
   }
@@ -32,6 +33,7 @@ pub view SetUp() {
 
 view SetUpForm() {
   live zones = Server.station.zone_names()
+  var search = ""
 
   <hgroup>
     <h1>"Set up your station"</h1>
@@ -41,13 +43,15 @@ view SetUpForm() {
   // allow(unchecked-edit): nothing is saved yet, and the zone is only a suggestion.
   <form class="card short-form" on.submit={await Server.station.set_up(form)}>
     <Field label="Station name" name="name" placeholder="KTRF 98.5" required/>
-    if @zones is some(zones) {
-      <Hinted label="Time zone" hint="Sponsors' hours and reporters' logs go by this clock.">
-        <select name="zone" value={locale.zone_name() else "UTC"} required>
-          <ZoneOptions zones={zones}/>
-        </select>
-      </Hinted>
-    }
+    <Hinted label="Time zone" hint="Sponsors' hours and reporters' logs go by this clock.">
+      <combobox.SearchableSelect
+        name="zone"
+        options={matching(@zones, @search)}
+        initial={locale.zone_name().map(zone_option)}
+        on.search={@search = value}
+        required
+      />
+    </Hinted>
     <Hinted label="First week" hint="Begin earlier if you have logs on paper to enter.">
       <select name="weeks_ago">
         <option value="0">"This week"</option>
@@ -59,8 +63,10 @@ view SetUpForm() {
   </form>
 }
 
-view SettingsForm(settings: Settings, zones: List<Text>) {
+view SettingsForm(settings: Settings) {
+  live zones = Server.station.zone_names()
   var draft = Draft.of(settings)
+  var search = ""
 
   <form
     class="card short-form"
@@ -73,12 +79,24 @@ view SettingsForm(settings: Settings, zones: List<Text>) {
   >
     <Field label="Station name" value={edit @draft.name} required/>
     <Hinted label="Time zone" hint="This can only change while the open weeks have no logs.">
-      <select value={edit @draft.zone}><ZoneOptions zones={zones}/></select>
+      <combobox.SelectField
+        value={edit @draft.zone}
+        options={matching(@zones, @search)}
+        saved={settings.zone.map(zone_option)}
+        on.search={@search = value}
+        required
+      />
     </Hinted>
     <footer><button class="primary">"Save"</button></footer>
   </form>
 }
 
-view ZoneOptions(zones: List<Text>) {
-  for name in zones { <option value={name}>{name.replace("_", " ")}</option> }
+const max_options = 50
+
+fn matching(zones: List<Text>?, search: Str) -> List<Option>? {
+  var options = (try zones).map(zone_option).filter(it => text_search.contains(it.label, search))
+  options.truncate(max_options)
+  options
 }
+
+fn zone_option(name: Text) -> Option { Option { value: name, label: name.replace("_", " ") } }
