@@ -15,6 +15,9 @@ pub data Span { from: TimeOfDay, until: TimeOfDay }
 
 pub const max_spans = 4
 
+// How long before it starts a promise can be entered.
+pub const max_weeks_ahead = 52
+
 pub type Days = List<Weekday> where 1 <= it.size <= 7, "Choose at least one day."
 pub type Hours = List<Span> where 1 <= it.size <= max_spans, "Give one to four stretches of hours."
 

@@ -17,6 +17,7 @@ nav .count { position: absolute; inset-inline-end: 0.6rem; min-width: 1.3rem; pa
 .me a { display: flex; align-items: center; gap: 0.6rem; min-width: 0; color: inherit; text-decoration: none }
 .me small { display: block; color: var(--muted-foreground); text-transform: capitalize }
 .hinted { display: grid; gap: 0.3rem; align-content: start }
+.hinted input { width: 100% }
 .flow > .alert { max-width: none; overflow-wrap: anywhere }
 .toasts { width: min(30rem, 100vw - 2rem) }
 .short-form { max-width: 32rem }

@@ -3,7 +3,7 @@ import calls { Edit, Seen }
 import unicode
 import server/backend { Now, Staff, Tx }
 import ../share/calendar { Week }
-import ../share/terms { Terms }
+import ../share/terms { max_weeks_ahead, Terms }
 import ../share/wording
 import ./state { Name, Script, Sponsor, State }
 import ./station
@@ -17,8 +17,6 @@ pub data Promise { week: Week, terms: Terms }
 pub data Account { key id: Text, details: Details, promises: List<Promise> }
 
 pub data NewSponsor { details: Details, promise: Promise }
-
-const max_weeks_ahead = 52
 
 // The promise that stands in a week, if one has begun by then.
 pub fn terms_in(db: State, sponsor_id: Str, week: Week) -> Terms? {

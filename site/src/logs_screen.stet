@@ -44,7 +44,7 @@ view LogsScreen() at "/logs" in Shell {
 
 view StartForm(today: Today) {
   <form
-    class="row start-log"
+    class="row"
     on.submit={
       id = await Server.logs.start(form)
       router.push("/logs/{id}")
@@ -64,7 +64,7 @@ view StartForm(today: Today) {
   </form>
 }
 
-pub view LogCards(logs: List<Summary>, shows_reporter: Bool) {
+view LogCards(logs: List<Summary>, shows_reporter: Bool) {
   <ul class="log-cards">
     for log in logs {
       <li>

@@ -2,7 +2,7 @@
 import editing { Draft }
 import icons { Icon }
 import ../../share/calendar { clock_at, Week, Weekday }
-import ../../share/terms { max_spans, Span, Terms }
+import ../../share/terms { max_spans, max_weeks_ahead, Span, Terms }
 import ../../share/wording
 import ../../src/station { Today }
 import ./layout { Hinted }
@@ -26,7 +26,7 @@ pub view StartingWeek(today: Today, edit week: Draft<Week>) {
   <label>
     "Starting in"
     <select value={edit @week}>
-      for choice in today.first_open_week..=today.this_week + 26 {
+      for choice in today.first_open_week..=today.this_week + max_weeks_ahead {
         <option value={choice}>
           {wording.week_dates(choice)}
           if choice == today.this_week { " (this week)" }
