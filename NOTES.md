@@ -5,12 +5,13 @@
 1. **What does "a shortfall carries forward exactly once" mean for a make-up that is missed again?** We take it to mean that a shortfall is added to the next week once, and never to the week after that. A make-up that isn't read in that week *lapses*, and is shown to the coordinator, who may owe the sponsor a credit.
 2. **Does a counted mention go to a make-up first, or to the week's own number?** We pay the older debt first, since that loses the sponsor the fewest mentions. With 10 promised, 3 to make up and 10 counted, all 3 are made up, and the week has a new shortfall of 3.
 3. **Does a mention count before its log is accepted?** We say no. But reporters need to know what's left before the coordinator has caught up, so their list goes by every log, and says so.
+4. **Can an acceptance be taken back?** We let a coordinator return an accepted log until its week is closed, to mend a mistake. It's then unaccepted, so its reporter can change it again.
 
 ## Rules that must always hold
 
 ### Who may see and do what
 - Nobody gets in without an invitation. A visitor sees only the sign-in form.
-- A **reporter** sees the week's list and their own logs. They never see another reporter's log, name or notes, only the time of the mention that theirs has to be far enough from.
+- A **reporter** sees the week's list and their own logs. They never see another reporter's log, name or notes. Of others' mentions they learn only how many counted, and the times that they have to keep clear of.
 - A reporter can change only their own logs, and only until those are accepted.
 - A **coordinator** sees every log, accepts or returns the ones that are handed in, keeps the sponsors and their promises, closes weeks, and invites reporters.
 - A coordinator can't change what a log says, and nobody accepts or returns their own log.
@@ -28,3 +29,21 @@
 - Every mention that's owed is counted, carried forward or shown as lapsed. None goes missing.
 - Weeks are closed in order, once each, and only after they've ended.
 - Nothing about a closed week changes: not its logs, its promises or its results.
+
+## Other rules that a user would notice
+
+- Days and times are the station's own, in whole minutes, and a week runs from Monday to Sunday.
+- Hours of 6 to 10 take in 6:00 and 9:59, but not 10:00. A promise has up to four stretches of hours, and one that runs past midnight is entered as two.
+- Exactly the gap is far enough. It's measured in real minutes, and reaches across midnight and into the week before.
+- Of two mentions in the same minute, the one that was logged first comes first. One log can't have a sponsor twice in a minute, or more than 300 mentions.
+- On the night that clocks go back, a typed time in the repeated hour means its first pass. A time that the clocks skip is refused.
+- Mentions beyond what's owed still count, but aren't saved up for a later week. If nothing is owed to a sponsor, none counts.
+- A promise stands from its week until the sponsor's next one, and its first week is owed in full. It can start up to a year ahead, and is refused if its hours have no room for its number.
+- A promise of 0 a week ends or pauses a sponsorship. Make-ups are still owed, and go by the hours and gap of the week that they're read in.
+- Sponsors have different names, and are never deleted.
+- Only reporters start logs. A log is for one day, and a reporter who has handed one in can start another for that day. An empty one can't be handed in.
+- Changing a log that's handed in makes it a draft again. A log is returned with a reason.
+- A shortfall is on the next list from Monday, and may change until its week is closed.
+- A week can't be closed while one of its logs awaits a decision. Drafts and returned logs don't hold it up, and then never count.
+- A new station can begin up to four weeks back. Its time zone can change only while the open weeks have no logs.
+- Coordinators can change their own names, and reporters can't.
