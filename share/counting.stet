@@ -16,6 +16,9 @@ pub data Airing { id: Text, time: AirTime }
 pub fn in_time_order(airings: [Airing]) -> List<Airing> {
   claim is_permutation(result, airings)
   claim every i in 1..result.size { result[i - 1].time.instant <= result[i].time.instant }
+  claim every i in 1..result.size {
+    if result[i - 1].time.instant == result[i].time.instant { result[i - 1].id <= result[i].id }
+  }
 
   airings.sorted_by(airing => (airing.time.instant, airing.id[..]))
 }
@@ -38,6 +41,9 @@ pub fn judge(times: [AirTime], terms: Terms, earlier: AirTime?) -> List<Verdict>
       }
     }
   }
+
+  // The reason that's given against a mention is true of it.
+  claim every i in 0..times.size { is_true_reason(times, result, i, terms, earlier) }
 
   var verdicts = List<Verdict>(), last_counted = earlier
   for done, time in times {
@@ -74,6 +80,27 @@ spec fn should_count(
     and every j in 0..i {
       if verdicts[j] is :counted { is_clear(times[i], times[j], terms) }
     }
+}
+
+spec fn is_true_reason(
+  times: [AirTime],
+  verdicts: [Verdict],
+  i: Int,
+  terms: Terms,
+  earlier: AirTime?,
+) -> Bool {
+  require 0 <= i < times.size and i < verdicts.size
+
+  weekday = weekday_of(times[i].day)
+  match verdicts[i] {
+    :counted => true
+    :no_promise => false
+    :wrong_day => not terms.days.has(weekday)
+    :outside_hours => terms.days.has(weekday) and not terms.covers(weekday, times[i].minute)
+    :too_soon(last) => terms.covers(weekday, times[i].minute)
+      and not is_clear(times[i], last, terms)
+      and (last == earlier or any j in 0..i { verdicts[j] is :counted and last == times[j] })
+  }
 }
 
 spec fn is_clear(time: AirTime, other: AirTime?, terms: Terms) -> Bool {

@@ -22,6 +22,8 @@ pub fn Standing.ruling_on(self, mention_id: Str) -> Ruling? {
   rulings.explain(found.verdict, found.airing.time, @terms)
 }
 
+fn Standing.outcome(self) -> Outcome { Outcome { tally: @tally, last_counted: @last_counted } }
+
 // By sponsor, leaving out those with nothing owed and nothing read. Nothing is saved about an open
 // week, so this works forward from the last one that was closed. A shortfall is thus on the next
 // week's list straight away, and follows any log that's accepted late.
@@ -37,9 +39,7 @@ pub fn in_week(db: State, week: Week, basis: Basis) -> Map<Text, Standing> {
 
 pub fn outcomes_of(standings: Map<Text, Standing>) -> Map<Text, Outcome> {
   var outcomes = Map<Text, Outcome>()
-  for id, standing in standings {
-    outcomes[id] = Outcome { tally: standing.tally, last_counted: standing.last_counted }
-  }
+  for id, standing in standings { outcomes[id] = standing.outcome() }
 
   outcomes
 }
@@ -62,6 +62,7 @@ fn judge_week(
 }
 
 fn standing_from(terms: Terms?, airings: [Airing], previous: Outcome?) -> Standing {
+  claim result.terms == terms
   claim result.tally.promised == (terms?.per_week else 0)
   claim result.tally.carried_in
     == if previous is some(last_week) { last_week.tally.shortfall() } else { 0 }
@@ -77,7 +78,22 @@ fn standing_from(terms: Terms?, airings: [Airing], previous: Outcome?) -> Standi
     result.judged.map(it => it.verdict)
       == counting.judge(result.judged.map(it => it.airing.time), promise, previous?.last_counted)
   } else {
-    result.tally.counted == 0
+    result.judged.all(it => it.verdict is :no_promise)
+  }
+
+  // It passes on the latest mention that has counted, which is last week's if none did in this one.
+  claim if result.tally.counted == 0 {
+    result.last_counted == previous?.last_counted
+  } else {
+    any it in result.judged {
+      it.verdict is :counted and result.last_counted == it.airing.time
+    }
+  }
+
+  claim every it in result.judged {
+    if it.verdict is :counted {
+      result.last_counted is some(last) and it.airing.time.instant <= last.instant
+    }
   }
 
   promised = terms?.per_week else 0
@@ -96,5 +112,24 @@ fn standing_from(terms: Terms?, airings: [Airing], previous: Outcome?) -> Standi
     tally: Tally { promised, carried_in, counted: judged.count(it => it.verdict is :counted) },
     last_counted: if latest is none { previous?.last_counted } else { latest },
     judged,
+  }
+}
+
+// A sponsor is never charged for a mention that came too soon after one of last week's.
+pub proof fn the_gap_reaches_into_the_next_week(
+  last_terms: Terms?,
+  last_airings: [Airing],
+  previous: Outcome?,
+  terms: Terms,
+  airings: [Airing],
+) {
+  spec last_week = standing_from(last_terms, last_airings, previous)
+  spec this_week = standing_from(terms, airings, last_week.outcome())
+  claim every earlier in last_week.judged {
+    every later in this_week.judged {
+      if earlier.verdict is :counted and later.verdict is :counted {
+        later.airing.time.instant - earlier.airing.time.instant >= terms.gap
+      }
+    }
   }
 }
