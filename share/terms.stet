@@ -43,14 +43,27 @@ pub fn Terms.covers(self, weekday: Weekday, minute: Minute) -> Bool {
 
 pub data Slot { weekday: Weekday, minute: Minute }
 
+fn Slot.since_monday(self) -> Int { Int(@weekday) * minutes_per_day + @minute }
+
 pub const start_of_week = Slot { weekday: :monday, minute: 0 }
 
 // The times that would count in the rest of a week, if each mention were read as soon as it could
 // be. No other choice fits more in. This goes by the wall clock, so it may be an hour out on the
 // night that clocks change.
 pub fn Terms.slots_from(self, earliest: Slot) -> List<Slot> {
-  var slots = List<Slot>(), at = Int(earliest.weekday) * minutes_per_day + earliest.minute
+  claim every slot in result { @covers(slot.weekday, slot.minute) }
+  claim if @covers(earliest.weekday, earliest.minute) { result.first() == earliest }
+  claim every slot in result { slot.since_monday() >= earliest.since_monday() }
+  claim every i in 1..result.size {
+    result[i].since_monday() - result[i - 1].since_monday() >= @gap
+  }
+
+  var slots = List<Slot>(), at = earliest.since_monday()
   while at < 7 * minutes_per_day {
+    invariant if @covers(earliest.weekday, earliest.minute) {
+      if slots.is_empty() { at == earliest.since_monday() } else { slots[0] == earliest }
+    }
+
     slot = Slot { weekday: Weekday.all[at / minutes_per_day], minute: at % minutes_per_day }
     if @covers(slot.weekday, slot.minute) {
       slots.push(slot)

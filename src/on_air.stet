@@ -64,6 +64,20 @@ fn item_for(
   sponsor: Sponsor,
   standing: Standing,
 ) -> Item? {
+  // Every sponsor who is owed a mention is listed, and is done only when enough have counted.
+  claim (result is not none) == (standing.terms is not none and standing.tally.owed() > 0)
+  claim if result is some(item) {
+    item.tally == standing.tally
+      and (item.cue is :done) == (standing.tally.counted >= standing.tally.owed())
+  }
+
+  // A reporter is never told to read a mention outside the hours, or too soon after the last.
+  claim if result?.cue is some(:read_now) {
+    standing.terms is some(promise)
+      and promise.covers(weekday_of(now.day), now.minute)
+      and (if standing.last_counted is some(last) { now.instant - last.instant >= promise.gap })
+  }
+
   terms = try standing.terms
   if standing.tally.owed() == 0 { return none }
   clear_at = standing.last_counted.map(last => last.instant + terms.gap) else now.instant
