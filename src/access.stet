@@ -7,7 +7,7 @@ import ../share/calendar { Week, week_of }
 import ../share/counting { Airing }
 import ../share/log_status { Status }
 import ./roles { Role }
-import ./state { Log, State }
+import ./state { Log, Mention, State }
 import ./station
 
 pub fn is_coordinator(user: User) -> Bool { user.role >= Role.coordinator.rank() }
@@ -38,7 +38,7 @@ pub fn own_logs(db: State, user: User) -> List<FiledLog> {
 }
 
 pub fn logs_in_week(db: State, user: User, week: Week) -> List<FiledLog> {
-  logs(db, user, db.logs.all_with_key(it => it.week, week).keys())
+  logs(db, user, db.log_ids_in(week))
 }
 
 pub fn logs_since(db: State, user: User, week: Week) -> List<FiledLog> {
@@ -58,17 +58,48 @@ fn find_log(db: State, user: User, id: Str) -> FiledLog? {
 // The times in everyone's logs for a week, by sponsor. What counts depends on all of them, so this
 // reads every log, but it leaves out who read each one and all that they wrote.
 pub fn airings(db: State, week: Week, only_accepted: Bool) -> Map<Text, List<Airing>> {
+  claim every sponsor_id: Text {
+    (result.get(sponsor_id) else []) == aired(db, db.log_ids_in(week), only_accepted, sponsor_id)
+  }
+
   var by_sponsor = Map<Text, List<Airing>>()
-  for stored in db.logs.all_with_key(it => it.week, week).values() {
+  ids = db.log_ids_in(week)
+  for done, id in ids {
+    invariant every sponsor_id: Text {
+      (by_sponsor.get(sponsor_id) else []) == aired(db, ids[..done], only_accepted, sponsor_id)
+    }
+
+    stored = db.logs.get(id) else panic("the index has only saved logs")
     contents = stored.read(private_rows.read_as(stored.owner)) else panic("that's its owner")
     if only_accepted and contents.status is not :accepted { continue }
-    for mention in contents.mentions {
+    for at, mention in contents.mentions {
+      invariant every sponsor_id: Text {
+        (by_sponsor.get(sponsor_id) else [])
+          == aired(db, ids[..done], only_accepted, sponsor_id)
+            + airings_of(contents.mentions[..at], sponsor_id)
+      }
+
       by_sponsor.get_or_insert(mention.sponsor_id, [])
         .push(Airing { id: mention.id, time: mention.time })
     }
   }
 
   by_sponsor
+}
+
+// A sponsor's mentions in those logs.
+spec fn aired(db: State, log_ids: [Text], only_accepted: Bool, sponsor_id: Str) -> [Airing] {
+  log_ids.flat_map(id => aired_in(db.log_under(id), only_accepted, sponsor_id))
+}
+
+spec fn aired_in(saved: Log?, only_accepted: Bool, sponsor_id: Str) -> [Airing] {
+  contents = saved else return []
+  if only_accepted and contents.status != :accepted { return [] }
+  airings_of(contents.mentions, sponsor_id)
+}
+
+spec fn airings_of(mentions: [Mention], sponsor_id: Str) -> [Airing] {
+  mentions.filter(it => it.sponsor_id == sponsor_id).map(it => Airing { id: it.id, time: it.time })
 }
 
 // ## Changing logs

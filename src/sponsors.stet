@@ -20,7 +20,22 @@ pub data NewSponsor { details: Details, promise: Promise }
 
 // The promise that stands in a week, if one has begun by then.
 pub fn terms_in(db: State, sponsor_id: Str, week: Week) -> Terms? {
+  claim is_standing_promise(db, sponsor_id, week, result)
+
   promises_of(db, sponsor_id).last_where(promise => promise.week <= week)?.terms
+}
+
+// True if `terms` is the sponsor's latest promise to have begun by that week, or none if none has.
+spec fn is_standing_promise(db: State, sponsor_id: Text, week: Week, terms: Terms?) -> Bool {
+  if terms is none {
+    every start: Week { start > week or db.promises.row((sponsor_id, start)) is none }
+  } else {
+    any start: Week {
+      start <= week and db.promises.row((sponsor_id, start))?.terms == terms and every later: Week {
+        if start < later <= week { db.promises.row((sponsor_id, later)) is none }
+      }
+    }
+  }
 }
 
 // Every sponsor's id and row, in order of name.
@@ -101,7 +116,19 @@ fn details_of(sponsor: Sponsor) -> Details {
 }
 
 fn promises_of(db: State, id: Str) -> List<Promise> {
-  db.promises.all().under(id).map(row => Promise { week: row.key().1, terms: row.value().terms })
+  claim every promise in result { db.promises.row((id, promise.week))?.terms == promise.terms }
+  claim every week: Week {
+    db.promises.row((id, week)) is none or any promise in result { promise.week == week }
+  }
+
+  claim every i in 0..result.size {
+    every j in i + 1..result.size { result[i].week < result[j].week }
+  }
+
+  db.promises.all()
+    .under(id)
+    .to_list()
+    .map((((_, week), row)) => Promise { week, terms: row.terms })
 }
 
 fn saved_terms(db: State, id: Str, week: Week) -> Terms {

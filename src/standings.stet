@@ -28,9 +28,14 @@ fn Standing.outcome(self) -> Outcome { Outcome { tally: @tally, last_counted: @l
 // week, so this works forward from the last one that was closed. A shortfall is thus on the next
 // week's list straight away, and follows any log that's accepted late.
 pub fn in_week(db: State, week: Week, basis: Basis) -> Map<Text, Standing> {
+  claim succeeds == (db.station is not none)
+  claim if succeeds { are_standings_in(db, week, basis, result) }
+
   start = min(week, station.saved(db).first_open_week)
   var previous = db.closed_weeks.get(start - 1)?.outcomes else Map()
   for open_week in start..week {
+    invariant is_handed_to(db, open_week, basis, previous)
+
     previous = outcomes_of(judge_week(db, open_week, basis, previous))
   }
 
@@ -38,6 +43,8 @@ pub fn in_week(db: State, week: Week, basis: Basis) -> Map<Text, Standing> {
 }
 
 pub fn outcomes_of(standings: Map<Text, Standing>) -> Map<Text, Outcome> {
+  claim are_outcomes_of(standings, result)
+
   var outcomes = Map<Text, Outcome>()
   for id, standing in standings { outcomes[id] = standing.outcome() }
 
@@ -50,9 +57,27 @@ fn judge_week(
   basis: Basis,
   previous: Map<Text, Outcome>,
 ) -> Map<Text, Standing> {
+  claim are_judged(db, week, basis, previous, result)
+
   airings = access.airings(db, week, only_accepted: basis is :accepted)
   var standings = Map<Text, Standing>()
-  for id in db.sponsors.all().keys() {
+  ids = db.sponsors.all().keys()
+  for done, id in ids {
+    invariant every other: Text {
+      standings.get(other)
+        == if ids[..done].has(other) {
+          listed(
+            standing_from(
+              sponsors.terms_in(db, other, week),
+              airings.get(other) else [],
+              previous.get(other),
+            )
+          )
+        } else {
+          none
+        }
+    }
+
     standing =
       standing_from(sponsors.terms_in(db, id, week), airings.get(id) else [], previous.get(id))
     if standing.tally.owed() > 0 or not standing.judged.is_empty() { standings[id] = standing }
@@ -131,5 +156,85 @@ pub proof fn the_gap_reaches_into_the_next_week(
         later.airing.time.instant - earlier.airing.time.instant >= terms.gap
       }
     }
+  }
+}
+
+// ## What a week's standings have to be
+
+// Each sponsor's standing follows from what the week before handed on. A closed week goes by its
+// accepted logs, whatever the basis.
+pub spec fn are_standings_in(
+  db: State,
+  week: Week,
+  basis: Basis,
+  standings: Map<Text, Standing>,
+) -> Bool {
+  any previous: Map<Text, Outcome> {
+    is_handed_to(db, week, basis, previous)
+      and are_judged(
+        db,
+        week,
+        if db.is_open(week) { basis } else { :accepted },
+        previous,
+        standings,
+      )
+  }
+}
+
+// A closed week hands on what was saved, and an open one what its own standings come to.
+spec fn is_handed_to(db: State, week: Week, basis: Basis, previous: Map<Text, Outcome>) -> Bool {
+  decreases max(0, week - (db.station?.first_open_week else 0))
+
+  // A proof's numbers have no limit, but a table's keys do.
+  if week <= Int.min_value() or week > Int.max_value() { return false }
+  if db.station is some(station) and week > station.first_open_week {
+    any earlier: Map<Text, Outcome> {
+      any standings: Map<Text, Standing> {
+        is_handed_to(db, week - 1, basis, earlier)
+          and are_judged(db, week - 1, basis, earlier, standings)
+          and are_outcomes_of(standings, previous)
+      }
+    }
+  } else {
+    every id: Text {
+      previous.get(id) == db.closed_weeks.row(week - 1)?.outcomes.get(id)
+    }
+  }
+}
+
+spec fn are_outcomes_of(standings: Map<Text, Standing>, outcomes: Map<Text, Outcome>) -> Bool {
+  every id: Text {
+    outcomes.get(id)?.tally == standings.get(id)?.tally
+      and outcomes.get(id)?.last_counted == standings.get(id)?.last_counted
+  }
+}
+
+// A sponsor is judged by their own promise and mentions for that week, and is left out only if
+// nothing is owed and nothing was read.
+spec fn are_judged(
+  db: State,
+  week: Week,
+  basis: Basis,
+  previous: Map<Text, Outcome>,
+  standings: Map<Text, Standing>,
+) -> Bool {
+  airings = access.airings(db, week, only_accepted: basis == :accepted)
+  every id: Text {
+    standings.get(id)
+      == if db.sponsors.row(id) is not none {
+        listed(
+          standing_from(sponsors.terms_in(db, id, week), airings.get(id) else [], previous.get(id))
+        )
+      } else {
+        none
+      }
+  }
+}
+
+spec fn listed(standing: Standing) -> Standing? {
+  if standing.tally.promised == 0 and standing.tally.carried_in == 0 and standing.judged.size == 0 {
+    none
+  } else {
+    standing
   }
 }

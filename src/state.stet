@@ -77,6 +77,22 @@ pub type State {
   pub closed_weeks: store.Table<Week, ClosedWeek> = store.Table(),
 }
 
+// The ids of all that week's logs and no others, once each.
+pub fn State.log_ids_in(self, week: Week) -> List<Text> {
+  claim every id: Text { result.has(id) == (@log_under(id)?.week == week) }
+  claim every i in 0..result.size {
+    every j in 0..i { result[i] != result[j] }
+  }
+
+  @logs.all_with_key(it => it.week, week).keys()
+}
+
+// Claims can look inside any log, since they never run.
+pub spec fn State.log_under(self, id: Text) -> Log? {
+  stored = try @logs.row(id)
+  stored.read(private_rows.read_as(stored.owner))
+}
+
 pub fn State.has_open_logs(self) -> Bool {
   @station is some(station)
     and @logs.all_by(it => it.week).from(station.first_open_week).count() > 0
