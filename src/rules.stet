@@ -35,8 +35,19 @@ pub State is saved_state.Stored {
     kept_sponsors_stay = tx.keeps_rule("a sponsor is never removed", sponsors_stay)
     proved require kept_sponsors_stay
 
-    only_open_promises =
-      promises.all_changes(before.promises, ((_, week), _, _) => before.is_open(week))
+    // Otherwise adding that sponsor later would put them in weeks that are closed.
+    has_sponsor = promises.all_changes(
+      before.promises,
+      ((id, _), old_row, _) => old_row is not none or sponsors.has(id),
+    )
+
+    kept_has_sponsor = tx.keeps_rule("a promise is made to a sponsor", has_sponsor)
+    proved require kept_has_sponsor
+
+    only_open_promises = promises.all_changes(
+      before.promises,
+      ((_, week), _, _) => before.is_open(week) and after.is_open(week),
+    )
     kept_only_open_promises =
       tx.keeps_rule("a closed week's promises never change", only_open_promises)
     proved require kept_only_open_promises
@@ -61,7 +72,7 @@ pub State is saved_state.Stored {
     proved require kept_as_handed_in
 
     only_open_logs = logs.all_changes(before.logs, (_, old_log, new_log) => {
-      is_in_open_week(before, old_log) and is_in_open_week(before, new_log)
+      is_in_open_week(before, after, old_log) and is_in_open_week(before, after, new_log)
     })
 
     kept_only_open_logs = tx.keeps_rule("a closed week's logs never change", only_open_logs)
@@ -115,11 +126,39 @@ pub State is saved_state.Stored {
       closing.map(week => has_ended(before, week, tx.now)) else true,
     )
 
+    kept_all_decided = tx.keeps_rule(
+      "a week isn't closed while one of its logs awaits a decision",
+      closing.map(week => not awaits_a_decision(before, week)) else true,
+    )
+    proved require kept_all_decided
+
     carried_once = closed_weeks.all_changes(before.closed_weeks, (week, _, row) => {
       takes_on_shortfalls(row?.outcomes else Map(), closed_weeks.get(week - 1)?.outcomes else Map())
     })
 
     tx.guard_rule("a week takes on the last week's shortfalls, and nothing else", carried_once)
+
+    true_results = closed_weeks.all_changes(
+      before.closed_weeks,
+      (week, _, row) => are_results_of(before, week, row?.outcomes else Map()),
+    )
+
+    kept_true_results = tx.keeps_rule(
+      "a week is closed with the results of its promises and accepted logs",
+      true_results,
+    )
+    proved require kept_true_results
+  }
+
+  // A release that has changed these, or the counting, tests them on every row as it starts.
+  fn invariants(before: State, after: State, edit checks: saved_state.Checks) {
+    // So a release that counts differently won't start, where it would rewrite closed weeks.
+    same_results = after.closed_weeks.all_changes(
+      before.closed_weeks,
+      (week, _, row) => are_results_of(after, week, row?.outcomes else Map()),
+    )
+
+    checks.guard_rule("a closed week's screens show the results that were saved", same_results)
   }
 }
 
@@ -152,9 +191,20 @@ fn is_decision(old_log: Private<Log>?, new_log: Private<Log>?, user_id: Str) -> 
       | (:accepted, :returned)
 }
 
-fn is_in_open_week(db: State, stored: Private<Log>?) -> Bool {
+// The change that closes a week can't touch it either.
+fn is_in_open_week(before: State, after: State, stored: Private<Log>?) -> Bool {
   log = inside(stored) else return true
-  db.is_open(log.week)
+  before.is_open(log.week) and after.is_open(log.week)
+}
+
+fn awaits_a_decision(db: State, week: Week) -> Bool {
+  db.log_ids_in(week).any(id => inside(db.logs.get(id))?.status == :handed_in)
+}
+
+// `outcomes` has to be what that week's screens work out, since the next week goes by it.
+fn are_results_of(db: State, week: Week, outcomes: Map<Text, Outcome>) -> Bool {
+  by_sponsor = standings.in_week(db, week, :accepted) catch _ { return false }
+  outcomes == standings.outcomes_of(by_sponsor)
 }
 
 fn has_ended(db: State, week: Week, now: Moment) -> Bool {

@@ -13,6 +13,7 @@ import ../share/log_status { Status }
 import ../share/tally { Tally }
 import ../share/terms { Terms }
 import ./roles { Role }
+import ./standings
 
 // A form shows the message that follows each `where`.
 pub type Name = Text

@@ -1,36 +1,51 @@
 // These tests break each rule in `State.rules` on purpose. The mutations never do, so nothing else
-// would notice if a rule were weakened or removed.
+// would notice if a rule were weakened or removed. Each names the rule that has to refuse the
+// change, or another rule could hide its absence.
 import ../share/terms { drive_time }
 
 const this_week = 2983
 const now = calendar.monday_of(this_week).start_of_day() + 9h
+const allowed = "allowed"
 
-// Cleo is a coordinator, and everyone else is a reporter.
-fn is_allowed(user_id: Str, at: Moment = now, make_edit: fn(edit State)) -> Bool {
-  before = sample_state()
+// Returns the first rule that the edit breaks, or `allowed`. Cleo is a coordinator, and everyone
+// else is a reporter.
+fn verdict(
+  user_id: Str,
+  at: Moment = now,
+  before: State = sample_state(),
+  make_edit: fn(edit State),
+) -> Text {
   role = if user_id == "cleo" { Role.coordinator } else { Role.reporter }
   var after = copy before, tx = saved_state.fake_tx(user_id, at, role.rank())
   make_edit(edit after)
   saved_state.run_rules(before, after, edit tx)
-  tx.broken_rule is none
+  tx.broken_rule.map(rule => "{rule}") else allowed
 }
 
+// Tires are promised 5 a week. Last week is closed, and 1 counted in it.
 fn sample_state() -> State {
   var sample = State { station: sample_station() }
   sample.sponsors.insert("tires", Sponsor { name: "Tires", script: "" })
   sample.promises.insert(("tires", this_week - 1), Promise { terms: drive_time(5) })
   for status in Status.all { sample.logs.insert(status.name, anns_log(status)) }
   sample.logs.insert("closed", anns_log(:draft, week: this_week - 1))
-  sample.closed_weeks.insert(this_week - 1, closed_with(carried_in: 0))
+  sample.logs.insert("final", anns_log(:accepted, week: this_week - 1))
+  sample.closed_weeks.insert(this_week - 1, closed_with(carried_in: 0, week: this_week - 1))
   sample
 }
 
-// A week that falls 2 short, if nothing is carried into it.
-fn closed_with(carried_in: Int, sponsor_id: Str = "tires") -> ClosedWeek {
+// As it stands, this is the true result of the sample's open week.
+fn closed_with(
+  carried_in: Int = 4,
+  sponsor_id: Str = "tires",
+  promised: Int = 5,
+  counted: Int = 1,
+  week: Week = this_week,
+) -> ClosedWeek {
   var outcomes = Map<Text, Outcome>()
   outcomes[sponsor_id] = Outcome {
-    tally: Tally { promised: 5, carried_in, counted: 3 },
-    last_counted: none,
+    tally: Tally { promised, carried_in, counted },
+    last_counted: log_at(:accepted, week: week).mentions[0].time,
   }
 
   ClosedWeek { by: "cleo", at: now, outcomes }
@@ -53,8 +68,8 @@ fn anns_log(status: Status, minute: Int = 420, week: Week = this_week) -> Privat
 }
 
 // The sample has one of Ann's logs under the name of each status.
-fn may_put(user_id: Str, id: Str, log: Private<Log>) -> Bool {
-  is_allowed(user_id, current => current.logs.put(id, log))
+fn on_put(user_id: Str, id: Str, log: Private<Log>) -> Text {
+  verdict(user_id, current => current.logs.put(id, log))
 }
 
 fn sample_station() -> Station {
@@ -62,132 +77,193 @@ fn sample_station() -> Station {
 }
 
 test "only a coordinator sets someone else's name" {
-  expect is_allowed(each("ann", "cleo"), current => current.names.put("ann", "Ann"))
-  expect not is_allowed("bo", current => current.names.put("ann", "Ann"))
+  expect verdict(each("ann", "cleo"), current => current.names.put("ann", "Ann")) == allowed
+  expect verdict("bo", current => current.names.put("ann", "Ann"))
+    == "only a coordinator sets someone else's name"
 }
 
-test "only a coordinator changes the station, its sponsors or their promises" {
-  renamed = Station { ..sample_station(), name: "WXYZ" }
-  expect is_allowed("cleo", current => { current.station = renamed })
-  expect not is_allowed("ann", current => { current.station = renamed })
+const only_coordinators = "only a coordinator changes the station, its sponsors or their promises"
 
-  who = each("cleo", "ann")
+test "only a coordinator changes the station, its sponsors or their promises" {
+  (who, expected) = each(("cleo", allowed), ("ann", only_coordinators))
+  renamed = Station { ..sample_station(), name: "WXYZ" }
+  expect verdict(who, current => { current.station = renamed }) == expected
+
   bagels = Sponsor { name: "Bagels", script: "" }
-  expect is_allowed(who, current => current.sponsors.put("bagels", bagels)) == (who == "cleo")
-  expect is_allowed(who, current => current.promises.put(("tires", this_week), Promise {
-    terms: drive_time(1),
-  })) == (who == "cleo")
+  expect verdict(who, current => current.sponsors.put("bagels", bagels)) == expected
+
+  lower = Promise { terms: drive_time(1) }
+  expect verdict(who, current => current.promises.put(("tires", this_week), lower)) == expected
 }
 
 test "the time zone stays while an open week has logs" {
   moved = Station { ..sample_station(), zone: "America/Chicago" }
-  expect not is_allowed("cleo", current => { current.station = moved })
+  expect verdict("cleo", current => { current.station = moved })
+    == "the time zone stays while an open week has logs"
 }
 
 test "a sponsor is never removed" {
-  expect not is_allowed("cleo", current => current.sponsors.remove("tires"))
+  expect verdict("cleo", current => current.sponsors.remove("tires"))
+    == "a sponsor is never removed"
+}
+
+test "a promise is made to a sponsor" {
+  promise = Promise { terms: drive_time(1) }
+  expect verdict("cleo", current => current.promises.put(("nobody", this_week), promise))
+    == "a promise is made to a sponsor"
 }
 
 test "a closed week's promises never change" {
+  rule = "a closed week's promises never change"
   last_week = ("tires", this_week - 1)
-  expect not is_allowed("cleo", current => current.promises.put(last_week, Promise {
-    terms: drive_time(1),
-  }))
-
-  expect not is_allowed("cleo", current => current.promises.remove(last_week))
+  lower = Promise { terms: drive_time(1) }
+  expect verdict("cleo", current => current.promises.put(last_week, lower)) == rule
+  expect verdict("cleo", current => current.promises.remove(last_week)) == rule
+  expect once_ended(current => {
+    current.promises.put(("tires", this_week), lower)
+    close(edit current, this_week)
+  }) == rule
 }
 
+const only_own_logs =
+  "a reporter changes only their own unaccepted logs, and a coordinator only decides on others'"
+
 test "a reporter changes only their own unaccepted logs" {
-  expect may_put(
-    "ann",
-    each("new", "draft", "handed_in", "returned"),
-    anns_log(:draft, minute: 421),
-  )
-  expect not may_put("ann", "accepted", anns_log(:draft))
-  expect not may_put(each("bo", "cleo"), each("new", "draft"), anns_log(:draft, minute: 421))
-  expect not may_put("bo", "draft", Private("bo", log_at(:draft)))
-  expect not may_put("ann", "draft", Private("bo", log_at(:draft)))
+  changed = anns_log(:draft, minute: 421)
+  expect on_put("ann", each("new", "draft", "handed_in", "returned"), changed) == allowed
+  expect on_put("ann", "accepted", anns_log(:draft)) == only_own_logs
+  expect on_put(each("bo", "cleo"), each("new", "draft"), changed) == only_own_logs
+  expect on_put("bo", "draft", Private("bo", log_at(:draft))) == only_own_logs
+  expect on_put("ann", "draft", Private("bo", log_at(:draft))) == only_own_logs
 }
 
 test "only its reporter removes a log, and not once it's accepted" {
   (who, status) = (each("ann", "bo", "cleo"), each("draft", "accepted"))
-  expect is_allowed(who, current => current.logs.remove(status))
-    == (who == "ann" and status == "draft")
+  expect verdict(who, current => current.logs.remove(status))
+    == if who == "ann" and status == "draft" { allowed } else { only_own_logs }
 }
 
 test "only a coordinator decides, on a log that's handed in and isn't their own" {
   decision = each(Status.accepted, Status.returned)
-  expect may_put("cleo", "handed_in", anns_log(decision))
-  expect not may_put(each("ann", "bo"), "handed_in", anns_log(decision))
-  expect not may_put("cleo", "draft", anns_log(decision))
-  expect not may_put("cleo", "handed_in", anns_log(decision, minute: 421))
-  expect not may_put("cleo", "new", Private("cleo", log_at(decision)))
+  expect on_put("cleo", "handed_in", anns_log(decision)) == allowed
+  expect on_put(each("ann", "bo"), "handed_in", anns_log(decision)) == only_own_logs
+  expect on_put("cleo", "draft", anns_log(decision)) == only_own_logs
+  expect on_put("cleo", "handed_in", anns_log(decision, minute: 421)) == only_own_logs
+  expect on_put("cleo", "new", Private("cleo", log_at(decision))) == only_own_logs
+
+  var promoted = sample_state()
+  promoted.logs.put("own", Private("cleo", log_at(:handed_in)))
+  decided = Private("cleo", log_at(decision))
+  expect verdict("cleo", now, promoted, current => current.logs.put("own", decided))
+    == only_own_logs
 }
 
 test "what's accepted is what was handed in" {
-  expect may_put("ann", "draft", anns_log(:handed_in))
-  expect not may_put("ann", "handed_in", anns_log(:handed_in, minute: 421))
+  expect on_put("ann", "draft", anns_log(:handed_in)) == allowed
+  expect on_put("ann", "handed_in", anns_log(:handed_in, minute: 421))
+    == "what's accepted is what was handed in"
 }
 
 test "a closed week's logs never change" {
-  expect not may_put(
-    "ann",
-    each("closed", "new", "draft"),
-    anns_log(:draft, minute: 421, week: this_week - 1),
-  )
-  expect not is_allowed("ann", current => current.logs.remove("closed"))
+  rule = "a closed week's logs never change"
+  in_last_week = anns_log(:draft, minute: 421, week: this_week - 1)
+  expect on_put("ann", each("closed", "new", "draft"), in_last_week) == rule
+  expect on_put("ann", "closed", anns_log(:draft)) == rule
+  expect verdict("ann", current => current.logs.remove("closed")) == rule
+  expect once_ended(current => {
+    current.logs.put("accepted", anns_log(:returned))
+    close(edit current, this_week)
+  }) == rule
 }
 
 test "a log is in its day's week" {
-  expect not may_put("ann", "new", Private("ann", Log { ..log_at(:draft), week: this_week + 1 }))
+  expect on_put("ann", "new", Private("ann", Log { ..log_at(:draft), week: this_week + 1 }))
+    == "a log is in its day's week"
 }
 
 test "a mention is of a sponsor, on its log's day, at a time that has come" {
-  expect may_put("ann", "draft", anns_log(:draft, minute: 9 * 60))
-  expect not may_put("ann", "draft", anns_log(:draft, minute: 9 * 60 + 1))
-  expect not may_put("ann", "draft", Private("ann", log_at(:draft, sponsor_id: "nobody")))
+  rule = "a mention is of a sponsor, on its log's day, at a time that has come"
+  expect on_put("ann", "draft", anns_log(:draft, minute: 9 * 60)) == allowed
+  expect on_put("ann", "draft", anns_log(:draft, minute: 9 * 60 + 1)) == rule
+  expect on_put("ann", "draft", Private("ann", log_at(:draft, sponsor_id: "nobody"))) == rule
   tuesday = calendar.day_in(this_week, :tuesday)
-  expect not may_put("ann", "new", Private("ann", Log { ..log_at(:draft), day: tuesday }))
+  expect on_put("ann", "new", Private("ann", Log { ..log_at(:draft), day: tuesday })) == rule
 }
 
-fn close(edit current: State, week: Week, row: ClosedWeek = closed_with(carried_in: 2)) {
+// ## Closing a week
+
+fn close(edit current: State, week: Week, row: ClosedWeek = closed_with()) {
   current.closed_weeks.put(week, row)
   current.station = Station { ..sample_station(), first_open_week: week + 1 }
 }
 
 const later = now + 30 * 24h
 
+// Makes the edit once the sample's week has ended, and no log is waiting.
+fn once_ended(user_id: Str = "cleo", at: Moment = later, make_edit: fn(edit State)) -> Text {
+  var before = sample_state()
+  before.logs.remove("handed_in")
+  verdict(user_id, at, before, make_edit)
+}
+
 test "weeks are closed in order, once each, and their results never change" {
-  expect is_allowed("cleo", later, current => close(edit current, this_week))
-  expect not is_allowed("ann", later, current => close(edit current, this_week))
-  expect not is_allowed(
-    "cleo",
-    later,
-    current => close(edit current, this_week + 1, closed_with(0)),
-  )
-  expect not is_allowed(
-    "cleo",
-    later,
-    current => current.closed_weeks.put(this_week, closed_with(2)),
-  )
-  expect not is_allowed("cleo", later, current => current.closed_weeks.remove(this_week - 1))
-  expect not is_allowed(
-    "cleo",
-    later,
-    current => current.closed_weeks.put(this_week - 1, closed_with(0, "bagels")),
-  )
+  rule = "weeks are closed in order, once each, and their results never change"
+  expect once_ended(current => close(edit current, this_week)) == allowed
+  expect once_ended("ann", current => close(edit current, this_week)) == only_coordinators
+  expect once_ended(current => close(edit current, this_week + 1, closed_with(0))) == rule
+  expect once_ended(current => current.closed_weeks.put(this_week, closed_with())) == rule
+  expect once_ended(current => current.closed_weeks.remove(this_week - 1)) == rule
+  expect once_ended(current => current.closed_weeks.put(this_week - 1, closed_with(0, "bagels")))
+    == rule
 
   moved = Station { ..sample_station(), first_open_week: this_week + each(-1, 1) }
-  expect not is_allowed("cleo", later, current => { current.station = moved })
+  expect once_ended(current => { current.station = moved }) == rule
 }
 
 test "a week is closed only after it has ended" {
   next_monday = calendar.monday_of(this_week + 1).start_of_day()
-  expect is_allowed("cleo", next_monday, current => close(edit current, this_week))
-  expect not is_allowed("cleo", next_monday - 1s, current => close(edit current, this_week))
+  expect once_ended("cleo", next_monday, current => close(edit current, this_week)) == allowed
+  expect once_ended("cleo", next_monday - 1s, current => close(edit current, this_week))
+    == "a week is closed only after it has ended"
+}
+
+test "a week isn't closed while one of its logs awaits a decision" {
+  expect verdict("cleo", later, current => close(edit current, this_week))
+    == "a week isn't closed while one of its logs awaits a decision"
+
+  // One that's waiting in the next week doesn't hold it up.
+  var before = sample_state()
+  before.logs.put("handed_in", anns_log(:handed_in, week: this_week + 1))
+  expect verdict("cleo", later, before, current => close(edit current, this_week)) == allowed
 }
 
 test "a week takes on the last week's shortfalls, and nothing else" {
-  wrong = each(closed_with(0), closed_with(4), closed_with(0, "bagels"), closed_with(2, "bagels"))
-  expect not is_allowed("cleo", later, current => close(edit current, this_week, wrong))
+  wrong = each(closed_with(0), closed_with(5), closed_with(0, "bagels"), closed_with(4, "bagels"))
+  expect once_ended(current => close(edit current, this_week, wrong))
+    == "a week takes on the last week's shortfalls, and nothing else"
+}
+
+test "a week is closed with the results of its promises and accepted logs" {
+  var with_a_stranger = closed_with()
+  with_a_stranger.outcomes["bagels"] = closed_with(0).outcomes["tires"]
+  wrong = each(
+    closed_with(promised: 4),
+    closed_with(counted: 0),
+    closed_with(counted: 2),
+    closed_with(week: this_week - 1),
+    with_a_stranger,
+  )
+  expect once_ended(current => close(edit current, this_week, wrong))
+    == "a week is closed with the results of its promises and accepted logs"
+}
+
+// The rules go by the rows before a change, and this invariant by those after it.
+test "a closed week's screens show the results that were saved" {
+  var before = sample_state()
+  before.logs.remove("handed_in")
+  before.promises.put(("bagels", this_week), Promise { terms: drive_time(1) })
+  expect verdict("cleo", later, before, current => {
+    current.sponsors.put("bagels", Sponsor { name: "Bagels", script: "" })
+    close(edit current, this_week)
+  }) == "a closed week's screens show the results that were saved"
 }
