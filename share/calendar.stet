@@ -20,7 +20,11 @@ pub table Weekday | short: Str | long: Str {
 }
 
 // 1970 began on a Thursday, three days into its week.
-pub fn week_of(day: Date) -> Week { (day.day_number() + 3).floor_div(7) }
+pub fn week_of(day: Date) -> Week {
+  claim day.day_number() == result * 7 - 3 + (day.weekday() - 1)
+
+  (day.day_number() + 3).floor_div(7)
+}
 
 pub fn day_in(week: Week, weekday: Weekday) -> Date {
   Date.from_day_number(week * 7 - 3 + Int(weekday))
@@ -28,7 +32,11 @@ pub fn day_in(week: Week, weekday: Weekday) -> Date {
 
 pub fn monday_of(week: Week) -> Date { day_in(week, :monday) }
 
-pub fn weekday_of(day: Date) -> Weekday { Weekday.all[day.weekday() - 1] }
+pub fn weekday_of(day: Date) -> Weekday {
+  claim day_in(week_of(day), result) == day
+
+  Weekday.all[day.weekday() - 1]
+}
 
 // Logs and promises go by whole minutes, so this drops the seconds.
 pub fn minute_of(clock: TimeOfDay) -> Minute { clock.hour * 60 + clock.minute }

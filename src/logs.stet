@@ -4,7 +4,7 @@ import time { Date, TimeOfDay }
 import zone { LocalTime }
 import server/backend { Tx, User }
 import server/private_rows { Private }
-import ../share/calendar { AirTime, clock_at, instant_of, minute_of, week_of }
+import ../share/calendar { AirTime, clock_at, instant_of, Minute, minute_of, week_of }
 import ../share/wording
 import ./access { FiledLog }
 import ./sponsors
@@ -73,6 +73,8 @@ export mutation change_mention(
 
   changed = Mention { id: mention_id, sponsor_id: reading.sponsor_id, time }
   if changed != previous {
+    // A time that's kept is ahead of the server's clock if that has been set back.
+    if time.instant > instant_of(tx.now) { fail not_yet(time.minute) }
     add(db, edit filed.log, changed)
     save(edit db, filed)
   }
@@ -139,6 +141,17 @@ fn file_new(edit db: State, edit tx: Tx, user: User, log: Log) -> Text {
 }
 
 fn air_time(db: State, now: Moment, day: Date, clock: TimeOfDay) -> AirTime {
+  claim if succeeds {
+    result.day == day and result.minute == clock.hour * 60 + clock.minute
+  }
+
+  // A typed time is just what a tap would have logged, at some moment that has come.
+  claim if succeeds and 0 < day.year < 9999 {
+    db.station is some(settings) and any moment: Moment {
+      moment <= now and result == station.air_time_at(settings, moment)
+    }
+  }
+
   minute = minute_of(clock)
   moment = match station.zone_of(station.saved(db))
       .to_moment(LocalTime { date: day, time: clock_at(minute) }) {
@@ -148,11 +161,12 @@ fn air_time(db: State, now: Moment, day: Date, clock: TimeOfDay) -> AirTime {
       fail calls.invalid("The clocks went forward that night, and skipped {wording.clock(minute)}.")
   }
 
-  if moment > now {
-    fail calls.invalid("It isn't {wording.clock(minute)} yet. Log a mention after you've read it.")
-  }
-
+  if moment > now { fail not_yet(minute) }
   AirTime { day, minute, instant: instant_of(moment) }
+}
+
+fn not_yet(minute: Minute) -> calls.CallError {
+  calls.invalid("It isn't {wording.clock(minute)} yet. Log a mention after you've read it.")
 }
 
 fn add(db: State, edit log: Log, mention: Mention) {

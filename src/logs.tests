@@ -1,9 +1,12 @@
-import server/scenarios { anonymous, kill, start, TestClient, wait }
+import tzdata
+import server/scenarios { anonymous, kill, move_clock, start, TestClient, wait }
 import ../share/terms { clock, drive_time }
 import ./account { joined, signed_in }
 import ./log_views { LogDetail }
 import ./main { play }
+import ./on_air
 import ./sponsors { add_sponsor }
+import ./state { Station }
 import ./station { at_station, set_up_station }
 import ./review
 
@@ -137,6 +140,47 @@ test "a time that the clocks skipped is refused" with scenarios {
     wait(14 * 24h)
     expect drafted(ann, "03-14", tires, ["02:30"]) fails e and e.message.contains("skipped 2:30 am")
   })
+}
+
+test "if the server's clock is set back, a tap can be corrected once its time has come again"
+    with scenarios {
+  at_station(() => {
+    (ann, tires) = (joined("ann"), add_tires())
+    bagels = add_sponsor(signed_in("admin"), "Bagels", drive_time(5))
+    wait(5m)
+    tapped = ann.send(Server.on_air.read_now(tires))
+    move_clock(-2m)
+    corrected = Reading { ..tapped.entry.reading, sponsor_id: bagels }
+    typed = Edit.of(tapped.entry.reading, corrected)
+    correcting = Server.logs.change_mention(tapped.log_id, tapped.entry.id, typed)
+    expect ann.send(correcting) fails e and e.message.starts_with("It isn't 9:05 am yet.")
+    wait(2m)
+    expect ann.send(correcting) == corrected
+  })
+}
+
+// The rules refuse a mention whose instant is wrong, so this is what shows that none is.
+test "around each of a year's clock changes, in every zone, a tap and a typed time agree" {
+  var changes = 0
+  for name in tzdata.names() {
+    settings = Station { name: "KTRF", zone: name, first_week: 0, first_open_week: 0 }
+    (db, clocks) = (State { station: settings }, station.zone_of(settings))
+    var change = day("01-01").start_of_day()
+    while change < day("12-31").start_of_day() {
+      for quarter_hours in -5..=5 {
+        moment = change + 15m * quarter_hours + 59s
+        tapped = station.air_time_at(settings, moment)
+        typed = air_time(db, moment, tapped.day, clock_at(tapped.minute))
+        expect typed.instant <= tapped.instant and tapped.instant == instant_of(moment)
+        expect state.is_a_true_time(clocks, tapped) and state.is_a_true_time(clocks, typed)
+      }
+
+      changes += 1
+      change = clocks.next_change(change) else break
+    }
+  }
+
+  expect changes > tzdata.names().size
 }
 
 test "a mention is saved once, even if it's sent again after the server is killed" with scenarios {

@@ -100,6 +100,22 @@ pub State is saved_state.Stored {
       only_real_mentions,
     )
 
+    // The hours go by a mention's day and minute, and the gap by its instant. One that's already
+    // saved is let be, since a newer tzdata may disagree with it.
+    only_true_times = logs.all_changes(before.logs, (_, old_log, new_log) => {
+      changed = inside(new_log) else return true
+      clock = tzdata.load(station?.zone else "") else return false
+      previous = inside(old_log)?.mentions else []
+      changed.mentions.all(mention => {
+        is_shown_by(clock, mention.time) or keeps_its_time(mention, previous)
+      })
+    })
+
+    tx.guard_rule(
+      "a mention's instant is when the station's clock showed its time",
+      only_true_times,
+    )
+
     // `closing` is the one week that this change may close, and then has to.
     closing = if station?.first_open_week != before.station?.first_open_week {
       before.station?.first_open_week
@@ -205,6 +221,16 @@ fn awaits_a_decision(db: State, week: Week) -> Bool {
 fn are_results_of(db: State, week: Week, outcomes: Map<Text, Outcome>) -> Bool {
   by_sponsor = standings.in_week(db, week, :accepted) catch _ { return false }
   outcomes == standings.outcomes_of(by_sponsor)
+}
+
+fn is_shown_by(clock: Zone, time: AirTime) -> Bool {
+  moment = Moment.checked_from_ms(time.instant * 60_000) else return false
+  shown = clock.to_local(moment)
+  shown.date == time.day and shown.time.hour * 60 + shown.time.minute == time.minute
+}
+
+fn keeps_its_time(mention: Mention, previous: [Mention]) -> Bool {
+  previous.any(it => it.id == mention.id and it.time == mention.time)
 }
 
 fn has_ended(db: State, week: Week, now: Moment) -> Bool {

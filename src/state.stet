@@ -4,6 +4,7 @@ part rules
 
 import time { Date }
 import tzdata
+import zone { Zone }
 import server/members
 import server/private_rows { Private }
 import server/saved_state

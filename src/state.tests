@@ -190,6 +190,30 @@ test "a mention is of a sponsor, on its log's day, at a time that has come" {
   expect on_put("ann", "new", Private("ann", Log { ..log_at(:draft), day: tuesday })) == rule
 }
 
+pub fn is_a_true_time(clock: Zone, time: AirTime) -> Bool { is_shown_by(clock, time) }
+
+// Ann's draft, with a mention at 7:00 am whose instant is that many minutes later.
+fn out_by(minutes: Int) -> Private<Log> {
+  var log = log_at(:draft)
+  log.mentions[0].time.instant += minutes
+  Private("ann", log)
+}
+
+test "a mention's instant is when the station's clock showed its time" {
+  rule = "a mention's instant is when the station's clock showed its time"
+  expect on_put("ann", each("new", "draft"), out_by(each(-24 * 60, -60, -1, 1))) == rule
+
+  var in_berlin = sample_state()
+  in_berlin.station = Station { ..sample_station(), zone: "Europe/Berlin" }
+  expect verdict("ann", now, in_berlin, current => current.logs.put("new", out_by(-60))) == allowed
+  expect verdict("ann", now, in_berlin, current => current.logs.put("new", out_by(0))) == rule
+
+  // The sample's own mentions were saved by another clock, and can still be decided on.
+  decided = anns_log(:accepted)
+  expect verdict("cleo", now, in_berlin, current => current.logs.put("handed_in", decided))
+    == allowed
+}
+
 // ## Closing a week
 
 fn close(edit current: State, week: Week, row: ClosedWeek = closed_with()) {

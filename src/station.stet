@@ -25,6 +25,11 @@ pub fn zone_of(station: Station) -> Zone {
 }
 
 pub fn air_time_at(station: Station, moment: Moment) -> AirTime {
+  claim result.instant * 60_000 <= moment.ms() < (result.instant + 1) * 60_000
+  claim tzdata.load(station.zone)?.to_local(moment) is some(shown)
+    and result.day == shown.date
+    and result.minute == shown.time.hour * 60 + shown.time.minute
+
   local = zone_of(station).to_local(moment)
   AirTime { day: local.date, minute: minute_of(local.time), instant: instant_of(moment) }
 }
