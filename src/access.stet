@@ -30,6 +30,13 @@ pub fn read_log(user: User, stored: Private<Log>) -> Log? {
 
 // Leaves out the logs that the user may not see.
 fn logs(db: State, user: User, ids: [Text]) -> List<FiledLog> {
+  claim every filed in result { ids.has(filed.id) and is_shown_to(db, user, filed) }
+  claim every id in ids {
+    if db.logs.row(id) is some(stored) and may_see(user, stored.owner) {
+      any filed in result { filed.id == id }
+    }
+  }
+
   ids.filter_map(id => find_log(db, user, id))
 }
 
@@ -51,8 +58,22 @@ pub fn log(db: State, user: User, id: Str) -> FiledLog {
 }
 
 fn find_log(db: State, user: User, id: Str) -> FiledLog? {
+  claim (result is not none) == (db.logs.row(id) is some(stored) and may_see(user, stored.owner))
+  claim if result is some(filed) { filed.id == id and is_shown_to(db, user, filed) }
+
   stored = try db.logs.get(id)
   FiledLog { id, reporter_id: stored.owner, log: try read_log(user, stored) }
+}
+
+spec fn may_see(user: User, reporter_id: Str) -> Bool {
+  reporter_id == user.id or user.role >= Role.coordinator.rank()
+}
+
+// True if this is the log as it's saved, and the user may see it.
+spec fn is_shown_to(db: State, user: User, filed: FiledLog) -> Bool {
+  db.logs.row(filed.id)?.owner == filed.reporter_id
+    and identical(db.log_under(filed.id), some(filed.log))
+    and may_see(user, filed.reporter_id)
 }
 
 // The times in everyone's logs for a week, by sponsor. What counts depends on all of them, so this

@@ -34,6 +34,15 @@ export mutation close(staff: Staff, edit db: State, edit tx: Tx, seen: Seen<Clos
 }
 
 fn readiness_of(db: State, user: User, now: Moment, week: Week) -> Readiness {
+  // A coordinator can close a week exactly when it's the next, has ended, and has no log waiting.
+  claim if db.station is some(settings) and access.is_coordinator(user) {
+    succeeds
+      and (result is :ready(_))
+        == (week == settings.first_open_week
+          and week < station.this_week(settings, now)
+          and every id in db.log_ids_in(week) { db.log_under(id)?.status != :handed_in })
+  }
+
   today = station.today_at(station.saved(db), now)
   if week < today.first_open_week { return :blocked("This week has already been closed.") }
   if week >= today.this_week {

@@ -117,6 +117,9 @@ pub fn add_to_draft(
     var filed = access.log_to(db, user, id, :change)
     add(db, edit filed.log, mention)
     save(edit db, filed)
+
+    // The rule about revisions needs this.
+    prove (db.log_under(id)?.revision else 0) > ((old db).log_under(id)?.revision else 0)
     return (id, entry_of(mention))
   }
 
@@ -170,6 +173,12 @@ fn not_yet(minute: Minute) -> calls.CallError {
 }
 
 fn add(db: State, edit log: Log, mention: Mention) {
+  claim if succeeds {
+    log.mentions == (old log.mentions) + [mention]
+      and identical(log, Log { ..old log, mentions: log.mentions, status: log.status })
+      and log.status == if old log.status is :handed_in { :draft } else { old log.status }
+  }
+
   sponsor = sponsors.saved(db, mention.sponsor_id)
   if log.mentions.any(
     other => other.sponsor_id == mention.sponsor_id and other.time == mention.time

@@ -26,10 +26,11 @@ pub State is saved_state.Stored {
     proved require kept_terms
 
     // Otherwise times that were entered by two different clocks would be compared.
-    tx.guard_rule(
+    kept_zone = tx.keeps_rule(
       "the time zone stays while an open week has logs",
       station?.zone == before.station?.zone or not before.has_open_logs(),
     )
+    proved require kept_zone
 
     sponsors_stay = sponsors.all_changes(before.sponsors, (_, _, sponsor) => sponsor is not none)
     kept_sponsors_stay = tx.keeps_rule("a sponsor is never removed", sponsors_stay)
@@ -71,6 +72,15 @@ pub State is saved_state.Stored {
     kept_as_handed_in = tx.keeps_rule("what's accepted is what was handed in", as_handed_in)
     proved require kept_as_handed_in
 
+    // A decision names the revision that was on the screen, so each has to be new.
+    is_revised = logs.all_changes(before.logs, (_, old_log, new_log) => {
+      (some(previous), some(changed)) = (inside(old_log), inside(new_log)) else return true
+      changed.revision > previous.revision
+    })
+
+    kept_is_revised = tx.keeps_rule("every change to a log gives it a new revision", is_revised)
+    proved require kept_is_revised
+
     only_open_logs = logs.all_changes(before.logs, (_, old_log, new_log) => {
       is_in_open_week(before, after, old_log) and is_in_open_week(before, after, new_log)
     })
@@ -78,27 +88,32 @@ pub State is saved_state.Stored {
     kept_only_open_logs = tx.keeps_rule("a closed week's logs never change", only_open_logs)
     proved require kept_only_open_logs
 
-    in_right_week = logs.all_changes(before.logs, (_, _, new_log) => {
+    in_right_week = logs.all_changes(before.logs, (_, old_log, new_log) => {
       changed = inside(new_log) else return true
-      changed.week == week_of(changed.day)
+      previous = inside(old_log) else return changed.week == week_of(changed.day)
+      changed.day == previous.day and changed.week == previous.week
     })
 
-    tx.guard_rule("a log is in its day's week", in_right_week)
+    kept_in_right_week =
+      tx.keeps_rule("a log is filed in its day's week, and stays on that day", in_right_week)
+    proved require kept_in_right_week
 
-    only_real_mentions = logs.all_changes(before.logs, (_, old_log, new_log) => {
+    only_real_mentions = logs.all_changes(before.logs, (_, _, new_log) => {
+      changed = inside(new_log) else return true
+      changed.mentions.all(it => it.time.day == changed.day and sponsors.has(it.sponsor_id))
+    })
+
+    tx.guard_rule("a mention is of a sponsor, on its log's day", only_real_mentions)
+
+    only_past_times = logs.all_changes(before.logs, (_, old_log, new_log) => {
       changed = inside(new_log) else return true
       previous = inside(old_log)?.mentions else []
-      changed.mentions.all(mention => {
-        mention.time.day == changed.day
-          and sponsors.has(mention.sponsor_id)
-          and (mention.time.instant <= instant_of(tx.now) or previous.has(mention))
-      })
+      changed.mentions.all(it => it.time.instant <= instant_of(tx.now) or previous.has(it))
     })
 
-    tx.guard_rule(
-      "a mention is of a sponsor, on its log's day, at a time that has come",
-      only_real_mentions,
-    )
+    kept_only_past_times =
+      tx.keeps_rule("a mention is logged at a time that has come", only_past_times)
+    proved require kept_only_past_times
 
     // The hours go by a mention's day and minute, and the gap by its instant. One that's already
     // saved is let be, since a newer tzdata may disagree with it.
@@ -137,10 +152,11 @@ pub State is saved_state.Stored {
     )
     proved require kept_closed_in_order
 
-    tx.guard_rule(
+    kept_ended = tx.keeps_rule(
       "a week is closed only after it has ended",
       closing.map(week => has_ended(before, week, tx.now)) else true,
     )
+    proved require kept_ended
 
     kept_all_decided = tx.keeps_rule(
       "a week isn't closed while one of its logs awaits a decision",

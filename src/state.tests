@@ -27,8 +27,11 @@ fn sample_state() -> State {
   var sample = State { station: sample_station() }
   sample.sponsors.insert("tires", Sponsor { name: "Tires", script: "" })
   sample.promises.insert(("tires", this_week - 1), Promise { terms: drive_time(5) })
-  for status in Status.all { sample.logs.insert(status.name, anns_log(status)) }
-  sample.logs.insert("closed", anns_log(:draft, week: this_week - 1))
+  for status in Status.all {
+    sample.logs.insert(status.name, anns_log(status, revision: 1))
+  }
+
+  sample.logs.insert("closed", anns_log(:draft, week: this_week - 1, revision: 1))
   sample.logs.insert("final", anns_log(:accepted, week: this_week - 1))
   sample.closed_weeks.insert(this_week - 1, closed_with(carried_in: 0, week: this_week - 1))
   sample
@@ -51,7 +54,7 @@ fn closed_with(
   ClosedWeek { by: "cleo", at: now, outcomes }
 }
 
-// A log for Monday, with one mention.
+// A log for Monday, with one mention. Its revision is one past that of the sample's logs.
 fn log_at(
   status: Status,
   minute: Int = 420,
@@ -60,11 +63,16 @@ fn log_at(
 ) -> Log {
   day = calendar.monday_of(week)
   time = AirTime { day, minute, instant: instant_of(day.start_of_day()) + minute }
-  Log { day, week, status, mentions: [Mention { id: "1", sponsor_id, time }] }
+  Log { day, week, status, revision: 2, mentions: [Mention { id: "1", sponsor_id, time }] }
 }
 
-fn anns_log(status: Status, minute: Int = 420, week: Week = this_week) -> Private<Log> {
-  Private("ann", log_at(status, minute, week))
+fn anns_log(
+  status: Status,
+  minute: Int = 420,
+  week: Week = this_week,
+  revision: Int = 2,
+) -> Private<Log> {
+  Private("ann", Log { ..log_at(status, minute, week), revision })
 }
 
 // The sample has one of Ann's logs under the name of each status.
@@ -176,18 +184,35 @@ test "a closed week's logs never change" {
   }) == rule
 }
 
-test "a log is in its day's week" {
-  expect on_put("ann", "new", Private("ann", Log { ..log_at(:draft), week: this_week + 1 }))
-    == "a log is in its day's week"
+test "every change to a log gives it a new revision" {
+  rule = "every change to a log gives it a new revision"
+  revision = each(0, 1)
+  expect on_put("ann", "draft", anns_log(:draft, minute: 421, revision: revision)) == rule
+  expect on_put("cleo", "handed_in", anns_log(:accepted, revision: revision)) == rule
 }
 
-test "a mention is of a sponsor, on its log's day, at a time that has come" {
-  rule = "a mention is of a sponsor, on its log's day, at a time that has come"
-  expect on_put("ann", "draft", anns_log(:draft, minute: 9 * 60)) == allowed
-  expect on_put("ann", "draft", anns_log(:draft, minute: 9 * 60 + 1)) == rule
+test "a log is filed in its day's week, and stays on that day" {
+  rule = "a log is filed in its day's week, and stays on that day"
+  misfiled = Private("ann", Log { ..log_at(:draft), week: this_week + 1 })
+  expect on_put("ann", each("new", "draft"), misfiled) == rule
+  expect on_put("ann", "draft", on_tuesday()) == rule
+}
+
+// Its mention is still on Monday.
+fn on_tuesday() -> Private<Log> {
+  Private("ann", Log { ..log_at(:draft), day: calendar.day_in(this_week, :tuesday) })
+}
+
+test "a mention is of a sponsor, on its log's day" {
+  rule = "a mention is of a sponsor, on its log's day"
   expect on_put("ann", "draft", Private("ann", log_at(:draft, sponsor_id: "nobody"))) == rule
-  tuesday = calendar.day_in(this_week, :tuesday)
-  expect on_put("ann", "new", Private("ann", Log { ..log_at(:draft), day: tuesday })) == rule
+  expect on_put("ann", "new", on_tuesday()) == rule
+}
+
+test "a mention is logged at a time that has come" {
+  expect on_put("ann", "draft", anns_log(:draft, minute: 9 * 60)) == allowed
+  expect on_put("ann", each("new", "draft"), anns_log(:draft, minute: 9 * 60 + 1))
+    == "a mention is logged at a time that has come"
 }
 
 pub fn is_a_true_time(clock: Zone, time: AirTime) -> Bool { is_shown_by(clock, time) }
