@@ -6,9 +6,10 @@ import ../share/terms { drive_time, span }
 import ./account { joined, signed_in }
 import ./logs { accepted, add_tires, detail, drafted, handed_in, reading, seen }
 import ./main { play }
+import ./model { Brand, Figures, Heard, Pledge, Spot, week_count, WeekNumber }
 import ./on_air
 import ./sponsors { add_sponsor }
-import ./state { Log, Mention, Promise, Sponsor, Station }
+import ./state { ClosedWeek, Log, Mention, Promise, Sponsor, Station }
 import ./station { at_station, march_1, set_up_station }
 import ./review
 
@@ -165,4 +166,84 @@ test "three weeks' figures match a plain model" (
   })
 
   expect figures == lived_through(reads.filter(it => it.is_accepted or basis is :logged), per_week)
+}
+
+// ## Against a fuller model, with two sponsors, changing promises and closed weeks
+
+data Logged { brand: Brand, week: WeekNumber, spot: Spot, status: Status }
+
+// Mentions with the same day and status share a log. The first `closed` weeks have been closed.
+fn station_after(pledges: [Pledge], logged: [Logged], closed: Int) -> State {
+  var settings = Station {
+    name: "KTRF",
+    zone: "UTC",
+    first_week: march_1,
+    first_open_week: march_1,
+  }
+
+  var db = State { station: settings }
+  for brand in Brand.all {
+    db.sponsors.insert(brand.name, Sponsor { name: brand.name, script: "" })
+  }
+
+  for pledge in pledges {
+    db.promises.put((pledge.brand.name, march_1 + pledge.from), Promise { terms: pledge.terms() })
+  }
+
+  var logs = Map<Text, Log>()
+  for i, it in logged {
+    day = calendar.monday_of(march_1 + it.week).plus_days(it.spot.day) else never
+    time = AirTime {
+      day,
+      minute: it.spot.minute,
+      instant: first_instant + it.spot.in_week(it.week),
+    }
+
+    logs.get_or_insert("{it.status.name} {day}", Log { ..Log(day), status: it.status }).mentions
+      .push(Mention { id: "{i}", sponsor_id: it.brand.name, time })
+  }
+
+  for id, log in logs { db.logs.insert(id, Private("reporter {id.size % 3}", log)) }
+  for week in march_1..march_1 + closed {
+    outcomes = outcomes_of(in_week(db, week, :accepted))
+    db.closed_weeks.insert(week, ClosedWeek { by: "cleo", at: Moment.epoch(), outcomes })
+    settings.first_open_week += 1
+    db.station = settings
+  }
+
+  db
+}
+
+const first_instant = calendar.monday_of(march_1).day_number() * 1440
+
+fn figures_of(standing: Standing?) -> Figures {
+  tally = standing?.tally else Tally { promised: 0, carried_in: 0, counted: 0 }
+  counted = (standing?.judged else []).filter(it => it.verdict is :counted)
+  expect counted.size == tally.counted
+  Figures {
+    promised: tally.promised,
+    carried_in: tally.carried_in,
+    counted: counted.map(it => it.airing.time.instant - first_instant),
+    lapsed: tally.lapsed(),
+    shortfall: tally.shortfall(),
+  }
+}
+
+test "four weeks match the model, however many of them are closed" (
+  pledges: [Pledge; 4],
+  logged: [Logged; 32],
+) {
+  for closed in 0..=week_count {
+    db = station_after(pledges, logged, closed)
+    for basis in Basis.all {
+      heard = logged
+        .filter(it => it.status is :accepted or (basis is :logged and it.week >= closed))
+        .map(it => Heard { brand: it.brand, minute: it.spot.in_week(it.week) })
+      weeks = List.filled_by(week_count, week => in_week(db, march_1 + week, basis))
+      for brand in Brand.all {
+        expect weeks.map(it => figures_of(it.get(brand.name)))
+          == model.lived_through(brand, pledges, heard)
+      }
+    }
+  }
 }
