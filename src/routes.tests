@@ -1,0 +1,290 @@
+// Plays random histories through the real server and through model.tests. After each step, the two
+// have to agree on whether it was allowed, and on every week's figures.
+import calls { CallError, Edit, Seen }
+import random
+import time
+import server/scenarios { kill, move_clock, start, TestClient }
+import ../share/calendar { clock_at }
+import ../share/log_status { Status }
+import ./account { joined, signed_in }
+import ./closing { Closing }
+import ./logs { detail, Reading, seen }
+import ./main { play }
+import ./model { Brand, Heard, Plan, Pledge, Spot, week_count, week_length }
+import ./sponsors { add_sponsor, Promise }
+import ./standings { Basis }
+import ./station { march_1, Settings }
+
+// The model's last week is the one that a scene starts in.
+const this_week = week_count - 1
+const first_week = march_1 - this_week
+
+data ModelLog { id: Text, reporter: Int, day: Int, status: Status, heard: List<Heard> }
+
+type World {
+  admin: TestClient,
+  reporters: List<TestClient>,
+  sponsor_ids: List<Text> = [],  // by Brand
+  pledges: List<Pledge> = [],
+  logs: List<ModelLog> = [],
+  closed: Int = 0,
+  now: Int = this_week * week_length + 9 * 60,
+}
+
+type Step = read | hand_in | accept | send_back | strike_out | promise | close | tap | restart
+
+// Each is here as often as it should come up.
+const steps: List<Step> = [
+  :read, :read, :read, :read, :read, :read, :read, :read, :hand_in, :hand_in, :hand_in, :accept,
+  :accept, :accept, :accept, :send_back, :strike_out, :promise, :promise, :close, :tap, :tap,
+  :restart,
+]
+
+test "the server agrees with the model through a month of logs, promises and closings" (seed: u32)
+    with scenarios {
+  set_time_limit(5m)
+  play(() => {
+    var rng = random.new(seed)
+    var world = World { admin: signed_in("admin"), reporters: [joined("ann"), joined("bo")] }
+    world.admin.send(Server.station.set_up(Settings { name: "KTRF", zone: "UTC" }, this_week))
+    for brand in Brand.all {
+      pledge = Pledge { ..any_pledge(edit rng, brand), from: Int(brand) }
+      world.sponsor_ids.push(
+        add_sponsor(world.admin, brand.name, pledge.terms(), week: first_week + pledge.from)
+      )
+      world.pledges.push(pledge)
+    }
+
+    for _ in 0..80 {
+      world.take_step(edit rng)
+      world.check_results(pick(edit rng, Basis.all))
+    }
+
+    world.check_statements()
+  })
+}
+
+fn pick<T: Copy>(edit rng: random.Rng, choices: [T]) -> T { choices[rng.below(choices.size)] }
+
+fn any_pledge(edit rng: random.Rng, brand: Brand) -> Pledge {
+  Pledge {
+    brand,
+    from: rng.below(week_count),
+    per_week: rng.below(4),
+    plan: pick(edit rng, Plan.all),
+  }
+}
+
+fn date_of(day: Int) -> time.Date { calendar.monday_of(first_week).plus_days(day) else never }
+
+// Returns false if the call is refused. A 500 fails the test.
+fn is_taken(call: fn() fails CallError) -> Bool {
+  call() catch error {
+    expect error.kind is not :failed
+    return false
+  }
+
+  true
+}
+
+// ## Steps
+
+fn World.take_step(edit self, edit rng: random.Rng) {
+  (brand, reporter) = (pick(edit rng, Brand.all), rng.below(2))
+  step = pick(edit rng, steps)
+  match step {
+    :read => {
+      // Most are for the oldest open week, so that it has mentions by the time it's closed.
+      week = if rng.below(2) == 0 { @closed } else { rng.below(week_count) }
+      @read(reporter, Heard { brand, minute: pick(edit rng, Spot.all).in_week(week) })
+    }
+    :promise => @promise(any_pledge(edit rng, brand), is_withdrawn: rng.below(4) == 0)
+    :close => @close()
+    :tap => {
+      minutes = rng.below(45)
+      move_clock(1m * minutes)
+      @now += minutes
+      @tap(reporter, brand)
+    }
+    :restart => {
+      kill()
+      start([])
+    }
+    else => {
+      // Most go to a log that's ready for the step, or few would ever be accepted.
+      wanted = if step is :hand_in { Status.draft } else { Status.handed_in }
+      ready = @logs.find_where(it => it.status == wanted and it.day / 7 >= @closed)
+      if @logs.is_empty() { return }
+      any_log = rng.below(@logs.size)
+      @change_log(if rng.below(4) == 0 { any_log } else { ready else any_log }, step)
+    }
+  }
+}
+
+fn World.read(edit self, reporter: Int, heard: Heard) {
+  (day, who) = (heard.minute / 1440, copy @reporters[reporter])
+  var id = ""
+  is_started = is_taken(() => { id = who.send(Server.logs.start(date_of(day))) })
+  expect is_started == (day / 7 >= @closed and day <= @now / 1440)
+  if not is_started { return }
+
+  reading = Reading {
+    sponsor_id: @sponsor_ids[Int(heard.brand)],
+    time: clock_at(heard.minute % 1440),
+  }
+
+  at = @draft(id, reporter, day)
+  is_added = is_taken(() => who.send(Server.logs.add_mention(id, reading)))
+  expect is_added == (heard.minute <= @now and not @logs[at].heard.has(heard))
+  if is_added { @logs[at].heard.push(heard) }
+}
+
+// Returns the place of the draft that the server gave, and adds it if it's new.
+fn World.draft(edit self, id: Str, reporter: Int, day: Int) -> Int {
+  if not @logs.any(it => it.id == id) {
+    expect not @logs.any(it => it.reporter == reporter and it.day == day and it.status is :draft)
+    @logs.push(ModelLog { id, reporter, day, status: :draft, heard: [] })
+  }
+
+  at = @logs.find_where(it => it.id == id) else never
+  expect @logs[at].reporter == reporter and @logs[at].day == day and @logs[at].status is :draft
+  at
+}
+
+// The list has to say "Counts now" if a tap will count, unless the week is done.
+fn World.tap(edit self, reporter: Int, brand: Brand) {
+  (who, sponsor_id) = (copy @reporters[reporter], copy @sponsor_ids[Int(brand)])
+  items = who.send(Server.on_air.list())?.items else never
+  item = items.first_where(it => it.sponsor_id == sponsor_id)
+  before = @figures(brand, :logged)[this_week]
+  owed = before.promised + before.carried_in
+  expect item?.tally.left()
+    == if owed > 0 { some(max(0, owed - before.counted.size)) } else { none }
+
+  heard = Heard { brand, minute: @now }
+  tapped = who.send(Server.on_air.read_now(sponsor_id)) catch error {
+    expect error.message.contains("already in this log") and @logs.any(it => it.heard.has(heard))
+    return
+  }
+
+  at = @draft(tapped.log_id, reporter, @now / 1440)
+  @logs[at].heard.push(heard)
+  counts = @figures(brand, :logged)[this_week].counted.size > before.counted.size
+  expect tapped.ruling.counts == counts
+  if item?.cue != :done { expect (item?.cue == :read_now) == counts }
+}
+
+fn World.change_log(edit self, at: Int, step: Step) {
+  var log = @logs[at]
+  (who, admin) = (copy @reporters[log.reporter], copy @admin)
+  shown = detail(who, log.id)
+  expect shown.status == log.status and shown.lines.size == log.heard.size
+  stamp = Seen.of(shown.stamp)
+  (is_allowed, was_taken) = match step {
+    :hand_in => (
+      log.status is :draft | :returned and not log.heard.is_empty(),
+      is_taken(() => who.send(Server.logs.hand_in(stamp, ""))),
+    )
+    :accept => (log.status is :handed_in, is_taken(() => admin.send(Server.review.accept(stamp))))
+    :send_back => (
+      log.status is :handed_in | :accepted,
+      is_taken(() => admin.send(Server.review.send_back(stamp, "No"))),
+    )
+    else => {
+      entry = shown.lines.first()?.entry else return
+      (
+        log.status is not :accepted,
+        is_taken(() => who.send(Server.logs.remove_mention(log.id, Seen.of(entry)))),
+      )
+    }
+  }
+
+  expect was_taken == (is_allowed and log.day / 7 >= @closed)
+  if not was_taken { return }
+  match step {
+    :hand_in => log.status = :handed_in
+    :accept => log.status = :accepted
+    :send_back => log.status = :returned
+    else => {
+      log.heard.sort_by(it => it.minute)
+      _ = log.heard.remove(0)
+      if log.status is :handed_in { log.status = :draft }
+    }
+  }
+
+  @logs[at] = log
+}
+
+fn World.promise(edit self, pledge: Pledge, is_withdrawn: Bool) {
+  (id, week, admin) = (copy @sponsor_ids[Int(pledge.brand)], first_week + pledge.from, copy @admin)
+  is_open = pledge.from >= @closed
+  at = @pledges.find_where(it => it.brand == pledge.brand and it.from == pledge.from) else {
+    adding = Server.sponsors.add_promise(id, Promise { week, terms: pledge.terms() })
+    expect is_taken(() => admin.send(adding)) == is_open
+    if is_open { @pledges.push(pledge) }
+    return
+  }
+
+  saved = @pledges[at].terms()
+  if is_withdrawn {
+    may_go = is_open and @pledges.count(it => it.brand == pledge.brand) > 1
+    removing = Server.sponsors.remove_promise(id, Seen.of(Promise { week, terms: saved }))
+    expect is_taken(() => admin.send(removing)) == may_go
+    if may_go { _ = @pledges.remove(at) }
+  } else {
+    changing = Server.sponsors.change_promise(id, week, Edit.of(saved, pledge.terms()))
+    expect is_taken(() => { _ = admin.send(changing) }) == is_open
+    if is_open { @pledges[at] = pledge }
+  }
+}
+
+fn World.close(edit self) {
+  week = first_week + @closed
+  closing = match @admin.send(Server.closing.readiness(week)) {
+    :ready(shown) => shown
+    :blocked(_) => Closing { week, tallies: [], left_out: [] }
+  }
+
+  is_waiting = @logs.any(it => it.day / 7 == @closed and it.status is :handed_in)
+  is_closed = is_taken(() => @admin.send(Server.closing.close(Seen.of(closing))))
+  expect is_closed == (@closed < this_week and not is_waiting)
+  if is_closed { @closed += 1 }
+}
+
+// ## What the screens have to show
+
+fn World.figures(self, brand: Brand, basis: Basis) -> List<model.Figures> {
+  taken = @logs.filter(it => it.status is :accepted or (basis is :logged and it.day / 7 >= @closed))
+  model.lived_through(brand, @pledges, taken.flat_map(it => it.heard))
+}
+
+fn World.check_results(self, basis: Basis) {
+  for week in 0..week_count {
+    results = @admin.send(Server.weeks.report(date_of(week * 7), basis)).results
+    for brand in Brand.all {
+      expected = @figures(brand, basis)[week]
+      tally = results.first_where(it => it.name == brand.name)?.tally
+      expect (tally?.promised else 0) == expected.promised
+      expect (tally?.carried_in else 0) == expected.carried_in
+      expect (tally?.counted else 0) == expected.counted.size
+    }
+  }
+}
+
+fn World.check_statements(self) {
+  for week in 0..week_count {
+    heard = @logs.filter(it => it.day / 7 == week).flat_map(it => it.heard)
+    for brand in Brand.all {
+      asking = Server.statements.one(date_of(week * 7), @sponsor_ids[Int(brand)], :accepted)
+      aired = @admin.send(asking).mentions
+      expect aired.map(minute_of)
+        == heard.filter(it => it.brand == brand).map(it => it.minute).sorted()
+      expect aired.filter(it => it.ruling?.counts == true).map(minute_of)
+        == @figures(brand, :accepted)[week].counted
+    }
+  }
+}
+
+fn minute_of(aired: statements.Aired) -> Int {
+  (aired.time.day.day_number() - date_of(0).day_number()) * 1440 + aired.time.minute
+}
