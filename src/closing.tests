@@ -1,13 +1,14 @@
-import tasks
 import test_tabs { css }
 import server/scenarios { kill, start, TestClient, wait }
 import ../share/terms { drive_time }
 import ./account { joined, signed_in }
-import ./logs { accepted, add_tires, detail, drafted, handed_in, refusals_to_change, seen }
+import ./logs { accepted, add_tires, day, detail, drafted, handed_in, refusals_to_change, seen }
+import ./main { Delay, race }
 import ./people { invited }
 import ./review
 import ./sponsors { Promise }
 import ./station { at_station, march_1 }
+import ./weeks
 
 pub const feb_15: Week = march_1 - 2
 pub const feb_22: Week = march_1 - 1
@@ -96,14 +97,48 @@ test "nothing about a closed week can be changed" with scenarios {
   })
 }
 
-test "two coordinators close a week at once, and its shortfall is carried once" with scenarios {
+test "two coordinators close a week at once, and its shortfall is carried once" (delays: [Delay; 2])
+    with scenarios {
   at_station(() => {
     (admin, (cleo, _), _) = (signed_in("admin"), invited("cleo", :coordinator), add_tires())
     closing = Server.closing.close(Seen.of(ready(admin, feb_15)))
     racers = [admin.new_call(closing), cleo.new_call(closing)]
     simulate(only: [], () => {
-      expect tasks.map_index(2, i => racers[i].send().status()).count(it => it == 200) == 1
+      expect race(racers, delays).count(worked => worked) == 1
       expect ready(admin, feb_22).tallies == [Tally { promised: 5, carried_in: 5, counted: 0 }]
+    })
+  })
+}
+
+test "if closing races changes to its week, it's closed as it was seen, or not at all" (
+  delays: [Delay; 4],
+) with scenarios {
+  at_station(() => {
+    (ann, admin, (cleo, _), tires) =
+      (joined("ann"), signed_in("admin"), invited("cleo", :coordinator), add_tires())
+    (final, draft) =
+      (accepted(ann, "02-15", tires, ["07:00"]), drafted(ann, "02-16", tires, ["07:00"]))
+    lowering = calls.Edit.of(drive_time(5), drive_time(2))
+    racers = [
+      admin.new_call(Server.closing.close(Seen.of(ready(admin, feb_15)))),
+      ann.new_call(Server.logs.hand_in(seen(ann, draft), "")),
+      cleo.new_call(Server.review.send_back(seen(cleo, final), "Check the time.")),
+      cleo.new_call(Server.sponsors.change_promise(tires, feb_15, lowering)),
+    ]
+
+    simulate(only: [], () => {
+      worked = race(racers, delays)
+      first = admin.send(Server.weeks.report(day("02-15"), :accepted))
+      second = admin.send(Server.weeks.report(day("02-22"), :accepted))
+      if first.period.stage is :closed(_) {
+        expect worked == [true, false, false, false]
+        expect first.results[0].tally == Tally { promised: 5, carried_in: 0, counted: 1 }
+        expect second.results[0].tally == Tally { promised: 5, carried_in: 4, counted: 0 }
+      } else {
+        expect worked == [false, true, true, true]
+        expect first.results[0].tally == Tally { promised: 2, carried_in: 0, counted: 0 }
+        expect second.results[0].tally == Tally { promised: 2, carried_in: 2, counted: 0 }
+      }
     })
   })
 }

@@ -1,5 +1,6 @@
 // Scenes run the real main on a simulated network, disk and clock.
-import server/scenarios
+import tasks
+import server/scenarios { Call, wait }
 import ./account { joined }  // so that stet eval has it
 
 // Starts the server and runs a scene. Put any settings that the server needs here, as in "LIMIT=5".
@@ -13,4 +14,18 @@ pub fn play(scene: fn()) {
   ]
 
   scenarios.run(main, settings: settings, scene)
+}
+
+// How many milliseconds late a racer starts. One simulation of a server tries only a dozen orders
+// of its tasks, so a race takes these as a parameter, and each input is run in another order.
+pub type Delay = Int where 0 <= it <= 3
+
+// Sends the calls together, and returns which of them worked. The rest have to be plain refusals.
+pub fn race(racers: [Call], delays: [Delay]) -> List<Bool> {
+  tasks.map_index(racers.size, i => {
+    wait(1ms * delays[i])
+    status = racers[i].send().status()
+    expect status is 200 | 400..=499
+    status == 200
+  })
 }

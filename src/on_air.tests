@@ -4,8 +4,8 @@ import server/scenarios { becomes_true, TestClient, wait }
 import ../share/terms { drive_time, span }
 import ./account { joined, signed_in }
 import ./closing { close_week, feb_15, feb_22 }
-import ./logs { accepted, add_tires, detail, drafted, handed_in }
-import ./main { play }
+import ./logs { accepted, add_tires, detail, drafted, handed_in, seen }
+import ./main { Delay, play, race }
 import ./sponsors { add_sponsor, Promise }
 import ./standings { around_the_clock }
 import ./station { at_station, march_1, set_up_station }
@@ -112,14 +112,42 @@ test "a tap is logged once, whatever the network does" with scenarios, test_tabs
   })
 }
 
-test "three reporters tap at once, and one mention counts" with scenarios {
+test "three reporters tap at once, and one mention counts" (delays: [Delay; 3]) with scenarios {
   at_station(() => {
     tires = add_this_week("Tires", drive_time(5))
     reporters = ["ann", "bo", "cy"].map(name => joined(name))
     simulate(only: [], () => {
-      logged = tasks.map_index(3, i => reporters[i].send(Server.on_air.read_now(tires)))
+      logged = tasks.map_index(3, i => {
+        wait(1ms * delays[i])
+        reporters[i].send(Server.on_air.read_now(tires))
+      })
+
       expect logged.count(it => it.ruling.counts) == 1
       expect first_item(reporters[0]).tally.counted == 1
+    })
+  })
+}
+
+test "a tap that races its log's handing in is never lost, or handed in unseen" (delays: [Delay; 3])
+    with scenarios {
+  at_station(() => {
+    (ann, tires, bagels) = (joined("ann"), add_tires(), add_this_week("Bagels", drive_time(5)))
+    id = drafted(ann, "03-01", tires, ["07:00"])
+    racers = [
+      ann.new_call(Server.logs.hand_in(seen(ann, id), "")),
+      ann.new_call(Server.on_air.read_now(tires)),
+      ann.new_call(Server.on_air.read_now(bagels)),
+    ]
+
+    simulate(only: [], () => {
+      worked = race(racers, delays)
+      logs = ann.send(Server.log_lists.recent()).map(it => (it.status, it.mention_count))
+      expect worked[1] and worked[2]
+      if worked[0] {
+        expect logs == [(:draft, 2), (:handed_in, 1)]
+      } else {
+        expect logs == [(:draft, 3)]
+      }
     })
   })
 }

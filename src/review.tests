@@ -1,7 +1,7 @@
-import tasks
 import server/scenarios
 import ./account { joined, signed_in }
 import ./logs { accepted, add_tires, detail, drafted, handed_in, reading, seen }
+import ./main { Delay, race }
 import ./people { invited }
 import ./station { at_station }
 
@@ -60,8 +60,9 @@ test "a log that was accepted by mistake can be returned and corrected" with sce
   })
 }
 
-test "if an acceptance, a return and an edit race, what's accepted is what was seen"
-    with scenarios {
+test "if an acceptance, a return and an edit race, what's accepted is what was seen" (
+  delays: [Delay; 3],
+) with scenarios {
   at_station(() => {
     (ann, admin, (cleo, _), tires) =
       (joined("ann"), signed_in("admin"), invited("cleo", :coordinator), add_tires())
@@ -74,7 +75,7 @@ test "if an acceptance, a return and an edit race, what's accepted is what was s
     ]
 
     simulate(only: [], () => {
-      worked = tasks.map_index(3, i => racers[i].send().status() == 200)
+      worked = race(racers, delays)
       log = detail(ann, id)
       expect worked[0] == (log.status is :accepted) and worked[1] == (log.status is :returned)
       expect worked[2] == not worked[0]
