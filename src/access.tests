@@ -1,12 +1,18 @@
+import calls { Edit, Seen }
 import server/access_test { Customer }
 import server/scenarios { anonymous, Reply, TestClient }
 import server/two_worlds
+import ../share/terms { drive_time }
 import ./account { joined, signed_in }
-import ./logs { accepted, add_tires, detail, drafted, handed_in, refusals_to_change, seen }
+import ./closing { feb_15, ready }
+import ./log_views { LogDetail }
+import ./logs { accepted, add_tires, day, detail, drafted, handed_in, refusals_to_change, seen }
 import ./people { invited }
 import ./review
-import ./sponsors
-import ./station { at_station }
+import ./sponsors { Details, NewSponsor, Promise }
+import ./standings { Basis }
+import ./statements
+import ./station { at_station, march_1 }
 
 // This fails if a reporter can see or change what's another's, or use what's only for coordinators.
 // It finds each export by itself. What every reporter is meant to see is listed here.
@@ -25,14 +31,18 @@ test "each route keeps users apart" with scenarios {
 // a secret, and fails if any route then sends an outsider something different.
 test "only coordinators can tell what a member's email address is" with scenarios {
   set_time_limit(5m)
-  two_worlds.run(at_station, worlds => {
+  two_worlds.run(with_a_sponsor, worlds => {
     (admin, (bo, _)) = (signed_in("admin"), invited("bo"))
+    own_log = drafted(bo, "03-01", tires_id(), ["07:10"])
     _ = worlds.secretly_either(
       owner: admin,
       outsiders: [bo, anonymous()],
       () => admin.post_call(Server.people.invite("Ann", "ann@example.com", :reporter)),
       () => admin.post_call(Server.people.invite("Ann", "amy@example.com", :reporter)),
     )
+
+    try_coordinators_calls([bo, anonymous()])
+    try_changing_a_log([bo, anonymous()], detail(bo, own_log))
   })
 }
 
@@ -41,7 +51,7 @@ test "a reporter can't tell who else read a mention, or what they wrote" with sc
   set_time_limit(5m)
   two_worlds.run(with_a_sponsor, worlds => {
     (admin, ann, bo, cy) = (signed_in("admin"), joined("ann"), joined("bo"), joined("cy"))
-    tires = admin.send(Server.sponsors.list())[0].id
+    tires = tires_id()
     own_log = drafted(bo, "03-01", tires, ["07:10"])
     _ = worlds.secretly_either(
       owner: admin,
@@ -51,9 +61,71 @@ test "a reporter can't tell who else read a mention, or what they wrote" with sc
     )
 
     expect detail(bo, own_log).lines[0].ruling?.label == "Too soon"
-    _ = refusals_to_change(bo, detail(bo, own_log))
+    try_coordinators_calls([copy bo])
+    try_changing_a_log([copy bo], detail(bo, own_log))
   })
 }
+
+// The secret is in a week that's ready to close, so closing it and its statement would both find
+// it.
+test "a reporter can't tell when another read a mention that didn't count, or why it was returned"
+    with scenarios {
+  set_time_limit(5m)
+  two_worlds.run(with_a_sponsor, worlds => {
+    (admin, ann, bo, tires) = (signed_in("admin"), joined("ann"), joined("bo"), tires_id())
+    own_log = drafted(bo, "02-15", tires, ["07:10"])
+    _ = worlds.secretly_either(
+      owner: admin,
+      outsiders: [copy bo],
+      () => send_back(handed_in(ann, "02-15", tires, ["07:00", "05:00"]), "Too early."),
+      () => send_back(handed_in(ann, "02-15", tires, ["07:00", "12:00"]), "Too late."),
+    )
+
+    try_coordinators_calls([copy bo])
+    try_changing_a_log([copy bo], detail(bo, own_log))
+  })
+}
+
+fn send_back(log_id: Str, reason: Str) -> Reply {
+  admin = signed_in("admin")
+  admin.post_call(Server.review.send_back(seen(admin, log_id), reason))
+}
+
+// two_worlds can't make up the arguments of these calls, which have to agree with what's saved.
+fn try_coordinators_calls(outsiders: [TestClient]) {
+  tires = tires_id()
+  closing = Seen.of(ready(signed_in("admin"), feb_15))
+  (first, next) = (
+    Promise { week: feb_15, terms: drive_time(5) },
+    Promise { week: march_1, terms: drive_time(1) },
+  )
+  bagels = NewSponsor { details: Details { name: "Bagels", script: "" }, promise: next }
+  for who in outsiders {
+    var replies: List<Reply> = [
+      who.post_call(Server.closing.close(closing)),
+      who.post_call(Server.sponsors.add(bagels)),
+      who.post_call(Server.sponsors.add_promise(tires, next)),
+      who.post_call(
+        Server.sponsors.change_promise(tires, feb_15, Edit.of(first.terms, next.terms))
+      ),
+      who.post_call(Server.sponsors.remove_promise(tires, Seen.of(first))),
+    ]
+
+    for monday in ["02-15", "02-22", "03-01"] {
+      for basis in Basis.all {
+        replies.push(who.post_call(Server.statements.one(day(monday), tires, basis)))
+      }
+    }
+
+    expect replies.all(reply => reply.status() is 401 | 403)
+  }
+}
+
+fn try_changing_a_log(outsiders: [TestClient], log: LogDetail) {
+  for who in outsiders { _ = refusals_to_change(who, log) }
+}
+
+fn tires_id() -> Text { copy signed_in("admin").send(Server.sponsors.list())[0].id }
 
 fn hand_in_with_note(reporter: TestClient, sponsor_id: Str, note: Str) -> Reply {
   id = drafted(reporter, "03-01", sponsor_id, ["07:00"])
@@ -101,7 +173,7 @@ fn with_a_sponsor(scene: fn()) {
 
 // Gives the reporter a log of each status.
 fn add_logs(reporter: TestClient, admin: TestClient, name: Str) {
-  tires = admin.send(Server.sponsors.list())[0].id
+  tires = tires_id()
   _ = drafted(reporter, "02-22", tires, ["07:00"])
   _ = handed_in(reporter, "02-23", tires, ["07:00"])
   _ = accepted(reporter, "02-24", tires, ["07:00"])

@@ -13,7 +13,7 @@ import ./weeks
 pub const feb_15: Week = march_1 - 2
 pub const feb_22: Week = march_1 - 1
 
-fn ready(coordinator: TestClient, week: Week) -> Closing {
+pub fn ready(coordinator: TestClient, week: Week) -> Closing {
   :ready(closing) = coordinator.send(Server.closing.readiness(week)) else panic("it isn't ready")
   closing
 }
