@@ -5,6 +5,7 @@ import ../share/calendar { Minute }
 import ../share/log_status { Status }
 import ./access { FiledLog }
 import ./account
+import ./roles { Role }
 import ./state { State }
 import ./station
 
@@ -23,6 +24,8 @@ const closed_weeks_listed = 8
 
 // The newest is first.
 export query recent(user: User, db: State) -> List<Summary> {
+  claim if succeeds { may_list(db, user, result) }
+
   since = station.saved(db).first_open_week - closed_weeks_listed
   logs = if access.is_coordinator(user) {
     access.logs_since(db, user, since)
@@ -35,9 +38,16 @@ export query recent(user: User, db: State) -> List<Summary> {
 
 // The logs that are waiting for this person to hand them in or to decide on them, oldest first.
 export query to_do(user: User, db: State) -> List<Summary> {
+  claim if succeeds { may_list(db, user, result) }
+
   first_open_week = db.station?.first_open_week else return []
   open_logs = access.logs_since(db, user, first_open_week)
   summaries(db, open_logs.filter(filed => is_waiting_for(db, user, filed)))
+}
+
+spec fn may_list(db: State, user: User, listed: [Summary]) -> Bool {
+  user.role >= Role.coordinator.rank()
+    or every summary in listed { db.logs.row(summary.id)?.owner == user.id }
 }
 
 fn is_waiting_for(db: State, user: User, filed: FiledLog) -> Bool {

@@ -11,6 +11,7 @@ import ./sponsors
 import ./standings { Standing }
 import ./state { Sponsor, State, Station }
 import ./station
+import ./access
 
 pub type Cue = read_now | wait_until(Slot) | no_time_left | done
 
@@ -34,6 +35,9 @@ pub data Logged { log_id: Text, entry: Entry, ruling: Ruling }
 
 // This is none until the station has been set up.
 export query list(_user: User, db: State, now: Now) -> WeekList? {
+  // So all that it has from inside a log is what `access.airings` gives.
+  claim never uses access.read_log
+
   settings = try db.station
   time = station.air_time_at(settings, now)
   week = week_of(time.day)
