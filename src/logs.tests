@@ -133,6 +133,22 @@ test "a reporter's mistakes are refused, with a reason" with scenarios {
   })
 }
 
+test "a log takes 300 mentions and no more, and a full one can still be corrected" with scenarios {
+  at_station(() => {
+    (ann, tires) = (joined("ann"), add_tires())
+    times = List.filled_by(300, i => "{(6 + i / 60).zero_pad(2)}:{(i % 60).zero_pad(2)}")
+    id = drafted(ann, "02-22", tires, times.map(time => time[..]))
+    expect drafted(ann, "02-22", tires, ["12:00"]) fails e
+      and e.message.starts_with("This log is full.")
+
+    first = detail(ann, id).lines[0].entry
+    _ = ann.send(
+      Server.logs.change_mention(id, first.id, Edit.of(first.reading, reading(tires, "12:00")))
+    )
+    expect detail(ann, accepted(ann, "02-22", tires, [])).lines.size == 300
+  })
+}
+
 test "a time that the clocks skipped is refused" with scenarios {
   play(() => {
     set_up_station(signed_in("admin"), "America/Chicago")

@@ -32,6 +32,18 @@ pub State is saved_state.Stored {
     )
     proved require kept_zone
 
+    // The weeks from the first up to the first open one are then just those that have been closed.
+    kept_first_week = tx.keeps_rule(
+      "a station begins with no closed week, and its first week stays",
+      station?.first_week
+        == if before.station is none {
+          station?.first_open_week
+        } else {
+          before.station?.first_week
+        },
+    )
+    proved require kept_first_week
+
     sponsors_stay = sponsors.all_changes(before.sponsors, (_, _, sponsor) => sponsor is not none)
     kept_sponsors_stay = tx.keeps_rule("a sponsor is never removed", sponsors_stay)
     proved require kept_sponsors_stay
@@ -71,6 +83,15 @@ pub State is saved_state.Stored {
 
     kept_as_handed_in = tx.keeps_rule("what's accepted is what was handed in", as_handed_in)
     proved require kept_as_handed_in
+
+    true_history = logs.all_changes(before.logs, (_, old_log, new_log) => {
+      changed = inside(new_log) else return true
+      is_own_addition(inside(old_log)?.history else [], changed.history, tx.user_id)
+    })
+
+    kept_true_history =
+      tx.keeps_rule("a log's history is only added to, in one's own name", true_history)
+    proved require kept_true_history
 
     // A decision names the revision that was on the screen, so each has to be new.
     is_revised = logs.all_changes(before.logs, (_, old_log, new_log) => {
@@ -221,6 +242,12 @@ fn is_decision(old_log: Private<Log>?, new_log: Private<Log>?, user_id: Str) -> 
     and (previous.status, decided.status) is (:handed_in, :accepted)
       | (:handed_in, :returned)
       | (:accepted, :returned)
+}
+
+fn is_own_addition(previous: [Step], history: [Step], user_id: Str) -> Bool {
+  history.size >= previous.size
+    and history[..previous.size] == previous
+    and history[previous.size..].all(step => step.by == user_id)
 }
 
 // The change that closes a week can't touch it either.

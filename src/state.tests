@@ -110,6 +110,14 @@ test "the time zone stays while an open week has logs" {
     == "the time zone stays while an open week has logs"
 }
 
+test "a station begins with no closed week, and its first week stays" {
+  rule = "a station begins with no closed week, and its first week stays"
+  moved = Station { ..sample_station(), first_week: this_week }
+  expect verdict("cleo", current => { current.station = moved }) == rule
+  expect verdict("cleo", now, State {}, current => { current.station = moved }) == allowed
+  expect verdict("cleo", now, State {}, current => { current.station = sample_station() }) == rule
+}
+
 test "a sponsor is never removed" {
   expect verdict("cleo", current => current.sponsors.remove("tires"))
     == "a sponsor is never removed"
@@ -182,6 +190,28 @@ test "a closed week's logs never change" {
     current.logs.put("accepted", anns_log(:returned))
     close(edit current, this_week)
   }) == rule
+}
+
+test "a log's history is only added to, in one's own name" {
+  rule = "a log's history is only added to, in one's own name"
+  anns = Step { status: :handed_in, by: "ann", at: now, note: "I was late." }
+  cleos = Step { status: :accepted, by: "cleo", at: now, note: "" }
+  var before = sample_state()
+  before.logs.put("noted", Private("ann", Log {
+    ..log_at(:handed_in),
+    history: [anns],
+    revision: 1,
+  }))
+
+  (history, expected): (List<Step>, Str) = each(
+    ([anns, cleos], allowed),
+    ([], rule),
+    ([cleos], rule),
+    ([Step { ..anns, note: "" }, cleos], rule),
+    ([anns, Step { ..cleos, by: "dee" }], rule),
+  )
+  decided = Private("ann", Log { ..log_at(:accepted), history })
+  expect verdict("cleo", now, before, current => current.logs.put("noted", decided)) == expected
 }
 
 test "every change to a log gives it a new revision" {
