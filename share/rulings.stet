@@ -26,7 +26,11 @@ fn against(label: Str, reason: Str) -> Ruling { Ruling { counts: false, label, r
 
 fn since(last: AirTime, time: AirTime) -> Text {
   minutes = time.instant - last.instant
-  if minutes <= 0 { return "Another counted in the same minute." }
+  if minutes < 0 {
+    return "One of last week's counted later than this, before the time zone was changed."
+  }
+
+  if minutes == 0 { return "Another counted in the same minute." }
   day = if last.day == time.day { "" } else { " on {weekday_of(last.day).long}" }
   "Only {wording.gap(minutes)} after the one that counted at {wording.clock(last.minute)}{day}."
 }

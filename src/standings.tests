@@ -4,6 +4,7 @@ import server/scenarios { TestClient, wait }
 import ../share/log_status { Status }
 import ../share/terms { drive_time, span }
 import ./account { joined, signed_in }
+import ./closing { close_week, feb_15, feb_22 }
 import ./logs { accepted, add_tires, detail, drafted, handed_in, reading, seen }
 import ./main { play }
 import ./model { Brand, Figures, Heard, Pledge, Spot, week_count, WeekNumber }
@@ -95,6 +96,30 @@ test "Sunday night's mention holds up Monday's" with scenarios {
     _ = drafted(ann, "02-28", tires, ["23:45"])
     expect detail(ann, drafted(ann, "03-01", tires, ["00:15"])).lines[0].ruling?.reason
       == "Only 30 min after the one that counted at 11:45 pm on Sunday. They need 1 h between mentions."
+  })
+}
+
+test "a closed Sunday's mention still holds up Monday's, even if the time zone has changed"
+    with scenarios {
+  play(() => {
+    admin = signed_in("admin")
+    set_up_station(admin, "America/Chicago")
+    (ann, tires) = (joined("ann"), add_sponsor(admin, "Tires", around_the_clock(60)))
+    _ = accepted(ann, "02-28", tires, ["19:00"])  // That's 1:00 am on Monday in UTC.
+    for week in [feb_15, feb_22] { close_week(admin, week) }
+    chicago = admin.send(Server.station.settings()) else never
+    _ = admin.send(Server.station.change(Edit.of(chicago, station.Settings {
+      ..chicago,
+      zone: "UTC",
+    })))
+
+    id = drafted(ann, "03-01", tires, ["00:30", "01:00", "01:59", "02:00"])
+    expect detail(ann, id).lines.map(line => line.ruling?.reason else never) == [
+      "One of last week's counted later than this, before the time zone was changed. They need 1 h between mentions.",
+      "Another counted in the same minute. They need 1 h between mentions.",
+      "Only 59 min after the one that counted at 7:00 pm on Sunday. They need 1 h between mentions.",
+      "",
+    ]
   })
 }
 
