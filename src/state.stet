@@ -95,12 +95,19 @@ pub spec fn State.log_under(self, id: Text) -> Log? {
   stored.read(private_rows.read_as(stored.owner))
 }
 
+// The rules and the mutations both call these two, so only their claims would notice a mistake.
 pub fn State.has_open_logs(self) -> Bool {
-  @station is some(station)
-    and @logs.all_by(it => it.week).from(station.first_open_week).count() > 0
+  claim result == any id: Text { @log_under(id) is some(log) and @is_open(log.week) }
+
+  station = @station else return false
+  ids = @logs.all_by(it => it.week).from(station.first_open_week).keys()
+  prove if ids.first() is some(id) { @log_under(id) is some(log) and @is_open(log.week) }
+  not ids.is_empty()
 }
 
 pub fn State.is_open(self, week: Week) -> Bool {
+  claim result == (@station?.first_open_week is some(first) and not (week < first))
+
   @station is some(station) and week >= station.first_open_week
 }
 
