@@ -15,6 +15,7 @@
 - A reporter can change only their own logs, and only until those are accepted.
 - A **coordinator** sees every log, accepts or returns the ones that are handed in, keeps the sponsors and their promises, closes weeks, and invites reporters.
 - A coordinator can't change what a log says, and nobody accepts or returns their own log.
+- A log's history is never rewritten.
 - An **admin** is a coordinator who also gives out roles.
 
 ### What counts
@@ -23,11 +24,14 @@
 - Only mentions in accepted logs count toward a week's result.
 - What's accepted is exactly what was handed in, and what the coordinator was looking at.
 - Nobody logs a mention at a time that hasn't come yet.
+- A mention's day and time are what the station's clock showed at its instant.
 
 ### Shortfalls
 - A week's shortfall is added to the next week's list, exactly once.
 - Every mention that's owed is counted, carried forward or shown as lapsed. None goes missing.
 - Weeks are closed in order, once each, and only after they've ended.
+- A week isn't closed while one of its logs awaits a decision.
+- A closed week shows the same results that it hands on to the next, and they're those of its promises and accepted logs.
 - Nothing about a closed week changes: not its logs, its promises or its results.
 
 ## Other rules that a user would notice
@@ -44,6 +48,6 @@
 - Only reporters start logs. A log is for one day, and a reporter who has handed one in can start another for that day. An empty one can't be handed in.
 - Changing a log that's handed in makes it a draft again. A log is returned with a reason.
 - A shortfall is on the next list from Monday, and may change until its week is closed.
-- A week can't be closed while one of its logs awaits a decision. Drafts and returned logs don't hold it up, and then never count.
-- A new station can begin up to four weeks back. Its time zone can change only while the open weeks have no logs.
+- Drafts and returned logs don't hold up closing a week, and then never count.
+- A new station can begin up to four weeks back. Its time zone can change only while the open weeks have no logs. A closed week's mentions keep their real times, so the last can still hold up the next week's.
 - Coordinators can change their own names, and reporters can't.

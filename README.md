@@ -21,23 +21,44 @@ The server starts with no settings too, but people only join by invitation, so n
 
 ## What's proved, and what's only tested
 
-**Proved, for any input:**
-- Given a sponsor's promise and their mentions for a week, each mention is judged once, in time order. If anything is owed, one counts exactly when it's within the days and hours, and at least the gap after those that counted before it. So no two that count in a week are closer than the gap.
-- Every mention that's owed in a week is counted, carried forward or lapsed. What's carried in is the previous week's shortfall, and a week passes on no more than its own promise.
+The proofs take the word of Stet's store about its rows and indexes, and say nothing of a call that panics.
 
-Gathering the right mentions, promise and previous week for those is only tested, in part against a plain model. So are working out a mention's weekday and instant, and the reason that's given when one doesn't count.
+**Proved about the counting, for any saved rows:**
+- A sponsor's week is worked out from just their mentions in that week's logs, once each, from their latest promise to have begun, and from what the week before hands on. A result goes by the accepted logs, and so does any closed week. A closed week hands on what was saved, and an open one what it comes to itself.
+- Each mention is judged once, in time order, with ties in order of id. If anything is owed, one counts exactly when it's within the days and hours, and at least the gap after those that counted before it. The reason against any other is true of it.
+- A week hands on its latest counted mention, or else the one that it was handed. So no two that count are closer than the gap, within a week or from one week to the next.
+- Every mention that's owed in a week is counted, carried forward or lapsed. What's carried in is the previous week's shortfall, and a week passes on no more than its own promise.
+- A tap's day, minute and instant are those of one moment on the station's clock. A typed time is what a tap would have logged at some moment that has come.
+- Given a sponsor's standing, the list never says "Counts now" outside their hours or within the gap, and says that they're done only when enough have counted.
+
+These stop at the standing. That each screen asks for the right week and sponsor, and copies the figures truly, is only tested. So are the wording of the reasons, and the rest of the list's advice.
 
 **Proved for every mutation,** and checked on every change too:
 - A reporter changes only their own unaccepted logs. A coordinator only accepts or returns someone else's, without changing its mentions.
-- A log's mentions don't change while it stays handed in or accepted.
-- Weeks close in order, once each, and a closed week's logs, promises and results never change.
-- Only a coordinator changes the station, its sponsors or their promises, and no sponsor is removed.
+- A log's mentions don't change while it stays handed in or accepted. Its history is only added to, in one's own name, and every change gives it a new revision.
+- A log is filed in its day's week and stays there, and no mention is logged at a time that hasn't come.
+- Weeks close in order, once each, after they've ended, and with no log awaiting a decision.
+- A week is closed with just the results that its screens work out from its promises and accepted logs. Its logs, promises and saved results never change after that.
+- Only a coordinator changes the station, its sponsors or their promises. No sponsor is removed, a promise is made to a sponsor, the first week stays, and the time zone stays while open weeks have logs.
 
-**Checked on every change, but not proved:** a log is filed in its day's week, a mention isn't in the future, a week has ended before it's closed, a closed week carried in just the previous one's shortfalls, and the time zone stays while open weeks have logs.
+A server that refused everything would keep those rules too. So it's also proved that accepting or returning a log succeeds exactly when it's allowed and is on the revision that was seen, and that a week is shown as ready exactly when it may be closed. That other valid calls succeed is only tested.
 
-**Privacy.** Logs are private rows, which only three functions can open. One is proved to give a log only to its reporter or a coordinator. The others are the rules, and one that gives just the mentions' times. That no reply tells a reporter who else read a mention, or what they wrote, is only tested.
+**Checked on every change, but not proved:**
+- A mention is of a sponsor and on its log's day, and a new one's instant is when the station's clock showed its time.
+- A closed week carried in just the previous one's shortfalls.
+- Only a coordinator sets someone else's name.
 
-**Only tested:** everything on the page, the list's advice on when to read, accounts, and what happens with stale screens, races, lost replies, crashes and clock changes.
+**Checked at a closing, and when a changed release starts:** each closed week's screens show the results that were saved. So a release that counts differently won't start if it would rewrite a closed week, and has to keep the old counting for those.
+
+**Privacy.** Logs are private rows, which only three functions can open. One is proved to give a log only to its reporter or a coordinator, and one to give just the mentions' ids and times, by sponsor. The third is the rules. It's proved that a reporter's lists have only their own logs, and that opening another's is refused just as if it weren't there.
+
+That no other reply gives anything away is only tested. Three scenes are each played twice with a different secret: an email address, who read a mention and what they wrote, and when an uncounted one was read and why it was returned. A log's owner and week, and people's names, aren't private rows, so only those scenes and the access test guard them.
+
+**Only tested:**
+- Whole histories. Random months of logs, decisions, promises, closings and restarts are played through the server, and compared at each step with a plain model. Those have two sponsors and go by UTC.
+- Five races, each in some 200 orders.
+- Clock changes, which include each of 2027's in every zone.
+- Everything on the page, accounts, the limits on logs, names and promises, and what happens with stale screens, lost replies and crashes.
 
 ## Finding your way
 
@@ -46,6 +67,7 @@ Gathering the right mentions, promise and previous week for those is only tested
 | share/ | The plain rules, in terms, counting and tally, and their wording |
 | src/state, rules, access | What's saved, how it may change, and who may see it |
 | src/standings | Applies the rules to the saved logs |
+| src/model.tests | A plain model of the counting, which standings.tests and routes.tests compare with |
 | The rest of src/ | What the screens call. The .tests files beside them play scenes through the real page |
 | site/src/ | The screens, starting from app.stet |
 
