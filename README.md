@@ -57,7 +57,7 @@ That no other reply gives anything away is only tested. Three scenes are each pl
 **Only tested:**
 - Whole histories. Random months of logs, decisions, promises, closings and restarts are played through the server, and compared at each step with a plain model. Those have two sponsors and go by UTC.
 - Five races, each in some 200 orders.
-- Clock changes, which include each of 2027's in every zone.
+- Clock changes. Tapped and typed times are tried around each of 2027's in every zone, and the gap across Chicago's.
 - Everything on the page, accounts, the limits on logs, names and promises, and what happens with stale screens, lost replies and crashes.
 
 ## Finding your way
