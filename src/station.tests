@@ -1,9 +1,12 @@
 import test_tabs { css }
-import server/scenarios { TestClient, becomes_true }
+import server/scenarios { TestClient, becomes_true, wait }
+import ../share/terms { drive_time }
 import ./account { joined, signed_in }
 import ./closing { close_week }
 import ./logs { add_tires, drafted }
 import ./main { play }
+import ./on_air
+import ./sponsors { add_sponsor }
 
 // A scene starts on Monday, March 1, 2027, just after 9:00 am UTC.
 pub const march_1: Week = 2983
@@ -68,5 +71,25 @@ test "the time zone can be corrected, but not under a log that's still open" wit
     expect admin.send(moving_back) fails e and e.message.contains("open weeks have no logs")
     close_week(admin, march_1 - 2)
     expect admin.send(moving_back) == utc
+  })
+}
+
+test "the time zone can't go back to a Sunday that's closed, or from before the first week"
+    with scenarios {
+  play(() => {
+    (ann, admin) = (joined("ann"), signed_in("admin"))
+    utc = Settings { name: "KTRF", zone: "UTC" }
+    weeks_ago = each(0, 1)
+    admin.send(Server.station.set_up(utc, weeks_ago))
+    tires = add_sponsor(admin, "Tires", drive_time(5), week: march_1)
+    if weeks_ago == 1 { close_week(admin, march_1 - 1) }
+
+    // Monday begins in Honolulu an hour from now.
+    honolulu = Settings { ..utc, zone: "Pacific/Honolulu" }
+    moving = Server.station.change(Edit.of(utc, honolulu))
+    expect admin.send(moving) fails e and e.message.starts_with("It's still last week there")
+    wait(1h)
+    expect admin.send(moving) == honolulu
+    expect ann.send(Server.on_air.read_now(tires)).entry.reading.time.hour == 0
   })
 }
