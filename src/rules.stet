@@ -179,6 +179,13 @@ pub State is saved_state.Stored {
     )
     proved require kept_ended
 
+    // Otherwise reporters would have nowhere to log what they're reading.
+    kept_today_open = tx.keeps_rule(
+      "no change leaves today outside the open weeks",
+      (station?.zone == before.station?.zone and closing is none) or is_today_open(after, tx.now),
+    )
+    proved require kept_today_open
+
     kept_all_decided = tx.keeps_rule(
       "a week isn't closed while one of its logs awaits a decision",
       closing.map(week => not awaits_a_decision(before, week)) else true,
@@ -279,6 +286,11 @@ fn keeps_its_time(mention: Mention, previous: [Mention]) -> Bool {
 fn has_ended(db: State, week: Week, now: Moment) -> Bool {
   zone = tzdata.load(db.station?.zone else "") else return false
   week < week_of(zone.to_local(now).date)
+}
+
+fn is_today_open(db: State, now: Moment) -> Bool {
+  zone = tzdata.load(db.station?.zone else "") else return false
+  db.is_open(week_of(zone.to_local(now).date))
 }
 
 fn takes_on_shortfalls(outcomes: Map<Text, Outcome>, previous: Map<Text, Outcome>) -> Bool {

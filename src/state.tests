@@ -306,6 +306,17 @@ test "a week is closed only after it has ended" {
     == "a week is closed only after it has ended"
 }
 
+test "no change leaves today outside the open weeks" {
+  rule = "no change leaves today outside the open weeks"
+  before = State { station: sample_station() }
+  moved = Station { ..sample_station(), zone: "Pacific/Honolulu" }
+  expect verdict("cleo", now, before, current => { current.station = moved }) == rule
+  expect verdict("cleo", now + 1h, before, current => { current.station = moved }) == allowed
+
+  early = Station { ..sample_station(), first_week: this_week + 1, first_open_week: this_week + 1 }
+  expect verdict("cleo", now, State {}, current => { current.station = early }) == rule
+}
+
 test "a week isn't closed while one of its logs awaits a decision" {
   expect verdict("cleo", later, current => close(edit current, this_week))
     == "a week isn't closed while one of its logs awaits a decision"
