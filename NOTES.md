@@ -30,6 +30,7 @@
 - A week's shortfall is added to the next week's list, exactly once.
 - Every mention that's owed is counted, carried forward or shown as lapsed. None goes missing.
 - Weeks are closed in order, once each, and only after they've ended.
+- Today is always in an open week, so a reporter can log what they read.
 - A week isn't closed while one of its logs awaits a decision.
 - A closed week shows the same results that it hands on to the next, and they're those of its promises and accepted logs.
 - Nothing about a closed week changes: not its logs, its promises or its results.
@@ -49,5 +50,5 @@
 - Changing a log that's handed in makes it a draft again. A log is returned with a reason.
 - A shortfall is on the next list from Monday, and may change until its week is closed.
 - Drafts and returned logs don't hold up closing a week, and then never count.
-- A new station can begin up to four weeks back. Its time zone can change only while the open weeks have no logs. A closed week's mentions keep their real times, so the last can still hold up the next week's.
+- A new station can begin up to four weeks back. Its time zone can change only while the open weeks have no logs, and not to one where it's still a week that isn't open. A log's history is shown by the present zone. A closed week's mentions keep their real times, so the last can still hold up the next week's.
 - Coordinators can change their own names, and reporters can't.

@@ -37,7 +37,7 @@ These stop at the standing. That each screen asks for the right week and sponsor
 - A reporter changes only their own unaccepted logs. A coordinator only accepts or returns someone else's, without changing its mentions.
 - A log's mentions don't change while it stays handed in or accepted. Its history is only added to, in one's own name, and every change gives it a new revision.
 - A log is filed in its day's week and stays there, and no mention is logged at a time that hasn't come.
-- Weeks close in order, once each, after they've ended, and with no log awaiting a decision.
+- Weeks close in order, once each, after they've ended, and with no log awaiting a decision. No closing or change of time zone leaves today outside the open weeks.
 - A week is closed with just the results that its screens work out from its promises and accepted logs. Its logs, promises and saved results never change after that.
 - Only a coordinator changes the station, its sponsors or their promises. No sponsor is removed, a promise is made to a sponsor, the first week stays, and the time zone stays while open weeks have logs.
 

@@ -66,19 +66,29 @@ export mutation set_up(_: Staff, edit db: State, now: Now, chosen: Settings, wee
   }
 }
 
-export mutation change(_: Staff, edit db: State, typed: Edit<Settings>) -> Settings {
+export mutation change(_: Staff, edit db: State, now: Now, typed: Edit<Settings>) -> Settings {
   station = saved(db)
   changed = typed.over(settings_of(station))
-  (zone_name, _) = find_zone(changed.zone)
-  if zone_name != station.zone and db.has_open_logs() {
+  (zone_name, clock) = find_zone(changed.zone)
+  if zone_name != station.zone { check_may_move(db, now, clock) }
+  db.station = Station { ..station, name: changed.name, zone: zone_name }
+  changed
+}
+
+fn check_may_move(db: State, now: Moment, clock: Zone) {
+  if db.has_open_logs() {
     fail calls.invalid(
       "The time zone can only change while the open weeks have no logs.",
       field: "zone",
     )
   }
 
-  db.station = Station { ..station, name: changed.name, zone: zone_name }
-  changed
+  if not db.is_open(week_of(clock.to_local(now).date)) {
+    fail calls.invalid(
+      "It's still last week there, and that week isn't open. Change this once it's Monday there.",
+      field: "zone",
+    )
+  }
 }
 
 fn settings_of(station: Station) -> Settings { Settings { name: station.name, zone: station.zone } }
