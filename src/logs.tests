@@ -1,3 +1,4 @@
+import test_tabs { css }
 import tzdata
 import server/scenarios { anonymous, kill, move_clock, start, TestClient, wait }
 import ../share/terms { clock, drive_time }
@@ -136,7 +137,7 @@ test "a reporter's mistakes are refused, with a reason" with scenarios {
 test "a log takes 300 mentions and no more, and a full one can still be corrected" with scenarios {
   at_station(() => {
     (ann, tires) = (joined("ann"), add_tires())
-    times = List.filled_by(300, i => "{(6 + i / 60).zero_pad(2)}:{(i % 60).zero_pad(2)}")
+    times = minutes_from(6 * 60, 300)
     id = drafted(ann, "02-22", tires, times.map(time => time[..]))
     expect drafted(ann, "02-22", tires, ["12:00"]) fails e
       and e.message.starts_with("This log is full.")
@@ -146,6 +147,58 @@ test "a log takes 300 mentions and no more, and a full one can still be correcte
       Server.logs.change_mention(id, first.id, Edit.of(first.reading, reading(tires, "12:00")))
     )
     expect detail(ann, accepted(ann, "02-22", tires, [])).lines.size == 300
+  })
+}
+
+// A report every ten minutes around the clock, each with six sponsors and handed in at once, is
+// more than anyone reads.
+test "a reporter's day has room for the busiest shift, and stops at 1,000 mentions" with scenarios {
+  set_time_limit(2m)
+  at_station(() => {
+    (ann, admin, tires) = (joined("ann"), signed_in("admin"), add_tires())
+    for report in 0..144 {
+      _ = handed_in(ann, "02-22", tires, minutes_from(report * 10, 6).map(it => it[..]))
+    }
+
+    id = drafted(ann, "02-22", tires, minutes_from(0, 1000 - 144 * 6).map(it => it[..]))
+    expect drafted(ann, "02-22", tires, ["12:00"]) fails e
+      and e.message.starts_with("Your logs for that day have 1,000 mentions")
+
+    // What's there can still be corrected and decided on, and nobody else's day is held up.
+    first = detail(ann, id).lines[0].entry
+    _ = ann.send(
+      Server.logs.change_mention(id, first.id, Edit.of(first.reading, reading(tires, "12:00")))
+    )
+    ann.send(Server.logs.hand_in(seen(ann, id), ""))
+    admin.send(Server.review.accept(seen(admin, id)))
+    _ = drafted(ann, "02-23", tires, ["12:00"])
+    _ = drafted(joined("bo"), "02-22", tires, ["12:00"])
+  })
+}
+
+fn minutes_from(first: Int, count: Int) -> List<Text> {
+  List.filled_by(count, i => "{clock_at(first + i)}")
+}
+
+test "a day's logs are handed in at most 200 times, and the last can still be decided on"
+    with scenarios, test_tabs {
+  set_time_limit(2m)
+  at_station(() => {
+    (ann, admin, tires) = (joined("ann"), signed_in("admin"), add_tires())
+    id = drafted(ann, "02-22", tires, [])
+    for time in minutes_from(0, 200) {
+      ann.send(Server.logs.add_mention(id, reading(tires, time)))
+      ann.send(Server.logs.hand_in(seen(ann, id), ""))
+    }
+
+    admin.send(Server.review.accept(seen(admin, id)))
+    admin.send(Server.review.send_back(seen(admin, id), "No"))
+    tab = ann.open_tab("/logs/{id}")
+    tab.click("Hand in")
+    expect tab.has_text(css(".log aside"), "handed in 200 times")
+    tab.click("Delete this log")
+    tab.click("Delete")
+    _ = handed_in(ann, "02-22", tires, ["07:00"])
   })
 }
 
