@@ -152,6 +152,17 @@ pub State is saved_state.Stored {
       only_true_times,
     )
 
+    // A new log is begun only once the last was handed in, so these also limit the number of logs.
+    tx.guard_rule(
+      "a reporter's day has at most 1,000 mentions",
+      stays_within(before, after, 1_000, log => log.mentions.size),
+    )
+
+    tx.guard_rule(
+      "a reporter's logs for a day are handed in at most 200 times",
+      stays_within(before, after, 200, log => log.history.count(step => step.status is :handed_in)),
+    )
+
     // `closing` is the one week that this change may close, and then has to.
     closing = if station?.first_open_week != before.station?.first_open_week {
       before.station?.first_open_week
@@ -261,6 +272,27 @@ fn is_own_addition(previous: [Step], history: [Step], user_id: Str) -> Bool {
 fn is_in_open_week(before: State, after: State, stored: Private<Log>?) -> Bool {
   log = inside(stored) else return true
   before.is_open(log.week) and after.is_open(log.week)
+}
+
+// False if the change adds to a reporter's total for a day, and leaves it over the limit. So a day
+// that's full can still be corrected and decided on.
+fn stays_within(before: State, after: State, limit: Int, size_of: fn(Log) -> Int) -> Bool {
+  after.logs.all_changes(before.logs, (_, old_log, new_log) => {
+    changed = inside(new_log) else return true
+    if size_of(changed) <= (inside(old_log).map(size_of) else 0) { return true }
+    total = after.log_ids_in(changed.week).sum(id => {
+      stored = after.logs.get(id)
+      if stored?.owner == new_log?.owner
+          and inside(stored) is some(log)
+          and log.day == changed.day {
+        size_of(log)
+      } else {
+        0
+      }
+    })
+
+    total <= limit
+  })
 }
 
 fn awaits_a_decision(db: State, week: Week) -> Bool {

@@ -269,6 +269,36 @@ test "a mention's instant is when the station's clock showed its time" {
     == allowed
 }
 
+// Ann's draft, with that many mentions and that many handings-in behind it.
+fn grown(mentions: Int, hand_ins: Int) -> Private<Log> {
+  log = log_at(:draft)
+  Private("ann", Log {
+    ..log,
+    mentions: List.filled(mentions, log.mentions[0]),
+    history: List.filled(hand_ins, Step { status: :handed_in, by: "ann", at: now, note: "" }),
+  })
+}
+
+test "a reporter's day has a limit, however it's spread over their logs" {
+  // The sample's three other logs for that day have a mention each.
+  expect on_put("ann", "draft", grown(997, 200)) == allowed
+  expect on_put("ann", "draft", grown(998, 0)) == "a reporter's day has at most 1,000 mentions"
+
+  var before = sample_state()
+  before.logs.put("busy", grown(1, 200))
+  expect verdict("ann", now, before, current => current.logs.put(each("new", "draft"), grown(1, 1)))
+    == "a reporter's logs for a day are handed in at most 200 times"
+}
+
+test "a day that was saved over its limit can still be corrected and decided on" {
+  var before = sample_state()
+  before.logs.put("busy", grown(2_000, 300))
+  corrected = anns_log(:draft, minute: 421)
+  expect verdict("ann", now, before, current => current.logs.put("draft", corrected)) == allowed
+  expect verdict("cleo", now, before, current => current.logs.put("handed_in", anns_log(:accepted)))
+    == allowed
+}
+
 // ## Closing a week
 
 fn close(edit current: State, week: Week, row: ClosedWeek = closed_with()) {
