@@ -47,6 +47,7 @@
 - A promise of 0 a week ends or pauses a sponsorship. Make-ups are still owed, and go by the hours and gap of the week that they're read in.
 - Sponsors have different names, and are never deleted.
 - Only reporters start logs. A log is for one day, and a reporter who has handed one in can start another for that day. An empty one can't be handed in.
+- A reporter's logs for one day can have 1,000 mentions between them, and be handed in 200 times.
 - Changing a log that's handed in makes it a draft again. A log is returned with a reason.
 - A shortfall is on the next list from Monday, and may change until its week is closed.
 - Drafts and returned logs don't hold up closing a week, and then never count.

@@ -47,6 +47,7 @@ A server that refused everything would keep those rules too. So it's also proved
 - A mention is of a sponsor and on its log's day, and a new one's instant is when the station's clock showed its time.
 - A closed week carried in just the previous one's shortfalls.
 - Only a coordinator sets someone else's name.
+- A reporter's day stays within its limits.
 
 **Checked at a closing, and when a changed release starts:** each closed week's screens show the results that were saved. So a release that counts differently won't start if it would rewrite a closed week, and has to keep the old counting for those.
 

@@ -18,7 +18,7 @@ pub data Stamp { id: Text, revision: Int }
 pub data Reading { sponsor_id: Text, time: TimeOfDay }
 pub data Entry { key id: Text, reading: Reading }
 
-// Far more than anyone reads in a shift, and few enough that one log can't slow the server.
+// Far more than anyone reads in a shift. rules.stet limits a reporter's whole day.
 const max_mentions = 300
 
 pub fn stamp_of(filed: FiledLog) -> Stamp { Stamp { id: filed.id, revision: filed.log.revision } }

@@ -152,15 +152,18 @@ pub State is saved_state.Stored {
       only_true_times,
     )
 
+    // Nobody else can remove a reporter's logs, so one reporter mustn't be able to fill the server.
     // A new log is begun only once the last was handed in, so these also limit the number of logs.
     tx.guard_rule(
       "a reporter's day has at most 1,000 mentions",
       stays_within(before, after, 1_000, log => log.mentions.size),
+      message: "Your logs for that day have 1,000 mentions, which is the most that they can take.",
     )
 
     tx.guard_rule(
       "a reporter's logs for a day are handed in at most 200 times",
       stays_within(before, after, 200, log => log.history.count(step => step.status is :handed_in)),
+      message: "Your logs for that day have been handed in 200 times. To make room, delete one.",
     )
 
     // `closing` is the one week that this change may close, and then has to.

@@ -7,8 +7,8 @@ const this_week = 2983
 const now = calendar.monday_of(this_week).start_of_day() + 9h
 const allowed = "allowed"
 
-// Returns the first rule that the edit breaks, or `allowed`. Cleo is a coordinator, and everyone
-// else is a reporter.
+// Returns the first rule that the edit breaks, by its message if it has one, or else `allowed`.
+// Cleo is a coordinator, and everyone else is a reporter.
 fn verdict(
   user_id: Str,
   at: Moment = now,
@@ -282,12 +282,13 @@ fn grown(mentions: Int, hand_ins: Int) -> Private<Log> {
 test "a reporter's day has a limit, however it's spread over their logs" {
   // The sample's three other logs for that day have a mention each.
   expect on_put("ann", "draft", grown(997, 200)) == allowed
-  expect on_put("ann", "draft", grown(998, 0)) == "a reporter's day has at most 1,000 mentions"
+  expect on_put("ann", "draft", grown(998, 0))
+    == "Your logs for that day have 1,000 mentions, which is the most that they can take."
 
   var before = sample_state()
   before.logs.put("busy", grown(1, 200))
   expect verdict("ann", now, before, current => current.logs.put(each("new", "draft"), grown(1, 1)))
-    == "a reporter's logs for a day are handed in at most 200 times"
+    == "Your logs for that day have been handed in 200 times. To make room, delete one."
 }
 
 test "a day that was saved over its limit can still be corrected and decided on" {
