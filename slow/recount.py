@@ -14,6 +14,17 @@ RECOUNTS = {
         "min(@counted, @carried_in)",
         "min(max(0, @counted - @promised), @carried_in)",
     ),
+    "make-ups never lapse": (
+        "share/tally.stet",
+        "max(0, @promised - (@counted - @made_up()))",
+        "min(999, @left())",
+    ),
+    "exactly the gap is too soon": (
+        "share/counting.stet",
+        "last.instant < terms.gap",
+        "last.instant <= terms.gap",
+    ),
+    "the hours take in their end": ("share/terms.stet", "minute < span.end()", "minute <= span.end()"),
 }
 
 PROJECT = pathlib.Path(__file__).resolve().parent.parent
