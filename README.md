@@ -49,7 +49,7 @@ A server that refused everything would keep those rules too. So it's also proved
 - Only a coordinator sets someone else's name.
 - A reporter's day stays within its limits.
 
-**Checked at a closing, and when a changed release starts:** each closed week's screens show the results that were saved. So a release that counts differently won't start if it would rewrite a closed week, and has to keep the old counting for those.
+**Checked at a closing, and when a changed release starts:** each closed week's screens show the figures that were saved, including its shortfalls. So a release that counts differently won't start if it would alter those, and has to keep the old counting for closed weeks. slow/recount.py tries four such releases. The verdict on each mention isn't saved, so a change that only swaps which ones count, or rewords a reason, may get past this.
 
 **Privacy.** Logs are private rows, which only three functions can open. One is proved to give a log only to its reporter or a coordinator, and one to give just the mentions' ids and times, by sponsor. The third is the rules. It's proved that a reporter's lists have only their own logs, and that opening another's is refused just as if it weren't there.
 

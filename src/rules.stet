@@ -331,6 +331,6 @@ fn is_today_open(db: State, now: Moment) -> Bool {
 fn takes_on_shortfalls(outcomes: Map<Text, Outcome>, previous: Map<Text, Outcome>) -> Bool {
   (outcomes.keys() + previous.keys()).all(sponsor_id => {
     (outcomes.get(sponsor_id)?.tally.carried_in else 0)
-      == (previous.get(sponsor_id)?.tally.shortfall() else 0)
+      == (previous.get(sponsor_id)?.shortfall else 0)
   })
 }

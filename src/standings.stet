@@ -22,7 +22,9 @@ pub fn Standing.ruling_on(self, mention_id: Str) -> Ruling? {
   rulings.explain(found.verdict, found.airing.time, @terms)
 }
 
-fn Standing.outcome(self) -> Outcome { Outcome { tally: @tally, last_counted: @last_counted } }
+fn Standing.outcome(self) -> Outcome {
+  Outcome { tally: @tally, shortfall: @tally.shortfall(), last_counted: @last_counted }
+}
 
 // By sponsor, leaving out those with nothing owed and nothing read. Nothing is saved about an open
 // week, so this works forward from the last one that was closed. A shortfall is thus on the next
@@ -89,8 +91,7 @@ fn judge_week(
 fn standing_from(terms: Terms?, airings: [Airing], previous: Outcome?) -> Standing {
   claim result.terms == terms
   claim result.tally.promised == (terms?.per_week else 0)
-  claim result.tally.carried_in
-    == if previous is some(last_week) { last_week.tally.shortfall() } else { 0 }
+  claim result.tally.carried_in == (previous?.shortfall else 0)
   claim result.tally.counted == result.judged.count(it => it.verdict is :counted)
 
   // Every mention is judged once, in time order, and by the rule in counting.stet.
@@ -122,7 +123,7 @@ fn standing_from(terms: Terms?, airings: [Airing], previous: Outcome?) -> Standi
   }
 
   promised = terms?.per_week else 0
-  carried_in = previous.map(last_week => last_week.tally.shortfall()) else 0
+  carried_in = previous?.shortfall else 0
   in_order = counting.in_time_order(airings)
   verdicts = if terms is some(standing) and promised + carried_in > 0 {
     counting.judge(in_order.map(airing => airing.time), standing, previous?.last_counted)
@@ -205,6 +206,7 @@ spec fn is_handed_to(db: State, week: Week, basis: Basis, previous: Map<Text, Ou
 spec fn are_outcomes_of(standings: Map<Text, Standing>, outcomes: Map<Text, Outcome>) -> Bool {
   every id: Text {
     outcomes.get(id)?.tally == standings.get(id)?.tally
+      and outcomes.get(id)?.shortfall == standings.get(id)?.tally.shortfall()
       and outcomes.get(id)?.last_counted == standings.get(id)?.last_counted
   }
 }

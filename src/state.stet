@@ -11,7 +11,7 @@ import server/saved_state
 import server/store
 import ../share/calendar { AirTime, instant_of, Week, week_of }
 import ../share/log_status { Status }
-import ../share/tally { Tally }
+import ../share/tally { Count, Tally }
 import ../share/terms { Terms }
 import ./roles { Role }
 import ./standings
@@ -59,8 +59,24 @@ pub LogIndexes is store.Indexes<Text, Private<Log>> {
   }
 }
 
-// What a week passes on to the next, for one sponsor.
-pub data Outcome { tally: Tally, last_counted: AirTime? }
+// What a week passes on to the next, for one sponsor. `shortfall` follows from the tally, but is
+// saved too, so that a later release can't work it out another way.
+pub data Outcome { tally: Tally, shortfall: Count, last_counted: AirTime? }
+
+pub Outcome is store.Row {
+  version = 2
+
+  // This is how those weeks were closed, so it mustn't follow `Tally.shortfall`.
+  fn upgrade(take old: OutcomeV1) -> Outcome {
+    OutcomeV1 { tally, last_counted } = take old
+    shortfall = max(0, tally.promised - max(0, tally.counted - tally.carried_in))
+    Outcome { tally, shortfall, last_counted }
+  }
+}
+
+data OutcomeV1 { tally: Tally, last_counted: AirTime? }
+
+pub OutcomeV1 is store.Row
 
 // `outcomes` is by sponsor.
 pub data ClosedWeek { by: Text, at: Moment, outcomes: Map<Text, Outcome> }

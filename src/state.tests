@@ -46,8 +46,10 @@ fn closed_with(
   week: Week = this_week,
 ) -> ClosedWeek {
   var outcomes = Map<Text, Outcome>()
+  tally = Tally { promised, carried_in, counted }
   outcomes[sponsor_id] = Outcome {
-    tally: Tally { promised, carried_in, counted },
+    tally,
+    shortfall: tally.shortfall(),
     last_counted: log_at(:accepted, week: week).mentions[0].time,
   }
 
@@ -367,7 +369,10 @@ test "a week takes on the last week's shortfalls, and nothing else" {
 test "a week is closed with the results of its promises and accepted logs" {
   var with_a_stranger = closed_with()
   with_a_stranger.outcomes["bagels"] = closed_with(0).outcomes["tires"]
+  var with_less_carried = closed_with()
+  with_less_carried.outcomes["tires"].shortfall = 4
   wrong = each(
+    with_less_carried,
     closed_with(promised: 4),
     closed_with(counted: 0),
     closed_with(counted: 2),
@@ -387,4 +392,10 @@ test "a closed week's screens show the results that were saved" {
     current.sponsors.put("bagels", Sponsor { name: "Bagels", script: "" })
     close(edit current, this_week)
   }) == "a closed week's screens show the results that were saved"
+}
+
+test "a week that was closed before shortfalls were saved keeps its shortfall" {
+  (counted, expected) = each((0, 10), (3, 10), (10, 3), (13, 0), (15, 0))
+  tally = Tally { promised: 10, carried_in: 3, counted }
+  expect Outcome.upgrade(OutcomeV1 { tally, last_counted: none }).shortfall == expected
 }
