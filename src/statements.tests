@@ -2,7 +2,8 @@ import test_tabs { BrowserTab, css }
 import server/scenarios
 import ../share/terms { drive_time }
 import ./account { joined, signed_in }
-import ./logs { accepted, handed_in }
+import ./logs { accepted, add_tires, handed_in, seen }
+import ./review
 import ./sponsors { add_sponsor }
 import ./station { at_station, march_1 }
 import ./weeks { first_week }
@@ -90,5 +91,28 @@ test "a busy sponsor's statement has every mention, and their card a plain bar"
     expect tab.texts(css(".stats dd"))[3..] == ["60", "10"]
     tab.visit("/")
     expect tab.attribute(css("progress"), "aria-label") == "60 of 70"
+  })
+}
+
+// Bo's 7:10 counts, and would be too soon only if Ann's returned 7:00 were accepted.
+test "a log, a week and a download each say when they go by a log that was returned"
+    with scenarios, test_tabs {
+  at_station(() => {
+    (admin, tires) = (signed_in("admin"), add_tires())
+    anns = handed_in(joined("ann"), "02-15", tires, ["07:00"])
+    admin.send(Server.review.send_back(seen(admin, anns), "That didn't air."))
+    tab = admin.open_tab("/logs/{handed_in(joined("bo"), "02-15", tires, ["07:10"])}")
+    match each(0, 1, 2) {
+      0 => expect tab.is_visible("Too soon") and tab.screen().contains("forecast")
+      1 => {
+        tab.visit("/weeks?of=2027-02-15&basis=logged")
+        expect tab.texts(css(".stats dd"))[2] == "1" and tab.screen().contains("forecast")
+      }
+      else => {
+        tab.visit("/weeks/2027-02-15/{tires}?basis=logged")
+        tab.click("Download")
+        expect tab.downloads()[0].name == "Tires 2027-02-15 forecast.csv"
+      }
+    }
   })
 }
