@@ -2,7 +2,7 @@ import test_tabs { BrowserTab, css }
 import server/scenarios
 import ../share/terms { drive_time }
 import ./account { joined, signed_in }
-import ./logs { accepted, add_tires, handed_in, seen }
+import ./logs { accepted, add_tires, drafted, handed_in, seen }
 import ./review
 import ./sponsors { add_sponsor }
 import ./station { at_station, march_1 }
@@ -112,6 +112,41 @@ test "a log, a week and a download each say when they go by a log that was retur
         tab.visit("/weeks/2027-02-15/{tires}?basis=logged")
         tab.click("Download")
         expect tab.downloads()[0].name == "Tires 2027-02-15 forecast.csv"
+      }
+    }
+  })
+}
+
+fn figures_on(tab: BrowserTab) -> List<Text> {
+  tab.texts(css(".stats dd, .figures strong, .mentions .badge"))
+}
+
+test "a screen says that it's a forecast exactly when an unaccepted log can change its figures"
+    with scenarios, test_tabs {
+  set_time_limit(2m)
+  at_station(() => {
+    (ann, bo, admin, tires) = (joined("ann"), joined("bo"), signed_in("admin"), add_tires())
+    (final, waiting) =
+      (accepted(bo, "03-01", tires, ["07:10"]), handed_in(bo, "03-01", tires, ["08:10"]))
+    var addresses: List<Text> = ["/", "/logs/{final}", "/logs/{waiting}"]
+    for basis in Basis.all {
+      addresses.push("/weeks?basis={basis.name}")
+      addresses.push("/weeks/2027-03-01/{tires}?basis={basis.name}")
+    }
+
+    tabs = addresses.map(address => admin.open_tab(address))
+    before = tabs.map(figures_on)
+    status = each(Status.draft, Status.handed_in, Status.returned)
+    anns = drafted(ann, "03-01", tires, ["06:00", "07:00", "08:00"])
+    if status is not :draft { ann.send(Server.logs.hand_in(seen(ann, anns), "")) }
+    if status is :returned { admin.send(Server.review.send_back(seen(admin, anns), "No")) }
+    for i, tab in tabs {
+      tab.reload()
+      is_forecast = figures_on(tab) != before[i]
+      expect tab.count(css(".forecast:not(.screen-only)")) == if is_forecast { 1 } else { 0 }
+      if tab.is_visible("Download") {
+        tab.click("Download")
+        expect tab.downloads().last()?.name.contains("forecast") == is_forecast
       }
     }
   })

@@ -35,7 +35,7 @@ view HomeScreen() at "/" in Shell {
         <SponsorCard item={item} today={list.now.day} may_log={not @me.is_coordinator}/>
       }
     </ul>
-    <p class="muted footnote">
+    <p class="muted footnote forecast">
       "This list goes by every reporter's logs, including those that haven't been accepted yet."
       if list.week_to_close is not none {
         " What's to be made up may change until last week is closed."

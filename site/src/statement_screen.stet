@@ -42,7 +42,7 @@ view StatementScreen(
     </div>
   </header>
   if @basis is :logged and not @is_closed {
-    <p class="alert">"This is a forecast. It counts logs that haven't been accepted."</p>
+    <p class="alert forecast">"This is a forecast. It counts logs that haven't been accepted."</p>
   }
   <Totals tallies={[@statement.tally]} period={@period}/>
   <section>
