@@ -21,7 +21,7 @@
 ### What counts
 - A sponsor's mentions are taken in time order, across all reporters.
 - A mention counts only if it's within the promised days and hours, and at least the promised gap after the last one that counted. One that doesn't count never holds up a later one.
-- Only mentions in accepted logs count toward a week's result.
+- Only mentions in accepted logs count toward a week's result. A screen or a download that goes by any others says so.
 - What's accepted is exactly what was handed in, and what the coordinator was looking at.
 - Nobody logs a mention at a time that hasn't come yet.
 - A mention's day and time are what the station's clock showed at its instant.

@@ -45,6 +45,7 @@ test "a coordinator reads a week's results, and closes it" with scenarios, test_
     expect tab.is_visible("Closed by Admin. These results are final.")
     expect result_row(tab, 2) == ["Tires", "5", "0", "2", "2", "3 to make up"]
     expect not tab.is_visible("Close the week") and not tab.is_visible("If all were accepted")
+    expect tab.count(css(".forecast")) == 0
   })
 }
 

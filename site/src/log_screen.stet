@@ -34,6 +34,11 @@ view LogScreen(id: Text) at "/logs/{id}" in Shell {
       <ul class="mentions" aria-label="Mentions">
         for line in @log.lines key line.entry.id { <MentionLine log={@log} line={line}/> }
       </ul>
+      if @log.status is not :accepted and not @log.is_week_closed and not @log.lines.is_empty() {
+        <p class="muted footnote forecast">
+          "This is a forecast. It goes by every reporter's logs, including drafts and returned ones, so it may change once this log is accepted."
+        </p>
+      }
     </div>
     <aside class="stack">
       if @log.allowed.has(:change) { <HandIn log={@log}/> }

@@ -13,7 +13,7 @@ import ./badges { RulingBadge }
 import ./layout { BackLink, Shell }
 import ./terms_fields { conditions }
 import ./timeline { Timeline }
-import ./week_parts { BasisSwitch, StageBadge, Totals }
+import ./week_parts { BasisSwitch, ForecastNotice, is_forecast, StageBadge, Totals }
 
 view StatementScreen(
   day: Date,
@@ -36,14 +36,12 @@ view StatementScreen(
     </hgroup>
     <div class="row screen-only">
       <button on.click={Window.print()}><Icon name={icons.printer}/>"Print"</button>
-      <button on.click={Files.download(spreadsheet(@statement))}>
+      <button on.click={Files.download(spreadsheet(@statement, @basis))}>
         <Icon name={icons.download}/>"Download"
       </button>
     </div>
   </header>
-  if @basis is :logged and not @is_closed {
-    <p class="alert forecast">"This is a forecast. It counts logs that haven't been accepted."</p>
-  }
+  <ForecastNotice period={@period} basis={@basis}/>
   <Totals tallies={[@statement.tally]} period={@period}/>
   <section>
     <header>
@@ -116,7 +114,7 @@ fn reason_for(aired: Aired) -> Text {
   }
 }
 
-fn spreadsheet(statement: Statement) -> File {
+fn spreadsheet(statement: Statement, basis: Basis) -> File {
   var sheet =
     csv.Writer.for_people(',', [:words, :general, :general, :words, :words, :words, :words])
   sheet.write_row(["Sponsor", "Day", "Time", "Reporter", "Log", "Result", "Why"])
@@ -133,9 +131,11 @@ fn spreadsheet(statement: Statement) -> File {
     sheet.write_row(row)
   }
 
+  suffix = if is_forecast(statement.period, basis) { " forecast" } else { "" }
+
   // Without the mark at the start, Excel misreads letters that aren't ASCII.
   File(
     ["\u{feff}{sheet.take_text()}"],
-    "{statement.sponsor} {monday_of(statement.period.week)}.csv",
+    "{statement.sponsor} {monday_of(statement.period.week)}{suffix}.csv",
   )
 }

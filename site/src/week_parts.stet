@@ -22,6 +22,17 @@ pub view BasisSwitch(edit basis: Basis) {
   </div>
 }
 
+// A closed week goes by its accepted logs, whatever the basis.
+pub fn is_forecast(period: Period, basis: Basis) -> Bool {
+  basis is :logged and period.stage is not :closed(_)
+}
+
+pub view ForecastNotice(period: Period, basis: Basis) {
+  if is_forecast(period, basis) {
+    <p class="alert forecast">"This is a forecast. It counts logs that haven't been accepted."</p>
+  }
+}
+
 // The sums of some sponsors' tallies. One sponsor's extra never makes up for another's shortfall.
 pub view Totals(tallies: List<Tally>, period: Period) {
   live carried_in = tallies.sum(tally => Int(tally.carried_in))

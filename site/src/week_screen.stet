@@ -15,7 +15,7 @@ import ../../src/weeks { Period, SponsorResult }
 import ./layout { Shell }
 import ./logs_screen { LogTable }
 import ./progress { Progress }
-import ./week_parts { BasisSwitch, StageBadge, Totals }
+import ./week_parts { BasisSwitch, ForecastNotice, StageBadge, Totals }
 
 view WeekScreen(of: Date? = none, edit basis: Basis = :accepted) at "/weeks" in Shell {
   live today = await Server.station.today()
@@ -31,6 +31,7 @@ view WeekScreen(of: Date? = none, edit basis: Basis = :accepted) at "/weeks" in 
     <WeekSteps week={@period.week} today={@today}/>
   </header>
   if @period.stage is :ended { <CloseWeek week={@period.week} key={@period.week}/> }
+  <ForecastNotice period={@period} basis={@basis}/>
   <Totals tallies={@report.results.map(result => result.tally)} period={@period}/>
   <section>
     <header>
