@@ -2,6 +2,7 @@ import test_tabs { css }
 import server/scenarios { TestClient }
 import ./account { joined, signed_in }
 import ./logs { accepted, add_tires, drafted, handed_in, seen }
+import ./people { invited }
 import ./review
 import ./station { at_station }
 
@@ -54,5 +55,16 @@ test "a reporter starts a log for an earlier day, and deletes it" with scenarios
     tab.click("Delete this log")
     tab.click("Delete")
     expect tab.address() == "/logs" and tab.is_visible("There are no logs yet.")
+  })
+}
+
+test "a reporter who becomes a coordinator is told to hand in their draft, not to decide on it"
+    with scenarios, test_tabs {
+  at_station(() => {
+    (ann, ann_id) = invited("ann")
+    _ = drafted(ann, "02-22", add_tires(), ["07:00"])
+    signed_in("admin").send(Server.people.set_role(ann_id, :coordinator))
+    expect signed_in("ann").open_tab("/").texts(css(".to-do a"))
+      == ["Hand in 1 mention for Mon, Feb 22", "Close Feb 15 – Feb 21, 2027"]
   })
 }
