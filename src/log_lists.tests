@@ -68,3 +68,28 @@ test "a reporter who becomes a coordinator is told to hand in their draft, not t
       == ["Hand in 1 mention for Mon, Feb 22", "Close Feb 15 – Feb 21, 2027"]
   })
 }
+
+test "whatever someone's role has become, they're asked to do just what each log's screen offers"
+    with scenarios, test_tabs {
+  at_station(() => {
+    (ann, admin) = (ann_with_logs(), signed_in("admin"))
+    ann_id = (admin.send(Server.people.list()).first_where(it => it.name == "ann") else never).id
+    admin.send(Server.people.set_role(ann_id, each(Role.reporter, Role.coordinator, Role.admin)))
+    tab = ann.open_tab("/")
+    var to_hand_in = 0, to_decide = 0
+    for log in ann.send(Server.log_lists.recent()) {
+      tab.visit("/logs/{log.id}")
+      if tab.is_visible("Hand in") and not tab.is_disabled("Hand in") { to_hand_in += 1 }
+      if tab.is_visible("Accept") { to_decide += 1 }
+    }
+
+    tab.visit("/")
+    expect tab.count(css(".to-do a[href^='/logs/']")) == to_hand_in
+    expect tab.count(css(".to-do a"), showing: "Decide on {to_decide} log") == min(1, to_decide)
+    tab.visit("/logs")
+    for (heading, count) in [("Still to hand in", to_hand_in), ("for your decision", to_decide)] {
+      section = tab.texts(css("section")).first_where(it => it.contains(heading)) else ""
+      expect section.split_text(" · ").list().size - 1 == count
+    }
+  })
+}
