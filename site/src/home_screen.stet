@@ -17,11 +17,15 @@ view HomeScreen() at "/" in Shell {
   if @list is some(list) {
     <title>"This week's list"</title>
     <Heading list={list}/>
-    if @me.is_coordinator {
-      <ForCoordinator waiting={@to_do.size} to_close={list.week_to_close}/>
-    } else {
-      <ForReporter logs={@to_do}/>
-    }
+    <div class="to-do">
+      <ToHandIn logs={@to_do.filter(log => log.status is not :handed_in)}/>
+      if @me.is_coordinator {
+        <ForCoordinator
+          waiting={@to_do.count(log => log.status is :handed_in)}
+          to_close={list.week_to_close}
+        />
+      }
+    </div>
     if list.items.is_empty() {
       <div class="empty">
         <p>"No sponsor is owed a mention this week."</p>
@@ -65,33 +69,30 @@ view Heading(list: WeekList) {
   </header>
 }
 
-view ForReporter(logs: List<Summary>) {
-  <div class="to-do">
-    for log in logs {
-      <a href="/logs/{log.id}" class.urgent={log.status is :returned}>
-        if log.status is :returned {
-          <Icon name={icons.undo_2}/>
-          "Correct your returned log for {wording.short_day(log.day)}"
-        } else {
-          <Icon name={icons.send}/>
-          "Hand in {log.mention_count.with_noun("mention", "mentions")} for {wording.short_day(log.day)}"
-        }
-      </a>
-    }
-  </div>
+// A coordinator has these too, if they used to be a reporter.
+view ToHandIn(logs: List<Summary>) {
+  for log in logs {
+    <a href="/logs/{log.id}" class.urgent={log.status is :returned}>
+      if log.status is :returned {
+        <Icon name={icons.undo_2}/>
+        "Correct your returned log for {wording.short_day(log.day)}"
+      } else {
+        <Icon name={icons.send}/>
+        "Hand in {log.mention_count.with_noun("mention", "mentions")} for {wording.short_day(log.day)}"
+      }
+    </a>
+  }
 }
 
 view ForCoordinator(waiting: Int, to_close: Week?) {
-  <div class="to-do">
-    if waiting > 0 {
-      <a href="/logs">
-        <Icon name={icons.clipboard_check}/>"Decide on {waiting.with_noun("log", "logs")}"
-      </a>
-    }
-    if to_close is some(week) {
-      <a href="/weeks?of={monday_of(week)}">
-        <Icon name={icons.lock}/>"Close {wording.week_dates(week)}"
-      </a>
-    }
-  </div>
+  if waiting > 0 {
+    <a href="/logs">
+      <Icon name={icons.clipboard_check}/>"Decide on {waiting.with_noun("log", "logs")}"
+    </a>
+  }
+  if to_close is some(week) {
+    <a href="/weeks?of={monday_of(week)}">
+      <Icon name={icons.lock}/>"Close {wording.week_dates(week)}"
+    </a>
+  }
 }

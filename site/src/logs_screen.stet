@@ -18,6 +18,8 @@ view LogsScreen() at "/logs" in Shell {
   live me = await Server.account.me()
   live today = await Server.station.today()
   live to_do = await Server.log_lists.to_do()
+  live to_decide = @to_do.filter(log => log.status is :handed_in)
+  live to_hand_in = @to_do.filter(log => log.status is not :handed_in)
   live recent = await Server.log_lists.recent()
 
   <title>"Logs"</title>
@@ -27,13 +29,12 @@ view LogsScreen() at "/logs" in Shell {
     </h1>
     if not @me.is_coordinator { <StartForm today={@today}/> }
   </header>
-  <section>
-    <h2>
-      if @me.is_coordinator { "Waiting for your decision" } else { "Still to hand in" }
-    </h2>
-    if @to_do.is_empty() { <p class="muted">"Nothing is waiting for you."</p> }
-    <LogCards logs={@to_do} shows_reporter={@me.is_coordinator}/>
-  </section>
+  if @me.is_coordinator {
+    <LogCards heading="Waiting for your decision" logs={@to_decide} shows_reporter={true}/>
+  }
+  if not @me.is_coordinator or not @to_hand_in.is_empty() {
+    <LogCards heading="Still to hand in" logs={@to_hand_in} shows_reporter={false}/>
+  }
   <section>
     <h2>
       if @me.is_coordinator { "Recent logs" } else { "All your logs" }
@@ -64,21 +65,25 @@ view StartForm(today: Today) {
   </form>
 }
 
-view LogCards(logs: List<Summary>, shows_reporter: Bool) {
-  <ul class="log-cards">
-    for log in logs {
-      <li>
-        <a class="card" href="/logs/{log.id}">
-          <strong>{wording.short_day(log.day)}</strong>
-          <StatusBadge status={log.status}/>
-          if shows_reporter { <span>{log.reporter}</span> }
-          <small class="muted">
-            "{log.mention_count.with_noun("mention", "mentions")} · {times_of(log)}"
-          </small>
-        </a>
-      </li>
-    }
-  </ul>
+view LogCards(heading: Str, logs: List<Summary>, shows_reporter: Bool) {
+  <section>
+    <h2>{heading}</h2>
+    if logs.is_empty() { <p class="muted">"Nothing is waiting for you."</p> }
+    <ul class="log-cards">
+      for log in logs {
+        <li>
+          <a class="card" href="/logs/{log.id}">
+            <strong>{wording.short_day(log.day)}</strong>
+            <StatusBadge status={log.status}/>
+            if shows_reporter { <span>{log.reporter}</span> }
+            <small class="muted">
+              "{log.mention_count.with_noun("mention", "mentions")} · {times_of(log)}"
+            </small>
+          </a>
+        </li>
+      }
+    </ul>
+  </section>
 }
 
 fn times_of(log: Summary) -> Text {
