@@ -44,6 +44,14 @@ test "two sponsors can't share a name, however it's written" with scenarios {
   })
 }
 
+test "a second space doesn't make a sponsor's name a new one" with scenarios {
+  at_station(() => {
+    admin = signed_in("admin")
+    _ = add_sponsor(admin, "Tire Barn", drive_time(5))
+    expect add_sponsor(admin, "Tire  Barn", drive_time(5)) fails e and e.message.contains("already")
+  })
+}
+
 test "a sponsor has one promise for a week, and always keeps one" with scenarios {
   at_station(() => {
     admin = signed_in("admin")
