@@ -52,6 +52,24 @@ test "a second space doesn't make a sponsor's name a new one" with scenarios {
   })
 }
 
+table Unseen       | text: Str {
+  space            | " "
+  tab              | "\t"
+  no_break_space   | "\u{a0}"
+  zero_width_space | "\u{200b}"
+  soft_hyphen      | "\u{ad}"
+  direction_mark   | "\u{200e}"
+}
+
+test "a name is taken whatever unseen characters are around its words" (unseen: [List<Unseen>; 3]) {
+  var db = State {}
+  db.sponsors.insert("barn", Sponsor { name: "Tire Barn", script: "" })
+  [start, middle, end] = unseen.map(it => it.map(char => char.text).join("")) else never
+  expect check_name_is_free(db, "new", "{start}tire {middle}BARN{end}") fails _
+  check_name_is_free(db, "new", "{start}Tire {middle}Yarn{end}")
+  check_name_is_free(db, "barn", "{start}Tire {middle}Barn{end}")
+}
+
 test "a sponsor has one promise for a week, and always keeps one" with scenarios {
   at_station(() => {
     admin = signed_in("admin")
