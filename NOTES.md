@@ -45,7 +45,7 @@
 - Mentions beyond what's owed still count, but aren't saved up for a later week. If nothing is owed to a sponsor, none counts.
 - A promise stands from its week until the sponsor's next one, and its first week is owed in full. It can start up to a year ahead, and is refused if its hours have no room for its number.
 - A promise of 0 a week ends or pauses a sponsorship. Make-ups are still owed, and go by the hours and gap of the week that they're read in.
-- Sponsors have different names, and are never deleted.
+- Sponsors are never deleted, and their names differ by more than case, extra spaces or invisible characters.
 - Only reporters start logs. A log is for one day, and a reporter who has handed one in can start another for that day. An empty one can't be handed in.
 - A reporter's logs for one day can have 1,000 mentions between them, and be handed in 200 times.
 - Changing a log that's handed in makes it a draft again. A log is returned with a reason.

@@ -138,10 +138,16 @@ fn saved_terms(db: State, id: Str, week: Week) -> Terms {
 // Reporters pick a sponsor by name, so two can't share one.
 fn check_name_is_free(db: State, id: Str, name: Str) {
   for other_id, other in db.sponsors.all().to_map() {
-    if other_id != id and unicode.name_key(other.name) == unicode.name_key(name) {
+    if other_id != id and key_of(other.name) == key_of(name) {
       fail calls.invalid("There's already a sponsor with that name.")
     }
   }
+}
+
+// A page shows a run of spaces as one, and some characters not at all.
+fn key_of(name: Str) -> Text {
+  visible = unicode.split_where(name, unicode.is_default_ignorable).join("")
+  unicode.name_key(unicode.words(visible).join(" "))
 }
 
 fn check_promise(db: State, now: Moment, week: Week, terms: Terms) {
