@@ -46,7 +46,7 @@ A server that refused everything would keep those rules too. So it's also proved
 **Checked on every change, but not proved:**
 - A mention is of a sponsor and on its log's day, and a new one's instant is when the station's clock showed its time.
 - A closed week carried in just the previous one's shortfalls.
-- Only a coordinator sets someone else's name.
+- Only a coordinator changes a name, or sets someone else's.
 - A reporter's day stays within its limits.
 
 **Checked at a closing, and when a changed release starts:** each closed week's screens show the figures that were saved, including its shortfalls. So a release that counts differently won't start if it would alter those, and has to keep the old counting for closed weeks. slow/recount.py tries four such releases. The verdict on each mention isn't saved, so a change that only swaps which ones count, or rewords a reason, may get past this.

@@ -13,8 +13,16 @@ pub State is saved_state.Stored {
     State { names, station, sponsors, promises, logs, closed_weeks } = after
     is_coordinator = tx.role >= Role.coordinator.rank()
 
-    only_own_name = names.all_changes(before.names, (member_id, _, _) => member_id == tx.user_id)
-    tx.guard_rule("only a coordinator sets someone else's name", only_own_name or is_coordinator)
+    // Coordinators go by reporters' names to tell whose log is whose.
+    is_joining = names.all_changes(
+      before.names,
+      (member_id, old_name, _) => member_id == tx.user_id and old_name is none,
+    )
+
+    tx.guard_rule(
+      "only a coordinator changes a name, or sets another's",
+      is_joining or is_coordinator,
+    )
 
     are_terms_untouched = station == before.station
       and sponsors.all_changes(before.sponsors, (_, _, _) => false)

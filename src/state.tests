@@ -86,10 +86,15 @@ fn sample_station() -> Station {
   Station { name: "KTRF", zone: "UTC", first_week: this_week - 1, first_open_week: this_week }
 }
 
-test "only a coordinator sets someone else's name" {
+test "only a coordinator changes a name, or sets another's" {
+  rule = "only a coordinator changes a name, or sets another's"
   expect verdict(each("ann", "cleo"), current => current.names.put("ann", "Ann")) == allowed
-  expect verdict("bo", current => current.names.put("ann", "Ann"))
-    == "only a coordinator sets someone else's name"
+  expect verdict("bo", current => current.names.put("ann", "Ann")) == rule
+
+  var named = sample_state()
+  named.names.put("ann", "Ann")
+  expect verdict("cleo", now, named, current => current.names.put("ann", "Bo")) == allowed
+  expect verdict("ann", now, named, current => current.names.put("ann", "Bo")) == rule
 }
 
 const only_coordinators = "only a coordinator changes the station, its sponsors or their promises"
