@@ -35,7 +35,8 @@ These stop at the standing. That each screen asks for the right week and sponsor
 
 **Proved for every mutation,** and checked on every change too:
 - A reporter changes only their own unaccepted logs. A coordinator only accepts or returns someone else's, without changing its mentions.
-- A log's mentions don't change while it stays handed in or accepted. Its history is only added to, in one's own name, and every change gives it a new revision.
+- A log's mentions don't change while it stays handed in or accepted. Every change gives it a new revision.
+- A log's history gains a line for each handing-in and decision, with who did it and when, and changes in no other way. But it goes with the log if that's deleted, and is shown with people's present names.
 - A log is filed in its day's week and stays there, and no mention is logged at a time that hasn't come.
 - Weeks close in order, once each, after they've ended, and with no log awaiting a decision. No closing or change of time zone leaves today outside the open weeks.
 - A week is closed with just the results that its screens work out from its promises and accepted logs. Its logs, promises and saved results never change after that.

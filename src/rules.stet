@@ -160,6 +160,17 @@ pub State is saved_state.Stored {
       only_true_times,
     )
 
+    is_recorded = logs.all_changes(before.logs, (_, old_log, new_log) => {
+      changed = inside(new_log) else return true
+      records_its_status(inside(old_log), changed, tx.now)
+    })
+
+    kept_is_recorded = tx.keeps_rule(
+      "a log's history has each handing-in and decision as it happens, and nothing else",
+      is_recorded,
+    )
+    proved require kept_is_recorded
+
     // Nobody else can remove a reporter's logs, so one reporter mustn't be able to fill the server.
     // A new log is begun only once the last was handed in, so these also limit the number of logs.
     tx.guard_rule(
@@ -277,6 +288,17 @@ fn is_own_addition(previous: [Step], history: [Step], user_id: Str) -> Bool {
   history.size >= previous.size
     and history[..previous.size] == previous
     and history[previous.size..].all(step => step.by == user_id)
+}
+
+fn records_its_status(previous: Log?, changed: Log, now: Moment) -> Bool {
+  steps = previous?.history.size else 0
+  if changed.status is :draft or changed.status == previous?.status {
+    return changed.history.size == steps
+  }
+
+  changed.history.size == steps + 1
+    and changed.history[steps].status == changed.status
+    and changed.history[steps].at == now
 }
 
 // The change that closes a week can't touch it either.

@@ -77,6 +77,11 @@ fn anns_log(
   Private("ann", Log { ..log_at(status, minute, week), revision })
 }
 
+// The same, with the step by which that person has just given it its status.
+fn moved_to(status: Status, by: Str) -> Private<Log> {
+  Private("ann", Log { ..log_at(status), history: [Step { status, by, at: now, note: "" }] })
+}
+
 // The sample has one of Ann's logs under the name of each status.
 fn on_put(user_id: Str, id: Str, log: Private<Log>) -> Text {
   verdict(user_id, current => current.logs.put(id, log))
@@ -168,7 +173,7 @@ test "only its reporter removes a log, and not once it's accepted" {
 
 test "only a coordinator decides, on a log that's handed in and isn't their own" {
   decision = each(Status.accepted, Status.returned)
-  expect on_put("cleo", "handed_in", anns_log(decision)) == allowed
+  expect on_put("cleo", "handed_in", moved_to(decision, "cleo")) == allowed
   expect on_put(each("ann", "bo"), "handed_in", anns_log(decision)) == only_own_logs
   expect on_put("cleo", "draft", anns_log(decision)) == only_own_logs
   expect on_put("cleo", "handed_in", anns_log(decision, minute: 421)) == only_own_logs
@@ -182,7 +187,7 @@ test "only a coordinator decides, on a log that's handed in and isn't their own"
 }
 
 test "what's accepted is what was handed in" {
-  expect on_put("ann", "draft", anns_log(:handed_in)) == allowed
+  expect on_put("ann", "draft", moved_to(:handed_in, "ann")) == allowed
   expect on_put("ann", "handed_in", anns_log(:handed_in, minute: 421))
     == "what's accepted is what was handed in"
 }
@@ -219,6 +224,21 @@ test "a log's history is only added to, in one's own name" {
   )
   decided = Private("ann", Log { ..log_at(:accepted), history })
   expect verdict("cleo", now, before, current => current.logs.put("noted", decided)) == expected
+}
+
+test "a log's history has each handing-in and decision as it happens, and nothing else" {
+  rule = "a log's history has each handing-in and decision as it happens, and nothing else"
+  expect on_put("ann", "draft", anns_log(:handed_in)) == rule
+  expect on_put("cleo", "handed_in", anns_log(each(Status.accepted, Status.returned))) == rule
+
+  honest = Step { status: :handed_in, by: "ann", at: now, note: "" }
+  (status, history): (Status, List<Step>) = each(
+    (:draft, [honest]),
+    (:handed_in, [honest, honest]),
+    (:handed_in, [Step { ..honest, status: :accepted }]),
+    (:handed_in, [Step { ..honest, at: now - 1h }]),
+  )
+  expect on_put("ann", "draft", Private("ann", Log { ..log_at(status), history })) == rule
 }
 
 test "every change to a log gives it a new revision" {
@@ -271,7 +291,7 @@ test "a mention's instant is when the station's clock showed its time" {
   expect verdict("ann", now, in_berlin, current => current.logs.put("new", out_by(0))) == rule
 
   // The sample's own mentions were saved by another clock, and can still be decided on.
-  decided = anns_log(:accepted)
+  decided = moved_to(:accepted, "cleo")
   expect verdict("cleo", now, in_berlin, current => current.logs.put("handed_in", decided))
     == allowed
 }
@@ -288,23 +308,25 @@ fn grown(mentions: Int, hand_ins: Int) -> Private<Log> {
 
 test "a reporter's day has a limit, however it's spread over their logs" {
   // The sample's three other logs for that day have a mention each.
-  expect on_put("ann", "draft", grown(997, 200)) == allowed
+  expect on_put("ann", "draft", grown(997, 0)) == allowed
   expect on_put("ann", "draft", grown(998, 0))
     == "Your logs for that day have 1,000 mentions, which is the most that they can take."
 
   var before = sample_state()
+  handed_in = moved_to(:handed_in, "ann")
+  before.logs.put("busy", grown(1, 199))
+  expect verdict("ann", now, before, current => current.logs.put("draft", handed_in)) == allowed
   before.logs.put("busy", grown(1, 200))
-  expect verdict("ann", now, before, current => current.logs.put(each("new", "draft"), grown(1, 1)))
+  expect verdict("ann", now, before, current => current.logs.put("draft", handed_in))
     == "Your logs for that day have been handed in 200 times. To make room, delete one."
 }
 
 test "a day that was saved over its limit can still be corrected and decided on" {
   var before = sample_state()
   before.logs.put("busy", grown(2_000, 300))
-  corrected = anns_log(:draft, minute: 421)
+  (corrected, decided) = (anns_log(:draft, minute: 421), moved_to(:accepted, "cleo"))
   expect verdict("ann", now, before, current => current.logs.put("draft", corrected)) == allowed
-  expect verdict("cleo", now, before, current => current.logs.put("handed_in", anns_log(:accepted)))
-    == allowed
+  expect verdict("cleo", now, before, current => current.logs.put("handed_in", decided)) == allowed
 }
 
 // ## Closing a week
