@@ -3,9 +3,11 @@
 ## Open questions about the spec
 
 1. **What does "a shortfall carries forward exactly once" mean for a make-up that is missed again?** We take it to mean that a shortfall is added to the next week once, and never to the week after that. A make-up that isn't read in that week *lapses*, and is shown to the coordinator, who may owe the sponsor a credit.
-2. **Does a counted mention go to a make-up first, or to the week's own number?** We pay the older debt first, since that loses the sponsor the fewest mentions. With 10 promised, 3 to make up and 10 counted, all 3 are made up, and the week has a new shortfall of 3.
-3. **Does a mention count before its log is accepted?** We say no. But reporters need to know what's left before the coordinator has caught up, so their list goes by every log, and says so.
+2. **Does a counted mention go to a make-up first, or to the week's own number?** We pay the older debt first, since that loses the sponsor the fewest mentions. With 10 promised, 3 to make up and 10 counted, all 3 are made up, and the week has a new shortfall of 3. So a station that misses 3 once, and then reads exactly 10 a week, has 3 on its list for ever, and nothing lapses. If the week's own number came first, those 3 would lapse after one week, which may be nearer to "exactly once".
+3. **Does a mention count before its log is accepted?** We say no. But reporters need to know what's left before the coordinator has caught up, so their list goes by every log, and says so. That includes drafts and returned logs. So a log that's returned as untrue still hides a shortfall from the list, until its reporter corrects it or its week is closed, and if that's a week late the make-ups lapse unseen. Should the list leave out returned logs, and the drafts of a week that has ended?
 4. **Can an acceptance be taken back?** We let a coordinator return an accepted log until its week is closed, to mend a mistake. It's then unaccepted, so its reporter can change it again.
+5. **May a reporter delete a log that a coordinator has decided on?** We let them delete any that isn't accepted now. Its history goes too, including an earlier acceptance and the reason that it was returned, and they can enter the same mentions in a clean log. The alternative is to keep any log that has been handed in, and only let them empty it.
+6. **Should a log's history keep the names that people had then?** It shows their present ones, even in a closed week. Two people can have the same name, so a coordinator who takes another's makes their decisions look like that person's. A reporter's name can't be corrected once they've joined.
 
 ## Rules that must always hold
 
@@ -15,7 +17,7 @@
 - A reporter can change only their own logs, and only until those are accepted.
 - A **coordinator** sees every log, accepts or returns the ones that are handed in, keeps the sponsors and their promises, closes weeks, and invites reporters.
 - A coordinator can't change what a log says, and nobody accepts or returns their own log.
-- A log's history is never rewritten.
+- A log's history has each handing-in and decision, and is never rewritten while the log is kept.
 - An **admin** is a coordinator who also gives out roles.
 
 ### What counts
@@ -39,11 +41,13 @@
 
 - Days and times are the station's own, in whole minutes, and a week runs from Monday to Sunday.
 - Hours of 6 to 10 take in 6:00 and 9:59, but not 10:00. A promise has up to four stretches of hours, and one that runs past midnight is entered as two.
+- A promise is for up to 999 a week, with a gap of 1 minute to 24 hours.
+- A tap is logged at the minute that it reaches the server, which a bad connection can delay.
 - Exactly the gap is far enough. It's measured in real minutes, and reaches across midnight and into the week before.
 - Of two mentions in the same minute, the one that was logged first comes first. One log can't have a sponsor twice in a minute, or more than 300 mentions.
 - On the night that clocks go back, a typed time in the repeated hour means its first pass. A time that the clocks skip is refused.
 - Mentions beyond what's owed still count, but aren't saved up for a later week. If nothing is owed to a sponsor, none counts.
-- A promise stands from its week until the sponsor's next one, and its first week is owed in full. It can start up to a year ahead, and is refused if its hours have no room for its number.
+- A promise stands from its week until the sponsor's next one, and its first week is owed in full. It can start up to a year ahead, and is refused if its hours have no room for its number. That goes by one week alone, so it allows for neither make-ups nor a gap that reaches in from Sunday.
 - A promise of 0 a week ends or pauses a sponsorship. Make-ups are still owed, and go by the hours and gap of the week that they're read in.
 - Sponsors are never deleted, and their names differ by more than case, extra spaces or invisible characters.
 - Only reporters start logs. A log is for one day, and a reporter who has handed one in can start another for that day. An empty one can't be handed in.

@@ -17,7 +17,7 @@ Open http://127.0.0.1:8080 and sign in. Set up the station, add a sponsor, and i
 
 The server starts with no settings too, but people only join by invitation, so nobody can sign in until there's an admin. Any admin can demote or disable another.
 
-`stet test` runs the tests, which need Node 22.15 or later, and `stet prove` the proofs.
+`stet test` runs the tests, which need Node 22.15 or later, and `stet prove` the proofs. slow/recount.py is run by hand, and needs Python 3.9 or later.
 
 ## What's proved, and what's only tested
 
@@ -60,7 +60,8 @@ That no other reply gives anything away is only tested. Three scenes are each pl
 - Whole histories. Random months of logs, decisions, promises, closings and restarts are played through the server, and compared at each step with a plain model. Those have two sponsors and go by UTC.
 - Five races, each in some 200 orders.
 - Clock changes. Tapped and typed times are tried around each of 2027's in every zone, and the gap across Chicago's.
-- Everything on the page, accounts, the limits on logs, names and promises, and what happens with stale screens, lost replies and crashes.
+- Everything on the page, including that a forecast says it's one.
+- Accounts, the limits on one log, on names and on promises, and what happens with stale screens, lost replies and crashes.
 
 ## Finding your way
 
@@ -88,3 +89,5 @@ For a hosting service, run `stet release --verify --target x86_64-linux-gnu` and
 - DATA is the folder that it saves in, which has to be on a disk that lasts. After the first start, set DATA_THERE=1, so that it won't start empty if that disk is missing. Back it up with `out/backup --from FOLDER --to NEW_FOLDER`, and never with cp.
 - ADMIN_EMAIL and ADMIN_PASSWORD add an admin. Use an address that's yours, since its mail can reset the password. If no admin can sign in, a new address adds another.
 - SMTP is the mail relay's HOST:PORT, and SMTP_LOGIN is user:password@HOST if it needs a login. MAIL_FROM is the sender's address, and SITE_URL is where a mail's links lead.
+
+What a reporter can save is limited, but not how fast they call, so disable an account that floods the server.
