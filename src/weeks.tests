@@ -4,6 +4,7 @@ import ../share/terms { drive_time }
 import ./account { joined, signed_in }
 import ./closing { close_week, feb_15 }
 import ./logs { accepted, add_tires, day, drafted, handed_in, seen }
+import ./main { on_earlier_data }
 import ./review
 import ./sponsors { add_sponsor }
 import ./station { at_station }
@@ -79,5 +80,29 @@ test "a week with no sponsors says so, and one out of range isn't there" with sc
     expect admin.open_tab("/weeks").is_visible("No sponsor was owed a mention in this week.")
     expect admin.send(Server.weeks.report(day(each("02-14", "03-08")), :accepted)) fails e
       and e.kind is :not_found
+  })
+}
+
+// A row of lamps, with o for the week's own and m for a make-up. Those that are lit are capitals.
+pub fn lamps(tab: BrowserTab) -> Text {
+  List
+    .filled_by(tab.count(css(".lamps i")), i => {
+      classes = tab.attribute(css(".lamps i:nth-child({i + 1})"), "class") else ""
+      letter = if classes.contains("make-up") { "m" } else { "o" }
+      if classes.contains("lit") { letter.upper_ascii() } else { letter }
+    })
+    .join("")
+}
+
+test "a week that an earlier release closed shows what it showed then" with scenarios, test_tabs {
+  on_earlier_data(() => {
+    tab = signed_in("admin").open_tab("/weeks?of=2026-12-21")
+    expect tab.texts(css(".stats dd")) == ["10", "3", "3 made up", "10", "3"]
+    expect result_row(tab, 1) == ["Tires", "10", "3", "10", "0", "3 to make up"]
+    expect lamps(tab) == "MMMOOOOOOOooo"
+    tab.click("Tires")
+    expect tab.texts(css(".stats dd")) == ["10", "3", "3 made up", "10", "3"]
+    tab.visit("/weeks?of=2026-12-28")
+    expect tab.texts(css(".stats dd"))[1] == "3"
   })
 }
