@@ -1,5 +1,5 @@
 import test_tabs { BrowserTab, css }
-import server/scenarios { TestClient }
+import server/scenarios { TestClient, wait }
 import ../share/terms { drive_time }
 import ./account { joined, signed_in }
 import ./closing { close_week, feb_15 }
@@ -92,6 +92,43 @@ pub fn lamps(tab: BrowserTab) -> Text {
       if classes.contains("lit") { letter.upper_ascii() } else { letter }
     })
     .join("")
+}
+
+// Ann's accepted logs count that many of a sponsor's mentions in the week of that Monday.
+fn count_in_week(monday: Str, sponsor_id: Str, count: Int) {
+  for i in 0..count.ceil_div(8) {
+    on = "{day(monday).plus_days(i) else never}"
+    times = List.filled_by(min(8, count - i * 8), at => "{calendar.clock_at(6 * 60 + at * 30)}")
+    _ = accepted(signed_in("ann"), on[5..], sponsor_id, times.map(time => time[..]))
+  }
+}
+
+// What the week owes its one sponsor, and how many are made up, lapsed and short.
+fn figures(monday: Date) -> [Int; 4] {
+  tally = copy signed_in("admin").send(Server.weeks.report(monday, :accepted)).results[0].tally
+  [tally.owed(), tally.made_up(), tally.lapsed(), tally.shortfall()]
+}
+
+test "a station that falls short once, and then keeps its promise, has it on one list"
+    with scenarios, test_tabs {
+  at_station(() => {
+    (ann, admin) = (joined("ann"), signed_in("admin"))
+    tires = add_sponsor(admin, "Tires", drive_time(10))
+    wait(2 * 24h + 3h)
+    mondays: [Str] = ["02-15", "02-22", "03-01"]
+    for i, count in [7, 10, 10] { count_in_week(mondays[i], tires, count) }
+    expected = [[10, 0, 0, 3], [13, 0, 3, 0], [10, 0, 0, 0]]
+    expect mondays.map(it => figures(day(it))) == expected
+    expect ann.open_tab("/").is_visible("0 left of 10")
+
+    wait(7 * 24h)
+    for week in feb_15..feb_15 + 3 { close_week(signed_in("admin"), week) }
+    expect mondays.map(it => figures(day(it))) == expected
+    tab = signed_in("admin").open_tab("/weeks?of=2027-02-22")
+    expect tab.texts(css(".stats dd")) == ["10", "3", "0 made up", "10", "0", "3 make-ups lapsed"]
+    expect result_row(tab, 1) == ["Tires", "10", "3", "10", "0", "3 lapsed"]
+    expect lamps(tab) == "OOOOOOOOOOmmm"
+  })
 }
 
 test "a week that an earlier release closed shows what it showed then" with scenarios, test_tabs {
