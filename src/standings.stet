@@ -33,6 +33,16 @@ pub fn in_week(db: State, week: Week, basis: Basis) -> Map<Text, Standing> {
   claim succeeds == (db.station is not none)
   claim if succeeds { are_standings_in(db, week, basis, result) }
 
+  // A shortfall is on one week's list only. So an open week hands on just what's missing from its
+  // own promise, whatever it was handed.
+  claim if succeeds and db.is_open(week) {
+    every id: Text {
+      if result.get(id)?.tally is some(tally) {
+        tally.shortfall() == max(0, tally.promised - tally.counted)
+      }
+    }
+  }
+
   start = min(week, station.saved(db).first_open_week)
   var previous = db.closed_weeks.get(start - 1)?.outcomes else Map()
   for open_week in start..week {
