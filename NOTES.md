@@ -2,12 +2,9 @@
 
 ## Open questions about the spec
 
-1. **What does "a shortfall carries forward exactly once" mean for a make-up that is missed again?** We take it to mean that a shortfall is added to the next week once, and never to the week after that. A make-up that isn't read in that week *lapses*, and is shown to the coordinator, who may owe the sponsor a credit.
-2. **Does a counted mention go to a make-up first, or to the week's own number?** We pay the older debt first, since that loses the sponsor the fewest mentions. With 10 promised, 3 to make up and 10 counted, all 3 are made up, and the week has a new shortfall of 3. So a station that misses 3 once, and then reads exactly 10 a week, has 3 on its list for ever, and nothing lapses. If the week's own number came first, those 3 would lapse after one week, which may be nearer to "exactly once".
-3. **Does a mention count before its log is accepted?** We say no. But reporters need to know what's left before the coordinator has caught up, so their list goes by every log, and says so. That includes drafts and returned logs. So a log that's returned as untrue still hides a shortfall from the list, until its reporter corrects it or its week is closed, and if that's a week late the make-ups lapse unseen. Should the list leave out returned logs, and the drafts of a week that has ended?
-4. **Can an acceptance be taken back?** We let a coordinator return an accepted log until its week is closed, to mend a mistake. It's then unaccepted, so its reporter can change it again.
-5. **May a reporter delete a log that a coordinator has decided on?** We let them delete any that isn't accepted now. Its history goes too, including an earlier acceptance and the reason that it was returned, and they can enter the same mentions in a clean log. The alternative is to keep any log that has been handed in, and only let them empty it.
-6. **Should a log's history keep the names that people had then?** It shows their present ones, even in a closed week. Two people can have the same name, so a coordinator who takes another's makes their decisions look like that person's. A reporter's name can't be corrected once they've joined.
+1. **Does a mention count before its log is accepted?** We say no. But reporters need to know what's left before the coordinator has caught up, so their list goes by every log, and says so. That includes drafts and returned logs. So a log that's returned as untrue still hides a shortfall from the list, until its reporter corrects it or its week is closed, and if that's a week late the make-ups lapse unseen. Should the list leave out returned logs, and the drafts of a week that has ended?
+2. **May a reporter delete a log that a coordinator has decided on?** We let them delete any that isn't accepted now. Its history goes too, including an earlier acceptance and the reason that it was returned, and they can enter the same mentions in a clean log. The alternative is to keep any log that has been handed in, and only let them empty it.
+3. **Should a log's history keep the names that people had then?** It shows their present ones, even in a closed week. Two people can have the same name, so a coordinator who takes another's makes their decisions look like that person's. A reporter's name can't be corrected once they've joined.
 
 ## Rules that must always hold
 
@@ -29,13 +26,14 @@
 - A mention's day and time are what the station's clock showed at its instant.
 
 ### Shortfalls
-- A week's shortfall is added to the next week's list, exactly once.
+- A shortfall is on one week's list only, which is the next. So a week that meets its own promise carries nothing forward.
+- Counted mentions go to the week's own number first, and only those beyond it are make-ups. A make-up that isn't reached *lapses*, and is shown to the coordinator.
 - Every mention that's owed is counted, carried forward or shown as lapsed. None goes missing.
 - Weeks are closed in order, once each, and only after they've ended.
 - Today is always in an open week, so a reporter can log what they read.
 - A week isn't closed while one of its logs awaits a decision.
 - A closed week shows the same results that it hands on to the next, and they're those of its promises and accepted logs.
-- Nothing about a closed week changes: not its logs, its promises or its results.
+- Nothing about a closed week changes: not its logs, its promises or its figures, whenever it was closed.
 
 ## Other rules that a user would notice
 
@@ -52,8 +50,9 @@
 - Sponsors are never deleted, and their names differ by more than case, extra spaces or invisible characters.
 - Only reporters start logs. A log is for one day, and a reporter who has handed one in can start another for that day. An empty one can't be handed in.
 - A reporter's logs for one day can have 1,000 mentions between them, and be handed in 200 times.
-- Changing a log that's handed in makes it a draft again. A log is returned with a reason.
+- Changing a log that's handed in makes it a draft again. A log is returned with a reason. An accepted one can be returned until its week is closed.
 - A shortfall is on the next list from Monday, and may change until its week is closed.
+- A week that was closed while make-ups were paid first goes on showing that, in its figures and its lamps, and hands on the shortfall that it did.
 - Drafts and returned logs don't hold up closing a week, and then never count.
 - A new station can begin up to four weeks back. Its time zone can change only while the open weeks have no logs, and not to one where it's still a week that isn't open. A log's history is shown by the present zone. A closed week's mentions keep their real times, so the last can still hold up the next week's.
 - Coordinators can change their own names, and reporters can't.

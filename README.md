@@ -27,7 +27,7 @@ The proofs take the word of Stet's store about its rows and indexes, and say not
 - A sponsor's week is worked out from just their mentions in that week's logs, once each, from their latest promise to have begun, and from what the week before hands on. A result goes by the accepted logs, and so does any closed week. A closed week hands on what was saved, and an open one what it comes to itself.
 - Each mention is judged once, in time order, with ties in order of id. If anything is owed, one counts exactly when it's within the days and hours, and at least the gap after those that counted before it. The reason against any other is true of it.
 - A week hands on its latest counted mention, or else the one that it was handed. So no two that count are closer than the gap, within a week or from one week to the next.
-- Every mention that's owed in a week is counted, carried forward or lapsed. What's carried in is the previous week's shortfall, and a week passes on no more than its own promise.
+- Every mention that's owed in a week is counted, carried forward or lapsed. What's carried in is the previous week's shortfall, and an open week passes on just its own promise less what counted, whatever was carried in.
 - A tap's day, minute and instant are those of one moment on the station's clock. A typed time is what a tap would have logged at some moment that has come.
 - Given a sponsor's standing, the list never says "Counts now" outside their hours or within the gap, and says that they're done only when enough have counted.
 
@@ -50,7 +50,7 @@ A server that refused everything would keep those rules too. So it's also proved
 - Only a coordinator changes a name, or sets someone else's.
 - A reporter's day stays within its limits.
 
-**Checked at a closing, and when a changed release starts:** each closed week's screens show the figures that were saved, including its shortfalls. So a release that counts differently won't start if it would alter those, and has to keep the old counting for closed weeks. slow/recount.py tries four such releases. The verdict on each mention isn't saved, so a change that only swaps which ones count, or rewords a reason, may get past this.
+**Checked at a closing, and when a changed release starts:** each closed week's screens show the figures that were saved, including how many were made up, lapsed, short and extra. So a release that counts differently won't start if it would alter those, and has to keep the old counting for closed weeks. slow/recount.py tries seven such releases. The verdict on each mention isn't saved, so a change that only swaps which ones count, or rewords a reason, may get past this.
 
 **Privacy.** Logs are private rows, which only three functions can open. One is proved to give a log only to its reporter or a coordinator, and one to give just the mentions' ids and times, by sponsor. The third is the rules. It's proved that a reporter's lists have only their own logs, and that opening another's is refused just as if it weren't there.
 
@@ -58,6 +58,7 @@ That no other reply gives anything away is only tested. Three scenes are each pl
 
 **Only tested:**
 - Whole histories. Random months of logs, decisions, promises, closings and restarts are played through the server, and compared at each step with a plain model. Those have two sponsors and go by UTC.
+- That a week which an earlier release closed, with make-ups paid first, still shows and hands on what it did. The tests start on a data folder that such a release wrote.
 - Five races, each in some 200 orders.
 - Clock changes. Tapped and typed times are tried around each of 2027's in every zone, and the gap across Chicago's.
 - Everything on the page, including that a forecast says it's one.
@@ -72,6 +73,7 @@ That no other reply gives anything away is only tested. Three scenes are each pl
 | src/standings | Applies the rules to the saved logs |
 | src/model.tests | A plain model of the counting, which standings.tests and routes.tests compare with |
 | The rest of src/ | What the screens call. The .tests files beside them play scenes through the real page |
+| samples/ | An earlier release's data, for the tests |
 | site/src/ | The screens, starting from app.stet |
 
 The page uses Stet's look, data tables, dialogs, toasts, menus, tooltips, avatars, icons and combobox. It leaves out:
@@ -89,5 +91,7 @@ For a hosting service, run `stet release --verify --target x86_64-linux-gnu` and
 - DATA is the folder that it saves in, which has to be on a disk that lasts. After the first start, set DATA_THERE=1, so that it won't start empty if that disk is missing. Back it up with `out/backup --from FOLDER --to NEW_FOLDER`, and never with cp.
 - ADMIN_EMAIL and ADMIN_PASSWORD add an admin. Use an address that's yours, since its mail can reset the password. If no admin can sign in, a new address adds another.
 - SMTP is the mail relay's HOST:PORT, and SMTP_LOGIN is user:password@HOST if it needs a login. MAIL_FROM is the sender's address, and SITE_URL is where a mail's links lead.
+
+Once a release has upgraded the saved weeks, going back to an earlier one takes a backup.
 
 What a reporter can save is limited, but not how fast they call, so disable an account that floods the server.

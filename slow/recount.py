@@ -1,30 +1,53 @@
 #!/usr/bin/env python3
 """A release that counts differently mustn't start, if it would rewrite a closed week.
 
-This closes two weeks, and then starts builds of an edited copy of the project on that data. It
-takes a few minutes when nothing has been built yet, so the gate doesn't run it.
+This starts builds of an edited copy of the project on two folders of data. It closes two weeks in
+one, and the other is from a release that paid make-ups first. It takes some minutes, so the gate
+doesn't run it.
 """
 import contextlib, datetime, http.cookiejar, json, os, pathlib, shutil, socket, subprocess
 import re, sys, tempfile, time, urllib.request, uuid
 
-# Each is a file, some code in it, and what a later release might have there.
+# Each is the data that it would rewrite, a file, some code in it, and what a later release might
+# have there.
 RECOUNTS = {
-    "make-ups are paid last": (
+    "make-ups are paid first": (
+        "new",
         "share/tally.stet",
-        "min(@counted, @carried_in)",
         "min(max(0, @counted - @promised), @carried_in)",
+        "min(@counted, @carried_in)",
+    ),
+    "make-ups are paid last in the earlier weeks too": (
+        "earlier",
+        "share/tally.stet",
+        ":make_ups => min(@counted, @carried_in)",
+        ":make_ups => min(max(0, @counted - @promised), @carried_in)",
+    ),
+    "the earlier weeks' order is forgotten": (
+        "earlier",
+        "src/standings.stet",
+        "if db.is_open(week) { return :own_number }",
+        "if db.station is not none { return :own_number }",
     ),
     "make-ups never lapse": (
+        "new",
         "share/tally.stet",
         "max(0, @promised - (@counted - @made_up()))",
         "min(999, @left())",
     ),
+    "fewer are shown as lapsed": (
+        "new",
+        "share/tally.stet",
+        "{ @carried_in - @made_up() }",
+        "{ max(0, @carried_in - @counted) }",
+    ),
     "exactly the gap is too soon": (
+        "new",
         "share/counting.stet",
         "last.instant < terms.gap",
         "last.instant <= terms.gap",
     ),
-    "the hours take in their end": ("share/terms.stet", "minute < span.end()", "minute <= span.end()"),
+    "the hours take in their end": ("new", "share/terms.stet", "minute < span.end()", "minute <= span.end()"),
 }
 
 PROJECT = pathlib.Path(__file__).resolve().parent.parent
@@ -107,22 +130,26 @@ def close_two_weeks(url, log):
 
 
 def main(scratch):
-    copy, data, log = scratch / "project", scratch / "data", scratch / "log"
+    copy, log = scratch / "project", scratch / "log"
     shutil.copytree(PROJECT, copy, ignore=shutil.ignore_patterns(".git", "tmp", "out", "data"))
-    with serving(build(copy), data, log) as url:
+    shutil.copytree(PROJECT / "samples/make_ups_first", scratch / "earlier")
+    with serving(build(copy), scratch / "new", log) as url:
         close_two_weeks(url, log)
 
-    def is_refused(file, code, replacement):
+    def outcome(data, file, code, replacement):
         source = (copy / file).read_text()
         assert source.count(code) == 1, f"{file} has changed, so bring this script up to date"
         (copy / file).write_text(source.replace(code, replacement))
-        with serving(build(copy), data, log) as url:
+        with serving(build(copy), scratch / data, log) as url:
             (copy / file).write_text(source)
-            return url is None and "a closed week's screens show the results" in log.read_text()
+            if url:
+                return "started"
+            return "refused" if "a closed week's screens show the results" in log.read_text() else "crashed"
 
-    failures = [f"it started though {name}" for name, edit in RECOUNTS.items() if not is_refused(*edit)]
-    if is_refused("share/tally.stet", "min(@counted, @carried_in)", "min(@carried_in, @counted)"):
-        failures.append("it didn't start though it counts as before")
+    failures = [f"it wasn't refused though {name}" for name, edit in RECOUNTS.items() if outcome(*edit) != "refused"]
+    for data in ["new", "earlier"]:
+        if outcome(data, "share/tally.stet", "min(@counted, @carried_in)", "min(@carried_in, @counted)") != "started":
+            failures.append(f"it didn't start on the {data} data, though it counts as before")
     sys.exit("\n".join(failures) or None)
 
 

@@ -39,7 +39,7 @@ test "a shortfall goes to the next week, and what's missed again goes no further
     kill()
     start([])
     wait(7 * 24h)
-    expect ready(admin, march_1).tallies == [Tally { promised: 5, carried_in: 5, counted: 0 }]
+    expect ready(admin, march_1).tallies == [Tally { promised: 5, carried_in: 4, counted: 0 }]
   })
 }
 

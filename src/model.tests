@@ -55,7 +55,7 @@ fn Plan.allows(self, minute: Int) -> Bool {
 }
 
 // Lives through the weeks with a queue of the mentions that are owed, each marked with the week
-// that promised it.
+// that promised it. The newest is paid first.
 pub fn lived_through(brand: Brand, pledges: [Pledge], heard: [Heard]) -> List<Figures> {
   var weeks = List<Figures>(), owed = List<Int>(), all_counted = List<Int>()
   var standing: Pledge? = none
@@ -74,7 +74,7 @@ pub fn lived_through(brand: Brand, pledges: [Pledge], heard: [Heard]) -> List<Fi
       if all_counted.any(earlier => minute - earlier < plan.gap) { continue }
       all_counted.push(minute)
       counted.push(minute)
-      if not owed.is_empty() { _ = owed.remove(0) }
+      _ = owed.pop()
     }
 
     lapsed = owed.count(promised_in => promised_in < week)
@@ -100,8 +100,8 @@ test "the model itself, on four weeks that were worked out by hand" {
   ]
   expect lived_through(:tires, pledges, minutes.map(minute => Heard { brand: :tires, minute })) == [
     Figures { promised: 3, carried_in: 0, counted: [minutes[0]], lapsed: 0, shortfall: 2 },
-    Figures { promised: 3, carried_in: 2, counted: [minutes[2]], lapsed: 1, shortfall: 3 },
-    Figures { promised: 0, carried_in: 3, counted: [minutes[4]], lapsed: 2, shortfall: 0 },
+    Figures { promised: 3, carried_in: 2, counted: [minutes[2]], lapsed: 2, shortfall: 2 },
+    Figures { promised: 0, carried_in: 2, counted: [minutes[4]], lapsed: 1, shortfall: 0 },
     Figures { promised: 0, carried_in: 0, counted: [], lapsed: 0, shortfall: 0 },
   ]
 }

@@ -28,15 +28,15 @@ test "last week's shortfall is on the list, and is settled when that week is clo
     _ = drafted(ann, "02-23", tires, ["07:00"])
     _ = handed_in(joined("bo"), "03-01", tires, ["07:00"])
     tab = ann.open_tab("/")
-    expect tab.texts(css(".figures > *")) == ["6 left of 7", "1 to make up", "Aim for 1 more today"]
-    expect tab.is_visible("Mar 1 – Mar 7, 2027 · 6 left to read, including 1 make-up")
+    expect tab.texts(css(".figures > *")) == ["6 left of 7", "2 to make up", "Aim for 1 more today"]
+    expect tab.is_visible("Mar 1 – Mar 7, 2027 · 6 left to read, including 2 make-ups")
     expect [".lamps i", "i.make-up", "i.lit"].map(it => tab.count(css(it))) == [7, 2, 1]
     expect tab.has_text(css(".footnote"), "may change until last week is closed")
     expect tab.texts(css(".to-do a")) == ["Hand in 1 mention for Tue, Feb 23"]
 
     // The draft is never handed in, so its mention has to be made up after all.
     for week in [feb_15, feb_22] { close_week(admin, week) }
-    expect becomes_true(5s, () => tab.is_visible("7 left of 8") and tab.is_visible("2 to make up"))
+    expect becomes_true(5s, () => tab.is_visible("7 left of 8") and tab.is_visible("3 to make up"))
     expect not tab.has_text(css(".footnote"), "may change") and tab.count(css(".to-do a")) == 0
   })
 }

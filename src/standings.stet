@@ -2,7 +2,7 @@
 import ../share/calendar { AirTime, Week }
 import ../share/counting { Airing, Verdict }
 import ../share/rulings { Ruling }
-import ../share/tally { Tally }
+import ../share/tally { PaidFirst, Tally }
 import ../share/terms { Terms }
 import ./access
 import ./sponsors
@@ -23,7 +23,14 @@ pub fn Standing.ruling_on(self, mention_id: Str) -> Ruling? {
 }
 
 fn Standing.outcome(self) -> Outcome {
-  Outcome { tally: @tally, shortfall: @tally.shortfall(), last_counted: @last_counted }
+  Outcome {
+    tally: @tally,
+    made_up: @tally.made_up(),
+    lapsed: @tally.lapsed(),
+    extra: @tally.extra(),
+    shortfall: @tally.shortfall(),
+    last_counted: @last_counted,
+  }
 }
 
 // By sponsor, leaving out those with nothing owed and nothing read. Nothing is saved about an open
@@ -72,6 +79,7 @@ fn judge_week(
   claim are_judged(db, week, basis, previous, result)
 
   airings = access.airings(db, week, only_accepted: basis is :accepted)
+  paid_first = paid_first_in(db, week)
   var standings = Map<Text, Standing>()
   ids = db.sponsors.all().keys()
   for done, id in ids {
@@ -83,6 +91,7 @@ fn judge_week(
               sponsors.terms_in(db, other, week),
               airings.get(other) else [],
               previous.get(other),
+              paid_first,
             )
           )
         } else {
@@ -90,16 +99,31 @@ fn judge_week(
         }
     }
 
-    standing =
-      standing_from(sponsors.terms_in(db, id, week), airings.get(id) else [], previous.get(id))
+    standing = standing_from(
+      sponsors.terms_in(db, id, week),
+      airings.get(id) else [],
+      previous.get(id),
+      paid_first,
+    )
     if standing.tally.owed() > 0 or not standing.judged.is_empty() { standings[id] = standing }
   }
 
   standings
 }
 
-fn standing_from(terms: Terms?, airings: [Airing], previous: Outcome?) -> Standing {
-  claim result.terms == terms
+// A closed week keeps the order that it was closed with, which is the same for all its sponsors.
+fn paid_first_in(db: State, week: Week) -> PaidFirst {
+  if db.is_open(week) { return :own_number }
+  db.closed_weeks.get(week)?.outcomes.values().first()?.tally.paid_first else :own_number
+}
+
+fn standing_from(
+  terms: Terms?,
+  airings: [Airing],
+  previous: Outcome?,
+  paid_first: PaidFirst,
+) -> Standing {
+  claim result.terms == terms and result.tally.paid_first == paid_first
   claim result.tally.promised == (terms?.per_week else 0)
   claim result.tally.carried_in == (previous?.shortfall else 0)
   claim result.tally.counted == result.judged.count(it => it.verdict is :counted)
@@ -145,7 +169,12 @@ fn standing_from(terms: Terms?, airings: [Airing], previous: Outcome?) -> Standi
   latest = judged.last_where(it => it.verdict is :counted)?.airing.time
   Standing {
     terms,
-    tally: Tally { promised, carried_in, counted: judged.count(it => it.verdict is :counted) },
+    tally: Tally {
+      promised,
+      carried_in,
+      counted: judged.count(it => it.verdict is :counted),
+      paid_first,
+    },
     last_counted: if latest is none { previous?.last_counted } else { latest },
     judged,
   }
@@ -158,9 +187,10 @@ pub proof fn the_gap_reaches_into_the_next_week(
   previous: Outcome?,
   terms: Terms,
   airings: [Airing],
+  paid_first: (PaidFirst, PaidFirst),
 ) {
-  spec last_week = standing_from(last_terms, last_airings, previous)
-  spec this_week = standing_from(terms, airings, last_week.outcome())
+  spec last_week = standing_from(last_terms, last_airings, previous, paid_first.0)
+  spec this_week = standing_from(terms, airings, last_week.outcome(), paid_first.1)
   claim every earlier in last_week.judged {
     every later in this_week.judged {
       if earlier.verdict is :counted and later.verdict is :counted {
@@ -216,6 +246,9 @@ spec fn is_handed_to(db: State, week: Week, basis: Basis, previous: Map<Text, Ou
 spec fn are_outcomes_of(standings: Map<Text, Standing>, outcomes: Map<Text, Outcome>) -> Bool {
   every id: Text {
     outcomes.get(id)?.tally == standings.get(id)?.tally
+      and outcomes.get(id)?.made_up == standings.get(id)?.tally.made_up()
+      and outcomes.get(id)?.lapsed == standings.get(id)?.tally.lapsed()
+      and outcomes.get(id)?.extra == standings.get(id)?.tally.extra()
       and outcomes.get(id)?.shortfall == standings.get(id)?.tally.shortfall()
       and outcomes.get(id)?.last_counted == standings.get(id)?.last_counted
   }
@@ -235,7 +268,12 @@ spec fn are_judged(
     standings.get(id)
       == if db.sponsors.row(id) is not none {
         listed(
-          standing_from(sponsors.terms_in(db, id, week), airings.get(id) else [], previous.get(id))
+          standing_from(
+            sponsors.terms_in(db, id, week),
+            airings.get(id) else [],
+            previous.get(id),
+            paid_first_in(db, week),
+          )
         )
       } else {
         none

@@ -153,7 +153,8 @@ fn station_with(reads: [Read], per_week: Int) -> State {
 }
 
 // Lives through the three weeks, with a queue of the mentions that are owed, each marked with the
-// week that promised it. Returns how many counted in each week, and how many it was handed.
+// week that promised it. The newest is paid first. Returns how many counted in each week, and how
+// many it was handed.
 fn lived_through(reads: [Read], per_week: Int) -> List<(Int, Int)> {
   var owed = List<Int>(), weeks = List<(Int, Int)>()
   for week in 0..3 {
@@ -169,7 +170,7 @@ fn lived_through(reads: [Read], per_week: Int) -> List<(Int, Int)> {
         }
 
         (counted, clear_at) = (counted + 1, minute + 30)
-        if not owed.is_empty() { _ = owed.remove(0) }
+        _ = owed.pop()
       }
     }
 

@@ -59,24 +59,52 @@ pub LogIndexes is store.Indexes<Text, Private<Log>> {
   }
 }
 
-// What a week passes on to the next, for one sponsor. `shortfall` follows from the tally, but is
-// saved too, so that a later release can't work it out another way.
-pub data Outcome { tally: Tally, shortfall: Count, last_counted: AirTime? }
+// How a week ended for one sponsor. The figures follow from the tally, but are saved too, so that a
+// later release can't work them out another way. The next week goes by the last two fields.
+pub data Outcome {
+  tally: Tally,
+  made_up: Int,
+  lapsed: Int,
+  extra: Int,
+  shortfall: Count,
+  last_counted: AirTime?,
+}
 
+// Each upgrade has the sums that those weeks were closed with, so it mustn't call Tally's methods.
 pub Outcome is store.Row {
-  version = 2
+  version = 3
 
-  // This is how those weeks were closed, so it mustn't follow `Tally.shortfall`.
-  fn upgrade(take old: OutcomeV1) -> Outcome {
-    OutcomeV1 { tally, last_counted } = take old
-    shortfall = max(0, tally.promised - max(0, tally.counted - tally.carried_in))
-    Outcome { tally, shortfall, last_counted }
+  fn upgrade(take old: OutcomeV2) -> Outcome {
+    OutcomeV2 { tally, shortfall, last_counted } = take old
+    TallyV1 { promised, carried_in, counted } = tally
+    Outcome {
+      tally: Tally { promised, carried_in, counted, paid_first: :make_ups },
+      made_up: min(counted, carried_in),
+      lapsed: max(0, carried_in - counted),
+      extra: max(0, counted - promised - carried_in),
+      shortfall,
+      last_counted,
+    }
   }
 }
 
-data OutcomeV1 { tally: Tally, last_counted: AirTime? }
+data OutcomeV2 { tally: TallyV1, shortfall: Count, last_counted: AirTime? }
+
+pub OutcomeV2 is store.Row {
+  version = 2
+
+  fn upgrade(take old: OutcomeV1) -> OutcomeV2 {
+    OutcomeV1 { tally, last_counted } = take old
+    shortfall = max(0, tally.promised - max(0, tally.counted - tally.carried_in))
+    OutcomeV2 { tally, shortfall, last_counted }
+  }
+}
+
+data OutcomeV1 { tally: TallyV1, last_counted: AirTime? }
 
 pub OutcomeV1 is store.Row
+
+data TallyV1 { promised: Count, carried_in: Count, counted: Size }
 
 // `outcomes` is by sponsor.
 pub data ClosedWeek { by: Text, at: Moment, outcomes: Map<Text, Outcome> }

@@ -1,6 +1,7 @@
 // These tests break each rule in `State.rules` on purpose. The mutations never do, so nothing else
 // would notice if a rule were weakened or removed. Each names the rule that has to refuse the
 // change, or another rule could hide its absence.
+import ../share/tally { PaidFirst }
 import ../share/terms { drive_time }
 
 const this_week = 2983
@@ -44,11 +45,15 @@ fn closed_with(
   promised: Int = 5,
   counted: Int = 1,
   week: Week = this_week,
+  paid_first: PaidFirst = :own_number,
 ) -> ClosedWeek {
   var outcomes = Map<Text, Outcome>()
-  tally = Tally { promised, carried_in, counted }
+  tally = Tally { promised, carried_in, counted, paid_first }
   outcomes[sponsor_id] = Outcome {
     tally,
+    made_up: tally.made_up(),
+    lapsed: tally.lapsed(),
+    extra: tally.extra(),
     shortfall: tally.shortfall(),
     last_counted: log_at(:accepted, week: week).mentions[0].time,
   }
@@ -397,9 +402,13 @@ test "a week is closed with the results of its promises and accepted logs" {
   var with_a_stranger = closed_with()
   with_a_stranger.outcomes["bagels"] = closed_with(0).outcomes["tires"]
   var with_less_carried = closed_with()
-  with_less_carried.outcomes["tires"].shortfall = 4
+  with_less_carried.outcomes["tires"].shortfall = 3
+  var with_less_lapsed = closed_with()
+  with_less_lapsed.outcomes["tires"].lapsed = 3
   wrong = each(
     with_less_carried,
+    with_less_lapsed,
+    closed_with(paid_first: :make_ups),
     closed_with(promised: 4),
     closed_with(counted: 0),
     closed_with(counted: 2),
@@ -421,8 +430,18 @@ test "a closed week's screens show the results that were saved" {
   }) == "a closed week's screens show the results that were saved"
 }
 
-test "a week that was closed before shortfalls were saved keeps its shortfall" {
-  (counted, expected) = each((0, 10), (3, 10), (10, 3), (13, 0), (15, 0))
-  tally = Tally { promised: 10, carried_in: 3, counted }
-  expect Outcome.upgrade(OutcomeV1 { tally, last_counted: none }).shortfall == expected
+test "a week that was closed before its figures were saved keeps them" {
+  (counted, expected) = each(
+    (0, [0, 3, 10, 0]),
+    (2, [2, 1, 10, 0]),
+    (3, [3, 0, 10, 0]),
+    (10, [3, 0, 3, 0]),
+    (13, [3, 0, 0, 0]),
+    (15, [3, 0, 0, 2]),
+  )
+  first = OutcomeV1 { tally: TallyV1 { promised: 10, carried_in: 3, counted }, last_counted: none }
+  Outcome { tally, made_up, lapsed, shortfall, extra, .. } =
+    Outcome.upgrade(OutcomeV2.upgrade(first))
+  expect [made_up, lapsed, shortfall, extra] == expected
+  expect [tally.made_up(), tally.lapsed(), tally.shortfall(), tally.extra()] == expected
 }

@@ -1,5 +1,5 @@
 import test_tabs { BrowserTab, css }
-import server/scenarios { TestClient, wait }
+import server/scenarios { TestClient, kill, start, wait }
 import ../share/terms { drive_time }
 import ./account { joined, signed_in }
 import ./closing { close_week, feb_15 }
@@ -54,23 +54,34 @@ test "the next week shows what was made up and what lapsed" with scenarios, test
   at_station(() => {
     ((ann, tires), admin) = (first_week(), signed_in("admin"))
     close_week(admin, feb_15)
-    waiting = handed_in(ann, "02-22", tires, ["07:00"])
+    waiting = handed_in(ann, "02-22", tires, ["06:00", "07:00", "08:00", "09:00", "15:00", "16:00"])
     tab = admin.open_tab("/weeks?of=2027-02-24")
     expect tab.has_text(css(".alert"), "Accept or return the 1 log")
       and not tab.is_visible("Close the week")
 
     admin.send(Server.review.accept(seen(admin, waiting)))
     tab.reload()
-    expect tab.texts(css(".stats dd")) == ["6", "3", "1 made up", "1", "6", "2 make-ups lapsed"]
+    expect tab.texts(css(".stats dd")) == ["6", "3", "1 made up", "6", "1", "2 make-ups lapsed"]
     expect result_row(tab, 1) == ["Bagels", "1", "0", "0", "0", "1 to make up"]
-    expect result_row(tab, 2) == ["Tires", "5", "3", "1", "0", "2 lapsed 5 to make up"]
-    expect tab.is_visible("Closing carries 6 mentions into the next week. 2 make-ups will lapse.")
+    expect result_row(tab, 2) == ["Tires", "5", "3", "6", "0", "2 lapsed"]
+    expect lamps(tab, row: 2) == "OOOOOMmm"
+    expect tab.is_visible("Closing carries 1 mention into the next week. 2 make-ups will lapse.")
 
     tab.click("Later")
     expect tab.texts(css(".stats dd"))
-      == ["6", "6", "Until last week is closed, this may change", "0", "12"]
-    expect result_row(tab, 2) == ["Tires", "5", "5", "0", "0", "10 left"]
+      == ["6", "1", "Until last week is closed, this may change", "0", "7"]
+    expect result_row(tab, 1) == ["Bagels", "1", "1", "0", "0", "2 left"]
       and not tab.is_visible("Later")
+  })
+}
+
+test "a week can lapse its make-ups and fall short itself" with scenarios, test_tabs {
+  at_station(() => {
+    (ann, tires) = first_week()
+    _ = accepted(ann, "02-22", tires, ["07:00"])
+    tab = signed_in("admin").open_tab("/weeks?of=2027-02-22")
+    expect result_row(tab, 2) == ["Tires", "5", "3", "1", "0", "3 lapsed 4 to make up"]
+    expect lamps(tab, row: 2) == "Ooooommm"
   })
 }
 
@@ -84,14 +95,15 @@ test "a week with no sponsors says so, and one out of range isn't there" with sc
 }
 
 // A row of lamps, with o for the week's own and m for a make-up. Those that are lit are capitals.
-pub fn lamps(tab: BrowserTab) -> Text {
-  List
-    .filled_by(tab.count(css(".lamps i")), i => {
-      classes = tab.attribute(css(".lamps i:nth-child({i + 1})"), "class") else ""
-      letter = if classes.contains("make-up") { "m" } else { "o" }
-      if classes.contains("lit") { letter.upper_ascii() } else { letter }
-    })
-    .join("")
+fn lamps(tab: BrowserTab, row: Int = 1) -> Text {
+  lamp = ".results tbody tr:nth-child({row}) .lamps i"
+  letters = List.filled_by(tab.count(css(lamp)), i => {
+    classes = tab.attribute(css("{lamp}:nth-child({i + 1})"), "class") else ""
+    letter = if classes.contains("make-up") { "m" } else { "o" }
+    if classes.contains("lit") { letter.upper_ascii() } else { letter }
+  })
+
+  letters.join("")
 }
 
 // Ann's accepted logs count that many of a sponsor's mentions in the week of that Monday.
@@ -119,7 +131,9 @@ test "a station that falls short once, and then keeps its promise, has it on one
     for i, count in [7, 10, 10] { count_in_week(mondays[i], tires, count) }
     expected = [[10, 0, 0, 3], [13, 0, 3, 0], [10, 0, 0, 0]]
     expect mondays.map(it => figures(day(it))) == expected
-    expect ann.open_tab("/").is_visible("0 left of 10")
+    booth = ann.open_tab("/")
+    expect booth.is_visible("0 left of 10")
+    booth.close()  // The simulated browser gives up on a tab that's open through a week's wait.
 
     wait(7 * 24h)
     for week in feb_15..feb_15 + 3 { close_week(signed_in("admin"), week) }
@@ -141,5 +155,27 @@ test "a week that an earlier release closed shows what it showed then" with scen
     expect tab.texts(css(".stats dd")) == ["10", "3", "3 made up", "10", "3"]
     tab.visit("/weeks?of=2026-12-28")
     expect tab.texts(css(".stats dd"))[1] == "3"
+  })
+}
+
+test "an earlier release's shortfall is handed on once, and its open week goes by the present rule"
+    with scenarios, test_tabs {
+  on_earlier_data(() => {
+    mondays = [14, 21, 28].map(it => Date.parse("2026-12-{it}") else never)
+    expected = [[10, 0, 0, 3], [13, 3, 0, 3], [13, 0, 3, 0]]
+    expect mondays.map(figures) == expected
+    close_week(signed_in("admin"), week_of(mondays[2]))
+    if each(false, true) {
+      kill()
+      start([])
+    }
+
+    expect mondays.map(figures) == expected
+    tab = signed_in("admin").open_tab("/")
+    expect tab.is_visible("10 left of 10")
+    tab.visit("/weeks?of=2026-12-21")
+    expect lamps(tab) == "MMMOOOOOOOooo"
+    tab.click("Later")
+    expect lamps(tab) == "OOOOOOOOOOmmm"
   })
 }
