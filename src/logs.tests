@@ -43,6 +43,12 @@ pub fn accepted(reporter: TestClient, on: Str, sponsor_id: Str, times: [Str]) ->
   id
 }
 
+pub fn returned(reporter: TestClient, on: Str, sponsor_id: Str, times: [Str]) -> Text {
+  (id, admin) = (handed_in(reporter, on, sponsor_id, times), signed_in("admin"))
+  admin.send(Server.review.send_back(seen(admin, id), "That never aired."))
+  id
+}
+
 // Tries each way of changing a log that has a mention, and returns the refusals.
 pub fn refusals_to_change(who: TestClient, log: LogDetail) -> List<Text> {
   (id, entry) = (log.stamp.id, log.lines[0].entry)

@@ -4,7 +4,7 @@ import server/scenarios { becomes_true, TestClient, wait }
 import ../share/terms { drive_time, span }
 import ./account { joined, signed_in }
 import ./closing { close_week, feb_15, feb_22 }
-import ./logs { accepted, add_tires, detail, drafted, handed_in, seen }
+import ./logs { accepted, add_tires, detail, drafted, handed_in, returned, seen }
 import ./main { Delay, play, race }
 import ./sponsors { add_sponsor, Promise }
 import ./standings { around_the_clock }
@@ -38,6 +38,30 @@ test "last week's shortfall is on the list, and is settled when that week is clo
     for week in [feb_15, feb_22] { close_week(admin, week) }
     expect becomes_true(5s, () => tab.is_visible("7 left of 8") and tab.is_visible("3 to make up"))
     expect not tab.has_text(css(".footnote"), "may change") and tab.count(css(".to-do a")) == 0
+  })
+}
+
+test "a returned log hides nothing from the list" with scenarios, test_tabs {
+  at_station(() => {
+    ann = joined("ann")
+    _ = returned(ann, "03-01", add_this_week("Tires", drive_time(2)), ["07:00", "08:00"])
+    expect ann.open_tab("/").texts(css(".cue, .figures strong")) == ["Counts now", "2 left of 2"]
+  })
+}
+
+test "last week's draft is left out until it's handed in, and this week's isn't"
+    with scenarios, test_tabs {
+  at_station(() => {
+    ann = joined("ann")
+    tires = add_sponsor(signed_in("admin"), "Tires", drive_time(2), week: feb_22)
+    wait(2 * 24h + 3h)
+    id = drafted(ann, "02-26", tires, ["07:00", "08:00"])
+    tab = ann.open_tab("/")
+    expect tab.has_text(css("hgroup"), "4 left to read, including 2 make-ups")
+    ann.send(Server.logs.hand_in(seen(ann, id), ""))
+    expect becomes_true(5s, () => tab.is_visible("2 left of 2"))
+    _ = drafted(ann, "03-01", tires, ["07:00"])
+    expect becomes_true(5s, () => tab.is_visible("1 left of 2"))
   })
 }
 
