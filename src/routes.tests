@@ -8,6 +8,7 @@ import ../share/calendar { clock_at }
 import ../share/log_status { Status }
 import ./account { joined, signed_in }
 import ./closing { Closing }
+import ./log_views { LogDetail }
 import ./logs { detail, Reading, seen }
 import ./main { play }
 import ./model { Brand, Heard, Plan, Pledge, Spot, week_count, week_length }
@@ -60,7 +61,8 @@ test "the server agrees with the model through a month of logs, promises and clo
       world.check_results(pick(edit rng, Basis.all))
     }
 
-    world.check_statements()
+    for basis in Basis.all { world.check_statements(basis) }
+    for log in world.logs { world.check_log(log, detail(world.admin, log.id)) }
   })
 }
 
@@ -179,6 +181,7 @@ fn World.change_log(edit self, at: Int, step: Step) {
   (who, admin) = (copy @reporters[log.reporter], copy @admin)
   shown = detail(who, log.id)
   expect shown.status == log.status and shown.lines.size == log.heard.size
+  @check_log(log, shown)
   stamp = Seen.of(shown.stamp)
   (is_allowed, was_taken) = match step {
     :hand_in => (
@@ -253,9 +256,18 @@ fn World.close(edit self) {
 
 // ## What the screens have to show
 
+fn ModelLog.is_used(self, basis: Basis, closed: Int) -> Bool {
+  if basis is :accepted or @day / 7 < closed { return @status is :accepted }
+  @status is :accepted | :handed_in or (@status is :draft and @day / 7 == this_week)
+}
+
+// `also` is a log that's used whatever its status.
+fn World.heard(self, basis: Basis, also: Str = "") -> List<Heard> {
+  @logs.filter(it => it.is_used(basis, @closed) or it.id == also).flat_map(it => it.heard)
+}
+
 fn World.figures(self, brand: Brand, basis: Basis) -> List<model.Figures> {
-  taken = @logs.filter(it => it.status is :accepted or (basis is :logged and it.day / 7 >= @closed))
-  model.lived_through(brand, @pledges, taken.flat_map(it => it.heard))
+  model.lived_through(brand, @pledges, @heard(basis))
 }
 
 fn World.check_results(self, basis: Basis) {
@@ -271,17 +283,46 @@ fn World.check_results(self, basis: Basis) {
   }
 }
 
-fn World.check_statements(self) {
+// A statement lists every mention, and judges just those in the logs that it goes by.
+fn World.check_statements(self, basis: Basis) {
   for week in 0..week_count {
-    heard = @logs.filter(it => it.day / 7 == week).flat_map(it => it.heard)
     for brand in Brand.all {
-      asking = Server.statements.one(date_of(week * 7), @sponsor_ids[Int(brand)], :accepted)
+      asking = Server.statements.one(date_of(week * 7), @sponsor_ids[Int(brand)], basis)
       aired = @admin.send(asking).mentions
-      expect aired.map(minute_of)
-        == heard.filter(it => it.brand == brand).map(it => it.minute).sorted()
+      expect aired.map(minute_of) == minutes_in(@logs.flat_map(it => it.heard), brand, week)
+      expect aired.filter(it => it.ruling is not none).map(minute_of)
+        == minutes_in(@heard(basis), brand, week)
       expect aired.filter(it => it.ruling?.counts == true).map(minute_of)
-        == @figures(brand, :accepted)[week].counted
+        == @figures(brand, basis)[week].counted
     }
+  }
+}
+
+fn minutes_in(heard: [Heard], brand: Brand, week: Int) -> List<Int> {
+  heard
+    .filter(it => it.brand == brand and it.minute / week_length == week)
+    .map(it => it.minute)
+    .sorted()
+}
+
+// An unaccepted log in an open week is judged as if it were handed in.
+fn World.check_log(self, log: ModelLog, shown: LogDetail) {
+  week = log.day / 7
+  if log.status is not :accepted and week < @closed {
+    expect shown.lines.all(line => line.ruling is none)
+    return
+  }
+
+  heard = @heard(if log.status is :accepted { :accepted } else { :logged }, also: log.id)
+  for line in shown.lines {
+    brand = Brand.from_name(line.sponsor) else never
+    minute = log.day * 1440 + calendar.minute_of(line.entry.reading.time)
+    is_counted = model.lived_through(brand, @pledges, heard)[week].counted.has(minute)
+
+    // The model doesn't say which of two in the same minute counts.
+    is_tied = heard.count(it => it == Heard { brand, minute }) > 1
+    expect line.ruling is not none
+    if not (is_counted and is_tied) { expect line.ruling?.counts == is_counted }
   }
 }
 
