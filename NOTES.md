@@ -2,9 +2,8 @@
 
 ## Open questions about the spec
 
-1. **Does a mention count before its log is accepted?** We say no. But reporters need to know what's left before the coordinator has caught up, so their list goes by every log, and says so. That includes drafts and returned logs. So a log that's returned as untrue still hides a shortfall from the list, until its reporter corrects it or its week is closed, and if that's a week late the make-ups lapse unseen. Should the list leave out returned logs, and the drafts of a week that has ended?
-2. **May a reporter delete a log that a coordinator has decided on?** We let them delete any that isn't accepted now. Its history goes too, including an earlier acceptance and the reason that it was returned, and they can enter the same mentions in a clean log. The alternative is to keep any log that has been handed in, and only let them empty it.
-3. **Should a log's history keep the names that people had then?** It shows their present ones, even in a closed week. Two people can have the same name, so a coordinator who takes another's makes their decisions look like that person's. A reporter's name can't be corrected once they've joined.
+1. **May a reporter delete a log that a coordinator has decided on?** We let them delete any that isn't accepted now. Its history goes too, including an earlier acceptance and the reason that it was returned, and they can enter the same mentions in a clean log. The alternative is to keep any log that has been handed in, and only let them empty it.
+2. **Should a log's history keep the names that people had then?** It shows their present ones, even in a closed week. Two people can have the same name, so a coordinator who takes another's makes their decisions look like that person's. A reporter's name can't be corrected once they've joined.
 
 ## Rules that must always hold
 
@@ -20,7 +19,8 @@
 ### What counts
 - A sponsor's mentions are taken in time order, across all reporters.
 - A mention counts only if it's within the promised days and hours, and at least the promised gap after the last one that counted. One that doesn't count never holds up a later one.
-- Only mentions in accepted logs count toward a week's result. A screen or a download that goes by any others says so.
+- Only mentions in accepted logs count toward a week's result.
+- A *forecast* goes by accepted logs, handed-in logs and this week's drafts. It leaves out returned logs, and drafts of a week that has ended, until they're handed in. The list, the reply to a tap and an unaccepted log are forecasts, and a week or a statement can be. Each says what it goes by, and a download says "forecast" in its name.
 - What's accepted is exactly what was handed in, and what the coordinator was looking at.
 - Nobody logs a mention at a time that hasn't come yet.
 - A mention's day and time are what the station's clock showed at its instant.
@@ -51,6 +51,8 @@
 - Only reporters start logs. A log is for one day, and a reporter who has handed one in can start another for that day. An empty one can't be handed in.
 - A reporter's logs for one day can have 1,000 mentions between them, and be handed in 200 times.
 - Changing a log that's handed in makes it a draft again. A log is returned with a reason. An accepted one can be returned until its week is closed.
+- A statement lists a mention whose log is left out, without judging it. That log's own screen judges it as if that one log were handed in now, and says that the list leaves it out.
+- From Monday, a draft of Sunday night's mentions doesn't hold up the list's "Counts now". Once it's handed in, it can make one of Monday's too soon.
 - A shortfall is on the next list from Monday, and may change until its week is closed.
 - A week that was closed while make-ups were paid first goes on showing that, in its figures and its lamps, and hands on the shortfall that it did.
 - Drafts and returned logs don't hold up closing a week, and then never count.

@@ -24,14 +24,14 @@ The server starts with no settings too, but people only join by invitation, so n
 The proofs take the word of Stet's store about its rows and indexes, and say nothing of a call that panics.
 
 **Proved about the counting, for any saved rows:**
-- A sponsor's week is worked out from just their mentions in that week's logs, once each, from their latest promise to have begun, and from what the week before hands on. A result goes by the accepted logs, and so does any closed week. A closed week hands on what was saved, and an open one what it comes to itself.
+- A sponsor's week is worked out from just their mentions in that week's logs, once each, from their latest promise to have begun, and from what the week before hands on. A result goes by the accepted logs, and so does any closed week. A forecast also goes by those that are handed in and the drafts of weeks that haven't ended, and by no other but the one log that it's asked to take as handed in. A closed week hands on what was saved, and an open one what it comes to itself.
 - Each mention is judged once, in time order, with ties in order of id. If anything is owed, one counts exactly when it's within the days and hours, and at least the gap after those that counted before it. The reason against any other is true of it.
 - A week hands on its latest counted mention, or else the one that it was handed. So no two that count are closer than the gap, within a week or from one week to the next.
 - Every mention that's owed in a week is counted, carried forward or lapsed. What's carried in is the previous week's shortfall, and an open week passes on just its own promise less what counted, whatever was carried in.
 - A tap's day, minute and instant are those of one moment on the station's clock. A typed time is what a tap would have logged at some moment that has come.
 - Given a sponsor's standing, the list never says "Counts now" outside their hours or within the gap, and says that they're done only when enough have counted.
 
-These stop at the standing. That each screen asks for the right week and sponsor, and copies the figures truly, is only tested. So are the wording of the reasons, and the rest of the list's advice.
+These stop at the standing. That each screen asks for the right week, sponsor and logs, knows which week it is now, and copies the figures truly, is only tested. So are the wording of the reasons, and the rest of the list's advice.
 
 **Proved for every mutation,** and checked on every change too:
 - A reporter changes only their own unaccepted logs. A coordinator only accepts or returns someone else's, without changing its mentions.
@@ -61,7 +61,7 @@ That no other reply gives anything away is only tested. Three scenes are each pl
 - That a week which an earlier release closed, with make-ups paid first, still shows and hands on what it did. The tests start on a data folder that such a release wrote.
 - Five races, each in some 200 orders.
 - Clock changes. Tapped and typed times are tried around each of 2027's in every zone, and the gap across Chicago's.
-- Everything on the page, including that a forecast says it's one.
+- Everything on the page, including that a forecast says what it goes by.
 - Accounts, the limits on one log, on names and on promises, and what happens with stale screens, lost replies and crashes.
 
 ## Finding your way
@@ -79,7 +79,7 @@ That no other reply gives anything away is only tested. Three scenes are each pl
 The page uses Stet's look, data tables, dialogs, toasts, menus, tooltips, avatars, icons and combobox. It leaves out:
 - A data table for a log's mentions and for the people, which are short lists with buttons, and nothing to sort or filter.
 - The combobox for a mention's sponsor, since a plain select with this week's sponsors first is quicker on a phone.
-- Tabs for the switch between accepted logs and all logs, since that changes figures all over the screen, and not one panel.
+- Tabs for the switch between accepted logs and the forecast, since that changes figures all over the screen, and not one panel.
 - Relative times, since a log goes by the station's clock.
 
 ## Putting it online

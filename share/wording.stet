@@ -3,6 +3,12 @@ import time { Date }
 import ./calendar { Week, Weekday }
 import ./terms { Terms }
 
+// Every forecast says what it goes by, in these words.
+pub const forecast_logs = "accepted logs, handed-in logs and this week's drafts"
+
+pub const left_out_logs =
+  "It leaves out returned logs, and drafts of a week that has ended, until they're handed in."
+
 // As in "Mar 1".
 pub fn month_and_day(day: Date) -> Text { "{time.month_names[day.month - 1][..3]} {day.day}" }
 

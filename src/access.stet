@@ -76,27 +76,40 @@ spec fn is_shown_to(db: State, user: User, filed: FiledLog) -> Bool {
     and may_see(user, filed.reporter_id)
 }
 
-// The times in everyone's logs for a week, by sponsor. What counts depends on all of them, so this
-// reads every log, but it leaves out who read each one and all that they wrote.
-pub fn airings(db: State, week: Week, only_accepted: Bool) -> Map<Text, List<Airing>> {
+// The logs that some figures go by. A forecast takes the log `also` as if it were handed in.
+pub type Scope = accepted | forecast(this_week: Week, also: Text?)
+
+pub fn Scope.takes(self, id: Str, log: Log) -> Bool {
+  :forecast(this_week, also) = self else return log.status is :accepted
+  if also == id { return true }
+  match log.status {
+    :accepted | :handed_in => true
+    :draft => log.week >= this_week
+    :returned => false
+  }
+}
+
+// The times in a week's logs that are in `scope`, by sponsor. What counts depends on everyone's, so
+// this reads every log, but it leaves out who read each one and all that they wrote.
+pub fn airings(db: State, week: Week, scope: Scope) -> Map<Text, List<Airing>> {
   claim every sponsor_id: Text {
-    (result.get(sponsor_id) else []) == aired(db, db.log_ids_in(week), only_accepted, sponsor_id)
+    (result.get(sponsor_id) else []) == aired(db, db.log_ids_in(week), scope, sponsor_id)
   }
 
   var by_sponsor = Map<Text, List<Airing>>()
   ids = db.log_ids_in(week)
   for done, id in ids {
     invariant every sponsor_id: Text {
-      (by_sponsor.get(sponsor_id) else []) == aired(db, ids[..done], only_accepted, sponsor_id)
+      (by_sponsor.get(sponsor_id) else []) == aired(db, ids[..done], scope, sponsor_id)
     }
 
     stored = db.logs.get(id) else panic("the index has only saved logs")
     contents = stored.read(private_rows.read_as(stored.owner)) else panic("that's its owner")
-    if only_accepted and contents.status is not :accepted { continue }
+    if not scope.takes(id, contents) { continue }
     for at, mention in contents.mentions {
       invariant every sponsor_id: Text {
         (by_sponsor.get(sponsor_id) else [])
-          == aired(db, ids[..done], only_accepted, sponsor_id)
+          == aired(db, ids[..done], scope, sponsor_id)
             + airings_of(contents.mentions[..at], sponsor_id)
       }
 
@@ -109,14 +122,20 @@ pub fn airings(db: State, week: Week, only_accepted: Bool) -> Map<Text, List<Air
 }
 
 // A sponsor's mentions in those logs.
-spec fn aired(db: State, log_ids: [Text], only_accepted: Bool, sponsor_id: Str) -> [Airing] {
-  log_ids.flat_map(id => aired_in(db.log_under(id), only_accepted, sponsor_id))
+spec fn aired(db: State, log_ids: [Text], scope: Scope, sponsor_id: Str) -> [Airing] {
+  log_ids.flat_map(id => aired_in(id, db.log_under(id), scope, sponsor_id))
 }
 
-spec fn aired_in(saved: Log?, only_accepted: Bool, sponsor_id: Str) -> [Airing] {
+spec fn aired_in(id: Text, saved: Log?, scope: Scope, sponsor_id: Str) -> [Airing] {
   contents = saved else return []
-  if only_accepted and contents.status != :accepted { return [] }
-  airings_of(contents.mentions, sponsor_id)
+  is_left_out = match scope {
+    :accepted => contents.status != :accepted
+    :forecast(this_week, also) => also != id
+      and (contents.status == :returned
+        or (contents.status == :draft and contents.week < this_week))
+  }
+
+  if is_left_out { [] } else { airings_of(contents.mentions, sponsor_id) }
 }
 
 spec fn airings_of(mentions: [Mention], sponsor_id: Str) -> [Airing] {

@@ -77,8 +77,8 @@ test "a reporter can't tell when another read a mention that didn't count, or wh
     _ = worlds.secretly_either(
       owner: admin,
       outsiders: [copy bo],
-      () => send_back(handed_in(ann, "02-15", tires, ["07:00", "05:00"]), "Too early."),
-      () => send_back(handed_in(ann, "02-15", tires, ["07:00", "12:00"]), "Too late."),
+      () => accept_one_and_return_one(ann, tires, "05:00", "Too early."),
+      () => accept_one_and_return_one(ann, tires, "12:00", "Too late."),
     )
 
     try_coordinators_calls([copy bo])
@@ -86,7 +86,15 @@ test "a reporter can't tell when another read a mention that didn't count, or wh
   })
 }
 
-fn send_back(log_id: Str, reason: Str) -> Reply {
+// Bo's screens go by the first of these logs, and not by the second.
+fn accept_one_and_return_one(
+  reporter: TestClient,
+  sponsor_id: Str,
+  time: Str,
+  reason: Str,
+) -> Reply {
+  _ = accepted(reporter, "02-15", sponsor_id, ["07:00", time])
+  log_id = handed_in(reporter, "02-15", sponsor_id, ["07:00", time])
   admin = signed_in("admin")
   admin.post_call(Server.review.send_back(seen(admin, log_id), reason))
 }

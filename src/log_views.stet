@@ -1,14 +1,14 @@
 // Logs as the page shows them, to their reporters and to coordinators.
 import time { Date }
-import server/backend { User }
+import server/backend { Now, User }
 import ../share/calendar { AirTime, week_of }
 import ../share/log_status { Status }
 import ../share/rulings { Ruling }
-import ./access { Action, FiledLog }
+import ./access { Action, FiledLog, Scope }
 import ./account
 import ./logs { Entry, entry_of, Stamp, stamp_of }
 import ./sponsors
-import ./standings { Basis, Standing }
+import ./standings { Standing }
 import ./state { State, Step }
 import ./station
 
@@ -20,7 +20,8 @@ pub data Choice { key id: Text, name: Text, is_owed: Bool }
 
 pub data HistoryLine { status: Status, by: Text, time: AirTime, note: Text }
 
-// `lines` is in time order, and `history` has the oldest first.
+// `lines` is in time order, and `history` has the oldest first. `is_left_out` is true if no other
+// screen's figures go by this log.
 pub data LogDetail {
   stamp: Stamp,
   day: Date,
@@ -31,14 +32,14 @@ pub data LogDetail {
   history: List<HistoryLine>,
   allowed: List<Action>,
   is_week_closed: Bool,
+  is_left_out: Bool,
 }
 
-export query one(user: User, db: State, id: Text) -> LogDetail {
+export query one(user: User, db: State, now: Now, id: Text) -> LogDetail {
   filed = access.log(db, user, id)
-
-  // A log that isn't accepted is judged as if it were, along with all the others that aren't.
-  basis = if filed.log.status is :accepted { Basis.accepted } else { Basis.logged }
-  by_sponsor = standings.in_week(db, filed.log.week, basis)
+  this_week = station.this_week(station.saved(db), now)
+  scope: Scope = if filed.log.status is :accepted { :accepted } else { :forecast(this_week, id) }
+  by_sponsor = standings.in_week(db, filed.log.week, scope)
   LogDetail {
     stamp: stamp_of(filed),
     day: filed.log.day,
@@ -53,6 +54,7 @@ export query one(user: User, db: State, id: Text) -> LogDetail {
     history: filed.log.history.map(step => history_line(db, step)),
     allowed: access.allowed(db, user, filed),
     is_week_closed: not db.is_open(filed.log.week),
+    is_left_out: not Scope.forecast(this_week, none).takes(id, filed.log),
   }
 }
 

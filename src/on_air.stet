@@ -1,5 +1,5 @@
-// This week's list for reporters: what's left to read, and when a mention would count. It goes by
-// every log, accepted or not, since those are the mentions that listeners have heard.
+// This week's list for reporters: what's left to read, and when a mention would count. It's a
+// forecast, since reporters need to know what's left before the coordinator has caught up.
 import time { Date }
 import server/backend { Now, Tx, User }
 import ../share/calendar { AirTime, Week, week_of, weekday_of }
@@ -41,7 +41,7 @@ export query list(_user: User, db: State, now: Now) -> WeekList? {
   settings = try db.station
   time = station.air_time_at(settings, now)
   week = week_of(time.day)
-  by_sponsor = standings.in_week(db, week, :logged)
+  by_sponsor = standings.in_week(db, week, :forecast(week, none))
   items = sponsors.by_name(db)
     .filter_map(((id, sponsor)) => item_for(settings, time, id, sponsor, try by_sponsor.get(id)))
   week_to_close = if settings.first_open_week < week {
@@ -57,8 +57,9 @@ export query list(_user: User, db: State, now: Now) -> WeekList? {
 export mutation read_now(user: User, edit db: State, edit tx: Tx, sponsor_id: Text) -> Logged {
   time = station.air_time_at(station.saved(db), tx.now)
   (log_id, entry) = logs.add_to_draft(edit db, edit tx, user, sponsor_id, time)
-  ruling = standings.in_week(db, week_of(time.day), :logged).get(sponsor_id)?.ruling_on(entry.id)
-  Logged { log_id, entry, ruling: ruling else panic("every mention in an open week is judged") }
+  week = week_of(time.day)
+  ruling = standings.in_week(db, week, :forecast(week, none)).get(sponsor_id)?.ruling_on(entry.id)
+  Logged { log_id, entry, ruling: ruling else panic("a forecast judges this week's drafts") }
 }
 
 fn item_for(

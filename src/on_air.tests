@@ -4,7 +4,7 @@ import server/scenarios { becomes_true, TestClient, wait }
 import ../share/terms { drive_time, span }
 import ./account { joined, signed_in }
 import ./closing { close_week, feb_15, feb_22 }
-import ./logs { accepted, add_tires, detail, drafted, handed_in, returned, seen }
+import ./logs { accepted, add_tires, detail, drafted, handed_in, reading, returned, seen }
 import ./main { Delay, play, race }
 import ./sponsors { add_sponsor, Promise }
 import ./standings { around_the_clock }
@@ -25,19 +25,21 @@ test "last week's shortfall is on the list, and is settled when that week is clo
     (ann, admin) = (joined("ann"), signed_in("admin"))
     tires = add_sponsor(admin, "Tires", drive_time(5), week: feb_22)
     _ = accepted(ann, "02-22", tires, ["07:00", "07:10", "08:00"])
-    _ = drafted(ann, "02-23", tires, ["07:00"])
+    waiting = handed_in(ann, "02-23", tires, ["07:00"])
     _ = handed_in(joined("bo"), "03-01", tires, ["07:00"])
     tab = ann.open_tab("/")
     expect tab.texts(css(".figures > *")) == ["6 left of 7", "2 to make up", "Aim for 1 more today"]
     expect tab.is_visible("Mar 1 – Mar 7, 2027 · 6 left to read, including 2 make-ups")
     expect [".lamps i", "i.make-up", "i.lit"].map(it => tab.count(css(it))) == [7, 2, 1]
     expect tab.has_text(css(".footnote"), "may change until last week is closed")
-    expect tab.texts(css(".to-do a")) == ["Hand in 1 mention for Tue, Feb 23"]
 
-    // The draft is never handed in, so its mention has to be made up after all.
-    for week in [feb_15, feb_22] { close_week(admin, week) }
+    // Tuesday's log is a draft again and stays one, so its mention has to be made up after all.
+    ann.send(Server.logs.add_mention(waiting, reading(tires, "08:00")))
     expect becomes_true(5s, () => tab.is_visible("7 left of 8") and tab.is_visible("3 to make up"))
-    expect not tab.has_text(css(".footnote"), "may change") and tab.count(css(".to-do a")) == 0
+    expect tab.texts(css(".to-do a")) == ["Hand in 2 mentions for Tue, Feb 23"]
+    for week in [feb_15, feb_22] { close_week(admin, week) }
+    expect becomes_true(5s, () => not tab.has_text(css(".footnote"), "may change"))
+    expect tab.is_visible("7 left of 8") and tab.count(css(".to-do a")) == 0
   })
 }
 
@@ -58,10 +60,26 @@ test "last week's draft is left out until it's handed in, and this week's isn't"
     id = drafted(ann, "02-26", tires, ["07:00", "08:00"])
     tab = ann.open_tab("/")
     expect tab.has_text(css("hgroup"), "4 left to read, including 2 make-ups")
+    own_screen = ann.open_tab("/logs/{id}")
+    expect own_screen.texts(css(".mentions .badge")) == ["Should count", "Should count"]
+    expect own_screen.has_text(css(".forecast"), "The list leaves these mentions out")
+
     ann.send(Server.logs.hand_in(seen(ann, id), ""))
     expect becomes_true(5s, () => tab.is_visible("2 left of 2"))
     _ = drafted(ann, "03-01", tires, ["07:00"])
     expect becomes_true(5s, () => tab.is_visible("1 left of 2"))
+  })
+}
+
+test "an open page stops going by a draft once its week has ended" with scenarios, test_tabs {
+  at_station(() => {
+    (ann, tires) = (joined("ann"), add_this_week("Tires", drive_time(2)))
+    id = drafted(ann, "03-01", tires, ["07:00", "08:00"])
+    wait(6 * 24h + 14h + 58m)
+    (list, log) = (ann.open_tab("/"), ann.open_tab("/logs/{id}"))
+    expect list.is_visible("0 left of 2") and not log.has_text(css(".forecast"), "leaves these")
+    wait(3m)
+    expect list.is_visible("4 left of 4") and log.has_text(css(".forecast"), "leaves these")
   })
 }
 
@@ -98,7 +116,8 @@ test "one reporter's tap shows on another's list, and can be undone" with scenar
     _ = add_this_week("Tires", drive_time(5))
     (ann, bo) = (joined("ann").open_tab("/"), joined("bo").open_tab("/"))
     ann.click("I just read Tires")
-    expect ann.has_text(css(".toast"), "Logged Tires at 9:00 am.")
+    expect ann.has_text(css(".toast"), "Logged Tires at 9:00 am. It should count.")
+    expect ann.has_text(css(".toast"), "accepted logs, handed-in logs and this week's drafts")
     expect becomes_true(
       3s,
       () => bo.is_visible("Wait until 9:30 am") and bo.is_visible("4 left of 5"),
@@ -191,9 +210,13 @@ test "a gap that runs past Sunday's midnight ends one list, and delays the next"
   at_station(() => {
     (ann, tires) = (joined("ann"), add_this_week("Tires", around_the_clock(60)))
     wait(6 * 24h + 14h + 50m)
-    _ = ann.send(Server.on_air.read_now(tires))
+    id = ann.send(Server.on_air.read_now(tires)).log_id
     expect first_item(ann).cue is :no_time_left
     wait(15m)
+
+    // Its week has ended, so the list leaves it out until it's handed in.
+    expect first_item(ann).cue is :read_now
+    ann.send(Server.logs.hand_in(seen(ann, id), ""))
     expect first_item(ann).cue == :wait_until(Slot { weekday: :monday, minute: 50 })
     expect first_item(ann).tally == Tally { promised: 2, carried_in: 1, counted: 0 }
   })

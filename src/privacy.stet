@@ -1,5 +1,5 @@
 // Proves that asking for another reporter's log gives nothing away. Nothing calls this code.
-import server/backend { User }
+import server/backend { Now, User }
 import ./log_views
 import ./roles { Role }
 import ./state { State }
@@ -11,7 +11,7 @@ fn answer_to<T, E>(ask: fn() -> T fails E) -> Answer<T, E> {
 }
 
 // A reporter gets the same refusal as if that log had never been there.
-pub fn anothers_log_looks_missing(edit db: State, user: User, id: Text) -> ProofOnly<Bool>
+pub fn anothers_log_looks_missing(edit db: State, user: User, now: Now, id: Text) -> ProofOnly<Bool>
     fails nothing {
   claim result
 
@@ -19,8 +19,8 @@ pub fn anothers_log_looks_missing(edit db: State, user: User, id: Text) -> Proof
     return proof_only(true)
   }
 
-  before = answer_to(() => log_views.one(user, db, id))
+  before = answer_to(() => log_views.one(user, db, now, id))
   db.logs.remove(id)
-  after = answer_to(() => log_views.one(user, db, id))
+  after = answer_to(() => log_views.one(user, db, now, id))
   proof_only(before is :refused(_) and identical(before, after))
 }

@@ -4,13 +4,17 @@ import ../share/counting { Airing, Verdict }
 import ../share/rulings { Ruling }
 import ../share/tally { PaidFirst, Tally }
 import ../share/terms { Terms }
-import ./access
+import ./access { Scope }
 import ./sponsors
 import ./state { Outcome, State }
 import ./station
 
-// A week's result goes by the accepted logs. Its forecast goes by all of them.
+// Whether a screen shows a week's result or its forecast.
 pub type Basis = accepted | logged
+
+pub fn Basis.scope(self, this_week: Week) -> Scope {
+  if self is :accepted { :accepted } else { :forecast(this_week, none) }
+}
 
 pub data Judged { airing: Airing, verdict: Verdict }
 
@@ -36,9 +40,9 @@ fn Standing.outcome(self) -> Outcome {
 // By sponsor, leaving out those with nothing owed and nothing read. Nothing is saved about an open
 // week, so this works forward from the last one that was closed. A shortfall is thus on the next
 // week's list straight away, and follows any log that's accepted late.
-pub fn in_week(db: State, week: Week, basis: Basis) -> Map<Text, Standing> {
+pub fn in_week(db: State, week: Week, scope: Scope) -> Map<Text, Standing> {
   claim succeeds == (db.station is not none)
-  claim if succeeds { are_standings_in(db, week, basis, result) }
+  claim if succeeds { are_standings_in(db, week, scope, result) }
 
   // A shortfall is on one week's list only. So an open week hands on just what's missing from its
   // own promise, whatever it was handed.
@@ -53,12 +57,12 @@ pub fn in_week(db: State, week: Week, basis: Basis) -> Map<Text, Standing> {
   start = min(week, station.saved(db).first_open_week)
   var previous = db.closed_weeks.get(start - 1)?.outcomes else Map()
   for open_week in start..week {
-    invariant is_handed_to(db, open_week, basis, previous)
+    invariant is_handed_to(db, open_week, scope, previous)
 
-    previous = outcomes_of(judge_week(db, open_week, basis, previous))
+    previous = outcomes_of(judge_week(db, open_week, scope, previous))
   }
 
-  judge_week(db, week, if db.is_open(week) { basis } else { :accepted }, previous)
+  judge_week(db, week, if db.is_open(week) { scope } else { :accepted }, previous)
 }
 
 pub fn outcomes_of(standings: Map<Text, Standing>) -> Map<Text, Outcome> {
@@ -73,12 +77,12 @@ pub fn outcomes_of(standings: Map<Text, Standing>) -> Map<Text, Outcome> {
 fn judge_week(
   db: State,
   week: Week,
-  basis: Basis,
+  scope: Scope,
   previous: Map<Text, Outcome>,
 ) -> Map<Text, Standing> {
-  claim are_judged(db, week, basis, previous, result)
+  claim are_judged(db, week, scope, previous, result)
 
-  airings = access.airings(db, week, only_accepted: basis is :accepted)
+  airings = access.airings(db, week, scope)
   paid_first = paid_first_in(db, week)
   var standings = Map<Text, Standing>()
   ids = db.sponsors.all().keys()
@@ -203,19 +207,19 @@ pub proof fn the_gap_reaches_into_the_next_week(
 // ## What a week's standings have to be
 
 // Each sponsor's standing follows from what the week before handed on. A closed week goes by its
-// accepted logs, whatever the basis.
+// accepted logs, whatever the scope.
 pub spec fn are_standings_in(
   db: State,
   week: Week,
-  basis: Basis,
+  scope: Scope,
   standings: Map<Text, Standing>,
 ) -> Bool {
   any previous: Map<Text, Outcome> {
-    is_handed_to(db, week, basis, previous)
+    is_handed_to(db, week, scope, previous)
       and are_judged(
         db,
         week,
-        if db.is_open(week) { basis } else { :accepted },
+        if db.is_open(week) { scope } else { :accepted },
         previous,
         standings,
       )
@@ -223,7 +227,7 @@ pub spec fn are_standings_in(
 }
 
 // A closed week hands on what was saved, and an open one what its own standings come to.
-spec fn is_handed_to(db: State, week: Week, basis: Basis, previous: Map<Text, Outcome>) -> Bool {
+spec fn is_handed_to(db: State, week: Week, scope: Scope, previous: Map<Text, Outcome>) -> Bool {
   decreases max(0, week - (db.station?.first_open_week else 0))
 
   // A proof's numbers have no limit, but a table's keys do.
@@ -231,8 +235,8 @@ spec fn is_handed_to(db: State, week: Week, basis: Basis, previous: Map<Text, Ou
   if db.station is some(station) and week > station.first_open_week {
     any earlier: Map<Text, Outcome> {
       any standings: Map<Text, Standing> {
-        is_handed_to(db, week - 1, basis, earlier)
-          and are_judged(db, week - 1, basis, earlier, standings)
+        is_handed_to(db, week - 1, scope, earlier)
+          and are_judged(db, week - 1, scope, earlier, standings)
           and are_outcomes_of(standings, previous)
       }
     }
@@ -259,11 +263,11 @@ spec fn are_outcomes_of(standings: Map<Text, Standing>, outcomes: Map<Text, Outc
 spec fn are_judged(
   db: State,
   week: Week,
-  basis: Basis,
+  scope: Scope,
   previous: Map<Text, Outcome>,
   standings: Map<Text, Standing>,
 ) -> Bool {
-  airings = access.airings(db, week, only_accepted: basis == :accepted)
+  airings = access.airings(db, week, scope)
   every id: Text {
     standings.get(id)
       == if db.sponsors.row(id) is not none {

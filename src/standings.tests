@@ -93,7 +93,7 @@ test "the hour that the clocks repeat keeps its two passes apart" with scenarios
 test "Sunday night's mention holds up Monday's" with scenarios {
   at_station(() => {
     (ann, tires) = (joined("ann"), add_sponsor(signed_in("admin"), "Tires", around_the_clock(60)))
-    _ = drafted(ann, "02-28", tires, ["23:45"])
+    _ = handed_in(ann, "02-28", tires, ["23:45"])
     expect detail(ann, drafted(ann, "03-01", tires, ["00:15"])).lines[0].ruling?.reason
       == "Only 30 min after the one that counted at 11:45 pm on Sunday. They need 1 h between mentions."
   })
@@ -187,7 +187,7 @@ test "three weeks' figures match a plain model" (
 ) {
   db = station_with(reads, per_week)
   figures = [0, 1, 2].map(week => {
-    tally = in_week(db, march_1 + week, basis).get("tires")?.tally else never
+    tally = in_week(db, march_1 + week, basis.scope(march_1 + 2)).get("tires")?.tally else never
     (Int(tally.counted), Int(tally.carried_in))
   })
 
@@ -258,14 +258,19 @@ fn figures_of(standing: Standing?) -> Figures {
 test "four weeks match the model, however many of them are closed" (
   pledges: [Pledge; 4],
   logged: [Logged; 32],
+  this_week: WeekNumber,
 ) {
   for closed in 0..=week_count {
     db = station_after(pledges, logged, closed)
     for basis in Basis.all {
       heard = logged
-        .filter(it => it.status is :accepted or (basis is :logged and it.week >= closed))
+        .filter(it => {
+          is_hoped_for = it.status is :handed_in or (it.status is :draft and it.week >= this_week)
+          it.status is :accepted or (basis is :logged and it.week >= closed and is_hoped_for)
+        })
         .map(it => Heard { brand: it.brand, minute: it.spot.in_week(it.week) })
-      weeks = List.filled_by(week_count, week => in_week(db, march_1 + week, basis))
+      scope = basis.scope(march_1 + this_week)
+      weeks = List.filled_by(week_count, week => in_week(db, march_1 + week, scope))
       for brand in Brand.all {
         expect weeks.map(it => figures_of(it.get(brand.name)))
           == model.lived_through(brand, pledges, heard)

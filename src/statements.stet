@@ -14,7 +14,7 @@ import ./state { State }
 import ./station
 import ./weeks { Period }
 
-// `ruling` is none if the mention's log is left out, because it isn't accepted.
+// `ruling` is none if the basis leaves out the mention's log.
 pub data Aired {
   key id: Text,
   time: AirTime,
@@ -41,8 +41,9 @@ export query one(
   sponsor_id: Text,
   basis: Basis,
 ) -> Statement {
-  period = weeks.period_of(db, station.today_at(station.saved(db), now), day)
-  var by_sponsor = standings.in_week(db, period.week, basis)
+  today = station.today_at(station.saved(db), now)
+  period = weeks.period_of(db, today, day)
+  var by_sponsor = standings.in_week(db, period.week, basis.scope(today.this_week))
   standing = by_sponsor.swap_remove(sponsor_id)
   mentions = access.logs_in_week(db, User.of_staff(staff), period.week)
     .flat_map(filed => aired_in(db, filed, sponsor_id, standing))

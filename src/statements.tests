@@ -1,8 +1,8 @@
 import test_tabs { BrowserTab, css }
-import server/scenarios
+import server/scenarios { becomes_true }
 import ../share/terms { drive_time }
 import ./account { joined, signed_in }
-import ./logs { accepted, add_tires, drafted, handed_in, seen }
+import ./logs { accepted, add_tires, drafted, handed_in, returned, seen }
 import ./review
 import ./sponsors { add_sponsor }
 import ./station { at_station, march_1 }
@@ -28,7 +28,7 @@ test "a statement explains each mention, as accepted and as forecast" with scena
       == ["Not accepted", "Counts", "Too soon", "Counts", "Outside hours", "Wrong day"]
     expect tab.is_visible("Its log is waiting for a decision.")
 
-    tab.click("If all were accepted")
+    tab.click("Forecast")
     expect tab.texts(css(".aired .badge"))
       == ["Should count", "Too soon", "Counts", "Counts", "Outside hours", "Wrong day"]
     expect tab.texts(css(".stats dd")) == ["5", "0", "3", "2"]
@@ -72,7 +72,7 @@ test "a statement downloads as a spreadsheet" with scenarios, test_tabs {
     expect lines[2] == "Tires,2027-02-15,7:00 am,ann,Accepted,Counts,"
     expect lines[6] == "Tires,2027-02-20,8:00 am,bo,Accepted,Wrong day,Their days are Mon–Fri."
 
-    tab.click("If all were accepted")
+    tab.click("Forecast")
     tab.click("Download")
     expect tab.downloads()[1].text().lines()[1]
       == "Tires,2027-02-15,6:40 am,bo,Handed in,Should count,"
@@ -94,13 +94,12 @@ test "a busy sponsor's statement has every mention, and their card a plain bar"
   })
 }
 
-// Bo's 7:10 counts, and would be too soon only if Ann's returned 7:00 were accepted.
-test "a log, a week and a download each say when they go by a log that was returned"
+// Bo's 7:10 counts, and would be too soon only if Ann's 7:00 were accepted.
+test "a log, a week and a download each say when they go by a log that isn't accepted"
     with scenarios, test_tabs {
   at_station(() => {
     (admin, tires) = (signed_in("admin"), add_tires())
-    anns = handed_in(joined("ann"), "02-15", tires, ["07:00"])
-    admin.send(Server.review.send_back(seen(admin, anns), "That didn't air."))
+    _ = handed_in(joined("ann"), "02-15", tires, ["07:00"])
     tab = admin.open_tab("/logs/{handed_in(joined("bo"), "02-15", tires, ["07:10"])}")
     match each(0, 1, 2) {
       0 => expect tab.is_visible("Too soon") and tab.screen().contains("forecast")
@@ -114,6 +113,31 @@ test "a log, a week and a download each say when they go by a log that was retur
         expect tab.downloads()[0].name == "Tires 2027-02-15 forecast.csv"
       }
     }
+  })
+}
+
+test "a returned log is judged on its own screen alone, until it's handed in again"
+    with scenarios, test_tabs {
+  at_station(() => {
+    (ann, bo, admin) = (joined("ann"), joined("bo"), signed_in("admin"))
+    tires = add_sponsor(admin, "Tires", drive_time(2), week: march_1)
+    anns = returned(ann, "03-01", tires, ["07:00", "08:00"])
+    bos = handed_in(bo, "03-01", tires, ["07:10"])
+    (list, anns_tab, bos_tab) =
+      (bo.open_tab("/"), ann.open_tab("/logs/{anns}"), bo.open_tab("/logs/{bos}"))
+    expect figures_on(list) == ["1 left of 2"] and figures_on(bos_tab) == ["Should count"]
+    expect figures_on(anns_tab) == ["Should count", "Should count"]
+    expect anns_tab.has_text(css(".forecast"), "The list leaves these mentions out until it is.")
+    expect not bos_tab.has_text(css(".forecast"), "leaves these")
+
+    statement = admin.open_tab("/weeks/2027-03-01/{tires}?basis=logged")
+    expect statement.texts(css(".aired .badge")) == ["Not accepted", "Should count", "Not accepted"]
+    expect statement.count(css("td", text: "Its log was returned.")) == 2
+
+    anns_tab.click("Hand in")
+    expect becomes_true(5s, () => list.is_visible("Done for the week"))
+    expect becomes_true(5s, () => figures_on(bos_tab) == ["Too soon"])
+    expect not anns_tab.has_text(css(".forecast"), "leaves these")
   })
 }
 
@@ -136,10 +160,9 @@ test "a screen says that it's a forecast exactly when an unaccepted log can chan
 
     tabs = addresses.map(address => admin.open_tab(address))
     before = tabs.map(figures_on)
-    status = each(Status.draft, Status.handed_in, Status.returned)
+    status = each(Status.draft, Status.handed_in)
     anns = drafted(ann, "03-01", tires, ["06:00", "07:00", "08:00"])
     if status is not :draft { ann.send(Server.logs.hand_in(seen(ann, anns), "")) }
-    if status is :returned { admin.send(Server.review.send_back(seen(admin, anns), "No")) }
     for i, tab in tabs {
       tab.reload()
       is_forecast = figures_on(tab) != before[i]
@@ -148,6 +171,16 @@ test "a screen says that it's a forecast exactly when an unaccepted log can chan
         tab.click("Download")
         expect tab.downloads().last()?.name.contains("forecast") == is_forecast
       }
+
+      for notice in tab.texts(css(".forecast")) {
+        expect notice.contains("goes by accepted logs, handed-in logs and this week's drafts")
+      }
     }
+
+    // Once it's returned, it changes none of them.
+    if status is :draft { ann.send(Server.logs.hand_in(seen(ann, anns), "")) }
+    admin.send(Server.review.send_back(seen(admin, anns), "No"))
+    for tab in tabs { tab.reload() }
+    expect tabs.map(figures_on) == before
   })
 }

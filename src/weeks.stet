@@ -24,7 +24,7 @@ pub data Report { period: Period, results: List<SponsorResult>, logs: List<Summa
 export query report(staff: Staff, db: State, now: Now, day: Date?, basis: Basis) -> Report {
   today = station.today_at(station.saved(db), now)
   period = period_of(db, today, day else today.date)
-  by_sponsor = standings.in_week(db, period.week, basis)
+  by_sponsor = standings.in_week(db, period.week, basis.scope(today.this_week))
   results = sponsors.by_name(db).filter_map(((id, sponsor)) => {
     standing = try by_sponsor.get(id)
     SponsorResult {

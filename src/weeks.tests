@@ -35,8 +35,9 @@ test "a coordinator reads a week's results, and closes it" with scenarios, test_
     expect result_row(tab, 2) == ["Tires", "5", "0", "2", "2", "3 to make up"]
     expect not tab.is_visible("Earlier")
 
-    tab.click("If all were accepted")
-    expect result_row(tab, 2) == ["Tires", "5", "0", "3", "2", "2 to make up"]
+    // The week has ended, so its forecast leaves out the draft too.
+    tab.click("Forecast")
+    expect result_row(tab, 2) == ["Tires", "5", "0", "2", "2", "3 to make up"]
     expect tab.is_visible(
       "Closing carries 3 mentions into the next week. 1 draft or returned log will be left out."
     )
@@ -45,7 +46,7 @@ test "a coordinator reads a week's results, and closes it" with scenarios, test_
     tab.click("Close it")
     expect tab.is_visible("Closed by Admin. These results are final.")
     expect result_row(tab, 2) == ["Tires", "5", "0", "2", "2", "3 to make up"]
-    expect not tab.is_visible("Close the week") and not tab.is_visible("If all were accepted")
+    expect not tab.is_visible("Close the week") and not tab.is_visible("Forecast")
     expect tab.count(css(".forecast")) == 0
   })
 }
@@ -58,6 +59,10 @@ test "the next week shows what was made up and what lapsed" with scenarios, test
     tab = admin.open_tab("/weeks?of=2027-02-24")
     expect tab.has_text(css(".alert"), "Accept or return the 1 log")
       and not tab.is_visible("Close the week")
+    expect result_row(tab, 2) == ["Tires", "5", "3", "0", "0", "3 lapsed 5 to make up"]
+    tab.click("Forecast")
+    expect result_row(tab, 2) == ["Tires", "5", "3", "6", "0", "2 lapsed"]
+    tab.click("Accepted logs")
 
     admin.send(Server.review.accept(seen(admin, waiting)))
     tab.reload()

@@ -40,7 +40,7 @@ view HomeScreen() at "/" in Shell {
       }
     </ul>
     <p class="muted footnote forecast">
-      "This list goes by every reporter's logs, including those that haven't been accepted yet."
+      "This list goes by {wording.forecast_logs}. {wording.left_out_logs}"
       if list.week_to_close is not none {
         " What's to be made up may change until last week is closed."
       }

@@ -36,7 +36,11 @@ view LogScreen(id: Text) at "/logs/{id}" in Shell {
       </ul>
       if @log.status is not :accepted and not @log.is_week_closed and not @log.lines.is_empty() {
         <p class="muted footnote forecast">
-          "This is a forecast. It goes by every reporter's logs, including drafts and returned ones, so it may change once this log is accepted."
+          if @log.is_left_out {
+            "This is a forecast, as if this log were handed in now. The list leaves these mentions out until it is. Besides this log, it goes by {wording.forecast_logs}."
+          } else {
+            "This is a forecast. It goes by {wording.forecast_logs}, so it may change once this log is accepted."
+          }
         </p>
       }
     </div>

@@ -68,9 +68,9 @@ action offer_undo(name: Text, logged: Logged) {
   overlap if running
 
   news = "Logged {name} at {wording.clock(minute_of(logged.entry.reading.time))}."
-  text = if logged.ruling.counts { news } else { "{news} It won't count. {logged.ruling.reason}" }
+  verdict = if logged.ruling.counts { "It should count." } else { "It won't count. {logged.ruling.reason}" }
   if await toasts.show_with_button(
-    text,
+    "{news} {verdict} That goes by {wording.forecast_logs}.",
     "Undo",
     kind: if logged.ruling.counts { :success } else { :warning },
   ) {

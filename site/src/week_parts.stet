@@ -1,5 +1,6 @@
 // What the week's screen and a sponsor's statement share.
 import ../../share/tally { Tally }
+import ../../share/wording
 import ../../src/standings { Basis }
 import ../../src/weeks { Period }
 
@@ -17,7 +18,7 @@ pub view BasisSwitch(edit basis: Basis) {
       "Accepted logs"
     </button>
     <button aria-pressed={@basis is :logged} on.click={@basis = :logged}>
-      "If all were accepted"
+      "Forecast"
     </button>
   </div>
 }
@@ -29,7 +30,7 @@ pub fn is_forecast(period: Period, basis: Basis) -> Bool {
 
 pub view ForecastNotice(period: Period, basis: Basis) {
   if is_forecast(period, basis) {
-    <p class="alert forecast">"This is a forecast. It counts logs that haven't been accepted."</p>
+    <p class="alert forecast">"This is a forecast. It goes by {wording.forecast_logs}. {wording.left_out_logs}"</p>
   }
 }
 
