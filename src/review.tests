@@ -60,6 +60,17 @@ test "a log that was accepted by mistake can be returned and corrected" with sce
   })
 }
 
+test "a log that was accepted and then returned can't be deleted" with scenarios {
+  at_station(() => {
+    (ann, admin) = (joined("ann"), signed_in("admin"))
+    id = accepted(ann, "02-22", add_tires(), ["07:00"])
+    admin.send(Server.review.send_back(seen(admin, id), "That never aired."))
+    expect ann.send(Server.logs.delete(seen(ann, id))) fails e
+      and e.message == "A coordinator has decided on this log, so it can't be deleted."
+    expect detail(admin, id).history.map(step => step.status) == [:handed_in, :accepted, :returned]
+  })
+}
+
 test "if an acceptance, a return and an edit race, what's accepted is what was seen" (
   delays: [Delay; 3],
 ) with scenarios {
