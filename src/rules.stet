@@ -101,6 +101,16 @@ pub State is saved_state.Stored {
       tx.keeps_rule("a log's history is only added to, in one's own name", true_history)
     proved require kept_true_history
 
+    // The rule above then keeps its history too.
+    decisions_stay = logs.all_changes(before.logs, (_, old_log, new_log) => {
+      new_log is not none
+        or (inside(old_log)?.history else []).all(step => step.status is :draft | :handed_in)
+    })
+
+    kept_decisions_stay =
+      tx.keeps_rule("a log that a coordinator has decided on is never removed", decisions_stay)
+    proved require kept_decisions_stay
+
     // A decision names the revision that was on the screen, so each has to be new.
     is_revised = logs.all_changes(before.logs, (_, old_log, new_log) => {
       (some(previous), some(changed)) = (inside(old_log), inside(new_log)) else return true

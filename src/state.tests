@@ -176,6 +176,20 @@ test "only its reporter removes a log, and not once it's accepted" {
     == if who == "ann" and status == "draft" { allowed } else { only_own_logs }
 }
 
+test "a log that a coordinator has decided on is never removed" {
+  rule = "a log that a coordinator has decided on is never removed"
+  (statuses, expected): (List<Status>, Str) = each(
+    ([:handed_in, :handed_in], allowed),
+    ([:handed_in, :returned], rule),
+    ([:handed_in, :returned, :handed_in], rule),
+    ([:handed_in, :accepted], rule),
+  )
+  history = statuses.map(status => Step { status, by: "cleo", at: now, note: "" })
+  var before = sample_state()
+  before.logs.put("noted", Private("ann", Log { ..log_at(:draft), history }))
+  expect verdict("ann", now, before, current => current.logs.remove("noted")) == expected
+}
+
 test "only a coordinator decides, on a log that's handed in and isn't their own" {
   decision = each(Status.accepted, Status.returned)
   expect on_put("cleo", "handed_in", moved_to(decision, "cleo")) == allowed
