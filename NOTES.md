@@ -2,8 +2,7 @@
 
 ## Open questions about the spec
 
-1. **May a reporter delete a log that a coordinator has decided on?** We let them delete any that isn't accepted now. Its history goes too, including an earlier acceptance and the reason that it was returned, and they can enter the same mentions in a clean log. The alternative is to keep any log that has been handed in, and only let them empty it.
-2. **Should a log's history keep the names that people had then?** It shows their present ones, even in a closed week. Two people can have the same name, so a coordinator who takes another's makes their decisions look like that person's. A reporter's name can't be corrected once they've joined.
+1. **Should a log's history keep the names that people had then?** It shows their present ones, even in a closed week. Two people can have the same name, so a coordinator who takes another's makes their decisions look like that person's. A reporter's name can't be corrected once they've joined.
 
 ## Rules that must always hold
 
@@ -13,7 +12,8 @@
 - A reporter can change only their own logs, and only until those are accepted.
 - A **coordinator** sees every log, accepts or returns the ones that are handed in, keeps the sponsors and their promises, closes weeks, and invites reporters.
 - A coordinator can't change what a log says, and nobody accepts or returns their own log.
-- A log's history has each handing-in and decision, and is never rewritten while the log is kept.
+- A log's history has each handing-in and decision, and is never rewritten.
+- A log that a coordinator has ever accepted or returned is never lost, nor is its history. Its reporter can correct or empty it while it's unaccepted, but can't delete it.
 - An **admin** is a coordinator who also gives out roles.
 
 ### What counts
@@ -49,7 +49,7 @@
 - A promise of 0 a week ends or pauses a sponsorship. Make-ups are still owed, and go by the hours and gap of the week that they're read in.
 - Sponsors are never deleted, and their names differ by more than case, extra spaces or invisible characters.
 - Only reporters start logs. A log is for one day, and a reporter who has handed one in can start another for that day. An empty one can't be handed in.
-- A reporter's logs for one day can have 1,000 mentions between them, and be handed in 200 times.
+- A reporter's logs for one day can have 1,000 mentions between them, and be handed in 200 times. Only deleting one that was never decided on makes room for more handings-in.
 - Changing a log that's handed in makes it a draft again. A log is returned with a reason. An accepted one can be returned until its week is closed.
 - A statement lists a mention whose log is left out, without judging it. That log's own screen judges it as if that one log were handed in now, and says that the list leaves it out.
 - From Monday, a draft of Sunday night's mentions doesn't hold up the list's "Counts now". Once it's handed in, it can make one of Monday's too soon.

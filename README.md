@@ -36,13 +36,14 @@ These stop at the standing. That each screen asks for the right week, sponsor an
 **Proved for every mutation,** and checked on every change too:
 - A reporter changes only their own unaccepted logs. A coordinator only accepts or returns someone else's, without changing its mentions.
 - A log's mentions don't change while it stays handed in or accepted. Every change gives it a new revision.
-- A log's history gains a line for each handing-in and decision, with who did it and when, and changes in no other way. But it goes with the log if that's deleted, and is shown with people's present names.
+- A log's history gains a line for each handing-in and decision, with who did it and when, and changes in no other way. It's shown with people's present names.
+- A log that a coordinator has ever accepted or returned is never removed. Any other takes its history with it if it's deleted.
 - A log is filed in its day's week and stays there, and no mention is logged at a time that hasn't come.
 - Weeks close in order, once each, after they've ended, and with no log awaiting a decision. No closing or change of time zone leaves today outside the open weeks.
 - A week is closed with just the results that its screens work out from its promises and accepted logs. Its logs, promises and saved results never change after that.
 - Only a coordinator changes the station, its sponsors or their promises. No sponsor is removed, a promise is made to a sponsor, the first week stays, and the time zone stays while open weeks have logs.
 
-A server that refused everything would keep those rules too. So it's also proved that accepting or returning a log succeeds exactly when it's allowed and is on the revision that was seen, and that a week is shown as ready exactly when it may be closed. That other valid calls succeed is only tested.
+A server that refused everything would keep those rules too. So it's also proved that accepting, returning or deleting a log succeeds exactly when it's allowed and is on the revision that was seen, and that a week is shown as ready exactly when it may be closed. That other valid calls succeed is only tested.
 
 **Checked on every change, but not proved:**
 - A mention is of a sponsor and on its log's day, and a new one's instant is when the station's clock showed its time.
@@ -59,7 +60,7 @@ That no other reply gives anything away is only tested. Three scenes are each pl
 **Only tested:**
 - Whole histories. Random months of logs, decisions, promises, closings and restarts are played through the server, and compared at each step with a plain model. Those have two sponsors and go by UTC.
 - That a week which an earlier release closed, with make-ups paid first, still shows and hands on what it did. The tests start on a data folder that such a release wrote.
-- Five races, each in some 200 orders.
+- Six races, each in some 200 orders.
 - Clock changes. Tapped and typed times are tried around each of 2027's in every zone, and the gap across Chicago's.
 - Everything on the page, including that a forecast says what it goes by.
 - Accounts, the limits on one log, on names and on promises, and what happens with stale screens, lost replies and crashes.

@@ -144,20 +144,16 @@ spec fn airings_of(mentions: [Mention], sponsor_id: Str) -> [Airing] {
 
 // ## Changing logs
 
-pub type Action = change | accept | send_back
+pub type Action = change | delete | accept | send_back
 
 // Returns the log if the user may do `action` to it, and otherwise tells them why not.
 pub fn log_to(db: State, user: User, id: Str, action: Action) -> FiledLog {
-  if action is not :change and not is_coordinator(user) {
+  if action is :accept | :send_back and not is_coordinator(user) {
     fail calls.forbidden("Only a coordinator can accept or return a log.")
   }
 
   filed = log(db, user, id)
-  if refusal(action, is_own: filed.reporter_id == user.id, status: filed.log.status)
-      is some(reason) {
-    fail calls.forbidden(reason)
-  }
-
+  if refusal_to(user, filed, action) is some(reason) { fail calls.forbidden(reason) }
   station.check_is_open(db, filed.log.week)
   filed
 }
@@ -165,17 +161,24 @@ pub fn log_to(db: State, user: User, id: Str, action: Action) -> FiledLog {
 // The page offers just these.
 pub fn allowed(db: State, user: User, filed: FiledLog) -> List<Action> {
   if not db.is_open(filed.log.week) { return [] }
-  Action.all.filter(
-    action => refusal(action, is_own: filed.reporter_id == user.id, status: filed.log.status)
-      is none
-  )
+  Action.all.filter(action => refusal_to(user, filed, action) is none)
+}
+
+fn refusal_to(user: User, filed: FiledLog, action: Action) -> Text? {
+  is_own = filed.reporter_id == user.id
+  if refusal(action, is_own, filed.log.status) is some(reason) { return reason }
+  if action is :delete and filed.log.history.any(step => step.status is :accepted | :returned) {
+    return "A coordinator has decided on this log, so it can't be deleted."
+  }
+
+  none
 }
 
 // Whoever can see a log that isn't their own is a coordinator. The first row that matches wins.
 table refusal(action: Action, is_own: Bool, status: Status) -> Str? {
-  :change | false | _         => "Only its reporter can change a log. Return it to them instead."
-  :change | true  | :accepted => "This log has been accepted, so it can't be changed."
-  :change | true  | _         => none
+  :change or :delete | false | _         => "Only its reporter can change a log. Return it to them instead."
+  :change or :delete | true  | :accepted => "This log has been accepted, so it can't be changed."
+  :change or :delete | true  | _         => none
   _       | true  | _         => "Another coordinator has to decide on your own log."
   _       | false | :draft    => "This log isn't handed in. Its reporter is still working on it."
   _       | false | :returned => "This log has already been returned."

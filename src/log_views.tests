@@ -109,3 +109,24 @@ test "a reporter can't open someone else's log" with scenarios, test_tabs {
     expect tab.texts(css("h1")) == ["That log has been deleted, or isn't yours."]
   })
 }
+
+test "a log that's only been handed in can be deleted, unless it's returned first"
+    with scenarios, test_tabs {
+  at_station(() => {
+    (ann, admin) = (joined("ann"), signed_in("admin"))
+    id = handed_in(ann, "02-22", add_tires(), ["07:00"])
+    tab = ann.open_tab("/logs/{id}")
+    tab.click("Delete this log")
+    if each(false, true) {
+      tab.set_network(:late_request(3s))
+      tab.click("Delete")
+      admin.send(Server.review.send_back(seen(admin, id), "No"))
+      expect becomes_true(10s, () => tab.has_text(css("body"), "so it can't be deleted."))
+      wait(10s)
+      expect not tab.is_visible("Delete this log") and detail(ann, id).status is :returned
+    } else {
+      tab.click("Delete")
+      expect tab.is_visible("There are no logs yet.")
+    }
+  })
+}

@@ -99,9 +99,22 @@ export mutation hand_in(user: User, edit db: State, edit tx: Tx, seen: Seen<Stam
 }
 
 export mutation delete(user: User, edit db: State, seen: Seen<Stamp>) {
-  filed = access.log_to(db, user, seen.value.id, :change)
+  claim succeeds == may_delete(old db, user, seen.value)
+
+  filed = access.log_to(db, user, seen.value.id, :delete)
   seen.check_unchanged(stamp_of(filed))
   db.logs.remove(filed.id)
+}
+
+// A reporter deletes their own log in an open week, if nobody has ever decided on it and it's still
+// the revision that they saw.
+spec fn may_delete(db: State, user: User, seen: Stamp) -> Bool {
+  (some(log), some(settings)) = (db.log_under(seen.id), db.station) else return false
+  db.logs.row(seen.id)?.owner == user.id
+    and log.status != :accepted
+    and log.history.all(step => step.status is :draft | :handed_in)
+    and log.week >= max(settings.first_week, settings.first_open_week)
+    and log.revision == seen.revision
 }
 
 // Returns the id of the log that the mention went into, and its entry there.

@@ -1,5 +1,6 @@
 import server/scenarios
 import ./account { joined, signed_in }
+import ./log_lists
 import ./logs { accepted, add_tires, detail, drafted, handed_in, reading, seen }
 import ./main { Delay, race }
 import ./people { invited }
@@ -32,7 +33,7 @@ test "a reporter who becomes a coordinator can't accept their own log" with scen
     id = handed_in(ann, "02-22", add_tires(), ["07:00"])
     signed_in("admin").send(Server.people.set_role(ann_id, :coordinator))
     promoted = signed_in("ann")
-    expect detail(promoted, id).allowed == [:change]
+    expect detail(promoted, id).allowed == [:change, :delete]
     expect promoted.send(Server.review.accept(seen(promoted, id))) fails e
       and e.message == "Another coordinator has to decide on your own log."
   })
@@ -91,6 +92,26 @@ test "if an acceptance, a return and an edit race, what's accepted is what was s
       expect worked[0] == (log.status is :accepted) and worked[1] == (log.status is :returned)
       expect worked[2] == not worked[0]
       expect log.lines.size == if worked[2] { 2 } else { 1 }
+    })
+  })
+}
+
+test "if a return races a deletion, a log that's returned is kept" (delays: [Delay; 2])
+    with scenarios {
+  at_station(() => {
+    (ann, admin) = (joined("ann"), signed_in("admin"))
+    id = handed_in(ann, "02-22", add_tires(), ["07:00"])
+    stamp = seen(ann, id)
+    racers = [
+      admin.new_call(Server.review.send_back(stamp, "That never aired.")),
+      ann.new_call(Server.logs.delete(stamp)),
+    ]
+
+    simulate(only: [], () => {
+      worked = race(racers, delays)
+      expect worked[0] != worked[1]
+      expect admin.send(Server.log_lists.recent()).map(it => it.status)
+        == if worked[0] { [Status.returned] } else { [] }
     })
   })
 }

@@ -20,7 +20,14 @@ import ./station { march_1, Settings }
 const this_week = week_count - 1
 const first_week = march_1 - this_week
 
-data ModelLog { id: Text, reporter: Int, day: Int, status: Status, heard: List<Heard> }
+data ModelLog {
+  id: Text,
+  reporter: Int,
+  day: Int,
+  status: Status,
+  heard: List<Heard>,
+  is_decided: Bool = false,
+}
 
 type World {
   admin: TestClient,
@@ -32,13 +39,23 @@ type World {
   now: Int = this_week * week_length + 9 * 60,
 }
 
-type Step = read | hand_in | accept | send_back | strike_out | promise | close | tap | restart
+type Step =
+  | read
+  | hand_in
+  | accept
+  | send_back
+  | strike_out
+  | delete
+  | promise
+  | close
+  | tap
+  | restart
 
 // Each is here as often as it should come up.
 const steps: List<Step> = [
   :read, :read, :read, :read, :read, :read, :read, :read, :hand_in, :hand_in, :hand_in, :accept,
   :accept, :accept, :accept, :send_back, :strike_out, :promise, :promise, :close, :tap, :tap,
-  :restart,
+  :restart, :delete,
 ]
 
 test "the server agrees with the model through a month of logs, promises and closings" (seed: u32)
@@ -193,6 +210,7 @@ fn World.change_log(edit self, at: Int, step: Step) {
       log.status is :handed_in | :accepted,
       is_taken(() => admin.send(Server.review.send_back(stamp, "No"))),
     )
+    :delete => (not log.is_decided, is_taken(() => who.send(Server.logs.delete(stamp))))
     else => {
       entry = shown.lines.first()?.entry else return
       (
@@ -203,8 +221,14 @@ fn World.change_log(edit self, at: Int, step: Step) {
   }
 
   expect was_taken == (is_allowed and log.day / 7 >= @closed)
+  if step is :delete { expect shown.allowed.has(:delete) == was_taken }
   if not was_taken { return }
+  if step is :accept | :send_back { log.is_decided = true }
   match step {
+    :delete => {
+      _ = @logs.remove(at)
+      return
+    }
     :hand_in => log.status = :handed_in
     :accept => log.status = :accepted
     :send_back => log.status = :returned

@@ -192,7 +192,7 @@ pub State is saved_state.Stored {
     tx.guard_rule(
       "a reporter's logs for a day are handed in at most 200 times",
       stays_within(before, after, 200, log => log.history.count(step => step.status is :handed_in)),
-      message: "Your logs for that day have been handed in 200 times. To make room, delete one.",
+      message: "Your logs for that day have been handed in 200 times, which is the limit.",
     )
 
     // `closing` is the one week that this change may close, and then has to.

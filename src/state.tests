@@ -337,7 +337,7 @@ test "a reporter's day has a limit, however it's spread over their logs" {
   expect verdict("ann", now, before, current => current.logs.put("draft", handed_in)) == allowed
   before.logs.put("busy", grown(1, 200))
   expect verdict("ann", now, before, current => current.logs.put("draft", handed_in))
-    == "Your logs for that day have been handed in 200 times. To make room, delete one."
+    == "Your logs for that day have been handed in 200 times, which is the limit."
 }
 
 test "a day that was saved over its limit can still be corrected and decided on" {

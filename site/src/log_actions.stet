@@ -1,5 +1,5 @@
-// Handing in a log, and accepting or returning one. Each passes the log as the person saw it, so
-// it's stopped if someone else has changed it since.
+// Handing in or deleting a log, and accepting or returning one. Each passes the log as the person
+// saw it, so it's stopped if someone else has changed it since.
 import calls { Seen }
 import icons { Icon }
 import router
@@ -10,8 +10,6 @@ import ../../src/logs
 import ../../src/review
 
 pub view HandIn(log: LogDetail) {
-  live decision = calls.deciding_on(log.stamp)
-
   <div class="card stack">
     if log.status is :handed_in {
       <h2>"Waiting for a coordinator"</h2>
@@ -33,6 +31,11 @@ pub view HandIn(log: LogDetail) {
       </form>
     }
   </div>
+}
+
+pub view Delete(log: LogDetail) {
+  live decision = calls.deciding_on(log.stamp)
+
   <button
     class="link delete-log"
     on.click={

@@ -5,7 +5,7 @@ import ../../src/log_lists
 import ../../src/log_views { HistoryLine, LogDetail }
 import ./badges { StatusBadge }
 import ./layout { BackLink, Shell }
-import ./log_actions { Decide, HandIn }
+import ./log_actions { Decide, Delete, HandIn }
 import ./mention_lines { AddMentionForm, MentionLine }
 
 view LogScreen(id: Text) at "/logs/{id}" in Shell {
@@ -46,6 +46,7 @@ view LogScreen(id: Text) at "/logs/{id}" in Shell {
     </div>
     <aside class="stack">
       if @log.allowed.has(:change) { <HandIn log={@log}/> }
+      if @log.allowed.has(:delete) { <Delete log={@log}/> }
       if @log.allowed.has(:send_back) { <Decide log={@log}/> }
       if not @log.history.is_empty() { <History lines={@log.history}/> }
     </aside>
