@@ -48,7 +48,7 @@
 - A promise stands from its week until the sponsor's next one, and its first week is owed in full. It can start up to a year ahead, and is refused if its hours have no room for its number. That goes by one week alone, so it allows for neither make-ups nor a gap that reaches in from Sunday.
 - A promise of 0 a week ends or pauses a sponsorship. Make-ups are still owed, and go by the hours and gap of the week that they're read in.
 - Sponsors are never deleted, and their names differ by more than case, extra spaces or invisible characters.
-- Only reporters start logs. A log is for one day, and a reporter who has handed one in can start another for that day. An empty one can't be handed in.
+- Only reporters start logs. A log is for one day, and a reporter who has handed one in can start another for that day. An empty one can't be handed in, and isn't shown as waiting for anyone.
 - A reporter's logs for one day can have 1,000 mentions between them, and be handed in 200 times. Only deleting one that was never decided on makes room for more handings-in.
 - Changing a log that's handed in makes it a draft again. A log is returned with a reason. An accepted one can be returned until its week is closed.
 - A statement lists a mention whose log is left out, without judging it. That log's own screen judges it as if that one log were handed in now, and says that the list leaves it out.

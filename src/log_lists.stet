@@ -51,11 +51,11 @@ spec fn may_list(db: State, user: User, listed: [Summary]) -> Bool {
 }
 
 fn is_waiting_for(db: State, user: User, filed: FiledLog) -> Bool {
+  // An empty log has nothing in it to lose, and can't be handed in.
+  if filed.log.mentions.is_empty() { return false }
   allowed = access.allowed(db, user, filed)
   match filed.log.status {
-    // An empty draft has nothing in it to lose.
-    :draft => allowed.has(:change) and not filed.log.mentions.is_empty()
-    :returned => allowed.has(:change)
+    :draft | :returned => allowed.has(:change)
     :handed_in => allowed.has(:accept)
     :accepted => false
   }

@@ -1,7 +1,7 @@
 import test_tabs { css }
 import server/scenarios { TestClient }
 import ./account { joined, signed_in }
-import ./logs { accepted, add_tires, drafted, handed_in, seen }
+import ./logs { accepted, add_tires, drafted, handed_in, reading, returned, seen }
 import ./people { invited }
 import ./review
 import ./station { at_station }
@@ -55,6 +55,32 @@ test "a reporter starts a log for an earlier day, and deletes it" with scenarios
     tab.click("Delete this log")
     tab.click("Delete")
     expect tab.address() == "/logs" and tab.is_visible("There are no logs yet.")
+  })
+}
+
+test "a log that was decided on can be emptied, and then keeps its history and waits for nobody"
+    with scenarios, test_tabs {
+  at_station(() => {
+    (ann, admin, tires) = (joined("ann"), signed_in("admin"), add_tires())
+    id = returned(ann, "02-22", tires, ["07:00"])
+    is_draft = each(false, true)
+    if is_draft {
+      ann.send(Server.logs.hand_in(seen(ann, id), ""))
+      ann.send(Server.logs.add_mention(id, reading(tires, "08:00")))
+    }
+
+    expect ann.send(Server.logs.delete(seen(ann, id))) fails e and e.kind is :forbidden
+    tab = ann.open_tab("/logs/{id}")
+    expect tab.texts(css("nav .count")) == ["1"] and not tab.is_visible("Delete this log")
+    for time in tab.texts(css(".mentions time")) {
+      tab.click("Remove Tires at {time}")
+      tab.click("Remove")
+    }
+
+    expect tab.count(css(".history li")) == if is_draft { 3 } else { 2 }
+    expect tab.count(css("nav .count")) == 0 and not tab.screen().contains("has to be handed in")
+    expect [ann, admin].all(who => who.send(Server.log_lists.to_do()).is_empty())
+    expect ann.send(Server.logs.delete(seen(ann, id))) fails e and e.kind is :forbidden
   })
 }
 
