@@ -74,3 +74,27 @@ test "the first admin gives their real name, and a reporter can't take another's
       and e.kind is :forbidden
   })
 }
+
+const taken = "Someone else already has that name."
+
+test "nobody is given another's name, even if they're only invited, or disabled" with scenarios {
+  play(() => {
+    (admin, _, (_, leaver_id)) = (signed_in("admin"), invited("ann"), invited("bo"))
+    admin.send(Server.people.set_disabled(leaver_id, true))
+    inviting = Server.people.invite("Sky Watch", "sky@example.com", :reporter)
+    admin.send(inviting)
+    for name in ["ann", "Bo ", "sky  WATCH", "Sky\u{200b} Watch"] {
+      expect admin.send(Server.people.rename_self(Edit.of("Admin", name))) fails e
+        and e.message == taken
+      expect admin.send(Server.people.invite(name, "new@example.com", :reporter)) fails e
+        and e.message == taken
+    }
+
+    // Their own name isn't someone else's, and one that's withdrawn is free again.
+    admin.send(inviting)
+    expect admin.send(Server.people.rename_self(Edit.of("Admin", "ADMIN"))) == "ADMIN"
+    admin.send(Server.people.withdraw(id_of(admin, "sky")))
+    admin.send(Server.people.invite("Sky Watch", "new@example.com", :reporter))
+    expect admin.send(Server.people.list()).size == 4
+  })
+}
