@@ -24,6 +24,15 @@ pub State is saved_state.Stored {
       is_joining or is_coordinator,
     )
 
+    // An admin who is added at a start is always "Admin", and nothing may keep them out.
+    is_new_admin = is_joining and tx.role >= Role.admin.rank()
+    own_names = names.all_changes(before.names, (member_id, old_name, new_name) => {
+      name = new_name else return true
+      name == old_name or not after.is_anothers_name(member_id, name)
+    })
+
+    tx.guard_rule("nobody is given a name that someone else has", own_names or is_new_admin)
+
     are_terms_untouched = station == before.station
       and sponsors.all_changes(before.sponsors, (_, _, _) => false)
       and promises.all_changes(before.promises, (_, _, _) => false)

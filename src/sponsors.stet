@@ -5,6 +5,7 @@ import server/backend { Now, Staff, Tx }
 import ../share/calendar { Week }
 import ../share/terms { max_weeks_ahead, Terms }
 import ../share/wording
+import ./names { key_of }
 import ./state { Name, Script, Sponsor, State }
 import ./station
 
@@ -142,12 +143,6 @@ fn check_name_is_free(db: State, id: Str, name: Str) {
       fail calls.invalid("There's already a sponsor with that name.")
     }
   }
-}
-
-// A page shows a run of spaces as one, and some characters not at all.
-fn key_of(name: Str) -> Text {
-  visible = unicode.split_where(name, unicode.is_default_ignorable).join("")
-  unicode.name_key(unicode.words(visible).join(" "))
 }
 
 fn check_promise(db: State, now: Moment, week: Week, terms: Terms) {

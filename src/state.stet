@@ -13,6 +13,7 @@ import ../share/calendar { AirTime, instant_of, Week, week_of }
 import ../share/log_status { Status }
 import ../share/tally { Count, Tally }
 import ../share/terms { Terms }
+import ./names { key_of }
 import ./roles { Role }
 import ./standings
 
@@ -153,6 +154,11 @@ pub fn State.is_open(self, week: Week) -> Bool {
   claim result == (@station?.first_open_week is some(first) and not (week < first))
 
   @station is some(station) and week >= station.first_open_week
+}
+
+pub fn State.is_anothers_name(self, user_id: Str, name: Str) -> Bool {
+  key = key_of(name)
+  @names.all().to_map().any((id, other) => id != user_id and key_of(other) == key)
 }
 
 pub State is store.Tables

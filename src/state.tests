@@ -107,6 +107,23 @@ test "only a coordinator changes a name, or sets another's" {
   expect verdict("ann", now, named, current => current.names.put("ann", "Bo")) == rule
 }
 
+test "nobody is given a name that someone else has" {
+  rule = "nobody is given a name that someone else has"
+  var named = sample_state()
+  for id in ["ann", "twin"] { named.names.put(id, "Sky Watch") }
+  named.names.put("bo", "Bo")
+  (id, name, expected) = each(
+    ("bo", "sky  WATCH", rule),
+    ("cleo", "Bo", rule),
+    ("new", "Bo", rule),
+    ("twin", "SKY WATCH", rule),
+    ("twin", "Sky Watch", allowed),
+    ("twin", "Sky Two", allowed),
+    ("bo", "BO", allowed),
+  )
+  expect verdict("cleo", now, named, current => current.names.put(id, name)) == expected
+}
+
 const only_coordinators = "only a coordinator changes the station, its sponsors or their promises"
 
 test "only a coordinator changes the station, its sponsors or their promises" {
