@@ -14,6 +14,7 @@
 - A coordinator can't change what a log says, and nobody accepts or returns their own log.
 - A log's history has each handing-in and decision, and is never rewritten.
 - A log that a coordinator has ever accepted or returned is never lost, nor is its history. Its reporter can correct or empty it while it's unaccepted, but can't delete it.
+- An invitation or a change of name is refused if someone else has that name, even someone invited or disabled. Names are compared as sponsors' are.
 - An **admin** is a coordinator who also gives out roles.
 
 ### What counts
@@ -58,3 +59,4 @@
 - Drafts and returned logs don't hold up closing a week, and then never count.
 - A new station can begin up to four weeks back. Its time zone can change only while the open weeks have no logs, and not to one where it's still a week that isn't open. A log's history is shown by the present zone. A closed week's mentions keep their real times, so the last can still hold up the next week's.
 - Coordinators can change their own names, and reporters can't.
+- People who already share a name keep it until one is renamed. An admin who is added at a start is called "Admin", even if another is.

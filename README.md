@@ -48,7 +48,7 @@ A server that refused everything would keep those rules too. So it's also proved
 **Checked on every change, but not proved:**
 - A mention is of a sponsor and on its log's day, and a new one's instant is when the station's clock showed its time.
 - A closed week carried in just the previous one's shortfalls.
-- Only a coordinator changes a name, or sets someone else's.
+- Only a coordinator changes a name, or sets someone else's. Nobody is given a name that another has, apart from an admin who is added at a start.
 - A reporter's day stays within its limits.
 
 **Checked at a closing, and when a changed release starts:** each closed week's screens show the figures that were saved, including how many were made up, lapsed, short and extra. So a release that counts differently won't start if it would alter those, and has to keep the old counting for closed weeks. slow/recount.py tries seven such releases. The verdict on each mention isn't saved, so a change that only swaps which ones count, or rewords a reason, may get past this.
@@ -60,7 +60,7 @@ That no other reply gives anything away is only tested. Three scenes are each pl
 **Only tested:**
 - Whole histories. Random months of logs, decisions, promises, closings and restarts are played through the server, and compared at each step with a plain model. Those have two sponsors and go by UTC.
 - That a week which an earlier release closed, with make-ups paid first, still shows and hands on what it did. The tests start on a data folder that such a release wrote.
-- Six races, each in some 200 orders.
+- Seven races, each in some 200 orders.
 - Clock changes. Tapped and typed times are tried around each of 2027's in every zone, and the gap across Chicago's.
 - Everything on the page, including that a forecast says what it goes by.
 - Accounts, the limits on one log, on names and on promises, and what happens with stale screens, lost replies and crashes.

@@ -54,8 +54,15 @@ export query list(staff: Staff) -> List<Person> {
 // coordinators go by those to tell whose log is whose.
 export mutation rename_self(staff: Staff, edit db: State, name: Edit<UserName>) -> UserName {
   renamed = name.over(db.names.get(staff.id) else panic("every account has a name"))
-  db.names.put(staff.id, renamed)
+  set_name(edit db, staff.id, renamed)
   renamed
+}
+
+// Someone who already shares their name keeps it until it's changed.
+fn set_name(edit db: State, id: Str, name: UserName) {
+  if db.names.get(id) == name { return }
+  if db.is_anothers_name(id, name) { fail calls.invalid("Someone else already has that name.") }
+  db.names.put(id, name)
 }
 
 // Adds a member, and mails them a link. Until they've used it, inviting them again sends a new one.
@@ -73,7 +80,7 @@ Invitation is backend.Change {
     if @role is not :reporter { roles.check_at_least(staff.role, :admin) }
     member = password_reset.invite(edit tx, @email, members.as_staff(staff), database)
     members.set_role(edit tx, member.id, @role.rank(), members.as_staff(staff), database)
-    db.names.put(member.id, @name)
+    set_name(edit db, member.id, @name)
   }
 }
 

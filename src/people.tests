@@ -1,7 +1,7 @@
 import test_tabs { css, open_tab }
-import server/scenarios { TestClient, anonymous, checkpoint }
+import server/scenarios { TestClient, anonymous, checkpoint, kill, start }
 import ./account { mailed_code, signed_in }
-import ./main { play }
+import ./main { Delay, on_earlier_data, play, race }
 import ./people
 import ./reset
 import ./roles { Role }
@@ -96,5 +96,44 @@ test "nobody is given another's name, even if they're only invited, or disabled"
     admin.send(Server.people.withdraw(id_of(admin, "sky")))
     admin.send(Server.people.invite("Sky Watch", "new@example.com", :reporter))
     expect admin.send(Server.people.list()).size == 4
+  })
+}
+
+test "people who already share a name keep it until one is renamed" with scenarios {
+  on_earlier_data(() => {
+    admin = signed_in("admin")
+    admin.send(Server.people.invite("ann", "twin@example.com", :reporter))
+    expect admin.send(Server.people.rename_self(Edit.of("Admin", "Admin"))) == "Admin"
+    expect admin.send(Server.people.list()).map(it => it.name).sorted()
+      == ["Admin", "Admin", "ann", "ann"]
+
+    _ = admin.send(Server.people.rename_self(Edit.of("Admin", "Cleo")))
+    expect admin.send(Server.people.rename_self(Edit.of("Cleo", "Admin"))) fails e
+      and e.message == taken
+  })
+}
+
+test "a second admin can be added at a start, though the first is still called Admin"
+    with scenarios {
+  play(() => {
+    kill()
+    start(["ADMIN_EMAIL=second@example.com"])
+    expect signed_in("second").send(Server.people.list()).map(it => it.name) == ["Admin", "Admin"]
+  })
+}
+
+test "if three calls race for a name, one gets it" (delays: [Delay; 3]) with scenarios {
+  play(() => {
+    (admin, (cleo, _)) = (signed_in("admin"), invited("cleo", :coordinator))
+    racers = [
+      admin.new_call(Server.people.invite("Sky", "sky@example.com", :reporter)),
+      cleo.new_call(Server.people.invite("sky", "other@example.com", :reporter)),
+      cleo.new_call(Server.people.rename_self(Edit.of("cleo", "SKY"))),
+    ]
+
+    simulate(only: [], () => {
+      expect race(racers, delays).count(worked => worked) == 1
+      expect admin.send(Server.people.list()).count(it => it.name.lower_ascii() == "sky") == 1
+    })
   })
 }
