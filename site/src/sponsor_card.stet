@@ -68,7 +68,12 @@ action offer_undo(name: Text, logged: Logged) {
   overlap if running
 
   news = "Logged {name} at {wording.clock(minute_of(logged.entry.reading.time))}."
-  verdict = if logged.ruling.counts { "It should count." } else { "It won't count. {logged.ruling.reason}" }
+  verdict = if logged.ruling.counts {
+    "It should count."
+  } else {
+    "It won't count. {logged.ruling.reason}"
+  }
+
   if await toasts.show_with_button(
     "{news} {verdict} That goes by {wording.forecast_logs}.",
     "Undo",

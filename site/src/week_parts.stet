@@ -17,9 +17,7 @@ pub view BasisSwitch(edit basis: Basis) {
     <button aria-pressed={@basis is :accepted} on.click={@basis = :accepted}>
       "Accepted logs"
     </button>
-    <button aria-pressed={@basis is :logged} on.click={@basis = :logged}>
-      "Forecast"
-    </button>
+    <button aria-pressed={@basis is :logged} on.click={@basis = :logged}>"Forecast"</button>
   </div>
 }
 
@@ -30,7 +28,9 @@ pub fn is_forecast(period: Period, basis: Basis) -> Bool {
 
 pub view ForecastNotice(period: Period, basis: Basis) {
   if is_forecast(period, basis) {
-    <p class="alert forecast">"This is a forecast. It goes by {wording.forecast_logs}. {wording.left_out_logs}"</p>
+    <p class="alert forecast">
+      "This is a forecast. It goes by {wording.forecast_logs}. {wording.left_out_logs}"
+    </p>
   }
 }
 
