@@ -2,7 +2,7 @@
 
 ## Open questions about the spec
 
-1. **Should a log's history keep the names that people had then?** It shows their present ones, even in a closed week. Two people can have the same name, so a coordinator who takes another's makes their decisions look like that person's. A reporter's name can't be corrected once they've joined.
+There are none.
 
 ## Rules that must always hold
 
@@ -58,5 +58,5 @@
 - A week that was closed while make-ups were paid first goes on showing that, in its figures and its lamps, and hands on the shortfall that it did.
 - Drafts and returned logs don't hold up closing a week, and then never count.
 - A new station can begin up to four weeks back. Its time zone can change only while the open weeks have no logs, and not to one where it's still a week that isn't open. A log's history is shown by the present zone. A closed week's mentions keep their real times, so the last can still hold up the next week's.
-- Coordinators can change their own names, and reporters can't.
+- A coordinator can change their own name, and correct a reporter's from People. Reporters can't change any. Histories and statements show present names, even in closed weeks.
 - People who already share a name keep it until one is renamed. An admin who is added at a start is called "Admin", even if another is.

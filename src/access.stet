@@ -16,6 +16,11 @@ pub fn check_may_start_logs(user: User) {
   if is_coordinator(user) { fail calls.forbidden("Only reporters keep logs.") }
 }
 
+// A coordinator's name is only for them to change.
+pub fn may_correct_name(user: User, their_rank: Int) -> Bool {
+  is_coordinator(user) and their_rank < Role.coordinator.rank()
+}
+
 // ## Seeing logs
 
 // A log, with what's kept outside it.
@@ -179,9 +184,9 @@ table refusal(action: Action, is_own: Bool, status: Status) -> Str? {
   :change or :delete | false | _         => "Only its reporter can change a log. Return it to them instead."
   :change or :delete | true  | :accepted => "This log has been accepted, so it can't be changed."
   :change or :delete | true  | _         => none
-  _       | true  | _         => "Another coordinator has to decide on your own log."
-  _       | false | :draft    => "This log isn't handed in. Its reporter is still working on it."
-  _       | false | :returned => "This log has already been returned."
-  :accept | false | :accepted => "This log has already been accepted."
-  _       | false | _         => none
+  _                  | true  | _         => "Another coordinator has to decide on your own log."
+  _                  | false | :draft    => "This log isn't handed in. Its reporter is still working on it."
+  _                  | false | :returned => "This log has already been returned."
+  :accept            | false | :accepted => "This log has already been accepted."
+  _                  | false | _         => none
 }

@@ -143,7 +143,7 @@ fn hand_in_with_note(reporter: TestClient, sponsor_id: Str, note: Str) -> Reply 
 // List what a lower role may use after `except`, so that a route that's added later is refused too.
 const only_for_admins = """
   /_calls/people/* except /_calls/people/list /_calls/people/invite /_calls/people/withdraw
-  /_calls/people/set_disabled /_calls/people/rename_self
+  /_calls/people/set_disabled /_calls/people/rename_self /_calls/people/rename_reporter
   """
 
 // This is called for each of two users, on one server. If the test can't make an export work, it

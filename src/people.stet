@@ -5,9 +5,10 @@
 // Nothing here sets a password or an address, since whoever can do that can sign in as anyone, and
 // read what's private to them. People choose their own passwords, by a link that's mailed to them.
 import calls { Edit }
-import server/backend { After, Staff, Tx }
+import server/backend { After, Staff, Tx, User }
 import server/members
 import server/password_reset
+import ./access
 import ./account
 import ./account { UserName }
 import ./account_mail
@@ -35,6 +36,7 @@ pub data Person {
   is_invited: Bool,
   is_disabled: Bool,
   may_change: Bool,
+  may_rename: Bool,
 }
 
 export query list(staff: Staff) -> List<Person> {
@@ -47,14 +49,34 @@ export query list(staff: Staff) -> List<Person> {
     is_disabled: member.disabled,
     may_change: member.role < staff.role
       or (member.role == staff.role and staff.role >= Role.admin.rank() and member.id != staff.id),
+    may_rename: access.may_correct_name(User.of_staff(staff), member.role),
   })
 }
 
-// The first admin begins as "Admin". Reporters keep the names that they were invited under, since
-// coordinators go by those to tell whose log is whose.
+// The first admin begins as "Admin". Reporters can't change their names, since coordinators go by
+// those to tell whose log is whose.
 export mutation rename_self(staff: Staff, edit db: State, name: Edit<UserName>) -> UserName {
   renamed = name.over(db.names.get(staff.id) else panic("every account has a name"))
   set_name(edit db, staff.id, renamed)
+  renamed
+}
+
+export mutation rename_reporter(
+  staff: Staff,
+  edit db: State,
+  edit tx: Tx,
+  id: Text,
+  name: Edit<UserName>,
+) -> UserName {
+  member = tx.members.get(id) else fail calls.not_found("There's no such person.")
+  if not access.may_correct_name(User.of_staff(staff), member.role) {
+    fail calls.forbidden(
+      "Only a reporter's name can be corrected. A coordinator changes their own."
+    )
+  }
+
+  renamed = name.over(db.names.get(id) else panic("every account has a name"))
+  set_name(edit db, id, renamed)
   renamed
 }
 

@@ -1,10 +1,13 @@
 import test_tabs { css, open_tab }
 import server/scenarios { TestClient, anonymous, checkpoint, kill, start }
 import ./account { mailed_code, signed_in }
+import ./closing { close_week, feb_15 }
+import ./logs { accepted, add_tires, detail }
 import ./main { Delay, on_earlier_data, play, race }
 import ./people
 import ./reset
 import ./roles { Role }
+import ./station { at_station }
 
 // Returns someone whom the admin has invited, and their account's id.
 pub fn invited(name: Str, role: Role = :reporter) -> (TestClient, Text) {
@@ -99,6 +102,62 @@ test "nobody is given another's name, even if they're only invited, or disabled"
   })
 }
 
+test "a coordinator corrects a reporter's name, and a closed week shows the new one"
+    with scenarios, test_tabs {
+  at_station(() => {
+    ((cleo, _), (sky, sky_id), (_, bo_id)) =
+      (invited("cleo", :coordinator), invited("sky"), invited("bo"))
+    _ = cleo.send(Server.people.rename_reporter(sky_id, Edit.of("sky", "Sky Wach")))
+    tires = add_tires()
+    log_id = accepted(sky, "02-15", tires, ["07:00"])
+    close_week(cleo, feb_15)
+
+    tab = cleo.open_tab("/people")
+    tab.click("Change sky@example.com")
+    tab.click("Correct their name…")
+    expect tab.value("Right name") == "Sky Wach"
+    tab.type("Right name", "BO")
+    tab.click("Save")
+    expect tab.has_text(css("dialog[open]"), taken)
+    tab.type("Right name", "Sky Watch")
+    tab.click("Save")
+    expect not tab.is_visible("Save") and tab.has_text(css(".people .list"), "Sky Watch")
+    tab.visit("/weeks/2027-02-15/{tires}")
+    expect tab.texts(css(".aired tbody td:nth-child(2)")) == ["Sky Watch"]
+    expect detail(sky, log_id).history[0].by == "Sky Watch"
+
+    expect cleo.send(Server.people.rename_reporter(bo_id, Edit.of("bo", "sky  WATCH"))) fails e
+      and e.message == taken
+    expect cleo.send(Server.people.rename_reporter(sky_id, Edit.of("Sky Watch", "SKY WATCH")))
+      == "SKY WATCH"
+    expect cleo.send(Server.people.rename_reporter(sky_id, Edit.of("Sky Wach", "Skye"))) fails e
+      and e.code == "changed_elsewhere"
+  })
+}
+
+test "only a reporter's name is corrected, and only by a coordinator" with scenarios, test_tabs {
+  play(() => {
+    (admin, (cleo, cleo_id), (ann, ann_id), (bo, _)) =
+      (signed_in("admin"), invited("cleo", :coordinator), invited("ann"), invited("bo"))
+    for who in [ann, bo] {
+      expect who.send(Server.people.rename_reporter(ann_id, Edit.of("ann", "Amy"))) fails e
+        and e.kind is :forbidden
+    }
+
+    expect admin.send(Server.people.rename_reporter(cleo_id, Edit.of("cleo", "Amy"))) fails e
+      and e.kind is :forbidden
+    expect cleo.send(
+      Server.people.rename_reporter(id_of(cleo, "admin"), Edit.of("Admin", "Amy"))
+    ) fails e and e.kind is :forbidden
+    expect cleo.send(Server.people.rename_reporter("nobody", Edit.of("ann", "Amy"))) fails e
+      and e.kind is :not_found
+
+    tab = admin.open_tab("/people")
+    tab.click("Change cleo@example.com")
+    expect tab.is_visible("Disable") and not tab.is_visible("Correct their name…")
+  })
+}
+
 test "people who already share a name keep it until one is renamed" with scenarios {
   on_earlier_data(() => {
     admin = signed_in("admin")
@@ -107,6 +166,7 @@ test "people who already share a name keep it until one is renamed" with scenari
     expect admin.send(Server.people.list()).map(it => it.name).sorted()
       == ["Admin", "Admin", "ann", "ann"]
 
+    _ = admin.send(Server.people.rename_reporter(id_of(admin, "twin"), Edit.of("ann", "Ann B")))
     _ = admin.send(Server.people.rename_self(Edit.of("Admin", "Cleo")))
     expect admin.send(Server.people.rename_self(Edit.of("Cleo", "Admin"))) fails e
       and e.message == taken

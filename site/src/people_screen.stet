@@ -1,9 +1,11 @@
 // The list of accounts. For a reporter the query is refused, and they get the error page.
 import avatar { Avatar }
+import editing { Draft }
 import icons { Icon }
+import widgets/dialog
 import widgets/menus
 import widgets/toasts
-import ../../src/account
+import ../../src/account { UserName }
 import ../../src/people { Person }
 import ../../src/roles { Role }
 import ./layout { Field, Shell }
@@ -54,6 +56,8 @@ view InviteForm(is_admin: Bool) {
 }
 
 view PersonRow(person: Person, is_admin: Bool) {
+  var is_renaming = false
+
   <li tabindex="-1">
     <Avatar name={person.name}/>
     <div>{person.name}<small>{person.email}</small></div>
@@ -63,13 +67,44 @@ view PersonRow(person: Person, is_admin: Bool) {
       <span class="badge warning">"Invited"</span>
     }
     <span class="badge" class.primary={person.role is not :reporter}>{person.role.name}</span>
-    if person.may_change { <PersonMenu person={person} is_admin={is_admin}/> }
+    if person.may_change {
+      <PersonMenu person={person} is_admin={is_admin} on.rename={@is_renaming = true}/>
+    }
+    if @is_renaming {
+      <NameDialog person={person} on.close={@is_renaming = false}/>
+    }
   </li>
 }
 
-view PersonMenu(person: Person, is_admin: Bool) {
+view NameDialog(person: Person, on.close) {
+  var draft = Draft<UserName>.of(person.name)
+
+  <dialog.Dialog aria-label="Correct a name" on.close={on.close()}>
+    <form
+      edits={edit @draft}
+      key={person.id}
+      on.submit={
+        await Server.people.rename_reporter(person.id, form)
+        on.close()
+      }
+    >
+      <h2>"Correct a name"</h2>
+      <p class="muted">"Every log and statement will show the new name, even in closed weeks."</p>
+      <Field label="Right name" value={edit @draft} required autocomplete="off"/>
+      <footer>
+        <button class="primary">"Save"</button>
+        <button type="button" on.click={on.close()}>"Cancel"</button>
+      </footer>
+    </form>
+  </dialog.Dialog>
+}
+
+view PersonMenu(person: Person, is_admin: Bool, on.rename) {
   <menus.Menu class="ghost icon" aria-label="Change {person.email}">
     view label() { <Icon name={icons.ellipsis}/> }
+    if person.may_rename {
+      <menus.MenuItem on.click={on.rename()}>"Correct their name…"</menus.MenuItem>
+    }
     for role in Role.all.filter(it => is_admin and it != person.role) key role {
       <menus.MenuItem on.click={await Server.people.set_role(person.id, role)}>
         "Make {role.name}"
