@@ -2,8 +2,9 @@ import test_tabs { css, open_tab }
 import server/scenarios { TestClient, anonymous, checkpoint, kill, start }
 import ./account { mailed_code, signed_in }
 import ./closing { close_week, feb_15 }
+import ./earlier_data { on_earlier_data }
 import ./logs { accepted, add_tires, detail }
-import ./main { Delay, on_earlier_data, play, race }
+import ./main { Delay, play, race }
 import ./people
 import ./reset
 import ./roles { Role }

@@ -3,8 +3,8 @@ import server/scenarios { TestClient, kill, start, wait }
 import ../share/terms { drive_time }
 import ./account { joined, signed_in }
 import ./closing { close_week, feb_15 }
+import ./earlier_data { on_earlier_data }
 import ./logs { accepted, add_tires, day, drafted, handed_in, seen }
-import ./main { on_earlier_data }
 import ./review
 import ./sponsors { add_sponsor }
 import ./station { at_station }
