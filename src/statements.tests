@@ -127,7 +127,7 @@ test "a returned log is judged on its own screen alone, until it's handed in aga
       (bo.open_tab("/"), ann.open_tab("/logs/{anns}"), bo.open_tab("/logs/{bos}"))
     expect figures_on(list) == ["1 left of 2"] and figures_on(bos_tab) == ["Should count"]
     expect figures_on(anns_tab) == ["Should count", "Should count"]
-    expect anns_tab.has_text(css(".forecast"), "The list leaves these mentions out until it is.")
+    expect anns_tab.has_text(css(".forecast"), "The list leaves these mentions out until they're")
     expect not bos_tab.has_text(css(".forecast"), "leaves these")
 
     statement = admin.open_tab("/weeks/2027-03-01/{tires}?basis=logged")
