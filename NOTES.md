@@ -9,8 +9,9 @@ There are none.
 ### Who may see and do what
 - Nobody gets in without an invitation. A visitor sees only the sign-in form.
 - A **reporter** sees the week's list and their own logs. They never see another reporter's log, name or notes. Of others' mentions they learn only how many counted, and the times that they have to keep clear of.
+- A reporter learns nothing about any price or invoice.
 - A reporter can change only their own logs, and only until those are accepted.
-- A **coordinator** sees every log, accepts or returns the ones that are handed in, keeps the sponsors and their promises, closes weeks, and invites reporters.
+- A **coordinator** sees every log, accepts or returns the ones that are handed in, keeps the sponsors with their promises and prices, closes weeks, issues and voids invoices, and invites reporters.
 - A coordinator can't change what a log says, and nobody accepts or returns their own log.
 - A log's history has each handing-in and decision, and is never rewritten.
 - A log that a coordinator has ever accepted or returned is never lost, nor is its history. Its reporter can correct or empty it while it's unaccepted, but can't delete it.
@@ -36,6 +37,16 @@ There are none.
 - A closed week shows the same results that it hands on to the next, and they're those of its promises and accepted logs.
 - Nothing about a closed week changes: not its logs, its promises or its figures, whenever it was closed.
 
+### Invoices
+- Only closed weeks are billed, by the figures that they were closed with.
+- A mention that went to its week's own number is charged at that week's price. A make-up is charged in the week that it was read, at the price of the week that fell short, and is free if that week has none. Nothing else is charged.
+- An invoice *stands* until it's voided. Across standing invoices, no mention is charged twice, and none is charged unless it was both owed and counted.
+- A price is added, changed or removed only if it starts after every week on its sponsor's standing invoices.
+- What's issued is exactly what was previewed. If any invoice in a step would differ, none is issued.
+- An issued invoice never changes or disappears, apart from being voided. Numbers run from 1 across the station, and none is skipped or used twice.
+- Only a sponsor's latest standing invoice can be voided, and only with a reason.
+- An invoice has no reporter's name or note.
+
 ## Other rules that a user would notice
 
 - Days and times are the station's own, in whole minutes, and a week runs from Monday to Sunday.
@@ -60,3 +71,10 @@ There are none.
 - A new station can begin up to four weeks back. Its time zone can change only while the open weeks have no logs, and not to one where it's still a week that isn't open. A log's history is shown by the present zone. A closed week's mentions keep their real times, so the last can still hold up the next week's.
 - A coordinator can change their own name, and correct a reporter's from People. Reporters can't change any. Histories and statements show present names, even in closed weeks.
 - People who already share a name keep it until one is renamed. An admin who is added at a start is called "Admin", even if another is.
+- A price is per mention, from $0.00 to $99,999.99 in whole cents, and stands from its week until the sponsor's next price. It can start in any week from the station's first to a year ahead, even a closed one. Weeks before a sponsor's first price aren't billed.
+- Invoices begins on the latest closed week that has a month's last Sunday, or else on the latest closed week. It names each sponsor who was owed mentions in the chosen week, even just make-ups, and has no price for it.
+- An invoice covers all of a sponsor's priced weeks, through the chosen one, that are on no standing invoice. If they come to $0.00 there's none, and they wait for the next. Those that are issued together are numbered in order of sponsor's name.
+- A preview has all of an invoice but its number, its date and its mentions' times. So renaming the sponsor or the station makes it differ too.
+- An invoice keeps the station's date and both names from when it was issued. It has a line for each week in which anything was owed, its total, what its last week carried forward, and the day and time of every mention that counted, extras included.
+- Invoices are listed newest first, under the names that they were issued with. Choosing a sponsor there goes by their present name, and finds all of theirs. A week's statement links to the standing invoice that covers it.
+- A void invoice is marked so on screen, in print and in its download, and its weeks can be priced and billed again. Who voided it, when and why are only on the screen, by their present name and the present time zone. A reason has up to 500 characters, as a returned log's does.
