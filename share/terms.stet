@@ -15,7 +15,7 @@ pub data Span { from: TimeOfDay, until: TimeOfDay }
 
 pub const max_spans = 4
 
-// How long before it starts a promise can be entered.
+// How long before it starts a promise or a price can be entered.
 pub const max_weeks_ahead = 52
 
 pub type Days = List<Weekday> where 1 <= it.size <= 7, "Choose at least one day."

@@ -18,6 +18,12 @@ pub fn short_day(day: Date) -> Text { "{calendar.weekday_of(day).short}, {month_
 // As in "Monday, Mar 1".
 pub fn long_day(day: Date) -> Text { "{calendar.weekday_of(day).long}, {month_and_day(day)}" }
 
+// As in "Mar 1, 2027".
+pub fn full_day(day: Date) -> Text { "{month_and_day(day)}, {day.year}" }
+
+// A week's Monday, in the same way.
+pub fn first_day(week: Week) -> Text { full_day(calendar.monday_of(week)) }
+
 // As in "Mar 1 – Mar 7, 2027".
 pub fn week_dates(week: Week) -> Text {
   (monday, sunday) = (calendar.monday_of(week), calendar.day_in(week, :sunday))

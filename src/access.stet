@@ -1,13 +1,13 @@
 // Who may see and do what. An export that takes `Staff` is for coordinators, and every export gets
-// its logs from here.
+// its logs and prices from here.
 import calls
-import server/backend { User }
+import server/backend { Staff, User }
 import server/private_rows { Private }
 import ../share/calendar { Week, week_of }
 import ../share/counting { Airing }
 import ../share/log_status { Status }
 import ./roles { Role }
-import ./state { Log, Mention, State }
+import ./state { Log, Mention, Price, State }
 import ./station
 
 pub fn is_coordinator(user: User) -> Bool { user.role >= Role.coordinator.rank() }
@@ -19,6 +19,13 @@ pub fn check_may_start_logs(user: User) {
 // A coordinator's name is only for them to change.
 pub fn may_correct_name(user: User, their_rank: Int) -> Bool {
   is_coordinator(user) and their_rank < Role.coordinator.rank()
+}
+
+// ## Seeing prices
+// Only the server can make a `Staff`, and only for a coordinator's call.
+
+pub fn price(_: Staff, stored: Private<Price>) -> Price {
+  stored.read(private_rows.read_as(stored.owner)) else panic("that's its owner")
 }
 
 // ## Seeing logs

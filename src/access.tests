@@ -160,6 +160,7 @@ fn set_up_users(name: Str) -> Customer {
     staff_only: [
       "/_calls/people/*",
       "/_calls/closing/*",
+      "/_calls/prices/*",
       "/_calls/review/*",
       "/_calls/sponsors/*",
       "/_calls/weeks/*",

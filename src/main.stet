@@ -18,8 +18,14 @@ import ./privacy  // for its proof
 import ./routes
 import ./state { database }
 
-// Only these can look inside a saved log. This doesn't cover a copy that one of them has returned.
-claim never uses private_rows.read_as except [access.read_log, access.airings, state.State.rules]
+// Only these can look inside a saved log or price. This doesn't cover a copy that one of them has
+// returned.
+claim never uses private_rows.read_as except [
+  access.read_log,
+  access.airings,
+  access.price,
+  state.State.rules,
+]
 
 fn main() {
   system.private_file_modes()  // so that this machine's other users can't read what it saves

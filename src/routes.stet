@@ -12,6 +12,7 @@ import ./log_views
 import ./logs
 import ./on_air
 import ./people
+import ./prices
 import ./reset
 import ./review
 import ./sponsors
@@ -34,6 +35,7 @@ pub fn add(edit router: backend.Router) {
   logs.add_routes(edit router)
   on_air.add_routes(edit router)
   people.add_routes(edit router)
+  prices.add_routes(edit router)
   reset.add_routes(edit router)
   review.add_routes(edit router)
   sponsors.add_routes(edit router)

@@ -11,6 +11,7 @@ import server/saved_state
 import server/store
 import ../share/calendar { AirTime, instant_of, Week, week_of }
 import ../share/log_status { Status }
+import ../share/money { Rate }
 import ../share/tally { Count, Tally }
 import ../share/terms { Terms }
 import ./names { key_of }
@@ -30,6 +31,8 @@ pub type Script = Text where it.char_count() <= 1_000, "Keep the message to 1,00
 pub data Sponsor { name: Name, script: Script }
 
 pub data Promise { terms: Terms }
+
+pub data Price { rate: Rate }
 
 pub type Note = Text where it.char_count() <= 500, "Keep the note to 500 characters."
 
@@ -122,6 +125,9 @@ pub type State {
   // By id. Each is owned by its reporter, and access.stet says who else may look inside.
   pub logs: store.Table<Text, Private<Log>, store.InMemory, LogIndexes> = store.Table(),
   pub closed_weeks: store.Table<Week, ClosedWeek> = store.Table(),
+
+  // By sponsor and the week that it starts in. Each is owned by its sponsor, who has no account.
+  pub prices: store.Table<(Text, Week), Private<Price>> = store.Table(),
 }
 
 // The ids of all that week's logs and no others, once each.

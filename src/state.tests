@@ -476,3 +476,12 @@ test "a week that was closed before its figures were saved keeps them" {
   expect [made_up, lapsed, shortfall, extra] == expected
   expect [tally.made_up(), tally.lapsed(), tally.shortfall(), tally.extra()] == expected
 }
+
+// ## Prices
+
+fn price(rate: Rate) -> Private<Price> { Private("tires", Price { rate }) }
+
+test "only a coordinator changes a price" {
+  (who, expected) = each(("cleo", allowed), ("ann", "only a coordinator changes a price"))
+  expect verdict(who, current => current.prices.put(("tires", this_week), price(25))) == expected
+}

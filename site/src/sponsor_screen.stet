@@ -1,4 +1,4 @@
-// One sponsor: their message, and their promises from week to week.
+// One sponsor: their message, and their promises and prices from week to week.
 import calls
 import editing { Draft }
 import icons { Icon }
@@ -6,13 +6,16 @@ import widgets/dialog
 import widgets/toasts
 import ../../share/calendar { monday_of }
 import ../../share/wording
+import ../../src/prices
 import ../../src/sponsors { Account, Promise }
 import ../../src/station { Today }
 import ./layout { BackLink, Field, Shell }
+import ./price_list { Prices }
 import ./terms_fields { conditions, StartingWeek, TermsFields }
 
 view SponsorScreen(id: Text) at "/sponsors/{id}" in Shell {
   live account = await Server.sponsors.one(id)
+  live price_list = await Server.prices.list(id)
   live today = await Server.station.today()
   live current = @account.promises.last_where(promise => promise.week <= @today.this_week)
   var is_planning = false
@@ -42,6 +45,7 @@ view SponsorScreen(id: Text) at "/sponsors/{id}" in Shell {
       }
     </ul>
   </section>
+  <Prices sponsor_id={id} list={@price_list} today={@today}/>
   <section><h2>"Name and message"</h2><DetailsForm account={@account}/></section>
   if @is_planning {
     <PlanDialog account={@account} today={@today} on.close={@is_planning = false}/>
@@ -136,7 +140,7 @@ view PlanDialog(account: Account, today: Today, on.close) {
       }
     >
       <h2>"Plan a change"</h2>
-      <StartingWeek today={today} week={edit @draft.week}/>
+      <StartingWeek earliest={today.first_open_week} today={today} week={edit @draft.week}/>
       <TermsFields terms={edit @draft.terms}/>
       <footer>
         <button class="primary">"Save the promise"</button>

@@ -102,7 +102,7 @@ view NewSponsorScreen() at "/sponsors/new" in Shell {
     <label>
       "Message to read" <textarea value={edit @draft.details.script} rows="3"></textarea>
     </label>
-    <StartingWeek today={@today} week={edit @draft.promise.week}/>
+    <StartingWeek earliest={@today.first_open_week} today={@today} week={edit @draft.promise.week}/>
     <TermsFields terms={edit @draft.promise.terms}/>
     <footer>
       <button class="primary">"Add the sponsor"</button>

@@ -22,11 +22,11 @@ pub fn conditions(terms: Terms) -> Text {
   "{wording.days(terms)} · {wording.hours(terms)} · {wording.gap(terms.gap)} apart"
 }
 
-pub view StartingWeek(today: Today, edit week: Draft<Week>) {
+pub view StartingWeek(earliest: Week, today: Today, edit week: Draft<Week>) {
   <label>
     "Starting in"
     <select value={edit @week}>
-      for choice in today.first_open_week..=today.this_week + max_weeks_ahead {
+      for choice in earliest..=today.this_week + max_weeks_ahead {
         <option value={choice}>
           {wording.week_dates(choice)}
           if choice == today.this_week { " (this week)" }
