@@ -30,6 +30,14 @@ pub fn week_dates(week: Week) -> Text {
   "{month_and_day(monday)} – {month_and_day(sunday)}, {sunday.year}"
 }
 
+// As in "Feb 1 – Feb 28, 2027". A run of weeks may be over a year long, so this gives both years
+// if they differ.
+pub fn weeks_dates(from: Week, through: Week) -> Text {
+  (monday, sunday) = (calendar.monday_of(from), calendar.day_in(through, :sunday))
+  start = if monday.year == sunday.year { month_and_day(monday) } else { full_day(monday) }
+  "{start} – {full_day(sunday)}"
+}
+
 // As in "7:05 am". The end of the day is written as the midnight that it is.
 pub fn clock(minute: Int) -> Text {
   hour = minute / 60 % 24

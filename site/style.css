@@ -143,6 +143,14 @@ h1 .badge { font-size: 0.85rem; letter-spacing: 0; vertical-align: middle }
 .closing { justify-content: space-between }
 .closing p { flex: 1 1 20rem; margin: 0 }
 
+/* Invoices. */
+dialog.preview { width: 54rem }
+.issuing strong { margin-inline-end: auto }
+.bill-totals { display: grid; gap: 0.25rem; width: min(20rem, 100%); margin-inline-start: auto; break-inside: avoid }
+.bill-totals > div { display: flex; justify-content: space-between; gap: 1rem }
+.bill-totals :is(dt, dd) { margin: 0; font-variant-numeric: tabular-nums }
+.bill-totals > :first-child > * { color: var(--foreground); font-size: 1.25rem; font-weight: 700 }
+
 @media print {
   .screen-only, .back a, .me, .to-do, .sponsor-card > button { display: none }
   .shell > header.dark { background: none }

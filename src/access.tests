@@ -161,6 +161,7 @@ fn set_up_users(name: Str) -> Customer {
       "/_calls/people/*",
       "/_calls/closing/*",
       "/_calls/prices/*",
+      "/_calls/billing/*",
       "/_calls/review/*",
       "/_calls/sponsors/*",
       "/_calls/weeks/*",

@@ -65,6 +65,11 @@ pub fn prices_of(staff: Staff, db: State, id: Str) -> List<Price> {
     .map((((_, week), row)) => Price { week, rate: access.price(staff, row).rate })
 }
 
+// The price that stands in a week, if one has begun by then.
+pub fn rate_in(prices: [Price], week: Week) -> Rate? {
+  prices.last_where(price => price.week <= week)?.rate
+}
+
 fn saved_rate(staff: Staff, db: State, id: Str, week: Week) -> Rate {
   row = db.prices.get((id, week)) else fail calls.not_found("That price has been removed.")
   access.price(staff, row).rate

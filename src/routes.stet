@@ -6,6 +6,7 @@ import ./account_mail
 import ./statements
 import ./station
 import ./weeks
+import ./billing
 import ./closing
 import ./log_lists
 import ./log_views
@@ -29,6 +30,7 @@ pub fn config() -> http.Config {
 pub fn add(edit router: backend.Router) {
   account.add_routes(edit router)
   station.add_routes(edit router)
+  billing.add_routes(edit router)
   closing.add_routes(edit router)
   log_lists.add_routes(edit router)
   log_views.add_routes(edit router)

@@ -65,6 +65,7 @@ pub view Shell(children: view()) in Layout {
         if @me.is_coordinator and @settings is not none {
           <NavLink section="weeks"><Icon name={icons.calendar_check}/>"Weeks"</NavLink>
           <NavLink section="sponsors"><Icon name={icons.handshake}/>"Sponsors"</NavLink>
+          <NavLink section="invoices"><Icon name={icons.receipt}/>"Invoices"</NavLink>
         }
         if @me.is_coordinator {
           <NavLink section="people"><Icon name={icons.users}/>"People"</NavLink>

@@ -1,0 +1,122 @@
+// The invoices that are due.
+import fields
+import router
+import time { Date }
+import extra/data_table
+import widgets/dialog
+import ../../share/calendar { monday_of }
+import ../../share/money { dollars, Usd }
+import ../../share/wording
+import ../../src/billing { Due, Preview }
+import ../../src/charges { Bill }
+import ./bill_parts { Charges }
+import ./layout { Shell }
+
+view InvoicesScreen(through: Date? = none) at "/invoices" in Shell {
+  live due = await Server.billing.due(through)
+
+  <title>"Invoices"</title>
+  <header>
+    <h1>"Invoices"</h1>
+    if @due is some(due) { <WeekChoice due={due}/> }
+  </header>
+  <section>
+    <h2>"To issue"</h2>
+    if @due is some(due) {
+      <Unpriced due={due}/>
+      <Previews due={due} key={through}/>
+    } else {
+      <p class="empty">"There's nothing to bill until a week has been closed."</p>
+    }
+  </section>
+}
+
+view WeekChoice(due: Due) {
+  <label>
+    "Bill through"
+    <select value={due.through} on.change={router.replace("/invoices?through={monday_of(value)}")}>
+      for week in reverse due.first_week..=due.last_closed {
+        <option value={week}>{wording.week_dates(week)}</option>
+      }
+    </select>
+  </label>
+}
+
+view Unpriced(due: Due) {
+  if not due.unpriced.is_empty() {
+    <p class="alert warning unpriced">
+      "Owed mentions in this week, but with no price for it: "
+      for i, sponsor in due.unpriced {
+        if i > 0 { ", " }
+        <a href="/sponsors/{sponsor.sponsor_id}">{sponsor.name}</a>
+      }
+    </p>
+  }
+}
+
+data PreviewRow { id: Text, sponsor: Text, weeks: Text, carried_forward: Int, total: Usd }
+
+PreviewRow is fields.Fields
+
+// The rows stay in the order that they'd be numbered in.
+const preview_columns = [
+  data_table.column("sponsor", "Sponsor", sortable: false),
+  data_table.column("weeks", "Weeks", sortable: false),
+  data_table.column("carried_forward", "Carried forward", sortable: false),
+  data_table.column("total", "Total", sortable: false, cell_class: "card-top"),
+]
+
+view Previews(due: Due) {
+  var opened: Text? = none
+  live rows = due.previews.map(it => PreviewRow {
+    id: it.sponsor_id,
+    sponsor: it.bill.sponsor,
+    weeks: wording.weeks_dates(it.bill.from, it.bill.through),
+    carried_forward: it.bill.carried_forward,
+    total: it.bill.total,
+  })
+
+  live table = data_table.table(@rows, row => row.id, preview_columns, data_table.Query {
+    page_size: max(1, due.previews.size),
+  })
+
+  <data_table.Table
+    table={@table}
+    label="Previews"
+    class="previews"
+    empty="There's nothing to bill through this week."
+  >
+    view cell(row, field) {
+      match field {
+        "sponsor" => <button class="link" on.click={@opened = row.id}>{row.sponsor}</button>
+        "total" => "{dollars(row.total)}"
+        else => "{@table.cell_text(row, field)}"
+      }
+    }
+  </data_table.Table>
+  if not due.previews.is_empty() {
+    <div class="row issuing"><strong>{sum_of(due.previews)}</strong></div>
+  }
+  if due.previews.first_where(it => it.sponsor_id == @opened) is some(preview) {
+    <PreviewDialog bill={preview.bill} on.close={@opened = none}/>
+  }
+}
+
+// As in "2 invoices for $1,364.88".
+fn sum_of(previews: [Preview]) -> Text {
+  total = previews.sum(preview => preview.bill.total)
+  "{previews.size.with_noun("invoice", "invoices")} for {dollars(total)}"
+}
+
+view PreviewDialog(bill: Bill, on.close) {
+  <dialog.Dialog aria-label="Preview" class="preview" on.close={on.close()}>
+    <div class="stack">
+      <hgroup>
+        <h2>"Preview for {bill.sponsor}"</h2>
+        <p>"From {bill.station}, for {wording.weeks_dates(bill.from, bill.through)}"</p>
+      </hgroup>
+      <Charges bill={bill}/>
+      <div class="row"><button type="button" on.click={on.close()}>"Close"</button></div>
+    </div>
+  </dialog.Dialog>
+}

@@ -1,0 +1,192 @@
+import test_tabs { BrowserTab, css }
+import server/scenarios { move_clock, TestClient }
+import ../share/calendar { monday_of }
+import ../share/terms { drive_time }
+import ./account { joined, signed_in }
+import ./closing { close_week, feb_15, feb_22 }
+import ./earlier_data { on_earlier_data }
+import ./logs { accepted, day, returned }
+import ./main { play }
+import ./prices { add_price }
+import ./sponsors { add_sponsor, Promise }
+import ./station { march_1, Settings }
+
+pub const feb_1: Week = march_1 - 4
+pub const feb_8: Week = march_1 - 3
+
+const mondays: List<Text> = ["02-01", "02-08", "02-15", "02-22"]
+
+// Monday's times, each far enough from the last.
+const clear_times: [Str] = [
+  "06:00", "06:30", "07:00", "07:30", "08:00", "08:30", "09:00", "09:30", "15:00", "15:30", "16:00",
+  "16:30", "17:00", "17:30",
+]
+
+// The station begins on Feb 1. Tires are promised 10 a week, and 7, 12, 8 and 14 count. Ann also
+// reads one too soon, and has a log returned. No week is closed yet. The scene is given Tires' id.
+pub fn in_february(scene: fn(TestClient, Str)) {
+  play(() => {
+    (admin, ann) = (signed_in("admin"), joined("ann"))
+    admin.send(Server.station.set_up(Settings { name: "KTRF", zone: "UTC" }, 4))
+    tires = add_sponsor(admin, "Tires", drive_time(10), week: feb_1)
+    for i, count in [7, 12, 8, 14] { _ = accepted(ann, mondays[i], tires, clear_times[..count]) }
+    _ = accepted(ann, "02-01", tires, ["06:10"])
+    _ = returned(ann, "02-02", tires, ["07:15"])
+    scene(admin, tires)
+  })
+}
+
+pub fn close_february(admin: TestClient) {
+  for week in feb_1..=feb_22 { close_week(admin, week) }
+}
+
+pub fn price_tires(admin: TestClient, tires: Str) {
+  add_price(admin, tires, feb_1, 25)
+  add_price(admin, tires, feb_8, 30)
+}
+
+// Where most of the ticket's cases start: February is closed, and Tires have their two prices.
+pub fn after_february(scene: fn(TestClient, Str)) {
+  in_february((admin, tires) => {
+    close_february(admin)
+    price_tires(admin, tires)
+    scene(admin, tires)
+  })
+}
+
+// The same, with Bagels, Cars and Deli, and Mar 1 closed too. The scene is given Bagels' id.
+pub fn with_four_sponsors(scene: fn(TestClient, Str)) {
+  in_february((admin, tires) => {
+    [deli, _, bagels] = ["Deli", "Cars", "Bagels"].map(
+      it => add_sponsor(admin, it, drive_time(3), week: feb_1)
+    ) else never
+    ann = signed_in("ann")
+    for monday in mondays { _ = accepted(ann, monday, bagels, clear_times[..3]) }
+    close_february(admin)
+    price_tires(admin, tires)
+    add_price(admin, bagels, feb_1, 19.99)
+    add_price(admin, deli, feb_1, 10)
+    move_clock(7 * 24h)
+    close_week(admin, march_1)
+    scene(admin, bagels)
+  })
+}
+
+pub fn previews(coordinator: TestClient, through: Week) -> List<Preview> {
+  coordinator.send(Server.billing.due(monday_of(through)))?.previews else panic("it has a week")
+}
+
+// Each row of the table that has that class, with its cells joined.
+pub fn rows(tab: BrowserTab, table: Str) -> List<Text> {
+  List.filled_by(tab.count(css(".{table} tbody tr:has(td + td)")), i => {
+    cells = tab.texts(css(".{table} tbody tr:nth-child({i + 1}) td"))
+    cells.filter(cell => not cell.is_empty()).join(" | ")
+  })
+}
+
+pub const tires_february: List<Text> = [
+  "Feb 1, 2027 | 10 | 7 at $25.00 | 0 | 0 | 0 | $175.00",
+  "Feb 8, 2027 | 10 | 10 at $30.00 | 2 at $25.00 | 0 | 1 | $350.00",
+  "Feb 15, 2027 | 10 | 8 at $30.00 | 0 | 0 | 0 | $240.00",
+  "Feb 22, 2027 | 10 | 10 at $30.00 | 2 at $30.00 | 2 | 0 | $360.00",
+]
+
+test "a make-up is charged at the price of the week that fell short, and an extra is free"
+    with scenarios, test_tabs {
+  after_february((admin, _) => {
+    tab = admin.open_tab("/")
+    tab.click("Invoices")
+    expect rows(tab, "previews") == ["Tires | Feb 1 – Feb 28, 2027 | 0 | $1,125.00"]
+    tab.click("Tires")
+    expect rows(tab, "charges") == tires_february
+    tab.click("Close")
+    tab.type("Bill through", "Feb 1 – Feb 7, 2027")
+    expect rows(tab, "previews") == ["Tires | Feb 1 – Feb 7, 2027 | 3 | $175.00"]
+    expect previews(admin, each(march_1, feb_1 - 1)) fails e
+      and e.message == "Only a closed week can be billed."
+  })
+}
+
+test "weeks before the first price aren't billed, and their make-ups are free"
+    with scenarios, test_tabs {
+  in_february((admin, tires) => {
+    admin.send(Server.sponsors.add_promise(tires, Promise { week: feb_22, terms: drive_time(0) }))
+    close_february(admin)
+    add_price(admin, tires, feb_8, 30)
+    tab = admin.open_tab("/invoices")
+    expect rows(tab, "previews") == ["Tires | Feb 8 – Feb 28, 2027 | 0 | $600.00"]
+    expect tab.count(css(".unpriced")) == 0
+    tab.click("Tires")
+    expect rows(tab, "charges") == [
+      "Feb 8, 2027 | 10 | 10 at $30.00 | 2 free | 0 | 1 | $300.00",
+      "Feb 15, 2027 | 10 | 8 at $30.00 | 0 | 0 | 0 | $240.00",
+      "Feb 22, 2027 | 0 | 0 | 2 at $30.00 | 12 | 0 | $60.00",
+    ]
+
+    tab.visit("/invoices?through=2027-02-01")
+    expect tab.is_visible("There's nothing to bill through this week.")
+    expect tab.texts(css(".unpriced a")) == ["Tires"]
+  })
+}
+
+test "the screen begins at the month's end, sums its previews, and names who has no price"
+    with scenarios, test_tabs {
+  with_four_sponsors((admin, _) => {
+    tab = admin.open_tab("/invoices")
+    expect tab.value("Bill through") == "{feb_22}"
+    expect rows(tab, "previews") == [
+      "Bagels | Feb 1 – Feb 28, 2027 | 0 | $239.88",
+      "Tires | Feb 1 – Feb 28, 2027 | 0 | $1,125.00",
+    ]
+    expect tab.is_visible("2 invoices for $1,364.88")
+    expect tab.texts(css(".unpriced a")) == ["Cars"]
+  })
+}
+
+test "until a month has ended, the screen begins on the latest closed week"
+    with scenarios, test_tabs {
+  in_february((admin, _) => {
+    tab = admin.open_tab("/invoices")
+    expect tab.is_visible("There's nothing to bill until a week has been closed.")
+    for week in [feb_1, feb_8] { close_week(admin, week) }
+    tab.reload()
+    expect tab.value("Bill through") == "{feb_8}"
+  })
+}
+
+// The week of Jan 25 ends on the 31st, Mar 22's on the 28th, and Mar 29's in April.
+test "a week has a month's last Sunday if the next Sunday is in another month" {
+  (first, last_closed, expected) = each(
+    ("01-04", "02-15", "01-25"),
+    ("01-04", "02-22", "02-22"),
+    ("01-04", "03-29", "03-22"),
+    ("03-29", "04-12", "04-12"),
+  )
+  settings = Station {
+    name: "KTRF",
+    zone: "UTC",
+    first_week: week_of(day(first)),
+    first_open_week: week_of(day(last_closed)) + 1,
+  }
+
+  expect usual_week(settings) == week_of(day(expected))
+}
+
+// These are the ticket's seventh case's figures, but in December.
+test "a week that was closed with make-ups paid first is billed that way"
+    with scenarios, test_tabs {
+  on_earlier_data(() => {
+    admin = signed_in("admin")
+    (tires, first) =
+      (admin.send(Server.sponsors.list())[0].id, admin.send(Server.station.today()).first_week)
+    add_price(admin, tires, first, 25)
+    add_price(admin, tires, first + 1, 30)
+    tab = admin.open_tab("/invoices")
+    expect rows(tab, "previews") == ["Tires | Dec 14 – Dec 27, 2026 | 3 | $460.00"]
+    tab.click("Tires")
+    expect rows(tab, "charges") == [
+      "Dec 14, 2026 | 10 | 7 at $25.00 | 0 | 0 | 0 | $175.00",
+      "Dec 21, 2026 | 10 | 7 at $30.00 | 3 at $25.00 | 0 | 0 | $285.00",
+    ]
+  })
+}
