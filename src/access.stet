@@ -1,5 +1,5 @@
 // Who may see and do what. An export that takes `Staff` is for coordinators, and every export gets
-// its logs and prices from here.
+// its logs, prices and invoices from here.
 import calls
 import server/backend { Staff, User }
 import server/private_rows { Private }
@@ -7,7 +7,7 @@ import ../share/calendar { Week, week_of }
 import ../share/counting { Airing }
 import ../share/log_status { Status }
 import ./roles { Role }
-import ./state { Log, Mention, Price, State }
+import ./state { Invoice, Log, Mention, Price, State }
 import ./station
 
 pub fn is_coordinator(user: User) -> Bool { user.role >= Role.coordinator.rank() }
@@ -21,10 +21,16 @@ pub fn may_correct_name(user: User, their_rank: Int) -> Bool {
   is_coordinator(user) and their_rank < Role.coordinator.rank()
 }
 
-// ## Seeing prices
+// ## Seeing prices and invoices
 // Only the server can make a `Staff`, and only for a coordinator's call.
 
 pub fn price(_: Staff, stored: Private<Price>) -> Price {
+  stored.read(private_rows.read_as(stored.owner)) else panic("that's its owner")
+}
+
+pub fn invoice(_: Staff, stored: Private<Invoice>) -> read Invoice {
+  from stored
+
   stored.read(private_rows.read_as(stored.owner)) else panic("that's its owner")
 }
 

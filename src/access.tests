@@ -162,6 +162,7 @@ fn set_up_users(name: Str) -> Customer {
       "/_calls/closing/*",
       "/_calls/prices/*",
       "/_calls/billing/*",
+      "/_calls/invoices/*",
       "/_calls/review/*",
       "/_calls/sponsors/*",
       "/_calls/weeks/*",

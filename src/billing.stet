@@ -1,12 +1,16 @@
-// Previews of the invoices that are due.
-import calls
+// Previewing the invoices that are due, and issuing them.
+import calls { Seen }
 import time { Date }
-import server/backend { Staff }
-import ../share/calendar { day_in, Week, week_of }
+import server/backend { Now, Staff }
+import server/private_rows { Private }
+import ../share/calendar { AirTime, day_in, Week, week_of }
+import ../share/wording
 import ./charges { Bill, outcome_in }
+import ./invoices
 import ./prices { prices_of, rate_in }
 import ./sponsors
-import ./state { State, Station }
+import ./standings
+import ./state { Invoice, State, Station }
 import ./station
 
 pub data Preview { key sponsor_id: Text, bill: Bill }
@@ -38,9 +42,53 @@ export query due(staff: Staff, db: State, day: Date?) -> Due? {
     through,
     first_week: settings.first_week,
     last_closed: settings.first_open_week - 1,
-    previews: sponsors.by_name(db).filter_map(((id, _)) => preview_for(staff, db, id, through)),
+    previews: previews_through(staff, db, through),
     unpriced: unpriced.map(((id, sponsor)) => Unpriced { sponsor_id: id, name: sponsor.name }),
   }
+}
+
+// Issues all of the chosen previews, or none of them.
+export mutation issue(
+  staff: Staff,
+  edit db: State,
+  now: Now,
+  through: Week,
+  seen: Seen<List<Preview>>,
+) {
+  check_is_closed(db, through)
+  if seen.value.is_empty() { fail calls.invalid("Choose an invoice to issue.") }
+  ids = Set.of(seen.value.map(preview => preview.sponsor_id))
+  chosen = previews_through(staff, db, through).filter(preview => ids.has(preview.sponsor_id))
+  seen.check_unchanged(chosen, message: wording.previews_changed)
+
+  issued = station.today_at(station.saved(db), now).date
+  times = counted_times(db, chosen)
+  for preview in chosen {
+    invoice = Invoice { issued, bill: preview.bill, times: times.get(preview.sponsor_id) else [] }
+    db.invoices.insert(db.invoices.size() + 1, Private(preview.sponsor_id, invoice))
+  }
+}
+
+// When the mentions in each preview's weeks counted, by sponsor. Judging a week reads all of its
+// logs, so each is judged once for everyone.
+fn counted_times(db: State, previews: [Preview]) -> Map<Text, List<AirTime>> {
+  var sponsors_in = Map<Week, List<Text>>(), times = Map<Text, List<AirTime>>()
+  for preview in previews {
+    for line in preview.bill.lines {
+      sponsors_in.get_or_insert(line.week, []).push(preview.sponsor_id)
+    }
+  }
+
+  for week in sponsors_in.keys().sorted() {
+    by_sponsor = standings.in_week(db, week, :accepted)
+    for id in sponsors_in[week] {
+      standing = by_sponsor.get(id) else panic("a closed week's screens show what was saved")
+      counted = standing.judged.filter(it => it.verdict is :counted)
+      times.get_or_insert(id, []).extend(counted.map(it => it.airing.time))
+    }
+  }
+
+  times
 }
 
 // The latest closed week that has a month's last Sunday, or else the latest closed week.
@@ -56,10 +104,17 @@ fn check_is_closed(db: State, week: Week) {
   if not db.closed_weeks.has(week) { fail calls.invalid("Only a closed week can be billed.") }
 }
 
+fn previews_through(staff: Staff, db: State, through: Week) -> List<Preview> {
+  sponsors.by_name(db).filter_map(((id, _)) => preview_for(staff, db, id, through))
+}
+
 // This is none if the sponsor's total would be $0.00.
 fn preview_for(staff: Staff, db: State, sponsor_id: Str, through: Week) -> Preview? {
   price_list = prices_of(staff, db, sponsor_id)
-  from = try price_list.first()?.week
+
+  // No price can be added before a billed week, so all the priced weeks up to there are billed.
+  from = invoices.billed_through(staff, db, sponsor_id).map(week => week + 1)
+    else try price_list.first()?.week
   lines = charges.lines_for(db, sponsor_id, price_list, from, through)
   total = lines.sum(line => line.amount)
   if total == 0 { return none }

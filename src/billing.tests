@@ -1,3 +1,4 @@
+import calls { Edit }
 import test_tabs { BrowserTab, css }
 import server/scenarios { move_clock, TestClient }
 import ../share/calendar { monday_of }
@@ -6,9 +7,10 @@ import ./account { joined, signed_in }
 import ./closing { close_week, feb_15, feb_22 }
 import ./earlier_data { on_earlier_data }
 import ./logs { accepted, day, returned }
-import ./main { play }
-import ./prices { add_price }
-import ./sponsors { add_sponsor, Promise }
+import ./main { Delay, play, race }
+import ./people { invited }
+import ./prices { add_price, Price }
+import ./sponsors { add_sponsor, Details, Promise }
 import ./station { march_1, Settings }
 
 pub const feb_1: Week = march_1 - 4
@@ -74,6 +76,16 @@ pub fn with_four_sponsors(scene: fn(TestClient, Str)) {
 
 pub fn previews(coordinator: TestClient, through: Week) -> List<Preview> {
   coordinator.send(Server.billing.due(monday_of(through)))?.previews else panic("it has a week")
+}
+
+// Issues all that's due.
+pub fn issue_all(coordinator: TestClient, through: Week) {
+  coordinator.send(Server.billing.issue(through, Seen.of(previews(coordinator, through))))
+}
+
+// Every invoice, newest first, as in "1 Tires 175.00".
+pub fn issued(coordinator: TestClient) -> List<Text> {
+  coordinator.send(Server.invoices.list()).map(it => "{it.number} {it.sponsor} {it.total}")
 }
 
 // Each row of the table that has that class, with its cells joined.
@@ -188,5 +200,116 @@ test "a week that was closed with make-ups paid first is billed that way"
       "Dec 14, 2026 | 10 | 7 at $25.00 | 0 | 0 | 0 | $175.00",
       "Dec 21, 2026 | 10 | 7 at $30.00 | 3 at $25.00 | 0 | 0 | $285.00",
     ]
+  })
+}
+
+// ## Issuing
+
+test "a week is billed once, and a later invoice has its make-ups" with scenarios {
+  after_february((admin, _) => {
+    first = Seen.of(previews(admin, feb_1))
+    admin.send(Server.billing.issue(feb_1, first))
+    later = previews(admin, feb_22)
+    expect later[0].bill.lines[0].make_ups == 2 and later[0].bill.lines[0].make_up_rate == 25
+    issue_all(admin, feb_22)
+    for week in feb_1..=feb_22 { expect previews(admin, week).is_empty() }
+    expect admin.send(Server.billing.issue(feb_1, first)) fails e and e.code == "changed_elsewhere"
+    expect admin.send(Server.billing.issue(march_1, Seen.of(later))) fails e
+      and e.message == "Only a closed week can be billed."
+    expect issue_all(admin, feb_22) fails e and e.message == "Choose an invoice to issue."
+    expect issued(admin) == ["2 Tires 950.00", "1 Tires 175.00"]
+  })
+}
+
+test "weeks that come to $0.00 wait for the next invoice" with scenarios {
+  in_february((admin, tires) => {
+    close_february(admin)
+    add_price(admin, tires, feb_1, 0)
+    add_price(admin, tires, feb_8, 30)
+    expect previews(admin, feb_1).is_empty()
+    bill = previews(admin, feb_8)[0].bill
+    expect bill.from == feb_1 and bill.lines.map(it => it.amount) == [0, 300]
+  })
+}
+
+test "a price can't be added, changed or removed once its week is invoiced" with scenarios {
+  in_february((admin, tires) => {
+    close_february(admin)
+    add_price(admin, tires, feb_8, 30)
+    issue_all(admin, feb_22)
+    why = "They're invoiced through the week of Feb 22, 2027, so only a later price can change."
+    expect add_price(admin, tires, each(feb_1, feb_15, feb_22), 28) fails e and e.message == why
+    expect admin.send(Server.prices.change(tires, feb_8, Edit.of(30, 28))) fails e
+      and e.message == why
+    removing = Server.prices.remove(tires, Seen.of(Price { week: feb_8, rate: 30 }))
+    expect admin.send(removing) fails e and e.message == why
+    add_price(admin, tires, march_1, 28)
+    expect admin.send(Server.prices.list(tires)).first_free_week == march_1
+  })
+}
+
+test "if one of the chosen invoices would differ from its preview, none is issued" with scenarios {
+  with_four_sponsors((admin, bagels) => {
+    var seen = previews(admin, feb_22)
+    was = admin.send(Server.sponsors.one(bagels)).details
+    station = Settings { name: "KTRF", zone: "UTC" }
+    match each(0, 1, 2, 3, 4, 5) {
+      0 => _ = admin.send(Server.prices.change(bagels, feb_1, Edit.of(19.99, 20)))
+      1 => admin.send(Server.prices.remove(bagels, Seen.of(Price { week: feb_1, rate: 19.99 })))
+      2 => _ =
+        admin.send(Server.sponsors.change(bagels, Edit.of(was, Details { ..was, name: "Buns" })))
+      3 => _ =
+        admin.send(Server.station.change(Edit.of(station, Settings { ..station, name: "WXYZ" })))
+      4 => seen[1].bill.total = 1
+      else => seen.push(copy seen[1])
+    }
+
+    expect admin.send(Server.billing.issue(feb_22, Seen.of(seen))) fails e
+      and e.message.starts_with("Nothing was issued.")
+    expect issued(admin).is_empty()
+  })
+}
+
+test "two coordinators issue the same previews at once, and each is issued once" (
+  delays: [Delay; 2],
+) with scenarios {
+  set_time_limit(2m)
+  with_four_sponsors((admin, bagels) => {
+    (cleo, _) = invited("cleo", :coordinator)
+    _ = cleo.send(Server.prices.change(bagels, feb_1, Edit.of(19.99, 20)))
+    issuing = Server.billing.issue(feb_22, Seen.of(previews(admin, feb_22)))
+    racers = [admin.new_call(issuing), cleo.new_call(issuing)]
+    simulate(only: [], () => {
+      expect race(racers, delays).count(worked => worked) == 1
+      expect issued(admin) == ["2 Tires 1125.00", "1 Bagels 240.00"]
+    })
+  })
+}
+
+test "if issuing races a change of price, just one of them happens" (delays: [Delay; 2])
+    with scenarios {
+  set_time_limit(2m)
+  after_february((admin, tires) => {
+    racers = [
+      admin.new_call(Server.billing.issue(feb_22, Seen.of(previews(admin, feb_22)))),
+      invited("cleo", :coordinator).0.new_call(Server.prices.change(tires, feb_8, Edit.of(30, 28))),
+    ]
+    simulate(only: [], () => {
+      worked = race(racers, delays)
+      expect worked[0] != worked[1]
+      expect issued(admin).join("") == if worked[0] { "1 Tires 1125.00" } else { "" }
+      expect admin.send(Server.prices.list(tires)).prices[1].rate == if worked[0] { 30 } else { 28 }
+    })
+  })
+}
+
+test "a step's invoices are issued once, even if the server crashes or its disk fails"
+    with scenarios {
+  with_four_sponsors((admin, _) => {
+    issuing = Server.billing.issue(feb_22, Seen.of(previews(admin, feb_22)))
+    same_call = admin.with_header("idempotency-key", "issuing")
+    _ = simulate(() => same_call.post_call(issuing))
+    same_call.send(issuing)
+    expect issued(admin) == ["2 Tires 1125.00", "1 Bagels 239.88"]
   })
 }

@@ -5,7 +5,9 @@ import server/private_rows { Private }
 import ../share/calendar { Week }
 import ../share/money { Rate }
 import ../share/terms { max_weeks_ahead }
+import ../share/wording
 import ./access
+import ./invoices
 import ./sponsors
 import ./state { State }
 import ./station
@@ -18,10 +20,12 @@ pub data PriceList { prices: List<Price>, first_free_week: Week }
 
 export query list(staff: Staff, db: State, id: Text) -> PriceList {
   _ = sponsors.saved(db, id)
-  PriceList { prices: prices_of(staff, db, id), first_free_week: station.saved(db).first_week }
+  first_free_week =
+    invoices.billed_through(staff, db, id).map(week => week + 1) else station.saved(db).first_week
+  PriceList { prices: prices_of(staff, db, id), first_free_week }
 }
 
-export mutation add(_: Staff, edit db: State, now: Now, id: Text, price: Price) {
+export mutation add(staff: Staff, edit db: State, now: Now, id: Text, price: Price) {
   Price { week, rate } = price
   _ = sponsors.saved(db, id)
   today = station.today_at(station.saved(db), now)
@@ -33,6 +37,7 @@ export mutation add(_: Staff, edit db: State, now: Now, id: Text, price: Price) 
     fail calls.invalid("A price can start at most a year ahead.")
   }
 
+  check_is_unbilled(staff, db, id, week)
   if db.prices.has((id, week)) {
     fail calls.invalid("A price already starts in that week. Edit that one instead.")
   }
@@ -47,6 +52,7 @@ export mutation change(
   week: Week,
   rate: Edit<Rate>,
 ) -> Rate {
+  check_is_unbilled(staff, db, id, week)
   changed = rate.over(saved_rate(staff, db, id, week))
   db.prices.put((id, week), Private(id, state.Price { rate: changed }))
   changed
@@ -54,6 +60,7 @@ export mutation change(
 
 export mutation remove(staff: Staff, edit db: State, id: Text, seen: Seen<Price>) {
   week = seen.value.week
+  check_is_unbilled(staff, db, id, week)
   seen.check_unchanged(Price { week, rate: saved_rate(staff, db, id, week) })
   db.prices.remove((id, week))
 }
@@ -73,4 +80,12 @@ pub fn rate_in(prices: [Price], week: Week) -> Rate? {
 fn saved_rate(staff: Staff, db: State, id: Str, week: Week) -> Rate {
   row = db.prices.get((id, week)) else fail calls.not_found("That price has been removed.")
   access.price(staff, row).rate
+}
+
+fn check_is_unbilled(staff: Staff, db: State, id: Str, week: Week) {
+  if invoices.billed_through(staff, db, id) is some(last) and week <= last {
+    fail calls.invalid(
+      "They're invoiced through the week of {wording.first_day(last)}, so only a later price can change."
+    )
+  }
 }

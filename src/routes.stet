@@ -8,6 +8,7 @@ import ./station
 import ./weeks
 import ./billing
 import ./closing
+import ./invoices
 import ./log_lists
 import ./log_views
 import ./logs
@@ -32,6 +33,7 @@ pub fn add(edit router: backend.Router) {
   station.add_routes(edit router)
   billing.add_routes(edit router)
   closing.add_routes(edit router)
+  invoices.add_routes(edit router)
   log_lists.add_routes(edit router)
   log_views.add_routes(edit router)
   logs.add_routes(edit router)

@@ -10,7 +10,7 @@ pub State is saved_state.Stored {
   // This runs after every change, whichever mutation, job or sign-up made it. If a rule is broken,
   // nothing is saved. state.tests breaks each one on purpose.
   fn rules(before: State, after: State, edit tx: saved_state.Tx) {
-    State { names, station, sponsors, promises, logs, closed_weeks, prices } = after
+    State { names, station, sponsors, promises, logs, closed_weeks, prices, invoices } = after
     is_coordinator = tx.role >= Role.coordinator.rank()
 
     // Coordinators go by reporters' names to tell whose log is whose.
@@ -261,9 +261,11 @@ pub State is saved_state.Stored {
     )
     proved require kept_true_results
 
+    is_billing_untouched = prices.all_changes(before.prices, (_, _, _) => false)
+      and invoices.all_changes(before.invoices, (_, _, _) => false)
     kept_only_coordinators_bill = tx.keeps_rule(
-      "only a coordinator changes a price",
-      prices.all_changes(before.prices, (_, _, _) => false) or is_coordinator,
+      "only a coordinator changes a price or an invoice",
+      is_billing_untouched or is_coordinator,
     )
     proved require kept_only_coordinators_bill
   }

@@ -14,6 +14,7 @@ import ../share/log_status { Status }
 import ../share/money { Rate }
 import ../share/tally { Count, Tally }
 import ../share/terms { Terms }
+import ./charges { Bill }
 import ./names { key_of }
 import ./roles { Role }
 import ./standings
@@ -113,6 +114,16 @@ data TallyV1 { promised: Count, carried_in: Count, counted: Size }
 // `outcomes` is by sponsor.
 pub data ClosedWeek { by: Text, at: Moment, outcomes: Map<Text, Outcome> }
 
+// `issued` is the station's date, and `times` has every mention that counted, in order. All that an
+// invoice shows is saved in it, so that nothing that happens later can alter it.
+pub data Invoice { issued: Date, bill: Bill, times: List<AirTime> }
+
+pub data InvoiceIndexes { standing: store.Index<Text> }
+
+pub InvoiceIndexes is store.Indexes<Int, Private<Invoice>> {
+  fn add_keys(edit self, _number: Int, stored: Private<Invoice>) { @standing.add(stored.owner) }
+}
+
 pub type State {
   // By user id. Show these to others, and not email addresses.
   pub names: store.Table<Text, Name> = store.Table(),
@@ -128,6 +139,9 @@ pub type State {
 
   // By sponsor and the week that it starts in. Each is owned by its sponsor, who has no account.
   pub prices: store.Table<(Text, Week), Private<Price>> = store.Table(),
+
+  // By number. These are owned by their sponsors too.
+  pub invoices: store.Table<Int, Private<Invoice>, store.InMemory, InvoiceIndexes> = store.Table(),
 }
 
 // The ids of all that week's logs and no others, once each.
@@ -160,6 +174,11 @@ pub fn State.is_open(self, week: Week) -> Bool {
   claim result == (@station?.first_open_week is some(first) and not (week < first))
 
   @station is some(station) and week >= station.first_open_week
+}
+
+// The numbers of a sponsor's invoices that stand.
+pub fn State.standing_invoices(self, sponsor_id: Str) -> List<Int> {
+  @invoices.all_with_key(it => it.standing, sponsor_id).keys()
 }
 
 pub fn State.is_anothers_name(self, user_id: Str, name: Str) -> Bool {

@@ -481,7 +481,8 @@ test "a week that was closed before its figures were saved keeps them" {
 
 fn price(rate: Rate) -> Private<Price> { Private("tires", Price { rate }) }
 
-test "only a coordinator changes a price" {
-  (who, expected) = each(("cleo", allowed), ("ann", "only a coordinator changes a price"))
+test "only a coordinator changes a price or an invoice" {
+  (who, expected) =
+    each(("cleo", allowed), ("ann", "only a coordinator changes a price or an invoice"))
   expect verdict(who, current => current.prices.put(("tires", this_week), price(25))) == expected
 }

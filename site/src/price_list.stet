@@ -72,6 +72,8 @@ view PriceRow(sponsor_id: Str, price: Price, is_current: Bool, may_change: Bool)
       >
         "Remove"
       </button>
+    } else {
+      <span class="badge">"Invoiced"</span>
     }
     if @is_editing {
       <EditDialog sponsor_id={sponsor_id} price={price} on.close={@is_editing = false}/>
