@@ -268,6 +268,51 @@ pub State is saved_state.Stored {
       is_billing_untouched or is_coordinator,
     )
     proved require kept_only_coordinators_bill
+
+    only_unbilled_prices = prices.all_changes(before.prices, ((id, week), _, _) => {
+      is_billed_only_before(before, id, week) and is_billed_only_before(after, id, week)
+    })
+
+    kept_only_unbilled_prices = tx.keeps_rule(
+      "a price changes only if it starts after every week on its sponsor's standing invoices",
+      only_unbilled_prices,
+    )
+    proved require kept_only_unbilled_prices
+
+    invoices_stay = invoices.all_changes(before.invoices, (_, old_row, _) => old_row is none)
+    kept_invoices_stay = tx.keeps_rule("an invoice never changes or disappears", invoices_stay)
+    proved require kept_invoices_stay
+
+    // The rule above keeps a number from being used twice.
+    in_sequence = invoices.all_changes(before.invoices, (number, old_row, _) => {
+      old_row is not none or number == 1 or (number > 1 and invoices.has(number - 1))
+    })
+
+    kept_in_sequence =
+      tx.keeps_rule("invoices are numbered from 1, and none is skipped", in_sequence)
+    proved require kept_in_sequence
+
+    // So no week is on two standing invoices.
+    only_latest = invoices.all_changes(before.invoices, (number, _, new_row) => {
+      row = new_row else return true
+      is_billed_only_before(after, row.owner, opened(row).bill.from, apart_from: number)
+    })
+
+    kept_only_latest = tx.keeps_rule(
+      "an invoice is issued only after all the weeks of its sponsor's standing ones",
+      only_latest,
+    )
+    proved require kept_only_latest
+
+    only_what_aired = invoices.all_changes(before.invoices, (_, old_row, new_row) => {
+      (none, some(row)) = (old_row, new_row) else return true
+      charges_what_aired(before, row.owner, opened(row))
+    })
+
+    tx.guard_rule(
+      "an invoice charges only for mentions that were owed and counted in its closed weeks",
+      only_what_aired,
+    )
   }
 
   // A release that has changed these, or the counting, tests them on every row as it starts.
@@ -390,4 +435,38 @@ fn takes_on_shortfalls(outcomes: Map<Text, Outcome>, previous: Map<Text, Outcome
     (outcomes.get(sponsor_id)?.tally.carried_in else 0)
       == (previous.get(sponsor_id)?.shortfall else 0)
   })
+}
+
+fn opened(stored: Private<Invoice>) -> read Invoice {
+  from stored
+
+  stored.read(private_rows.read_as(stored.owner)) else panic("that's its owner")
+}
+
+// True if each of the sponsor's standing invoices ends before that week.
+fn is_billed_only_before(db: State, sponsor_id: Str, week: Week, apart_from: Int? = none) -> Bool {
+  db.standing_invoices(sponsor_id).all(number => {
+    number == apart_from or db.invoices.read(number, row => opened(row).bill.through < week) == true
+  })
+}
+
+// This goes by the saved tallies alone, and not by how the charges are worked out.
+fn charges_what_aired(db: State, sponsor_id: Str, invoice: Invoice) -> Bool {
+  bill = invoice.bill
+  var next = bill.from, counted = 0
+  for line in bill.lines {
+    tally = db.closed_weeks.get(line.week)?.outcomes.get(sponsor_id)?.tally else return false
+    is_fair = next <= line.week <= bill.through
+      and 0 <= line.own <= tally.promised
+      and 0 <= line.make_ups <= tally.carried_in
+      and line.own + line.make_ups <= tally.counted
+      and line.amount == line.rate * line.own + (line.make_up_rate else 0) * line.make_ups
+    if not is_fair { return false }
+    next = line.week + 1
+    counted += tally.counted
+  }
+
+  db.closed_weeks.has(bill.through)
+    and bill.total == bill.lines.sum(line => line.amount)
+    and invoice.times.size == counted
 }

@@ -3,6 +3,7 @@
 // change, or another rule could hide its absence.
 import ../share/tally { PaidFirst }
 import ../share/terms { drive_time }
+import ./charges { Line }
 
 const this_week = 2983
 const now = calendar.monday_of(this_week).start_of_day() + 9h
@@ -477,7 +478,7 @@ test "a week that was closed before its figures were saved keeps them" {
   expect [tally.made_up(), tally.lapsed(), tally.shortfall(), tally.extra()] == expected
 }
 
-// ## Prices
+// ## Prices and invoices
 
 fn price(rate: Rate) -> Private<Price> { Private("tires", Price { rate }) }
 
@@ -485,4 +486,104 @@ test "only a coordinator changes a price or an invoice" {
   (who, expected) =
     each(("cleo", allowed), ("ann", "only a coordinator changes a price or an invoice"))
   expect verdict(who, current => current.prices.put(("tires", this_week), price(25))) == expected
+  expect verdict(who, current => current.invoices.put(1, for_last_week())) == expected
+}
+
+// The true line for the sample's closed week.
+const last_weeks_line = Line {
+  week: this_week - 1,
+  promised: 5,
+  own: 1,
+  rate: 25,
+  make_ups: 0,
+  make_up_rate: none,
+  extra: 0,
+  lapsed: 0,
+  amount: 25,
+}
+
+fn invoice_with(lines: List<Line>) -> Invoice {
+  bill = Bill {
+    station: "KTRF",
+    sponsor: "Tires",
+    from: this_week - 1,
+    through: this_week - 1,
+    lines,
+    total: lines.sum(line => line.amount),
+    carried_forward: 4,
+  }
+
+  time = log_at(:accepted, week: this_week - 1).mentions[0].time
+  Invoice { issued: calendar.monday_of(this_week), bill, times: lines.map(_ => time) }
+}
+
+fn for_last_week() -> Private<Invoice> { Private("tires", invoice_with([last_weeks_line])) }
+
+// Makes the edit once last week is on invoice 1.
+fn once_billed(make_edit: fn(edit State)) -> Text {
+  var before = sample_state()
+  before.prices.put(("tires", this_week - 1), price(25))
+  before.invoices.put(1, for_last_week())
+  verdict("cleo", now, before, make_edit)
+}
+
+test "a price changes only if it starts after every week on its sponsor's standing invoices" {
+  rule = "a price changes only if it starts after every week on its sponsor's standing invoices"
+  expect once_billed(current => current.prices.put(("tires", this_week), price(30))) == allowed
+  expect once_billed(current => current.prices.put(("bagels", this_week - 1), price(30))) == allowed
+  expect once_billed(current => current.prices.remove(("tires", this_week - 1))) == rule
+  week = this_week - each(1, 2)
+  expect once_billed(current => current.prices.put(("tires", week), price(30))) == rule
+  expect verdict("cleo", current => {
+    current.invoices.put(1, for_last_week())
+    current.prices.put(("tires", week), price(30))
+  }) == rule
+}
+
+const invoices_stay = "an invoice never changes or disappears"
+
+test "an invoice never changes or disappears" {
+  var renamed = invoice_with([last_weeks_line])
+  renamed.bill.sponsor = "Tyres"
+  changed = each(Private("tires", renamed), Private("bagels", invoice_with([last_weeks_line])))
+  expect once_billed(current => current.invoices.put(1, changed)) == invoices_stay
+  expect once_billed(current => current.invoices.remove(1)) == invoices_stay
+}
+
+test "invoices are numbered from 1, and none is skipped" {
+  rule = "invoices are numbered from 1, and none is skipped"
+  bagels = Private("bagels", invoice_with([]))
+  (first, second) = (each(0, 2), each(0, 3))
+  expect verdict("cleo", current => current.invoices.put(first, bagels)) == rule
+  expect once_billed(current => current.invoices.put(second, bagels)) == rule
+  expect once_billed(current => current.invoices.put(2, bagels)) == allowed
+}
+
+const only_latest = "an invoice is issued only after all the weeks of its sponsor's standing ones"
+
+test "no week is on two of a sponsor's standing invoices" {
+  expect once_billed(current => current.invoices.put(2, for_last_week())) == only_latest
+  expect verdict("cleo", current => {
+    for number in [1, 2] { current.invoices.put(number, for_last_week()) }
+  }) == only_latest
+}
+
+test "an invoice charges only for mentions that were owed and counted in its closed weeks" {
+  line = last_weeks_line
+  var before = sample_state(), invoice = invoice_with([line])
+  match each(0..10) {
+    0 => invoice = invoice_with([line, line])
+    1 => invoice = invoice_with([Line { ..line, own: 2, amount: 50 }])
+    2 => invoice = invoice_with([Line { ..line, own: 0, make_ups: 1, make_up_rate: 25 }])
+    3 => invoice = invoice_with([Line { ..line, amount: 26 }])
+    4 => invoice = invoice_with([Line { ..line, week: this_week }])
+    5 => invoice.bill.from = this_week
+    6 => invoice.bill.through = this_week
+    7 => invoice.bill.total = 26
+    8 => invoice.times = []
+    else => before.closed_weeks.put(this_week - 1, closed_with(promised: 0))
+  }
+
+  expect verdict("cleo", now, before, current => current.invoices.put(1, Private("tires", invoice)))
+    == "an invoice charges only for mentions that were owed and counted in its closed weeks"
 }
