@@ -1,19 +1,27 @@
-// The invoices that are due.
+// The invoices that are due, and those that have been issued.
+import calls { Seen }
 import fields
 import router
 import time { Date }
 import extra/data_table
 import widgets/dialog
+import widgets/toasts
 import ../../share/calendar { monday_of }
 import ../../share/money { dollars, Usd }
 import ../../share/wording
 import ../../src/billing { Due, Preview }
 import ../../src/charges { Bill }
+import ../../src/invoices
+import ../../src/sponsors
 import ./bill_parts { Charges }
+import ./invoice_list { InvoiceList }
 import ./layout { Shell }
 
 view InvoicesScreen(through: Date? = none) at "/invoices" in Shell {
   live due = await Server.billing.due(through)
+  live issued = await Server.invoices.list()
+  live accounts = await Server.sponsors.list()
+  var steps = 0
 
   <title>"Invoices"</title>
   <header>
@@ -24,11 +32,14 @@ view InvoicesScreen(through: Date? = none) at "/invoices" in Shell {
     <h2>"To issue"</h2>
     if @due is some(due) {
       <Unpriced due={due}/>
-      <Previews due={due} key={through}/>
+
+      // Starting over keeps one's own step from being taken for someone else's change.
+      <Previews due={due} key={(through, @steps)} on.issue={@steps += 1}/>
     } else {
       <p class="empty">"There's nothing to bill until a week has been closed."</p>
     }
   </section>
+  <section><h2>"Issued"</h2><InvoiceList invoices={@issued} accounts={@accounts}/></section>
 }
 
 view WeekChoice(due: Due) {
@@ -66,8 +77,9 @@ const preview_columns = [
   data_table.column("total", "Total", sortable: false, cell_class: "card-top"),
 ]
 
-view Previews(due: Due) {
+view Previews(due: Due, on.issue) {
   var opened: Text? = none
+  var is_refused = false
   live rows = due.previews.map(it => PreviewRow {
     id: it.sponsor_id,
     sponsor: it.bill.sponsor,
@@ -78,8 +90,24 @@ view Previews(due: Due) {
 
   live table = data_table.table(@rows, row => row.id, preview_columns, data_table.Query {
     page_size: max(1, due.previews.size),
-  })
+  }, selectable: true)
 
+  live selected = due.previews.filter(it => @table.selected.has(it.sponsor_id))
+  live on_selected = calls.deciding_on(@selected)
+  live on_all = calls.deciding_on(due.previews)
+
+  fn issue(seen: Seen<List<Preview>>) {
+    await Server.billing.issue(due.through, seen) catch error {
+      if error.code != "changed_elsewhere" { fail error }
+      @is_refused = true
+      return
+    }
+
+    toasts.show("Issued {sum_of(seen.value)}", kind: :success)
+    await on.issue()
+  }
+
+  if @is_refused { <p class="alert danger refusal" role="alert">{wording.previews_changed}</p> }
   <data_table.Table
     table={@table}
     label="Previews"
@@ -94,12 +122,32 @@ view Previews(due: Due) {
       }
     }
   </data_table.Table>
-  if not due.previews.is_empty() {
-    <div class="row issuing"><strong>{sum_of(due.previews)}</strong></div>
-  }
+
+  // The buttons stay when there's nothing to issue, or a press would end with no word of why.
+  <div class="row issuing">
+    <strong>{sum_of(due.previews)}</strong>
+    <button
+      disabled={@selected.is_empty()}
+      on.click={if await is_confirmed(@selected) { await issue(@on_selected.seen) }}
+    >
+      "Issue selected"
+    </button>
+    <button class="primary"
+      disabled={due.previews.is_empty()} on.click={if await is_confirmed(due.previews) { await issue(@on_all.seen) }}>
+      "Issue all"
+    </button>
+  </div>
   if due.previews.first_where(it => it.sponsor_id == @opened) is some(preview) {
     <PreviewDialog bill={preview.bill} on.close={@opened = none}/>
   }
+}
+
+fn is_confirmed(previews: [Preview]) -> Bool {
+  await dialog.confirm(
+    "Issue {sum_of(previews)}?",
+    detail: "An invoice can't be changed once it's issued.",
+    accept: "Issue",
+  )
 }
 
 // As in "2 invoices for $1,364.88".
