@@ -150,10 +150,18 @@ dialog.preview { width: 54rem }
 .bill-totals > div { display: flex; justify-content: space-between; gap: 1rem }
 .bill-totals :is(dt, dd) { margin: 0; font-variant-numeric: tabular-nums }
 .bill-totals > :first-child > * { color: var(--foreground); font-size: 1.25rem; font-weight: 700 }
+.invoice-heading { display: flex; flex-wrap: wrap; gap: 0.75rem 3rem }
+.invoice-heading dt { color: var(--muted-foreground); font-size: 0.85rem; font-weight: 400 }
+.invoice-heading dd { margin: 0; color: var(--foreground); font-weight: 600; overflow-wrap: anywhere }
+.invoice-times { display: block }
+.invoice-times > div { display: grid; grid-template-columns: 9rem minmax(0, 1fr); padding-block: 0.3rem }
+.invoice-times :is(dt, dd) { margin: 0; font-variant-numeric: tabular-nums }
 
 @media print {
   .screen-only, .back a, .me, .to-do, .sponsor-card > button { display: none }
   .shell > header.dark { background: none }
   .shell > header .brand { color: var(--night) }
+  /* The bar has the station's present name, and an invoice the one that it was issued under. */
+  .shell:has(.invoice-heading) > header { display: none }
   .aired td:not(.wrap) { white-space: nowrap }
 }

@@ -1,10 +1,13 @@
 import calls { Edit }
 import test_tabs { BrowserTab, css }
-import server/scenarios { becomes_true, wait }
-import ./billing { after_february, feb_1, issue_all, issued, rows, with_four_sponsors }
+import server/scenarios { becomes_true, kill, start, wait }
+import ./billing {
+  after_february, feb_1, issue_all, issued, rows, tires_february, with_four_sponsors,
+}
 import ./closing { feb_22 }
 import ./people { invited }
 import ./sponsors { Details }
+import ./station { Settings }
 import ./prices
 
 // The page ignores a click on a button that a change has only just moved.
@@ -116,5 +119,103 @@ test "the list shows one sponsor's invoices, whatever they were called" with sce
       "Invoice 4 | Wraps | Mar 8, 2027 | Feb 8 – Feb 28, 2027 | $179.91",
       "Invoice 1 | Bagels | Mar 8, 2027 | Feb 1 – Feb 7, 2027 | $59.97",
     ]
+  })
+}
+
+// ## An invoice
+
+fn times_on(tab: BrowserTab) -> List<Text> {
+  tab.texts(css(".invoice-times dd")).map(times => times.replace("\u{a0}", " "))
+}
+
+// The lines of the latest download.
+fn downloaded(tab: BrowserTab) -> List<Text> {
+  tab.click("Download")
+  file = tab.downloads().last() else panic("nothing was downloaded")
+  [copy file.name] + file.text().replace("\u{feff}", "").lines().map(line => Text(line))
+}
+
+test "an invoice has its weeks, its total and each mention that counted, but no reporter"
+    with scenarios, test_tabs {
+  after_february((admin, _) => {
+    tab = admin.open_tab("/invoices")
+    issue_by(tab, "Issue all")
+    wait(1s)
+    tab.click("Invoice 1")
+    expect tab.texts(css(".invoice-heading dd"))
+      == ["KTRF", "Tires", "Mar 1, 2027", "Feb 1 – Feb 28, 2027"]
+    expect rows(tab, "charges") == tires_february
+    expect tab.texts(css(".bill-totals dd")) == ["$1,125.00", "0"]
+    expect tab.is_visible("41 mentions counted")
+    expect tab.texts(css(".invoice-times dt")) == [1, 8, 15, 22].map(it => "Mon, Feb {it}, 2027")
+    expect times_on(tab).map(times => times.split(',').list().size) == [7, 12, 8, 14]
+    expect times_on(tab)[0] == "6:00 am, 6:30 am, 7:00 am, 7:30 am, 8:00 am, 8:30 am, 9:00 am"
+
+    sent = admin.post_call(Server.invoices.one(1))
+    expect not sent.contains("ann") and not sent.contains("never aired")
+    tab.visit("/invoices/2")
+    expect tab.is_visible("There's no such invoice.")
+  })
+}
+
+test "an invoice downloads as a spreadsheet" with scenarios, test_tabs {
+  after_february((admin, _) => {
+    issue_all(admin, feb_22 - 1)
+    lines = downloaded(admin.open_tab("/invoices/1"))
+    expect lines[..11] == [
+      "Invoice 1 Tires.csv",
+      "Station,Sponsor,Invoice,Issued,From,Through,Total,Carried forward",
+      "KTRF,Tires,1,2027-03-01,2027-02-01,2027-02-21,765.00,2",
+      "",
+      "Week of,Promised,Own,Own price,Make-ups,Make-up price,Extra,Lapsed,Amount",
+      "2027-02-01,10,7,25.00,0,,0,0,175.00",
+      "2027-02-08,10,10,30.00,2,25.00,0,1,350.00",
+      "2027-02-15,10,8,30.00,0,,0,0,240.00",
+      "",
+      "Day,Time",
+      "2027-02-01,6:00 am",
+    ]
+    expect lines[10..].size == 7 + 12 + 8 and lines.last() == "2027-02-15,9:30 am"
+  })
+}
+
+test "a week's statement links to the standing invoice that covers it" with scenarios, test_tabs {
+  after_february((admin, tires) => {
+    for week in [feb_1, feb_22 - 1] { issue_all(admin, week) }
+    tab = admin.open_tab("/")
+    links = ["01", "08", "15", "22"].map(monday => {
+      tab.visit("/weeks/2027-02-{monday}/{tires}")
+      tab.texts(css("main a[href^='/invoices/']")).join("")
+    })
+
+    expect links == ["Invoice 1", "Invoice 2", "Invoice 2", ""]
+    tab.visit("/weeks/2027-02-01/{tires}")
+    tab.click("Invoice 1")
+    expect tab.texts(css(".bill-totals dd")) == ["$175.00", "3"]
+  })
+}
+
+test "an invoice is dated by the station's clock, and reads the same after renames and a restart"
+    with scenarios, test_tabs {
+  with_four_sponsors((admin, bagels) => {
+    // In an hour it's Tuesday there, and still Monday in UTC.
+    (utc, far_east) = (
+      Settings { name: "KTRF", zone: "UTC" },
+      Settings { name: "KTRF", zone: "Pacific/Kiritimati" },
+    )
+    _ = admin.send(Server.station.change(Edit.of(utc, far_east)))
+    wait(1h)
+    issue_all(admin, feb_22)
+    tab = admin.open_tab("/invoices/1")
+    (shown, sheet) = (tab.texts(css("main")), downloaded(tab))
+    expect tab.texts(css(".invoice-heading dd"))[..3] == ["KTRF", "Bagels", "Mar 9, 2027"]
+
+    was = admin.send(Server.sponsors.one(bagels)).details
+    _ = admin.send(Server.sponsors.change(bagels, Edit.of(was, Details { ..was, name: "Wraps" })))
+    _ = admin.send(Server.station.change(Edit.of(far_east, Settings { ..utc, name: "WXYZ" })))
+    kill()
+    start([])
+    tab.reload()
+    expect tab.texts(css("main")) == shown and downloaded(tab) == sheet
   })
 }

@@ -8,6 +8,7 @@ import ../share/tally { Tally }
 import ../share/terms { Terms }
 import ./access { FiledLog }
 import ./account
+import ./invoices
 import ./sponsors
 import ./standings { Basis, Standing }
 import ./state { State }
@@ -24,13 +25,14 @@ pub data Aired {
   ruling: Ruling?,
 }
 
-// `mentions` is in time order.
+// `mentions` is in time order. `invoice` is the number of the standing one that covers this week.
 pub data Statement {
   sponsor: Text,
   period: Period,
   terms: Terms?,
   tally: Tally,
   mentions: List<Aired>,
+  invoice: Int?,
 }
 
 export query one(
@@ -53,6 +55,7 @@ export query one(
     terms: sponsors.terms_in(db, sponsor_id, period.week),
     tally: standing?.tally else Tally { promised: 0, carried_in: 0, counted: 0 },
     mentions: mentions.sorted_by(aired => (aired.time.instant, aired.id[..])),
+    invoice: invoices.covering(staff, db, sponsor_id, period.week),
   }
 }
 

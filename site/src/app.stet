@@ -4,6 +4,7 @@ import site
 import ./layout { Layout, Porch }
 import ./account_screen
 import ./home_screen
+import ./invoice_screen
 import ./invoices_screen
 import ./log_screen
 import ./logs_screen
