@@ -150,6 +150,7 @@ dialog.preview { width: 54rem }
 .bill-totals > div { display: flex; justify-content: space-between; gap: 1rem }
 .bill-totals :is(dt, dd) { margin: 0; font-variant-numeric: tabular-nums }
 .bill-totals > :first-child > * { color: var(--foreground); font-size: 1.25rem; font-weight: 700 }
+.void { padding-inline: 0.5rem; border: 2px solid; border-radius: 0.3rem; color: var(--destructive); letter-spacing: 0.08em; text-transform: uppercase }
 .invoice-heading { display: flex; flex-wrap: wrap; gap: 0.75rem 3rem }
 .invoice-heading dt { color: var(--muted-foreground); font-size: 0.85rem; font-weight: 400 }
 .invoice-heading dd { margin: 0; color: var(--foreground); font-weight: 600; overflow-wrap: anywhere }

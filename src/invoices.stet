@@ -1,12 +1,15 @@
-// The invoices that have been issued.
+// The invoices that have been issued, and voiding one.
 import calls
 import time { Date }
-import server/backend { Staff }
+import server/backend { Staff, Tx }
+import server/private_rows { Private }
 import ../share/calendar { AirTime, Week }
 import ../share/money { Usd }
 import ./access
+import ./account
 import ./charges { Bill }
-import ./state { State }
+import ./state { Invoice, State, Voiding, VoidReason }
+import ./station
 
 // `sponsor` is their name when it was issued.
 pub data Summary {
@@ -17,9 +20,20 @@ pub data Summary {
   from: Week,
   through: Week,
   total: Usd,
+  is_void: Bool,
 }
 
-pub data Detail { number: Int, issued: Date, bill: Bill, times: List<AirTime> }
+// `by` is their present name.
+pub data Voided { by: Text, time: AirTime, reason: Text }
+
+pub data Detail {
+  number: Int,
+  issued: Date,
+  bill: Bill,
+  times: List<AirTime>,
+  voided: Voided?,
+  may_void: Bool,
+}
 
 // Newest first.
 export query list(staff: Staff, db: State) -> List<Summary> {
@@ -27,9 +41,43 @@ export query list(staff: Staff, db: State) -> List<Summary> {
 }
 
 export query one(staff: Staff, db: State, number: Int) -> Detail {
-  stored = db.invoices.get(number) else fail calls.not_found("There's no such invoice.")
-  invoice = access.invoice(staff, stored)
-  Detail { number, issued: invoice.issued, bill: invoice.bill, times: invoice.times }
+  stored = saved(db, number)
+  (invoice, settings) = (access.invoice(staff, stored), station.saved(db))
+  Detail {
+    number,
+    issued: invoice.issued,
+    bill: invoice.bill,
+    times: invoice.times,
+    voided: invoice.voiding.map(it => Voided {
+      by: account.name_of(db, it.by),
+      time: station.air_time_at(settings, it.at),
+      reason: it.reason,
+    }),
+    may_void: refusal_to_void(staff, db, number) is none,
+  }
+}
+
+// An invoice never changes, so its number says all that the coordinator saw.
+export mutation void(staff: Staff, edit db: State, edit tx: Tx, number: Int, reason: VoidReason) {
+  stored = saved(db, number)
+  if refusal_to_void(staff, db, number) is some(why) { fail calls.invalid(why) }
+  voiding = Voiding { by: staff.id, at: tx.now, reason }
+  db.invoices.put(number, Private(stored.owner, Invoice {
+    ..access.invoice(staff, stored),
+    voiding,
+  }))
+}
+
+fn refusal_to_void(staff: Staff, db: State, number: Int) -> Text? {
+  invoice = summary(staff, db, number)
+  if invoice.is_void { return "This invoice has already been voided." }
+  has_later = db.standing_invoices(invoice.sponsor_id)
+    .any(other => other != number and summary(staff, db, other).through >= invoice.from)
+  if has_later { "Only a sponsor's latest standing invoice can be voided." } else { none }
+}
+
+fn saved(db: State, number: Int) -> Private<Invoice> {
+  db.invoices.get(number) else fail calls.not_found("There's no such invoice.")
 }
 
 // The number of the standing invoice that has this week of the sponsor's.
@@ -57,6 +105,7 @@ fn summary(staff: Staff, db: State, number: Int) -> Summary {
       from: invoice.bill.from,
       through: invoice.bill.through,
       total: invoice.bill.total,
+      is_void: invoice.voiding is not none,
     }
   }) else panic("that number came from the table")
 }

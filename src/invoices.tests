@@ -1,14 +1,16 @@
-import calls { Edit }
+import calls { Edit, Seen }
 import test_tabs { BrowserTab, css }
 import server/scenarios { becomes_true, kill, start, wait }
 import ./billing {
-  after_february, feb_1, issue_all, issued, rows, tires_february, with_four_sponsors,
+  after_february, feb_1, feb_8, issue_all, previews, issued, rows, tires_february,
+  with_four_sponsors,
 }
-import ./closing { feb_22 }
+import ./closing { feb_15, feb_22 }
+import ./main { Delay, race }
 import ./people { invited }
 import ./sponsors { Details }
-import ./station { Settings }
-import ./prices
+import ./station { march_1, Settings }
+import ./prices { add_price }
 
 // The page ignores a click on a button that a change has only just moved.
 fn issue_by(tab: BrowserTab, button: Str) {
@@ -160,12 +162,12 @@ test "an invoice has its weeks, its total and each mention that counted, but no 
 
 test "an invoice downloads as a spreadsheet" with scenarios, test_tabs {
   after_february((admin, _) => {
-    issue_all(admin, feb_22 - 1)
+    issue_all(admin, feb_15)
     lines = downloaded(admin.open_tab("/invoices/1"))
     expect lines[..11] == [
       "Invoice 1 Tires.csv",
-      "Station,Sponsor,Invoice,Issued,From,Through,Total,Carried forward",
-      "KTRF,Tires,1,2027-03-01,2027-02-01,2027-02-21,765.00,2",
+      "Station,Sponsor,Invoice,Status,Issued,From,Through,Total,Carried forward",
+      "KTRF,Tires,1,Issued,2027-03-01,2027-02-01,2027-02-21,765.00,2",
       "",
       "Week of,Promised,Own,Own price,Make-ups,Make-up price,Extra,Lapsed,Amount",
       "2027-02-01,10,7,25.00,0,,0,0,175.00",
@@ -181,7 +183,7 @@ test "an invoice downloads as a spreadsheet" with scenarios, test_tabs {
 
 test "a week's statement links to the standing invoice that covers it" with scenarios, test_tabs {
   after_february((admin, tires) => {
-    for week in [feb_1, feb_22 - 1] { issue_all(admin, week) }
+    for week in [feb_1, feb_15] { issue_all(admin, week) }
     tab = admin.open_tab("/")
     links = ["01", "08", "15", "22"].map(monday => {
       tab.visit("/weeks/2027-02-{monday}/{tires}")
@@ -217,5 +219,94 @@ test "an invoice is dated by the station's clock, and reads the same after renam
     start([])
     tab.reload()
     expect tab.texts(css("main")) == shown and downloaded(tab) == sheet
+  })
+}
+
+// ## Voiding
+
+test "the latest invoice is voided with a reason, and its weeks are priced and billed again"
+    with scenarios, test_tabs {
+  after_february((admin, tires) => {
+    for week in [feb_1, feb_22] { issue_all(admin, week) }
+    expect add_price(admin, tires, feb_15, 28) fails e and e.message.contains("only a later price")
+    add_price(admin, tires, march_1, 35)
+    expect admin.send(Server.invoices.void(1, "wrong rate")) fails e
+      and e.message == "Only a sponsor's latest standing invoice can be voided."
+
+    tab = invited("cleo", :coordinator).0.open_tab("/invoices/1")
+    expect not tab.is_visible("Void…")
+    tab.visit("/invoices/2")
+    times = times_on(tab)
+    tab.click("Void…")
+    tab.type("Reason", " ")
+    tab.click("Void the invoice")
+    expect tab.is_visible("Say why it's void, in up to 500 characters.")
+    tab.type("Reason", "wrong rate")
+    tab.click("Void the invoice")
+    expect not tab.is_visible("Void…")
+    expect admin.send(Server.invoices.void(2, "again")) fails e
+      and e.message == "This invoice has already been voided."
+
+    tab.visit("/sponsors/{tires}")
+    expect tab.texts(css(".prices li:first-child .badge")) == ["Invoiced"]
+    expect not tab.is_visible("Edit the price from Feb 1, 2027")
+    expect admin.send(Server.prices.change(tires, feb_1, Edit.of(25, 28))) fails e
+      and e.message.contains("only a later price")
+    tab.click("Edit the price from Feb 8, 2027")
+    tab.type("Price per mention", "28")
+    tab.click("Save the price")
+    tab.visit("/weeks/2027-02-08/{tires}")
+    expect not tab.screen().contains("Invoice 2")
+
+    tab.click("Invoices")
+    issue_by(tab, "Issue all")
+    expect rows(tab, "invoices") == [
+      "Invoice 3 | Tires | Mar 1, 2027 | Feb 8 – Feb 28, 2027 | $890.00",
+      "Invoice 2 Void | Tires | Mar 1, 2027 | Feb 8 – Feb 28, 2027 | $950.00",
+      "Invoice 1 | Tires | Mar 1, 2027 | Feb 1 – Feb 7, 2027 | $175.00",
+    ]
+
+    tab.visit("/weeks/2027-02-08/{tires}")
+    expect tab.is_visible("Invoice 3")
+    tab.visit("/invoices/2")
+    expect rows(tab, "charges") == tires_february[1..] and times_on(tab) == times
+    expect tab.texts(css(".bill-totals dd")) == ["$950.00", "0"]
+  })
+}
+
+test "a void invoice is marked everywhere, and only the screen says who, when and why"
+    with scenarios, test_tabs {
+  after_february((admin, _) => {
+    issue_all(admin, feb_22)
+    wait(90m)
+    invited("cleo", :coordinator).0.send(Server.invoices.void(1, "wrong rate"))
+    tab = admin.open_tab("/invoices/1")
+    expect tab.count(css("h1 .void:not(.screen-only)")) == 1
+    expect tab.texts(css(".alert.screen-only"))
+      == ["cleo voided this invoice on Mar 1, 2027, at 10:30 am: “wrong rate”"]
+    lines = downloaded(tab)
+    expect lines[0] == "Invoice 1 Tires void.csv"
+    expect lines[2] == "KTRF,Tires,1,VOID,2027-03-01,2027-02-01,2027-02-28,1125.00,0"
+    expect not lines.any(line => line.contains("cleo") or line.contains("wrong rate"))
+  })
+}
+
+test "if voiding an invoice races issuing the next, no week is left out or billed twice" (
+  delays: [Delay; 2],
+) with scenarios {
+  set_time_limit(2m)
+  after_february((admin, _) => {
+    issue_all(admin, feb_1)
+    racers = [
+      admin.new_call(Server.billing.issue(feb_22, Seen.of(previews(admin, feb_22)))),
+      invited("cleo", :coordinator).0.new_call(Server.invoices.void(1, "wrong rate")),
+    ]
+    simulate(only: [], () => {
+      worked = race(racers, delays)
+      expect worked[0] != worked[1]
+      standing = admin.send(Server.invoices.list()).filter(it => not it.is_void)
+      expect standing.sum(it => it.total) + previews(admin, feb_22).sum(it => it.bill.total)
+        == 1_125
+    })
   })
 }

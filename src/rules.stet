@@ -279,8 +279,15 @@ pub State is saved_state.Stored {
     )
     proved require kept_only_unbilled_prices
 
-    invoices_stay = invoices.all_changes(before.invoices, (_, old_row, _) => old_row is none)
-    kept_invoices_stay = tx.keeps_rule("an invoice never changes or disappears", invoices_stay)
+    invoices_stay = invoices.all_changes(before.invoices, (_, old_row, new_row) => {
+      previous = old_row else return new_row is some(row) and opened(row).voiding is none
+      new_row is some(row) and is_own_voiding(previous, row, tx.user_id, tx.now)
+    })
+
+    kept_invoices_stay = tx.keeps_rule(
+      "an invoice never changes or disappears, apart from being voided once, in one's own name",
+      invoices_stay,
+    )
     proved require kept_invoices_stay
 
     // The rule above keeps a number from being used twice.
@@ -292,14 +299,14 @@ pub State is saved_state.Stored {
       tx.keeps_rule("invoices are numbered from 1, and none is skipped", in_sequence)
     proved require kept_in_sequence
 
-    // So no week is on two standing invoices.
+    // So no week is on two standing invoices, and only the latest is voided.
     only_latest = invoices.all_changes(before.invoices, (number, _, new_row) => {
       row = new_row else return true
       is_billed_only_before(after, row.owner, opened(row).bill.from, apart_from: number)
     })
 
     kept_only_latest = tx.keeps_rule(
-      "an invoice is issued only after all the weeks of its sponsor's standing ones",
+      "an invoice is issued or voided only if its weeks follow its sponsor's other standing ones",
       only_latest,
     )
     proved require kept_only_latest
@@ -441,6 +448,19 @@ fn opened(stored: Private<Invoice>) -> read Invoice {
   from stored
 
   stored.read(private_rows.read_as(stored.owner)) else panic("that's its owner")
+}
+
+fn is_own_voiding(
+  old_row: Private<Invoice>,
+  new_row: Private<Invoice>,
+  user_id: Str,
+  now: Moment,
+) -> Bool {
+  (previous, voided) = (opened(old_row), opened(new_row))
+  new_row.owner == old_row.owner
+    and Invoice { ..voided, voiding: none } == previous
+    and voided.voiding?.by == user_id
+    and voided.voiding?.at == now
 }
 
 // True if each of the sponsor's standing invoices ends before that week.

@@ -114,14 +114,22 @@ data TallyV1 { promised: Count, carried_in: Count, counted: Size }
 // `outcomes` is by sponsor.
 pub data ClosedWeek { by: Text, at: Moment, outcomes: Map<Text, Outcome> }
 
+pub type VoidReason = Text
+  where not it.is_blank() and it.char_count() <= 500, "Say why it's void, in up to 500 characters."
+
+pub data Voiding { by: Text, at: Moment, reason: VoidReason }
+
 // `issued` is the station's date, and `times` has every mention that counted, in order. All that an
-// invoice shows is saved in it, so that nothing that happens later can alter it.
-pub data Invoice { issued: Date, bill: Bill, times: List<AirTime> }
+// invoice shows is saved in it, so that nothing that happens later can alter it. It stands
+// until it has a `voiding`.
+pub data Invoice { issued: Date, bill: Bill, times: List<AirTime>, voiding: Voiding? = none }
 
 pub data InvoiceIndexes { standing: store.Index<Text> }
 
 pub InvoiceIndexes is store.Indexes<Int, Private<Invoice>> {
-  fn add_keys(edit self, _number: Int, stored: Private<Invoice>) { @standing.add(stored.owner) }
+  fn add_keys(edit self, _number: Int, stored: Private<Invoice>) {
+    if stored.read_for_index(@standing).voiding is none { @standing.add(stored.owner) }
+  }
 }
 
 pub type State {

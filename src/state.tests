@@ -540,7 +540,8 @@ test "a price changes only if it starts after every week on its sponsor's standi
   }) == rule
 }
 
-const invoices_stay = "an invoice never changes or disappears"
+const invoices_stay =
+  "an invoice never changes or disappears, apart from being voided once, in one's own name"
 
 test "an invoice never changes or disappears" {
   var renamed = invoice_with([last_weeks_line])
@@ -548,6 +549,41 @@ test "an invoice never changes or disappears" {
   changed = each(Private("tires", renamed), Private("bagels", invoice_with([last_weeks_line])))
   expect once_billed(current => current.invoices.put(1, changed)) == invoices_stay
   expect once_billed(current => current.invoices.remove(1)) == invoices_stay
+}
+
+const cleos_voiding = Voiding { by: "cleo", at: now, reason: "wrong rate" }
+
+fn voided(voiding: Voiding = cleos_voiding, line: Line = last_weeks_line) -> Private<Invoice> {
+  Private("tires", Invoice { ..invoice_with([line]), voiding })
+}
+
+test "an invoice is voided once, in one's own name, and keeps its contents" {
+  expect once_billed(current => current.invoices.put(1, voided())) == allowed
+  wrong = each(
+    voided(Voiding { ..cleos_voiding, by: "dee" }),
+    voided(Voiding { ..cleos_voiding, at: now - 1h }),
+    voided(line: Line { ..last_weeks_line, lapsed: 1 }),
+    Private("bagels", Invoice { ..invoice_with([last_weeks_line]), voiding: cleos_voiding }),
+  )
+  expect once_billed(current => current.invoices.put(1, wrong)) == invoices_stay
+  expect verdict("cleo", current => current.invoices.put(1, voided())) == invoices_stay
+
+  var before = sample_state()
+  before.invoices.put(1, voided())
+  for again in [for_last_week(), voided(Voiding { ..cleos_voiding, reason: "another" })] {
+    expect verdict("cleo", now, before, current => current.invoices.put(1, again)) == invoices_stay
+  }
+
+  expect verdict("cleo", now, before, current => current.invoices.put(2, for_last_week()))
+    == allowed
+}
+
+test "only a sponsor's latest standing invoice is voided" {
+  var before = sample_state(), next = invoice_with([])
+  next.bill = Bill { ..next.bill, from: this_week, through: this_week }
+  before.invoices.put(1, for_last_week())
+  before.invoices.put(2, Private("tires", next))
+  expect verdict("cleo", now, before, current => current.invoices.put(1, voided())) == only_latest
 }
 
 test "invoices are numbered from 1, and none is skipped" {
@@ -559,7 +595,8 @@ test "invoices are numbered from 1, and none is skipped" {
   expect once_billed(current => current.invoices.put(2, bagels)) == allowed
 }
 
-const only_latest = "an invoice is issued only after all the weeks of its sponsor's standing ones"
+const only_latest =
+  "an invoice is issued or voided only if its weeks follow its sponsor's other standing ones"
 
 test "no week is on two of a sponsor's standing invoices" {
   expect once_billed(current => current.invoices.put(2, for_last_week())) == only_latest

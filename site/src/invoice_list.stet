@@ -33,7 +33,7 @@ pub view InvoiceList(invoices: List<Summary>, accounts: List<Account>) {
     <data_table.Table table={@table} label="Invoices" class="invoices" empty="No invoice has been issued yet.">
       view cell(row, field) {
         match field {
-          "number" => <a class="row-link" href="/invoices/{row.invoice.number}">{row.number}</a>
+          "number" => <a class="row-link" href="/invoices/{row.invoice.number}">{row.number} if row.invoice.is_void { " " <span class="badge danger">"Void"</span> }</a>
           "invoice.sponsor_id" => "{row.invoice.sponsor}"
           "invoice.issued" => "{wording.full_day(row.invoice.issued)}"
           "weeks" => "{wording.weeks_dates(row.invoice.from, row.invoice.through)}"

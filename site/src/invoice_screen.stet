@@ -1,8 +1,9 @@
-// One invoice, to read, print or download. It shows only what was saved when it was issued.
+// One invoice, to read, print or download, or to void.
 import browser
 import csv
 import icons { Icon }
 import time { Date }
+import widgets/dialog
 import ../../share/calendar { AirTime, day_in, monday_of, weekday_of }
 import ../../share/wording
 import ../../src/invoices { Detail }
@@ -12,18 +13,25 @@ import ./layout { BackLink, Shell }
 view InvoiceScreen(number: Int) at "/invoices/{number}" in Shell {
   live invoice = await Server.invoices.one(number)
   live bill = @invoice.bill
+  var is_voiding = false
 
   <title>{name_of(@invoice)}</title>
   <BackLink href="/invoices">"Invoices"</BackLink>
   <header>
-    <h1>"Invoice {number}"</h1>
+    <h1>"Invoice {number}" if @invoice.voided is not none { " " <span class="void">"Void"</span> }</h1>
     <div class="row screen-only">
+      if @invoice.may_void { <button class="ghost" on.click={@is_voiding = true}>"Void…"</button> }
       <button on.click={Window.print()}><Icon name={icons.printer}/>"Print"</button>
       <button on.click={Files.download(spreadsheet(@invoice))}>
         <Icon name={icons.download}/>"Download"
       </button>
     </div>
   </header>
+  if @invoice.voided is some(voided) {
+    <p class="alert danger screen-only">
+      "{voided.by} voided this invoice on {wording.full_day(voided.time.day)}, at {wording.clock(voided.time.minute)}: “{voided.reason}”"
+    </p>
+  }
   <dl class="invoice-heading">
     <div><dt>"From"</dt><dd>{@bill.station}</dd></div>
     <div><dt>"To"</dt><dd>{@bill.sponsor}</dd></div>
@@ -38,6 +46,26 @@ view InvoiceScreen(number: Int) at "/invoices/{number}" in Shell {
     <h2>"{@invoice.times.size.with_noun("mention", "mentions")} counted"</h2>
     <Times times={@invoice.times}/>
   </section>
+  if @is_voiding { <VoidDialog number={number} on.close={@is_voiding = false}/> }
+}
+
+view VoidDialog(number: Int, on.close) {
+  <dialog.AlertDialog aria-label="Void the invoice" on.close={on.close()}>
+    <form
+      on.submit={
+        await Server.invoices.void(number, form)
+        on.close()
+      }
+    >
+      <h2>"Void invoice {number}?"</h2>
+      <p class="muted">"This can't be undone. Its weeks can then be priced and billed again."</p>
+      <label>"Reason" <textarea name="reason" rows="2" autofocus></textarea></label>
+      <footer>
+        <button class="danger">"Void the invoice"</button>
+        <button type="button" on.click={on.close()}>"Cancel"</button>
+      </footer>
+    </form>
+  </dialog.AlertDialog>
 }
 
 view Times(times: List<AirTime>) {
@@ -58,17 +86,20 @@ fn by_day(times: [AirTime]) -> Map<Date, List<Int>> {
   days
 }
 
-fn name_of(invoice: Detail) -> Text { "Invoice {invoice.number} {invoice.bill.sponsor}" }
+fn name_of(invoice: Detail) -> Text {
+  "Invoice {invoice.number} {invoice.bill.sponsor}{if invoice.voided is none { "" } else { " void" }}"
+}
 
 // Three tables, one below another: the invoice, its weeks, and its mentions.
 fn spreadsheet(invoice: Detail) -> File {
   bill = invoice.bill
   var heading = csv.Writer.for_people(',', [:words, :words])
-  heading.write_row(["Station", "Sponsor", "Invoice", "Issued", "From", "Through", "Total", "Carried forward"])
+  heading.write_row(["Station", "Sponsor", "Invoice", "Status", "Issued", "From", "Through", "Total", "Carried forward"])
   heading.write_row([
     bill.station,
     bill.sponsor,
     "{invoice.number}",
+    if invoice.voided is none { "Issued" } else { "VOID" },
     "{invoice.issued}",
     "{monday_of(bill.from)}",
     "{day_in(bill.through, :sunday)}",
