@@ -147,7 +147,7 @@ h1 .badge { font-size: 0.85rem; letter-spacing: 0; vertical-align: middle }
 dialog.preview { width: 54rem }
 .issuing strong { margin-inline-end: auto }
 .bill-totals { display: grid; gap: 0.25rem; width: min(20rem, 100%); margin-inline-start: auto; break-inside: avoid }
-.bill-totals > div { display: flex; justify-content: space-between; gap: 1rem }
+.bill-totals > div { display: flex; align-items: baseline; justify-content: space-between; gap: 1rem }
 .bill-totals :is(dt, dd) { margin: 0; font-variant-numeric: tabular-nums }
 .bill-totals > :first-child > * { color: var(--foreground); font-size: 1.25rem; font-weight: 700 }
 .void { padding-inline: 0.5rem; border: 2px solid; border-radius: 0.3rem; color: var(--destructive); letter-spacing: 0.08em; text-transform: uppercase }
@@ -155,7 +155,7 @@ dialog.preview { width: 54rem }
 .invoice-heading dt { color: var(--muted-foreground); font-size: 0.85rem; font-weight: 400 }
 .invoice-heading dd { margin: 0; color: var(--foreground); font-weight: 600; overflow-wrap: anywhere }
 .invoice-times { display: block }
-.invoice-times > div { display: grid; grid-template-columns: 9rem minmax(0, 1fr); padding-block: 0.3rem }
+.invoice-times > div { display: grid; grid-template-columns: 9rem minmax(0, 1fr); align-items: baseline; padding-block: 0.3rem }
 .invoice-times :is(dt, dd) { margin: 0; font-variant-numeric: tabular-nums }
 
 @media print {

@@ -36,7 +36,13 @@ pub fn outcome_in(db: State, sponsor_id: Str, week: Week) -> Outcome? {
 }
 
 // Leaves out the weeks that have no price, and those in which nothing was owed.
-pub fn lines_for(db: State, sponsor_id: Str, prices: [Price], from: Week, through: Week) -> List<Line> {
+pub fn lines_for(
+  db: State,
+  sponsor_id: Str,
+  prices: [Price],
+  from: Week,
+  through: Week,
+) -> List<Line> {
   var lines = List<Line>()
   for week in from..=through {
     outcome = outcome_in(db, sponsor_id, week) else continue

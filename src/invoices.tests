@@ -310,3 +310,23 @@ test "if voiding an invoice races issuing the next, no week is left out or bille
     })
   })
 }
+
+test "a printed invoice is marked void, and has nothing that's meant for the station"
+    with scenarios, test_tabs {
+  test_tabs.browser_only()
+  set_time_limit(2m)
+  with_four_sponsors((admin, _) => {
+    tab = admin.open_tab("/invoices")
+    issue_by(tab, "Issue all")
+    admin.send(Server.invoices.void(1, "wrong rate"))
+    wait(1s)
+    tab.click(css("a[href='/invoices/1']"))
+    expect tab.is_visible(css(".toast"))
+    tab.set_printing(true)
+    tab.screenshot("printed_invoice")
+    expect tab.is_visible(css(".void")) and tab.is_visible("$239.88")
+    for hidden in [".brand", ".alert", ".toast", ".back a", "header button"] {
+      expect not tab.is_visible(css(hidden))
+    }
+  })
+}

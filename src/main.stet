@@ -18,12 +18,13 @@ import ./privacy  // for its proof
 import ./routes
 import ./state { database }
 
-// Only these can look inside a saved log, price or invoice. This doesn't cover a copy that one of them has
-// returned.
+// Only these can look inside a saved log, price or invoice. This doesn't cover a copy that one of
+// them has returned.
 claim never uses private_rows.read_as except [
   access.read_log,
   access.airings,
-  access.price, access.invoice,
+  access.price,
+  access.invoice,
   state.State.rules,
 ]
 

@@ -16,10 +16,12 @@ pub view InvoiceList(invoices: List<Summary>, accounts: List<Account>) {
   // The filter goes by id, so that it finds a sponsor's invoices from before they were renamed.
   live columns = [
     data_table.column("number", "Number", sortable: false),
-    data_table.column("invoice.sponsor_id", "Sponsor", sortable: false, options: accounts.map(it => FilterOption {
-      value: it.id,
-      label: it.details.name,
-    })),
+    data_table.column(
+      "invoice.sponsor_id",
+      "Sponsor",
+      sortable: false,
+      options: accounts.map(it => FilterOption { value: it.id, label: it.details.name }),
+    ),
     data_table.column("invoice.issued", "Issued", sortable: false),
     data_table.column("weeks", "Weeks", has_data: false),
     data_table.column("invoice.total", "Total", sortable: false, cell_class: "card-top"),
@@ -30,10 +32,17 @@ pub view InvoiceList(invoices: List<Summary>, accounts: List<Account>) {
     if not invoices.is_empty() {
       <div class="row"><data_table.Filter table={@table} field="invoice.sponsor_id"/></div>
     }
-    <data_table.Table table={@table} label="Invoices" class="invoices" empty="No invoice has been issued yet.">
+    <data_table.Table
+      table={@table}
+      label="Invoices"
+      class="invoices"
+      empty="No invoice has been issued yet."
+    >
       view cell(row, field) {
         match field {
-          "number" => <a class="row-link" href="/invoices/{row.invoice.number}">{row.number} if row.invoice.is_void { " " <span class="badge danger">"Void"</span> }</a>
+          "number" => <a class="row-link" href="/invoices/{row.invoice.number}">
+            {row.number} if row.invoice.is_void { " " <span class="badge danger">"Void"</span> }
+          </a>
           "invoice.sponsor_id" => "{row.invoice.sponsor}"
           "invoice.issued" => "{wording.full_day(row.invoice.issued)}"
           "weeks" => "{wording.weeks_dates(row.invoice.from, row.invoice.through)}"

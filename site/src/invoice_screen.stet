@@ -18,9 +18,13 @@ view InvoiceScreen(number: Int) at "/invoices/{number}" in Shell {
   <title>{name_of(@invoice)}</title>
   <BackLink href="/invoices">"Invoices"</BackLink>
   <header>
-    <h1>"Invoice {number}" if @invoice.voided is not none { " " <span class="void">"Void"</span> }</h1>
+    <h1>
+      "Invoice {number}" if @invoice.voided is not none { " " <span class="void">"Void"</span> }
+    </h1>
     <div class="row screen-only">
-      if @invoice.may_void { <button class="ghost" on.click={@is_voiding = true}>"Void…"</button> }
+      if @invoice.may_void {
+        <button class="ghost" on.click={@is_voiding = true}>"Void…"</button>
+      }
       <button on.click={Window.print()}><Icon name={icons.printer}/>"Print"</button>
       <button on.click={Files.download(spreadsheet(@invoice))}>
         <Icon name={icons.download}/>"Download"
@@ -46,7 +50,9 @@ view InvoiceScreen(number: Int) at "/invoices/{number}" in Shell {
     <h2>"{@invoice.times.size.with_noun("mention", "mentions")} counted"</h2>
     <Times times={@invoice.times}/>
   </section>
-  if @is_voiding { <VoidDialog number={number} on.close={@is_voiding = false}/> }
+  if @is_voiding {
+    <VoidDialog number={number} on.close={@is_voiding = false}/>
+  }
 }
 
 view VoidDialog(number: Int, on.close) {
@@ -94,7 +100,10 @@ fn name_of(invoice: Detail) -> Text {
 fn spreadsheet(invoice: Detail) -> File {
   bill = invoice.bill
   var heading = csv.Writer.for_people(',', [:words, :words])
-  heading.write_row(["Station", "Sponsor", "Invoice", "Status", "Issued", "From", "Through", "Total", "Carried forward"])
+  heading.write_row([
+    "Station", "Sponsor", "Invoice", "Status", "Issued", "From", "Through", "Total",
+    "Carried forward",
+  ])
   heading.write_row([
     bill.station,
     bill.sponsor,
@@ -108,7 +117,10 @@ fn spreadsheet(invoice: Detail) -> File {
   ])
 
   var weeks = csv.Writer.for_people(',')
-  weeks.write_row(["Week of", "Promised", "Own", "Own price", "Make-ups", "Make-up price", "Extra", "Lapsed", "Amount"])
+  weeks.write_row([
+    "Week of", "Promised", "Own", "Own price", "Make-ups", "Make-up price", "Extra", "Lapsed",
+    "Amount",
+  ])
   for line in bill.lines {
     weeks.write_row([
       "{monday_of(line.week)}",
@@ -125,7 +137,9 @@ fn spreadsheet(invoice: Detail) -> File {
 
   var mentions = csv.Writer.for_people(',')
   mentions.write_row(["Day", "Time"])
-  for aired in invoice.times { mentions.write_row(["{aired.day}", wording.clock(aired.minute)]) }
+  for aired in invoice.times {
+    mentions.write_row(["{aired.day}", wording.clock(aired.minute)])
+  }
 
   // Without the mark at the start, Excel misreads letters that aren't ASCII.
   File(

@@ -56,11 +56,13 @@ view WeekChoice(due: Due) {
 view Unpriced(due: Due) {
   if not due.unpriced.is_empty() {
     <p class="alert warning unpriced">
-      "Owed mentions in this week, but with no price for it: "
-      for i, sponsor in due.unpriced {
-        if i > 0 { ", " }
-        <a href="/sponsors/{sponsor.sponsor_id}">{sponsor.name}</a>
-      }
+      <span>
+        "Owed mentions in this week, but with no price for it: "
+        for i, sponsor in due.unpriced {
+          if i > 0 { ", " }
+          <a href="/sponsors/{sponsor.sponsor_id}">{sponsor.name}</a>
+        }
+      </span>
     </p>
   }
 }
@@ -88,9 +90,13 @@ view Previews(due: Due, on.issue) {
     total: it.bill.total,
   })
 
-  live table = data_table.table(@rows, row => row.id, preview_columns, data_table.Query {
-    page_size: max(1, due.previews.size),
-  }, selectable: true)
+  live table = data_table.table(
+    @rows,
+    row => row.id,
+    preview_columns,
+    data_table.Query { page_size: max(1, due.previews.size) },
+    selectable: true,
+  )
 
   live selected = due.previews.filter(it => @table.selected.has(it.sponsor_id))
   live on_selected = calls.deciding_on(@selected)
@@ -107,7 +113,9 @@ view Previews(due: Due, on.issue) {
     await on.issue()
   }
 
-  if @is_refused { <p class="alert danger refusal" role="alert">{wording.previews_changed}</p> }
+  if @is_refused {
+    <p class="alert danger refusal" role="alert">{wording.previews_changed}</p>
+  }
   <data_table.Table
     table={@table}
     label="Previews"
@@ -126,16 +134,21 @@ view Previews(due: Due, on.issue) {
   // The buttons stay when there's nothing to issue, or a press would end with no word of why.
   <div class="row issuing">
     <strong>{sum_of(due.previews)}</strong>
-    <button
-      disabled={@selected.is_empty()}
-      on.click={if await is_confirmed(@selected) { await issue(@on_selected.seen) }}
-    >
-      "Issue selected"
-    </button>
-    <button class="primary"
-      disabled={due.previews.is_empty()} on.click={if await is_confirmed(due.previews) { await issue(@on_all.seen) }}>
-      "Issue all"
-    </button>
+    <div class="row">
+      <button
+        disabled={@selected.is_empty()}
+        on.click={if await is_confirmed(@selected) { await issue(@on_selected.seen) }}
+      >
+        "Issue selected"
+      </button>
+      <button
+        class="primary"
+        disabled={due.previews.is_empty()}
+        on.click={if await is_confirmed(due.previews) { await issue(@on_all.seen) }}
+      >
+        "Issue all"
+      </button>
+    </div>
   </div>
   if due.previews.first_where(it => it.sponsor_id == @opened) is some(preview) {
     <PreviewDialog bill={preview.bill} on.close={@opened = none}/>

@@ -36,7 +36,9 @@ view StatementScreen(
     </hgroup>
     <div class="row screen-only">
       if @statement.invoice is some(number) {
-        <a class="button" href="/invoices/{number}"><Icon name={icons.receipt}/>"Invoice {number}"</a>
+        <a class="button" href="/invoices/{number}">
+          <Icon name={icons.receipt}/>"Invoice {number}"
+        </a>
       }
       <button on.click={Window.print()}><Icon name={icons.printer}/>"Print"</button>
       <button on.click={Files.download(spreadsheet(@statement, @basis))}>
