@@ -1,4 +1,4 @@
-// A slow, plain account of the counting, written from NOTES.md. It shares no code with the app, so
+// A slow, plain account of counting and charging, from NOTES.md. It shares no code with the app, so
 // keep it that way. Weeks are numbered from 0, and minutes from the start of week 0.
 import ../share/terms { drive_time, span, Terms }
 import ../share/calendar { Weekday }
@@ -83,6 +83,25 @@ pub fn lived_through(brand: Brand, pledges: [Pledge], heard: [Heard]) -> List<Fi
   }
 
   weeks
+}
+
+// A brand has at most one for a week.
+pub data Tariff { brand: Brand, from: Int, cents: Int }
+
+pub fn cents_in(tariffs: [Tariff], brand: Brand, week: Int) -> Int? {
+  tariffs.filter(it => it.brand == brand and it.from <= week).max_by(it => it.from)?.cents
+}
+
+// Each mention that counted pays off one that's owed, at the price of the week that promised it.
+pub fn charge_for(figures: Figures, week: Int, tariffs: [Tariff], brand: Brand) -> Int {
+  var owed = List.filled(figures.carried_in, week - 1) + List.filled(figures.promised, week)
+  var cents = 0
+  for _ in figures.counted {
+    promised_in = owed.pop() else continue
+    cents += cents_in(tariffs, brand, promised_in) else 0
+  }
+
+  cents
 }
 
 test "the model itself, on four weeks that were worked out by hand" {

@@ -1,17 +1,19 @@
 // Plays random histories through the real server and through model.tests. After each step, the two
-// have to agree on whether it was allowed, and on every week's figures.
+// have to agree on whether it was allowed, and on every week's figures and every invoice.
 import calls { CallError, Edit, Seen }
 import random
 import time
 import server/scenarios { kill, move_clock, start, TestClient }
 import ../share/calendar { clock_at }
 import ../share/log_status { Status }
+import ../share/money { Usd }
 import ./account { joined, signed_in }
 import ./closing { Closing }
 import ./log_views { LogDetail }
 import ./logs { detail, Reading, seen }
 import ./main { play }
-import ./model { Brand, Heard, Plan, Pledge, Spot, week_count, week_length }
+import ./model { Brand, Heard, Plan, Pledge, Spot, Tariff, week_count, week_length }
+import ./prices { Price }
 import ./sponsors { add_sponsor, Promise }
 import ./standings { Basis }
 import ./station { march_1, Settings }
@@ -29,12 +31,24 @@ data ModelLog {
   is_decided: Bool = false,
 }
 
+// `amounts` has the cents for each of the `weeks` in which anything was owed.
+data ModelInvoice {
+  brand: Brand,
+  weeks: List<Int>,
+  amounts: List<Int>,
+  minutes: List<Int>,
+  carried_forward: Int,
+  is_void: Bool = false,
+}
+
 type World {
   admin: TestClient,
   reporters: List<TestClient>,
   sponsor_ids: List<Text> = [],  // by Brand
   pledges: List<Pledge> = [],
   logs: List<ModelLog> = [],
+  tariffs: List<Tariff> = [],
+  invoices: List<ModelInvoice> = [],  // Number 1 is the first.
   closed: Int = 0,
   now: Int = this_week * week_length + 9 * 60,
 }
@@ -76,7 +90,12 @@ test "the server agrees with the model through a month of logs, promises and clo
     for _ in 0..80 {
       world.take_step(edit rng)
       world.check_results(pick(edit rng, Basis.all))
+      if rng.below(2) == 0 { world.take_billing_step(edit rng) }
     }
+
+    // Few weeks are closed early on, so there's little to bill until now.
+    for _ in 0..30 { world.take_billing_step(edit rng) }
+    world.check_invoices()
 
     for basis in Basis.all { world.check_statements(basis) }
     for log in world.logs { world.check_log(log, detail(world.admin, log.id)) }
@@ -312,7 +331,9 @@ fn World.check_statements(self, basis: Basis) {
   for week in 0..week_count {
     for brand in Brand.all {
       asking = Server.statements.one(date_of(week * 7), @sponsor_ids[Int(brand)], basis)
-      aired = @admin.send(asking).mentions
+      statement = @admin.send(asking)
+      expect statement.invoice == @standing_on(brand, week).map(at => at + 1)
+      aired = statement.mentions
       expect aired.map(minute_of) == minutes_in(@logs.flat_map(it => it.heard), brand, week)
       expect aired.filter(it => it.ruling is not none).map(minute_of)
         == minutes_in(@heard(basis), brand, week)
@@ -350,6 +371,112 @@ fn World.check_log(self, log: ModelLog, shown: LogDetail) {
   }
 }
 
-fn minute_of(aired: statements.Aired) -> Int {
-  (aired.time.day.day_number() - date_of(0).day_number()) * 1440 + aired.time.minute
+fn minute_of(aired: statements.Aired) -> Int { minute_at(aired.time) }
+
+fn minute_at(aired: calendar.AirTime) -> Int {
+  (aired.day.day_number() - date_of(0).day_number()) * 1440 + aired.minute
+}
+
+// ## Billing
+
+fn World.take_billing_step(edit self, edit rng: random.Rng) {
+  (brand, week) = (pick(edit rng, Brand.all), rng.below(week_count))
+  match rng.below(6) {
+    0..=2 => {
+      cents = pick(edit rng, [0, 1, 1_999, 2_500, 9_999_999])
+      @price(Tariff { brand, from: week, cents }, is_withdrawn: rng.below(3) == 0)
+    }
+    3 | 4 => @issue(week, left_out: if rng.below(3) == 0 { brand } else { none })
+    else => if not @invoices.is_empty() { @void(rng.below(@invoices.size)) }
+  }
+}
+
+// The place of the standing invoice that has this week.
+fn World.standing_on(self, brand: Brand, week: Int) -> Int? {
+  @invoices.find_where(it => it.brand == brand and not it.is_void and it.weeks.has(week))
+}
+
+fn World.price(edit self, tariff: Tariff, is_withdrawn: Bool) {
+  (id, week, admin) = (copy @sponsor_ids[Int(tariff.brand)], first_week + tariff.from, copy @admin)
+  is_free = @invoices.all(it => {
+    it.brand != tariff.brand or it.is_void or it.weeks.all(billed => billed < tariff.from)
+  })
+
+  rate = Usd.units(tariff.cents)
+  at = @tariffs.find_where(it => it.brand == tariff.brand and it.from == tariff.from) else {
+    expect is_taken(() => admin.send(Server.prices.add(id, Price { week, rate }))) == is_free
+    if is_free { @tariffs.push(tariff) }
+    return
+  }
+
+  saved = Usd.units(@tariffs[at].cents)
+  if is_withdrawn {
+    removing = Server.prices.remove(id, Seen.of(Price { week, rate: saved }))
+    expect is_taken(() => admin.send(removing)) == is_free
+    if is_free { _ = @tariffs.remove(at) }
+  } else {
+    changing = Server.prices.change(id, week, Edit.of(saved, rate))
+    expect is_taken(() => { _ = admin.send(changing) }) == is_free
+    if is_free { @tariffs[at] = tariff }
+  }
+}
+
+fn World.invoice_due(self, brand: Brand, through: Int) -> ModelInvoice? {
+  figures = @figures(brand, :accepted)
+  weeks = List.filled_by(through + 1, week => week).filter(week => {
+    model.cents_in(@tariffs, brand, week) is not none and @standing_on(brand, week) is none
+  })
+
+  amounts = weeks
+    .filter(week => figures[week].promised + figures[week].carried_in > 0)
+    .map(week => model.charge_for(figures[week], week, @tariffs, brand))
+  if amounts.sum() == 0 { return none }
+  minutes = weeks.flat_map(week => figures[week].counted)
+  ModelInvoice { brand, weeks, amounts, minutes, carried_forward: figures[through].shortfall }
+}
+
+fn World.issue(edit self, through: Int, left_out: Brand?) {
+  asking = Server.billing.due(date_of(through * 7))
+  if through >= @closed {
+    expect @admin.send(asking) fails e and e.kind is :invalid
+    return
+  }
+
+  (due, by_name) = (@admin.send(asking) else never, [Brand.bagels, Brand.tires])
+  expected = by_name.filter_map(brand => @invoice_due(brand, through))
+  expect due.previews.map(it => it.bill.total.units) == expected.map(it => it.amounts.sum())
+  unpriced = by_name.filter(brand => {
+    figures = @figures(brand, :accepted)[through]
+    figures.promised + figures.carried_in > 0 and model.cents_in(@tariffs, brand, through) is none
+  })
+
+  expect due.unpriced.map(it => it.name) == unpriced.map(it => Text(it.name))
+  chosen = due.previews.filter(it => it.bill.sponsor != left_out?.name)
+  if chosen.is_empty() { return }
+  @admin.send(Server.billing.issue(first_week + through, Seen.of(chosen)))
+  @invoices.extend(expected.filter(it => it.brand != left_out))
+}
+
+fn World.void(edit self, at: Int) {
+  brand = @invoices[at].brand
+  is_latest = @invoices.find_last_where(it => it.brand == brand and not it.is_void) == at
+  expect @admin.send(Server.invoices.one(at + 1)).may_void == is_latest
+  expect is_taken(() => @admin.send(Server.invoices.void(at + 1, "No"))) == is_latest
+  if is_latest { @invoices[at].is_void = true }
+}
+
+fn World.check_invoices(self) {
+  expect @admin.send(Server.invoices.list()).size == @invoices.size
+  for at, expected in @invoices {
+    shown = @admin.send(Server.invoices.one(at + 1))
+    bill = shown.bill
+    expect expected == ModelInvoice {
+      brand: Brand.from_name(bill.sponsor) else never,
+      weeks: List.filled_by(bill.through - bill.from + 1, i => bill.from - first_week + i),
+      amounts: bill.lines.map(line => line.amount.units),
+      minutes: shown.times.map(minute_at),
+      carried_forward: bill.carried_forward,
+      is_void: shown.voided is not none,
+    }
+  }
 }
