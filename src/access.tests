@@ -4,10 +4,13 @@ import server/scenarios { anonymous, Reply, TestClient }
 import server/two_worlds
 import ../share/terms { drive_time }
 import ./account { joined, signed_in }
-import ./closing { feb_15, ready }
+import ./billing { issue_all, Preview, previews }
+import ./closing { close_week, feb_15, feb_22, ready }
+import ./invoices
 import ./log_views { LogDetail }
 import ./logs { accepted, add_tires, day, detail, drafted, handed_in, refusals_to_change, seen }
 import ./people { invited }
+import ./prices { add_price }
 import ./review
 import ./sponsors { Details, NewSponsor, Promise }
 import ./standings { Basis }
@@ -18,7 +21,7 @@ import ./station { at_station, march_1 }
 // It finds each export by itself. What every reporter is meant to see is listed here.
 test "each route keeps users apart" with scenarios {
   set_time_limit(5m)
-  access_test.run(with_a_sponsor, set_up_users, [
+  access_test.run(with_a_week_to_bill, set_up_users, [
     :shared("/_calls/account/join"),
     :shared("/_calls/reset/*"),
     :shared_reply("/_calls/on_air/list"),
@@ -86,6 +89,31 @@ test "a reporter can't tell when another read a mention that didn't count, or wh
   })
 }
 
+test "a reporter can't tell what a price is, or whether an invoice has been issued or voided"
+    with scenarios {
+  set_time_limit(5m)
+  secret = each(0, 1, 2)
+  two_worlds.run(with_a_sponsor, worlds => {
+    (admin, bo, tires) = (signed_in("admin"), joined("bo"), tires_id())
+    _ = accepted(bo, "02-15", tires, ["07:00"])
+    own_log = drafted(bo, "03-01", tires, ["07:10"])
+    close_week(admin, feb_15)
+    add_price(admin, tires, feb_15, 25)
+    shown = previews(admin, feb_15)
+    issuing = Server.billing.issue(feb_15, Seen.of(shown))
+    if secret == 2 { admin.send(issuing) }
+    _ = worlds.secretly(owner: admin, outsiders: [copy bo, anonymous()], () => match secret {
+      0 => admin.post_call(Server.prices.change(tires, feb_15, Edit.of(25, 99)))
+      1 => admin.post_call(issuing)
+      else => admin.post_call(Server.invoices.void(1, "wrong rate"))
+    })
+
+    try_coordinators_calls([copy bo, anonymous()], shown: shown)
+    expect bo.post_call(Server.review.send_back(seen(bo, own_log), "No")).status() == 403
+    try_changing_a_log([copy bo], detail(bo, own_log))
+  })
+}
+
 // Bo's screens go by the first of these logs, and not by the second.
 fn accept_one_and_return_one(
   reporter: TestClient,
@@ -100,9 +128,9 @@ fn accept_one_and_return_one(
 }
 
 // two_worlds can't make up the arguments of these calls, which have to agree with what's saved.
-fn try_coordinators_calls(outsiders: [TestClient]) {
-  tires = tires_id()
-  closing = Seen.of(ready(signed_in("admin"), feb_15))
+fn try_coordinators_calls(outsiders: [TestClient], shown: List<Preview> = []) {
+  (admin, tires) = (signed_in("admin"), tires_id())
+  closing = Seen.of(ready(admin, admin.send(Server.station.today()).first_open_week))
   (first, next) = (
     Promise { week: feb_15, terms: drive_time(5) },
     Promise { week: march_1, terms: drive_time(1) },
@@ -117,6 +145,15 @@ fn try_coordinators_calls(outsiders: [TestClient]) {
         Server.sponsors.change_promise(tires, feb_15, Edit.of(first.terms, next.terms))
       ),
       who.post_call(Server.sponsors.remove_promise(tires, Seen.of(first))),
+      who.post_call(Server.prices.list(tires)),
+      who.post_call(Server.prices.add(tires, prices.Price { week: feb_22, rate: 1 })),
+      who.post_call(Server.prices.change(tires, feb_15, Edit.of(25, 1))),
+      who.post_call(Server.prices.remove(tires, Seen.of(prices.Price { week: feb_15, rate: 25 }))),
+      who.post_call(Server.billing.due(day("02-15"))),
+      who.post_call(Server.billing.issue(feb_15, Seen.of(shown))),
+      who.post_call(Server.invoices.list()),
+      who.post_call(Server.invoices.one(1)),
+      who.post_call(Server.invoices.void(1, "Mine")),
     ]
 
     for monday in ["02-15", "02-22", "03-01"] {
@@ -154,6 +191,7 @@ fn set_up_users(name: Str) -> Customer {
   ((clerk, _), (leaver, leaver_id)) =
     (invited("clerk-{name}", :coordinator), invited("left-{name}", :coordinator))
   add_logs(user, admin, name)
+  plan_and_bill(admin)
   Customer {
     people: [user],
     staff: [copy admin, copy clerk],  // They may see every user's data.
@@ -180,6 +218,27 @@ fn with_a_sponsor(scene: fn()) {
     _ = add_tires()
     scene()
   })
+}
+
+fn with_a_week_to_bill(scene: fn()) {
+  with_a_sponsor(() => {
+    (admin, tires) = (signed_in("admin"), tires_id())
+    _ = accepted(joined("ann"), "02-15", tires, ["07:00"])
+    close_week(admin, feb_15)
+    add_price(admin, tires, feb_15, 25)
+    scene()
+  })
+}
+
+// The test can't make up a week that fits these calls. Voiding leaves one to bill for the next
+// user.
+fn plan_and_bill(admin: TestClient) {
+  (tires, number) = (tires_id(), admin.send(Server.invoices.list()).size + 1)
+  week = march_1 + number
+  admin.send(Server.sponsors.add_promise(tires, Promise { week, terms: drive_time(1) }))
+  add_price(admin, tires, week, 30)
+  issue_all(admin, feb_15)
+  admin.send(Server.invoices.void(number, "wrong rate"))
 }
 
 // Gives the reporter a log of each status.

@@ -1,6 +1,7 @@
 import calls { Edit, Seen }
 import test_tabs { BrowserTab, css }
 import server/scenarios { becomes_true, kill, start, wait }
+import ./account { signed_in }
 import ./billing {
   after_february, feb_1, feb_8, issue_all, previews, issued, rows, tires_february,
   with_four_sponsors,
@@ -121,6 +122,16 @@ test "the list shows one sponsor's invoices, whatever they were called" with sce
       "Invoice 4 | Wraps | Mar 8, 2027 | Feb 8 – Feb 28, 2027 | $179.91",
       "Invoice 1 | Bagels | Mar 8, 2027 | Feb 1 – Feb 7, 2027 | $59.97",
     ]
+  })
+}
+
+test "a reporter's page has no way to the invoices" with scenarios, test_tabs {
+  after_february((admin, _) => {
+    issue_all(admin, feb_22)
+    tab = signed_in("ann").open_tab("/")
+    expect tab.is_visible("The list") and not tab.is_visible("Invoices")
+    tab.visit(each("/invoices", "/invoices/1"))
+    expect tab.is_visible("Go to this week's list") and not tab.received_text().contains("1125")
   })
 }
 
