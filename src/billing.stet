@@ -61,12 +61,39 @@ export mutation issue(
   chosen = previews_through(staff, db, through).filter(preview => ids.has(preview.sponsor_id))
   seen.check_unchanged(chosen, message: wording.previews_changed)
 
-  issued = station.today_at(station.saved(db), now).date
   times = counted_times(db, chosen)
-  for preview in chosen {
+  add_invoices(edit db, chosen, station.today_at(station.saved(db), now).date, times)
+}
+
+fn add_invoices(
+  edit db: State,
+  previews: [Preview],
+  issued: Date,
+  times: Map<Text, List<AirTime>>,
+) {
+  proved require are_unbilled(db, previews)
+  claim identical(db, State { ..old db, invoices: db.invoices })
+  claim every number: Int { is_kept_or_issued(old db, db, number, previews) }
+
+  for done, preview in previews {
+    invariant identical(db, State { ..old db, invoices: db.invoices })
+    invariant every number: Int { is_kept_or_issued(old db, db, number, previews[..done]) }
+    invariant every i in done..previews.size {
+      db.is_billed_before(previews[i].sponsor_id, previews[i].bill.from, none)
+    }
+
     invoice = Invoice { issued, bill: preview.bill, times: times.get(preview.sponsor_id) else [] }
-    db.invoices.insert(db.invoices.size() + 1, Private(preview.sponsor_id, invoice))
+    db.invoices.insert(next_number(db), Private(preview.sponsor_id, invoice))
   }
+}
+
+fn next_number(db: State) -> Int {
+  claim db.invoices.row(result) is none
+  claim result == 1 or (result > 1 and db.invoices.row(result - 1) is not none)
+
+  last = db.invoices.all().keys().last() else return 1
+  if last < 1 { panic("numbers begin at 1") }
+  last + 1
 }
 
 // When the mentions in each preview's weeks counted, by sponsor. Judging a week reads all of its
@@ -105,11 +132,36 @@ fn check_is_closed(db: State, week: Week) {
 }
 
 fn previews_through(staff: Staff, db: State, through: Week) -> List<Preview> {
-  sponsors.by_name(db).filter_map(((id, _)) => preview_for(staff, db, id, through))
+  claim if succeeds { are_unbilled(db, result) }
+
+  var previews = List<Preview>()
+  in_order = sponsors.by_name(db)
+  for done, (id, _) in in_order {
+    invariant are_unbilled(db, previews)
+    invariant every preview in previews {
+      every i in done..in_order.size { preview.sponsor_id != in_order[i].0 }
+    }
+
+    if preview_for(staff, db, id, through) is some(preview) { previews.push(preview) }
+  }
+
+  previews
 }
 
 // This is none if the sponsor's total would be $0.00.
 fn preview_for(staff: Staff, db: State, sponsor_id: Str, through: Week) -> Preview? {
+  claim if succeeds and result is some(preview) {
+    preview.sponsor_id == sponsor_id and db.is_billed_before(sponsor_id, preview.bill.from, none)
+  }
+
+  claim if succeeds and result?.bill is some(bill) {
+    bill.through == through
+      and bill.lines
+        == charges.lines_for(db, sponsor_id, prices_of(staff, db, sponsor_id), bill.from, through)
+      and bill.total == bill.lines.sum(line => line.amount)
+      and bill.total != 0
+  }
+
   price_list = prices_of(staff, db, sponsor_id)
 
   // No price can be added before a billed week, so all the priced weeks up to there are billed.
@@ -130,4 +182,30 @@ fn preview_for(staff: Staff, db: State, sponsor_id: Str, through: Week) -> Previ
       carried_forward: outcome_in(db, sponsor_id, through)?.shortfall else 0,
     },
   }
+}
+
+// True if each is for a different sponsor, and begins after all their standing invoices.
+spec fn are_unbilled(db: State, previews: [Preview]) -> Bool {
+  (every preview in previews {
+    db.is_billed_before(preview.sponsor_id, preview.bill.from, none)
+  })
+    and every i in 0..previews.size {
+      every j in 0..i { previews[i].sponsor_id != previews[j].sponsor_id }
+    }
+}
+
+// True if that number is as it was, or else is new, for one of the previews, and in sequence.
+spec fn is_kept_or_issued(before: State, after: State, number: Int, previews: [Preview]) -> Bool {
+  if before.invoices.row(number) is not none {
+    return identical(after.invoices.row(number), before.invoices.row(number))
+  }
+
+  (some(row), some(invoice)) =
+    (after.invoices.row(number), after.invoice_under(number)) else return true
+  invoice.voiding is none
+    and (number == 1 or (number > 1 and after.invoices.row(number - 1) is not none))
+    and after.is_billed_before(row.owner, invoice.bill.from, number)
+    and any preview in previews {
+      preview.sponsor_id == row.owner and preview.bill == invoice.bill
+    }
 }

@@ -32,6 +32,8 @@ pub data Bill {
 
 // This is none unless the week is closed, and something was owed or read in it.
 pub fn outcome_in(db: State, sponsor_id: Str, week: Week) -> Outcome? {
+  claim result == db.closed_weeks.row(week)?.outcomes.get(sponsor_id)
+
   try db.closed_weeks.read(week, closed => copy closed.outcomes.get(sponsor_id))
 }
 
@@ -43,6 +45,22 @@ pub fn lines_for(
   from: Week,
   through: Week,
 ) -> List<Line> {
+  claim every line in result {
+    from <= line.week <= through and is_true_line(db, sponsor_id, prices, line)
+  }
+
+  claim every i in 0..result.size {
+    every j in 0..i { result[j].week < result[i].week }
+  }
+
+  claim every week in from..=through {
+    if outcome_in(db, sponsor_id, week) is some(outcome)
+        and outcome.tally.promised + outcome.tally.carried_in > 0
+        and rate_in(prices, week) is not none {
+      any line in result { line.week == week }
+    }
+  }
+
   var lines = List<Line>()
   for week in from..=through {
     outcome = outcome_in(db, sponsor_id, week) else continue
@@ -69,4 +87,47 @@ fn line_for(week: Week, outcome: Outcome, rate: Rate, make_up_rate: Rate?) -> Li
     lapsed,
     amount: rate * own + (make_up_rate else 0) * made_up,
   }
+}
+
+// A line has its week's saved figures. Own mentions are at its price, and make-ups at the last's.
+spec fn is_true_line(db: State, sponsor_id: Str, prices: [Price], line: Line) -> Bool {
+  outcome = outcome_in(db, sponsor_id, line.week) else return false
+  outcome.tally.promised + outcome.tally.carried_in > 0
+    and line.promised == outcome.tally.promised
+    and line.make_ups == outcome.made_up
+    and line.extra == outcome.extra
+    and line.lapsed == outcome.lapsed
+    and line.own + line.make_ups + line.extra == outcome.tally.counted
+    and line.rate == rate_in(prices, line.week)
+    and line.make_up_rate == rate_in(prices, line.week - 1)
+    and line.amount.units
+      == line.own * line.rate.units + line.make_ups * (line.make_up_rate?.units else 0)
+}
+
+// A sponsor never pays for more than aired, or for more of a week's promise than was made, even
+// with the next week's make-ups. This holds whichever order each week was paid in.
+pub proof fn nobody_is_overcharged(
+  week: Week,
+  first: Outcome,
+  second: Outcome,
+  rates: (Rate, Rate, Rate?),
+) {
+  require follows_its_tally(first) and follows_its_tally(second)
+  require second.tally.carried_in == first.shortfall
+
+  spec line = line_for(week, first, rates.0, rates.2)
+  spec next = line_for(week, second, rates.1, rates.0)
+  claim 0 <= line.own and 0 <= line.make_ups and line.own + line.make_ups <= first.tally.counted
+  claim line.own + next.make_ups <= first.tally.promised
+
+  // Nor is anything given away that was owed and counted.
+  claim line.own + line.make_ups
+    == min(first.tally.counted, first.tally.promised + first.tally.carried_in)
+}
+
+// A week is only closed with such figures.
+spec fn follows_its_tally(outcome: Outcome) -> Bool {
+  outcome.made_up == outcome.tally.made_up()
+    and outcome.extra == outcome.tally.extra()
+    and outcome.shortfall == outcome.tally.shortfall()
 }

@@ -59,21 +59,39 @@ export query one(staff: Staff, db: State, number: Int) -> Detail {
 
 // An invoice never changes, so its number says all that the coordinator saw.
 export mutation void(staff: Staff, edit db: State, edit tx: Tx, number: Int, reason: VoidReason) {
+  claim succeeds == may_void(old db, number)
+  claim db.invoices.differs_only_at((old db).invoices, number)
+  claim if succeeds {
+    db.invoices.row(number) is some(row)
+      and row.owner == (old db).invoices.row(number)?.owner
+      and (old db).invoice_under(number) is some(was)
+      and db.invoice_under(number)
+        == Invoice { ..was, voiding: Voiding { by: tx.user_id, at: tx.now, reason } }
+      and db.is_billed_before(row.owner, was.bill.from, number)
+  }
+
   stored = saved(db, number)
   if refusal_to_void(staff, db, number) is some(why) { fail calls.invalid(why) }
-  voiding = Voiding { by: staff.id, at: tx.now, reason }
-  db.invoices.put(number, Private(stored.owner, Invoice {
-    ..access.invoice(staff, stored),
-    voiding,
-  }))
+  voiding = Voiding { by: tx.user_id, at: tx.now, reason }
+  invoice = access.invoice(staff, stored)
+  prove db.is_billed_before(stored.owner, invoice.bill.from, number)
+  db.invoices.put(number, Private(stored.owner, Invoice { ..invoice, voiding }))
+  prove db.is_billed_before(stored.owner, invoice.bill.from, number)
 }
 
 fn refusal_to_void(staff: Staff, db: State, number: Int) -> Text? {
+  claim (result is none) == may_void(db, number)
+
   invoice = summary(staff, db, number)
   if invoice.is_void { return "This invoice has already been voided." }
   has_later = db.standing_invoices(invoice.sponsor_id)
     .any(other => other != number and summary(staff, db, other).through >= invoice.from)
   if has_later { "Only a sponsor's latest standing invoice can be voided." } else { none }
+}
+
+spec fn may_void(db: State, number: Int) -> Bool {
+  (some(row), some(invoice)) = (db.invoices.row(number), db.invoice_under(number)) else return false
+  invoice.voiding is none and db.is_billed_before(row.owner, invoice.bill.from, number)
 }
 
 fn saved(db: State, number: Int) -> Private<Invoice> {
@@ -90,6 +108,18 @@ pub fn covering(staff: Staff, db: State, sponsor_id: Str, week: Week) -> Int? {
 
 // The last week on any of a sponsor's standing invoices.
 pub fn billed_through(staff: Staff, db: State, sponsor_id: Str) -> Week? {
+  claim every number: Int {
+    if db.stands_for(sponsor_id, number) {
+      result is some(last) and db.invoice_under(number) is some(it) and it.bill.through <= last
+    }
+  }
+
+  claim if result is some(last) {
+    any number: Int {
+      db.stands_for(sponsor_id, number) and db.invoice_under(number)?.bill.through == last
+    }
+  }
+
   db.standing_invoices(sponsor_id).map(number => summary(staff, db, number).through).max()
 }
 

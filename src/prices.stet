@@ -66,6 +66,15 @@ export mutation remove(staff: Staff, edit db: State, id: Text, seen: Seen<Price>
 }
 
 pub fn prices_of(staff: Staff, db: State, id: Str) -> List<Price> {
+  claim every price in result { db.rate_under(id, price.week) == price.rate }
+  claim every week: Week {
+    db.prices.row((id, week)) is none or any price in result { price.week == week }
+  }
+
+  claim every i in 0..result.size {
+    every j in i + 1..result.size { result[i].week < result[j].week }
+  }
+
   db.prices.all()
     .under(id)
     .to_list()
@@ -74,6 +83,13 @@ pub fn prices_of(staff: Staff, db: State, id: Str) -> List<Price> {
 
 // The price that stands in a week, if one has begun by then.
 pub fn rate_in(prices: [Price], week: Week) -> Rate? {
+  claim (result is none) == every price in prices { price.week > week }
+  claim every i in 0..prices.size {
+    if prices[i].week <= week and every j in i + 1..prices.size { prices[j].week > week } {
+      result == prices[i].rate
+    }
+  }
+
   prices.last_where(price => price.week <= week)?.rate
 }
 

@@ -465,6 +465,8 @@ fn is_own_voiding(
 
 // True if each of the sponsor's standing invoices ends before that week.
 fn is_billed_only_before(db: State, sponsor_id: Str, week: Week, apart_from: Int? = none) -> Bool {
+  claim result == db.is_billed_before(sponsor_id, week, apart_from)
+
   db.standing_invoices(sponsor_id).all(number => {
     number == apart_from or db.invoices.read(number, row => opened(row).bill.through < week) == true
   })

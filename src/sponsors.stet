@@ -41,6 +41,10 @@ spec fn is_standing_promise(db: State, sponsor_id: Text, week: Week, terms: Term
 
 // Every sponsor's id and row, in order of name.
 pub fn by_name(db: State) -> List<(Text, Sponsor)> {
+  claim every i in 0..result.size {
+    every j in 0..i { result[i].0 != result[j].0 }
+  }
+
   db.sponsors.all().to_list().sorted_by(((_, sponsor)) => unicode.name_key(sponsor.name))
 }
 

@@ -186,7 +186,34 @@ pub fn State.is_open(self, week: Week) -> Bool {
 
 // The numbers of a sponsor's invoices that stand.
 pub fn State.standing_invoices(self, sponsor_id: Str) -> List<Int> {
+  claim every number: Int { result.has(number) == @stands_for(sponsor_id, number) }
+
   @invoices.all_with_key(it => it.standing, sponsor_id).keys()
+}
+
+pub spec fn State.stands_for(self, sponsor_id: Str, number: Int) -> Bool {
+  @invoices.row(number)?.owner == sponsor_id
+    and @invoice_under(number) is some(invoice)
+    and invoice.voiding is none
+}
+
+// True if each of the sponsor's standing invoices, apart from `own`, ends before that week.
+pub spec fn State.is_billed_before(self, sponsor_id: Str, week: Week, own: Int?) -> Bool {
+  every number: Int {
+    if number != own and @stands_for(sponsor_id, number) {
+      @invoice_under(number) is some(other) and other.bill.through < week
+    }
+  }
+}
+
+pub spec fn State.invoice_under(self, number: Int) -> Invoice? {
+  stored = try @invoices.row(number)
+  stored.read(private_rows.read_as(stored.owner))
+}
+
+pub spec fn State.rate_under(self, sponsor_id: Text, week: Week) -> Rate? {
+  stored = try @prices.row((sponsor_id, week))
+  stored.read(private_rows.read_as(stored.owner))?.rate
 }
 
 pub fn State.is_anothers_name(self, user_id: Str, name: Str) -> Bool {
