@@ -10,7 +10,7 @@ pub const left_out_logs =
   "It leaves out returned logs, and drafts of a week that has ended, until they're handed in."
 
 // Either the page or the server may be the one to notice.
-pub const previews_changed = "Nothing was issued. Since you saw these previews, someone has changed a price or a name, or issued or voided an invoice. Check the new figures."
+pub const previews_changed = "Nothing was issued. Since you saw these previews, someone has changed a price or a name, closed a week, or issued or voided an invoice. Check the new figures."
 
 // As in "Mar 1".
 pub fn month_and_day(day: Date) -> Text { "{time.month_names[day.month - 1][..3]} {day.day}" }

@@ -3,10 +3,10 @@ import test_tabs { BrowserTab, css }
 import server/scenarios { becomes_true, kill, start, wait }
 import ./account { signed_in }
 import ./billing {
-  after_february, feb_1, feb_8, issue_all, previews, issued, rows, tires_february,
-  with_four_sponsors,
+  after_february, feb_1, feb_8, in_february, issue_all, issued, previews, price_tires, rows,
+  tires_february, with_four_sponsors,
 }
-import ./closing { feb_15, feb_22 }
+import ./closing { close_week, feb_15, feb_22 }
 import ./main { Delay, race }
 import ./people { invited }
 import ./sponsors { Details }
@@ -106,6 +106,20 @@ test "if another coordinator issues them first, the screen says why nothing more
     tab.click(css("dialog button", text: "Issue"))
     expect tab.has_text(css(".refusal"), "Nothing was issued.")
     expect issued(admin) == ["1 Tires 1125.00"]
+  })
+}
+
+test "if a closing moves the week that the screen began on, its previews aren't issued unseen"
+    with scenarios, test_tabs {
+  in_february((admin, tires) => {
+    price_tires(admin, tires)
+    close_week(admin, feb_1)
+    tab = admin.open_tab("/invoices")
+    tab.click("Issue all")
+    close_week(admin, feb_8)
+    expect becomes_true(5s, () => tab.is_visible("1 invoice for $525.00"))
+    tab.click(css("dialog button", text: "Issue"))
+    expect tab.has_text(css(".refusal"), "closed a week") and issued(admin).is_empty()
   })
 }
 
