@@ -5,6 +5,7 @@ A web app for a radio station that sells sponsor mentions in its traffic reports
 - **Reporters** work from the week's list, which has each sponsor's message, how many are left, and whether one would count right now. They log a mention with one tap or type it in later, and hand in the log.
 - **Coordinators** keep the sponsors' promises, accept or return logs, and close each week. Every mention that doesn't count is explained, and each sponsor's week can be printed or downloaded.
 - **A shortfall** goes on the next week's list, once.
+- **Invoices** bill each sponsor for their closed weeks, at the prices on their screen. A coordinator previews and issues them, prints or downloads each, and can void a sponsor's latest.
 
 NOTES.md has the rules, and the questions that the spec leaves open.
 
@@ -13,11 +14,11 @@ NOTES.md has the rules, and the questions that the spec leaves open.
     stet build
     ADMIN_EMAIL=you@example.com ADMIN_PASSWORD=… SMTP=log tmp/main
 
-Open http://127.0.0.1:8080 and sign in. Set up the station, add a sponsor, and invite a reporter from People. `SMTP=log` prints the invitation's link instead of mailing it. To try closing a week, have the station begin last week.
+Open http://127.0.0.1:8080 and sign in. Set up the station, add a sponsor, and invite a reporter from People. `SMTP=log` prints the invitation's link instead of mailing it. To try closing a week and billing it, have the station begin last week.
 
 The server starts with no settings too, but people only join by invitation, so nobody can sign in until there's an admin. Any admin can demote or disable another.
 
-`stet test` runs the tests, which need Node 22.15 or later, and `stet prove` the proofs. slow/recount.py is run by hand, and needs Python 3.9 or later.
+`stet test` runs the tests, which need Node 22.15 or later, and `stet prove` the proofs. `stet test --browser src/invoices.tests` also tests a printout, in Chromium. slow/recount.py is run by hand, and needs Python 3.9 or later.
 
 ## What's proved, and what's only tested
 
@@ -33,6 +34,12 @@ The proofs take the word of Stet's store about its rows and indexes, and say not
 
 These stop at the standing. That each screen asks for the right week, sponsor and logs, knows which week it is now, and copies the figures truly, is only tested. So are the wording of the reasons, and the rest of the list's advice.
 
+**Proved about the charges, for any saved rows:**
+- A preview has one line for each of its weeks that's closed, has a price and had anything owed, with the figures that the week was closed with. Own mentions are charged at that week's price, and make-ups at the price of the week before, or nothing if that has none. The total is the sum of the lines, and isn't $0.00.
+- If a week's saved figures are those of its tally, its line has just the mentions that were both owed and counted. Its own mentions and the next week's make-ups never come to more than it promised.
+
+That everyone who is due gets a preview, that it reaches back to their first unbilled week, and that what's issued is what was seen, is only tested. So are an invoice's names, date, times and carried-forward figure.
+
 **Proved for every mutation,** and checked on every change too:
 - A reporter changes only their own unaccepted logs. A coordinator only accepts or returns someone else's, without changing its mentions.
 - A log's mentions don't change while it stays handed in or accepted. Every change gives it a new revision.
@@ -42,28 +49,34 @@ These stop at the standing. That each screen asks for the right week, sponsor an
 - Weeks close in order, once each, after they've ended, and with no log awaiting a decision. No closing or change of time zone leaves today outside the open weeks.
 - A week is closed with just the results that its screens work out from its promises and accepted logs. Its logs, promises and saved results never change after that.
 - Only a coordinator changes the station, its sponsors or their promises. No sponsor is removed, a promise is made to a sponsor, the first week stays, and the time zone stays while open weeks have logs.
+- Only a coordinator changes a price or an invoice, and a price changes only if it starts after every week on its sponsor's standing invoices.
+- An invoice never changes or disappears, apart from being voided once, with who did it and when. Numbers run from 1, and none is skipped or used twice.
+- No week is on two of a sponsor's standing invoices, and only their latest is voided.
 
-A server that refused everything would keep those rules too. So it's also proved that accepting, returning or deleting a log succeeds exactly when it's allowed and is on the revision that was seen, and that a week is shown as ready exactly when it may be closed. That other valid calls succeed is only tested.
+A server that refused everything would keep those rules too. So it's also proved that accepting, returning or deleting a log succeeds exactly when it's allowed and is on the revision that was seen, that a week is shown as ready exactly when it may be closed, and that voiding succeeds exactly for a sponsor's latest standing invoice. That other valid calls succeed is only tested.
 
 **Checked on every change, but not proved:**
 - A mention is of a sponsor and on its log's day, and a new one's instant is when the station's clock showed its time.
 - A closed week carried in just the previous one's shortfalls.
 - Only a coordinator changes a name, or sets someone else's. Nobody is given a name that another has, apart from an admin who is added at a start.
 - A reporter's day stays within its limits.
+- A new invoice has each of its closed weeks at most once, charges for no more than was owed and counted in each, adds up, and lists as many times as counted.
 
 **Checked at a closing, and when a changed release starts:** each closed week's screens show the figures that were saved, including how many were made up, lapsed, short and extra. So a release that counts differently won't start if it would alter those, and has to keep the old counting for closed weeks. slow/recount.py tries seven such releases. The verdict on each mention isn't saved, so a change that only swaps which ones count, or rewords a reason, may get past this.
 
 **Privacy.** Logs are private rows, which only three functions can open. One is proved to give a log only to its reporter or a coordinator, and one to give just the mentions' ids and times, by sponsor. The third is the rules. It's proved that a reporter's lists have only their own logs, and that opening another's is refused just as if it weren't there.
 
-That no other reply gives anything away is only tested. Three scenes are each played twice with a different secret: an email address, who read a mention and what they wrote, and when an uncounted one was read and why it was returned. A log's owner and week, and people's names, aren't private rows, so only those scenes and the access test guard them.
+Prices and invoices are private rows too. Apart from the rules, only two functions can open them, and each takes a `Staff`, which the server only makes for a coordinator's call.
+
+That no other reply gives anything away is only tested. Scenes are each played twice with a different secret: an email address, who read a mention and what they wrote, when an uncounted one was read and why it was returned, a price, and whether an invoice was issued or voided. A log's owner and week, people's names, the weeks that prices start in, and which invoices exist and stand aren't private, so only those scenes and the access test guard them.
 
 **Only tested:**
-- Whole histories. Random months of logs, decisions, promises, closings and restarts are played through the server, and compared at each step with a plain model. Those have two sponsors and go by UTC.
-- That a week which an earlier release closed, with make-ups paid first, still shows and hands on what it did. The tests start on a data folder that such a release wrote.
-- Seven races, each in some 200 orders.
+- Whole histories. Random months of logs, decisions, promises, closings, prices, invoices, voidings and restarts are played through the server, and compared at each step with a plain model. Those have two sponsors and go by UTC.
+- That a week which an earlier release closed, with make-ups paid first, still shows and hands on what it did, and is billed that way. The tests start on a data folder that such a release wrote.
+- Ten races, each in some 200 orders.
 - Clock changes. Tapped and typed times are tried around each of 2027's in every zone, and the gap across Chicago's.
 - Everything on the page, including that a forecast says what it goes by.
-- Accounts, the limits on one log, on names and on promises, and what happens with stale screens, lost replies and crashes.
+- Accounts, the limits on one log, on names, on promises and on prices, and what happens with stale screens, lost replies and crashes.
 
 ## Finding your way
 
@@ -72,13 +85,15 @@ That no other reply gives anything away is only tested. Three scenes are each pl
 | share/ | The plain rules, in terms, counting and tally, and their wording |
 | src/state, rules, access | What's saved, how it may change, and who may see it |
 | src/standings | Applies the rules to the saved logs |
-| src/model.tests | A plain model of the counting, which standings.tests and routes.tests compare with |
+| src/charges | Works out an invoice's lines from closed weeks and prices |
+| src/model.tests | A plain model of the counting and the charges, which standings.tests and routes.tests compare with |
 | The rest of src/ | What the screens call. The .tests files beside them play scenes through the real page |
 | samples/ | An earlier release's data, for the tests |
 | site/src/ | The screens, starting from app.stet |
 
 The page uses Stet's look, data tables, dialogs, toasts, menus, tooltips, avatars, icons and combobox. It leaves out:
-- A data table for a log's mentions and for the people, which are short lists with buttons, and nothing to sort or filter.
+- A data table for a log's mentions, the people and a sponsor's prices, which are short lists with buttons, and nothing to sort or filter.
+- A data table for an invoice's times, which take far less paper as a line for each day.
 - The combobox for a mention's sponsor, since a plain select with this week's sponsors first is quicker on a phone.
 - Tabs for the switch between accepted logs and the forecast, since that changes figures all over the screen, and not one panel.
 - Relative times, since a log goes by the station's clock.
@@ -93,6 +108,6 @@ For a hosting service, run `stet release --verify --target x86_64-linux-gnu` and
 - ADMIN_EMAIL and ADMIN_PASSWORD add an admin. Use an address that's yours, since its mail can reset the password. If no admin can sign in, a new address adds another.
 - SMTP is the mail relay's HOST:PORT, and SMTP_LOGIN is user:password@HOST if it needs a login. MAIL_FROM is the sender's address, and SITE_URL is where a mail's links lead.
 
-Once a release has upgraded the saved weeks, going back to an earlier one takes a backup.
+Once a release has upgraded the saved weeks, or saved a price, going back to an earlier one takes a backup.
 
 What a reporter can save is limited, but not how fast they call, so disable an account that floods the server.
