@@ -74,9 +74,7 @@ export mutation void(staff: Staff, edit db: State, edit tx: Tx, number: Int, rea
   if refusal_to_void(staff, db, number) is some(why) { fail calls.invalid(why) }
   voiding = Voiding { by: tx.user_id, at: tx.now, reason }
   invoice = access.invoice(staff, stored)
-  prove db.is_billed_before(stored.owner, invoice.bill.from, number)
   db.invoices.put(number, Private(stored.owner, Invoice { ..invoice, voiding }))
-  prove db.is_billed_before(stored.owner, invoice.bill.from, number)
 }
 
 fn refusal_to_void(staff: Staff, db: State, number: Int) -> Text? {
