@@ -27,6 +27,11 @@ There are none.
 - Nobody logs a mention at a time that hasn't come yet.
 - A mention's day and time are what the station's clock showed at its instant.
 
+### Clean logs
+- A handed-in log is *clean* if its own screen says that every one of its mentions should count, it has never been handed in with a note, and it has never been returned. A blank note is no note.
+- The button that accepts the clean logs never accepts one that isn't clean at that moment, or that its confirmation didn't ask about.
+- It leaves every week's results as if those logs had been accepted one at a time. Each gains the usual line in its history, and no week is closed.
+
 ### Shortfalls
 - A shortfall is on one week's list only, which is the next. So a week that meets its own promise carries nothing forward.
 - Counted mentions go to the week's own number first, and only those beyond it are make-ups. A make-up that isn't reached *lapses*, and is shown to the coordinator.
@@ -63,6 +68,8 @@ There are none.
 - Only reporters start logs. A log is for one day, and a reporter who has handed one in can start another for that day. An empty one can't be handed in, and isn't shown as waiting for anyone.
 - A reporter's logs for one day can have 1,000 mentions between them, and be handed in 200 times. Only deleting one that was never decided on makes room for more handings-in.
 - Changing a log that's handed in makes it a draft again. A log is returned with a reason. An accepted one can be returned until its week is closed.
+- Each card under "Waiting for your decision" says "Clean", or else every reason that it isn't, in this order: "2 won't count", "Has a note", "Was returned". An extra counts, so it's no reason. Another log or a changed promise can make a log stop being clean, or become so.
+- "Accept 3 clean logs" is shown only if some are clean, and takes in every open week. It asks first, giving the number of logs and of their mentions, and then says how many it accepted. If any of those has meanwhile changed, been decided on or stopped being clean, it accepts none and says so. One that has meanwhile been handed in or become clean stays waiting.
 - A statement lists a mention whose log is left out, without judging it. That log's own screen judges it as if that one log were handed in now, and says that the list leaves it out.
 - From Monday, a draft of Sunday night's mentions doesn't hold up the list's "Counts now". Once it's handed in, it can make one of Monday's too soon.
 - A shortfall is on the next list from Monday, and may change until its week is closed.
