@@ -98,6 +98,7 @@ fieldset[name=code] { display: contents }
 .log-cards a { display: grid; grid-template-columns: 1fr auto; gap: 0.2rem 0.5rem; height: 100%; padding: 0.9rem 1rem; color: inherit; text-decoration: none }
 .log-cards a:hover { border-color: var(--primary) }
 .log-cards a > :nth-child(n + 3) { grid-column: 1 / -1 }
+.log-cards .doubts { --gap: 0.3rem; margin-top: 0.3rem }
 
 /* A log. */
 .log { display: grid; grid-template-columns: minmax(0, 1fr) 19rem; gap: 2rem; align-items: start }

@@ -1,10 +1,12 @@
 // Lists of logs. A reporter gets their own, and a coordinator gets everyone's.
 import time { Date }
-import server/backend { User }
+import server/backend { Now, User }
 import ../share/calendar { Minute }
 import ../share/log_status { Status }
 import ./access { FiledLog }
 import ./account
+import ./doubts { Doubt }
+import ./logs { Stamp, stamp_of }
 import ./roles { Role }
 import ./state { State }
 import ./station
@@ -18,6 +20,9 @@ pub data Summary {
   first_minute: Minute?,
   last_minute: Minute?,
 }
+
+// A log that awaits a decision. It's clean if it has no `doubts`.
+pub data Waiting { summary: Summary, stamp: Stamp, doubts: List<Doubt> }
 
 // A coordinator reaches older logs from their weeks.
 const closed_weeks_listed = 8
@@ -40,14 +45,33 @@ export query recent(user: User, db: State) -> List<Summary> {
 export query to_do(user: User, db: State) -> List<Summary> {
   claim if succeeds { may_list(db, user, result) }
 
-  first_open_week = db.station?.first_open_week else return []
-  open_logs = access.logs_since(db, user, first_open_week)
-  summaries(db, open_logs.filter(filed => is_waiting_for(db, user, filed)))
+  summaries(db, waiting_for(db, user))
+}
+
+// Those of them that are to be decided on, so a reporter gets none. Every screen asks for `to_do`,
+// which is why that leaves the judging to this.
+export query to_decide(user: User, db: State, now: Now) -> List<Waiting> {
+  claim if succeeds { may_list(db, user, result.map(it => it.summary)) }
+
+  handed_in = waiting_for(db, user).filter(filed => filed.log.status is :handed_in)
+  found = doubts.about(db, station.this_week(station.saved(db), now), handed_in)
+  List
+    .filled_by(handed_in.size, i => Waiting {
+      summary: summary_of(db, handed_in[i]),
+      stamp: stamp_of(handed_in[i]),
+      doubts: found[i],
+    })
+    .sorted_by(it => place_of(it.summary))
 }
 
 spec fn may_list(db: State, user: User, listed: [Summary]) -> Bool {
   user.role >= Role.coordinator.rank()
     or every summary in listed { db.logs.row(summary.id)?.owner == user.id }
+}
+
+fn waiting_for(db: State, user: User) -> List<FiledLog> {
+  first_open_week = db.station?.first_open_week else return []
+  access.logs_since(db, user, first_open_week).filter(filed => is_waiting_for(db, user, filed))
 }
 
 fn is_waiting_for(db: State, user: User, filed: FiledLog) -> Bool {
@@ -63,10 +87,10 @@ fn is_waiting_for(db: State, user: User, filed: FiledLog) -> Bool {
 
 // The oldest is first.
 pub fn summaries(db: State, logs: [FiledLog]) -> List<Summary> {
-  logs
-    .map(filed => summary_of(db, filed))
-    .sorted_by(it => (it.day, it.first_minute else 0, it.id[..]))
+  logs.map(filed => summary_of(db, filed)).sorted_by(it => place_of(it))
 }
+
+fn place_of(log: Summary) -> (Date, Minute, Str) { (log.day, log.first_minute else 0, log.id[..]) }
 
 fn summary_of(db: State, filed: FiledLog) -> Summary {
   minutes = filed.log.mentions.map(mention => mention.time.minute)

@@ -26,6 +26,16 @@ pub fn Standing.ruling_on(self, mention_id: Str) -> Ruling? {
   rulings.explain(found.verdict, found.airing.time, @terms)
 }
 
+// By mention id. Asking for each one's ruling would search the week's mentions every time.
+pub fn Standing.which_count(self) -> Map<Text, Bool> {
+  var counts = Map<Text, Bool>()
+  for it in @judged {
+    if not counts.has(it.airing.id) { counts[it.airing.id] = it.verdict is :counted }
+  }
+
+  counts
+}
+
 fn Standing.outcome(self) -> Outcome {
   Outcome {
     tally: @tally,

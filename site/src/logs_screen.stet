@@ -8,7 +8,8 @@ import ../../share/calendar { monday_of }
 import ../../share/log_status { Status }
 import ../../share/wording
 import ../../src/account
-import ../../src/log_lists { Summary }
+import ../../src/doubts { Doubt }
+import ../../src/log_lists { Summary, Waiting }
 import ../../src/logs
 import ../../src/station { Today }
 import ./badges { StatusBadge }
@@ -18,7 +19,7 @@ view LogsScreen() at "/logs" in Shell {
   live me = await Server.account.me()
   live today = await Server.station.today()
   live to_do = await Server.log_lists.to_do()
-  live to_decide = @to_do.filter(log => log.status is :handed_in)
+  live to_decide = await Server.log_lists.to_decide()
   live to_hand_in = @to_do.filter(log => log.status is not :handed_in)
   live recent = await Server.log_lists.recent()
 
@@ -30,10 +31,10 @@ view LogsScreen() at "/logs" in Shell {
     if not @me.is_coordinator { <StartForm today={@today}/> }
   </header>
   if @me.is_coordinator {
-    <LogCards heading="Waiting for your decision" logs={@to_decide} shows_reporter={true}/>
+    <ToDecide logs={@to_decide}/>
   }
   if not @me.is_coordinator or not @to_hand_in.is_empty() {
-    <LogCards heading="Still to hand in" logs={@to_hand_in} shows_reporter={false}/>
+    <ToHandIn logs={@to_hand_in}/>
   }
   <section>
     <h2>
@@ -65,25 +66,52 @@ view StartForm(today: Today) {
   </form>
 }
 
-view LogCards(heading: Str, logs: List<Summary>, shows_reporter: Bool) {
+view ToDecide(logs: List<Waiting>) {
   <section>
-    <h2>{heading}</h2>
+    <h2>"Waiting for your decision"</h2>
     if logs.is_empty() { <p class="muted">"Nothing is waiting for you."</p> }
     <ul class="log-cards">
-      for log in logs {
-        <li>
-          <a class="card" href="/logs/{log.id}">
-            <strong>{wording.short_day(log.day)}</strong>
-            <StatusBadge status={log.status}/>
-            if shows_reporter { <span>{log.reporter}</span> }
-            <small class="muted">
-              "{log.mention_count.with_noun("mention", "mentions")} · {times_of(log)}"
-            </small>
-          </a>
-        </li>
-      }
+      for log in logs key log.stamp.id { <LogCard log={log.summary} doubts={log.doubts}/> }
     </ul>
   </section>
+}
+
+view ToHandIn(logs: List<Summary>) {
+  <section>
+    <h2>"Still to hand in"</h2>
+    if logs.is_empty() { <p class="muted">"Nothing is waiting for you."</p> }
+    <ul class="log-cards">
+      for log in logs { <LogCard log={log} doubts={none}/> }
+    </ul>
+  </section>
+}
+
+// `doubts` is none for a log of one's own.
+view LogCard(log: Summary, doubts: List<Doubt>?) {
+  <li>
+    <a class="card" href="/logs/{log.id}">
+      <strong>{wording.short_day(log.day)}</strong>
+      <StatusBadge status={log.status}/>
+      if doubts is not none { <span>{log.reporter}</span> }
+      <small class="muted">
+        "{log.mention_count.with_noun("mention", "mentions")} · {times_of(log)}"
+      </small>
+      if doubts is some(found) {
+        <div class="row doubts">
+          if found.is_empty() { <span class="badge success">"Clean"</span> }
+          for i, doubt in found key i { <span class="badge warning">{label_of(doubt)}</span> }
+        </div>
+      }
+    </a>
+  </li>
+}
+
+fn label_of(doubt: Doubt) -> Text {
+  match doubt {
+    :wont_count(mentions) => "{mentions} won't count"
+    :has_note => "Has a note"
+    :was_returned => "Was returned"
+  }
 }
 
 fn times_of(log: Summary) -> Text {
