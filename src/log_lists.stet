@@ -24,6 +24,8 @@ pub data Summary {
 // A log that awaits a decision. It's clean if it has no `doubts`.
 pub data Waiting { summary: Summary, stamp: Stamp, doubts: List<Doubt> }
 
+pub data Cards { to_decide: List<Waiting>, to_hand_in: List<Summary> }
+
 // A coordinator reaches older logs from their weeks.
 const closed_weeks_listed = 8
 
@@ -48,11 +50,18 @@ export query to_do(user: User, db: State) -> List<Summary> {
   summaries(db, waiting_for(db, user))
 }
 
-// Those of them that are to be decided on, so a reporter gets none. Every screen asks for `to_do`,
-// which is why that leaves the judging to this.
-export query to_decide(user: User, db: State, now: Now) -> List<Waiting> {
-  claim if succeeds { may_list(db, user, result.map(it => it.summary)) }
+// The same logs, for the Logs screen. Every screen asks for `to_do`, so that doesn't judge them.
+export query cards(user: User, db: State, now: Now) -> Cards {
+  claim if succeeds {
+    may_list(db, user, result.to_hand_in)
+      and (user.role >= Role.coordinator.rank() or result.to_decide.is_empty())
+  }
 
+  to_hand_in = to_do(user, db).filter(log => log.status is not :handed_in)
+  Cards { to_decide: to_decide(db, user, now), to_hand_in }
+}
+
+pub fn to_decide(db: State, user: User, now: Moment) -> List<Waiting> {
   handed_in = waiting_for(db, user).filter(filed => filed.log.status is :handed_in)
   found = doubts.about(db, station.this_week(station.saved(db), now), handed_in)
   List

@@ -1,8 +1,9 @@
 // A coordinator's decisions on the logs that are handed in.
 import calls { Seen }
-import server/backend { Tx, User }
+import server/backend { Now, Staff, Tx, User }
 import ../share/log_status { Status }
-import ./access
+import ./access { FiledLog }
+import ./log_lists
 import ./logs { Stamp, stamp_of }
 import ./roles { Role }
 import ./state { State, Step }
@@ -15,10 +16,29 @@ export mutation accept(user: User, edit db: State, edit tx: Tx, seen: Seen<Stamp
   claim succeeds == may_decide(old db, user, seen.value, from: [:handed_in])
   claim if succeeds { db.log_under(seen.value.id)?.status == :accepted }
 
-  var filed = access.log_to(db, user, seen.value.id, :accept)
+  filed = access.log_to(db, user, seen.value.id, :accept)
   seen.check_unchanged(stamp_of(filed))
+  save_accepted(edit db, filed, user, tx.now)
+}
+
+// Accepts all the logs that the coordinator was asked about, or none. Another log or a promise can
+// spoil one without changing its revision, so each is judged again.
+export mutation accept_clean(staff: Staff, edit db: State, now: Now, seen: Seen<List<Stamp>>) {
+  user = User.of_staff(staff)
+  waiting = log_lists.to_decide(db, user, now)
+  clean = Set.of(waiting.filter(it => it.doubts.is_empty()).map(it => it.stamp))
+  seen.check_unchanged(seen.value.filter(stamp => clean.has(stamp)), message: no_longer_clean)
+
+  for stamp in seen.value {
+    save_accepted(edit db, access.log_to(db, user, stamp.id, :accept), user, now)
+  }
+}
+
+const no_longer_clean = "Nothing was accepted. One of those logs has changed, been decided on or stopped being clean. Check the cards again."
+
+fn save_accepted(edit db: State, take filed: FiledLog, user: User, now: Moment) {
   filed.log.status = :accepted
-  filed.log.history.push(Step { status: :accepted, by: user.id, at: tx.now, note: "" })
+  filed.log.history.push(Step { status: :accepted, by: user.id, at: now, note: "" })
   logs.save(edit db, filed)
 }
 

@@ -1,10 +1,16 @@
-import server/scenarios
+import test_tabs { BrowserTab, css }
+import server/scenarios { kill, start, TestClient }
+import ../share/terms { drive_time }
 import ./account { joined, signed_in }
+import ./closing { close_week, feb_15 }
+import ./doubts { cards, Cast, five_histories, with_cast }
 import ./log_lists
-import ./logs { accepted, add_tires, detail, drafted, handed_in, reading, seen }
+import ./logs { accepted, add_tires, day, detail, drafted, handed_in, reading, seen }
 import ./main { Delay, race }
 import ./people { invited }
-import ./station { at_station }
+import ./sponsors { add_sponsor }
+import ./station { at_station, march_1 }
+import ./weeks
 
 test "only a log that's handed in can be accepted, and only by a coordinator" with scenarios {
   at_station(() => {
@@ -113,5 +119,153 @@ test "if a return races a deletion, a log that's returned is kept" (delays: [Del
       expect admin.send(Server.log_lists.recent()).map(it => it.status)
         == if worked[0] { [Status.returned] } else { [] }
     })
+  })
+}
+
+// ## Accepting the clean logs
+
+// The logs that the button would ask about now.
+pub fn clean_logs(coordinator: TestClient) -> Seen<List<Stamp>> {
+  waiting = coordinator.send(Server.log_lists.cards()).to_decide
+  Seen.of(waiting.filter(it => it.doubts.is_empty()).map(it => it.stamp))
+}
+
+fn three_clean_logs(cast: Cast) -> List<Text> {
+  [
+    handed_in(cast.ann, "02-22", cast.tires, ["06:00", "06:30", "07:00"]),
+    handed_in(cast.ann, "03-01", cast.tires, ["06:00"]),
+    handed_in(cast.bo, "02-23", cast.tires, ["15:00", "16:00"]),
+  ]
+}
+
+fn confirm(tab: BrowserTab) { tab.click(css("dialog button", text: "Accept")) }
+
+fn accept_by(tab: BrowserTab, button: Str) {
+  tab.click(button)
+  confirm(tab)
+}
+
+fn Cast.statuses(self, ids: [Text]) -> List<Status> { ids.map(id => detail(@admin, id).status) }
+
+// How many of Tires' mentions count in that day's week, by accepted logs.
+fn Cast.counted(self, on: Str) -> Int? {
+  results = @admin.send(Server.weeks.report(day(on), :accepted)).results
+  results.first_where(it => it.name == "Tires")?.tally.counted
+}
+
+test "one button accepts the clean logs of every open week, once it's confirmed"
+    with scenarios, test_tabs {
+  with_cast(cast => {
+    (ids, cleo) = (three_clean_logs(cast), invited("cleo", :coordinator).0)
+    before = ids.map(id => detail(cleo, id))
+    tab = cleo.open_tab("/logs")
+    expect cards(tab)
+      == ["Mon, Feb 22, ann: Clean", "Tue, Feb 23, bo: Clean", "Mon, Mar 1, ann: Clean"]
+    tab.click("Accept 3 clean logs")
+    expect tab.is_visible("Accept 3 logs with 6 mentions?")
+    tab.click("Cancel")
+    expect ids.map(id => detail(cleo, id)) == before and tab.count(css(".toast")) == 0
+
+    accept_by(tab, "Accept 3 clean logs")
+    expect tab.is_visible("Accepted 3 logs") and tab.is_visible("Nothing is waiting for you.")
+    expect not tab.screen().contains("clean log") and tab.count(css("nav .count")) == 0
+    for id in ids {
+      tab.visit("/logs/{id}")
+      expect tab.texts(css(".history span"))
+        == ["Accepted by cleo", "Handed in by {detail(cleo, id).reporter}"]
+    }
+
+    expect cast.counted("02-22") == 5 and cast.counted("03-01") == 1
+    expect cleo.send(Server.station.today()).first_open_week == feb_15
+
+    kill()
+    start([])
+    expect cast.statuses(ids) == [:accepted, :accepted, :accepted]
+    cleo.send(Server.review.send_back(seen(cleo, ids[2]), "Check the time"))
+    expect cast.statuses(ids) == [:accepted, :accepted, :returned]
+  })
+}
+
+test "a log that isn't clean stays waiting, and can be accepted from its own screen"
+    with scenarios, test_tabs {
+  with_cast(cast => {
+    _ = handed_in(cast.ann, "02-22", cast.tires, ["07:00", "08:00"])
+    _ = handed_in(cast.bo, "02-22", cast.tires, ["05:59", "07:29", "08:30"])
+    tab = cast.admin.open_tab("/logs")
+    expect cards(tab) == ["Mon, Feb 22, bo: 2 won't count", "Mon, Feb 22, ann: Clean"]
+    accept_by(tab, "Accept 1 clean log")
+    expect tab.is_visible("Accepted 1 log") and not tab.screen().contains("clean log")
+    expect cards(tab) == ["Mon, Feb 22, bo: 2 won't count"] and cast.counted("02-22") == 2
+    tab.click(css(".log-cards a"))
+    tab.click("Accept")
+    expect cast.counted("02-22") == 3
+  })
+}
+
+test "a log that ever had a note or was returned isn't accepted with the clean ones"
+    with scenarios, test_tabs {
+  with_cast(cast => {
+    five_histories(cast)
+    tab = cast.admin.open_tab("/logs")
+    tab.click("Accept 1 clean log")
+    expect tab.is_visible("Accept 1 log with 1 mention?")
+    confirm(tab)
+    logs = cast.admin.send(Server.log_lists.recent())
+    expect logs.filter(it => it.status is not :handed_in).map(it => (it.day, it.status))
+      == [(day("02-23"), Status.accepted)]
+
+    // Nor is one that a call names.
+    for log in logs.filter(it => it.status is :handed_in) {
+      named = Seen<List<Stamp>>.of([detail(cast.admin, log.id).stamp])
+      expect cast.admin.send(Server.review.accept_clean(named)) fails e
+        and e.message == no_longer_clean
+    }
+  })
+}
+
+test "a draft can spoil a log of this week, but not of one that has ended"
+    with scenarios, test_tabs {
+  with_cast(cast => {
+    ids = ["02-22", "03-01"].map(on => handed_in(cast.ann, on, cast.tires, ["07:00"]))
+      + ["02-22", "03-01"].map(on => drafted(cast.bo, on, cast.tires, ["06:45"]))
+    tab = cast.admin.open_tab("/logs")
+    expect cards(tab) == ["Mon, Feb 22, ann: Clean", "Mon, Mar 1, ann: 1 won't count"]
+    accept_by(tab, "Accept 1 clean log")
+    expect cast.statuses(ids) == [:accepted, :handed_in, :draft, :draft]
+  })
+}
+
+test "extras are clean, and a log that's left waiting still holds up its week"
+    with scenarios, test_tabs {
+  with_cast(cast => {
+    bagels = add_sponsor(cast.admin, "Bagels", drive_time(3), week: march_1)
+    _ = handed_in(cast.ann, "02-15", cast.tires, [
+      "06:00", "06:30", "07:00", "07:30", "08:00", "08:30", "09:00", "09:30", "15:00", "15:30",
+      "16:00", "16:30",
+    ])
+    not_owed = handed_in(cast.bo, "02-16", bagels, ["07:00"])
+    tab = cast.admin.open_tab("/logs")
+    expect cards(tab) == ["Mon, Feb 15, ann: Clean", "Tue, Feb 16, bo: 1 won't count"]
+    accept_by(tab, "Accept 1 clean log")
+    expect cast.admin.send(Server.closing.readiness(feb_15)) is :blocked(reason)
+      and reason.starts_with("Accept or return the 1 log")
+    cast.admin.send(Server.review.accept(seen(cast.admin, not_owed)))
+    close_week(cast.admin, feb_15)
+    expect cast.counted("02-15") == 12
+  })
+}
+
+test "a reporter is told nothing about clean logs, and can't accept them"
+    with scenarios, test_tabs {
+  with_cast(cast => {
+    ids = three_clean_logs(cast)
+    _ = drafted(cast.ann, "02-24", cast.tires, ["05:00"])
+    screen = cast.ann.open_tab("/logs").screen().lower_ascii()
+    expect screen.contains("wed, feb 24")
+    expect ["clean", "won't count", "has a note", "was returned"].all(it => not screen.contains(it))
+    expect cast.ann.send(Server.log_lists.cards()).to_decide.is_empty()
+    expect cast.ann.send(Server.review.accept_clean(clean_logs(cast.admin))) fails e
+      and e.kind is :forbidden
+    expect cast.statuses(ids) == [:handed_in, :handed_in, :handed_in]
   })
 }

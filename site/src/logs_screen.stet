@@ -1,9 +1,12 @@
 // The logs that are waiting for this person, and a table of all that they may see.
+import calls { Seen }
 import fields
 import icons { Icon }
 import router
 import time { Date }
 import extra/data_table { FilterOption }
+import widgets/dialog
+import widgets/toasts
 import ../../share/calendar { monday_of }
 import ../../share/log_status { Status }
 import ../../share/wording
@@ -11,6 +14,7 @@ import ../../src/account
 import ../../src/doubts { Doubt }
 import ../../src/log_lists { Summary, Waiting }
 import ../../src/logs
+import ../../src/review
 import ../../src/station { Today }
 import ./badges { StatusBadge }
 import ./layout { Shell }
@@ -18,9 +22,7 @@ import ./layout { Shell }
 view LogsScreen() at "/logs" in Shell {
   live me = await Server.account.me()
   live today = await Server.station.today()
-  live to_do = await Server.log_lists.to_do()
-  live to_decide = await Server.log_lists.to_decide()
-  live to_hand_in = @to_do.filter(log => log.status is not :handed_in)
+  live cards = await Server.log_lists.cards()
   live recent = await Server.log_lists.recent()
 
   <title>"Logs"</title>
@@ -31,10 +33,10 @@ view LogsScreen() at "/logs" in Shell {
     if not @me.is_coordinator { <StartForm today={@today}/> }
   </header>
   if @me.is_coordinator {
-    <ToDecide logs={@to_decide}/>
+    <ToDecide logs={@cards.to_decide}/>
   }
-  if not @me.is_coordinator or not @to_hand_in.is_empty() {
-    <ToHandIn logs={@to_hand_in}/>
+  if not @me.is_coordinator or not @cards.to_hand_in.is_empty() {
+    <ToHandIn logs={@cards.to_hand_in}/>
   }
   <section>
     <h2>
@@ -67,8 +69,36 @@ view StartForm(today: Today) {
 }
 
 view ToDecide(logs: List<Waiting>) {
+  live clean = logs.filter(log => log.doubts.is_empty())
+
+  // This is an action so that it goes on, and says how it ended, if its button goes meanwhile.
+  action accept_clean(asked: List<Waiting>) {
+    skip if running
+
+    (count, mentions) = (asked.size, asked.sum(log => log.summary.mention_count))
+    is_confirmed = await dialog.confirm(
+      "Accept {count.with_noun("log", "logs")} with {mentions.with_noun("mention", "mentions")}?",
+      detail: "A log can still be returned until its week is closed.",
+      accept: "Accept",
+    )
+
+    if not is_confirmed { return }
+
+    // allow(unchecked-edit): the question was about just these, so a later log needn't stop them.
+    await Server.review.accept_clean(Seen.of(asked.map(log => log.stamp)))
+    toasts.show("Accepted {count.with_noun("log", "logs")}", kind: :success)
+  }
+
   <section>
     <h2>"Waiting for your decision"</h2>
+    if not @clean.is_empty() {
+      <div class="row">
+        <button class="primary" on.click={accept_clean(@clean)}>
+          <Icon name={icons.check_check}/>
+          "Accept {@clean.size.with_noun("clean log", "clean logs")}"
+        </button>
+      </div>
+    }
     if logs.is_empty() { <p class="muted">"Nothing is waiting for you."</p> }
     <ul class="log-cards">
       for log in logs key log.stamp.id { <LogCard log={log.summary} doubts={log.doubts}/> }
