@@ -11,7 +11,7 @@ import ./log_views { LogDetail }
 import ./logs { accepted, add_tires, day, detail, drafted, handed_in, refusals_to_change, seen }
 import ./people { invited }
 import ./prices { add_price }
-import ./review
+import ./review { clean_logs }
 import ./sponsors { Details, NewSponsor, Promise }
 import ./standings { Basis }
 import ./statements
@@ -139,6 +139,7 @@ fn try_coordinators_calls(outsiders: [TestClient], shown: List<Preview> = []) {
   for who in outsiders {
     var replies: List<Reply> = [
       who.post_call(Server.closing.close(closing)),
+      who.post_call(Server.review.accept_clean(clean_logs(admin))),
       who.post_call(Server.sponsors.add(bagels)),
       who.post_call(Server.sponsors.add_promise(tires, next)),
       who.post_call(

@@ -1,14 +1,14 @@
 import test_tabs { BrowserTab, css }
-import server/scenarios { kill, start, TestClient }
-import ../share/terms { drive_time }
+import server/scenarios { becomes_true, kill, start, TestClient, wait }
+import ../share/terms { drive_time, span, Terms }
 import ./account { joined, signed_in }
 import ./closing { close_week, feb_15 }
-import ./doubts { cards, Cast, five_histories, with_cast }
+import ./doubts { cards, Cast, five_histories, hand_in, with_cast }
 import ./log_lists
 import ./logs { accepted, add_tires, day, detail, drafted, handed_in, reading, seen }
 import ./main { Delay, race }
 import ./people { invited }
-import ./sponsors { add_sponsor }
+import ./sponsors { add_sponsor, Promise }
 import ./station { at_station, march_1 }
 import ./weeks
 
@@ -267,5 +267,134 @@ test "a reporter is told nothing about clean logs, and can't accept them"
     expect cast.ann.send(Server.review.accept_clean(clean_logs(cast.admin))) fails e
       and e.kind is :forbidden
     expect cast.statuses(ids) == [:handed_in, :handed_in, :handed_in]
+  })
+}
+
+test "a reporter who becomes a coordinator can't accept their own clean log with the others"
+    with scenarios, test_tabs {
+  with_cast(cast => {
+    (cy, cy_id) = invited("cy")
+    ids = [
+      handed_in(cy, "02-22", cast.tires, ["07:00"]),
+      handed_in(cast.bo, "02-22", cast.tires, ["08:00"]),
+    ]
+
+    cast.admin.send(Server.people.set_role(cy_id, :coordinator))
+    expect cy.send(Server.review.accept_clean(clean_logs(cast.admin))) fails e
+      and e.message == no_longer_clean
+    accept_by(cy.open_tab("/logs"), "Accept 1 clean log")
+    expect cast.statuses(ids) == [:handed_in, :accepted]
+  })
+}
+
+// What can happen to a clean log of Ann's, for Mar 1 at 6:30, while the question is being answered.
+type Mishap = crowded_out | hours_moved | added_to | noted | returned | accepted | deleted
+
+fn Cast.suffer(self, mishap: Mishap, id: Str) {
+  match mishap {
+    :crowded_out => { _ = drafted(@bo, "03-01", @tires, ["06:15"]) }
+    :hours_moved => {
+      terms = Terms { ..drive_time(10), hours: [span("15:00", "19:00")] }
+      @admin.send(Server.sponsors.add_promise(@tires, Promise { week: march_1, terms }))
+    }
+    :added_to | :noted => {
+      @ann.send(Server.logs.add_mention(id, reading(@tires, "08:00")))
+      hand_in(@ann, id, if mishap is :noted { "One more" } else { "" })
+    }
+    :returned => @admin.send(Server.review.send_back(seen(@admin, id), "Check the time"))
+    :accepted => @admin.send(Server.review.accept(seen(@admin, id)))
+    :deleted => @ann.send(Server.logs.delete(seen(@ann, id)))
+  }
+}
+
+test "if a log that was asked about has changed or been spoiled, none is accepted, and it says so"
+    with scenarios, test_tabs {
+  set_time_limit(2m)
+  with_cast(cast => {
+    id = handed_in(cast.ann, "03-01", cast.tires, ["06:30"])
+    has_other = each(false, true)
+    if has_other { _ = handed_in(cast.bo, "02-22", cast.tires, ["07:00"]) }
+    tab = invited("cleo", :coordinator).0.open_tab("/logs")
+    tab.click(if has_other { "Accept 2 clean logs" } else { "Accept 1 clean log" })
+    is_on_its_way = each(false, true)
+    if is_on_its_way {
+      tab.set_network(:late_request(3s), only: "/_calls/review/accept_clean")
+      confirm(tab)
+    }
+
+    mishap = Mishap.all[each(0..Mishap.all.size)]
+    cast.suffer(mishap, id)
+    before = cast.admin.send(Server.log_lists.recent())
+    wait(4s)
+
+    // If none is clean any more, the button goes, and takes an unanswered question with it.
+    if is_on_its_way or has_other or mishap is :added_to {
+      if not is_on_its_way { confirm(tab) }
+      expect tab.screen().contains(no_longer_clean)
+    } else {
+      expect tab.screen().contains("This page changed before you could answer")
+    }
+
+    expect tab.count(css("dialog")) == 0 and not tab.screen().contains("Accepted 1 log")
+    expect cast.admin.send(Server.log_lists.recent()) == before
+  })
+}
+
+test "a log that's handed in after the question was asked stays waiting" with scenarios, test_tabs {
+  with_cast(cast => {
+    tab = cast.admin.open_tab("/logs")
+    _ = three_clean_logs(cast)
+    expect becomes_true(5s, () => tab.is_visible("Accept 3 clean logs"))
+    tab.click("Accept 3 clean logs")
+    _ = handed_in(cast.bo, "02-24", cast.tires, ["07:00"])
+    expect becomes_true(5s, () => cards(tab).size == 4)
+    confirm(tab)
+    expect tab.is_visible("Accepted 3 logs") and cards(tab) == ["Wed, Feb 24, bo: Clean"]
+    accept_by(tab, "Accept 1 clean log")
+    expect tab.is_visible("Nothing is waiting for you.")
+  })
+}
+
+test "if the reply is lost, each log is accepted once, and the screen says how many"
+    with scenarios, test_tabs {
+  with_cast(cast => {
+    ids = three_clean_logs(cast)
+    tab = cast.admin.open_tab("/logs")
+    tab.set_network(:lost_reply(1), only: "/_calls/review/accept_clean")
+    accept_by(tab, "Accept 3 clean logs")
+    expect becomes_true(30s, () => tab.is_visible("Accepted 3 logs"))
+    expect ids.map(id => detail(cast.admin, id).history.size) == [2, 2, 2]
+  })
+}
+
+test "a call that names a clean log twice accepts nothing" with scenarios {
+  with_cast(cast => {
+    ids = three_clean_logs(cast)
+    stamps = clean_logs(cast.admin).value
+    expect cast.admin.send(Server.review.accept_clean(Seen.of(stamps + stamps[..1]))) fails e
+      and e.kind is :forbidden
+    expect cast.statuses(ids) == [:handed_in, :handed_in, :handed_in]
+  })
+}
+
+test "if two coordinators' buttons and an edit race, all the logs are accepted once, or none is" (
+  delays: [Delay; 3],
+) with scenarios {
+  with_cast(cast => {
+    (ids, cleo) = (three_clean_logs(cast), invited("cleo", :coordinator).0)
+    accepting = Server.review.accept_clean(clean_logs(cleo))
+    racers = [
+      cast.admin.new_call(accepting),
+      cleo.new_call(accepting),
+      cast.ann.new_call(Server.logs.add_mention(ids[1], reading(cast.tires, "06:10"))),
+    ]
+
+    simulate(only: [], () => {
+      worked = race(racers, delays)
+      expect worked.count(it => it) == 1
+      expect cast.statuses(ids)
+        == if worked[2] { [Status.handed_in, :draft, :handed_in] } else { [Status.accepted; 3] }
+      expect ids.all(id => detail(cleo, id).history.size == if worked[2] { 1 } else { 2 })
+    })
   })
 }

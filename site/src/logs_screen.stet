@@ -71,10 +71,7 @@ view StartForm(today: Today) {
 view ToDecide(logs: List<Waiting>) {
   live clean = logs.filter(log => log.doubts.is_empty())
 
-  // This is an action so that it goes on, and says how it ended, if its button goes meanwhile.
-  action accept_clean(asked: List<Waiting>) {
-    skip if running
-
+  fn accept_clean(asked: List<Waiting>) {
     (count, mentions) = (asked.size, asked.sum(log => log.summary.mention_count))
     is_confirmed = await dialog.confirm(
       "Accept {count.with_noun("log", "logs")} with {mentions.with_noun("mention", "mentions")}?",
@@ -93,7 +90,7 @@ view ToDecide(logs: List<Waiting>) {
     <h2>"Waiting for your decision"</h2>
     if not @clean.is_empty() {
       <div class="row">
-        <button class="primary" on.click={accept_clean(@clean)}>
+        <button class="primary" on.click={await accept_clean(@clean)}>
           <Icon name={icons.check_check}/>
           "Accept {@clean.size.with_noun("clean log", "clean logs")}"
         </button>
