@@ -9,6 +9,7 @@ import ../share/log_status { Status }
 import ../share/money { Usd }
 import ./account { joined, signed_in }
 import ./closing { Closing }
+import ./doubts { Doubt }
 import ./log_views { LogDetail }
 import ./logs { detail, Reading, seen }
 import ./main { play }
@@ -29,6 +30,8 @@ data ModelLog {
   status: Status,
   heard: List<Heard>,
   is_decided: Bool = false,
+  had_note: Bool = false,
+  was_returned: Bool = false,
 }
 
 // `amounts` has the cents for each of the `weeks` in which anything was owed.
@@ -47,6 +50,7 @@ type World {
   sponsor_ids: List<Text> = [],  // by Brand
   pledges: List<Pledge> = [],
   logs: List<ModelLog> = [],
+  logged: List<(Text, Heard)> = [],  // Each mention with its log's id, in the order of logging.
   tariffs: List<Tariff> = [],
   invoices: List<ModelInvoice> = [],  // Number 1 is the first.
   closed: Int = 0,
@@ -57,6 +61,7 @@ type Step =
   | read
   | hand_in
   | accept
+  | accept_clean
   | send_back
   | strike_out
   | delete
@@ -69,7 +74,7 @@ type Step =
 const steps: List<Step> = [
   :read, :read, :read, :read, :read, :read, :read, :read, :hand_in, :hand_in, :hand_in, :accept,
   :accept, :accept, :accept, :send_back, :strike_out, :promise, :promise, :close, :tap, :tap,
-  :restart, :delete,
+  :restart, :delete, :hand_in, :accept_clean,
 ]
 
 test "the server agrees with the model through a month of logs, promises and closings" (seed: u32)
@@ -87,9 +92,10 @@ test "the server agrees with the model through a month of logs, promises and clo
       world.pledges.push(pledge)
     }
 
-    for _ in 0..80 {
+    for _ in 0..90 {
       world.take_step(edit rng)
       world.check_results(pick(edit rng, Basis.all))
+      world.check_cards()
       if rng.below(2) == 0 { world.take_billing_step(edit rng) }
     }
 
@@ -137,6 +143,7 @@ fn World.take_step(edit self, edit rng: random.Rng) {
       @read(reporter, Heard { brand, minute: pick(edit rng, Spot.all).in_week(week) })
     }
     :promise => @promise(any_pledge(edit rng, brand), is_withdrawn: rng.below(4) == 0)
+    :accept_clean => @accept_clean()
     :close => @close()
     :tap => {
       minutes = rng.below(45)
@@ -154,7 +161,8 @@ fn World.take_step(edit self, edit rng: random.Rng) {
       ready = @logs.find_where(it => it.status == wanted and it.day / 7 >= @closed)
       if @logs.is_empty() { return }
       any_log = rng.below(@logs.size)
-      @change_log(if rng.below(4) == 0 { any_log } else { ready else any_log }, step)
+      note = pick(edit rng, ["", "", " ", "I was late"])
+      @change_log(if rng.below(4) == 0 { any_log } else { ready else any_log }, step, note)
     }
   }
 }
@@ -174,7 +182,12 @@ fn World.read(edit self, reporter: Int, heard: Heard) {
   at = @draft(id, reporter, day)
   is_added = is_taken(() => who.send(Server.logs.add_mention(id, reading)))
   expect is_added == (heard.minute <= @now and not @logs[at].heard.has(heard))
-  if is_added { @logs[at].heard.push(heard) }
+  if is_added { @add(at, heard) }
+}
+
+fn World.add(edit self, at: Int, heard: Heard) {
+  @logs[at].heard.push(heard)
+  @logged.push((@logs[at].id, heard))
 }
 
 // Returns the place of the draft that the server gave, and adds it if it's new.
@@ -206,13 +219,13 @@ fn World.tap(edit self, reporter: Int, brand: Brand) {
   }
 
   at = @draft(tapped.log_id, reporter, @now / 1440)
-  @logs[at].heard.push(heard)
+  @add(at, heard)
   counts = @figures(brand, :logged)[this_week].counted.size > before.counted.size
   expect tapped.ruling.counts == counts
   if item?.cue != :done { expect (item?.cue == :read_now) == counts }
 }
 
-fn World.change_log(edit self, at: Int, step: Step) {
+fn World.change_log(edit self, at: Int, step: Step, note: Str) {
   var log = @logs[at]
   (who, admin) = (copy @reporters[log.reporter], copy @admin)
   shown = detail(who, log.id)
@@ -222,7 +235,7 @@ fn World.change_log(edit self, at: Int, step: Step) {
   (is_allowed, was_taken) = match step {
     :hand_in => (
       log.status is :draft | :returned and not log.heard.is_empty(),
-      is_taken(() => who.send(Server.logs.hand_in(stamp, ""))),
+      is_taken(() => who.send(Server.logs.hand_in(stamp, note))),
     )
     :accept => (log.status is :handed_in, is_taken(() => admin.send(Server.review.accept(stamp))))
     :send_back => (
@@ -243,6 +256,8 @@ fn World.change_log(edit self, at: Int, step: Step) {
   if step is :delete { expect shown.allowed.has(:delete) == was_taken }
   if not was_taken { return }
   if step is :accept | :send_back { log.is_decided = true }
+  if step is :send_back { log.was_returned = true }
+  if step is :hand_in and note.contains("late") { log.had_note = true }
   match step {
     :delete => {
       _ = @logs.remove(at)
@@ -259,6 +274,22 @@ fn World.change_log(edit self, at: Int, step: Step) {
   }
 
   @logs[at] = log
+}
+
+// The button takes those that the model calls clean, and refuses a call that has any other.
+fn World.accept_clean(edit self) {
+  waiting = @logs.filter(it => it.status is :handed_in)
+  clean = waiting.filter(it => @doubts_about(it).is_empty())
+  for asked in [copy waiting, copy clean] {
+    stamps = asked.map(it => detail(@admin, it.id).stamp)
+    is_accepted = is_taken(() => @admin.send(Server.review.accept_clean(Seen.of(stamps))))
+    expect is_accepted == (asked == clean)
+    if is_accepted { break }
+  }
+
+  for edit log in @logs {
+    if clean.has(log) { (log.status, log.is_decided) = (:accepted, true) }
+  }
 }
 
 fn World.promise(edit self, pledge: Pledge, is_withdrawn: Bool) {
@@ -324,6 +355,28 @@ fn World.check_results(self, basis: Basis) {
       expect (tally?.counted else 0) == expected.counted.size
     }
   }
+}
+
+fn World.doubts_about(self, log: ModelLog) -> List<Doubt> {
+  wont_count = log.heard.count(heard => {
+    rivals = @logs.filter(it => it.is_used(:logged, @closed) and it.heard.has(heard))
+    first =
+      rivals.min_by(it => @logged.find_last_where(entry => entry == (it.id, heard)) else never)
+    first?.id != log.id or not @figures(heard.brand, :logged)[log.day / 7].counted.has(heard.minute)
+  })
+
+  var found = List<Doubt>()
+  if wont_count > 0 { found.push(:wont_count(wont_count)) }
+  if log.had_note { found.push(:has_note) }
+  if log.was_returned { found.push(:was_returned) }
+  found
+}
+
+fn World.check_cards(self) {
+  cards = @admin.send(Server.log_lists.cards()).to_decide.map(it => (it.stamp.id, it.doubts))
+  waiting = @logs.filter(it => it.status is :handed_in)
+  expect cards.size == waiting.size
+  for log in waiting { expect cards.has((log.id, @doubts_about(log))) }
 }
 
 // A statement lists every mention, and judges just those in the logs that it goes by.
