@@ -7,6 +7,8 @@ import ./billing {
   tires_february, with_four_sponsors,
 }
 import ./closing { close_week, feb_15, feb_22 }
+import ./doubts { with_cast }
+import ./logs { accepted }
 import ./main { Delay, race }
 import ./people { invited }
 import ./sponsors { Details }
@@ -136,6 +138,23 @@ test "the list shows one sponsor's invoices, whatever they were called" with sce
       "Invoice 4 | Wraps | Mar 8, 2027 | Feb 8 – Feb 28, 2027 | $179.91",
       "Invoice 1 | Bagels | Mar 8, 2027 | Feb 1 – Feb 7, 2027 | $59.97",
     ]
+  })
+}
+
+test "there's a checkbox only while there's something to bill" with scenarios, test_tabs {
+  with_cast(cast => {
+    _ = accepted(cast.ann, "02-15", cast.tires, ["07:00"])
+    close_week(cast.admin, feb_15)
+    (tab, checkboxes) = (cast.admin.open_tab("/invoices"), css("input[type=checkbox]"))
+    tab.resize(390, 800)
+    expect tab.is_visible("There's nothing to bill through this week.")
+    expect tab.count(checkboxes) == 0
+
+    add_price(cast.admin, cast.tires, feb_15, 25)
+    expect becomes_true(5s, () => tab.count(checkboxes) == 2)
+    tab.reload()
+    issue_by(tab, "Issue all")
+    expect issued(cast.admin) == ["1 Tires 25.00"] and tab.count(checkboxes) == 0
   })
 }
 

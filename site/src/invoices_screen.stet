@@ -95,7 +95,7 @@ view Previews(due: Due, on.issue) {
     row => row.id,
     preview_columns,
     data_table.Query { page_size: max(1, due.previews.size) },
-    selectable: true,
+    selectable: not due.previews.is_empty(),
   )
 
   live selected = due.previews.filter(it => @table.selected.has(it.sponsor_id))
