@@ -16,6 +16,12 @@ pub fn check_may_start_logs(user: User) {
   if is_coordinator(user) { fail calls.forbidden("Only reporters keep logs.") }
 }
 
+pub fn check_may_decide(user: User) {
+  if not is_coordinator(user) {
+    fail calls.forbidden("Only a coordinator can accept or return a log.")
+  }
+}
+
 // A coordinator's name is only for them to change.
 pub fn may_correct_name(user: User, their_rank: Int) -> Bool {
   is_coordinator(user) and their_rank < Role.coordinator.rank()
@@ -166,10 +172,7 @@ pub type Action = change | delete | accept | send_back
 
 // Returns the log if the user may do `action` to it, and otherwise tells them why not.
 pub fn log_to(db: State, user: User, id: Str, action: Action) -> FiledLog {
-  if action is :accept | :send_back and not is_coordinator(user) {
-    fail calls.forbidden("Only a coordinator can accept or return a log.")
-  }
-
+  if action is :accept | :send_back { check_may_decide(user) }
   filed = log(db, user, id)
   if refusal_to(user, filed, action) is some(reason) { fail calls.forbidden(reason) }
   station.check_is_open(db, filed.log.week)

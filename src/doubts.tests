@@ -3,9 +3,7 @@ import test_tabs { BrowserTab, css }
 import server/scenarios { move_clock, TestClient }
 import ../share/terms { drive_time }
 import ./account { joined, signed_in }
-import ./log_lists
 import ./logs { accepted, detail, drafted, handed_in, reading, returned, seen }
-import ./review
 import ./sponsors { add_sponsor }
 import ./station { at_station, march_1 }
 

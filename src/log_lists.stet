@@ -62,13 +62,26 @@ export query cards(user: User, db: State, now: Now) -> Cards {
 }
 
 pub fn to_decide(db: State, user: User, now: Moment) -> List<Waiting> {
+  claim if succeeds and db.station is some(settings) {
+    every it in result {
+      db.log_under(it.stamp.id) is some(log)
+        and log.revision == it.stamp.revision
+        and it.doubts.is_empty() == doubts.is_clean(db, station.this_week(settings, now), log)
+    }
+  }
+
+  claim if succeeds and user.role < Role.coordinator.rank() { result.is_empty() }
+
   handed_in = waiting_for(db, user).filter(filed => filed.log.status is :handed_in)
-  found = doubts.about(db, station.this_week(station.saved(db), now), handed_in)
-  List
-    .filled_by(handed_in.size, i => Waiting {
-      summary: summary_of(db, handed_in[i]),
-      stamp: stamp_of(handed_in[i]),
-      doubts: found[i],
+  vetted = doubts.about(db, station.this_week(station.saved(db), now), handed_in)
+  prove every it in vetted { identical(db.log_under(it.filed.id), some(it.filed.log)) }
+  prove user.role >= Role.coordinator.rank() or handed_in.is_empty()
+  prove if handed_in.is_empty() { vetted.first() is none }
+  vetted
+    .map(it => Waiting {
+      summary: summary_of(db, it.filed),
+      stamp: stamp_of(it.filed),
+      doubts: it.doubts,
     })
     .sorted_by(it => place_of(it.summary))
 }
@@ -79,6 +92,12 @@ spec fn may_list(db: State, user: User, listed: [Summary]) -> Bool {
 }
 
 fn waiting_for(db: State, user: User) -> List<FiledLog> {
+  claim every filed in result {
+    identical(db.log_under(filed.id), some(filed.log))
+      and (user.role >= Role.coordinator.rank()
+        or (db.logs.row(filed.id)?.owner == user.id and filed.log.status != :handed_in))
+  }
+
   first_open_week = db.station?.first_open_week else return []
   access.logs_since(db, user, first_open_week).filter(filed => is_waiting_for(db, user, filed))
 }

@@ -28,12 +28,22 @@ pub fn Standing.ruling_on(self, mention_id: Str) -> Ruling? {
 
 // By mention id. Asking for each one's ruling would search the week's mentions every time.
 pub fn Standing.which_count(self) -> Map<Text, Bool> {
+  claim every id: Text { result.get(id) == counts_among(@judged, id) }
+
   var counts = Map<Text, Bool>()
-  for it in @judged {
+  for done, it in @judged {
+    invariant every id: Text { counts.get(id) == counts_among(@judged[..done], id) }
+
     if not counts.has(it.airing.id) { counts[it.airing.id] = it.verdict is :counted }
   }
 
   counts
+}
+
+// This is none if the mention wasn't judged.
+pub spec fn counts_among(judged: [Judged], mention_id: Text) -> Bool? {
+  found = try judged.first_where(it => it.airing.id == mention_id)
+  found.verdict is :counted
 }
 
 fn Standing.outcome(self) -> Outcome {

@@ -114,7 +114,7 @@ view ToHandIn(logs: List<Summary>) {
 }
 
 // `doubts` is none for a log of one's own.
-view LogCard(log: Summary, doubts: List<Doubt>?) {
+view LogCard(log: Summary, doubts: read List<Doubt>?) {
   <li>
     <a class="card" href="/logs/{log.id}">
       <strong>{wording.short_day(log.day)}</strong>
