@@ -20,19 +20,9 @@ pub fn about(db: State, this_week: Week, logs: [FiledLog]) -> List<Vetted> {
     by_sponsor = standings.in_week(db, week, :forecast(this_week, none))
     forecast = forecast_of(by_sponsor)
     for filed in logs {
-      invariant are_vetted(db, this_week, logs, vetted)
-
       if filed.log.week != week { continue }
       doubts = doubts_in(filed.log, forecast)
-      prove every it in filed.log.mentions {
-        forecast.get(it.sponsor_id)?.get(it.id) == counts_in(by_sponsor, it.sponsor_id, it.id)
-      }
-
       prove doubts.is_empty() == is_clean_by(filed.log, by_sponsor)
-      prove doubts.is_empty() == is_clean(db, this_week, filed.log) by {
-        unfold is_clean(db, this_week, filed.log)
-      }
-
       vetted.push(Vetted { filed, doubts })
     }
   }

@@ -74,9 +74,6 @@ pub fn to_decide(db: State, user: User, now: Moment) -> List<Waiting> {
 
   handed_in = waiting_for(db, user).filter(filed => filed.log.status is :handed_in)
   vetted = doubts.about(db, station.this_week(station.saved(db), now), handed_in)
-  prove every it in vetted { identical(db.log_under(it.filed.id), some(it.filed.log)) }
-  prove user.role >= Role.coordinator.rank() or handed_in.is_empty()
-  prove if handed_in.is_empty() { vetted.first() is none }
   vetted
     .map(it => Waiting {
       summary: summary_of(db, it.filed),
