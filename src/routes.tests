@@ -376,7 +376,15 @@ fn World.check_cards(self) {
   cards = @admin.send(Server.log_lists.cards()).to_decide.map(it => (it.stamp.id, it.doubts))
   waiting = @logs.filter(it => it.status is :handed_in)
   expect cards.size == waiting.size
-  for log in waiting { expect cards.has((log.id, @doubts_about(log))) }
+  for log in waiting {
+    expected = @doubts_about(log)
+    expect cards.has((log.id, expected))
+
+    // A card's number is that of the log's own screen.
+    wont_count = detail(@admin, log.id).lines.count(line => line.ruling?.counts != true)
+    expect expected.filter(it => it is :wont_count(_))
+      == if wont_count > 0 { [Doubt.wont_count(wont_count)] } else { [] }
+  }
 }
 
 // A statement lists every mention, and judges just those in the logs that it goes by.
