@@ -69,7 +69,7 @@ There are none.
 - A reporter's logs for one day can have 1,000 mentions between them, and be handed in 200 times. Only deleting one that was never decided on makes room for more handings-in.
 - Changing a log that's handed in makes it a draft again. A log is returned with a reason. An accepted one can be returned until its week is closed.
 - Each card under "Waiting for your decision" says "Clean", or else every reason that it isn't, in this order: "2 won't count", "Has a note", "Was returned". An extra counts, so it's no reason. Another log or a changed promise can make a log stop being clean, or become so.
-- "Accept 3 clean logs" is shown only if some are clean, and takes in every open week. It asks first, giving the number of logs and of their mentions, and then says how many it accepted. If any of those has meanwhile changed, been decided on or stopped being clean, it accepts none and says so. One that has meanwhile been handed in or become clean stays waiting.
+- "Accept 3 clean logs" is shown only if some are clean, and takes in every open week. It asks first, giving the number of logs and of their mentions, and then says how many it accepted. If any of those has meanwhile changed, been decided on or stopped being clean, it accepts none and says so. If no log is clean any more, the question goes with the button. One that has meanwhile been handed in or become clean stays waiting.
 - A statement lists a mention whose log is left out, without judging it. That log's own screen judges it as if that one log were handed in now, and says that the list leaves it out.
 - From Monday, a draft of Sunday night's mentions doesn't hold up the list's "Counts now". Once it's handed in, it can make one of Monday's too soon.
 - A shortfall is on the next list from Monday, and may change until its week is closed.

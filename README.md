@@ -3,7 +3,7 @@
 A web app for a radio station that sells sponsor mentions in its traffic reports.
 
 - **Reporters** work from the week's list, which has each sponsor's message, how many are left, and whether one would count right now. They log a mention with one tap or type it in later, and hand in the log.
-- **Coordinators** keep the sponsors' promises, accept or return logs, and close each week. Every mention that doesn't count is explained, and each sponsor's week can be printed or downloaded.
+- **Coordinators** keep the sponsors' promises, accept or return logs, and close each week. One button accepts all the *clean* logs, which are those with nothing to question, and each other log's card says why it isn't clean. Every mention that doesn't count is explained, and each sponsor's week can be printed or downloaded.
 - **A shortfall** goes on the next week's list, once.
 - **Invoices** bill each sponsor for their closed weeks, at the prices on their screen. A coordinator previews and issues them, prints or downloads each, and can void a sponsor's latest.
 
@@ -40,6 +40,13 @@ These stop at the standing. That each screen asks for the right week, sponsor an
 
 That everyone who is due gets a preview, that it reaches back to their first unbilled week, and that what's issued is what was seen, is only tested. So are an invoice's names, date, times and carried-forward figure.
 
+**Proved about the clean logs, for any saved rows:**
+- A waiting log is sent to the page as clean exactly when its week's forecast counts every one of its mentions, it was never handed in with a note that isn't blank, and it was never returned.
+- The button's call succeeds only if every log that it names is clean at that moment, is on the revision that was seen, and could be accepted by that coordinator from its own screen.
+- It saves for each just what accepting that one would, and changes nothing else. So every week's results are as if they'd been accepted one at a time.
+
+That a log's own screen agrees with that forecast, that every waiting log gets a card with the right reasons and number, that the page names just the logs that it asked about, and that the call succeeds when they're all still clean, is only tested.
+
 **Proved for every mutation,** and checked on every change too:
 - A reporter changes only their own unaccepted logs. A coordinator only accepts or returns someone else's, without changing its mentions.
 - A log's mentions don't change while it stays handed in or accepted. Every change gives it a new revision.
@@ -71,9 +78,9 @@ Prices and invoices are private rows too. Apart from the rules, only two functio
 That no other reply gives anything away is only tested. Scenes are each played twice with a different secret: an email address, who read a mention and what they wrote, when an uncounted one was read and why it was returned, a price, and whether an invoice was issued or voided. A log's owner and week, people's names, the weeks that prices start in, and which invoices exist and stand aren't private, so only those scenes and the access test guard them.
 
 **Only tested:**
-- Whole histories. Random months of logs, decisions, promises, closings, prices, invoices, voidings and restarts are played through the server, and compared at each step with a plain model. Those have two sponsors and go by UTC.
+- Whole histories. Random months of logs, decisions (singly and by the button), promises, closings, prices, invoices, voidings and restarts are played through the server, and compared at each step with a plain model. Those have two sponsors and go by UTC.
 - That a week which an earlier release closed, with make-ups paid first, still shows and hands on what it did, and is billed that way. The tests start on a data folder that such a release wrote.
-- Ten races, each in some 200 orders.
+- Eleven races, each in some 200 orders.
 - Clock changes. Tapped and typed times are tried around each of 2027's in every zone, and the gap across Chicago's.
 - Everything on the page, including that a forecast says what it goes by.
 - Accounts, the limits on one log, on names, on promises and on prices, and what happens with stale screens, lost replies and crashes.
@@ -85,6 +92,7 @@ That no other reply gives anything away is only tested. Scenes are each played t
 | share/ | The plain rules, in terms, counting and tally, and their wording |
 | src/state, rules, access | What's saved, how it may change, and who may see it |
 | src/standings | Applies the rules to the saved logs |
+| src/doubts | Says why a handed-in log isn't clean |
 | src/charges | Works out an invoice's lines from closed weeks and prices |
 | src/model.tests | A plain model of the counting and the charges, which standings.tests and routes.tests compare with |
 | The rest of src/ | What the screens call. The .tests files beside them play scenes through the real page |
