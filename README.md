@@ -22,45 +22,49 @@ The server starts with no settings too, but people only join by invitation, so n
 
 ## What's proved, and what's only tested
 
-The proofs take the word of Stet's store about its rows and indexes, and say nothing of a call that panics.
+The proofs are about what the server works out and saves. They trust Stet's store, and say nothing of a call that panics. Three jobs around them are only tested:
+- Saving just what someone entered, such as a mention's sponsor and time, a note or a price, and logging a tap at the present minute.
+- Knowing which week it is now.
+- Getting the answers to the screen: that it asks for the right week, sponsor and logs, and that the figures, cards and previews reach it unchanged.
 
-**Proved about the counting, for any saved rows:**
-- A sponsor's week is worked out from just their mentions in that week's logs, once each, from their latest promise to have begun, and from what the week before hands on. A result goes by the accepted logs, and so does any closed week. A forecast also goes by those that are handed in and the drafts of weeks that haven't ended, and by no other but the one log that it's asked to take as handed in. A closed week hands on what was saved, and an open one what it comes to itself.
-- Each mention is judged once, in time order, with ties in order of id. If anything is owed, one counts exactly when it's within the days and hours, and at least the gap after those that counted before it. The reason against any other is true of it.
-- A week hands on its latest counted mention, or else the one that it was handed. So no two that count are closer than the gap, within a week or from one week to the next.
+**Proved about the counting:**
+- A sponsor's week goes by just their mentions in that week's logs, their latest promise to have begun, and the week before's shortfall and last counted mention. A closed week hands on the ones that it was closed with.
+- A result goes by the accepted logs, and so does any closed week. A forecast adds those that are handed in and the drafts of weeks that haven't ended. It can also take one other log as handed in, for that log's own screen.
+- Each mention is judged once, in time order. If anything is owed, one counts exactly when it's within the days and hours, and at least the gap after those that counted before it. The reason against any other is true of it.
+- No two that count are closer than the gap, within a week or from one week to the next.
 - Every mention that's owed in a week is counted, carried forward or lapsed. What's carried in is the previous week's shortfall, and an open week passes on just its own promise less what counted, whatever was carried in.
-- A tap's day, minute and instant are those of one moment on the station's clock. A typed time is what a tap would have logged at some moment that has come.
-- Given a sponsor's standing, the list never says "Counts now" outside their hours or within the gap, and says that they're done only when enough have counted.
+- A typed time is read as a moment on the station's clock that has already come.
+- Going by the mentions that have counted, the list never says "Counts now" outside a sponsor's hours or within the gap, and says that they're done only when enough have counted.
 
-These stop at the standing. That each screen asks for the right week, sponsor and logs, knows which week it is now, and copies the figures truly, is only tested. So are the wording of the reasons, and the rest of the list's advice.
+Which of two mentions in the same minute comes first is only tested. So are the wording of the reasons, and the rest of the list's advice.
 
-**Proved about the charges, for any saved rows:**
-- A preview has one line for each of its weeks that's closed, has a price and had anything owed, with the figures that the week was closed with. Own mentions are charged at that week's price, and make-ups at the price of the week before, or nothing if that has none. The total is the sum of the lines, and isn't $0.00.
-- If a week's saved figures are those of its tally, its line has just the mentions that were both owed and counted. Its own mentions and the next week's make-ups never come to more than it promised.
+**Proved about the charges:**
+- A preview is worked out with one line for each of its weeks that's closed, has a price and had anything owed, from the figures that the week was closed with. Own mentions are charged at that week's price, and make-ups at the price of the week before, or nothing if that has none. The total is the sum of the lines, and isn't $0.00.
+- A line charges for just the mentions that were both owed and counted. A week's own mentions and the next week's make-ups never come to more than it promised. For a week that an earlier release closed, both rely on the check when a changed release starts, below.
 
 That everyone who is due gets a preview, that it reaches back to their first unbilled week, and that what's issued is what was seen, is only tested. So are an invoice's names, date, times and carried-forward figure.
 
-**Proved about the clean logs, for any saved rows:**
-- A waiting log is sent to the page as clean exactly when its week's forecast counts every one of its mentions, it was never handed in with a note that isn't blank, and it was never returned.
-- The button's call succeeds only if every log that it names is clean at that moment, is on the revision that was seen, and could be accepted by that coordinator from its own screen.
+**Proved about the clean logs:**
+- A waiting log is judged clean exactly when its week's forecast counts every one of its mentions, and its history has no return and no handing-in with a note. A blank note is no note.
+- The button succeeds only if every log that it names is clean at that moment, hasn't changed since it was seen, and could be accepted by that coordinator from its own screen.
 - It saves for each just what accepting that one would, and changes nothing else. So every week's results are as if they'd been accepted one at a time.
 
-That a log's own screen agrees with that forecast, that every waiting log gets a card with the right reasons and number, that the page names just the logs that it asked about, and that the call succeeds when they're all still clean, is only tested.
+That a log's own screen agrees with that forecast, that every waiting log gets a card with the right reasons and number, that the button names just the logs that it asked about, and that it succeeds when they're all still clean, is only tested.
 
-**Proved for every mutation,** and checked on every change too:
+**Proved of every change to the saved data,** and checked as it's made too:
 - A reporter changes only their own unaccepted logs. A coordinator only accepts or returns someone else's, without changing its mentions.
-- A log's mentions don't change while it stays handed in or accepted. Every change gives it a new revision.
-- A log's history gains a line for each handing-in and decision, with who did it and when, and changes in no other way. It's shown with people's present names.
+- A log's mentions don't change while it stays handed in or accepted. Every change gives it a new revision number, which shows that a screen is out of date.
+- A log's history gains a line for each handing-in and decision, with who did it and when, and changes in no other way.
 - A log that a coordinator has ever accepted or returned is never removed. Any other takes its history with it if it's deleted.
 - A log is filed in its day's week and stays there, and no mention is logged at a time that hasn't come.
 - Weeks close in order, once each, after they've ended, and with no log awaiting a decision. No closing or change of time zone leaves today outside the open weeks.
-- A week is closed with just the results that its screens work out from its promises and accepted logs. Its logs, promises and saved results never change after that.
-- Only a coordinator changes the station, its sponsors or their promises. No sponsor is removed, a promise is made to a sponsor, the first week stays, and the time zone stays while open weeks have logs.
+- A week is closed with just the results that the counting gives for its promises and accepted logs. Its logs, promises and saved results never change after that.
+- Only a coordinator changes the station, its sponsors or their promises. Every promise belongs to a sponsor, and no sponsor is removed. The station's first week never changes, nor does its time zone while open weeks have logs.
 - Only a coordinator changes a price or an invoice, and a price changes only if it starts after every week on its sponsor's standing invoices.
 - An invoice never changes or disappears, apart from being voided once, with who did it and when. Numbers run from 1, and none is skipped or used twice.
 - No week is on two of a sponsor's standing invoices, and only their latest is voided.
 
-A server that refused everything would keep those rules too. So it's also proved that accepting, returning or deleting a log succeeds exactly when it's allowed and is on the revision that was seen, that a week is shown as ready exactly when it may be closed, and that voiding succeeds exactly for a sponsor's latest standing invoice. That other valid calls succeed is only tested.
+A server that refused everything would keep those rules too. So it's also proved that accepting, returning or deleting a log succeeds exactly when it's allowed and the log hasn't changed since it was seen, that a week is judged ready exactly when it may be closed, and that voiding succeeds exactly for a sponsor's latest standing invoice. That other valid calls succeed is only tested.
 
 **Checked on every change, but not proved:**
 - A mention is of a sponsor and on its log's day, and a new one's instant is when the station's clock showed its time.
