@@ -38,3 +38,30 @@ These follow NOTES.md, so they aren't bugs, but each could hurt someone. I saw e
 - **The proofs.** In a copy, `stet prove` still passed with five slips: ties in any order, a note dropped at handing in, every card sent as clean, a tap logged five minutes early, and a wrong total on every preview. README.md now says that those jobs are only tested.
 
 I didn't try clock changes, a failing disk or an earlier release's data, which have tests of their own.
+
+## Jan 9, 2027, a second review, at 426e5d5
+
+I looked where the review above didn't, and found no new bug. The program hasn't changed since, so its two bugs and five questions are still open.
+
+### For the owner to decide
+
+None of these breaks a rule in NOTES.md, but each could hurt someone. I saw each happen. They're numbered on from the five above.
+
+6. **Should closing say what it leaves out?** A hands in five mentions that meet Tires' promise of five, and then adds a forgotten sixth, which makes the log a draft again. That frees the week to be closed, with "1 draft or returned log will be left out". It doesn't say whose, or that it had been handed in. Once it's closed, none of the six can ever count or be billed, Tires are owed five again, and A's reminder just goes.
+7. **Should a new sponsor start this week by default, even if its hours are over?** Bagels were added on Friday at 2 pm, with the form as it comes: this week, 10 a week, Monday to Friday, 6–10 am. It said "These hours have room for 40 a week", though none were left. Monday's list asked for 20, and once those were read, Bagels' first week on air came to $500.00 at $25.00 a mention.
+8. **Should "Start a log" follow the day on a screen that's left open?** With Logs opened on Monday and next looked at on Tuesday, the choice had turned from "Today" into "Mon, Mar 1", and the button started Monday's log. The day is shown, but a reporter who misses it types Tuesday's times into Monday.
+9. **Should an empty draft hold up correcting the time zone?** One trial tap and its Undo leave one. The zone is then refused, since the open weeks have logs, and only that reporter can delete it. Real logs hold it until their week is closed, so a station that's on air every day has little chance to correct it.
+10. **Should a correction stay in its own pass of the repeated hour?** In Chicago on Nov 7, with a gap of 45 minutes, a reporter taps at 1:30, and again at 1:00 once the clocks have gone back. Correcting that 1:00 to 1:20 is really 50 minutes after the first, so both should count. It was moved to the first pass, and made the 1:30 "Too soon". This only affects sponsors with hours at night.
+
+### What I tried
+
+- **Earlier releases' data.** I built 41c5f10, f2ba674, 8c5b5f9 and ea4eb28, and had each save four random weeks and close three. This release showed the same tallies, logs and verdicts for those, closed the fourth, and billed just what was owed and counted. Each earlier build then refused to start, and harmed nothing.
+- **The disk.** A journal that was cut short, missing or had one bit changed stopped the start, with a reason. So did a second server on the same folder, and a linked folder worked. When the disk filled, the save was refused, and all 127 before it were there after a restart.
+- **Clocks:** taps, corrections and the list through both of Chicago's changes, the server's clock set back into a closed week, and a session that ends under the list. In spring the list can say "Wait until 2:00 am", which never comes.
+- **Three years of history,** with 20 sponsors, 56,160 mentions, 26 open weeks and 628 invoices. The server started in 0.2 s, and the list, a tap, the cards, the clean button and an issue each took under 0.02 s. In Chromium, an invoice of 129 weeks and a statement of 2,016 mentions showed every row.
+- **Paper and downloads:** invoices and statements of several pages as PDFs, an invoice in dark mode, and sponsors' names with a slash or a leading minus sign.
+- **Accounts and mail:** invitations that were repeated, withdrawn, disabled or promoted before use, a relay that was down until after a restart, a bad address ahead of a good one, ADMIN_EMAIL set to a member's address, and demoting or disabling someone whose page is open.
+- **The page in Chromium:** twelve screens at 320, 390 and 800 pixels, three taps in a row, a tap before the script has come, a log entered by keyboard, Back after signing out, two coordinators editing one promise, prices that change twice under "Issue selected", and addresses that make no sense.
+- **Around bug 2.** After replies were lost for a minute, a tap for another sponsor was logged as usual. The next typed mention was stopped once with a message, and saved at the second press.
+
+I didn't try a browser other than Chromium, a backup and restore, or the Docker release, and I didn't go over what README.md calls proved.
