@@ -1,7 +1,9 @@
 import tasks
 import test_tabs { BrowserTab, css }
 import server/scenarios { becomes_true, TestClient, wait }
+import ../share/calendar { minute_of }
 import ../share/terms { drive_time, span }
+import ../share/wording
 import ./account { joined, signed_in }
 import ./closing { close_week, feb_15, feb_22 }
 import ./logs { accepted, add_tires, detail, drafted, handed_in, reading, returned, seen }
@@ -240,5 +242,39 @@ test "a coordinator sees the list, but can't log a mention" with scenarios, test
     expect tab.is_visible("Counts now") and not tab.is_visible("I just read Tires")
     expect admin.send(Server.on_air.read_now(tires)) fails e
       and e.message == "Only reporters keep logs."
+  })
+}
+
+// ## Taps on a bad connection
+
+// The reporter's mentions, oldest first, as in "Mon, Mar 1: 9:00 am Tires".
+fn logged_by(reporter: TestClient) -> List<Text> {
+  reporter.send(Server.log_lists.recent()).reversed().flat_map(log => {
+    detail(reporter, log.id).lines.map(line => {
+      time = wording.clock(minute_of(line.entry.reading.time))
+      "{wording.short_day(log.day)}: {time} {line.sponsor}"
+    })
+  })
+}
+
+test "after a tap whose replies were lost, the next is a new reading, with its own Undo"
+    with scenarios, test_tabs {
+  at_station(() => {
+    (ann, _) = (joined("ann"), add_this_week("Tires", drive_time(10)))
+    (pause, day, time) = each((32m, "Mon, Mar 1", "9:33 am"), (22h + 2m, "Tue, Mar 2", "7:03 am"))
+    (tab, first) = (ann.open_tab("/"), "Mon, Mar 1: 9:00 am Tires")
+    tab.set_network(:lost_reply(1000))
+    tab.click("I just read Tires")
+    wait(1m)
+    tab.set_network(:ok)
+    expect logged_by(ann) == [first]
+
+    wait(pause)
+    tab.click("I just read Tires")
+    expect tab.has_text(css(".toast"), "Logged Tires at {time}. It should count.")
+    expect logged_by(ann) == [first, "{day}: {time} Tires"]
+    expect first_item(ann).tally.counted == 2
+    tab.click("Undo")
+    expect logged_by(ann) == [first]
   })
 }
