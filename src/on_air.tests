@@ -1,4 +1,5 @@
 import tasks
+import test_server { NetworkMode }
 import test_tabs { BrowserTab, css }
 import server/scenarios { becomes_true, TestClient, wait }
 import ../share/calendar { minute_of }
@@ -276,5 +277,71 @@ test "after a tap whose replies were lost, the next is a new reading, with its o
     expect first_item(ann).tally.counted == 2
     tab.click("Undo")
     expect logged_by(ann) == [first]
+  })
+}
+
+// A tap `arrives` if any try of it reaches the server, and `is_answered` if a reply then gets back.
+table Connection | mode: NetworkMode   | arrives: Bool | is_answered: Bool {
+  good           | :ok                 | true          | true
+  one_lost_reply | :lost_reply(1)      | true          | true
+  one_lost_try   | :lost_request(1)    | true          | true
+  echoing        | :repeat(3s)         | true          | true
+  no_replies     | :lost_reply(1000)   | true          | false
+  no_tries       | :lost_request(1000) | false         | false
+  offline        | :offline            | false         | false
+}
+
+table Pause | length: Duration {
+  no_pause  | 0s
+  a_minute  | 1m
+  a_report  | 33m
+}
+
+data Tap {
+  before: Pause,
+  is_for_tires: Bool,
+  connection: Connection,
+  is_double: Bool,
+  is_undone: Bool,
+}
+
+test "whatever came before it, a tap logs its own minute once, or the page says that it may not have" (
+  taps: [Tap; 6],
+) with scenarios, test_tabs {
+  set_time_limit(2m)
+  at_station(() => {
+    for name in ["Bagels", "Tires"] { _ = add_this_week(name, drive_time(10)) }
+    ann = joined("ann")
+    tab = ann.open_tab("/")
+    var expected = List<Text>()
+    for tap in taps {
+      wait(tap.before.length)
+      name = if tap.is_for_tires { "Tires" } else { "Bagels" }
+      time = wording.clock(ann.send(Server.on_air.list())?.now.minute else never)
+      mention = "Mon, Mar 1: {time} {name}"
+      is_logged = tap.connection.arrives and not expected.has(mention)
+      if is_logged { expected.push(mention) }
+
+      tab.set_network(tap.connection.mode, optional: true)
+      button = "I just read {name}"
+      if tap.is_double { tab.double_click(button) } else { tab.click(button) }
+      wait(if tap.connection.is_answered { 5s } else { 50s })
+      tab.set_network(:ok)
+      if is_logged and tap.connection.is_answered {
+        expect tab.count(css(".toast")) == 1 and not tab.is_visible(css("#notices"))
+        expect tab.has_text(css(".toast"), "Logged {name} at {time}.")
+        if tap.is_undone {
+          tab.click("Undo")
+          _ = expected.pop()
+        }
+      } else {
+        expect tab.is_visible(css("#notices")) and not tab.is_visible(css(".toast"))
+      }
+
+      expect logged_by(ann) == expected
+
+      // The toast goes. Each tap is then on a quarter of a minute, and is over before the next one.
+      wait(10s)
+    }
   })
 }
