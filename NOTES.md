@@ -25,6 +25,7 @@ There are none.
 - A *forecast* goes by accepted logs, handed-in logs and this week's drafts. It leaves out returned logs, and drafts of a week that has ended, until they're handed in. The list, the reply to a tap and an unaccepted log are forecasts, and a week or a statement can be. Each says what it goes by, and a download says "forecast" in its name.
 - What's accepted is exactly what was handed in, and what the coordinator was looking at.
 - Nobody logs a mention at a time that hasn't come yet.
+- One tap is never logged twice. A tap that the page calls logged has its own mention, which is all that its Undo removes.
 - A mention's day and time are what the station's clock showed at its instant.
 
 ### Clean logs
@@ -57,7 +58,7 @@ There are none.
 - Days and times are the station's own, in whole minutes, and a week runs from Monday to Sunday.
 - Hours of 6 to 10 take in 6:00 and 9:59, but not 10:00. A promise has up to four stretches of hours, and one that runs past midnight is entered as two.
 - A promise is for up to 999 a week, with a gap of 1 minute to 24 hours.
-- A tap is logged at the minute that it reaches the server, which a bad connection can delay.
+- Every tap is a new reading, logged at the minute that it reaches the server, which a bad connection can delay. Two on one button within half a second are one. If a tap isn't logged, or the page can't find out, it says so by the sponsor's name, and offers no Undo. One that's made during a long outage fails, and isn't sent when that ends.
 - Exactly the gap is far enough. It's measured in real minutes, and reaches across midnight and into the week before.
 - Of two mentions in the same minute, the one that was logged first comes first. One log can't have a sponsor twice in a minute, or more than 300 mentions.
 - On the night that clocks go back, a typed time in the repeated hour means its first pass. A time that the clocks skip is refused.

@@ -7,6 +7,8 @@ A web app for a radio station that sells sponsor mentions in its traffic reports
 - **A shortfall** goes on the next week's list, once.
 - **Invoices** bill each sponsor for their closed weeks, at the prices on their screen. A coordinator previews and issues them, prints or downloads each, and can void a sponsor's latest.
 
+Every tap is taken as a new reading, so tapping again in a later minute for the same reading logs it twice. If the page says that a tap may not have been saved, look at the log before tapping again.
+
 NOTES.md has the rules, and the questions that the spec leaves open.
 
 ## Starting it
@@ -87,6 +89,7 @@ That no other reply gives anything away is only tested. Scenes are each played t
 - Eleven races, each in some 200 orders.
 - Clock changes. Tapped and typed times are tried around each of 2027's in every zone, and the gap across Chicago's.
 - Everything on the page, including that a forecast says what it goes by.
+- That a tap is logged once, and that its Undo removes just that. Random runs of taps are tried on seven kinds of connection.
 - Accounts, the limits on one log, on names, on promises and on prices, and what happens with stale screens, lost replies and crashes.
 
 ## Finding your way

@@ -280,6 +280,88 @@ test "after a tap whose replies were lost, the next is a new reading, with its o
   })
 }
 
+test "after an Undo whose replies were lost, the next tap's Undo still works"
+    with scenarios, test_tabs {
+  at_station(() => {
+    (ann, _) = (joined("ann"), add_this_week("Tires", drive_time(10)))
+    tab = ann.open_tab("/")
+    tab.click("I just read Tires")
+    tab.set_network(:lost_reply(1000))
+    tab.click("Undo")
+    wait(1m)
+    tab.set_network(:ok)
+    tab.click("I just read Tires")
+    expect logged_by(ann) == ["Mon, Mar 1: 9:01 am Tires"]
+    tab.click("Undo")
+    expect logged_by(ann).is_empty()
+  })
+}
+
+test "a double tap is one reading, and another tap in that minute is refused, with no Undo"
+    with scenarios, test_tabs {
+  at_station(() => {
+    (ann, _) = (joined("ann"), add_this_week("Tires", drive_time(10)))
+    tab = ann.open_tab("/")
+    tab.double_click("I just read Tires")
+    expect tab.count(css(".toast")) == 1 and not tab.is_visible(css("#notices"))
+    wait(10s)
+    tab.click("I just read Tires")
+    expect tab.has_text(
+      css("#notices"),
+      "That tap for Tires wasn't logged. Tires is already in this log at 9:00 am.",
+    )
+    expect not tab.is_visible("Undo") and logged_by(ann) == ["Mon, Mar 1: 9:00 am Tires"]
+  })
+}
+
+test "a double tap is one reading even if the minute turns in the middle of it"
+    with scenarios, test_tabs {
+  at_station(() => {
+    (ann, _) = (joined("ann"), add_this_week("Tires", drive_time(10)))
+    tab = ann.open_tab("/")
+    wait(Duration.from_ms(59_850 - Clock.now().ms() % 60_000))
+    tab.tap("I just read Tires")
+    wait(300ms)
+    tab.tap("I just read Tires")
+    wait(5s)
+    expect logged_by(ann) == ["Mon, Mar 1: 9:00 am Tires"]
+  })
+}
+
+test "a tap is a new reading while the one before still waits for its reply"
+    with scenarios, test_tabs {
+  at_station(() => {
+    (ann, _) = (joined("ann"), add_this_week("Tires", drive_time(10)))
+    tab = ann.open_tab("/")
+    wait(50s)
+    tab.set_network(:lost_reply(1000))
+    tab.click("I just read Tires")
+    wait(15s)
+    tab.click("I just read Tires")
+    tab.set_network(:ok)
+    expect becomes_true(20s, () => tab.count(css(".toast")) == 2)
+    expect logged_by(ann) == ["Mon, Mar 1: 9:00 am Tires", "Mon, Mar 1: 9:01 am Tires"]
+  })
+}
+
+test "a tap that's held up by a long outage is reported, and isn't logged when that ends"
+    with scenarios, test_tabs {
+  at_station(() => {
+    (ann, _) = (joined("ann"), add_this_week("Tires", drive_time(10)))
+    tab = ann.open_tab("/")
+    tab.set_network(:lost_reply(1000))
+    tab.click("I just read Tires")
+    tab.set_network(:offline)
+    wait(33m)
+    tab.click("I just read Tires")
+    wait(20m)
+    tab.set_network(:ok)
+    expect becomes_true(1m, () => tab.has_text(css(".toast"), "Logged Tires at 9:00 am."))
+    expect tab.has_text(css("#notices"), "That tap for Tires wasn't logged.")
+    expect tab.count(css(".toast")) == 1 and logged_by(ann) == ["Mon, Mar 1: 9:00 am Tires"]
+  })
+}
+
 // A tap `arrives` if any try of it reaches the server, and `is_answered` if a reply then gets back.
 table Connection | mode: NetworkMode   | arrives: Bool | is_answered: Bool {
   good           | :ok                 | true          | true
@@ -291,14 +373,8 @@ table Connection | mode: NetworkMode   | arrives: Bool | is_answered: Bool {
   offline        | :offline            | false         | false
 }
 
-table Pause | length: Duration {
-  no_pause  | 0s
-  a_minute  | 1m
-  a_report  | 33m
-}
-
 data Tap {
-  before: Pause,
+  is_after_a_pause: Bool,
   is_for_tires: Bool,
   connection: Connection,
   is_double: Bool,
@@ -315,7 +391,10 @@ test "whatever came before it, a tap logs its own minute once, or the page says 
     tab = ann.open_tab("/")
     var expected = List<Text>()
     for tap in taps {
-      wait(tap.before.length)
+      if tap.is_after_a_pause { wait(1m) }
+
+      // A tap may wait while the page asks about the last, so it's given half a minute to arrive.
+      if Clock.now().ms() % 60_000 >= 30_000 { wait(30s) }
       name = if tap.is_for_tires { "Tires" } else { "Bagels" }
       time = wording.clock(ann.send(Server.on_air.list())?.now.minute else never)
       mention = "Mon, Mar 1: {time} {name}"
@@ -328,20 +407,21 @@ test "whatever came before it, a tap logs its own minute once, or the page says 
       wait(if tap.connection.is_answered { 5s } else { 50s })
       tab.set_network(:ok)
       if is_logged and tap.connection.is_answered {
-        expect tab.count(css(".toast")) == 1 and not tab.is_visible(css("#notices"))
+        expect tab.count(css(".toast")) == 1 and tab.count(css("#notices"), showing: name) == 0
         expect tab.has_text(css(".toast"), "Logged {name} at {time}.")
         if tap.is_undone {
           tab.click("Undo")
           _ = expected.pop()
         }
       } else {
-        expect tab.is_visible(css("#notices")) and not tab.is_visible(css(".toast"))
+        is_known = tap.connection.is_answered or tap.connection is :offline
+        fate = if is_known { "wasn't logged" } else { "may or may not have been saved" }
+        expect tab.has_text(css("#notices"), "That tap for {name} {fate}.")
+        expect not tab.is_visible(css(".toast"))
       }
 
       expect logged_by(ann) == expected
-
-      // The toast goes. Each tap is then on a quarter of a minute, and is over before the next one.
-      wait(10s)
+      wait(10s)  // The toast goes, and the next tap is on a quarter of a minute.
     }
   })
 }

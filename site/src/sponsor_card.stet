@@ -1,5 +1,5 @@
 // One sponsor on the week's list, with the button that logs a mention as it's read.
-import calls { Seen }
+import calls { CallError, Seen }
 import icons { Icon }
 import time { Date }
 import widgets/toasts
@@ -9,6 +9,9 @@ import ../../src/logs
 import ../../src/on_air { Cue, Item, Logged }
 import ./progress { Progress }
 import ./terms_fields { conditions }
+
+// The button takes no presses for this long after one, so that a double tap is one reading.
+const double_tap_time = 500ms
 
 pub view SponsorCard(item: Item, today: Date, may_log: Bool) {
   live left = item.tally.left()
@@ -44,7 +47,10 @@ pub view SponsorCard(item: Item, today: Date, may_log: Bool) {
       <button
         class.primary={item.cue is :read_now}
         aria-label="I just read {item.name}"
-        on.click={offer_undo(item.name, await Server.on_air.read_now(item.sponsor_id))}
+        on.click={
+          log_reading(item, Clock.now())
+          await sleep(double_tap_time)
+        }
       >
         <Icon name={icons.mic}/>
         "I just read this"
@@ -64,9 +70,26 @@ fn cue_text(cue: Cue, today: Date) -> Text {
   }
 }
 
-action offer_undo(name: Text, logged: Logged) {
-  overlap if running
+// After a lost reply, the page takes the next press for another try at that call, unless it comes
+// from an action that queues. So this one does, and the tap's Undo is part of it. Each tap has a
+// queue to itself, so that one made in an outage fails, and isn't sent hours after it was read.
+action log_reading(item: Item, tapped_at: Moment) {
+  queue if running for tapped_at
 
+  logged = await Server.on_air.read_now(item.sponsor_id) catch error {
+    fate = if error.kind is :uncertain | :failed {
+      "may or may not have been saved. Please check your log."
+    } else {
+      "wasn't logged. {error.message}"
+    }
+
+    fail CallError { ..error, message: "That tap for {item.name} {fate}" }
+  }
+
+  await offer_undo(item.name, logged)
+}
+
+fn offer_undo(name: Str, logged: Logged) {
   news = "Logged {name} at {wording.clock(minute_of(logged.entry.reading.time))}."
   verdict = if logged.ruling.counts {
     "It should count."
