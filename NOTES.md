@@ -17,6 +17,7 @@ There are none.
 - A log that a coordinator has ever accepted or returned is never lost, nor is its history. Its reporter can correct or empty it while it's unaccepted, but can't delete it.
 - An invitation or a change of name is refused if someone else has that name, even someone invited or disabled. Names are compared as sponsors' are.
 - An **admin** is a coordinator who also gives out roles.
+- Every link in the navigation opens its screen, for every role that sees it.
 
 ### What counts
 - A sponsor's mentions are taken in time order, across all reporters.

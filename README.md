@@ -88,7 +88,7 @@ That no other reply gives anything away is only tested. Scenes are each played t
 - That a week which an earlier release closed, with make-ups paid first, still shows and hands on what it did, and is billed that way. The tests start on a data folder that such a release wrote.
 - Eleven races, each in some 200 orders.
 - Clock changes. Tapped and typed times are tried around each of 2027's in every zone, and the gap across Chicago's.
-- Everything on the page, including that a forecast says what it goes by.
+- Everything on the page, including that a forecast says what it goes by, and that each link in the navigation opens its screen for each role.
 - That a tap is logged once, and that its Undo removes just that. Random runs of taps are tried on seven kinds of connection.
 - Accounts, the limits on one log, on names, on promises and on prices, and what happens with stale screens, lost replies and crashes.
 

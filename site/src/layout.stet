@@ -54,22 +54,22 @@ pub view Shell(children: view()) in Layout {
         {@settings?.name else "As Aired"}
       </a>
       <nav aria-label="Screens">
-        <NavLink section=""><Icon name={icons.mic}/>"The list"</NavLink>
+        <NavLink to="/"><Icon name={icons.mic}/>"The list"</NavLink>
         if @settings is not none {
-          <NavLink section="logs">
+          <NavLink to="/logs">
             <Icon name={icons.clipboard_list}/>
             "Logs"
             if not @to_do.is_empty() { <span class="count">{@to_do.size}</span> }
           </NavLink>
         }
         if @me.is_coordinator and @settings is not none {
-          <NavLink section="weeks"><Icon name={icons.calendar_check}/>"Weeks"</NavLink>
-          <NavLink section="sponsors"><Icon name={icons.handshake}/>"Sponsors"</NavLink>
-          <NavLink section="invoices"><Icon name={icons.receipt}/>"Invoices"</NavLink>
+          <NavLink to="/weeks"><Icon name={icons.calendar_check}/>"Weeks"</NavLink>
+          <NavLink to="/sponsors"><Icon name={icons.handshake}/>"Sponsors"</NavLink>
+          <NavLink to="/invoices"><Icon name={icons.receipt}/>"Invoices"</NavLink>
         }
         if @me.is_coordinator {
-          <NavLink section="people"><Icon name={icons.users}/>"People"</NavLink>
-          <NavLink section="station"><Icon name={icons.settings}/>"Station"</NavLink>
+          <NavLink to="/people"><Icon name={icons.users}/>"People"</NavLink>
+          <NavLink to="/station"><Icon name={icons.settings}/>"Station"</NavLink>
         }
       </nav>
       <div class="row me">
@@ -86,10 +86,10 @@ pub view Shell(children: view()) in Layout {
   </div>
 }
 
-view NavLink(section: Str, children: view()) {
-  live is_current = (router.segments().first() else "") == section
+view NavLink(to: Href, children: view()) {
+  live is_current = "/{router.segments().first() else ""}" == "{to}"
 
-  <a href="/{section}" aria-current={if @is_current { "page" }}>
+  <a href={to} aria-current={if @is_current { "page" }}>
     children()
   </a>
 }
