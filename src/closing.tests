@@ -2,7 +2,10 @@ import test_tabs { css }
 import server/scenarios { kill, start, TestClient, wait }
 import ../share/terms { drive_time }
 import ./account { joined, signed_in }
-import ./logs { accepted, add_tires, day, detail, drafted, handed_in, refusals_to_change, seen }
+import ./billing { rows }
+import ./logs {
+  accepted, add_tires, day, detail, drafted, handed_in, reading, refusals_to_change, returned, seen,
+}
 import ./main { Delay, race }
 import ./people { invited }
 import ./review
@@ -170,5 +173,55 @@ test "a closed week's logs and promises are still shown, with nothing to change 
     office.visit("/sponsors/{tires}")
     expect office.is_visible("From Feb 15: 5 a week")
       and not office.is_visible("Edit the promise from Feb 15")
+  })
+}
+
+// ## The logs that are left out
+
+const three_left_out: List<Text> = [
+  "Tue, Feb 23 | bo | 2 | Never handed in",
+  "Fri, Feb 26 | ann | 6 | Changed since it was handed in",
+  "Fri, Feb 26 | bo | 1 | Returned",
+]
+
+// Feb 22 is the next week to close, and Bo also has an empty draft for Feb 24. The scene is given
+// the ids of Tires and of Ann's log.
+fn with_three_left_out(scene: fn(Str, Str)) {
+  at_station(() => {
+    (ann, bo, tires) = (joined("ann"), joined("bo"), add_tires())
+    close_week(signed_in("admin"), feb_15)
+    _ = returned(bo, "02-26", tires, ["05:00"])
+    anns = handed_in(ann, "02-26", tires, ["06:00", "06:30", "07:00", "07:30", "08:00"])
+    ann.send(Server.logs.add_mention(anns, reading(tires, "08:30")))
+    _ = drafted(bo, "02-23", tires, ["07:00", "08:00"])
+    _ = drafted(bo, "02-24", tires, [])
+    scene(tires, anns)
+  })
+}
+
+test "the week's screen and its confirmation list the logs that closing would leave out"
+    with scenarios, test_tabs {
+  with_three_left_out((_, anns) => {
+    (ann, admin) = (signed_in("ann"), signed_in("admin"))
+    tab = admin.open_tab("/weeks?of=2027-02-22")
+    expect rows(tab, "closing") == three_left_out
+    expect tab.has_text(css(".closing"), "will never count or be billed")
+    tab.click("Close the week")
+    expect rows(tab, "last-question") == three_left_out
+    expect tab.has_text(css("dialog"), "will never count or be billed")
+    tab.click("Cancel")
+
+    tab.click(css(".closing tbody tr:nth-child(2) a"))
+    expect tab.address() == "/logs/{anns}"
+    ann.send(Server.logs.hand_in(seen(ann, anns), ""))
+    admin.send(Server.review.accept(seen(admin, anns)))
+    tab.visit("/weeks?of=2027-02-22")
+    bos = [three_left_out[0], three_left_out[2]]
+    expect rows(tab, "closing") == bos
+    tab.click("Close the week")
+    expect rows(tab, "last-question") == bos
+    tab.click("Close it")
+    expect tab.is_visible("Closed by Admin. These results are final.")
+    expect admin.send(Server.weeks.report(day("02-22"), :accepted)).results[0].tally.counted == 6
   })
 }
