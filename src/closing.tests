@@ -1,10 +1,13 @@
+import random
 import test_tabs { css }
 import server/scenarios { kill, start, TestClient, wait }
+import ../share/calendar { clock_at }
 import ../share/terms { drive_time }
 import ./account { joined, signed_in }
 import ./billing { rows }
 import ./logs {
-  accepted, add_tires, day, detail, drafted, handed_in, reading, refusals_to_change, returned, seen,
+  accepted, add_tires, day, detail, drafted, handed_in, reading, refusal_of, refusals_to_change,
+  returned, seen,
 }
 import ./main { Delay, race }
 import ./people { invited }
@@ -223,5 +226,108 @@ test "the week's screen and its confirmation list the logs that closing would le
     tab.click("Close it")
     expect tab.is_visible("Closed by Admin. These results are final.")
     expect admin.send(Server.weeks.report(day("02-22"), :accepted)).results[0].tally.counted == 6
+  })
+}
+
+type Move = add | remove | hand_in | accept | send_back
+
+// A log as the test knows it, from just the moves that weren't refused.
+data Kept {
+  id: Text,
+  reporter: Text,
+  day: Text,
+  minutes: List<Int> = [],
+  state: Text = "Never handed in",
+}
+
+// `minute` is later than any that's logged.
+fn Kept.try_move(
+  edit self,
+  move: Move,
+  who: TestClient,
+  admin: TestClient,
+  sponsor_id: Str,
+  minute: Int,
+) {
+  shown = detail(who, @id)
+  (id, stamp) = (copy @id, Seen.of(shown.stamp))
+  refusal = refusal_of(() => match move {
+    :add => who.send(Server.logs.add_mention(id, reading(sponsor_id, "{clock_at(minute)}")))
+    :remove => {
+      entry = shown.lines.last()?.entry else fail calls.not_found()
+      who.send(Server.logs.remove_mention(id, Seen.of(entry)))
+    }
+    :hand_in => who.send(Server.logs.hand_in(stamp, ""))
+    :accept => admin.send(Server.review.accept(stamp))
+    :send_back => admin.send(Server.review.send_back(stamp, "No"))
+  })
+
+  if refusal != "It wasn't refused." { return }
+  if move is :add { @minutes.push(minute) }
+  if move is :remove { _ = @minutes.pop() }
+  match move {
+    :add | :remove => if @state == "Waiting" { @state = "Changed since it was handed in" }
+    :hand_in => @state = "Waiting"
+    :accept => @state = "Accepted"
+    :send_back => @state = "Returned"
+  }
+}
+
+fn rows_for(logs: [Kept]) -> List<Text> {
+  logs
+    .filter(it => it.state != "Accepted" and not it.minutes.is_empty())
+    .sorted_by(it => (day(it.day), it.reporter.lower_ascii(), it.minutes[0]))
+    .map(it => "{wording.short_day(day(it.day))} | {it.reporter} | {it.minutes.size} | {it.state}")
+}
+
+test "whatever becomes of its logs, a week is closed only once all that it leaves out is listed" (
+  seed: u32,
+  late_move: Move,
+  hears_of_it: Bool,
+) with scenarios, test_tabs {
+  at_station(() => {
+    (admin, tires) = (signed_in("admin"), add_tires())
+    ((cy, _), (bo, bo_id), ann) = (invited("cy"), invited("bo"), joined("ann"))
+    _ = admin.send(Server.people.rename_reporter(bo_id, calls.Edit.of("bo", "Bo")))
+    reporters = Map.of([("cy", cy), ("Bo", bo), ("ann", ann)], it => copy it)
+    var rng = random.new(seed), logs = List<Kept>(), minute = 0
+    for _ in 0..8 {
+      (reporter, on) = (copy reporters.keys()[rng.below(3)], ["02-15", "02-21"][rng.below(2)])
+      id = drafted(reporters[reporter], on, tires, [])
+      if not logs.any(it => it.id == id) { logs.push(Kept { id, reporter, day: on }) }
+      edit log = logs[logs.find_where(it => it.id == id) else never]
+      for usual in [Move.add, :hand_in, :send_back, :hand_in, :add][..rng.below(6)] {
+        minute += 1
+        move = if rng.below(4) == 0 { Move.all[rng.below(Move.all.size)] } else { usual }
+        log.try_move(move, reporters[reporter], admin, tires, minute)
+      }
+    }
+
+    for edit log in logs {
+      log.try_move(:accept, reporters[log.reporter], admin, tires, 0)
+    }
+
+    tab = admin.open_tab("/weeks?of=2027-02-15")
+    expect rows(tab, "closing") == rows_for(logs)
+    tab.click("Close the week")
+    expect rows(tab, "last-question") == rows_for(logs)
+
+    if not hears_of_it { tab.set_network(:hold_streams) }
+    edit changed = logs[rng.below(logs.size)]
+    changed.try_move(late_move, reporters[changed.reporter], admin, tires, minute + 1)
+    wait(2s)
+
+    // A change can stop one press. A log that's handed in holds the week open.
+    var is_closed = false
+    for _ in 0..2 {
+      if not tab.is_visible("Close it") { break }
+      listed = rows(tab, "last-question")
+      tab.click("Close it")
+      is_closed = admin.send(Server.station.today()).first_open_week > feb_15
+      if is_closed { expect listed == rows_for(logs) }
+      wait(1s)
+    }
+
+    expect is_closed == logs.all(it => it.state != "Waiting")
   })
 }
