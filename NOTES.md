@@ -41,6 +41,7 @@ There are none.
 - Weeks are closed in order, once each, and only after they've ended.
 - Today is always in an open week, so a reporter can log what they read.
 - A week isn't closed while one of its logs awaits a decision.
+- A week is never closed leaving out a log with mentions that its confirmation didn't list.
 - A closed week shows the same results that it hands on to the next, and they're those of its promises and accepted logs.
 - Nothing about a closed week changes: not its logs, its promises or its figures, whenever it was closed.
 
@@ -76,7 +77,8 @@ There are none.
 - From Monday, a draft of Sunday night's mentions doesn't hold up the list's "Counts now". Once it's handed in, it can make one of Monday's too soon.
 - A shortfall is on the next list from Monday, and may change until its week is closed.
 - A week that was closed while make-ups were paid first goes on showing that, in its figures and its lamps, and hands on the shortfall that it did.
-- Drafts and returned logs don't hold up closing a week, and then never count.
+- Drafts and returned logs don't hold up closing a week, and then never count. Those that have mentions are listed beside "Close the week", with links, and in its confirmation, by day and then reporter's name, whatever its case. Each has its number of mentions, and is "Never handed in", "Changed since it was handed in" or "Returned". A returned log stays "Returned" while it's being corrected.
+- If any of that changes, the confirmation shows the change and refuses one press. If a log is handed in, the confirmation goes.
 - A new station can begin up to four weeks back. Its time zone can change only while the open weeks have no logs, and not to one where it's still a week that isn't open. A log's history is shown by the present zone. A closed week's mentions keep their real times, so the last can still hold up the next week's.
 - A coordinator can change their own name, and correct a reporter's from People. Reporters can't change any. Histories and statements show present names, even in closed weeks.
 - People who already share a name keep it until one is renamed. An admin who is added at a start is called "Admin", even if another is.

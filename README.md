@@ -3,7 +3,7 @@
 A web app for a radio station that sells sponsor mentions in its traffic reports.
 
 - **Reporters** work from the week's list, which has each sponsor's message, how many are left, and whether one would count right now. They log a mention with one tap or type it in later, and hand in the log.
-- **Coordinators** keep the sponsors' promises, accept or return logs, and close each week. One button accepts all the *clean* logs, which are those with nothing to question, and each other log's card says why it isn't clean. Every mention that doesn't count is explained, and each sponsor's week can be printed or downloaded.
+- **Coordinators** keep the sponsors' promises, accept or return logs, and close each week, after being shown any logs that it would leave out. One button accepts all the *clean* logs, which are those with nothing to question, and each other log's card says why it isn't clean. Every mention that doesn't count is explained, and each sponsor's week can be printed or downloaded.
 - **A shortfall** goes on the next week's list, once.
 - **Invoices** bill each sponsor for their closed weeks, at the prices on their screen. A coordinator previews and issues them, prints or downloads each, and can void a sponsor's latest.
 

@@ -141,8 +141,12 @@ fieldset[name=code] { display: contents }
 /* A week's results. */
 h1 .badge { font-size: 0.85rem; letter-spacing: 0; vertical-align: middle }
 .flow > .closing { margin-bottom: 2rem }
-.closing { justify-content: space-between }
-.closing p { flex: 1 1 20rem; margin: 0 }
+.closing > .row { justify-content: space-between }
+.closing > .row p { flex: 1 1 20rem }
+dialog.last-question:has(table) { width: 44rem }
+.last-question h2 { outline: none }
+:is(.closing, .last-question) p { max-width: none; margin: 0 }
+.last-question footer { padding-top: 0; border: 0 }
 
 /* Invoices. */
 dialog.preview { width: 54rem }

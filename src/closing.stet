@@ -1,17 +1,25 @@
 // Closing a week, which makes its results final, and with them what it carries into the next.
 import calls { Seen }
+import time { Date }
+import unicode
 import server/backend { Now, Staff, Tx, User }
 import ../share/calendar { Week }
 import ../share/tally { Tally }
 import ../share/wording
-import ./access
+import ./access { FiledLog }
+import ./account
 import ./logs { Stamp, stamp_of }
 import ./standings
-import ./state { ClosedWeek, State }
+import ./state { ClosedWeek, Log, State }
 import ./station
 
-// All that closing a week would settle. `left_out` has the logs with mentions that aren't accepted.
-pub data Closing { week: Week, tallies: List<Tally>, left_out: List<Stamp> }
+pub type Cause = never_handed_in | changed | returned
+
+// A log that has mentions, but isn't accepted.
+pub data LeftOut { stamp: Stamp, day: Date, reporter: Text, mentions: Int, cause: Cause }
+
+// All that closing a week would settle. `left_out` is in order of day, and then of reporter's name.
+pub data Closing { week: Week, tallies: List<Tally>, left_out: List<LeftOut> }
 
 pub type Readiness = ready(Closing) | blocked(reason: Text)
 
@@ -63,8 +71,26 @@ fn readiness_of(db: State, user: User, now: Moment, week: Week) -> Readiness {
     )
   }
 
-  left_out =
-    logs.filter(filed => filed.log.status is not :accepted and not filed.log.mentions.is_empty())
+  left_out = logs
+    .filter(filed => filed.log.status is not :accepted and not filed.log.mentions.is_empty())
+    .map(filed => left_out_of(db, filed))
+    .sorted_by(it => (it.day, unicode.name_key(it.reporter)))
   tallies = standings.in_week(db, week, :accepted).values().map(standing => standing.tally)
-  :ready(Closing { week, tallies, left_out: left_out.map(stamp_of) })
+  :ready(Closing { week, tallies, left_out })
+}
+
+fn left_out_of(db: State, filed: FiledLog) -> LeftOut {
+  LeftOut {
+    stamp: stamp_of(filed),
+    day: filed.log.day,
+    reporter: account.name_of(db, filed.reporter_id),
+    mentions: filed.log.mentions.size,
+    cause: cause_for(filed.log),
+  }
+}
+
+// A log's history begins when it's first handed in, and only a change makes it a draft again.
+fn cause_for(log: Log) -> Cause {
+  if log.status is :returned { return :returned }
+  if log.history.is_empty() { :never_handed_in } else { :changed }
 }

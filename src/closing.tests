@@ -1,5 +1,5 @@
 import random
-import test_tabs { css }
+import test_tabs { BrowserTab, css }
 import server/scenarios { kill, start, TestClient, wait }
 import ../share/calendar { clock_at }
 import ../share/terms { drive_time }
@@ -229,6 +229,64 @@ test "the week's screen and its confirmation list the logs that closing would le
   })
 }
 
+// What the scene does next reaches the server first.
+fn confirm_slowly(tab: BrowserTab) {
+  tab.set_network(:late_request(1s))
+  tab.click("Close it")
+}
+
+test "a draft that gains its first mention under the confirmation is listed before the week closes"
+    with scenarios, test_tabs {
+  with_three_left_out((tires, _) => {
+    tab = signed_in("admin").open_tab("/weeks?of=2027-02-22")
+    tab.click("Close the week")
+    is_on_its_way = each(false, true)
+    if is_on_its_way { confirm_slowly(tab) }
+    _ = drafted(signed_in("bo"), "02-24", tires, ["07:00"])
+    wait(3s)
+    if not is_on_its_way { tab.click("Close it") }
+    expect tab.is_visible(css("dialog .form-error")) and tab.is_visible("Not closed yet")
+    expect rows(tab, "last-question")[1] == "Wed, Feb 24 | bo | 1 | Never handed in"
+    wait(1s)
+    tab.click("Close it")
+    expect tab.is_visible("Closed by Admin. These results are final.")
+  })
+}
+
+// That's more than a data table's usual page.
+test "on a phone, 30 logs that are left out can all be read, and both buttons reached"
+    with scenarios, test_tabs {
+  at_station(() => {
+    tires = add_tires()
+    for name in ["ann", "bo", "cy", "di", "wolfeschlegelsteinhausenbergerdorff-featherstonehaugh"] {
+      reporter = joined(name)
+      for date in 15..=20 {
+        id = handed_in(reporter, "02-{date}", tires, ["07:00"])
+        reporter.send(Server.logs.add_mention(id, reading(tires, "08:00")))
+      }
+    }
+
+    tab = signed_in("admin").open_tab("/weeks?of=2027-02-15")
+    tab.resize(390, 800)
+    expect rows(tab, "closing").size == 30 and not tab.overflows_horizontally(css("html"))
+    tab.click("Close the week")
+    expect rows(tab, "last-question").size == 30
+    expect tab.bounding_boxes(css("dialog td")).all(it => 0 <= it.x and it.x + it.width <= 390)
+    expect tab.bounding_box(css("dialog h2")).y >= 0
+
+    tab.scroll_by(css("dialog h2"), 0, 100_000)
+    for target in [css("dialog tbody tr:last-child"), "Close it", "Cancel"] {
+      box = tab.bounding_box(target)
+      expect 0 <= box.y and box.y + box.height <= 800
+    }
+
+    tab.click("Cancel")
+    tab.click("Close the week")
+    tab.click("Close it")
+    expect tab.is_visible("Closed by Admin. These results are final.")
+  })
+}
+
 type Move = add | remove | hand_in | accept | send_back
 
 // A log as the test knows it, from just the moves that weren't refused.
@@ -236,7 +294,7 @@ data Kept {
   id: Text,
   reporter: Text,
   day: Text,
-  minutes: List<Int> = [],
+  mentions: Int = 0,
   state: Text = "Never handed in",
 }
 
@@ -263,8 +321,8 @@ fn Kept.try_move(
   })
 
   if refusal != "It wasn't refused." { return }
-  if move is :add { @minutes.push(minute) }
-  if move is :remove { _ = @minutes.pop() }
+  if move is :add { @mentions += 1 }
+  if move is :remove { @mentions -= 1 }
   match move {
     :add | :remove => if @state == "Waiting" { @state = "Changed since it was handed in" }
     :hand_in => @state = "Waiting"
@@ -275,15 +333,15 @@ fn Kept.try_move(
 
 fn rows_for(logs: [Kept]) -> List<Text> {
   logs
-    .filter(it => it.state != "Accepted" and not it.minutes.is_empty())
-    .sorted_by(it => (day(it.day), it.reporter.lower_ascii(), it.minutes[0]))
-    .map(it => "{wording.short_day(day(it.day))} | {it.reporter} | {it.minutes.size} | {it.state}")
+    .filter(it => it.state != "Accepted" and it.mentions > 0)
+    .sorted_by(it => (day(it.day), it.reporter.lower_ascii()))
+    .map(it => "{wording.short_day(day(it.day))} | {it.reporter} | {it.mentions} | {it.state}")
 }
 
 test "whatever becomes of its logs, a week is closed only once all that it leaves out is listed" (
   seed: u32,
   late_move: Move,
-  hears_of_it: Bool,
+  is_on_its_way: Bool,
 ) with scenarios, test_tabs {
   at_station(() => {
     (admin, tires) = (signed_in("admin"), add_tires())
@@ -310,24 +368,24 @@ test "whatever becomes of its logs, a week is closed only once all that it leave
     tab = admin.open_tab("/weeks?of=2027-02-15")
     expect rows(tab, "closing") == rows_for(logs)
     tab.click("Close the week")
-    expect rows(tab, "last-question") == rows_for(logs)
+    var listed = rows(tab, "last-question")
+    expect listed == rows_for(logs)
 
-    if not hears_of_it { tab.set_network(:hold_streams) }
+    if is_on_its_way { confirm_slowly(tab) }
     edit changed = logs[rng.below(logs.size)]
     changed.try_move(late_move, reporters[changed.reporter], admin, tires, minute + 1)
-    wait(2s)
+    wait(3s)
 
     // A change can stop one press. A log that's handed in holds the week open.
-    var is_closed = false
     for _ in 0..2 {
       if not tab.is_visible("Close it") { break }
       listed = rows(tab, "last-question")
       tab.click("Close it")
-      is_closed = admin.send(Server.station.today()).first_open_week > feb_15
-      if is_closed { expect listed == rows_for(logs) }
       wait(1s)
     }
 
+    is_closed = admin.send(Server.station.today()).first_open_week > feb_15
     expect is_closed == logs.all(it => it.state != "Waiting")
+    if is_closed { expect listed == rows_for(logs) }
   })
 }

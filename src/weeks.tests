@@ -38,9 +38,8 @@ test "a coordinator reads a week's results, and closes it" with scenarios, test_
     // The week has ended, so its forecast leaves out the draft too.
     tab.click("Forecast")
     expect result_row(tab, 2) == ["Tires", "5", "0", "2", "2", "3 to make up"]
-    expect tab.is_visible(
-      "Closing carries 3 mentions into the next week. 1 draft or returned log will be left out."
-    )
+    expect tab.is_visible("Closing carries 3 mentions into the next week.")
+    expect tab.is_visible("1 log will be left out. These mentions will never count or be billed.")
 
     tab.click("Close the week")
     tab.click("Close it")

@@ -1,17 +1,15 @@
-// A week's results for every sponsor, and the button that closes it.
-import calls
+// A week's results for every sponsor, and its logs.
 import fields
 import icons { Icon }
 import time { Date }
 import extra/data_table
-import widgets/dialog
 import ../../share/calendar { monday_of, Week }
 import ../../share/tally { Tally }
 import ../../share/wording
-import ../../src/closing { Closing }
 import ../../src/standings { Basis }
 import ../../src/station { Today }
 import ../../src/weeks { Period, SponsorResult }
+import ./close_week { CloseWeek }
 import ./layout { Shell }
 import ./logs_screen { LogTable }
 import ./progress { Progress }
@@ -58,56 +56,6 @@ view WeekSteps(week: Week, today: Today) {
       </a>
     }
   </nav>
-}
-
-view CloseWeek(week: Week) {
-  live readiness = Server.closing.readiness(week)
-
-  match @readiness {
-    some(:ready(closing)) => <ReadyToClose closing={closing}/>
-    some(:blocked(reason)) => <p class="alert warning">{reason}</p>
-    none => {}
-  }
-}
-
-view ReadyToClose(closing: Closing) {
-  live decision = calls.deciding_on(closing)
-
-  <div class="card row closing screen-only">
-    <p>{consequences(closing)}</p>
-    <button
-      class="primary"
-      on.click={
-        if await dialog.confirm(
-          "Close this week for good?",
-          detail: consequences(closing),
-          accept: "Close it",
-        ) {
-          await Server.closing.close(@decision.seen)
-        }
-      }
-    >
-      <Icon name={icons.lock}/>
-      "Close the week"
-    </button>
-  </div>
-}
-
-fn consequences(closing: Closing) -> Text {
-  carried = closing.tallies.sum(tally => Int(tally.shortfall()))
-  lapsed = closing.tallies.sum(tally => tally.lapsed())
-  var text = "Closing carries {carried.with_noun("mention", "mentions")} into the next week."
-  if lapsed > 0 {
-    text.add(" {lapsed.with_noun("make-up", "make-ups")} will lapse.")
-  }
-
-  if not closing.left_out.is_empty() {
-    text.add(
-      " {closing.left_out.size.with_noun("draft or returned log", "draft or returned logs")} will be left out."
-    )
-  }
-
-  text
 }
 
 data ResultRow { id: Text, name: Text, tally: Tally, not_counted: Int, left: Int }
