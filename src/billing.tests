@@ -203,6 +203,52 @@ test "a week that was closed with make-ups paid first is billed that way"
   })
 }
 
+// ## Weeks that have no price
+
+fn named(tab: BrowserTab) -> List<Text> { tab.texts(css(".unpriced li")) }
+
+test "a sponsor is named for the weeks before their first price, until they're priced or invoiced"
+    with scenarios, test_tabs {
+  in_february((admin, tires) => {
+    close_february(admin)
+    add_price(admin, tires, feb_15, 25)
+    tab = admin.open_tab("/invoices")
+    fortnight: List<Text> = ["Tires, Feb 1 – Feb 14, 2027"]
+    expect tab.is_visible("1 invoice for $500.00") and named(tab) == fortnight
+    expect tab.attribute(css(".unpriced a"), "href") == "/sponsors/{tires}"
+    tab.type("Bill through", "Feb 1 – Feb 7, 2027")
+    expect named(tab) == ["Tires, Feb 1 – Feb 7, 2027"]
+
+    (step, offered) = each(
+      (0, "1 invoice for $975.00"),
+      (1, "1 invoice for $500.00"),
+      (2, "0 invoices for $0.00"),
+      (3, "1 invoice for $500.00"),
+    )
+    if step < 2 {
+      add_price(admin, tires, feb_1, if step == 0 { 25 } else { 0 })
+    } else {
+      issue_all(admin, feb_22)
+    }
+
+    if step == 3 { admin.send(Server.invoices.void(1, "Too little")) }
+    tab.visit("/invoices?through=2027-02-22")
+    expect tab.is_visible(offered)
+    if step == 3 { expect named(tab) == fortnight } else { expect tab.count(css(".unpriced")) == 0 }
+  })
+}
+
+test "a sponsor who never had a price is still named after their promise has ended"
+    with scenarios, test_tabs {
+  in_february((admin, tires) => {
+    admin.send(Server.sponsors.add_promise(tires, Promise { week: feb_15, terms: drive_time(0) }))
+    close_february(admin)
+    tab = admin.open_tab("/invoices")
+    expect tab.is_visible("There's nothing to bill through this week.")
+    expect named(tab) == ["Tires, Feb 1 – Feb 14, 2027"]
+  })
+}
+
 // ## Issuing
 
 test "a week is billed once, and a later invoice has its make-ups" with scenarios {
