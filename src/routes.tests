@@ -496,6 +496,16 @@ fn World.invoice_due(self, brand: Brand, through: Int) -> ModelInvoice? {
   ModelInvoice { brand, weeks, amounts, minutes, carried_forward: figures[through].shortfall }
 }
 
+// The weeks in which mentions were owed, that a first invoice would leave behind for good.
+fn World.weeks_passed_over(self, brand: Brand, through: Int) -> List<Int> {
+  if @invoices.any(it => it.brand == brand and not it.is_void) { return [] }
+  figures = @figures(brand, :accepted)
+  List.filled_by(through + 1, week => week).filter(week => {
+    figures[week].promised + figures[week].carried_in > 0
+      and model.cents_in(@tariffs, brand, week) is none
+  })
+}
+
 fn World.issue(edit self, through: Int, left_out: Brand?) {
   asking = Server.billing.due(date_of(through * 7))
   if through >= @closed {
@@ -506,11 +516,7 @@ fn World.issue(edit self, through: Int, left_out: Brand?) {
   (due, by_name) = (@admin.send(asking) else never, [Brand.bagels, Brand.tires])
   expected = by_name.filter_map(brand => @invoice_due(brand, through))
   expect due.previews.map(it => it.bill.total.units) == expected.map(it => it.amounts.sum())
-  unpriced = by_name.filter(brand => {
-    figures = @figures(brand, :accepted)[through]
-    figures.promised + figures.carried_in > 0 and model.cents_in(@tariffs, brand, through) is none
-  })
-
+  unpriced = by_name.filter(brand => not @weeks_passed_over(brand, through).is_empty())
   expect due.unpriced.map(it => it.name) == unpriced.map(it => Text(it.name))
   chosen = due.previews.filter(it => it.bill.sponsor != left_out?.name)
   if chosen.is_empty() { return }
