@@ -83,7 +83,7 @@ There are none.
 - A coordinator can change their own name, and correct a reporter's from People. Reporters can't change any. Histories and statements show present names, even in closed weeks.
 - People who already share a name keep it until one is renamed. An admin who is added at a start is called "Admin", even if another is.
 - A price is per mention, from $0.00 to $99,999.99 in whole cents, and stands from its week until the sponsor's next price. It can start in any week from the station's first to a year ahead, even a closed one. It can be typed with a dollar sign, and commas between thousands. Weeks before a sponsor's first price aren't billed.
-- Invoices begins on the latest closed week that has a month's last Sunday, or else on the latest closed week. It names each sponsor who was owed mentions in the chosen week, even just make-ups, and has no price for it.
+- Invoices begins on the latest closed week that has a month's last Sunday, or else on the latest closed week. It names each sponsor who has no standing invoice and was owed mentions, even just make-ups, in any week through the chosen one that has no price. It gives the dates from the first such week to the last, and doesn't stop an issue. A price of $0.00 is a price.
 - An invoice covers all of a sponsor's priced weeks, through the chosen one, that are on no standing invoice. If they come to $0.00 there's none, and they wait for the next. Those that are issued together are numbered in order of sponsor's name.
 - A preview has all of an invoice but its number, its date and its mentions' times. So renaming the sponsor or the station makes it differ too.
 - An invoice keeps the station's date and both names from when it was issued. It has a line for each week in which anything was owed, its total, what its last week carried forward, and the day and time of every mention that counted, extras included.

@@ -150,6 +150,7 @@ dialog.last-question:has(table) { width: 44rem }
 
 /* Invoices. */
 dialog.preview { width: 54rem }
+.unpriced ul { margin-block: 0.4rem 0; overflow-wrap: anywhere }
 .issuing strong { margin-inline-end: auto }
 .bill-totals { display: grid; gap: 0.25rem; width: min(20rem, 100%); margin-inline-start: auto; break-inside: avoid }
 .bill-totals > div { display: flex; align-items: baseline; justify-content: space-between; gap: 1rem }

@@ -15,10 +15,12 @@ import ./station
 
 pub data Preview { key sponsor_id: Text, bill: Bill }
 
-pub data Unpriced { key sponsor_id: Text, name: Text }
+// A sponsor with no standing invoice, and the first and last weeks in which they were owed mentions
+// but had no price.
+pub data Unpriced { key sponsor_id: Text, name: Text, from: Week, through: Week }
 
-// Any week from `first_week` to `last_closed` can be billed through. `unpriced` has the sponsors
-// who were owed mentions in this one, but have no price for it. Both lists are in order of name.
+// Any week from `first_week` to `last_closed` can be billed through. Both lists are in order of
+// name, and go by the weeks up to `through`.
 pub data Due {
   through: Week,
   first_week: Week,
@@ -33,9 +35,9 @@ export query due(staff: Staff, db: State, day: Date?) -> Due? {
   settings = station.saved(db)
   through = day.map(week_of) else try usual_week(settings)
   check_is_closed(db, through)
-  unpriced = sponsors.by_name(db).filter(((id, _)) => {
-    (outcome_in(db, id, through)?.tally.owed() else 0) > 0
-      and rate_in(prices_of(staff, db, id), through) is none
+  unpriced = sponsors.by_name(db).filter_map(((id, sponsor)) => {
+    (first, last) = try unpriced_weeks(staff, db, id, settings.first_week, through)
+    Unpriced { sponsor_id: id, name: sponsor.name, from: first, through: last }
   })
 
   Due {
@@ -43,8 +45,30 @@ export query due(staff: Staff, db: State, day: Date?) -> Due? {
     first_week: settings.first_week,
     last_closed: settings.first_open_week - 1,
     previews: previews_through(staff, db, through),
-    unpriced: unpriced.map(((id, sponsor)) => Unpriced { sponsor_id: id, name: sponsor.name }),
+    unpriced,
   }
+}
+
+// The first and last of those weeks in which the sponsor was owed mentions but had no price. It's
+// none once they have a standing invoice, since no earlier price can then be added.
+fn unpriced_weeks(
+  staff: Staff,
+  db: State,
+  sponsor_id: Str,
+  from: Week,
+  through: Week,
+) -> (Week, Week)? {
+  if not db.standing_invoices(sponsor_id).is_empty() { return none }
+  price_list = prices_of(staff, db, sponsor_id)
+  var found: (Week, Week)? = none
+  for week in from..=through {
+    if rate_in(price_list, week) is none
+        and (outcome_in(db, sponsor_id, week)?.tally.owed() else 0) > 0 {
+      found = (found?.0 else week, week)
+    }
+  }
+
+  found
 }
 
 // Issues all of the chosen previews, or none of them.

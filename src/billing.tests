@@ -127,8 +127,8 @@ test "weeks before the first price aren't billed, and their make-ups are free"
     add_price(admin, tires, feb_8, 30)
     tab = admin.open_tab("/invoices")
     expect rows(tab, "previews") == ["Tires | Feb 8 – Feb 28, 2027 | 0 | $600.00"]
-    expect tab.count(css(".unpriced")) == 0
-    tab.click("Tires")
+    expect named(tab) == ["Tires, Feb 1 – Feb 7, 2027"]
+    tab.click(css(".previews button", text: "Tires"))
     expect rows(tab, "charges") == [
       "Feb 8, 2027 | 10 | 10 at $30.00 | 2 free | 0 | 1 | $300.00",
       "Feb 15, 2027 | 10 | 8 at $30.00 | 0 | 0 | 0 | $240.00",
@@ -246,6 +246,17 @@ test "a sponsor who never had a price is still named after their promise has end
     tab = admin.open_tab("/invoices")
     expect tab.is_visible("There's nothing to bill through this week.")
     expect named(tab) == ["Tires, Feb 1 – Feb 14, 2027"]
+  })
+}
+
+test "a week in which just make-ups were owed is named too, and one before the promise isn't"
+    with scenarios, test_tabs {
+  in_february((admin, tires) => {
+    add_price(admin, tires, feb_1, 25)
+    bagels = add_sponsor(admin, "Bagels", drive_time(3), week: feb_8)
+    admin.send(Server.sponsors.add_promise(bagels, Promise { week: feb_15, terms: drive_time(0) }))
+    close_february(admin)
+    expect named(admin.open_tab("/invoices")) == ["Bagels, Feb 8 – Feb 21, 2027"]
   })
 }
 

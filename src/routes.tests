@@ -516,8 +516,13 @@ fn World.issue(edit self, through: Int, left_out: Brand?) {
   (due, by_name) = (@admin.send(asking) else never, [Brand.bagels, Brand.tires])
   expected = by_name.filter_map(brand => @invoice_due(brand, through))
   expect due.previews.map(it => it.bill.total.units) == expected.map(it => it.amounts.sum())
-  unpriced = by_name.filter(brand => not @weeks_passed_over(brand, through).is_empty())
-  expect due.unpriced.map(it => it.name) == unpriced.map(it => Text(it.name))
+  unpriced = by_name.filter_map(brand => {
+    weeks = @weeks_passed_over(brand, through)
+    (Text(brand.name), try weeks.min(), try weeks.max())
+  })
+
+  expect due.unpriced.map(it => (it.name, it.from - first_week, it.through - first_week))
+    == unpriced
   chosen = due.previews.filter(it => it.bill.sponsor != left_out?.name)
   if chosen.is_empty() { return }
   @admin.send(Server.billing.issue(first_week + through, Seen.of(chosen)))

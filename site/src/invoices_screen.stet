@@ -55,15 +55,19 @@ view WeekChoice(due: Due) {
 
 view Unpriced(due: Due) {
   if not due.unpriced.is_empty() {
-    <p class="alert warning unpriced">
-      <span>
-        "Owed mentions in this week, but with no price for it: "
-        for i, sponsor in due.unpriced {
-          if i > 0 { ", " }
-          <a href="/sponsors/{sponsor.sponsor_id}">{sponsor.name}</a>
-        }
-      </span>
-    </p>
+    <div class="alert warning unpriced">
+      <div>
+        "These sponsors were owed mentions in weeks that have no price. Once a sponsor is invoiced, billing those weeks takes a voiding."
+        <ul>
+          for sponsor in due.unpriced {
+            <li>
+              <a href="/sponsors/{sponsor.sponsor_id}">{sponsor.name}</a>
+              ", {wording.weeks_dates(sponsor.from, sponsor.through)}"
+            </li>
+          }
+        </ul>
+      </div>
+    </div>
   }
 }
 
