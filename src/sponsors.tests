@@ -1,8 +1,10 @@
-import test_tabs { css }
-import server/scenarios { TestClient }
+import test_tabs { BrowserTab, css }
+import server/scenarios { TestClient, wait }
 import ../share/terms { drive_time }
 import ./account { joined, signed_in }
-import ./station { at_station, march_1 }
+import ./main { play }
+import ./station { at_station, march_1, set_up_station }
+import ./on_air
 
 // Adds a sponsor whose promise begins in the station's first week, unless `week` says otherwise.
 pub fn add_sponsor(
@@ -186,5 +188,60 @@ test "the list has the promise that stands this week" with scenarios, test_tabs 
     tab = admin.open_tab("/sponsors")
     expect tab.texts(css("tbody .status")) == ["Starts Mar 15", "Paused"]
     expect tab.texts(css("tbody td:last-child")) == ["3", "0"]
+  })
+}
+
+// ## A new sponsor's first week
+
+const carry_warning = "What isn't read is carried into next week."
+
+fn warnings(tab: BrowserTab) -> List<Text> { tab.texts(css("form .warning")) }
+
+test "a sponsor who is added on Friday afternoon begins next week, unless this one is chosen"
+    with scenarios, test_tabs {
+  at_station(() => {
+    (ann, chooses_this_week) = (joined("ann"), each(false, true))
+    wait(4 * 24h + 5h)
+    tab = signed_in("admin").open_tab("/sponsors/new")
+    expect tab.value("Starting in") == "{march_1 + 1}" and warnings(tab).is_empty()
+    tab.type("Name", "Bagels")
+    if chooses_this_week {
+      tab.type("Starting in", "Mar 1 – Mar 7, 2027 (this week)")
+      expect warnings(tab) == ["There's no room left this week. {carry_warning}"]
+    }
+
+    tab.click("Add the sponsor")
+    tab.close()
+    expect ann.send(Server.on_air.list())?.items.size == if chooses_this_week { 1 } else { 0 }
+    wait(2 * 24h + 19h)
+    figures = ann.open_tab("/").texts(css(".figures :is(strong, .badge)")).join(", ")
+    expect figures
+      == if chooses_this_week { "20 left of 20, 10 to make up" } else { "10 left of 10" }
+  })
+}
+
+test "the form says how much room is left this week, if that's less than the number"
+    with scenarios, test_tabs {
+  at_station(() => {
+    wait(4 * 24h)
+    tab = signed_in("admin").open_tab("/sponsors/new")
+    tab.type("Starting in", "Mar 1 – Mar 7, 2027 (this week)")
+    expect warnings(tab) == ["There's only room for 2 more this week. {carry_warning}"]
+    tab.type("Mentions a week", "2")
+    expect warnings(tab).is_empty()
+
+    // It follows the clock while it's open.
+    wait(30m + 5s)
+    expect warnings(tab) == ["There's only room for 1 more this week. {carry_warning}"]
+  })
+}
+
+test "the form begins on this week all through the station's own Monday" with scenarios, test_tabs {
+  play(() => {
+    (zone, pause) = each(("UTC", 0s), ("America/Chicago", 20h + 30m))
+    set_up_station(signed_in("admin"), zone)
+    wait(pause)
+    tab = signed_in("admin").open_tab("/sponsors/new")
+    expect tab.value("Starting in") == "{march_1}" and warnings(tab).is_empty()
   })
 }
