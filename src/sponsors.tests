@@ -1,5 +1,6 @@
 import test_tabs { BrowserTab, css }
-import server/scenarios { TestClient, wait }
+import server/scenarios { move_clock, TestClient, wait }
+import ../share/calendar { Weekday }
 import ../share/terms { drive_time }
 import ./account { joined, signed_in }
 import ./main { play }
@@ -243,5 +244,42 @@ test "the form begins on this week all through the station's own Monday" with sc
     wait(pause)
     tab = signed_in("admin").open_tab("/sponsors/new")
     expect tab.value("Starting in") == "{march_1}" and warnings(tab).is_empty()
+  })
+}
+
+table Place | zone: Str          | hours_ahead: Int {
+  london    | "Europe/London"    | 0
+  honolulu  | "Pacific/Honolulu" | -10
+  tokyo     | "Asia/Tokyo"       | 9
+}
+
+// These are around midnight, and around the form's hours of 6 to 10.
+type Hour = Int where it is 0 | 5..=10 | 23
+type MinutePast = Int where 0 <= it < 60
+
+test "whenever a sponsor is added, they're owed no more than there's time for, or the form says so" (
+  place: Place,
+  weekday: Weekday,
+  hour: Hour,
+  minute: MinutePast,
+) with scenarios, test_tabs {
+  play(() => {
+    admin = signed_in("admin")
+    set_up_station(admin, place.zone)
+    move_clock(1h * ((7 + Int(weekday)) * 24 + hour - 9 - place.hours_ahead) + 1m * minute)
+    tab = admin.open_tab("/sponsors/new")
+    expect tab.value("Starting in") == "{march_1 + if weekday is :monday { 1 } else { 2 }}"
+    if weekday is not :monday { expect warnings(tab).is_empty() }
+
+    // A whole weekday has room for eight, and the rest of one for each half hour that's begun.
+    minutes_left = (10 * 60 - (hour * 60 + minute)).clamp(0, 4 * 60)
+    days_after = 4 - Int(weekday)
+    room = if days_after < 0 { 0 } else { minutes_left.ceil_div(30) + 8 * days_after }
+    tab.type("Starting in", "Mar 8 – Mar 14, 2027 (this week)")
+    tab.type("Mentions a week", "{room}")
+    expect warnings(tab).is_empty()
+    tab.type("Mentions a week", "{room + 1}")
+    left = if room == 0 { "no room left" } else { "only room for {room} more" }
+    expect warnings(tab) == ["There's {left} this week. {carry_warning}"]
   })
 }
