@@ -66,6 +66,7 @@ There are none.
 - On the night that clocks go back, a typed time in the repeated hour means its first pass. A time that the clocks skip is refused.
 - Mentions beyond what's owed still count, but aren't saved up for a later week. If nothing is owed to a sponsor, none counts.
 - A promise stands from its week until the sponsor's next one, and its first week is owed in full. It can start up to a year ahead, and is refused if its hours have no room for its number. That goes by one week alone, so it allows for neither make-ups nor a gap that reaches in from Sunday.
+- "Add a sponsor" begins on this week on the station's Monday, and otherwise on next week. If this week is chosen and its number doesn't fit from the present minute, the form says how much room is left, and that the rest is carried into next week. The sponsor can still be added. A week that has already ended gets no such warning.
 - A promise of 0 a week ends or pauses a sponsorship. Make-ups are still owed, and go by the hours and gap of the week that they're read in.
 - Sponsors are never deleted, and their names differ by more than case, extra spaces or invisible characters.
 - Only reporters start logs. A log is for one day, and a reporter who has handed one in can start another for that day. An empty one can't be handed in, and isn't shown as waiting for anyone.

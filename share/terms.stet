@@ -1,6 +1,6 @@
 // What the station promises a sponsor: a weekly number, inside certain hours, a minimum gap apart.
 import time { TimeOfDay }
-import ./calendar { Minute, minute_of, minutes_per_day, Weekday }
+import ./calendar { AirTime, Minute, minute_of, minutes_per_day, Weekday, weekday_of }
 
 // A promise of 0 a week ends or pauses a sponsorship. Its hours and gap still apply to make-ups.
 pub type PerWeek = Int where 0 <= it <= 999, "Enter a number from 0 to 999."
@@ -42,6 +42,8 @@ pub fn Terms.covers(self, weekday: Weekday, minute: Minute) -> Bool {
 }
 
 pub data Slot { weekday: Weekday, minute: Minute }
+
+pub fn slot_of(at: AirTime) -> Slot { Slot { weekday: weekday_of(at.day), minute: at.minute } }
 
 fn Slot.since_monday(self) -> Int { Int(@weekday) * minutes_per_day + @minute }
 

@@ -5,7 +5,7 @@ import server/backend { Now, Tx, User }
 import ../share/calendar { AirTime, Week, week_of, weekday_of }
 import ../share/rulings { Ruling }
 import ../share/tally { Tally }
-import ../share/terms { Slot, Terms }
+import ../share/terms { Slot, slot_of, Terms }
 import ./logs { Entry }
 import ./sponsors
 import ./standings { Standing }
@@ -122,5 +122,3 @@ fn due_today(standing: Standing, slots: [Slot], today: Date) -> Int {
   share = (left + counted_today).ceil_div(days_left)
   (share - counted_today).clamp(0, min(left, room_today))
 }
-
-fn slot_of(time: AirTime) -> Slot { Slot { weekday: weekday_of(time.day), minute: time.minute } }

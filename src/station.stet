@@ -48,6 +48,9 @@ pub fn today_at(station: Station, now: Moment) -> Today {
 
 export query today(_user: User, db: State, now: Now) -> Today { today_at(saved(db), now) }
 
+// This changes every minute, so it's kept out of `today`, which most screens follow.
+export query clock(_: Staff, db: State, now: Now) -> AirTime { air_time_at(saved(db), now) }
+
 // This is none until the station has been set up.
 export query settings(_user: User, db: State) -> Settings? { db.station.map(settings_of) }
 

@@ -5,7 +5,8 @@ import icons { Icon }
 import router
 import extra/data_table
 import widgets/toasts
-import ../../share/calendar { monday_of, Week }
+import ../../share/calendar { AirTime, monday_of, Week, week_of, weekday_of }
+import ../../share/terms { slot_of }
 import ../../share/wording
 import ../../src/sponsors { Account, NewSponsor, Promise }
 import ../../src/station
@@ -81,8 +82,12 @@ view SponsorsScreen() at "/sponsors" in Shell {
 
 view NewSponsorScreen() at "/sponsors/new" in Shell {
   live today = await Server.station.today()
+  live now = await Server.station.clock()
+
+  // A first week is owed in full, so one that's past its Monday has to be chosen.
+  live usual_week = week_of(@now.day) + if weekday_of(@now.day) is :monday { 0 } else { 1 }
   var draft = Draft<NewSponsor>.blank().preset((edit new) => {
-    new.promise.set(Promise { week: @today.this_week, terms: usual_terms })
+    new.promise.set(Promise { week: @usual_week, terms: usual_terms })
   })
 
   <title>"Add a sponsor"</title>
@@ -104,9 +109,22 @@ view NewSponsorScreen() at "/sponsors/new" in Shell {
     </label>
     <StartingWeek earliest={@today.first_open_week} today={@today} week={edit @draft.promise.week}/>
     <TermsFields terms={edit @draft.promise.terms}/>
+    if @draft.promise.value() is some(promise) and room_warning(promise, @now) is some(warning) {
+      <p class="alert warning" role="status">
+        "{warning} What isn't read is carried into next week."
+      </p>
+    }
     <footer>
       <button class="primary">"Add the sponsor"</button>
       <button type="button" on.click={router.push("/sponsors")}>"Cancel"</button>
     </footer>
   </form>
+}
+
+// This is none unless the promise starts this week, and no longer fits in what's left of it.
+fn room_warning(promise: Promise, now: AirTime) -> Text? {
+  if promise.week != week_of(now.day) { return none }
+  room = promise.terms.slots_from(slot_of(now)).size
+  if promise.terms.per_week <= room { return none }
+  if room == 0 { "There's no room left this week." } else { "There's only room for {room} more this week." }
 }
