@@ -87,12 +87,9 @@ view LeftOutLogs(logs: List<LeftOut>, has_links: Bool) {
     why: label_of(log.cause),
   })
 
-  live table = data_table.table(
-    @rows,
-    row => row.id,
-    columns,
-    data_table.Query { page_size: max(1, logs.size) },
-  )
+  live table = data_table.table(@rows, row => row.id, columns, data_table.Query {
+    page_size: max(1, logs.size),
+  })
 
   <p class="alert warning">
     "{logs.size.with_noun("log", "logs")} will be left out. These mentions will never count or be billed."

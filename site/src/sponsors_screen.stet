@@ -126,5 +126,9 @@ fn room_warning(promise: Promise, now: AirTime) -> Text? {
   if promise.week != week_of(now.day) { return none }
   room = promise.terms.slots_from(slot_of(now)).size
   if promise.terms.per_week <= room { return none }
-  if room == 0 { "There's no room left this week." } else { "There's only room for {room} more this week." }
+  if room == 0 {
+    "There's no room left this week."
+  } else {
+    "There's only room for {room} more this week."
+  }
 }
