@@ -46,6 +46,12 @@ Which of two mentions in the same minute comes first is only tested. So are the 
 
 That everyone who is due gets a preview, that it reaches back to their first unbilled week, and that what's issued is what was seen, is only tested. So are an invoice's names, date, times and carried-forward figure.
 
+**Proved about the warnings:**
+- A coordinator's call closes a week only if it lists each of that week's unaccepted logs that has mentions, with its day and their number.
+- The dates that are worked out for a sponsor's unpriced weeks run from the first week that was owed mentions with no price to the last. There are none if there's no such week, or if the sponsor has a standing invoice.
+
+That the confirmation shows the list that it sends is only tested, as are that list's names, reasons and order, and that it has no other log. So is that Invoices names every sponsor who has such weeks, from the station's first week on, and all that "Add a sponsor" says about the week and its room.
+
 **Proved about the clean logs:**
 - A waiting log is judged clean exactly when its week's forecast counts every one of its mentions, and its history has no return and no handing-in with a note. A blank note is no note.
 - The button succeeds only if every log that it names is clean at that moment, hasn't changed since it was seen, and could be accepted by that coordinator from its own screen.

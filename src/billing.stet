@@ -58,10 +58,36 @@ fn unpriced_weeks(
   from: Week,
   through: Week,
 ) -> (Week, Week)? {
+  spec is_invoiced = any number: Int { db.stands_for(sponsor_id, number) }
+  claim every week in from..=through {
+    if not is_invoiced and lacks_a_price(db, sponsor_id, week) {
+      result is some((first, last)) and first <= week <= last
+    }
+  }
+
+  claim if result is some((first, last)) {
+    not is_invoiced
+      and from <= first <= last <= through
+      and lacks_a_price(db, sponsor_id, first)
+      and lacks_a_price(db, sponsor_id, last)
+  }
+
   if not db.standing_invoices(sponsor_id).is_empty() { return none }
   price_list = prices_of(staff, db, sponsor_id)
   var found: (Week, Week)? = none
   for week in from..=through {
+    invariant every earlier in from..week {
+      if lacks_a_price(db, sponsor_id, earlier) {
+        found is some((first, last)) and first <= earlier <= last
+      }
+    }
+
+    invariant if found is some((first, last)) {
+      from <= first <= last < week
+        and lacks_a_price(db, sponsor_id, first)
+        and lacks_a_price(db, sponsor_id, last)
+    }
+
     if rate_in(price_list, week) is none
         and (outcome_in(db, sponsor_id, week)?.tally.owed() else 0) > 0 {
       found = (found?.0 else week, week)
@@ -69,6 +95,13 @@ fn unpriced_weeks(
   }
 
   found
+}
+
+// True if that week was closed with mentions owed, and none of the sponsor's prices had begun.
+spec fn lacks_a_price(db: State, sponsor_id: Str, week: Week) -> Bool {
+  outcome = outcome_in(db, sponsor_id, week) else return false
+  outcome.tally.promised + outcome.tally.carried_in > 0
+    and every start: Week { start > week or db.prices.row((sponsor_id, start)) is none }
 }
 
 // Issues all of the chosen previews, or none of them.

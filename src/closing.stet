@@ -28,6 +28,10 @@ export query readiness(staff: Staff, db: State, now: Now, week: Week) -> Readine
 }
 
 export mutation close(staff: Staff, edit db: State, edit tx: Tx, seen: Seen<Closing>) {
+  claim if succeeds and access.is_coordinator(User.of_staff(staff)) {
+    lists_all_that_it_loses(old db, seen.value)
+  }
+
   var settings = station.saved(db)
   week = seen.value.week
   match readiness_of(db, User.of_staff(staff), tx.now, week) {
@@ -41,6 +45,19 @@ export mutation close(staff: Staff, edit db: State, edit tx: Tx, seen: Seen<Clos
   db.station = settings
 }
 
+spec fn lists_all_that_it_loses(db: State, closing: Closing) -> Bool {
+  every id in db.log_ids_in(closing.week) {
+    if db.log_under(id) is some(log) { is_accounted_for(id, log, closing.left_out) }
+  }
+}
+
+// True if the log has nothing to lose, or else is listed with its day and its number of mentions.
+spec fn is_accounted_for(id: Text, log: Log, left_out: [LeftOut]) -> Bool {
+  log.status == :accepted or log.mentions.size == 0 or any listed in left_out {
+    listed.stamp.id == id and listed.day == log.day and listed.mentions == log.mentions.size
+  }
+}
+
 fn readiness_of(db: State, user: User, now: Moment, week: Week) -> Readiness {
   // A coordinator can close a week exactly when it's the next, has ended, and has no log waiting.
   claim if db.station is some(settings) and access.is_coordinator(user) {
@@ -49,6 +66,10 @@ fn readiness_of(db: State, user: User, now: Moment, week: Week) -> Readiness {
         == (week == settings.first_open_week
           and week < station.this_week(settings, now)
           and every id in db.log_ids_in(week) { db.log_under(id)?.status != :handed_in })
+  }
+
+  claim if succeeds and access.is_coordinator(user) and result is :ready(closing) {
+    closing.week == week and lists_all_that_it_loses(db, closing)
   }
 
   today = station.today_at(station.saved(db), now)
@@ -71,12 +92,17 @@ fn readiness_of(db: State, user: User, now: Moment, week: Week) -> Readiness {
     )
   }
 
-  left_out = logs
+  tallies = standings.in_week(db, week, :accepted).values().map(standing => standing.tally)
+  :ready(Closing { week, tallies, left_out: left_out_among(db, logs) })
+}
+
+fn left_out_among(db: State, logs: [FiledLog]) -> List<LeftOut> {
+  claim every filed in logs { is_accounted_for(filed.id, filed.log, result) }
+
+  logs
     .filter(filed => filed.log.status is not :accepted and not filed.log.mentions.is_empty())
     .map(filed => left_out_of(db, filed))
     .sorted_by(it => (it.day, unicode.name_key(it.reporter)))
-  tallies = standings.in_week(db, week, :accepted).values().map(standing => standing.tally)
-  :ready(Closing { week, tallies, left_out })
 }
 
 fn left_out_of(db: State, filed: FiledLog) -> LeftOut {
