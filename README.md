@@ -7,9 +7,7 @@ A web app for a radio station that sells sponsor mentions in its traffic reports
 - **A shortfall** goes on the next week's list, once.
 - **Invoices** bill each sponsor for their closed weeks, at the prices on their screen. A coordinator previews and issues them, prints or downloads each, and can void a sponsor's latest.
 
-Every tap is taken as a new reading, so tapping again in a later minute for the same reading logs it twice. If the page says that a tap may not have been saved, look at the log before tapping again.
-
-NOTES.md has the rules, and the questions that the spec leaves open.
+NOTES.md has the rules.
 
 ## Starting it
 
@@ -21,6 +19,18 @@ Open http://127.0.0.1:8080 and sign in. Set up the station, add a sponsor, and i
 The server starts with no settings too, but people only join by invitation, so nobody can sign in until there's an admin. Any admin can demote or disable another.
 
 `stet test` runs the tests, which need Node 22.15 or later, and `stet prove` the proofs. `stet test --browser src/invoices.tests` also tests a printout, in Chromium. slow/recount.py is run by hand, and needs Python 3.9 or later.
+
+## Limits
+
+- A log can be clean though it stops another's accepted mention from counting, since its card goes by its own mentions alone.
+- A log can be clean only because of someone else's draft, and then not count once it's accepted.
+- Nobody can hand in, accept or remove a disabled reporter's draft, so its mentions come off the list until its week ends, and are then owed again.
+- A tap is logged at the minute that it reaches the server, so a bad connection can move it outside the hours, which the reporter is told and can correct.
+- Tapping again in a later minute for the same reading logs it twice, so if the page says that a tap may not have been saved, look at the log first.
+- On a Logs screen that's left open overnight, "Start a log" stays on the day that it was opened, which it then shows in place of "Today".
+- The time zone can't change while an open week has any log, even an empty draft, which only its reporter can delete.
+- On the night that clocks go back, a time that's typed in the repeated hour means its first pass, even as a correction to a tap in the second.
+- A new sponsor can be given a week that has already ended, with no warning, and that week is owed in full.
 
 ## What's proved, and what's only tested
 
