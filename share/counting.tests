@@ -1,5 +1,5 @@
 import ./calendar { Weekday }
-import ./terms { clock, drive_time, span }
+import ./sample_terms { clock, drive_time, span }
 
 fn at(weekday: Weekday, text: Str, week: Int = 2983) -> AirTime {
   day = calendar.day_in(week, weekday)

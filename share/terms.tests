@@ -1,17 +1,4 @@
-// Reads a time such as "07:30".
-pub fn clock(text: Str) -> TimeOfDay { TimeOfDay.parse(text) else panic("that isn't a time") }
-
-pub fn span(from: Str, until: Str) -> Span { Span { from: clock(from), until: clock(until) } }
-
-// Weekdays from 6 to 10 in the morning and 3 to 7 in the afternoon, half an hour apart.
-pub fn drive_time(per_week: PerWeek) -> Terms {
-  Terms {
-    per_week,
-    days: [:monday, :tuesday, :wednesday, :thursday, :friday],
-    hours: [span("06:00", "10:00"), span("15:00", "19:00")],
-    gap: 30,
-  }
-}
+import ./sample_terms { clock, drive_time, span }
 
 fn slot(weekday: Weekday, text: Str) -> Slot { Slot { weekday, minute: minute_of(clock(text)) } }
 

@@ -1,4 +1,4 @@
-import ./terms { drive_time, span }
+import ./sample_terms { drive_time, span }
 
 expect week_dates(2983) == "Mar 1 – Mar 7, 2027"
 expect week_dates(2974) == "Dec 28 – Jan 3, 2027"

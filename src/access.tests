@@ -2,20 +2,24 @@ import calls { Edit, Seen }
 import server/access_test { Customer }
 import server/scenarios { anonymous, Reply, TestClient }
 import server/two_worlds
-import ../share/terms { drive_time }
-import ./account { joined, signed_in }
-import ./billing { issue_all, Preview, previews }
-import ./closing { close_week, feb_15, feb_22, ready }
+import ../share/sample_terms { drive_time }
+import ./billing { Preview }
+import ./closing
+import ./helpers {
+  accepted, add_price, add_tires, at_station, clean_logs, close_week, day, detail, drafted, feb_15,
+  feb_22, handed_in, invited, issue_all, joined, march_1, previews, ready, refusals_to_change, seen,
+  signed_in,
+}
 import ./invoices
 import ./log_views { LogDetail }
-import ./logs { accepted, add_tires, day, detail, drafted, handed_in, refusals_to_change, seen }
-import ./people { invited }
-import ./prices { add_price }
-import ./review { clean_logs }
+import ./logs
+import ./people
+import ./prices
+import ./review
 import ./sponsors { Details, NewSponsor, Promise }
 import ./standings { Basis }
 import ./statements
-import ./station { at_station, march_1 }
+import ./station
 
 // This fails if a reporter can see or change what's another's, or use what's only for coordinators.
 // It finds each export by itself. What every reporter is meant to see is listed here.
@@ -59,8 +63,14 @@ test "a reporter can't tell who else read a mention, or what they wrote" with sc
     _ = worlds.secretly_either(
       owner: admin,
       outsiders: [copy bo],
-      () => hand_in_with_note(ann, tires, "I was late."),
-      () => hand_in_with_note(cy, tires, "I misread."),
+      () => {
+        id = drafted(ann, "03-01", tires, ["07:00"])
+        ann.post_call(Server.logs.hand_in(seen(ann, id), "I was late."))
+      },
+      () => {
+        id = drafted(cy, "03-01", tires, ["07:00"])
+        cy.post_call(Server.logs.hand_in(seen(cy, id), "I misread."))
+      },
     )
 
     expect detail(bo, own_log).lines[0].ruling?.label == "Too soon"
@@ -172,11 +182,6 @@ fn try_changing_a_log(outsiders: [TestClient], log: LogDetail) {
 }
 
 fn tires_id() -> Text { copy signed_in("admin").send(Server.sponsors.list())[0].id }
-
-fn hand_in_with_note(reporter: TestClient, sponsor_id: Str, note: Str) -> Reply {
-  id = drafted(reporter, "03-01", sponsor_id, ["07:00"])
-  reporter.post_call(Server.logs.hand_in(seen(reporter, id), note))
-}
 
 // List what a lower role may use after `except`, so that a route that's added later is refused too.
 const only_for_admins = """

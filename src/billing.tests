@@ -2,106 +2,15 @@ import calls { Edit }
 import test_tabs { BrowserTab, css }
 import server/scenarios { move_clock, TestClient }
 import ../share/calendar { monday_of }
-import ../share/terms { drive_time }
-import ./account { joined, signed_in }
-import ./closing { close_week, feb_15, feb_22 }
-import ./earlier_data { on_earlier_data }
-import ./logs { accepted, day, returned }
-import ./main { Delay, play, race }
-import ./people { invited }
-import ./prices { add_price, Price }
-import ./sponsors { add_sponsor, Details, Promise }
-import ./station { march_1, Settings }
-
-pub const feb_1: Week = march_1 - 4
-pub const feb_8: Week = march_1 - 3
-
-const mondays: List<Text> = ["02-01", "02-08", "02-15", "02-22"]
-
-// Monday's times, each far enough from the last.
-const clear_times: [Str] = [
-  "06:00", "06:30", "07:00", "07:30", "08:00", "08:30", "09:00", "09:30", "15:00", "15:30", "16:00",
-  "16:30", "17:00", "17:30",
-]
-
-// The station begins on Feb 1. Tires are promised 10 a week, and 7, 12, 8 and 14 count. Ann also
-// reads one too soon, and has a log returned. No week is closed yet. The scene is given Tires' id.
-pub fn in_february(scene: fn(TestClient, Str)) {
-  play(() => {
-    (admin, ann) = (signed_in("admin"), joined("ann"))
-    admin.send(Server.station.set_up(Settings { name: "KTRF", zone: "UTC" }, 4))
-    tires = add_sponsor(admin, "Tires", drive_time(10), week: feb_1)
-    for i, count in [7, 12, 8, 14] { _ = accepted(ann, mondays[i], tires, clear_times[..count]) }
-    _ = accepted(ann, "02-01", tires, ["06:10"])
-    _ = returned(ann, "02-02", tires, ["07:15"])
-    scene(admin, tires)
-  })
+import ../share/sample_terms { drive_time }
+import ./helpers {
+  add_price, add_sponsor, after_february, close_february, close_week, day, Delay, feb_1, feb_15,
+  feb_22, feb_8, in_february, invited, issue_all, issued, march_1, on_earlier_data, previews, race,
+  rows, signed_in, tires_february, with_four_sponsors,
 }
-
-pub fn close_february(admin: TestClient) {
-  for week in feb_1..=feb_22 { close_week(admin, week) }
-}
-
-pub fn price_tires(admin: TestClient, tires: Str) {
-  add_price(admin, tires, feb_1, 25)
-  add_price(admin, tires, feb_8, 30)
-}
-
-// Where most of the ticket's cases start: February is closed, and Tires have their two prices.
-pub fn after_february(scene: fn(TestClient, Str)) {
-  in_february((admin, tires) => {
-    close_february(admin)
-    price_tires(admin, tires)
-    scene(admin, tires)
-  })
-}
-
-// The same, with Bagels, Cars and Deli, and Mar 1 closed too. The scene is given Bagels' id.
-pub fn with_four_sponsors(scene: fn(TestClient, Str)) {
-  in_february((admin, tires) => {
-    [deli, _, bagels] = ["Deli", "Cars", "Bagels"].map(
-      it => add_sponsor(admin, it, drive_time(3), week: feb_1)
-    ) else never
-    ann = signed_in("ann")
-    for monday in mondays { _ = accepted(ann, monday, bagels, clear_times[..3]) }
-    close_february(admin)
-    price_tires(admin, tires)
-    add_price(admin, bagels, feb_1, 19.99)
-    add_price(admin, deli, feb_1, 10)
-    move_clock(7 * 24h)
-    close_week(admin, march_1)
-    scene(admin, bagels)
-  })
-}
-
-pub fn previews(coordinator: TestClient, through: Week) -> List<Preview> {
-  coordinator.send(Server.billing.due(monday_of(through)))?.previews else panic("it has a week")
-}
-
-// Issues all that's due.
-pub fn issue_all(coordinator: TestClient, through: Week) {
-  coordinator.send(Server.billing.issue(through, Seen.of(previews(coordinator, through))))
-}
-
-// Every invoice, newest first, as in "1 Tires 175.00".
-pub fn issued(coordinator: TestClient) -> List<Text> {
-  coordinator.send(Server.invoices.list()).map(it => "{it.number} {it.sponsor} {it.total}")
-}
-
-// Each row of the table that has that class, with its cells joined.
-pub fn rows(tab: BrowserTab, table: Str) -> List<Text> {
-  List.filled_by(tab.count(css(".{table} tbody tr:has(td + td)")), i => {
-    cells = tab.texts(css(".{table} tbody tr:nth-child({i + 1}) td"))
-    cells.filter(cell => not cell.is_empty()).join(" | ")
-  })
-}
-
-pub const tires_february: List<Text> = [
-  "Feb 1, 2027 | 10 | 7 at $25.00 | 0 | 0 | 0 | $175.00",
-  "Feb 8, 2027 | 10 | 10 at $30.00 | 2 at $25.00 | 0 | 1 | $350.00",
-  "Feb 15, 2027 | 10 | 8 at $30.00 | 0 | 0 | 0 | $240.00",
-  "Feb 22, 2027 | 10 | 10 at $30.00 | 2 at $30.00 | 2 | 0 | $360.00",
-]
+import ./prices { Price }
+import ./sponsors { Details, Promise }
+import ./station { Settings }
 
 test "a make-up is charged at the price of the week that fell short, and an extra is free"
     with scenarios, test_tabs {
@@ -184,7 +93,6 @@ test "a week has a month's last Sunday if the next Sunday is in another month" {
   expect usual_week(settings) == week_of(day(expected))
 }
 
-// These are the ticket's seventh case's figures, but in December.
 test "a week that was closed with make-ups paid first is billed that way"
     with scenarios, test_tabs {
   on_earlier_data(() => {

@@ -2,31 +2,18 @@ import random
 import test_tabs { BrowserTab, css }
 import server/scenarios { kill, start, TestClient, wait }
 import ../share/calendar { clock_at }
-import ../share/terms { drive_time }
-import ./account { joined, signed_in }
-import ./billing { rows }
-import ./logs {
-  accepted, add_tires, day, detail, drafted, handed_in, reading, refusal_of, refusals_to_change,
-  returned, seen,
+import ../share/sample_terms { drive_time }
+import ./helpers {
+  accepted, add_tires, at_station, close_week, day, Delay, detail, drafted, feb_15, feb_22, hand_in,
+  handed_in, invited, joined, march_1, race, reading, ready, refusal_of, refusals_to_change,
+  returned, rows, seen, signed_in,
 }
-import ./main { Delay, race }
-import ./people { invited }
+import ./logs
+import ./people
 import ./review
 import ./sponsors { Promise }
-import ./station { at_station, march_1 }
+import ./station
 import ./weeks
-
-pub const feb_15: Week = march_1 - 2
-pub const feb_22: Week = march_1 - 1
-
-pub fn ready(coordinator: TestClient, week: Week) -> Closing {
-  :ready(closing) = coordinator.send(Server.closing.readiness(week)) else panic("it isn't ready")
-  closing
-}
-
-pub fn close_week(coordinator: TestClient, week: Week) {
-  coordinator.send(Server.closing.close(Seen.of(ready(coordinator, week))))
-}
 
 // Calls the server without asking whether the week is ready.
 fn force_close(coordinator: TestClient, week: Week) {
@@ -216,7 +203,7 @@ test "the week's screen and its confirmation list the logs that closing would le
 
     tab.click(css(".closing tbody tr:nth-child(2) a"))
     expect tab.address() == "/logs/{anns}"
-    ann.send(Server.logs.hand_in(seen(ann, anns), ""))
+    hand_in(ann, anns)
     admin.send(Server.review.accept(seen(admin, anns)))
     tab.visit("/weeks?of=2027-02-22")
     bos = [three_left_out[0], three_left_out[2]]
@@ -320,7 +307,7 @@ fn Kept.try_move(
     :send_back => admin.send(Server.review.send_back(stamp, "No"))
   })
 
-  if refusal != "It wasn't refused." { return }
+  if refusal is not none { return }
   if move is :add { @mentions += 1 }
   if move is :remove { @mentions -= 1 }
   match move {

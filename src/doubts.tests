@@ -1,51 +1,9 @@
-import calls { Edit }
 import test_tabs { BrowserTab, css }
 import server/scenarios { move_clock, TestClient }
-import ../share/terms { drive_time }
-import ./account { joined, signed_in }
-import ./logs { accepted, detail, drafted, handed_in, reading, returned, seen }
-import ./sponsors { add_sponsor }
-import ./station { at_station, march_1 }
-
-// Ann and Bo are reporters, and `tires` is the id of a sponsor who is promised 10 a week.
-pub data Cast { admin: TestClient, ann: TestClient, bo: TestClient, tires: Text }
-
-pub fn with_cast(scene: fn(Cast)) {
-  at_station(() => {
-    admin = signed_in("admin")
-    tires = add_sponsor(admin, "Tires", drive_time(10))
-    scene(Cast { admin, ann: joined("ann"), bo: joined("bo"), tires })
-  })
-}
-
-// What each waiting log's card says, as in "Mon, Feb 22, ann: Clean".
-pub fn cards(tab: BrowserTab) -> List<Text> {
-  List.filled_by(tab.count(css(".log-cards .doubts")), i => {
-    card = ".log-cards li:nth-child({i + 1})"
-    which = tab.texts(css("{card} strong, {card} a > span:not(.badge)")).join(", ")
-    "{which}: {tab.texts(css("{card} .doubts .badge")).join(", ")}"
-  })
-}
-
-pub fn hand_in(reporter: TestClient, id: Str, note: Str) {
-  reporter.send(Server.logs.hand_in(seen(reporter, id), note))
-}
-
-// Ann's logs for Feb 22 to 26, of which only the second is clean.
-pub fn five_histories(cast: Cast) {
-  (ann, tires) = (cast.ann, cast.tires)
-  hand_in(ann, drafted(ann, "02-22", tires, ["07:00"]), "Read the old copy")
-  hand_in(ann, drafted(ann, "02-23", tires, ["07:00"]), "   ")
-  hand_in(ann, returned(ann, "02-24", tires, ["07:00"]), "")
-
-  changed = drafted(ann, "02-25", tires, ["07:00"])
-  hand_in(ann, changed, "About seven")
-  entry = detail(ann, changed).lines[0].entry
-  correction = Edit.of(entry.reading, reading(tires, "07:05"))
-  _ = ann.send(Server.logs.change_mention(changed, entry.id, correction))
-  hand_in(ann, changed, "")
-
-  hand_in(ann, returned(ann, "02-26", tires, ["10:00"]), "It did air")
+import ../share/sample_terms { drive_time }
+import ./helpers {
+  accepted, add_sponsor, cards, drafted, five_histories, hand_in, handed_in, joined, returned,
+  with_cast,
 }
 
 test "a card says Clean, or every reason that it isn't, however long ago"
@@ -90,7 +48,7 @@ test "of two logs with a sponsor in the same minute, just the first logged is cl
     bagels = add_sponsor(cast.admin, "Bagels", drive_time(1))
     first = drafted(cast.bo, "02-22", cast.tires, ["07:00"])
     _ = handed_in(cast.ann, "02-22", cast.tires, ["07:00"])
-    hand_in(cast.bo, first, "")
+    hand_in(cast.bo, first)
     _ = handed_in(cast.ann, "02-22", bagels, ["07:00"])
     expect cards(cast.admin.open_tab("/logs"))
       == ["Mon, Feb 22, bo: Clean", "Mon, Feb 22, ann: 1 won't count", "Mon, Feb 22, ann: Clean"]

@@ -1,19 +1,15 @@
 import calls { Edit, Seen }
 import test_tabs { BrowserTab, css }
 import server/scenarios { becomes_true, kill, start, wait }
-import ./account { signed_in }
-import ./billing {
-  after_february, feb_1, feb_8, in_february, issue_all, issued, previews, price_tires, rows,
-  tires_february, with_four_sponsors,
+import ./billing
+import ./helpers {
+  accepted, add_price, after_february, close_week, Delay, feb_1, feb_15, feb_22, feb_8, in_february,
+  invited, issue_all, issued, march_1, previews, price_tires, race, rows, signed_in, tires_february,
+  with_cast, with_four_sponsors,
 }
-import ./closing { close_week, feb_15, feb_22 }
-import ./doubts { with_cast }
-import ./logs { accepted }
-import ./main { Delay, race }
-import ./people { invited }
 import ./sponsors { Details }
-import ./station { march_1, Settings }
-import ./prices { add_price }
+import ./station { Settings }
+import ./prices
 
 // The page ignores a click on a button that a change has only just moved.
 fn issue_by(tab: BrowserTab, button: Str) {

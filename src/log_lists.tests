@@ -1,10 +1,12 @@
 import test_tabs { css }
 import server/scenarios { TestClient }
-import ./account { joined, signed_in }
-import ./logs { accepted, add_tires, drafted, handed_in, reading, returned, seen }
-import ./people { invited }
+import ./helpers {
+  accepted, add_tires, at_station, drafted, hand_in, handed_in, invited, joined, reading, returned,
+  seen, signed_in,
+}
+import ./logs
+import ./people
 import ./review
-import ./station { at_station }
 
 // Ann has a log of each status, and an empty draft. Bo has handed one in.
 fn ann_with_logs() -> TestClient {
@@ -65,7 +67,7 @@ test "a log that was decided on can be emptied, and then keeps its history and w
     id = returned(ann, "02-22", tires, ["07:00"])
     is_draft = each(false, true)
     if is_draft {
-      ann.send(Server.logs.hand_in(seen(ann, id), ""))
+      hand_in(ann, id)
       ann.send(Server.logs.add_mention(id, reading(tires, "08:00")))
     }
 

@@ -1,9 +1,11 @@
 // The screens for logs, as a reporter and a coordinator use them.
 import test_tabs { BrowserTab, css }
 import server/scenarios { becomes_true, wait }
-import ./account { joined, signed_in }
-import ./logs { accepted, add_tires, detail, drafted, handed_in, reading, seen }
-import ./station { at_station }
+import ./helpers {
+  accepted, add_tires, at_station, detail, drafted, hand_in, handed_in, joined, reading, seen,
+  signed_in,
+}
+import ./logs
 import ./review
 
 fn add_by_form(tab: BrowserTab, time: Str) {
@@ -77,7 +79,7 @@ test "Accept is stopped once if the log changed while the coordinator was away"
     office = signed_in("admin").open_tab("/logs/{id}")
     office.hide()
     ann.send(Server.logs.add_mention(id, reading(tires, "08:00")))
-    ann.send(Server.logs.hand_in(seen(ann, id), ""))
+    hand_in(ann, id)
     office.show()
     wait(2s)
     office.click("Accept")

@@ -1,75 +1,17 @@
 import test_tabs { css }
 import tzdata
 import server/scenarios { anonymous, kill, move_clock, start, TestClient, wait }
-import ../share/terms { clock, drive_time }
-import ./account { joined, signed_in }
+import ../share/sample_terms { drive_time }
+import ./helpers {
+  accepted, add_sponsor, add_tires, at_station, day, detail, drafted, hand_in, handed_in, joined,
+  reading, refusals_to_change, seen, set_up_station, signed_in,
+}
 import ./log_views { LogDetail }
 import ./main { play }
 import ./on_air
-import ./sponsors { add_sponsor }
 import ./state { Station }
-import ./station { at_station, set_up_station }
+import ./station
 import ./review
-
-// Reads a day such as "02-22", in 2027.
-pub fn day(text: Str) -> Date { Date.parse("2027-{text}") else panic("that isn't a day") }
-
-pub fn reading(sponsor_id: Str, time: Str) -> Reading { Reading { sponsor_id, time: clock(time) } }
-
-pub fn detail(viewer: TestClient, id: Str) -> LogDetail { viewer.send(Server.log_views.one(id)) }
-
-// The log as it is now.
-pub fn seen(viewer: TestClient, id: Str) -> Seen<Stamp> { Seen.of(detail(viewer, id).stamp) }
-
-// Adds a sponsor's mentions to the reporter's draft for that day, and returns the log's id.
-pub fn drafted(reporter: TestClient, on: Str, sponsor_id: Str, times: [Str]) -> Text {
-  id = reporter.send(Server.logs.start(day(on)))
-  for time in times {
-    reporter.send(Server.logs.add_mention(id, reading(sponsor_id, time)))
-  }
-
-  id
-}
-
-pub fn handed_in(reporter: TestClient, on: Str, sponsor_id: Str, times: [Str]) -> Text {
-  id = drafted(reporter, on, sponsor_id, times)
-  reporter.send(Server.logs.hand_in(seen(reporter, id), ""))
-  id
-}
-
-pub fn accepted(reporter: TestClient, on: Str, sponsor_id: Str, times: [Str]) -> Text {
-  (id, admin) = (handed_in(reporter, on, sponsor_id, times), signed_in("admin"))
-  admin.send(Server.review.accept(seen(admin, id)))
-  id
-}
-
-pub fn returned(reporter: TestClient, on: Str, sponsor_id: Str, times: [Str]) -> Text {
-  (id, admin) = (handed_in(reporter, on, sponsor_id, times), signed_in("admin"))
-  admin.send(Server.review.send_back(seen(admin, id), "That never aired."))
-  id
-}
-
-// Tries each way of changing a log that has a mention, and returns the refusals.
-pub fn refusals_to_change(who: TestClient, log: LogDetail) -> List<Text> {
-  (id, entry) = (log.stamp.id, log.lines[0].entry)
-  other = reading(entry.reading.sponsor_id, "08:59")
-  [
-    refusal_of(() => who.send(Server.logs.add_mention(id, other))),
-    refusal_of(() => {
-      _ = who.send(Server.logs.change_mention(id, entry.id, Edit.of(entry.reading, other)))
-    }),
-    refusal_of(() => who.send(Server.logs.remove_mention(id, Seen.of(entry)))),
-    refusal_of(() => who.send(Server.logs.hand_in(Seen.of(log.stamp), ""))),
-    refusal_of(() => who.send(Server.logs.delete(Seen.of(log.stamp)))),
-  ]
-}
-
-pub fn refusal_of(call: fn() fails calls.CallError) -> Text {
-  call() catch error { return error.message }
-  "It wasn't refused."
-}
-
-pub fn add_tires() -> Text { add_sponsor(signed_in("admin"), "Tires", drive_time(5)) }
 
 test "nobody but its reporter can change a log, and not even they can once it's accepted"
     with scenarios {
@@ -79,7 +21,7 @@ test "nobody but its reporter can change a log, and not even they can once it's 
     log = detail(ann, id)
     expect refusals_to_change(joined("bo"), log)
       .all(it => it == "That log has been deleted, or isn't yours.")
-    expect refusals_to_change(admin, log).all(it => it.starts_with("Only its reporter"))
+    expect refusals_to_change(admin, log).all(it => it?.starts_with("Only its reporter") == true)
     expect anonymous().send(Server.log_views.one(id)) fails e and e.kind is :signed_out
 
     admin.send(Server.review.accept(seen(admin, id)))
@@ -175,7 +117,7 @@ test "a reporter's day has room for the busiest shift, and stops at 1,000 mentio
     _ = ann.send(
       Server.logs.change_mention(id, first.id, Edit.of(first.reading, reading(tires, "12:00")))
     )
-    ann.send(Server.logs.hand_in(seen(ann, id), ""))
+    hand_in(ann, id)
     admin.send(Server.review.accept(seen(admin, id)))
     _ = drafted(ann, "02-23", tires, ["12:00"])
     _ = drafted(joined("bo"), "02-22", tires, ["12:00"])
@@ -194,7 +136,7 @@ test "a day's logs are handed in at most 200 times, and the last can still be de
     id = drafted(ann, "02-22", tires, [])
     for time in minutes_from(0, 200) {
       ann.send(Server.logs.add_mention(id, reading(tires, time)))
-      ann.send(Server.logs.hand_in(seen(ann, id), ""))
+      hand_in(ann, id)
     }
 
     admin.send(Server.review.accept(seen(admin, id)))

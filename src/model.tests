@@ -1,6 +1,7 @@
 // A slow, plain account of counting and charging, from NOTES.md. It shares no code with the app, so
 // keep it that way. Weeks are numbered from 0, and minutes from the start of week 0.
-import ../share/terms { drive_time, span, Terms }
+import ../share/sample_terms { drive_time, span }
+import ../share/terms { Terms }
 import ../share/calendar { Weekday }
 
 pub const week_count = 4

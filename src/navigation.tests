@@ -1,11 +1,9 @@
 // The links that go around every screen.
 import test_tabs { css }
 import server/scenarios
-import ./account { joined, signed_in }
+import ./helpers { at_station, invited, joined, set_up_station, signed_in }
 import ./main { play }
-import ./people { invited }
 import ./roles { Role }
-import ./station { at_station, set_up_station }
 
 test "a reporter gets from Logs to the list on a phone" with scenarios, test_tabs {
   at_station(() => {

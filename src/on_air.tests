@@ -3,15 +3,15 @@ import test_server { NetworkMode }
 import test_tabs { BrowserTab, css }
 import server/scenarios { becomes_true, TestClient, wait }
 import ../share/calendar { minute_of }
-import ../share/terms { drive_time, span }
+import ../share/sample_terms { around_the_clock, drive_time, span }
 import ../share/wording
-import ./account { joined, signed_in }
-import ./closing { close_week, feb_15, feb_22 }
-import ./logs { accepted, add_tires, detail, drafted, handed_in, reading, returned, seen }
-import ./main { Delay, play, race }
-import ./sponsors { add_sponsor, Promise }
-import ./standings { around_the_clock }
-import ./station { at_station, march_1, set_up_station }
+import ./helpers {
+  accepted, add_sponsor, add_tires, at_station, close_week, Delay, detail, drafted, feb_15, feb_22,
+  hand_in, handed_in, joined, march_1, race, reading, returned, seen, set_up_station, signed_in,
+}
+import ./logs
+import ./main { play }
+import ./sponsors { Promise }
 import ./log_lists
 
 fn first_item(viewer: TestClient) -> Item {
@@ -67,7 +67,7 @@ test "last week's draft is left out until it's handed in, and this week's isn't"
     expect own_screen.texts(css(".mentions .badge")) == ["Should count", "Should count"]
     expect own_screen.has_text(css(".forecast"), "The list leaves these mentions out")
 
-    ann.send(Server.logs.hand_in(seen(ann, id), ""))
+    hand_in(ann, id)
     expect becomes_true(5s, () => tab.is_visible("2 left of 2"))
     _ = drafted(ann, "03-01", tires, ["07:00"])
     expect becomes_true(5s, () => tab.is_visible("1 left of 2"))
@@ -219,7 +219,7 @@ test "a gap that runs past Sunday's midnight ends one list, and delays the next"
 
     // Its week has ended, so the list leaves it out until it's handed in.
     expect first_item(ann).cue is :read_now
-    ann.send(Server.logs.hand_in(seen(ann, id), ""))
+    hand_in(ann, id)
     expect first_item(ann).cue == :wait_until(Slot { weekday: :monday, minute: 50 })
     expect first_item(ann).tally == Tally { promised: 2, carried_in: 1, counted: 0 }
   })

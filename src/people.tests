@@ -1,27 +1,12 @@
 import test_tabs { css, open_tab }
 import server/scenarios { TestClient, anonymous, checkpoint, kill, start }
-import ./account { mailed_code, signed_in }
-import ./closing { close_week, feb_15 }
-import ./earlier_data { on_earlier_data }
-import ./logs { accepted, add_tires, detail }
-import ./main { Delay, play, race }
+import ./helpers {
+  accepted, add_tires, at_station, close_week, Delay, detail, feb_15, id_of, invited, mailed_code,
+  on_earlier_data, race, signed_in,
+}
+import ./main { play }
 import ./people
 import ./reset
-import ./roles { Role }
-import ./station { at_station }
-
-// Returns someone whom the admin has invited, and their account's id.
-pub fn invited(name: Str, role: Role = :reporter) -> (TestClient, Text) {
-  (admin, since) = (signed_in("admin"), checkpoint())
-  admin.send(Server.people.invite(name, "{name}@example.com", role))
-  anonymous().send(Server.reset.set_password(mailed_code(name, since), "a-password"))
-  (signed_in(name), id_of(admin, name))
-}
-
-fn id_of(staff: TestClient, name: Str) -> Text {
-  everyone = staff.send(Server.people.list())
-  copy (everyone.first_where(it => it.email == "{name}@example.com") else panic("not listed")).id
-}
 
 test "an admin invites a coordinator, demotes them, and disables them" with scenarios, test_tabs {
   play(() => {

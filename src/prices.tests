@@ -1,12 +1,7 @@
 import test_tabs { BrowserTab, css }
 import server/scenarios { TestClient }
-import ./account { joined, signed_in }
-import ./closing { close_week, feb_15, feb_22 }
-import ./logs { add_tires }
-import ./station { at_station, march_1 }
-
-pub fn add_price(coordinator: TestClient, sponsor_id: Str, week: Week, rate: Rate) {
-  coordinator.send(Server.prices.add(sponsor_id, Price { week, rate }))
+import ./helpers {
+  add_price, add_tires, at_station, close_week, feb_15, feb_22, joined, march_1, signed_in,
 }
 
 fn enter_price(tab: BrowserTab, week: Str, typed: Str) {

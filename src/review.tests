@@ -1,15 +1,18 @@
 import test_tabs { BrowserTab, css }
 import server/scenarios { becomes_true, kill, start, TestClient, wait }
-import ../share/terms { drive_time, span, Terms }
-import ./account { joined, signed_in }
-import ./closing { close_week, feb_15 }
-import ./doubts { cards, Cast, five_histories, hand_in, with_cast }
+import ../share/sample_terms { drive_time, span }
+import ../share/terms { Terms }
+import ./closing
+import ./helpers {
+  accepted, add_sponsor, add_tires, at_station, cards, Cast, clean_logs, close_week, day, Delay,
+  detail, drafted, feb_15, five_histories, hand_in, handed_in, invited, joined, march_1, race,
+  reading, seen, signed_in, with_cast,
+}
 import ./log_lists
-import ./logs { accepted, add_tires, day, detail, drafted, handed_in, reading, seen }
-import ./main { Delay, race }
-import ./people { invited }
-import ./sponsors { add_sponsor, Promise }
-import ./station { at_station, march_1 }
+import ./logs
+import ./people
+import ./sponsors { Promise }
+import ./station
 import ./weeks
 
 test "only a log that's handed in can be accepted, and only by a coordinator" with scenarios {
@@ -21,7 +24,7 @@ test "only a log that's handed in can be accepted, and only by a coordinator" wi
     expect admin.send(Server.review.send_back(seen(admin, id), "No")) fails e
       and e.message.contains("isn't handed in")
 
-    ann.send(Server.logs.hand_in(seen(ann, id), ""))
+    hand_in(ann, id)
     reporter = if each(true, false) { copy ann } else { joined("bo") }
     expect reporter.send(Server.review.accept(seen(ann, id))) fails e and e.kind is :forbidden
     expect reporter.send(Server.review.send_back(seen(ann, id), "No")) fails e
@@ -51,7 +54,7 @@ test "a log isn't accepted if it has changed since the coordinator saw it" with 
     id = handed_in(ann, "02-22", tires, ["07:00"])
     as_it_was = seen(admin, id)
     ann.send(Server.logs.add_mention(id, reading(tires, "08:00")))
-    ann.send(Server.logs.hand_in(seen(ann, id), ""))
+    hand_in(ann, id)
     expect admin.send(Server.review.accept(as_it_was)) fails e and e.code == "changed_elsewhere"
   })
 }
@@ -123,12 +126,6 @@ test "if a return races a deletion, a log that's returned is kept" (delays: [Del
 }
 
 // ## Accepting the clean logs
-
-// The logs that the button would ask about now.
-pub fn clean_logs(coordinator: TestClient) -> Seen<List<Stamp>> {
-  waiting = coordinator.send(Server.log_lists.cards()).to_decide
-  Seen.of(waiting.filter(it => it.doubts.is_empty()).map(it => it.stamp))
-}
 
 fn three_clean_logs(cast: Cast) -> List<Text> {
   [

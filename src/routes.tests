@@ -7,17 +7,17 @@ import server/scenarios { kill, move_clock, start, TestClient }
 import ../share/calendar { clock_at }
 import ../share/log_status { Status }
 import ../share/money { Usd }
-import ./account { joined, signed_in }
 import ./closing { Closing }
 import ./doubts { Doubt }
+import ./helpers { add_sponsor, detail, joined, march_1, refusal_of, signed_in }
 import ./log_views { LogDetail }
-import ./logs { detail, Reading, seen }
+import ./logs { Reading }
 import ./main { play }
 import ./model { Brand, Heard, Plan, Pledge, Spot, Tariff, week_count, week_length }
 import ./prices { Price }
-import ./sponsors { add_sponsor, Promise }
+import ./sponsors { Promise }
 import ./standings { Basis }
-import ./station { march_1, Settings }
+import ./station { Settings }
 
 // The model's last week is the one that a scene starts in.
 const this_week = week_count - 1
@@ -121,16 +121,6 @@ fn any_pledge(edit rng: random.Rng, brand: Brand) -> Pledge {
 
 fn date_of(day: Int) -> time.Date { calendar.monday_of(first_week).plus_days(day) else never }
 
-// Returns false if the call is refused. A 500 fails the test.
-fn is_taken(call: fn() fails CallError) -> Bool {
-  call() catch error {
-    expect error.kind is not :failed
-    return false
-  }
-
-  true
-}
-
 // ## Steps
 
 fn World.take_step(edit self, edit rng: random.Rng) {
@@ -170,7 +160,7 @@ fn World.take_step(edit self, edit rng: random.Rng) {
 fn World.read(edit self, reporter: Int, heard: Heard) {
   (day, who) = (heard.minute / 1440, copy @reporters[reporter])
   var id = ""
-  is_started = is_taken(() => { id = who.send(Server.logs.start(date_of(day))) })
+  is_started = refusal_of(() => { id = who.send(Server.logs.start(date_of(day))) }) is none
   expect is_started == (day / 7 >= @closed and day <= @now / 1440)
   if not is_started { return }
 
@@ -180,7 +170,7 @@ fn World.read(edit self, reporter: Int, heard: Heard) {
   }
 
   at = @draft(id, reporter, day)
-  is_added = is_taken(() => who.send(Server.logs.add_mention(id, reading)))
+  is_added = refusal_of(() => who.send(Server.logs.add_mention(id, reading))) is none
   expect is_added == (heard.minute <= @now and not @logs[at].heard.has(heard))
   if is_added { @add(at, heard) }
 }
@@ -235,19 +225,20 @@ fn World.change_log(edit self, at: Int, step: Step, note: Str) {
   (is_allowed, was_taken) = match step {
     :hand_in => (
       log.status is :draft | :returned and not log.heard.is_empty(),
-      is_taken(() => who.send(Server.logs.hand_in(stamp, note))),
+      refusal_of(() => who.send(Server.logs.hand_in(stamp, note))) is none,
     )
-    :accept => (log.status is :handed_in, is_taken(() => admin.send(Server.review.accept(stamp))))
+    :accept =>
+      (log.status is :handed_in, refusal_of(() => admin.send(Server.review.accept(stamp))) is none)
     :send_back => (
       log.status is :handed_in | :accepted,
-      is_taken(() => admin.send(Server.review.send_back(stamp, "No"))),
+      refusal_of(() => admin.send(Server.review.send_back(stamp, "No"))) is none,
     )
-    :delete => (not log.is_decided, is_taken(() => who.send(Server.logs.delete(stamp))))
+    :delete => (not log.is_decided, refusal_of(() => who.send(Server.logs.delete(stamp))) is none)
     else => {
       entry = shown.lines.first()?.entry else return
       (
         log.status is not :accepted,
-        is_taken(() => who.send(Server.logs.remove_mention(log.id, Seen.of(entry)))),
+        refusal_of(() => who.send(Server.logs.remove_mention(log.id, Seen.of(entry)))) is none,
       )
     }
   }
@@ -282,7 +273,7 @@ fn World.accept_clean(edit self) {
   clean = waiting.filter(it => @doubts_about(it).is_empty())
   for asked in [copy waiting, copy clean] {
     stamps = asked.map(it => detail(@admin, it.id).stamp)
-    is_accepted = is_taken(() => @admin.send(Server.review.accept_clean(Seen.of(stamps))))
+    is_accepted = refusal_of(() => @admin.send(Server.review.accept_clean(Seen.of(stamps)))) is none
     expect is_accepted == (asked == clean)
     if is_accepted { break }
   }
@@ -297,7 +288,7 @@ fn World.promise(edit self, pledge: Pledge, is_withdrawn: Bool) {
   is_open = pledge.from >= @closed
   at = @pledges.find_where(it => it.brand == pledge.brand and it.from == pledge.from) else {
     adding = Server.sponsors.add_promise(id, Promise { week, terms: pledge.terms() })
-    expect is_taken(() => admin.send(adding)) == is_open
+    expect (refusal_of(() => admin.send(adding)) is none) == is_open
     if is_open { @pledges.push(pledge) }
     return
   }
@@ -306,11 +297,11 @@ fn World.promise(edit self, pledge: Pledge, is_withdrawn: Bool) {
   if is_withdrawn {
     may_go = is_open and @pledges.count(it => it.brand == pledge.brand) > 1
     removing = Server.sponsors.remove_promise(id, Seen.of(Promise { week, terms: saved }))
-    expect is_taken(() => admin.send(removing)) == may_go
+    expect (refusal_of(() => admin.send(removing)) is none) == may_go
     if may_go { _ = @pledges.remove(at) }
   } else {
     changing = Server.sponsors.change_promise(id, week, Edit.of(saved, pledge.terms()))
-    expect is_taken(() => { _ = admin.send(changing) }) == is_open
+    expect (refusal_of(() => { _ = admin.send(changing) }) is none) == is_open
     if is_open { @pledges[at] = pledge }
   }
 }
@@ -323,7 +314,7 @@ fn World.close(edit self) {
   }
 
   is_waiting = @logs.any(it => it.day / 7 == @closed and it.status is :handed_in)
-  is_closed = is_taken(() => @admin.send(Server.closing.close(Seen.of(closing))))
+  is_closed = refusal_of(() => @admin.send(Server.closing.close(Seen.of(closing)))) is none
   expect is_closed == (@closed < this_week and not is_waiting)
   if is_closed { @closed += 1 }
 }
@@ -465,7 +456,8 @@ fn World.price(edit self, tariff: Tariff, is_withdrawn: Bool) {
 
   rate = Usd.units(tariff.cents)
   at = @tariffs.find_where(it => it.brand == tariff.brand and it.from == tariff.from) else {
-    expect is_taken(() => admin.send(Server.prices.add(id, Price { week, rate }))) == is_free
+    expect (refusal_of(() => admin.send(Server.prices.add(id, Price { week, rate }))) is none)
+      == is_free
     if is_free { @tariffs.push(tariff) }
     return
   }
@@ -473,11 +465,11 @@ fn World.price(edit self, tariff: Tariff, is_withdrawn: Bool) {
   saved = Usd.units(@tariffs[at].cents)
   if is_withdrawn {
     removing = Server.prices.remove(id, Seen.of(Price { week, rate: saved }))
-    expect is_taken(() => admin.send(removing)) == is_free
+    expect (refusal_of(() => admin.send(removing)) is none) == is_free
     if is_free { _ = @tariffs.remove(at) }
   } else {
     changing = Server.prices.change(id, week, Edit.of(saved, rate))
-    expect is_taken(() => { _ = admin.send(changing) }) == is_free
+    expect (refusal_of(() => { _ = admin.send(changing) }) is none) == is_free
     if is_free { @tariffs[at] = tariff }
   }
 }
@@ -533,7 +525,7 @@ fn World.void(edit self, at: Int) {
   brand = @invoices[at].brand
   is_latest = @invoices.find_last_where(it => it.brand == brand and not it.is_void) == at
   expect @admin.send(Server.invoices.one(at + 1)).may_void == is_latest
-  expect is_taken(() => @admin.send(Server.invoices.void(at + 1, "No"))) == is_latest
+  expect (refusal_of(() => @admin.send(Server.invoices.void(at + 1, "No"))) is none) == is_latest
   if is_latest { @invoices[at].is_void = true }
 }
 

@@ -1,22 +1,10 @@
 import test_tabs { BrowserTab, css }
 import server/scenarios { move_clock, TestClient, wait }
 import ../share/calendar { Weekday }
-import ../share/terms { drive_time }
-import ./account { joined, signed_in }
+import ../share/sample_terms { drive_time }
+import ./helpers { add_sponsor, at_station, joined, march_1, set_up_station, signed_in }
 import ./main { play }
-import ./station { at_station, march_1, set_up_station }
 import ./on_air
-
-// Adds a sponsor whose promise begins in the station's first week, unless `week` says otherwise.
-pub fn add_sponsor(
-  coordinator: TestClient,
-  name: Str,
-  terms: Terms,
-  week: Week = march_1 - 2,
-) -> Text {
-  details = Details { name, script: "Traffic is brought to you by {name}." }
-  coordinator.send(Server.sponsors.add(NewSponsor { details, promise: Promise { week, terms } }))
-}
 
 test "a promise that can't be kept, or that starts out of range, is refused" with scenarios {
   at_station(() => {

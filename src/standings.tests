@@ -2,16 +2,17 @@ import calls { Edit }
 import server/private_rows { Private }
 import server/scenarios { TestClient, wait }
 import ../share/log_status { Status }
-import ../share/terms { drive_time, span }
-import ./account { joined, signed_in }
-import ./closing { close_week, feb_15, feb_22 }
-import ./logs { accepted, add_tires, detail, drafted, handed_in, reading, seen }
+import ../share/sample_terms { around_the_clock, drive_time }
+import ./helpers {
+  accepted, add_sponsor, add_tires, at_station, close_week, detail, drafted, feb_15, feb_22,
+  handed_in, joined, march_1, reading, seen, set_up_station, signed_in,
+}
+import ./logs
 import ./main { play }
 import ./model { Brand, Figures, Heard, Pledge, Spot, week_count, WeekNumber }
 import ./on_air
-import ./sponsors { add_sponsor }
 import ./state { ClosedWeek, Log, Mention, Promise, Sponsor, Station }
-import ./station { at_station, march_1, set_up_station }
+import ./station
 import ./review
 
 fn labels(viewer: TestClient, log_id: Str) -> List<Text> {
@@ -46,15 +47,6 @@ test "one sponsor's mention doesn't hold up another's, and one with no promise i
     id = drafted(ann, "02-22", add_sponsor(admin, "Later", drive_time(1), week: march_1), ["07:03"])
     expect labels(ann, id) == ["Counts", "Counts", "Not owed", "Not owed"]
   })
-}
-
-pub fn around_the_clock(gap: Int) -> Terms {
-  Terms {
-    per_week: 2,
-    days: calendar.Weekday.all.map(it => it),
-    hours: [span("00:00", "00:00")],
-    gap,
-  }
 }
 
 test "the gap is in real minutes on the night that the clocks go forward" with scenarios {

@@ -1,8 +1,8 @@
 // These tests break each rule in `State.rules` on purpose. The mutations never do, so nothing else
 // would notice if a rule were weakened or removed. Each names the rule that has to refuse the
 // change, or another rule could hide its absence.
+import ../share/sample_terms { drive_time }
 import ../share/tally { PaidFirst }
-import ../share/terms { drive_time }
 import ./charges { Line }
 
 const this_week = 2983
@@ -309,6 +309,7 @@ test "a mention is logged at a time that has come" {
     == "a mention is logged at a time that has come"
 }
 
+// logs.tests tries this check on every zone's times, and can't see it itself.
 pub fn is_a_true_time(clock: Zone, time: AirTime) -> Bool { is_shown_by(clock, time) }
 
 // Ann's draft, with a mention at 7:00 am whose instant is that many minutes later.

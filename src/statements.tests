@@ -1,16 +1,15 @@
 import test_tabs { BrowserTab, css }
 import server/scenarios { becomes_true }
-import ../share/terms { drive_time }
-import ./account { joined, signed_in }
-import ./logs { accepted, add_tires, drafted, handed_in, returned, seen }
+import ../share/sample_terms { drive_time }
+import ./helpers {
+  accepted, add_sponsor, add_tires, at_station, drafted, hand_in, handed_in, joined, log_first_week,
+  march_1, returned, seen, signed_in,
+}
 import ./review
-import ./sponsors { add_sponsor }
-import ./station { at_station, march_1 }
-import ./weeks { first_week }
 
 // To Ann's mentions of Tires, this adds a Saturday's from Bo, and an earlier one that's waiting.
 fn open_statement() -> BrowserTab {
-  ((_, tires), bo) = (first_week(), joined("bo"))
+  ((_, tires), bo) = (log_first_week(), joined("bo"))
   _ = accepted(bo, "02-20", tires, ["08:00"])
   _ = handed_in(bo, "02-15", tires, ["06:40"])
   tab = signed_in("admin").open_tab("/weeks?of=2027-02-15")
@@ -162,7 +161,7 @@ test "a screen says that it's a forecast exactly when an unaccepted log can chan
     before = tabs.map(figures_on)
     status = each(Status.draft, Status.handed_in)
     anns = drafted(ann, "03-01", tires, ["06:00", "07:00", "08:00"])
-    if status is not :draft { ann.send(Server.logs.hand_in(seen(ann, anns), "")) }
+    if status is not :draft { hand_in(ann, anns) }
     for i, tab in tabs {
       tab.reload()
       is_forecast = figures_on(tab) != before[i]
@@ -178,7 +177,7 @@ test "a screen says that it's a forecast exactly when an unaccepted log can chan
     }
 
     // Once it's returned, it changes none of them.
-    if status is :draft { ann.send(Server.logs.hand_in(seen(ann, anns), "")) }
+    if status is :draft { hand_in(ann, anns) }
     admin.send(Server.review.send_back(seen(admin, anns), "No"))
     for tab in tabs { tab.reload() }
     expect tabs.map(figures_on) == before

@@ -1,28 +1,12 @@
 import test_tabs { css }
 import server/scenarios { TestClient, becomes_true, wait }
-import ../share/terms { drive_time }
-import ./account { joined, signed_in }
-import ./closing { close_week }
-import ./logs { add_tires, drafted }
+import ../share/sample_terms { drive_time }
+import ./helpers {
+  add_sponsor, add_tires, at_station, close_week, drafted, joined, march_1, set_up_station,
+  signed_in,
+}
 import ./main { play }
 import ./on_air
-import ./sponsors { add_sponsor }
-
-// A scene starts on Monday, March 1, 2027, just after 9:00 am UTC.
-pub const march_1: Week = 2983
-
-// The station begins two weeks before the scene does, so there are weeks that have ended.
-pub fn set_up_station(coordinator: TestClient, zone_name: Str = "UTC") {
-  coordinator.send(Server.station.set_up(Settings { name: "KTRF 98.5", zone: zone_name }, 2))
-}
-
-// Runs a scene at a station that has been set up.
-pub fn at_station(scene: fn()) {
-  play(() => {
-    set_up_station(signed_in("admin"))
-    scene()
-  })
-}
 
 test "a coordinator sets up the station, and reporters wait for that" with scenarios, test_tabs {
   play(() => {

@@ -1,50 +1,33 @@
 import test_tabs { BrowserTab, css }
 import server/scenarios { TestClient, kill, start, wait }
-import ../share/terms { drive_time }
-import ./account { joined, signed_in }
-import ./closing { close_week, feb_15 }
-import ./earlier_data { on_earlier_data }
-import ./logs { accepted, add_tires, day, drafted, handed_in, seen }
+import ../share/sample_terms { drive_time }
+import ./helpers {
+  accepted, add_sponsor, at_station, close_week, day, drafted, feb_15, handed_in, joined,
+  log_first_week, on_earlier_data, rows, seen, signed_in,
+}
 import ./review
-import ./sponsors { add_sponsor }
-import ./station { at_station }
-
-// Tires are promised 5 a week, and fall 3 short in the first. Bagels are promised 1, and get 2.
-// Returns Ann, and the id of Tires.
-pub fn first_week() -> (TestClient, Text) {
-  (ann, tires) = (joined("ann"), add_tires())
-  _ = accepted(ann, "02-15", tires, ["07:00", "07:10", "08:00", "12:00"])
-  _ = accepted(ann, "02-16", add_sponsor(signed_in("admin"), "Bagels", drive_time(1)), [
-    "07:00", "08:00",
-  ])
-  (ann, tires)
-}
-
-fn result_row(tab: BrowserTab, number: Int) -> List<Text> {
-  tab.texts(css(".results tbody tr:nth-child({number}) td")).filter(text => not text.is_empty())
-}
 
 test "a coordinator reads a week's results, and closes it" with scenarios, test_tabs {
   at_station(() => {
-    (ann, tires) = first_week()
+    (ann, tires) = log_first_week()
     _ = drafted(ann, "02-17", tires, ["07:00"])
     tab = signed_in("admin").open_tab("/")
     tab.click("Close Feb 15 – Feb 21, 2027")
     expect tab.texts(css(".stats dd")) == ["6", "0", "4", "1 more than owed", "3"]
-    expect result_row(tab, 1) == ["Bagels", "1", "0", "2", "0", "Met"]
-    expect result_row(tab, 2) == ["Tires", "5", "0", "2", "2", "3 to make up"]
+    expect rows(tab, "results")[0] == "Bagels | 1 | 0 | 2 | 0 | Met"
+    expect rows(tab, "results")[1] == "Tires | 5 | 0 | 2 | 2 | 3 to make up"
     expect not tab.is_visible("Earlier")
 
     // The week has ended, so its forecast leaves out the draft too.
     tab.click("Forecast")
-    expect result_row(tab, 2) == ["Tires", "5", "0", "2", "2", "3 to make up"]
+    expect rows(tab, "results")[1] == "Tires | 5 | 0 | 2 | 2 | 3 to make up"
     expect tab.is_visible("Closing carries 3 mentions into the next week.")
     expect tab.is_visible("1 log will be left out. These mentions will never count or be billed.")
 
     tab.click("Close the week")
     tab.click("Close it")
     expect tab.is_visible("Closed by Admin. These results are final.")
-    expect result_row(tab, 2) == ["Tires", "5", "0", "2", "2", "3 to make up"]
+    expect rows(tab, "results")[1] == "Tires | 5 | 0 | 2 | 2 | 3 to make up"
     expect not tab.is_visible("Close the week") and not tab.is_visible("Forecast")
     expect tab.count(css(".forecast")) == 0
   })
@@ -52,39 +35,39 @@ test "a coordinator reads a week's results, and closes it" with scenarios, test_
 
 test "the next week shows what was made up and what lapsed" with scenarios, test_tabs {
   at_station(() => {
-    ((ann, tires), admin) = (first_week(), signed_in("admin"))
+    ((ann, tires), admin) = (log_first_week(), signed_in("admin"))
     close_week(admin, feb_15)
     waiting = handed_in(ann, "02-22", tires, ["06:00", "07:00", "08:00", "09:00", "15:00", "16:00"])
     tab = admin.open_tab("/weeks?of=2027-02-24")
     expect tab.has_text(css(".alert"), "Accept or return the 1 log")
       and not tab.is_visible("Close the week")
-    expect result_row(tab, 2) == ["Tires", "5", "3", "0", "0", "3 lapsed 5 to make up"]
+    expect rows(tab, "results")[1] == "Tires | 5 | 3 | 0 | 0 | 3 lapsed 5 to make up"
     tab.click("Forecast")
-    expect result_row(tab, 2) == ["Tires", "5", "3", "6", "0", "2 lapsed"]
+    expect rows(tab, "results")[1] == "Tires | 5 | 3 | 6 | 0 | 2 lapsed"
     tab.click("Accepted logs")
 
     admin.send(Server.review.accept(seen(admin, waiting)))
     tab.reload()
     expect tab.texts(css(".stats dd")) == ["6", "3", "1 made up", "6", "1", "2 make-ups lapsed"]
-    expect result_row(tab, 1) == ["Bagels", "1", "0", "0", "0", "1 to make up"]
-    expect result_row(tab, 2) == ["Tires", "5", "3", "6", "0", "2 lapsed"]
+    expect rows(tab, "results")[0] == "Bagels | 1 | 0 | 0 | 0 | 1 to make up"
+    expect rows(tab, "results")[1] == "Tires | 5 | 3 | 6 | 0 | 2 lapsed"
     expect lamps(tab, row: 2) == "OOOOOMmm"
     expect tab.is_visible("Closing carries 1 mention into the next week. 2 make-ups will lapse.")
 
     tab.click("Later")
     expect tab.texts(css(".stats dd"))
       == ["6", "1", "Until last week is closed, this may change", "0", "7"]
-    expect result_row(tab, 1) == ["Bagels", "1", "1", "0", "0", "2 left"]
+    expect rows(tab, "results")[0] == "Bagels | 1 | 1 | 0 | 0 | 2 left"
       and not tab.is_visible("Later")
   })
 }
 
 test "a week can lapse its make-ups and fall short itself" with scenarios, test_tabs {
   at_station(() => {
-    (ann, tires) = first_week()
+    (ann, tires) = log_first_week()
     _ = accepted(ann, "02-22", tires, ["07:00"])
     tab = signed_in("admin").open_tab("/weeks?of=2027-02-22")
-    expect result_row(tab, 2) == ["Tires", "5", "3", "1", "0", "3 lapsed 4 to make up"]
+    expect rows(tab, "results")[1] == "Tires | 5 | 3 | 1 | 0 | 3 lapsed 4 to make up"
     expect lamps(tab, row: 2) == "Ooooommm"
   })
 }
@@ -144,7 +127,7 @@ test "a station that falls short once, and then keeps its promise, has it on one
     expect mondays.map(it => figures(day(it))) == expected
     tab = signed_in("admin").open_tab("/weeks?of=2027-02-22")
     expect tab.texts(css(".stats dd")) == ["10", "3", "0 made up", "10", "0", "3 make-ups lapsed"]
-    expect result_row(tab, 1) == ["Tires", "10", "3", "10", "0", "3 lapsed"]
+    expect rows(tab, "results")[0] == "Tires | 10 | 3 | 10 | 0 | 3 lapsed"
     expect lamps(tab) == "OOOOOOOOOOmmm"
   })
 }
@@ -153,7 +136,7 @@ test "a week that an earlier release closed shows what it showed then" with scen
   on_earlier_data(() => {
     tab = signed_in("admin").open_tab("/weeks?of=2026-12-21")
     expect tab.texts(css(".stats dd")) == ["10", "3", "3 made up", "10", "3"]
-    expect result_row(tab, 1) == ["Tires", "10", "3", "10", "0", "3 to make up"]
+    expect rows(tab, "results")[0] == "Tires | 10 | 3 | 10 | 0 | 3 to make up"
     expect lamps(tab) == "MMMOOOOOOOooo"
     tab.click("Tires")
     expect tab.texts(css(".stats dd")) == ["10", "3", "3 made up", "10", "3"]
