@@ -1,12 +1,12 @@
 import random
 import test_tabs { BrowserTab, css }
-import server/scenarios { kill, start, TestClient, wait }
+import server/scenarios { kill, move_clock, start, TestClient, wait }
 import ../share/calendar { clock_at }
 import ../share/sample_terms { drive_time }
 import ./helpers {
-  accepted, add_tires, at_station, close_week, day, Delay, detail, drafted, feb_15, feb_22, hand_in,
-  handed_in, invited, joined, march_1, race, reading, ready, refusal_of, refusals_to_change,
-  returned, rows, seen, signed_in,
+  accepted, add_sponsor, add_tires, at_station, close_week, day, Delay, detail, drafted, feb_15,
+  feb_22, hand_in, handed_in, invited, joined, march_1, race, reading, ready, refusal_of,
+  refusals_to_change, returned, rows, seen, signed_in,
 }
 import ./logs
 import ./people
@@ -213,6 +213,26 @@ test "the week's screen and its confirmation list the logs that closing would le
     tab.click("Close it")
     expect tab.is_visible("Closed by Admin. These results are final.")
     expect admin.send(Server.weeks.report(day("02-22"), :accepted)).results[0].tally.counted == 6
+  })
+}
+
+test "a disabled reporter's draft comes off the list until its week ends, and is then left out"
+    with scenarios, test_tabs {
+  at_station(() => {
+    (admin, ann, (bo, bo_id)) = (signed_in("admin"), joined("ann"), invited("bo"))
+    tires = add_sponsor(admin, "Tires", drive_time(10), week: march_1)
+    _ = drafted(bo, "03-01", tires, ["06:00", "07:00", "08:00"])
+    admin.send(Server.people.set_disabled(bo_id, true))
+    booth = ann.open_tab("/")
+    expect booth.is_visible("7 left of 10")
+
+    move_clock(7 * 24h)
+    for week in [feb_15, feb_22] { close_week(admin, week) }
+    booth.reload()
+    expect booth.is_visible("20 left of 20") and booth.is_visible("10 to make up")
+    office = admin.open_tab("/weeks?of=2027-03-01")
+    office.click("Close the week")
+    expect rows(office, "last-question") == ["Mon, Mar 1 | bo | 3 | Never handed in"]
   })
 }
 

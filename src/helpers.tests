@@ -371,6 +371,11 @@ pub fn rows(tab: BrowserTab, table: Str) -> List<Text> {
   })
 }
 
+// What a log's screen says of each mention: its time, its badge and any reason.
+pub fn verdicts(tab: BrowserTab) -> List<Text> {
+  tab.texts(css(".mentions :is(time, .badge, small)"))
+}
+
 // What each waiting log's card says, as in "Mon, Feb 22, ann: Clean".
 pub fn cards(tab: BrowserTab) -> List<Text> {
   List.filled_by(tab.count(css(".log-cards .doubts")), i => {

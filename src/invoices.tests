@@ -1,11 +1,12 @@
 import calls { Edit, Seen }
 import test_tabs { BrowserTab, css }
 import server/scenarios { becomes_true, kill, start, wait }
+import ../share/sample_terms { drive_time }
 import ./billing
 import ./helpers {
-  accepted, add_price, after_february, close_week, Delay, feb_1, feb_15, feb_22, feb_8, in_february,
-  invited, issue_all, issued, march_1, previews, price_tires, race, rows, signed_in, tires_february,
-  with_cast, with_four_sponsors,
+  accepted, add_price, add_sponsor, at_station, joined, after_february, close_week, Delay, feb_1,
+  feb_15, feb_22, feb_8, in_february, invited, issue_all, issued, march_1, previews, price_tires,
+  race, rows, signed_in, tires_february, with_cast, with_four_sponsors,
 }
 import ./sponsors { Details }
 import ./station { Settings }
@@ -220,6 +221,41 @@ test "an invoice downloads as a spreadsheet" with scenarios, test_tabs {
     expect lines[10..].size == 7 + 12 + 8 and lines.last() == "2027-02-15,9:30 am"
   })
 }
+
+test "both downloads have one byte-order mark, CR LF, and a name's accents"
+    with scenarios, test_tabs {
+  at_station(() => {
+    admin = signed_in("admin")
+    cafe = add_sponsor(admin, "Café Olé", drive_time(10))
+    add_price(admin, cafe, feb_15, 25)
+    _ = accepted(joined("ann"), "02-15", cafe, ["07:00"])
+    close_week(admin, feb_15)
+    issue_all(admin, feb_15)
+
+    tab = admin.open_tab("/weeks/2027-02-15/{cafe}")
+    tab.click("Download")
+    tab.click("Invoice 1")
+    tab.click("Download")
+    [statement, invoice] = tab.downloads() else panic("there should be two")
+    expect statement.name == "Café Olé 2027-02-15.csv" and invoice.name == "Invoice 1 Café Olé.csv"
+    expect statement.body == as_excel_needs([
+      "Sponsor,Day,Time,Reporter,Log,Result,Why",
+      "Café Olé,2027-02-15,7:00 am,ann,Accepted,Counts,",
+    ])
+    expect invoice.body == as_excel_needs([
+      "Station,Sponsor,Invoice,Status,Issued,From,Through,Total,Carried forward",
+      "KTRF 98.5,Café Olé,1,Issued,2027-03-01,2027-02-15,2027-02-21,25.00,9",
+      "",
+      "Week of,Promised,Own,Own price,Make-ups,Make-up price,Extra,Lapsed,Amount",
+      "2027-02-15,10,1,25.00,0,,0,0,25.00",
+      "",
+      "Day,Time",
+      "2027-02-15,7:00 am",
+    ])
+  })
+}
+
+fn as_excel_needs(lines: [Str]) -> List<u8> { concat(["\u{feff}", lines.join("\r\n"), "\r\n"]) }
 
 test "a week's statement links to the standing invoice that covers it" with scenarios, test_tabs {
   after_february((admin, tires) => {

@@ -1,5 +1,5 @@
 import test_tabs { css }
-import server/scenarios { TestClient }
+import server/scenarios { TestClient, wait }
 import ./helpers {
   accepted, add_tires, at_station, drafted, hand_in, handed_in, invited, joined, reading, returned,
   seen, signed_in,
@@ -57,6 +57,20 @@ test "a reporter starts a log for an earlier day, and deletes it" with scenarios
     tab.click("Delete this log")
     tab.click("Delete")
     expect tab.address() == "/logs" and tab.is_visible("There are no logs yet.")
+  })
+}
+
+test "on a screen that's left open overnight, a log is still started for the day that it shows"
+    with scenarios, test_tabs {
+  at_station(() => {
+    ann = joined("ann")
+    wait(14h + 58m)
+    tab = ann.open_tab("/logs")
+    wait(3m)
+    expect tab.texts(css("select[name=day] option"))[..2] == ["Today", "Mon, Mar 1"]
+    expect tab.value("Day of the log") == "2027-03-01"
+    tab.click("Start a log")
+    expect tab.texts(css("h1")) == ["Monday, Mar 1 Draft"]
   })
 }
 

@@ -6,8 +6,9 @@ import ../share/calendar { minute_of }
 import ../share/sample_terms { around_the_clock, drive_time, span }
 import ../share/wording
 import ./helpers {
-  accepted, add_sponsor, add_tires, at_station, close_week, Delay, detail, drafted, feb_15, feb_22,
-  hand_in, handed_in, joined, march_1, race, reading, returned, seen, set_up_station, signed_in,
+  accepted, add_sponsor, add_tires, at_station, close_week, day, Delay, detail, drafted, feb_15,
+  feb_22, hand_in, handed_in, joined, march_1, race, reading, returned, seen, set_up_station,
+  signed_in,
 }
 import ./logs
 import ./main { play }
@@ -262,7 +263,7 @@ test "after a tap whose replies were lost, the next is a new reading, with its o
     with scenarios, test_tabs {
   at_station(() => {
     (ann, _) = (joined("ann"), add_this_week("Tires", drive_time(10)))
-    (pause, day, time) = each((32m, "Mon, Mar 1", "9:33 am"), (22h + 2m, "Tue, Mar 2", "7:03 am"))
+    (pause, date, time) = each((32m, "Mon, Mar 1", "9:33 am"), (22h + 2m, "Tue, Mar 2", "7:03 am"))
     (tab, first) = (ann.open_tab("/"), "Mon, Mar 1: 9:00 am Tires")
     tab.set_network(:lost_reply(1000))
     tab.click("I just read Tires")
@@ -273,7 +274,7 @@ test "after a tap whose replies were lost, the next is a new reading, with its o
     wait(pause)
     tab.click("I just read Tires")
     expect tab.has_text(css(".toast"), "Logged Tires at {time}. It should count.")
-    expect logged_by(ann) == [first, "{day}: {time} Tires"]
+    expect logged_by(ann) == [first, "{date}: {time} Tires"]
     expect first_item(ann).tally.counted == 2
     tab.click("Undo")
     expect logged_by(ann) == [first]
@@ -359,6 +360,23 @@ test "a tap that's held up by a long outage is reported, and isn't logged when t
     expect becomes_true(1m, () => tab.has_text(css(".toast"), "Logged Tires at 9:00 am."))
     expect tab.has_text(css("#notices"), "That tap for Tires wasn't logged.")
     expect tab.count(css(".toast")) == 1 and logged_by(ann) == ["Mon, Mar 1: 9:00 am Tires"]
+  })
+}
+
+test "a tap that a short outage holds up is logged when it arrives, even if that's after hours"
+    with scenarios, test_tabs {
+  at_station(() => {
+    (ann, _) = (joined("ann"), add_this_week("Tires", drive_time(10)))
+    wait(day("03-01").start_of_day() + 10h - 1m - Clock.now())
+    tab = ann.open_tab("/")
+    wait(day("03-01").start_of_day() + 10h - 10s - Clock.now())
+    tab.set_network(:offline)
+    tab.click("I just read Tires")
+    wait(20s)
+    tab.set_network(:ok)
+    news = "Logged Tires at 10:00 am. It won't count. Their hours are 6–10 am, 3–7 pm."
+    expect becomes_true(20s, () => tab.is_visible("Undo")) and tab.has_text(css(".toast"), news)
+    expect logged_by(ann) == ["Mon, Mar 1: 10:00 am Tires"]
   })
 }
 

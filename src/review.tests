@@ -6,7 +6,7 @@ import ./closing
 import ./helpers {
   accepted, add_sponsor, add_tires, at_station, cards, Cast, clean_logs, close_week, day, Delay,
   detail, drafted, feb_15, five_histories, hand_in, handed_in, invited, joined, march_1, race,
-  reading, seen, signed_in, with_cast,
+  reading, seen, signed_in, verdicts, with_cast,
 }
 import ./log_lists
 import ./logs
@@ -229,6 +229,43 @@ test "a draft can spoil a log of this week, but not of one that has ended"
     expect cards(tab) == ["Mon, Feb 22, ann: Clean", "Mon, Mar 1, ann: 1 won't count"]
     accept_by(tab, "Accept 1 clean log")
     expect cast.statuses(ids) == [:accepted, :handed_in, :draft, :draft]
+  })
+}
+
+test "a log is clean though it stops an accepted mention from counting" with scenarios, test_tabs {
+  with_cast(cast => {
+    anns = accepted(cast.ann, "03-01", cast.tires, ["07:00"])
+    bos = handed_in(cast.bo, "03-01", cast.tires, ["06:45"])
+    tab = cast.admin.open_tab("/logs")
+    expect cards(tab) == ["Mon, Mar 1, bo: Clean"]
+    accept_by(tab, "Accept 1 clean log")
+    tab.visit("/logs/{bos}")
+    expect verdicts(tab) == ["6:45 am", "Counts"]
+    tab.visit("/logs/{anns}")
+    expect verdicts(tab) == [
+      "7:00 am",
+      "Too soon",
+      "Only 15 min after the one that counted at 6:45 am. They need 30 min between mentions.",
+    ]
+  })
+}
+
+test "a log that's clean only because of someone's draft doesn't count once it's accepted"
+    with scenarios, test_tabs {
+  with_cast(cast => {
+    _ = accepted(cast.ann, "03-01", cast.tires, ["06:20"])
+    _ = drafted(cast.ann, "03-01", cast.tires, ["06:00"])
+    bos = handed_in(cast.bo, "03-01", cast.tires, ["06:40"])
+    tab = cast.admin.open_tab("/logs")
+    expect cards(tab) == ["Mon, Mar 1, bo: Clean"]
+    accept_by(tab, "Accept 1 clean log")
+    tab.visit("/logs/{bos}")
+    expect tab.is_visible("bo · 1 mention · 0 counted")
+    expect verdicts(tab) == [
+      "6:40 am",
+      "Too soon",
+      "Only 20 min after the one that counted at 6:20 am. They need 30 min between mentions.",
+    ]
   })
 }
 

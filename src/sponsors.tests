@@ -209,6 +209,19 @@ test "a sponsor who is added on Friday afternoon begins next week, unless this o
   })
 }
 
+test "a new sponsor can be given a week that has ended, with no warning, and is owed it in full"
+    with scenarios, test_tabs {
+  at_station(() => {
+    tab = signed_in("admin").open_tab("/sponsors/new")
+    tab.type("Name", "Bagels")
+    tab.type("Starting in", "Feb 22 – Feb 28, 2027")
+    expect warnings(tab).is_empty()
+    tab.click("Add the sponsor")
+    tab.click("The list")
+    expect tab.texts(css(".figures :is(strong, .badge)")) == ["20 left of 20", "10 to make up"]
+  })
+}
+
 test "the form says how much room is left this week, if that's less than the number"
     with scenarios, test_tabs {
   at_station(() => {

@@ -1,11 +1,12 @@
 import calls { Edit }
+import test_tabs
 import server/private_rows { Private }
 import server/scenarios { TestClient, wait }
 import ../share/log_status { Status }
 import ../share/sample_terms { around_the_clock, drive_time }
 import ./helpers {
   accepted, add_sponsor, add_tires, at_station, close_week, detail, drafted, feb_15, feb_22,
-  handed_in, joined, march_1, reading, seen, set_up_station, signed_in,
+  handed_in, joined, march_1, reading, seen, set_up_station, signed_in, verdicts,
 }
 import ./logs
 import ./main { play }
@@ -79,6 +80,36 @@ test "the hour that the clocks repeat keeps its two passes apart" with scenarios
       Server.logs.change_mention(id, tapped.id, Edit.of(tapped.reading, reading(tires, "01:30")))
     )
     expect labels(ann, id) == ["Counts", "Counts"]
+  })
+}
+
+test "a tap in the repeated hour's second pass moves to the first if it's corrected"
+    with scenarios, test_tabs {
+  play(() => {
+    set_up_station(signed_in("admin"), "America/Chicago")
+    terms = Terms { ..around_the_clock(45), per_week: 10 }
+    tires = add_sponsor(signed_in("admin"), "Tires", terms, week: march_1)
+    _ = joined("ann")
+
+    // That's the first 1:30 am of November 7.
+    wait(250 * 24h + 21h + 30m)
+    ann = signed_in("ann")
+    id = ann.send(Server.on_air.read_now(tires)).log_id
+    wait(30m)
+    expect ann.send(Server.on_air.read_now(tires)).ruling.label == "Too soon"
+
+    wait(25m)
+    tab = ann.open_tab("/logs/{id}")
+    tab.click("Correct Tires at 1:00 am")
+    tab.type("Right time", "01:20")
+    tab.click("Save")
+    expect verdicts(tab) == [
+      "1:20 am",
+      "Should count",
+      "1:30 am",
+      "Too soon",
+      "Only 10 min after the one that counted at 1:20 am. They need 45 min between mentions.",
+    ]
   })
 }
 

@@ -58,6 +58,28 @@ test "the time zone can be corrected, but not under a log that's still open" wit
   })
 }
 
+test "the empty draft that an Undo leaves holds up the time zone, until it's deleted"
+    with scenarios, test_tabs {
+  at_station(() => {
+    admin = signed_in("admin")
+    _ = add_sponsor(admin, "Tires", drive_time(10), week: march_1)
+    (booth, office) = (joined("ann").open_tab("/"), admin.open_tab("/station"))
+    booth.click("I just read Tires")
+    booth.click("Undo")
+    office.type("Time zone", "chica")
+    office.click("America/Chicago")
+    office.click("Save")
+    expect office.is_visible("The time zone can only change while the open weeks have no logs.")
+
+    booth.visit("/logs")
+    booth.click("Mon, Mar 1")
+    booth.click("Delete this log")
+    booth.click("Delete")
+    office.click("Save")
+    expect admin.send(Server.station.settings())?.zone == "America/Chicago"
+  })
+}
+
 test "the time zone can't go back to a Sunday that's closed, or from before the first week"
     with scenarios {
   play(() => {
