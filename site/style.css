@@ -59,7 +59,6 @@ fieldset.hours input { width: auto }
 .sign-in-again[open] { display: grid; gap: 1rem }
 .sign-in-again > .row { order: -1 }
 .sign-in-again::backdrop { background: var(--background) }
-fieldset[name=code] { display: contents }
 
 /* The week's list. */
 .studio-clock { display: grid; justify-items: center; margin: 0; padding: 0.45rem 1rem; border-radius: var(--radius); background: var(--night); color: #cbd5e1 }
