@@ -1,10 +1,13 @@
 import test_tabs { BrowserTab, css }
-import server/scenarios { move_clock, TestClient, wait }
+import server/scenarios { Call, move_clock, TestClient, wait }
 import ../share/calendar { Weekday }
 import ../share/sample_terms { drive_time }
-import ./helpers { add_sponsor, at_station, joined, march_1, set_up_station, signed_in }
+import ./helpers {
+  add_price, add_sponsor, add_tires, at_station, joined, march_1, set_up_station, signed_in,
+}
 import ./main { play }
 import ./on_air
+import ./prices
 
 test "a promise that can't be kept, or that starts out of range, is refused" with scenarios {
   at_station(() => {
@@ -160,6 +163,58 @@ test "a coordinator plans a change, edits it and takes it back" with scenarios, 
     tab.type("Name", "Tire Barn")
     tab.click("Save")
     expect tab.texts(css("h1")) == ["Tire Barn"]
+  })
+}
+
+// Opens Tires' screen, where they have a promise and a price that start on Mar 8. The scene is also
+// given a call by which someone else changes one of those, and how its buttons name it.
+fn with_a_row_to_change(scene: fn(BrowserTab, Call, Str)) {
+  at_station(() => {
+    (admin, tires, week) = (signed_in("admin"), add_tires(), march_1 + 1)
+    admin.send(Server.sponsors.add_promise(tires, Promise { week, terms: drive_time(6) }))
+    add_price(admin, tires, week, 25)
+    tab = admin.open_tab("/sponsors/{tires}")
+    if each(true, false) {
+      raising = Server.sponsors.change_promise(tires, week, Edit.of(drive_time(6), drive_time(7)))
+      scene(tab, admin.new_call(raising), "the promise from Mar 8")
+    } else {
+      raising = Server.prices.change(tires, week, Edit.of(25, 26))
+      scene(tab, admin.new_call(raising), "the price from Mar 8, 2027")
+    }
+  })
+}
+
+test "a promise or a price that changes under the question isn't removed until it's asked again"
+    with scenarios, test_tabs {
+  with_a_row_to_change((tab, their_change, row) => {
+    tab.click("Remove {row}")
+    expect tab.is_visible("Remove {row}?")
+    tab.click("Cancel")
+    tab.click("Remove {row}")
+    expect their_change.send().status() == 200
+    wait(3s)
+    tab.click(css("dialog button", text: "Remove"))
+    expect tab.has_text(css("#notices"), "has changed") and tab.count(css("li strong")) == 3
+
+    tab.click("Remove {row}")
+    tab.click(css("dialog button", text: "Remove"))
+    expect tab.count(css("li strong")) == 2 and not tab.is_visible("Edit {row}")
+  })
+}
+
+test "a promise or a price that changes while it's being edited stops a save, which can be canceled"
+    with scenarios, test_tabs {
+  with_a_row_to_change((tab, their_change, row) => {
+    tab.click("Edit {row}")
+    expect tab.texts(css("dialog h2")) == ["T{row[1..]}"]
+    tab.type(if row.contains("price") { "Price per mention" } else { "Mentions a week" }, "9")
+    expect their_change.send().status() == 200
+    wait(3s)
+    theirs = tab.texts(css("li strong"))
+    tab.click(css("dialog .primary"))
+    expect tab.is_visible(css("dialog h2")) and tab.texts(css("li strong")) == theirs
+    if each(true, false) { tab.click("Cancel") } else { tab.press("escape") }
+    expect tab.count(css("dialog")) == 0 and tab.texts(css("li strong")) == theirs
   })
 }
 

@@ -2,13 +2,13 @@
 import calls
 import editing { Draft }
 import icons { Icon }
-import widgets/dialog
 import ../../share/calendar { Week }
 import ../../share/money { dollars, Rate }
 import ../../share/wording
 import ../../src/prices { Price, PriceList }
 import ../../src/station { Today }
 import ./layout { Hinted }
+import ./sponsor_parts { EditAndRemove, FormDialog }
 import ./terms_fields { StartingWeek }
 
 pub view Prices(sponsor_id: Str, list: PriceList, today: Today) {
@@ -54,24 +54,11 @@ view PriceRow(sponsor_id: Str, price: Price, is_current: Bool, may_change: Bool)
     <div><strong>"From {@start}: {dollars(price.rate)} a mention"</strong></div>
     if is_current { <span class="badge primary">"This week"</span> }
     if may_change {
-      <button class="ghost" aria-label="Edit the price from {@start}" on.click={@is_editing = true}>
-        "Edit"
-      </button>
-      <button
-        class="ghost"
-        aria-label="Remove the price from {@start}"
-        on.click={
-          if await dialog.confirm(
-            "Remove the price from {@start}?",
-            accept: "Remove",
-            is_destructive: true,
-          ) {
-            await Server.prices.remove(sponsor_id, @decision.seen)
-          }
-        }
-      >
-        "Remove"
-      </button>
+      <EditAndRemove
+        name="the price from {@start}"
+        on.edit={@is_editing = true}
+        on.remove={await Server.prices.remove(sponsor_id, @decision.seen)}
+      />
     } else {
       <span class="badge">"Invoiced"</span>
     }
@@ -84,46 +71,40 @@ view PriceRow(sponsor_id: Str, price: Price, is_current: Bool, may_change: Bool)
 view AddDialog(sponsor_id: Str, earliest: Week, today: Today, on.close) {
   var draft = Draft<Price>.blank().preset((edit new) => new.week.set(today.this_week))
 
-  <dialog.AlertDialog aria-label="Add a price" on.close={on.close()}>
-    <form
-      edits={edit @draft}
-      key={sponsor_id}
-      on.submit={
-        await Server.prices.add(sponsor_id, form)
-        on.close()
-      }
-    >
-      <h2>"Add a price"</h2>
-      <StartingWeek earliest={earliest} today={today} week={edit @draft.week}/>
-      <RateField rate={edit @draft.rate}/>
-      <footer>
-        <button class="primary">"Save the price"</button>
-        <button type="button" on.click={on.close()}>"Cancel"</button>
-      </footer>
-    </form>
-  </dialog.AlertDialog>
+  <FormDialog
+    label="Add a price"
+    heading="Add a price"
+    save="Save the price"
+    edits={edit @draft}
+    key={sponsor_id}
+    on.submit={
+      await Server.prices.add(sponsor_id, form)
+      on.close()
+    }
+    on.close={on.close()}
+  >
+    <StartingWeek earliest={earliest} today={today} week={edit @draft.week}/>
+    <RateField rate={edit @draft.rate}/>
+  </FormDialog>
 }
 
 view EditDialog(sponsor_id: Str, price: Price, on.close) {
   var draft = Draft.of(price.rate)
 
-  <dialog.AlertDialog aria-label="Edit the price" on.close={on.close()}>
-    <form
-      edits={edit @draft}
-      key={price.week}
-      on.submit={
-        await Server.prices.change(sponsor_id, price.week, form)
-        on.close()
-      }
-    >
-      <h2>"The price from {wording.first_day(price.week)}"</h2>
-      <RateField rate={edit @draft}/>
-      <footer>
-        <button class="primary">"Save the price"</button>
-        <button type="button" on.click={on.close()}>"Cancel"</button>
-      </footer>
-    </form>
-  </dialog.AlertDialog>
+  <FormDialog
+    label="Edit the price"
+    heading="The price from {wording.first_day(price.week)}"
+    save="Save the price"
+    edits={edit @draft}
+    key={price.week}
+    on.submit={
+      await Server.prices.change(sponsor_id, price.week, form)
+      on.close()
+    }
+    on.close={on.close()}
+  >
+    <RateField rate={edit @draft}/>
+  </FormDialog>
 }
 
 view RateField(edit rate: Draft<Rate>) {

@@ -2,7 +2,6 @@
 import calls
 import editing { Draft }
 import icons { Icon }
-import widgets/dialog
 import widgets/toasts
 import ../../share/calendar { monday_of }
 import ../../share/wording
@@ -11,6 +10,7 @@ import ../../src/sponsors { Account, Promise }
 import ../../src/station { Today }
 import ./layout { BackLink, Field, Shell }
 import ./price_list { Prices }
+import ./sponsor_parts { EditAndRemove, FormDialog }
 import ./terms_fields { conditions, StartingWeek, TermsFields }
 
 view SponsorScreen(id: Text) at "/sponsors/{id}" in Shell {
@@ -40,7 +40,7 @@ view SponsorScreen(id: Text) at "/sponsors/{id}" in Shell {
           promise={promise}
           is_current={promise == @current}
           may_edit={promise.week >= @today.first_open_week}
-          may_remove={promise.week >= @today.first_open_week and @account.promises.size > 1}
+          may_remove={@account.promises.size > 1}
         />
       }
     </ul>
@@ -70,30 +70,12 @@ view PromiseRow(
     </div>
     if is_current { <span class="badge primary">"This week"</span> }
     if may_edit {
-      <button
-        class="ghost"
-        aria-label="Edit the promise from {@start}"
-        on.click={@is_editing = true}
-      >
-        "Edit"
-      </button>
-    }
-    if may_remove {
-      <button
-        class="ghost"
-        aria-label="Remove the promise from {@start}"
-        on.click={
-          if await dialog.confirm(
-            "Remove the promise from {@start}?",
-            accept: "Remove",
-            is_destructive: true,
-          ) {
-            await Server.sponsors.remove_promise(sponsor_id, @decision.seen)
-          }
-        }
-      >
-        "Remove"
-      </button>
+      <EditAndRemove
+        name="the promise from {@start}"
+        may_remove={may_remove}
+        on.edit={@is_editing = true}
+        on.remove={await Server.sponsors.remove_promise(sponsor_id, @decision.seen)}
+      />
     }
     if @is_editing {
       <EditDialog sponsor_id={sponsor_id} promise={promise} on.close={@is_editing = false}/>
@@ -104,24 +86,22 @@ view PromiseRow(
 view EditDialog(sponsor_id: Str, promise: Promise, on.close) {
   var draft = Draft.of(promise.terms)
 
-  <dialog.AlertDialog aria-label="Edit the promise" class="long-form" on.close={on.close()}>
-    <form
-      edits={edit @draft}
-      key={promise.week}
-      on.submit={
-        await Server.sponsors.change_promise(sponsor_id, promise.week, form)
-        on.close()
-      }
-    >
-      <h2>"The promise from {wording.month_and_day(monday_of(promise.week))}"</h2>
-      <p class="muted">"Mentions that are already logged under it will be judged again."</p>
-      <TermsFields terms={edit @draft}/>
-      <footer>
-        <button class="primary">"Save the promise"</button>
-        <button type="button" on.click={on.close()}>"Cancel"</button>
-      </footer>
-    </form>
-  </dialog.AlertDialog>
+  <FormDialog
+    label="Edit the promise"
+    heading="The promise from {wording.month_and_day(monday_of(promise.week))}"
+    save="Save the promise"
+    is_long
+    edits={edit @draft}
+    key={promise.week}
+    on.submit={
+      await Server.sponsors.change_promise(sponsor_id, promise.week, form)
+      on.close()
+    }
+    on.close={on.close()}
+  >
+    <p class="muted">"Mentions that are already logged under it will be judged again."</p>
+    <TermsFields terms={edit @draft}/>
+  </FormDialog>
 }
 
 view PlanDialog(account: Account, today: Today, on.close) {
@@ -130,24 +110,22 @@ view PlanDialog(account: Account, today: Today, on.close) {
     new.set(Promise { week: today.this_week + 1, terms: @latest.terms })
   })
 
-  <dialog.AlertDialog aria-label="Plan a change" class="long-form" on.close={on.close()}>
-    <form
-      edits={edit @draft}
-      key={account.id}
-      on.submit={
-        await Server.sponsors.add_promise(account.id, form)
-        on.close()
-      }
-    >
-      <h2>"Plan a change"</h2>
-      <StartingWeek earliest={today.first_open_week} today={today} week={edit @draft.week}/>
-      <TermsFields terms={edit @draft.terms}/>
-      <footer>
-        <button class="primary">"Save the promise"</button>
-        <button type="button" on.click={on.close()}>"Cancel"</button>
-      </footer>
-    </form>
-  </dialog.AlertDialog>
+  <FormDialog
+    label="Plan a change"
+    heading="Plan a change"
+    save="Save the promise"
+    is_long
+    edits={edit @draft}
+    key={account.id}
+    on.submit={
+      await Server.sponsors.add_promise(account.id, form)
+      on.close()
+    }
+    on.close={on.close()}
+  >
+    <StartingWeek earliest={today.first_open_week} today={today} week={edit @draft.week}/>
+    <TermsFields terms={edit @draft.terms}/>
+  </FormDialog>
 }
 
 view DetailsForm(account: Account) {
