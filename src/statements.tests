@@ -26,10 +26,14 @@ test "a statement explains each mention, as accepted and as forecast" with scena
     expect tab.texts(css(".aired .badge"))
       == ["Not accepted", "Counts", "Too soon", "Counts", "Outside hours", "Wrong day"]
     expect tab.is_visible("Its log is waiting for a decision.")
+    expect tab.texts(css(".aired .badge:not(.danger, .primary, .success)")) == ["Not accepted"]
 
     tab.click("Forecast")
     expect tab.texts(css(".aired .badge"))
       == ["Should count", "Too soon", "Counts", "Counts", "Outside hours", "Wrong day"]
+    expect tab.texts(css(".aired .badge.primary")) == ["Should count"]
+    expect tab.texts(css(".aired .badge.success:has(svg)")) == ["Counts", "Counts"]
+    expect tab.texts(css(".aired .badge.danger")) == ["Too soon", "Outside hours", "Wrong day"]
     expect tab.texts(css(".stats dd")) == ["5", "0", "3", "2"]
 
     tab.click("Mon, Feb 15, 6:40 am")

@@ -14,13 +14,23 @@ pub view StatusBadge(status: Status) {
   </span>
 }
 
-// A ruling that `is_forecast` depends on logs that haven't been accepted.
-pub view RulingBadge(ruling: Ruling, is_forecast: Bool) {
-  if not ruling.counts {
-    <span class="badge danger">{ruling.label}</span>
-  } else if is_forecast {
-    <span class="badge primary">"Should count"</span>
-  } else {
-    <span class="badge success"><Icon name={icons.check}/>{ruling.label}</span>
-  }
+// `status` is that of the mention's log, and `ruling` is none if that log wasn't judged.
+pub view RulingBadge(ruling: Ruling?, status: Status) {
+  live has_counted = ruling?.counts == true and status is :accepted
+
+  <span
+    class="badge"
+    class.danger={ruling?.counts == false}
+    class.primary={ruling?.counts == true and not @has_counted}
+    class.success={@has_counted}
+  >
+    if @has_counted { <Icon name={icons.check}/> }
+    {result_label(ruling, status)}
+  </span>
+}
+
+// The badge's words, which a download has too.
+pub fn result_label(ruling: Ruling?, status: Status) -> Text {
+  judged = ruling else return "Not accepted"
+  if judged.counts and status is not :accepted { "Should count" } else { judged.label }
 }

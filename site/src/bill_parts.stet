@@ -4,6 +4,7 @@ import extra/data_table
 import ../../share/money { dollars, Rate }
 import ../../share/wording
 import ../../src/charges { Bill }
+import ./tables { on_one_page }
 
 data WeekRow {
   week: Text,
@@ -38,9 +39,7 @@ pub view Charges(bill: Bill) {
     amount: dollars(line.amount),
   })
 
-  live table = data_table.table(@rows, row => row.week, columns, data_table.Query {
-    page_size: max(1, bill.lines.size),
-  })
+  live table = data_table.table(@rows, row => row.week, columns, on_one_page(bill.lines.size))
 
   <data_table.Table table={@table} label="Charges" class="charges"/>
   <dl class="bill-totals">

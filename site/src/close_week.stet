@@ -7,6 +7,7 @@ import widgets/dialog
 import ../../share/calendar { Week }
 import ../../share/wording
 import ../../src/closing { Cause, Closing, LeftOut }
+import ./tables { on_one_page }
 
 pub view CloseWeek(week: Week) {
   live readiness = Server.closing.readiness(week)
@@ -77,7 +78,6 @@ const columns = [
   data_table.column("why", "Why", sortable: false),
 ]
 
-// They're all on one page, so that none is left out unseen.
 view LeftOutLogs(logs: List<LeftOut>, has_links: Bool) {
   live rows = logs.map(log => LeftOutRow {
     id: log.stamp.id,
@@ -87,9 +87,7 @@ view LeftOutLogs(logs: List<LeftOut>, has_links: Bool) {
     why: label_of(log.cause),
   })
 
-  live table = data_table.table(@rows, row => row.id, columns, data_table.Query {
-    page_size: max(1, logs.size),
-  })
+  live table = data_table.table(@rows, row => row.id, columns, on_one_page(logs.size))
 
   <p class="alert warning">
     "{logs.size.with_noun("log", "logs")} will be left out. These mentions will never count or be billed."

@@ -1,7 +1,5 @@
 // One invoice, to read, print or download, or to void.
-import browser
 import csv
-import icons { Icon }
 import time { Date }
 import widgets/dialog
 import ../../share/calendar { AirTime, day_in, monday_of, weekday_of }
@@ -9,6 +7,7 @@ import ../../share/wording
 import ../../src/invoices { Detail }
 import ./bill_parts { Charges }
 import ./layout { BackLink, Shell }
+import ./print_and_download { PrintAndDownload }
 
 view InvoiceScreen(number: Int) at "/invoices/{number}" in Shell {
   live invoice = await Server.invoices.one(number)
@@ -25,10 +24,7 @@ view InvoiceScreen(number: Int) at "/invoices/{number}" in Shell {
       if @invoice.may_void {
         <button class="ghost" on.click={@is_voiding = true}>"Void…"</button>
       }
-      <button on.click={Window.print()}><Icon name={icons.printer}/>"Print"</button>
-      <button on.click={Files.download(spreadsheet(@invoice))}>
-        <Icon name={icons.download}/>"Download"
-      </button>
+      <PrintAndDownload name={name_of(@invoice)} make_csv={() => spreadsheet(@invoice)}/>
     </div>
   </header>
   if @invoice.voided is some(voided) {
@@ -97,7 +93,7 @@ fn name_of(invoice: Detail) -> Text {
 }
 
 // Three tables, one below another: the invoice, its weeks, and its mentions.
-fn spreadsheet(invoice: Detail) -> File {
+fn spreadsheet(invoice: Detail) -> Text {
   bill = invoice.bill
   var heading = csv.Writer.for_people(',', [:words, :words])
   heading.write_row([
@@ -141,9 +137,5 @@ fn spreadsheet(invoice: Detail) -> File {
     mentions.write_row(["{aired.day}", wording.clock(aired.minute)])
   }
 
-  // Without the mark at the start, Excel misreads letters that aren't ASCII.
-  File(
-    ["\u{feff}{heading.take_text()}\r\n{weeks.take_text()}\r\n{mentions.take_text()}"],
-    "{name_of(invoice)}.csv",
-  )
+  "{heading.take_text()}\r\n{weeks.take_text()}\r\n{mentions.take_text()}"
 }

@@ -16,6 +16,7 @@ import ../../src/sponsors
 import ./bill_parts { Charges }
 import ./invoice_list { InvoiceList }
 import ./layout { Shell }
+import ./tables { on_one_page }
 
 view InvoicesScreen(through: Date? = none) at "/invoices" in Shell {
   live due = await Server.billing.due(through)
@@ -98,7 +99,7 @@ view Previews(due: Due, on.issue) {
     @rows,
     row => row.id,
     preview_columns,
-    data_table.Query { page_size: max(1, due.previews.size) },
+    on_one_page(due.previews.size),
     selectable: not due.previews.is_empty(),
   )
 

@@ -20,7 +20,7 @@ pub view MentionLine(log: LogDetail, line: Line) {
     <time>{@clock}</time>
     <span class="what">{line.sponsor}</span>
     if line.ruling is some(ruling) {
-      <RulingBadge ruling={ruling} is_forecast={log.status is not :accepted}/>
+      <RulingBadge ruling={ruling} status={log.status}/>
       if not ruling.counts { <small class="muted">{ruling.reason}</small> }
     }
     if log.allowed.has(:change) {

@@ -1,5 +1,4 @@
 // One sponsor's week, to read, print or download.
-import browser
 import csv
 import fields
 import icons { Icon }
@@ -9,8 +8,10 @@ import ../../share/calendar { monday_of }
 import ../../share/wording
 import ../../src/standings { Basis }
 import ../../src/statements { Aired, Statement }
-import ./badges { RulingBadge }
+import ./badges { result_label, RulingBadge }
 import ./layout { BackLink, Shell }
+import ./print_and_download { PrintAndDownload }
+import ./tables { on_one_page }
 import ./terms_fields { conditions }
 import ./timeline { Timeline }
 import ./week_parts { BasisSwitch, ForecastNotice, is_forecast, StageBadge, Totals }
@@ -40,10 +41,10 @@ view StatementScreen(
           <Icon name={icons.receipt}/>"Invoice {number}"
         </a>
       }
-      <button on.click={Window.print()}><Icon name={icons.printer}/>"Print"</button>
-      <button on.click={Files.download(spreadsheet(@statement, @basis))}>
-        <Icon name={icons.download}/>"Download"
-      </button>
+      <PrintAndDownload
+        name={file_name(@statement, @basis)}
+        make_csv={() => spreadsheet(@statement)}
+      />
     </div>
   </header>
   <ForecastNotice period={@period} basis={@basis}/>
@@ -76,9 +77,7 @@ view Mentions(mentions: List<Aired>) {
     aired,
   })
 
-  live table = data_table.table(@rows, row => row.aired.id, columns, data_table.Query {
-    page_size: max(1, mentions.size),
-  })
+  live table = data_table.table(@rows, row => row.aired.id, columns, on_one_page(mentions.size))
 
   <data_table.Table
     table={@table}
@@ -89,25 +88,12 @@ view Mentions(mentions: List<Aired>) {
     view cell(row, field) {
       match field {
         "when" => <a class="row-link" href="/logs/{row.aired.log_id}">{row.when}</a>
-        "result" => <Result aired={row.aired}/>
+        "result" => <RulingBadge ruling={row.aired.ruling} status={row.aired.status}/>
         "why" => "{reason_for(row.aired)}"
         else => "{@table.cell_text(row, field)}"
       }
     }
   </data_table.Table>
-}
-
-view Result(aired: Aired) {
-  if aired.ruling is some(ruling) {
-    <RulingBadge ruling={ruling} is_forecast={aired.status is not :accepted}/>
-  } else {
-    <span class="badge">"Not accepted"</span>
-  }
-}
-
-fn result_for(aired: Aired) -> Text {
-  ruling = aired.ruling else return "Not accepted"
-  if ruling.counts and aired.status is not :accepted { "Should count" } else { ruling.label }
 }
 
 fn reason_for(aired: Aired) -> Text {
@@ -119,7 +105,12 @@ fn reason_for(aired: Aired) -> Text {
   }
 }
 
-fn spreadsheet(statement: Statement, basis: Basis) -> File {
+fn file_name(statement: Statement, basis: Basis) -> Text {
+  suffix = if is_forecast(statement.period, basis) { " forecast" } else { "" }
+  "{statement.sponsor} {monday_of(statement.period.week)}{suffix}"
+}
+
+fn spreadsheet(statement: Statement) -> Text {
   var sheet =
     csv.Writer.for_people(',', [:words, :general, :general, :words, :words, :words, :words])
   sheet.write_row(["Sponsor", "Day", "Time", "Reporter", "Log", "Result", "Why"])
@@ -130,17 +121,11 @@ fn spreadsheet(statement: Statement, basis: Basis) -> File {
       wording.clock(aired.time.minute),
       aired.reporter,
       aired.status.label,
-      result_for(aired),
+      result_label(aired.ruling, aired.status),
       reason_for(aired),
     ]
     sheet.write_row(row)
   }
 
-  suffix = if is_forecast(statement.period, basis) { " forecast" } else { "" }
-
-  // Without the mark at the start, Excel misreads letters that aren't ASCII.
-  File(
-    ["\u{feff}{sheet.take_text()}"],
-    "{statement.sponsor} {monday_of(statement.period.week)}{suffix}.csv",
-  )
+  sheet.take_text()
 }
