@@ -2,6 +2,7 @@ import calls { Edit, Seen }
 import server/access_test { Customer }
 import server/scenarios { anonymous, Reply, TestClient }
 import server/two_worlds
+import ../share/basis { Basis }
 import ../share/sample_terms { drive_time }
 import ./billing { Preview }
 import ./closing
@@ -17,7 +18,6 @@ import ./people
 import ./prices
 import ./review
 import ./sponsors { Details, NewSponsor, Promise }
-import ./standings { Basis }
 import ./statements
 import ./station
 

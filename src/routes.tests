@@ -4,6 +4,7 @@ import calls { CallError, Edit, Seen }
 import random
 import time
 import server/scenarios { kill, move_clock, start, TestClient }
+import ../share/basis { Basis }
 import ../share/calendar { clock_at }
 import ../share/log_status { Status }
 import ../share/money { Usd }
@@ -16,7 +17,6 @@ import ./main { play }
 import ./model { Brand, Heard, Plan, Pledge, Spot, Tariff, week_count, week_length }
 import ./prices { Price }
 import ./sponsors { Promise }
-import ./standings { Basis }
 import ./station { Settings }
 
 // The model's last week is the one that a scene starts in.
@@ -197,7 +197,7 @@ fn World.tap(edit self, reporter: Int, brand: Brand) {
   (who, sponsor_id) = (copy @reporters[reporter], copy @sponsor_ids[Int(brand)])
   items = who.send(Server.on_air.list())?.items else never
   item = items.first_where(it => it.sponsor_id == sponsor_id)
-  before = @figures(brand, :logged)[this_week]
+  before = @figures(brand, :forecast)[this_week]
   owed = before.promised + before.carried_in
   expect item?.tally.left()
     == if owed > 0 { some(max(0, owed - before.counted.size)) } else { none }
@@ -210,7 +210,7 @@ fn World.tap(edit self, reporter: Int, brand: Brand) {
 
   at = @draft(tapped.log_id, reporter, @now / 1440)
   @add(at, heard)
-  counts = @figures(brand, :logged)[this_week].counted.size > before.counted.size
+  counts = @figures(brand, :forecast)[this_week].counted.size > before.counted.size
   expect tapped.ruling.counts == counts
   if item?.cue != :done { expect (item?.cue == :read_now) == counts }
 }
@@ -350,10 +350,11 @@ fn World.check_results(self, basis: Basis) {
 
 fn World.doubts_about(self, log: ModelLog) -> List<Doubt> {
   wont_count = log.heard.count(heard => {
-    rivals = @logs.filter(it => it.is_used(:logged, @closed) and it.heard.has(heard))
+    rivals = @logs.filter(it => it.is_used(:forecast, @closed) and it.heard.has(heard))
     first =
       rivals.min_by(it => @logged.find_last_where(entry => entry == (it.id, heard)) else never)
-    first?.id != log.id or not @figures(heard.brand, :logged)[log.day / 7].counted.has(heard.minute)
+    first?.id != log.id
+      or not @figures(heard.brand, :forecast)[log.day / 7].counted.has(heard.minute)
   })
 
   var found = List<Doubt>()
@@ -410,7 +411,7 @@ fn World.check_log(self, log: ModelLog, shown: LogDetail) {
     return
   }
 
-  heard = @heard(if log.status is :accepted { :accepted } else { :logged }, also: log.id)
+  heard = @heard(if log.status is :accepted { :accepted } else { :forecast }, also: log.id)
   for line in shown.lines {
     brand = Brand.from_name(line.sponsor) else never
     minute = log.day * 1440 + calendar.minute_of(line.entry.reading.time)

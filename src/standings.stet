@@ -1,4 +1,5 @@
 // Where each sponsor stands in a week: which mentions count, and what's still owed.
+import ../share/basis { Basis }
 import ../share/calendar { AirTime, Week }
 import ../share/counting { Airing, Verdict }
 import ../share/rulings { Ruling }
@@ -9,11 +10,8 @@ import ./sponsors
 import ./state { Outcome, State }
 import ./station
 
-// Whether a screen shows a week's result or its forecast.
-pub type Basis = accepted | logged
-
-pub fn Basis.scope(self, this_week: Week) -> Scope {
-  if self is :accepted { :accepted } else { :forecast(this_week, none) }
+pub fn scope_of(basis: Basis, this_week: Week) -> Scope {
+  if basis is :accepted { :accepted } else { :forecast(this_week, none) }
 }
 
 pub data Judged { airing: Airing, verdict: Verdict }

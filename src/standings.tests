@@ -210,11 +210,12 @@ test "three weeks' figures match a plain model" (
 ) {
   db = station_with(reads, per_week)
   figures = [0, 1, 2].map(week => {
-    tally = in_week(db, march_1 + week, basis.scope(march_1 + 2)).get("tires")?.tally else never
+    tally = in_week(db, march_1 + week, scope_of(basis, march_1 + 2)).get("tires")?.tally else never
     (Int(tally.counted), Int(tally.carried_in))
   })
 
-  expect figures == lived_through(reads.filter(it => it.is_accepted or basis is :logged), per_week)
+  expect figures
+    == lived_through(reads.filter(it => it.is_accepted or basis is :forecast), per_week)
 }
 
 // ## Against a fuller model, with two sponsors, changing promises and closed weeks
@@ -289,10 +290,10 @@ test "four weeks match the model, however many of them are closed" (
       heard = logged
         .filter(it => {
           is_hoped_for = it.status is :handed_in or (it.status is :draft and it.week >= this_week)
-          it.status is :accepted or (basis is :logged and it.week >= closed and is_hoped_for)
+          it.status is :accepted or (basis is :forecast and it.week >= closed and is_hoped_for)
         })
         .map(it => Heard { brand: it.brand, minute: it.spot.in_week(it.week) })
-      scope = basis.scope(march_1 + this_week)
+      scope = scope_of(basis, march_1 + this_week)
       weeks = List.filled_by(week_count, week => in_week(db, march_1 + week, scope))
       for brand in Brand.all {
         expect weeks.map(it => figures_of(it.get(brand.name)))

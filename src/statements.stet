@@ -1,6 +1,7 @@
 // One sponsor's week, mention by mention: the record that a coordinator can show them.
 import time { Date }
 import server/backend { Now, Staff, User }
+import ../share/basis { Basis }
 import ../share/calendar { AirTime }
 import ../share/log_status { Status }
 import ../share/rulings { Ruling }
@@ -10,7 +11,7 @@ import ./access { FiledLog }
 import ./account
 import ./invoices
 import ./sponsors
-import ./standings { Basis, Standing }
+import ./standings { Standing }
 import ./state { State }
 import ./station
 import ./weeks { Period }
@@ -45,7 +46,7 @@ export query one(
 ) -> Statement {
   today = station.today_at(station.saved(db), now)
   period = weeks.period_of(db, today, day)
-  var by_sponsor = standings.in_week(db, period.week, basis.scope(today.this_week))
+  var by_sponsor = standings.in_week(db, period.week, standings.scope_of(basis, today.this_week))
   standing = by_sponsor.swap_remove(sponsor_id)
   mentions = access.logs_in_week(db, User.of_staff(staff), period.week)
     .flat_map(filed => aired_in(db, filed, sponsor_id, standing))

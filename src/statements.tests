@@ -119,6 +119,29 @@ test "a log, a week and a download each say when they go by a log that isn't acc
   })
 }
 
+test "a forecast stays one from screen to screen, even if it's asked for by basis=logged"
+    with scenarios, test_tabs {
+  at_station(() => {
+    (admin, tires, word) = (signed_in("admin"), add_tires(), each("forecast", "logged"))
+    _ = handed_in(joined("ann"), "03-01", tires, ["07:00"])
+    expect admin.post("/_calls/weeks/report", "\{\"basis\":\"{word}\"\}").contains(`"counted":1`)
+    tab = admin.open_tab("/weeks?basis={word}")
+    expect tab.texts(css("[aria-pressed=true]")) == ["Forecast"]
+    tab.click("Tires")
+    tab.reload()
+    expect tab.texts(css(".aired .badge")) == ["Should count"]
+    tab.click("All sponsors")
+    expect tab.is_visible(css(".forecast"))
+
+    tab.visit("/weeks/2027-03-01/{tires}?basis={word}")
+    for (button, badge) in [("Accepted logs", "Not accepted"), ("Forecast", "Should count")] {
+      tab.click(button)
+      tab.reload()
+      expect tab.texts(css(".aired .badge")) == [badge]
+    }
+  })
+}
+
 test "a returned log is judged on its own screen alone, until it's handed in again"
     with scenarios, test_tabs {
   at_station(() => {

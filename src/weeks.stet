@@ -2,13 +2,14 @@
 import calls
 import time { Date }
 import server/backend { Now, Staff, User }
+import ../share/basis { Basis }
 import ../share/calendar { Week, week_of }
 import ../share/tally { Tally }
 import ./access
 import ./account
 import ./log_lists { Summary }
 import ./sponsors
-import ./standings { Basis }
+import ./standings
 import ./state { State }
 import ./station { Today }
 
@@ -24,7 +25,7 @@ pub data Report { period: Period, results: List<SponsorResult>, logs: List<Summa
 export query report(staff: Staff, db: State, now: Now, day: Date?, basis: Basis) -> Report {
   today = station.today_at(station.saved(db), now)
   period = period_of(db, today, day else today.date)
-  by_sponsor = standings.in_week(db, period.week, basis.scope(today.this_week))
+  by_sponsor = standings.in_week(db, period.week, standings.scope_of(basis, today.this_week))
   results = sponsors.by_name(db).filter_map(((id, sponsor)) => {
     standing = try by_sponsor.get(id)
     SponsorResult {

@@ -4,9 +4,9 @@ import fields
 import icons { Icon }
 import time { Date }
 import extra/data_table
+import ../../share/basis { Basis }
 import ../../share/calendar { monday_of }
 import ../../share/wording
-import ../../src/standings { Basis }
 import ../../src/statements { Aired, Statement }
 import ./badges { result_label, RulingBadge }
 import ./layout { BackLink, Shell }

@@ -1,7 +1,7 @@
 // What the week's screen and a sponsor's statement share.
+import ../../share/basis { Basis }
 import ../../share/tally { Tally }
 import ../../share/wording
-import ../../src/standings { Basis }
 import ../../src/weeks { Period }
 
 pub view StageBadge(period: Period) {
@@ -17,13 +17,13 @@ pub view BasisSwitch(edit basis: Basis) {
     <button aria-pressed={@basis is :accepted} on.click={@basis = :accepted}>
       "Accepted logs"
     </button>
-    <button aria-pressed={@basis is :logged} on.click={@basis = :logged}>"Forecast"</button>
+    <button aria-pressed={@basis is :forecast} on.click={@basis = :forecast}>"Forecast"</button>
   </div>
 }
 
 // A closed week goes by its accepted logs, whatever the basis.
 pub fn is_forecast(period: Period, basis: Basis) -> Bool {
-  basis is :logged and period.stage is not :closed(_)
+  basis is :forecast and period.stage is not :closed(_)
 }
 
 pub view ForecastNotice(period: Period, basis: Basis) {

@@ -3,10 +3,10 @@ import fields
 import icons { Icon }
 import time { Date }
 import extra/data_table
+import ../../share/basis { Basis }
 import ../../share/calendar { monday_of, Week }
 import ../../share/tally { Tally }
 import ../../share/wording
-import ../../src/standings { Basis }
 import ../../src/station { Today }
 import ../../src/weeks { Period, SponsorResult }
 import ./close_week { CloseWeek }
