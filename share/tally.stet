@@ -29,8 +29,11 @@ pub fn Tally.made_up(self) -> Int {
   }
 }
 
-// Make-ups that were missed again. They've had their one carry, so they go no further.
-pub fn Tally.lapsed(self) -> Int { @carried_in - @made_up() }
+// The make-ups that are still to read.
+pub fn Tally.make_ups_left(self) -> Int { @carried_in - @made_up() }
+
+// Those that are left when the week ends have had their one carry, so they go no further.
+pub fn Tally.lapsed(self) -> Int { @make_ups_left() }
 
 // What's missing from the week's own promise, which is added to the next week.
 pub fn Tally.shortfall(self) -> Count { max(0, @promised - (@counted - @made_up())) }

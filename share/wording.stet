@@ -6,7 +6,7 @@ import ./terms { Terms }
 // Every forecast says what it goes by, in these words.
 pub const forecast_logs = "accepted logs, handed-in logs and this week's drafts"
 
-pub const left_out_logs =
+pub const forecast_skips =
   "It leaves out returned logs, and drafts of a week that has ended, until they're handed in."
 
 // Either the page or the server may be the one to notice.
@@ -27,15 +27,15 @@ pub fn full_day(day: Date) -> Text { "{month_and_day(day)}, {day.year}" }
 // A week's Monday, in the same way.
 pub fn first_day(week: Week) -> Text { full_day(calendar.monday_of(week)) }
 
-// As in "Mar 1 – Mar 7, 2027".
+// As in "Mar 1 – Mar 7, 2027". New Year's week gets just its Sunday's year, which is clear enough.
 pub fn week_dates(week: Week) -> Text {
   (monday, sunday) = (calendar.monday_of(week), calendar.day_in(week, :sunday))
   "{month_and_day(monday)} – {month_and_day(sunday)}, {sunday.year}"
 }
 
-// As in "Feb 1 – Feb 28, 2027". A run of weeks may be over a year long, so this gives both years
-// if they differ.
-pub fn weeks_dates(from: Week, through: Week) -> Text {
+// As in "Feb 1 – Feb 28, 2027". A period may be over a year long, so unlike `week_dates`, this
+// gives both years if they differ, even for one week.
+pub fn billing_period(from: Week, through: Week) -> Text {
   (monday, sunday) = (calendar.monday_of(from), calendar.day_in(through, :sunday))
   start = if monday.year == sunday.year { month_and_day(monday) } else { full_day(monday) }
   "{start} – {full_day(sunday)}"

@@ -2,7 +2,8 @@ import ./sample_terms { drive_time, span }
 
 expect week_dates(2983) == "Mar 1 – Mar 7, 2027"
 expect week_dates(2974) == "Dec 28 – Jan 3, 2027"
-expect weeks_dates(2974, 2983) == "Dec 28, 2026 – Mar 7, 2027"
+expect billing_period(2974, 2974) == "Dec 28, 2026 – Jan 3, 2027"
+expect billing_period(2974, 2983) == "Dec 28, 2026 – Mar 7, 2027"
 
 expect [0, 5, 425, 720, 1439].map(clock)
   == ["12:00 am", "12:05 am", "7:05 am", "12:00 pm", "11:59 pm"]

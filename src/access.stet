@@ -152,14 +152,14 @@ spec fn aired(db: State, log_ids: [Text], scope: Scope, sponsor_id: Str) -> [Air
 
 spec fn aired_in(id: Text, saved: Log?, scope: Scope, sponsor_id: Str) -> [Airing] {
   contents = saved else return []
-  is_left_out = match scope {
+  is_skipped = match scope {
     :accepted => contents.status != :accepted
     :forecast(this_week, also) => also != id
       and (contents.status == :returned
         or (contents.status == :draft and contents.week < this_week))
   }
 
-  if is_left_out { [] } else { airings_of(contents.mentions, sponsor_id) }
+  if is_skipped { [] } else { airings_of(contents.mentions, sponsor_id) }
 }
 
 spec fn airings_of(mentions: [Mention], sponsor_id: Str) -> [Airing] {

@@ -20,8 +20,8 @@ pub data Choice { key id: Text, name: Text, is_owed: Bool }
 
 pub data HistoryLine { status: Status, by: Text, time: AirTime, note: Text }
 
-// `lines` is in time order, and `history` has the oldest first. `is_left_out` is true if no other
-// screen's figures go by this log.
+// `lines` is in time order, and `history` has the oldest first. `is_skipped_by_forecast` is true if
+// no other screen's figures go by this log.
 pub data LogDetail {
   stamp: Stamp,
   day: Date,
@@ -32,7 +32,7 @@ pub data LogDetail {
   history: List<HistoryLine>,
   allowed: List<Action>,
   is_week_closed: Bool,
-  is_left_out: Bool,
+  is_skipped_by_forecast: Bool,
 }
 
 export query one(user: User, db: State, now: Now, id: Text) -> LogDetail {
@@ -54,7 +54,7 @@ export query one(user: User, db: State, now: Now, id: Text) -> LogDetail {
     history: filed.log.history.map(step => history_line(db, step)),
     allowed: access.allowed(db, user, filed),
     is_week_closed: not db.is_open(filed.log.week),
-    is_left_out: not Scope.forecast(this_week, none).takes(id, filed.log),
+    is_skipped_by_forecast: not Scope.forecast(this_week, none).takes(id, filed.log),
   }
 }
 

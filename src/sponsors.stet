@@ -14,8 +14,8 @@ pub data Details { name: Name, script: Script }
 // A promise stands from its `week` until the sponsor's next one.
 pub data Promise { week: Week, terms: Terms }
 
-// `promises` is in order of week, and is never empty.
-pub data Account { key id: Text, details: Details, promises: List<Promise> }
+// A sponsor with their `promises`, which are in order of week. There's always one.
+pub data Sponsorship { key id: Text, details: Details, promises: List<Promise> }
 
 pub data NewSponsor { details: Details, promise: Promise }
 
@@ -52,11 +52,11 @@ pub fn saved(db: State, id: Str) -> Sponsor {
   db.sponsors.get(id) else fail calls.not_found("There's no such sponsor.")
 }
 
-export query list(_: Staff, db: State) -> List<Account> {
-  by_name(db).map(((id, _)) => account(db, id))
+export query list(_: Staff, db: State) -> List<Sponsorship> {
+  by_name(db).map(((id, _)) => sponsorship_of(db, id))
 }
 
-export query one(_: Staff, db: State, id: Text) -> Account { account(db, id) }
+export query one(_: Staff, db: State, id: Text) -> Sponsorship { sponsorship_of(db, id) }
 
 export mutation add(_: Staff, edit db: State, edit tx: Tx, sponsor: NewSponsor) -> Text {
   NewSponsor { details, promise } = sponsor
@@ -112,8 +112,8 @@ export mutation remove_promise(_: Staff, edit db: State, id: Text, seen: Seen<Pr
   db.promises.remove((id, week))
 }
 
-fn account(db: State, id: Str) -> Account {
-  Account { id, details: details_of(saved(db, id)), promises: promises_of(db, id) }
+fn sponsorship_of(db: State, id: Str) -> Sponsorship {
+  Sponsorship { id, details: details_of(saved(db, id)), promises: promises_of(db, id) }
 }
 
 fn details_of(sponsor: Sponsor) -> Details {

@@ -40,7 +40,7 @@ view HomeScreen() at "/" in Shell {
       }
     </ul>
     <p class="muted footnote forecast">
-      "This list goes by {wording.forecast_logs}. {wording.left_out_logs}"
+      "This list goes by {wording.forecast_logs}. {wording.forecast_skips}"
       if list.week_to_close is not none {
         " What's to be made up may change until last week is closed."
       }
@@ -52,7 +52,7 @@ view HomeScreen() at "/" in Shell {
 
 view Heading(list: WeekList) {
   live left = list.items.sum(item => item.tally.left())
-  live make_ups = list.items.sum(item => item.tally.lapsed())
+  live make_ups = list.items.sum(item => item.tally.make_ups_left())
 
   <header class="list-heading">
     <hgroup>

@@ -4,13 +4,13 @@ import extra/data_table { FilterOption }
 import ../../share/money { dollars }
 import ../../share/wording
 import ../../src/invoices { Summary }
-import ../../src/sponsors { Account }
+import ../../src/sponsors { Sponsorship }
 
 data InvoiceRow { number: Text, invoice: Summary }
 
 InvoiceRow is fields.Fields
 
-pub view InvoiceList(invoices: List<Summary>, accounts: List<Account>) {
+pub view InvoiceList(invoices: List<Summary>, sponsorships: List<Sponsorship>) {
   live rows = invoices.map(invoice => InvoiceRow { number: "Invoice {invoice.number}", invoice })
 
   // The filter goes by id, so that it finds a sponsor's invoices from before they were renamed.
@@ -20,7 +20,7 @@ pub view InvoiceList(invoices: List<Summary>, accounts: List<Account>) {
       "invoice.sponsor_id",
       "Sponsor",
       sortable: false,
-      options: accounts.map(it => FilterOption { value: it.id, label: it.details.name }),
+      options: sponsorships.map(it => FilterOption { value: it.id, label: it.details.name }),
     ),
     data_table.column("invoice.issued", "Issued", sortable: false),
     data_table.column("weeks", "Weeks", has_data: false),
@@ -45,7 +45,7 @@ pub view InvoiceList(invoices: List<Summary>, accounts: List<Account>) {
           </a>
           "invoice.sponsor_id" => "{row.invoice.sponsor}"
           "invoice.issued" => "{wording.full_day(row.invoice.issued)}"
-          "weeks" => "{wording.weeks_dates(row.invoice.from, row.invoice.through)}"
+          "weeks" => "{wording.billing_period(row.invoice.from, row.invoice.through)}"
           else => "{dollars(row.invoice.total)}"
         }
       }

@@ -36,7 +36,7 @@ view InvoiceScreen(number: Int) at "/invoices/{number}" in Shell {
     <div><dt>"From"</dt><dd>{@bill.station}</dd></div>
     <div><dt>"To"</dt><dd>{@bill.sponsor}</dd></div>
     <div><dt>"Issued"</dt><dd>{wording.full_day(@invoice.issued)}</dd></div>
-    <div><dt>"Weeks"</dt><dd>{wording.weeks_dates(@bill.from, @bill.through)}</dd></div>
+    <div><dt>"Weeks"</dt><dd>{wording.billing_period(@bill.from, @bill.through)}</dd></div>
   </dl>
   <Charges bill={@bill}/>
   <p class="muted footnote">

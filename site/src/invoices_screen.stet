@@ -21,7 +21,7 @@ import ./tables { on_one_page }
 view InvoicesScreen(through: Date? = none) at "/invoices" in Shell {
   live due = await Server.billing.due(through)
   live issued = await Server.invoices.list()
-  live accounts = await Server.sponsors.list()
+  live sponsorships = await Server.sponsors.list()
   var steps = 0
 
   <title>"Invoices"</title>
@@ -40,7 +40,7 @@ view InvoicesScreen(through: Date? = none) at "/invoices" in Shell {
       <p class="empty">"There's nothing to bill until a week has been closed."</p>
     }
   </section>
-  <section><h2>"Issued"</h2><InvoiceList invoices={@issued} accounts={@accounts}/></section>
+  <section><h2>"Issued"</h2><InvoiceList invoices={@issued} sponsorships={@sponsorships}/></section>
 }
 
 view WeekChoice(due: Due) {
@@ -63,7 +63,7 @@ view Unpriced(due: Due) {
           for sponsor in due.unpriced {
             <li>
               <a href="/sponsors/{sponsor.sponsor_id}">{sponsor.name}</a>
-              ", {wording.weeks_dates(sponsor.from, sponsor.through)}"
+              ", {wording.billing_period(sponsor.from, sponsor.through)}"
             </li>
           }
         </ul>
@@ -90,7 +90,7 @@ view Previews(due: Due, on.issue) {
   live rows = due.previews.map(it => PreviewRow {
     id: it.sponsor_id,
     sponsor: it.bill.sponsor,
-    weeks: wording.weeks_dates(it.bill.from, it.bill.through),
+    weeks: wording.billing_period(it.bill.from, it.bill.through),
     carried_forward: it.bill.carried_forward,
     total: it.bill.total,
   })
@@ -179,7 +179,7 @@ view PreviewDialog(bill: Bill, on.close) {
     <div class="stack">
       <hgroup>
         <h2>"Preview for {bill.sponsor}"</h2>
-        <p>"From {bill.station}, for {wording.weeks_dates(bill.from, bill.through)}"</p>
+        <p>"From {bill.station}, for {wording.billing_period(bill.from, bill.through)}"</p>
       </hgroup>
       <Charges bill={bill}/>
       <div class="row"><button type="button" on.click={on.close()}>"Close"</button></div>

@@ -36,7 +36,7 @@ view LogScreen(id: Text) at "/logs/{id}" in Shell {
       </ul>
       if @log.status is not :accepted and not @log.is_week_closed and not @log.lines.is_empty() {
         <p class="muted footnote forecast">
-          if @log.is_left_out {
+          if @log.is_skipped_by_forecast {
             "This is a forecast, as if this log were handed in now. It also goes by {wording.forecast_logs}. The list leaves these mentions out until they're handed in."
           } else {
             "This is a forecast. It goes by {wording.forecast_logs}, so it may change once this log is accepted."

@@ -15,7 +15,7 @@ const double_tap_time = 500ms
 
 pub view SponsorCard(item: Item, today: Date, may_log: Bool) {
   live left = item.tally.left()
-  live make_ups = item.tally.lapsed()
+  live make_ups = item.tally.make_ups_left()
 
   <li class="card sponsor-card" class.is-clear={item.cue is :read_now}>
     <header>

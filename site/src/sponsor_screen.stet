@@ -6,7 +6,7 @@ import widgets/toasts
 import ../../share/calendar { monday_of }
 import ../../share/wording
 import ../../src/prices
-import ../../src/sponsors { Account, Promise }
+import ../../src/sponsors { Promise, Sponsorship }
 import ../../src/station { Today }
 import ./layout { BackLink, Field, Shell }
 import ./price_list { Prices }
@@ -14,15 +14,15 @@ import ./sponsor_parts { EditAndRemove, FormDialog }
 import ./terms_fields { conditions, StartingWeek, TermsFields }
 
 view SponsorScreen(id: Text) at "/sponsors/{id}" in Shell {
-  live account = await Server.sponsors.one(id)
+  live sponsorship = await Server.sponsors.one(id)
   live price_list = await Server.prices.list(id)
   live today = await Server.station.today()
-  live current = @account.promises.last_where(promise => promise.week <= @today.this_week)
+  live current = @sponsorship.promises.last_where(promise => promise.week <= @today.this_week)
   var is_planning = false
 
-  <title>{@account.details.name}</title>
+  <title>{@sponsorship.details.name}</title>
   <BackLink href="/sponsors">"Sponsors"</BackLink>
-  <h1>{@account.details.name}</h1>
+  <h1>{@sponsorship.details.name}</h1>
   <section>
     <header>
       <hgroup>
@@ -34,21 +34,21 @@ view SponsorScreen(id: Text) at "/sponsors/{id}" in Shell {
       </button>
     </header>
     <ul class="list">
-      for promise in @account.promises key promise.week {
+      for promise in @sponsorship.promises key promise.week {
         <PromiseRow
           sponsor_id={id}
           promise={promise}
           is_current={promise == @current}
           may_edit={promise.week >= @today.first_open_week}
-          may_remove={@account.promises.size > 1}
+          may_remove={@sponsorship.promises.size > 1}
         />
       }
     </ul>
   </section>
   <Prices sponsor_id={id} list={@price_list} today={@today}/>
-  <section><h2>"Name and message"</h2><DetailsForm account={@account}/></section>
+  <section><h2>"Name and message"</h2><DetailsForm sponsorship={@sponsorship}/></section>
   if @is_planning {
-    <PlanDialog account={@account} today={@today} on.close={@is_planning = false}/>
+    <PlanDialog sponsorship={@sponsorship} today={@today} on.close={@is_planning = false}/>
   }
 }
 
@@ -104,8 +104,8 @@ view EditDialog(sponsor_id: Str, promise: Promise, on.close) {
   </FormDialog>
 }
 
-view PlanDialog(account: Account, today: Today, on.close) {
-  live latest = account.promises[account.promises.size - 1]
+view PlanDialog(sponsorship: Sponsorship, today: Today, on.close) {
+  live latest = sponsorship.promises[sponsorship.promises.size - 1]
   var draft = Draft<Promise>.blank().preset((edit new) => {
     new.set(Promise { week: today.this_week + 1, terms: @latest.terms })
   })
@@ -116,9 +116,9 @@ view PlanDialog(account: Account, today: Today, on.close) {
     save="Save the promise"
     is_long
     edits={edit @draft}
-    key={account.id}
+    key={sponsorship.id}
     on.submit={
-      await Server.sponsors.add_promise(account.id, form)
+      await Server.sponsors.add_promise(sponsorship.id, form)
       on.close()
     }
     on.close={on.close()}
@@ -128,15 +128,15 @@ view PlanDialog(account: Account, today: Today, on.close) {
   </FormDialog>
 }
 
-view DetailsForm(account: Account) {
-  var draft = Draft.of(account.details)
+view DetailsForm(sponsorship: Sponsorship) {
+  var draft = Draft.of(sponsorship.details)
 
   <form
     class="long-form"
     edits={edit @draft}
-    key={account.id}
+    key={sponsorship.id}
     on.submit={
-      await Server.sponsors.change(account.id, form)
+      await Server.sponsors.change(sponsorship.id, form)
       toasts.show("Saved", kind: :success)
     }
   >

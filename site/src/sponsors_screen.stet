@@ -8,7 +8,7 @@ import widgets/toasts
 import ../../share/calendar { AirTime, monday_of, Week, week_of, weekday_of }
 import ../../share/terms { slot_of }
 import ../../share/wording
-import ../../src/sponsors { Account, NewSponsor, Promise }
+import ../../src/sponsors { NewSponsor, Promise, Sponsorship }
 import ../../src/station
 import ./layout { Field, Shell }
 import ./terms_fields { StartingWeek, TermsFields, usual_terms }
@@ -35,12 +35,12 @@ const columns = [
 ]
 
 // A sponsor who hasn't begun is listed with the promise that they'll begin with.
-fn row_for(account: Account, this_week: Week) -> SponsorRow {
-  promise = account.promises.last_where(it => it.week <= this_week) else account.promises[0]
+fn row_for(sponsorship: Sponsorship, this_week: Week) -> SponsorRow {
+  promise = sponsorship.promises.last_where(it => it.week <= this_week) else sponsorship.promises[0]
   terms = promise.terms
   SponsorRow {
-    id: account.id,
-    name: account.details.name,
+    id: sponsorship.id,
+    name: sponsorship.details.name,
     per_week: terms.per_week,
     days: wording.days(terms),
     hours: wording.hours(terms),
@@ -56,9 +56,9 @@ fn row_for(account: Account, this_week: Week) -> SponsorRow {
 }
 
 view SponsorsScreen() at "/sponsors" in Shell {
-  live accounts = await Server.sponsors.list()
+  live sponsorships = await Server.sponsors.list()
   live today = await Server.station.today()
-  live rows = @accounts.map(account => row_for(account, @today.this_week))
+  live rows = @sponsorships.map(sponsorship => row_for(sponsorship, @today.this_week))
   live table = data_table.table(@rows, row => row.id, columns)
 
   <title>"Sponsors"</title>

@@ -29,7 +29,7 @@ pub fn is_forecast(period: Period, basis: Basis) -> Bool {
 pub view ForecastNotice(period: Period, basis: Basis) {
   if is_forecast(period, basis) {
     <p class="alert forecast">
-      "This is a forecast. It goes by {wording.forecast_logs}. {wording.left_out_logs}"
+      "This is a forecast. It goes by {wording.forecast_logs}. {wording.forecast_skips}"
     </p>
   }
 }
