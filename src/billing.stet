@@ -222,8 +222,7 @@ fn preview_for(staff: Staff, db: State, sponsor_id: Str, through: Week) -> Previ
   price_list = prices_of(staff, db, sponsor_id)
 
   // No price can be added before a billed week, so all the priced weeks up to there are billed.
-  from = invoices.billed_through(staff, db, sponsor_id).map(week => week + 1)
-    else try price_list.first()?.week
+  from = invoices.week_after_billed(staff, db, sponsor_id) else try price_list.first()?.week
   lines = charges.lines_for(db, sponsor_id, price_list, from, through)
   total = lines.sum(line => line.amount)
   if total == 0 { return none }

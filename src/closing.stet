@@ -8,7 +8,7 @@ import ../share/tally { Tally }
 import ../share/wording
 import ./access { FiledLog }
 import ./account
-import ./logs { Stamp, stamp_of }
+import ./logs { has_changed_since_handed_in, Stamp, stamp_of }
 import ./standings
 import ./state { ClosedWeek, Log, State }
 import ./station
@@ -115,8 +115,7 @@ fn left_out_of(db: State, filed: FiledLog) -> LeftOut {
   }
 }
 
-// A log's history begins when it's first handed in, and only a change makes it a draft again.
 fn cause_for(log: Log) -> Cause {
   if log.status is :returned { return :returned }
-  if log.history.is_empty() { :never_handed_in } else { :changed }
+  if has_changed_since_handed_in(log) { :changed } else { :never_handed_in }
 }

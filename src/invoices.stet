@@ -104,6 +104,11 @@ pub fn covering(staff: Staff, db: State, sponsor_id: Str, week: Week) -> Int? {
   })
 }
 
+// The week after a sponsor's standing invoices end, or none if they have none.
+pub fn week_after_billed(staff: Staff, db: State, sponsor_id: Str) -> Week? {
+  billed_through(staff, db, sponsor_id).map(week => week + 1)
+}
+
 // The last week on any of a sponsor's standing invoices.
 pub fn billed_through(staff: Staff, db: State, sponsor_id: Str) -> Week? {
   claim every number: Int {

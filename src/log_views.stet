@@ -31,6 +31,7 @@ pub data LogDetail {
   choices: List<Choice>,
   history: List<HistoryLine>,
   allowed: List<Action>,
+  has_changed_since_handed_in: Bool,
   is_week_closed: Bool,
   is_skipped_by_forecast: Bool,
 }
@@ -53,6 +54,7 @@ export query one(user: User, db: State, now: Now, id: Text) -> LogDetail {
     }),
     history: filed.log.history.map(step => history_line(db, step)),
     allowed: access.allowed(db, user, filed),
+    has_changed_since_handed_in: logs.has_changed_since_handed_in(filed.log),
     is_week_closed: not db.is_open(filed.log.week),
     is_skipped_by_forecast: not Scope.forecast(this_week, none).takes(id, filed.log),
   }

@@ -71,6 +71,21 @@ test "a log is handed in, returned, corrected and accepted" with scenarios, test
   })
 }
 
+test "a log's screen says that it has changed since it was handed in, until it's handed in again"
+    with scenarios, test_tabs {
+  at_station(() => {
+    ann = joined("ann")
+    tab = ann.open_tab("/logs/{drafted(ann, "02-22", add_tires(), ["07:00"])}")
+    notice = "This log has changed since it was handed in, so it has to be handed in again."
+    expect not tab.is_visible(notice)
+    tab.click("Hand in")
+    add_by_form(tab, "08:00")
+    expect tab.is_visible(notice)
+    tab.click("Hand in")
+    expect not tab.is_visible(notice)
+  })
+}
+
 test "Accept is stopped once if the log changed while the coordinator was away"
     with scenarios, test_tabs {
   at_station(() => {

@@ -220,3 +220,8 @@ fn take_out(edit log: Log, mention_id: Str) -> Mention {
 fn take_back(edit log: Log) {
   if log.status is :handed_in { log.status = :draft }
 }
+
+// A log's history begins when it's first handed in, and only `take_back` makes it a draft again.
+pub fn has_changed_since_handed_in(log: Log) -> Bool {
+  log.status is :draft and not log.history.is_empty()
+}

@@ -20,8 +20,7 @@ pub data PriceList { prices: List<Price>, first_free_week: Week }
 
 export query list(staff: Staff, db: State, id: Text) -> PriceList {
   _ = sponsors.saved(db, id)
-  first_free_week =
-    invoices.billed_through(staff, db, id).map(week => week + 1) else station.saved(db).first_week
+  first_free_week = invoices.week_after_billed(staff, db, id) else station.saved(db).first_week
   PriceList { prices: prices_of(staff, db, id), first_free_week }
 }
 

@@ -69,7 +69,7 @@ view Notice(log: LogDetail) {
     <p class="alert">"The week has been closed, so this log is final."</p>
   } else if log.status is :returned and log.history.last() is some(step) {
     <p class="alert danger">"{step.by} returned this log: “{step.note}”"</p>
-  } else if log.status is :draft and not log.history.is_empty() and not log.lines.is_empty() {
+  } else if log.has_changed_since_handed_in and not log.lines.is_empty() {
     <p class="alert warning">
       "This log has changed since it was handed in, so it has to be handed in again."
     </p>
