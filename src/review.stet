@@ -16,7 +16,6 @@ pub type Reason = Text
 
 export mutation accept(user: User, edit db: State, edit tx: Tx, seen: Seen<Stamp>) {
   claim succeeds == may_decide(old db, user, seen.value, from: [:handed_in])
-  claim if succeeds { db.log_under(seen.value.id)?.status == :accepted }
   claim if succeeds { accepts_just(old db, db, [seen.value], user, tx.now) }
 
   filed = access.log_to(db, user, seen.value.id, :accept)
