@@ -1,24 +1,27 @@
 # As Aired
 
-A web app for a radio station that sells sponsor mentions in its traffic reports.
+As Aired is a web app for a radio station that sells sponsor mentions in its traffic reports. The station promises each sponsor a number of mentions a week, within certain hours and a minimum gap apart. The app works out which mentions kept that promise, what has to be made up, and what to charge.
 
-- **Reporters** work from the week's list, which has each sponsor's message, how many are left, and whether one would count right now. They log a mention with one tap or type it in later, and hand in the log.
-- **Coordinators** keep the sponsors' promises, accept or return logs, and close each week, after being shown any logs that it would leave out. One button accepts all the *clean* logs, which are those with nothing to question, and each other log's card says why it isn't clean. Every mention that doesn't count is explained, and each sponsor's week can be printed or downloaded.
-- **A shortfall** goes on the next week's list, once.
-- **Invoices** bill each sponsor for their closed weeks, at the prices on their screen. A coordinator previews and issues them, prints or downloads each, and can void a sponsor's latest.
+**Reporters** work from the week's list, log each mention with a tap or by typing its time, and hand in their logs. **Coordinators** keep the sponsors' promises and prices, accept or return the logs, close each week and issue invoices. Whatever a week falls short by goes on the next week's list, once. NOTES.md has the rules in full.
 
-NOTES.md has the rules.
+## A first week, from a log to an invoice
 
-## Starting it
+Build the server and start it from this folder. It saves in data/, so begin without that folder.
 
     stet build
-    ADMIN_EMAIL=you@example.com ADMIN_PASSWORD=… SMTP=log tmp/main
+    ADMIN_EMAIL=admin@example.com ADMIN_PASSWORD=try-it-at-home SMTP=log tmp/main
 
-Open http://127.0.0.1:8080 and sign in. Set up the station, add a sponsor, and invite a reporter from People. `SMTP=log` prints the invitation's link instead of mailing it. To try closing a week and billing it, have the station begin last week.
+People only join by invitation, so the first two settings add an admin, who is also a coordinator. `SMTP=log` prints each mail in the terminal instead of sending it. These steps give the same figures on any day.
 
-The server starts with no settings too, but people only join by invitation, so nobody can sign in until there's an admin. Any admin can demote or disable another.
-
-`stet test` runs the tests, which need Node 22.15 or later, and `stet prove` the proofs. `stet test --browser src/invoices.tests` also tests a printout, in Chromium. slow/recount.py is run by hand, and needs Python 3.9 or later.
+1. **Set up the station.** Open http://127.0.0.1:8080, and sign in as admin@example.com with the password try-it-at-home. Name the station KTRF, choose your time zone, and set "First week" to "Last week". Press "Set up the station".
+2. **Add a sponsor.** Press "Add a sponsor", name them Tires, and set "Starting in" to last week, which is the first choice. Leave the promise as it comes: 10 a week, Monday to Friday, 6–10 am, 30 minutes apart. Press "Add the sponsor".
+3. **Give them a price.** Open Tires and press "Add a price". Choose last week again, enter 25.00, and press "Save the price".
+4. **Invite a reporter.** Under People, invite Ann at ann@example.com. Open the link that the terminal prints in a private window, choose a password, and sign in there as Ann.
+5. **Hand in a log.** As Ann, go to Logs, choose last week's Monday, which is the last choice, and press "Start a log". Add Tires at 7:00, 7:10, 8:00 and 11:00 am. The log says **4 mentions · 2 should count**, since 7:10 is "Too soon" and 11:00 is "Outside hours". Press "Hand in".
+6. **Accept it.** As the admin, go to Logs, where Ann's card says **2 won't count**. Open it, and press "Accept".
+7. **Close the week.** Go to Weeks, and press "Earlier". Tires were promised 10 and 2 counted, so they have **8 to make up**. Press "Close the week", and then "Close it".
+8. **See the shortfall.** On "The list", Tires now have **18 left of 18**, which is this week's 10 and the **8 to make up**.
+9. **Issue the invoice.** Go to Invoices, which offers **1 invoice for $50.00**. Press "Issue all", and then "Issue". Invoice 1 charges for **2 at $25.00**, shows **8** mentions carried forward, and can be printed or downloaded.
 
 ## Limits
 
@@ -34,91 +37,43 @@ The server starts with no settings too, but people only join by invitation, so n
 
 ## What's proved, and what's only tested
 
-The proofs are about what the server works out and saves. They trust Stet's store, and say nothing of a call that panics. Three jobs around them are only tested:
-- Saving just what someone entered, such as a mention's sponsor and time, a note or a price, and logging a tap at the present minute.
-- Knowing which week it is now.
-- Getting the answers to the screen: that it asks for the right week, sponsor and logs, and that the figures, cards and previews reach it unchanged.
+`stet prove` checks the proofs, and `stet test` runs the tests, which need Node 22.15 or later. The proofs are about what the server works out and saves. They trust Stet's store, and say nothing of a call that panics.
 
-**Proved about the counting:**
-- A sponsor's week goes by just their mentions in that week's logs, their latest promise to have begun, and the week before's shortfall and last counted mention. A closed week hands on the ones that it was closed with.
-- A result goes by the accepted logs, and so does any closed week. A forecast adds those that are handed in and the drafts of weeks that haven't ended. It can also take one other log as handed in, for that log's own screen.
-- Each mention is judged once, in time order. If anything is owed, one counts exactly when it's within the days and hours, and at least the gap after those that counted before it. The reason against any other is true of it.
-- No two that count are closer than the gap, within a week or from one week to the next.
-- Every mention that's owed in a week is counted, carried forward or lapsed. What's carried in is the previous week's shortfall, and an open week passes on just its own promise less what counted, whatever was carried in.
-- A typed time is read as a moment on the station's clock that has already come.
-- Going by the mentions that have counted, the list never says "Counts now" outside a sponsor's hours or within the gap, and says that they're done only when enough have counted.
+**These things are proved.**
+- **Counting.** Each mention is judged once, in time order. If anything is owed, it counts exactly when it's within the promised days and hours, and at least the gap after those that counted before it, even last week's. A week's result goes by its accepted logs alone.
+- **Shortfalls.** Every mention that's owed is counted, carried forward or lapsed, and none is carried twice.
+- **Logs.** A reporter changes only their own unaccepted logs. A coordinator only accepts or returns someone else's, as it was handed in. A log's history is only added to, and a log that has been decided on is never removed.
+- **Clean logs.** The button for these accepts a log only if its week's forecast counts all its mentions, and it was never returned or handed in with a note. It saves just what accepting each alone would.
+- **Closing.** Weeks close in order, once each, after they've ended and with no log waiting. The call has to list every unaccepted log that has mentions. A week is closed with the results of its promises and accepted logs, and none of those changes afterward.
+- **Charges.** A preview's lines charge for just the mentions that were owed and counted, at the price of the week that promised them if it has one, and its total is their sum. For a week that an earlier release closed, this relies on the check at a start, below.
+- **Invoices.** An invoice never changes or disappears, apart from being voided once. No number is skipped or used twice, and no week is on two of a sponsor's standing invoices.
+- **Access.** Only a coordinator changes the station, a sponsor, a promise, a price or an invoice. A reporter's lists have only their own logs, and opening another's is refused just as if it weren't there.
 
-Which of two mentions in the same minute comes first is only tested. So are the wording of the reasons, and the rest of the list's advice.
+A server that refused everything would keep most of those rules. So it's also proved that accepting, returning or deleting one log succeeds exactly when it's allowed and the log is as it was seen, and that voiding succeeds exactly for a sponsor's latest standing invoice. The `claim` lines in the code give these in full, and some smaller ones.
 
-**Proved about the charges:**
-- A preview is worked out with one line for each of its weeks that's closed, has a price and had anything owed, from the figures that the week was closed with. Own mentions are charged at that week's price, and make-ups at the price of the week before, or nothing if that has none. The total is the sum of the lines, and isn't $0.00.
-- A line charges for just the mentions that were both owed and counted. A week's own mentions and the next week's make-ups never come to more than it promised. For a week that an earlier release closed, both rely on the check when a changed release starts, below.
+**These things are checked as the server runs, but not proved.** Every change is checked against the rules on names, on a mention's day and instant, and on a reporter's daily limits. A closing is checked to take on just last week's shortfalls, and a new invoice to charge for no more than aired. A changed release won't start if it would alter a closed week's figures, though it may get past that if it only swaps which mentions count.
 
-That everyone who is due gets a preview, that it reaches back to their first unbilled week, and that what's issued is what was seen, is only tested. So are an invoice's names, date, times and carried-forward figure.
+**These things are only tested.**
+- The server saves just what someone entered, knows which week it is, copes with clock changes, and puts two mentions of one minute in the order that they were logged.
+- Each screen asks for the right week and logs, and shows the figures, reasons and warnings that the server gave it. A tap is logged once, even on a bad connection.
+- Every sponsor who is due gets a preview that reaches back to their first unbilled week, and what's issued is what was seen.
+- No other reply gives away a reporter's log, an email address, a price or an invoice.
+- Other valid calls succeed, and accounts, stale screens, races, crashes and an earlier release's data are handled rightly.
 
-**Proved about the warnings:**
-- A coordinator's call closes a week only if it lists each of that week's unaccepted logs that has mentions, with its day and their number.
-- The dates that are worked out for a sponsor's unpriced weeks run from the first week that was owed mentions with no price to the last. There are none if there's no such week, or if the sponsor has a standing invoice.
-
-That the confirmation shows the list that it sends is only tested, as are that list's names, reasons and order, and that it has no other log. So is that Invoices names every sponsor who has such weeks, from the station's first week on, and all that "Add a sponsor" says about the week and its room.
-
-**Proved about the clean logs:**
-- A waiting log is judged clean exactly when its week's forecast counts every one of its mentions, and its history has no return and no handing-in with a note. A blank note is no note.
-- The button succeeds only if every log that it names is clean at that moment, hasn't changed since it was seen, and could be accepted by that coordinator from its own screen.
-- It saves for each just what accepting that one would, and changes nothing else. So every week's results are as if they'd been accepted one at a time.
-
-That a log's own screen agrees with that forecast, that every waiting log gets a card with the right reasons and number, that the button names just the logs that it asked about, and that it succeeds when they're all still clean, is only tested.
-
-**Proved of every change to the saved data,** and checked as it's made too:
-- A reporter changes only their own unaccepted logs. A coordinator only accepts or returns someone else's, without changing its mentions.
-- A log's mentions don't change while it stays handed in or accepted. Every change gives it a new revision number, which shows that a screen is out of date.
-- A log's history gains a line for each handing-in and decision, with who did it and when, and changes in no other way.
-- A log that a coordinator has ever accepted or returned is never removed. Any other takes its history with it if it's deleted.
-- A log is filed in its day's week and stays there, and no mention is logged at a time that hasn't come.
-- Weeks close in order, once each, after they've ended, and with no log awaiting a decision. No closing or change of time zone leaves today outside the open weeks.
-- A week is closed with just the results that the counting gives for its promises and accepted logs. Its logs, promises and saved results never change after that.
-- Only a coordinator changes the station, its sponsors or their promises. Every promise belongs to a sponsor, and no sponsor is removed. The station's first week never changes, nor does its time zone while open weeks have logs.
-- Only a coordinator changes a price or an invoice, and a price changes only if it starts after every week on its sponsor's standing invoices.
-- An invoice never changes or disappears, apart from being voided once, with who did it and when. Numbers run from 1, and none is skipped or used twice.
-- No week is on two of a sponsor's standing invoices, and only their latest is voided.
-
-A server that refused everything would keep those rules too. So it's also proved that accepting, returning or deleting a log succeeds exactly when it's allowed and the log hasn't changed since it was seen, that a week is judged ready exactly when it may be closed, and that voiding succeeds exactly for a sponsor's latest standing invoice. That other valid calls succeed is only tested.
-
-**Checked on every change, but not proved:**
-- A mention is of a sponsor and on its log's day, and a new one's instant is when the station's clock showed its time.
-- A closed week carried in just the previous one's shortfalls.
-- Only a coordinator changes a name, or sets someone else's. Nobody is given a name that another has, apart from an admin who is added at a start.
-- A reporter's day stays within its limits.
-- A new invoice has each of its closed weeks at most once, charges for no more than was owed and counted in each, adds up, and lists as many times as counted.
-
-**Checked at a closing, and when a changed release starts:** each closed week's screens show the figures that were saved, including how many were made up, lapsed, short and extra. So a release that counts differently won't start if it would alter those, and has to keep the old counting for closed weeks. slow/recount.py tries seven such releases. The verdict on each mention isn't saved, so a change that only swaps which ones count, or rewords a reason, may get past this.
-
-**Privacy.** Logs are private rows, which only three functions can open. One is proved to give a log only to its reporter or a coordinator, and one to give just the mentions' ids and times, by sponsor. The third is the rules. It's proved that a reporter's lists have only their own logs, and that opening another's is refused just as if it weren't there.
-
-Prices and invoices are private rows too. Apart from the rules, only two functions can open them, and each takes a `Staff`, which the server only makes for a coordinator's call.
-
-That no other reply gives anything away is only tested. Scenes are each played twice with a different secret: an email address, who read a mention and what they wrote, when an uncounted one was read and why it was returned, a price, and whether an invoice was issued or voided. A log's owner and week, people's names, the weeks that prices start in, and which invoices exist and stand aren't private, so only those scenes and the access test guard them.
-
-**Only tested:**
-- Whole histories. Random months of logs, decisions (singly and by the button), promises, closings, prices, invoices, voidings and restarts are played through the server, and compared at each step with a plain model. Those have two sponsors and go by UTC.
-- That a week which an earlier release closed, with make-ups paid first, still shows and hands on what it did, and is billed that way. The tests start on a data folder that such a release wrote.
-- Eleven races, each in some 200 orders.
-- Clock changes. Tapped and typed times are tried around each of 2027's in every zone, and the gap across Chicago's.
-- Everything on the page, including that a forecast says what it goes by, and that each link in the navigation opens its screen for each role.
-- That a tap is logged once, and that its Undo removes just that. Random runs of taps are tried on seven kinds of connection.
-- Accounts, the limits on one log, on names, on promises and on prices, and what happens with stale screens, lost replies and crashes.
+The tests also play random months through the server and compare each step with a plain model, and src/readme.tests plays the example above. Two checks are run by hand. `stet test --browser src/invoices.tests` tests a printout in Chromium. slow/recount.py, which needs Python 3.9 or later, makes sure that releases which count differently won't start.
 
 ## Finding your way
 
-| | |
+| Where | What's there |
 |-|-|
 | share/ | The plain rules, in terms, counting and tally, and their wording |
 | src/state, rules, access | What's saved, how it may change, and who may see it |
-| src/standings | Applies the rules to the saved logs |
-| src/doubts | Says why a handed-in log isn't clean |
-| src/charges | Works out an invoice's lines from closed weeks and prices |
-| src/model.tests | A plain model of the counting and the charges, which standings.tests and routes.tests compare with |
+| src/standings | How the rules apply to the saved logs |
+| src/doubts | Why a handed-in log isn't clean |
+| src/charges | An invoice's lines, from closed weeks and prices |
 | The rest of src/ | What the screens call. The .tests files beside them play scenes through the real page |
+| src/helpers.tests | The helpers that those scenes share |
+| src/model.tests | A plain model of the counting and the charges, which standings.tests and routes.tests compare with |
 | samples/ | An earlier release's data, for the tests |
 | site/src/ | The screens, starting from app.stet |
 
@@ -136,7 +91,7 @@ For a hosting service, run `stet release --verify --target x86_64-linux-gnu` and
 - HOST=0.0.0.0 serves other machines, and PORT is 8080 by default. HOSTS lists the names that people call it by, separated by commas, such as notes.example.com or a router's nas.lan or nas.fritz.box. The server refuses any other, apart from an address or a local name such as localhost.
 - STET_BEHIND_PROXY=https says that a proxy in front of it handles TLS. With no proxy, as on a local network, set it to `none`. Passwords and cookies then travel unencrypted.
 - DATA is the folder that it saves in, which has to be on a disk that lasts. After the first start, set DATA_THERE=1, so that it won't start empty if that disk is missing. Back it up with `out/backup --from FOLDER --to NEW_FOLDER`, and never with cp.
-- ADMIN_EMAIL and ADMIN_PASSWORD add an admin. Use an address that's yours, since its mail can reset the password. If no admin can sign in, a new address adds another.
+- ADMIN_EMAIL and ADMIN_PASSWORD add an admin. Use an address that's yours, since its mail can reset the password. Any admin can demote or disable another, and if none can sign in, a new address adds one.
 - SMTP is the mail relay's HOST:PORT, and SMTP_LOGIN is user:password@HOST if it needs a login. MAIL_FROM is the sender's address, and SITE_URL is where a mail's links lead.
 
 Once a release has upgraded the saved weeks, or saved a price, going back to an earlier one takes a backup.
